@@ -1,0 +1,29 @@
+# Notes
+
+## Open questions
+The brief leaves these open. Each says what the app does today.
+
+1. **Is "the earliest date that fits" ever before the one that was asked for?** The main offer is the asked date if that fits, and otherwise the first later one that does, which keeps near dates free for real rushes. If a sooner date fits too, the customer can take that instead.
+2. **If two quilts are due on one day, and there's only time for one, which is endangered?** Both are flagged. The app doesn't choose whom to disappoint.
+3. **Do today's hours count?** The app can't tell how much of today is left. So a new date has to fit without any of today's hours, but a promise isn't flagged while the hours that she hasn't yet logged today could save it.
+4. **Can a date be promised before the top arrives?** No. The quilter estimates a top once she has it, and there's no offer without an estimate.
+
+## Rules that always hold
+There are two kinds of people. A **customer** sees their own quilts and the studio's details. The **quilter** sees every quilt, and runs the studio. A visitor can only sign in or join.
+
+- Accepting a date never makes another promised quilt late, or an endangered one any later, even when two customers accept at once.
+- A date is only promised if the quilt itself can be finished by then.
+- The date that's offered is the earliest that fits, on or after the one that was asked for.
+- Only a quilt's own customer can accept a date for it or move that date. Nothing that the quilter does moves one.
+- A promise is flagged whenever the work that's due by its date is more than the hours that are left until then, whatever the cause.
+- Customers never see each other's jobs. All that one can learn of the rest is which dates fit, and whether their own promise is at risk.
+- Only the quilter sets her hours, estimates a job, logs work, or says that a quilt is finished.
+- A quilt never changes hands and is never deleted, and its history is only ever added to.
+
+## Other rules
+- Days are the studio's, in the time zone that the quilter chooses. Until she does, that's UTC.
+- She enters hours for each day of a week, to a tenth of an hour. A week that she hasn't entered has her usual hours, which start at none.
+- A date can be asked for from tomorrow until two years ahead.
+- An offer holds no time. Whoever accepts first gets it, and the other is told the new earliest date.
+- A customer who has a promise can ask for another date, and keeps the old one until they accept the new.
+- The quilter can always cut her hours or raise an estimate, since the app has to know the truth.
