@@ -1,0 +1,39 @@
+// A customer's first screen.
+import icons { Icon }
+import time { Date }
+import ../../src/account
+import ../../src/quilts { Summary }
+import ./layout { Shell }
+import ./quilt_picture { QuiltPicture }
+import ./words
+
+view MyQuilts() at "/" in Shell {
+  live me = await Server.account.me()
+  live mine = await Server.quilts.mine()
+
+  <title>"My quilts"</title>
+  <header>
+    <h1>"My quilts"</h1>
+    <a class="button primary" href="/quilts/new"><Icon name={icons.plus}/>"Add a quilt"</a>
+  </header>
+  if @mine.is_empty() {
+    <div class="empty">
+      <h2>"No quilts here yet"</h2>
+      <p>"Tell us about your top and when you need it, and we'll find you a date."</p>
+    </div>
+  }
+  <ul class="quilt-cards">
+    for quilt in @mine { <QuiltCard quilt={quilt} today={@me.today}/> }
+  </ul>
+}
+
+view QuiltCard(quilt: Summary, today: Date) {
+  <li class="card quilt-card">
+    <QuiltPicture details={quilt.details}/>
+    <div>
+      <h2>{quilt.details.title}</h2>
+      <p class="muted">{words.size_and_style(quilt.details)}</p>
+      <p>"Wanted by {words.day(quilt.wanted, today)}"</p>
+    </div>
+  </li>
+}

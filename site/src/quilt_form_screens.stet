@@ -1,0 +1,95 @@
+// The screens where a customer describes a quilt.
+import editing { Draft }
+import router
+import time { Date }
+import ../../share/dates
+import ../../share/quilt { Block, Color, Details, Style }
+import ../../src/account
+import ../../src/quilts
+import ./layout { Field, Shell }
+import ./quilt_picture { BlockPicture }
+
+view NewQuilt() at "/quilts/new" in Shell {
+  live me = await Server.account.me()
+  var draft = Draft<Details>.blank()
+
+  <title>"Add a quilt"</title>
+  <h1>"Add a quilt"</h1>
+  <form
+    class="card quilt-form"
+    edits={edit @draft}
+    key={1}
+    on.submit={
+      _ = await Server.quilts.add(form)
+      router.push("/")
+    }
+  >
+    <DetailFields draft={edit @draft}/>
+    <WantedField label="When do you need it?" today={@me.today}/>
+    <footer>
+      <button type="button" on.click={router.push("/")}>"Cancel"</button>
+      <button class="primary">"Add this quilt"</button>
+    </footer>
+  </form>
+}
+
+pub view WantedField(label: Str, today: Date) {
+  <Field
+    label={label}
+    name="wanted"
+    type="date"
+    min="{dates.first_to_ask_for(today)}"
+    max="{dates.last_to_ask_for(today)}"
+    required
+  />
+}
+
+view DetailFields(edit draft: Draft<Details>) {
+  <Field label="Name of the quilt" value={edit @draft.title} required autocomplete="off"/>
+  <div class="pair">
+    <Field label="Width in inches" inputmode="numeric" value={edit @draft.width} required/>
+    <Field label="Length in inches" inputmode="numeric" value={edit @draft.length} required/>
+  </div>
+  <fieldset class="choices styles">
+    <legend>"How should it be quilted?"</legend>
+    for style in Style.all {
+      <label>
+        <input type="radio" value={style.name} checked={edit @draft.style}/>
+        <span>{style.label} <small>{style.hint}</small></span>
+      </label>
+    }
+  </fieldset>
+  <PictureFields draft={edit @draft}/>
+  <div>
+    <label>
+      "Notes for the quilter"
+      <textarea
+        value={edit @draft.notes}
+        placeholder="The occasion, thread color, batting, or a pattern you have in mind"
+      ></textarea>
+    </label>
+  </div>
+}
+
+view PictureFields(edit draft: Draft<Details>) {
+  <fieldset class="choices swatches">
+    <legend>"Which block is most like yours?"</legend>
+    for block in Block.all {
+      <label>
+        <input type="radio" class="sr-only" value={block.name} checked={edit @draft.block}/>
+        <BlockPicture block={block} color={@draft.color.value() else :indigo}/>
+        {block.label}
+      </label>
+    }
+  </fieldset>
+  <fieldset class="choices swatches">
+    <legend>"And which color?"</legend>
+    for color in Color.all {
+      <label>
+        <input type="radio" class="sr-only" value={color.name} checked={edit @draft.color}/>
+        <BlockPicture block={@draft.block.value() else :star} color={color}/>
+        {color.label}
+      </label>
+    }
+  </fieldset>
+}

@@ -1,0 +1,57 @@
+// These tests break each rule on purpose. The mutations never do, so nothing else would notice if
+// one were weakened or removed.
+import server/private_rows { Private }
+import server/saved_state
+import ./job { Job }
+import ./quilts { described, march }
+import ./roles { Role }
+
+fn job_of(customer_id: Str) -> Job {
+  Job { customer_id, requested_at: Moment.epoch(), wanted: march(20) }
+}
+
+// Ann has one quilt.
+fn sample_state() -> State {
+  var sample = State {}
+  sample.jobs.insert("rings", job_of("ann"))
+  sample.details.insert("rings", Private("ann", described("Rings")))
+  sample
+}
+
+// Returns the name of the rule that stops `user_id` from making this edit on March 1, if any does.
+fn objection(user_id: Str, make_edit: fn(edit State)) -> Text? {
+  role = if user_id == "quilter" { Role.quilter } else { Role.customer }
+  before = sample_state()
+  var after = copy before, tx = saved_state.fake_tx(user_id, march(1).start_of_day(), role.rank())
+  make_edit(edit after)
+  saved_state.run_rules(before, after, edit tx)
+  tx.broken_rule.map(rule => "{rule.text()}")
+}
+
+test "only the quilter can set someone else's name" {
+  expect objection(each("ann", "quilter"), db => db.names.put("ann", "Ann")) is none
+  expect objection("bo", db => db.names.put("ann", "Ann"))
+    == "only the quilter can set someone else's name"
+}
+
+test "a quilt stays with the customer who added it" {
+  rule = "a quilt stays with the customer who added it"
+  expect objection("bo", db => db.jobs.put("new", job_of("bo"))) is none
+  expect objection("bo", db => db.jobs.put("new", job_of("ann"))) == rule
+  expect objection(each("ann", "quilter"), db => db.jobs.put("rings", job_of("bo"))) == rule
+  expect objection(each("ann", "quilter"), db => db.jobs.remove("rings")) == rule
+}
+
+test "a customer can't change another's job" {
+  sooner = Job { ..job_of("ann"), wanted: march(9) }
+  expect objection("ann", db => db.jobs.put("rings", sooner)) is none
+  expect objection("bo", db => db.jobs.put("rings", sooner))
+    == "a customer can't change another's job"
+}
+
+test "only its customer describes a quilt" {
+  expect objection("ann", db => db.details.put("rings", Private("ann", described("New")))) is none
+  renamed = Private(each("ann", "bo"), described("New"))
+  expect objection(each("bo", "quilter"), db => db.details.put("rings", renamed))
+    == "only its customer describes a quilt"
+}
