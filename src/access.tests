@@ -13,6 +13,7 @@ test "each route keeps customers apart" with scenarios {
   access_test.run(play, set_up_users, [
     :shared("/_calls/account/join"),
     :shared("/_calls/reset/*"),
+    :shared("/_calls/studio/settings"),
   ])
 }
 
@@ -52,7 +53,7 @@ fn set_up_users(name: Str) -> Customer {
   Customer {
     people: [user],
     staff: [copy quilter],
-    staff_only: ["/_calls/people/*"],
+    staff_only: ["/_calls/people/*", "/_calls/studio/* except /_calls/studio/settings"],
     refused: [(signed_out, "/_calls/account/me")],
     leavers: [(leaver, quilter.new_call(Server.people.set_disabled(leaver_id, true)))],
   }

@@ -1,5 +1,5 @@
 // Joining, signing in, and a user's own account.
-import calls
+import calls { Edit }
 import time { Date }
 import server/backend { Now, Password, Session, User }
 import ../share/joining { anyone_may_join }
@@ -9,12 +9,20 @@ import ./state { database, State }
 
 pub type UserName = state.UserName
 
-pub fn name_of(db: State, user_id: Str) -> Text { db.names.get(user_id) else "" }
+pub fn name_of(db: State, user_id: Str) -> UserName {
+  db.names.get(user_id) else panic("every account is saved with a name")
+}
 
-pub data Me { name: Text, role: Role, today: Date }
+pub data Me { name: UserName, role: Role, today: Date }
 
 export query me(user: User, db: State, now: Now) -> Me {
   Me { name: name_of(db, user.id), role: roles.with_rank(user.role), today: db.today(now) }
+}
+
+export mutation rename(user: User, edit db: State, change: Edit<UserName>) -> UserName {
+  name = change.over(name_of(db, user.id))
+  db.names.put(user.id, name)
+  name
 }
 
 // The page calls this twice: the first call mails a code, and the second brings it. Without that, a

@@ -80,3 +80,13 @@ test "nobody joins without the code that was mailed to their address" with scena
     expect anonymous().send(Server.account.sign_in("bo@example.com", "a-password")) fails _
   })
 }
+
+test "someone changes the name that they go by" with scenarios, test_tabs {
+  play(() => {
+    quilter = signed_in("quilter")
+    tab = quilter.open_tab("/account")
+    tab.type("Your name", "Marge")
+    tab.click("Save name")
+    expect quilter.send(Server.account.me()).name == "Marge"
+  })
+}

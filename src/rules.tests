@@ -55,3 +55,9 @@ test "only its customer describes a quilt" {
   expect objection(each("bo", "quilter"), db => db.details.put("rings", renamed))
     == "only its customer describes a quilt"
 }
+
+test "only the quilter runs the studio" {
+  expect objection("quilter", db => db.studio.time_zone = "Asia/Tokyo") is none
+  expect objection("ann", db => db.studio.time_zone = "Asia/Tokyo")
+    == "only the quilter runs the studio"
+}

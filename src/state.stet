@@ -1,6 +1,7 @@
 // What the server saves. Rows are held in memory, and each change is synced to a log on disk before
 // the reply is sent.
 import time { Date }
+import tzdata
 import server/members
 import server/private_rows { Private }
 import server/saved_state
@@ -13,6 +14,10 @@ import ./rules
 pub type UserName = Text
   where not it.is_blank() and it.char_count() <= 100, "Enter a name of up to 100 characters."
 
+pub type Directions = Text where it.char_count() <= 1_000, "Keep this to 1,000 characters."
+
+pub data Studio { directions: Directions = "", time_zone: Text = "UTC" }
+
 pub data JobIndexes { customer: store.Index<Text> }
 
 pub JobIndexes is store.Indexes<Text, Job> {
@@ -20,6 +25,7 @@ pub JobIndexes is store.Indexes<Text, Job> {
 }
 
 pub type State {
+  pub studio: Studio = Studio {},
   pub names: store.Table<Text, UserName> = store.Table(),  // by user id
 
   // Each quilt has a row in both of these, under its id. The private one is its customer's.
@@ -46,13 +52,45 @@ pub State is saved_state.Stored {
   staff_role = Role.quilter.rank()
 
   // This runs after every change, whichever mutation, job or sign-up made it. If a rule is broken,
-  // nothing is saved.
+  // nothing is saved. Those with a `proved require` are also proved for every mutation.
   fn rules(before: State, after: State, edit tx: saved_state.Tx) {
     // A new table won't compile until it's listed here, as a reminder to give it a rule.
-    State { names: _, jobs: _, details: _ } = after
+    State { studio: _, names: _, jobs: _, details: _ } = after
 
-    rules.keep_ownership(before, after, edit tx)
+    (user_id, is_quilter) = (tx.user_id, roles.is_quilter(tx.role))
+
+    tx.guard_rule(
+      "only the quilter can set someone else's name",
+      is_quilter or rules.sets_only_own_name(before, after, user_id),
+    )
+
+    tx.guard_rule(
+      "only its customer describes a quilt",
+      rules.describes_only_own_quilts(before, after, user_id),
+    )
+
+    kept_customers = tx.keeps_rule(
+      "a quilt stays with the customer who added it",
+      rules.quilts_keep_their_customers(before, after, user_id),
+    )
+    proved require kept_customers
+
+    kept_own_jobs = tx.keeps_rule(
+      "a customer can't change another's job",
+      is_quilter or rules.changes_only_own_jobs(before, after, user_id),
+    )
+    proved require kept_own_jobs
+
+    kept_studio = tx.keeps_rule(
+      "only the quilter runs the studio",
+      is_quilter or rules.leaves_studio_alone(before, after),
+    )
+    proved require kept_studio
   }
 }
 
-pub fn State.today(self, now: Moment) -> Date { time.date(now) }
+// The date at the studio.
+pub fn State.today(self, now: Moment) -> Date {
+  zone = tzdata.load(@studio.time_zone) else panic("a zone is looked up before it's saved")
+  zone.to_local(now).date
+}

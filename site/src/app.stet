@@ -8,6 +8,7 @@ import ./people_screen
 import ./quilt_form_screens
 import ./reset_screens
 import ./sign_in { SignInForm }
+import ./studio_screen
 
 const config = site.Config {}
 

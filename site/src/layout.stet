@@ -40,6 +40,7 @@ pub view Shell(children: view()) in Layout {
       <nav>
         if @me.role is :quilter {
           <NavLink to="/people" section="people"><Icon name={icons.users}/>"People"</NavLink>
+          <NavLink to="/studio" section="studio"><Icon name={icons.store}/>"Studio"</NavLink>
         } else {
           <NavLink to="/" section=""><Icon name={icons.layout_grid}/>"My quilts"</NavLink>
         }
