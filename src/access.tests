@@ -32,6 +32,10 @@ test "only the quilter can tell what a customer's email address is" with scenari
   })
 }
 
+// Bo would try the passwords from the scene, and so sign in as Ann. Then he's no outsider, and his
+// new session's token is random.
+const signing_in: [Str] = ["POST /_calls/account/sign_in"]
+
 test "Bo can't tell that Ann has added a quilt" with scenarios {
   set_time_limit(5m)
   two_worlds.run(play, worlds => {
@@ -41,7 +45,7 @@ test "Bo can't tell that Ann has added a quilt" with scenarios {
       outsiders: [bo, anonymous()],
       () => ann.post_call(Server.quilts.add(described("Rings"), march(20))),
     )
-  })
+  }, except: signing_in)
 }
 
 // This is called for each of two customers, on one server.
@@ -53,7 +57,11 @@ fn set_up_users(name: Str) -> Customer {
   Customer {
     people: [user],
     staff: [copy quilter],
-    staff_only: ["/_calls/people/*", "/_calls/studio/* except /_calls/studio/settings"],
+    staff_only: [
+      "/_calls/people/*",
+      "/_calls/weeks/*",
+      "/_calls/studio/* except /_calls/studio/settings",
+    ],
     refused: [(signed_out, "/_calls/account/me")],
     leavers: [(leaver, quilter.new_call(Server.people.set_disabled(leaver_id, true)))],
   }

@@ -23,4 +23,6 @@ pub fn describes_only_own_quilts(before: State, after: State, user_id: Str) -> B
   })
 }
 
-pub fn leaves_studio_alone(before: State, after: State) -> Bool { after.studio == before.studio }
+pub fn leaves_studio_alone(before: State, after: State) -> Bool {
+  after.studio == before.studio and after.weeks.all_changes(before.weeks, (_, _, _) => false)
+}

@@ -2,6 +2,7 @@
 // one were weakened or removed.
 import server/private_rows { Private }
 import server/saved_state
+import ../share/hours { week_off }
 import ./job { Job }
 import ./quilts { described, march }
 import ./roles { Role }
@@ -57,7 +58,9 @@ test "only its customer describes a quilt" {
 }
 
 test "only the quilter runs the studio" {
+  rule = "only the quilter runs the studio"
   expect objection("quilter", db => db.studio.time_zone = "Asia/Tokyo") is none
-  expect objection("ann", db => db.studio.time_zone = "Asia/Tokyo")
-    == "only the quilter runs the studio"
+  expect objection("ann", db => db.studio.time_zone = "Asia/Tokyo") == rule
+  expect objection("quilter", db => db.weeks.put(march(1), week_off)) is none
+  expect objection("ann", db => db.weeks.put(march(1), week_off)) == rule
 }

@@ -6,6 +6,7 @@ import server/members
 import server/private_rows { Private }
 import server/saved_state
 import server/store
+import ../share/hours { Week, week_off }
 import ../share/quilt { Details }
 import ./job { Job }
 import ./roles { Role }
@@ -16,7 +17,11 @@ pub type UserName = Text
 
 pub type Directions = Text where it.char_count() <= 1_000, "Keep this to 1,000 characters."
 
-pub data Studio { directions: Directions = "", time_zone: Text = "UTC" }
+pub data Studio {
+  directions: Directions = "",
+  time_zone: Text = "UTC",
+  usual_week: Week = week_off,
+}
 
 pub data JobIndexes { customer: store.Index<Text> }
 
@@ -26,6 +31,9 @@ pub JobIndexes is store.Indexes<Text, Job> {
 
 pub type State {
   pub studio: Studio = Studio {},
+
+  // The weeks that the quilter has entered, by their Mondays. The rest have her usual hours.
+  pub weeks: store.Table<Date, Week> = store.Table(),
   pub names: store.Table<Text, UserName> = store.Table(),  // by user id
 
   // Each quilt has a row in both of these, under its id. The private one is its customer's.
@@ -55,7 +63,7 @@ pub State is saved_state.Stored {
   // nothing is saved. Those with a `proved require` are also proved for every mutation.
   fn rules(before: State, after: State, edit tx: saved_state.Tx) {
     // A new table won't compile until it's listed here, as a reminder to give it a rule.
-    State { studio: _, names: _, jobs: _, details: _ } = after
+    State { studio: _, weeks: _, names: _, jobs: _, details: _ } = after
 
     (user_id, is_quilter) = (tx.user_id, roles.is_quilter(tx.role))
 
@@ -94,3 +102,5 @@ pub fn State.today(self, now: Moment) -> Date {
   zone = tzdata.load(@studio.time_zone) else panic("a zone is looked up before it's saved")
   zone.to_local(now).date
 }
+
+pub fn State.week_of(self, monday: Date) -> Week { @weeks.get(monday) else @studio.usual_week }

@@ -18,7 +18,7 @@ export mutation save(_: Staff, edit db: State, change: Edit<Settings>) -> Settin
   settings = change.over(Settings(db.studio))
   time_zone = settings.time_zone else ""
   if tzdata.load(time_zone) is none { fail calls.invalid("Choose a time zone from the list.") }
-  db.studio = Studio { directions: settings.directions, time_zone }
+  db.studio = Studio { ..db.studio, directions: settings.directions, time_zone }
   settings
 }
 

@@ -3,6 +3,7 @@ import calls { CallError }
 import site
 import ./layout { Layout, VisitorLayout }
 import ./account_screen
+import ./hours_screen
 import ./my_quilts_screen
 import ./people_screen
 import ./quilt_form_screens

@@ -1,0 +1,3 @@
+.week-editor { width: 38rem }
+.day-fields { display: grid; grid-template-columns: repeat(auto-fit, minmax(4rem, 1fr)); gap: .5rem }
+output { font-weight: 600 }

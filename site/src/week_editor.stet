@@ -1,0 +1,65 @@
+// The dialog in which the quilter changes a week's hours.
+import calls
+import editing { Draft }
+import time { Date }
+import widgets/dialog { Dialog }
+import ../../share/hours
+import ../../share/hours { Week }
+import ../../src/weeks { WeekHours }
+import ./layout { Field }
+import ./words
+
+// `week` is none for the usual week.
+pub view WeekEditor(week: WeekHours?, days: Week, today: Date, on.close) {
+  var draft = Draft.of(days)
+  live title = if week is some(it) { words.week(it.monday, today) } else { "Usual week" }
+
+  <Dialog class="week-editor" aria-label={@title} on.close={on.close()}>
+    <form
+      edits={edit @draft}
+      key={1}
+      on.submit={
+        match week {
+          some(chosen) => await Server.weeks.set(chosen.monday, form)
+          none => await Server.weeks.set_usual(form)
+        }
+        on.close()
+      }
+    >
+      <h2>{@title}</h2>
+      <div class="day-fields">
+        for i in 0..7 {
+          <Field label={words.weekday(i)} inputmode="decimal" value={edit @draft[i]} required/>
+        }
+      </div>
+      <div class="row">
+        <output>"{hours.text(@draft.sum(day => day.value() else 0))} in all"</output>
+        <button type="button" class="ghost small end" on.click={for i in 0..7 { @draft[i].set(0) }}>
+          "Take the week off"
+        </button>
+        if week is some(chosen) and chosen.is_entered {
+          <ResetButton week={chosen} on.done={on.close()}/>
+        }
+      </div>
+      <footer>
+        <button type="button" on.click={on.close()}>"Cancel"</button>
+        <button class="primary">"Save hours"</button>
+      </footer>
+    </form>
+  </Dialog>
+}
+
+view ResetButton(week: WeekHours, on.done) {
+  live decision = calls.deciding_on(week)
+
+  <button
+    type="button"
+    class="ghost small"
+    on.click={
+      await Server.weeks.reset(@decision.seen)
+      await on.done()
+    }
+  >
+    "Use my usual hours"
+  </button>
+}

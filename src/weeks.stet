@@ -1,0 +1,63 @@
+// The quilter's working hours, a week at a time.
+import calls { Edit, Seen }
+import time { Date }
+import server/backend { Now, Staff }
+import ../share/dates
+import ../share/hours { Week }
+import ./state { State }
+
+pub data WeekHours { key monday: Date, days: Week, is_entered: Bool }
+pub data WeeksPage { today: Date, usual: Week, weeks: List<WeekHours>, has_later: Bool }
+
+pub type PageNumber = Int where 0 <= it <= 99
+
+const weeks_per_page = 12
+
+fn week_hours(db: State, monday: Date) -> WeekHours {
+  WeekHours { monday, days: db.week_of(monday), is_entered: db.weeks.has(monday) }
+}
+
+// The Monday of each week that can have a promise in it, starting with this one.
+fn open_weeks(today: Date) -> List<Date> {
+  today.monday().through(dates.last_to_ask_for(today)).filter(day => day == day.monday())
+}
+
+export query list(_: Staff, db: State, now: Now, page: PageNumber) -> WeeksPage {
+  today = db.today(now)
+  mondays = open_weeks(today)
+  start = min(page * weeks_per_page, mondays.size)
+  end = min(start + weeks_per_page, mondays.size)
+  WeeksPage {
+    today,
+    usual: db.studio.usual_week,
+    weeks: mondays[start..end].map(monday => week_hours(db, monday)),
+    has_later: end < mondays.size,
+  }
+}
+
+export mutation set_usual(_: Staff, edit db: State, change: Edit<Week>) -> Week {
+  db.studio.usual_week = change.over(db.studio.usual_week)
+  db.studio.usual_week
+}
+
+export mutation set(_: Staff, edit db: State, now: Now, monday: Date, change: Edit<Week>) -> Week {
+  check_is_open(monday, db.today(now))
+  days = change.over(db.week_of(monday))
+  db.weeks.put(monday, days)
+  days
+}
+
+// Puts a week back to the usual hours.
+export mutation reset(_: Staff, edit db: State, now: Now, seen: Seen<WeekHours>) {
+  monday = seen.value.monday
+  check_is_open(monday, db.today(now))
+  seen.check_unchanged(week_hours(db, monday))
+  db.weeks.remove(monday)
+}
+
+fn check_is_open(monday: Date, today: Date) {
+  if monday < today.monday() { fail calls.invalid("That week is over.") }
+  if not open_weeks(today).has(monday) {
+    fail calls.invalid("Choose a week that starts on a Monday in the next two years.")
+  }
+}
