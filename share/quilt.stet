@@ -1,5 +1,4 @@
 // How a customer describes a quilt. A form shows the message that follows each `where`.
-import json { Json }
 
 pub type Title = Text
   where not it.is_blank() and it.char_count() <= 80, "Name the quilt, in up to 80 characters."
@@ -42,6 +41,3 @@ pub data Details {
   color: Color = :indigo,
   notes: Notes = "",
 }
-
-// This is saved just as the page sends it, so it has only what a customer may see and set.
-pub Details is Json

@@ -10,6 +10,13 @@
 .brand { font-family: var(--font-heading) }
 .short-form { max-width: 30rem }
 .pair { display: grid; grid-template-columns: 1fr 1fr; gap: 1rem }
+.as-typed { white-space: pre-line; overflow-wrap: anywhere }
+.quilt-link { display: inline-flex; align-items: center; gap: .6rem; vertical-align: middle; font-weight: 600 }
+
+/* A few fields, with their buttons beside them. */
+.inline-form { display: flex; flex-flow: row wrap; align-items: start; gap: .75rem }
+.inline-form > div { flex: 0 1 11rem }
+.inline-form > button { margin-top: 1.75rem }
 
 .sign-in { width: 100%; max-width: 24rem; margin-inline: auto }
 .signed-out { visibility: hidden }

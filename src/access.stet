@@ -1,7 +1,7 @@
 // Who may see and do what. Queries and mutations get their quilts from these functions, and don't
 // test the user themselves.
 import calls
-import server/backend { User }
+import server/backend { Staff, User }
 import server/private_rows { Private }
 import ../share/quilt { Details }
 import ./job { Job }
@@ -24,13 +24,31 @@ pub fn open<T>(user: User, stored: Private<T>) -> read T? {
 // Another customer's quilt gets the same answer as one that doesn't exist.
 pub fn quilt(db: State, user: User, id: Str) -> Quilt {
   stored = db.details.get(id) else fail no_such_quilt()
-  details = open(user, stored) else fail no_such_quilt()
+  details = open(user, stored)?.details else fail no_such_quilt()
   Quilt { id, job: db.jobs.get(id) else panic("both rows are added together"), details }
 }
 
-// The user's own quilts, newest first.
+pub fn is_own(user: User, quilt: Quilt) -> Bool { quilt.job.customer_id == user.id }
+
+// For what even the quilter can't do in a customer's place.
+pub fn own_quilt(db: State, user: User, id: Str) -> Quilt {
+  found = quilt(db, user, id)
+  if not is_own(user, found) {
+    fail calls.forbidden("Only the quilt's customer can do that.")
+  }
+
+  found
+}
+
 pub fn own_quilts(db: State, user: User) -> List<Quilt> {
-  ids = db.jobs.all_with_key(it => it.customer, user.id).keys()
+  newest_first(db, user, db.jobs.all_with_key(it => it.customer, user.id).keys())
+}
+
+pub fn all_quilts(db: State, staff: Staff) -> List<Quilt> {
+  newest_first(db, User.of_staff(staff), db.jobs.all().keys())
+}
+
+fn newest_first(db: State, user: User, ids: [Text]) -> List<Quilt> {
   ids.map(id => quilt(db, user, id)).sorted_by(it => it.job.requested_at).reversed()
 }
 

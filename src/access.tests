@@ -60,6 +60,8 @@ fn set_up_users(name: Str) -> Customer {
     staff_only: [
       "/_calls/people/*",
       "/_calls/weeks/*",
+      "/_calls/work/*",
+      "/_calls/workroom/*",
       "/_calls/studio/* except /_calls/studio/settings",
     ],
     refused: [(signed_out, "/_calls/account/me")],

@@ -1,28 +1,33 @@
 // A customer adds their quilts, and looks at them.
-import calls
+import calls { Edit }
 import codec
 import time { Date }
 import server/backend { After, Now, Tx, User }
 import server/private_rows { Private }
 import ../share/dates
 import ../share/quilt { Details }
-import ./access { Quilt }
+import ./access
 import ./job { Job }
-import ./state { State }
+import ./state { Description, State }
+import ./summary { Summary }
 
-// A quilt as its customer sees it.
-pub data Summary { key id: Text, details: Details, wanted: Date }
-
-fn summary(quilt: Quilt) -> Summary {
-  Summary { id: quilt.id, details: quilt.details, wanted: quilt.job.wanted }
-}
+pub data QuiltPage { quilt: Summary, is_mine: Bool, may_edit: Bool }
 
 export query mine(user: User, db: State) -> List<Summary> {
-  access.own_quilts(db, user).map(summary)
+  summary.of_all(db, access.own_quilts(db, user))
+}
+
+export query one(user: User, db: State, id: Text) -> QuiltPage {
+  quilt = access.quilt(db, user, id)
+  is_mine = access.is_own(user, quilt)
+  QuiltPage {
+    quilt: summary.of(db, quilt),
+    is_mine,
+    may_edit: is_mine and quilt.job.stage is :requested,
+  }
 }
 
 // The id is random, since one from `tx.new_id()` would let a customer count the others' quilts.
-// allow(mass-assignment): a customer sets all of their quilt's Details.
 export mutation add(user: User, details: Details, wanted: Date) -> After<NewQuilt, Text> {
   access.check_is_customer(user)
   After(NewQuilt { id: codec.hex(Random.bytes(16)), details, wanted })
@@ -34,9 +39,20 @@ NewQuilt is backend.Change {
   fn save(self, _user: User, edit db: State, edit tx: Tx) -> Text {
     check_wanted(@wanted, db.today(tx.now))
     db.jobs.insert(@id, Job { customer_id: tx.user_id, requested_at: tx.now, wanted: @wanted })
-    db.details.insert(@id, Private(tx.user_id, @details))
+    db.details.insert(@id, Private(tx.user_id, Description { details: @details }))
     @id
   }
+}
+
+export mutation describe(user: User, edit db: State, id: Text, change: Edit<Details>) -> Details {
+  quilt = access.own_quilt(db, user, id)
+  if quilt.job.stage is not :requested {
+    fail calls.invalid("The estimate rests on this description, so ask the quilter about a change.")
+  }
+
+  details = change.over(quilt.details)
+  db.details.put(id, Private(user.id, Description { details }))
+  details
 }
 
 pub fn check_wanted(wanted: Date, today: Date) {

@@ -1,7 +1,8 @@
 import test_tabs { css }
-import server/scenarios { anonymous, kill, start }
+import server/scenarios { TestClient, anonymous, becomes_true, kill, start }
 import ./account { joined, signed_in }
 import ./main { play }
+import ./work { estimate_as }
 
 // Scenes begin on Monday, March 1.
 pub fn march(day: Int) -> Date {
@@ -9,6 +10,8 @@ pub fn march(day: Int) -> Date {
 }
 
 pub fn described(title: Str) -> Details { Details { title, width: 60, length: 80 } }
+
+pub fn shown(client: TestClient, id: Str) -> Summary { client.send(Server.quilts.one(id)).quilt }
 
 test "a quilt is added once, even if it's sent again after the server is killed" with scenarios {
   play(() => {
@@ -37,6 +40,18 @@ test "only a customer adds a quilt, for a date from tomorrow to two years ahead"
   })
 }
 
+test "another customer's quilt looks just like one that doesn't exist" with scenarios {
+  play(() => {
+    (rings, bo) = (described("Rings"), joined("bo"))
+    id = joined("ann").send(Server.quilts.add(rings, march(20)))
+    for asked in [id, "no-such-id"] {
+      expect shown(bo, asked) fails e and e.message == "We can't find that quilt."
+      expect bo.send(Server.quilts.describe(asked, Edit.of(rings, described("Mine")))) fails e
+        and e.message == "We can't find that quilt."
+    }
+  })
+}
+
 // ## Through the page
 
 test "a customer adds a quilt, and lists only their own, newest first" with scenarios, test_tabs {
@@ -60,5 +75,24 @@ test "a customer adds a quilt, and lists only their own, newest first" with scen
     tab.visit("/")
     expect tab.texts(css(".quilt-card h2")) == ["Wedding rings", "Baby quilt"]
     expect tab.has_text(css(".quilt-card", showing: "Wedding rings"), "90 × 100 in · Edge to edge")
+  })
+}
+
+test "only its customer changes a description, and only until the estimate"
+    with scenarios, test_tabs {
+  play(() => {
+    (ann, quilter) = (joined("ann"), signed_in("quilter"))
+    id = ann.send(Server.quilts.add(described("Rings"), march(20)))
+    tab = ann.open_tab("/quilts/{id}")
+    tab.click("Change the description")
+    tab.type("Width in inches", "72")
+    tab.click("Save")
+    expect tab.is_visible("72 × 80 in · Edge to edge")
+
+    renaming = Server.quilts.describe(id, Edit.of(shown(ann, id).details, described("Other")))
+    expect quilter.send(renaming) fails e and e.kind is :forbidden
+    estimate_as(quilter, id, 5)
+    expect ann.send(renaming) fails e and e.message.starts_with("The estimate rests on")
+    expect becomes_true(5s, () => not tab.is_visible("Change the description"))
   })
 }

@@ -9,6 +9,8 @@ import ./reset
 import ./state { database }
 import ./studio
 import ./weeks
+import ./work
+import ./workroom
 
 // To keep one user from filling the server, add `calls_per_tenant` (`stet doc OVERLOAD`).
 pub fn config() -> http.Config {
@@ -25,6 +27,8 @@ pub fn add(edit router: backend.Router) {
   reset.add_routes(edit router)
   studio.add_routes(edit router)
   weeks.add_routes(edit router)
+  work.add_routes(edit router)
+  workroom.add_routes(edit router)
   backend.add_sign_out(edit router, database)
   router.background(() => account_mail.send_codes(database))
   router.background(() => account_mail.send_links(database))

@@ -6,16 +6,19 @@ import ../share/hours { week_off }
 import ./job { Job }
 import ./quilts { described, march }
 import ./roles { Role }
+import ./state { Description }
 
 fn job_of(customer_id: Str) -> Job {
   Job { customer_id, requested_at: Moment.epoch(), wanted: march(20) }
 }
 
+fn titled(title: Str) -> Description { Description { details: described(title) } }
+
 // Ann has one quilt.
 fn sample_state() -> State {
   var sample = State {}
   sample.jobs.insert("rings", job_of("ann"))
-  sample.details.insert("rings", Private("ann", described("Rings")))
+  sample.details.insert("rings", Private("ann", titled("Rings")))
   sample
 }
 
@@ -51,8 +54,8 @@ test "a customer can't change another's job" {
 }
 
 test "only its customer describes a quilt" {
-  expect objection("ann", db => db.details.put("rings", Private("ann", described("New")))) is none
-  renamed = Private(each("ann", "bo"), described("New"))
+  expect objection("ann", db => db.details.put("rings", Private("ann", titled("New")))) is none
+  renamed = Private(each("ann", "bo"), titled("New"))
   expect objection(each("bo", "quilter"), db => db.details.put("rings", renamed))
     == "only its customer describes a quilt"
 }

@@ -23,6 +23,9 @@ pub data Studio {
   usual_week: Week = week_off,
 }
 
+// A customer sets all of Details, so anything that they may not set goes beside it.
+pub data Description { details: Details }
+
 pub data JobIndexes { customer: store.Index<Text> }
 
 pub JobIndexes is store.Indexes<Text, Job> {
@@ -38,7 +41,7 @@ pub type State {
 
   // Each quilt has a row in both of these, under its id. The private one is its customer's.
   pub jobs: store.Table<Text, Job, store.InMemory, JobIndexes> = store.Table(),
-  pub details: store.Table<Text, Private<Details>> = store.Table(),
+  pub details: store.Table<Text, Private<Description>> = store.Table(),
 }
 
 pub State is store.Tables

@@ -3,10 +3,12 @@ import calls { CallError }
 import site
 import ./layout { Layout, VisitorLayout }
 import ./account_screen
+import ./all_quilts_screen
 import ./hours_screen
 import ./my_quilts_screen
 import ./people_screen
 import ./quilt_form_screens
+import ./quilt_screen
 import ./reset_screens
 import ./sign_in { SignInForm }
 import ./studio_screen

@@ -2,3 +2,8 @@
 .quilt-card { position: relative; display: flex; align-items: start; gap: 1.25rem; margin: 0 }
 .quilt-card > div { display: grid; justify-items: start; gap: .3rem; min-width: 0 }
 .quilt-card h2 { overflow-wrap: anywhere }
+.quilt-card:hover { border-color: var(--primary) }
+.quilt-card h2 a { color: inherit; text-decoration: none }
+
+/* The title's link covers the whole card. */
+.quilt-card h2 a::after { content: ""; position: absolute; inset: 0 }

@@ -2,9 +2,11 @@
 import icons { Icon }
 import time { Date }
 import ../../src/account
-import ../../src/quilts { Summary }
+import ../../src/quilts
+import ../../src/summary { Summary }
 import ./layout { Shell }
 import ./quilt_picture { QuiltPicture }
+import ./status_badge { StatusBadge }
 import ./words
 
 view MyQuilts() at "/" in Shell {
@@ -31,9 +33,10 @@ view QuiltCard(quilt: Summary, today: Date) {
   <li class="card quilt-card">
     <QuiltPicture details={quilt.details}/>
     <div>
-      <h2>{quilt.details.title}</h2>
+      <h2><a href="/quilts/{quilt.id}">{quilt.details.title}</a></h2>
       <p class="muted">{words.size_and_style(quilt.details)}</p>
-      <p>"Wanted by {words.day(quilt.wanted, today)}"</p>
+      <StatusBadge quilt={quilt}/>
+      <p>"Asked for {words.day(quilt.wanted, today)}"</p>
     </div>
   </li>
 }

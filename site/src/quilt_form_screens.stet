@@ -20,8 +20,8 @@ view NewQuilt() at "/quilts/new" in Shell {
     edits={edit @draft}
     key={1}
     on.submit={
-      _ = await Server.quilts.add(form)
-      router.push("/")
+      id = await Server.quilts.add(form)
+      router.push("/quilts/{id}")
     }
   >
     <DetailFields draft={edit @draft}/>
@@ -29,6 +29,29 @@ view NewQuilt() at "/quilts/new" in Shell {
     <footer>
       <button type="button" on.click={router.push("/")}>"Cancel"</button>
       <button class="primary">"Add this quilt"</button>
+    </footer>
+  </form>
+}
+
+view EditQuilt(id: Text) at "/quilts/{id}/edit" in Shell {
+  live page = await Server.quilts.one(id)
+  var draft = Draft.of(@page.quilt.details)
+
+  <title>"Change the description"</title>
+  <h1>"Change the description"</h1>
+  <form
+    class="card quilt-form"
+    edits={edit @draft}
+    key={id}
+    on.submit={
+      await Server.quilts.describe(id, form)
+      router.push("/quilts/{id}")
+    }
+  >
+    <DetailFields draft={edit @draft}/>
+    <footer>
+      <button type="button" on.click={router.push("/quilts/{id}")}>"Cancel"</button>
+      <button class="primary">"Save"</button>
     </footer>
   </form>
 }
