@@ -12,6 +12,8 @@
 .pair { display: grid; grid-template-columns: 1fr 1fr; gap: 1rem }
 .as-typed { white-space: pre-line; overflow-wrap: anywhere }
 .quilt-link { display: inline-flex; align-items: center; gap: .6rem; vertical-align: middle; font-weight: 600 }
+.big-date { font: 600 clamp(1.5rem, 5vw, 2.1rem) / 1.15 var(--font-heading) }
+.offer { align-items: start; justify-items: start }
 
 /* A few fields, with their buttons beside them. */
 .inline-form { display: flex; flex-flow: row wrap; align-items: start; gap: .75rem }

@@ -3,8 +3,10 @@ import server/scenarios { anonymous }
 import server/two_worlds
 import ./account { joined, signed_in }
 import ./main { play }
+import ./offers { promised }
 import ./people { invited }
 import ./quilts { described, march }
+import ./weeks { working_quilter }
 
 // This fails if a customer can see or change what's another's, or use what's only for the quilter.
 // It finds each export by itself.
@@ -50,10 +52,11 @@ test "Bo can't tell that Ann has added a quilt" with scenarios {
 
 // This is called for each of two customers, on one server.
 fn set_up_users(name: Str) -> Customer {
-  (user, signed_out, quilter) = (joined(name), joined("old-{name}"), signed_in("quilter"))
+  (user, signed_out, quilter) = (joined(name), joined("old-{name}"), working_quilter())
   expect signed_out.post("/_calls/sign_out", "").status() == 204
   (leaver, leaver_id) = invited("left-{name}", :quilter)
-  _ = user.send(Server.quilts.add(described("{name}'s quilt"), march(20)))
+  _ = user.send(Server.quilts.add(described("{name}'s new top"), march(20)))
+  _ = promised(quilter, user, "{name}'s quilt", 4, 26)
   Customer {
     people: [user],
     staff: [copy quilter],

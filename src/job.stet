@@ -2,14 +2,33 @@
 // apart in private tables.
 import time { Date }
 import ../share/hours { JobHours }
+import ./schedule { Promise, Request }
 
-pub type Stage = requested | estimated(hours_left: JobHours)
+pub type Stage =
+  | requested
+  | estimated(hours_left: JobHours)
+  | promised(due: Date, hours_left: JobHours)
 
 pub data Job { customer_id: Text, requested_at: Moment, wanted: Date, stage: Stage = :requested }
 
 pub fn Job.hours_left(self) -> JobHours? {
   match @stage {
-    :estimated(hours_left) => hours_left
+    :estimated(hours_left) | :promised(_, hours_left) => hours_left
     else => none
   }
+}
+
+// The promised date, for as long as the promise is still to be kept.
+pub fn Job.due(self) -> Date? {
+  if @stage is :promised(due, _) { due } else { none }
+}
+
+pub fn Job.promise(self, id: Str) -> Promise? {
+  :promised(due, hours_left) = @stage else return none
+  Promise { quilt_id: id, due: due.day_number(), hours_left }
+}
+
+// Returns none unless the job can be given a date.
+pub fn Job.request(self, id: Str) -> Request? {
+  Request { quilt_id: id, hours_left: try @hours_left(), held: @promise(id)?.due }
 }

@@ -8,20 +8,22 @@ import ../share/dates
 import ../share/quilt { Details }
 import ./access
 import ./job { Job }
+import ./offers { Offers }
 import ./state { Description, State }
 import ./summary { Summary }
 
-pub data QuiltPage { quilt: Summary, is_mine: Bool, may_edit: Bool }
+pub data QuiltPage { quilt: Summary, offers: Offers, is_mine: Bool, may_edit: Bool }
 
 export query mine(user: User, db: State) -> List<Summary> {
   summary.of_all(db, access.own_quilts(db, user))
 }
 
-export query one(user: User, db: State, id: Text) -> QuiltPage {
+export query one(user: User, db: State, now: Now, id: Text) -> QuiltPage {
   quilt = access.quilt(db, user, id)
   is_mine = access.is_own(user, quilt)
   QuiltPage {
     quilt: summary.of(db, quilt),
+    offers: offers.for_job(db, now, id, quilt.job),
     is_mine,
     may_edit: is_mine and quilt.job.stage is :requested,
   }

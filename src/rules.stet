@@ -1,5 +1,6 @@
 // What each of the rules in `State.rules` tests. Each compares the saved data before a change with
 // the data after it.
+import ./planning
 import ./state { State }
 
 pub fn sets_only_own_name(before: State, after: State, user_id: Str) -> Bool {
@@ -25,4 +26,35 @@ pub fn describes_only_own_quilts(before: State, after: State, user_id: Str) -> B
 
 pub fn leaves_studio_alone(before: State, after: State) -> Bool {
   after.studio == before.studio and after.weeks.all_changes(before.weeks, (_, _, _) => false)
+}
+
+pub fn leaves_estimates_alone(before: State, after: State) -> Bool {
+  after.jobs.all_changes(before.jobs, (_, old_job, new_job) => {
+    hours = new_job?.hours_left() else return true
+    old_job?.hours_left() == hours
+  })
+}
+
+pub fn sets_only_own_dates(before: State, after: State, user_id: Str) -> Bool {
+  after.jobs.all_changes(before.jobs, (_, old_job, new_job) => {
+    due = new_job?.due() else return true
+    old_job?.due() == due or old_job?.customer_id == user_id
+  })
+}
+
+pub fn new_dates_harm_nobody(before: State, after: State, now: Moment) -> Bool {
+  after.jobs.all_changes(before.jobs, (id, old_job, new_job) => {
+    due = new_job?.due() else return true
+    old_job?.due() == due or harms_nobody(before, after, now, id)
+  })
+}
+
+// This compares the whole schedule before and after, and doesn't ask `fits`, so that it would catch
+// a mistake there.
+fn harms_nobody(before: State, after: State, now: Moment, dated_id: Str) -> Bool {
+  (old_schedule, new_schedule) = (planning.schedule(before, now), planning.schedule(after, now))
+  new_schedule.promises.all(promise => {
+    allowed = if promise.quilt_id == dated_id { 0 } else { old_schedule.shortfall(promise.due) }
+    new_schedule.shortfall(promise.due) <= allowed
+  })
 }

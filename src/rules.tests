@@ -3,7 +3,7 @@
 import server/private_rows { Private }
 import server/saved_state
 import ../share/hours { week_off }
-import ./job { Job }
+import ./job { Job, Stage }
 import ./quilts { described, march }
 import ./roles { Role }
 import ./state { Description }
@@ -14,10 +14,14 @@ fn job_of(customer_id: Str) -> Job {
 
 fn titled(title: Str) -> Description { Description { details: described(title) } }
 
-// Ann has one quilt.
+fn at_stage(customer_id: Str, stage: Stage) -> Job { Job { ..job_of(customer_id), stage } }
+
+// Ann's quilt takes 12 of the 20 hours until Friday, March 5. Bo's has an estimate and no date.
 fn sample_state() -> State {
   var sample = State {}
-  sample.jobs.insert("rings", job_of("ann"))
+  sample.studio.usual_week = [4, 4, 4, 4, 4, 0, 0]
+  sample.jobs.insert("rings", at_stage("ann", :promised(march(5), 12)))
+  sample.jobs.insert("stars", at_stage("bo", :estimated(9)))
   sample.details.insert("rings", Private("ann", titled("Rings")))
   sample
 }
@@ -47,7 +51,7 @@ test "a quilt stays with the customer who added it" {
 }
 
 test "a customer can't change another's job" {
-  sooner = Job { ..job_of("ann"), wanted: march(9) }
+  sooner = Job { ..at_stage("ann", :promised(march(5), 12)), wanted: march(9) }
   expect objection("ann", db => db.jobs.put("rings", sooner)) is none
   expect objection("bo", db => db.jobs.put("rings", sooner))
     == "a customer can't change another's job"
@@ -66,4 +70,30 @@ test "only the quilter runs the studio" {
   expect objection("ann", db => db.studio.time_zone = "Asia/Tokyo") == rule
   expect objection("quilter", db => db.weeks.put(march(1), week_off)) is none
   expect objection("ann", db => db.weeks.put(march(1), week_off)) == rule
+}
+
+fn set_stage(edit db: State, id: Str, stage: Stage) {
+  _ = db.jobs.update(id, job => { job.stage = stage })
+}
+
+test "only its customer sets or moves a quilt's date" {
+  rule = "only its customer sets or moves a quilt's date"
+  later = Stage.promised(march(12), 12)
+  expect objection("ann", db => set_stage(edit db, "rings", later)) is none
+  expect objection("quilter", db => set_stage(edit db, "rings", later)) == rule
+  expect objection("quilter", db => set_stage(edit db, "stars", :promised(march(12), 9))) == rule
+}
+
+test "a new date can be kept, and makes no other quilt late" {
+  rule = "a new date can be kept, and makes no other quilt late"
+  expect objection("bo", db => set_stage(edit db, "stars", :promised(march(8), 9))) is none
+  expect objection("bo", db => set_stage(edit db, "stars", :promised(march(3), 9))) == rule
+  expect objection("ann", db => set_stage(edit db, "rings", :promised(march(2), 12))) == rule
+}
+
+test "only the quilter says how much work a quilt needs" {
+  shorter = Stage.promised(march(5), 1)
+  expect objection("quilter", db => set_stage(edit db, "rings", shorter)) is none
+  expect objection("ann", db => set_stage(edit db, "rings", shorter))
+    == "only the quilter says how much work a quilt needs"
 }

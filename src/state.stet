@@ -26,10 +26,13 @@ pub data Studio {
 // A customer sets all of Details, so anything that they may not set goes beside it.
 pub data Description { details: Details }
 
-pub data JobIndexes { customer: store.Index<Text> }
+pub data JobIndexes { customer: store.Index<Text>, due: store.Index<Date> }
 
 pub JobIndexes is store.Indexes<Text, Job> {
-  fn add_keys(edit self, _id: Text, job: Job) { @customer.add(job.customer_id) }
+  fn add_keys(edit self, _id: Text, job: Job) {
+    @customer.add(job.customer_id)
+    if job.due() is some(due) { @due.add(due) }
+  }
 }
 
 pub type State {
@@ -91,6 +94,23 @@ pub State is saved_state.Stored {
       is_quilter or rules.changes_only_own_jobs(before, after, user_id),
     )
     proved require kept_own_jobs
+
+    kept_dates = tx.keeps_rule(
+      "only its customer sets or moves a quilt's date",
+      rules.sets_only_own_dates(before, after, user_id),
+    )
+    proved require kept_dates
+
+    tx.guard_rule(
+      "a new date can be kept, and makes no other quilt late",
+      rules.new_dates_harm_nobody(before, after, tx.now),
+    )
+
+    kept_estimates = tx.keeps_rule(
+      "only the quilter says how much work a quilt needs",
+      is_quilter or rules.leaves_estimates_alone(before, after),
+    )
+    proved require kept_estimates
 
     kept_studio = tx.keeps_rule(
       "only the quilter runs the studio",

@@ -16,6 +16,7 @@ pub data Summary {
   details: Details,
   status: Status,
   wanted: Date,
+  due: Date?,
   hours_left: JobHours?,
 }
 
@@ -28,6 +29,7 @@ pub fn of(db: State, quilt: Quilt) -> Summary {
     details: quilt.details,
     status: status_of(quilt.job),
     wanted: quilt.job.wanted,
+    due: quilt.job.due(),
     hours_left: quilt.job.hours_left(),
   }
 }
@@ -36,6 +38,7 @@ fn status_of(job: Job) -> Status {
   match job.stage {
     :requested => :awaiting_estimate
     :estimated(_) => :choosing_date
+    :promised(_, _) => :in_line
   }
 }
 

@@ -2,6 +2,8 @@
 import time { Date }
 import ../../src/quilts { QuiltPage }
 import ../../src/studio
+import ./offer_card { AskForm, FirstOffer, NewOffer }
+import ./words
 
 pub view CustomerPanel(page: QuiltPage, today: Date) {
   if page.quilt.status is :awaiting_estimate {
@@ -12,7 +14,16 @@ pub view CustomerPanel(page: QuiltPage, today: Date) {
       </p>
       <Directions/>
     </div>
+  } else if page.quilt.status is :choosing_date {
+    <FirstOffer quilt={page.quilt} offers={page.offers} today={today}/>
+  } else if page.quilt.due is some(due) {
+    <div class="card stack offer">
+      <h2>"Promised for"</h2>
+      <p class="big-date">{words.long_day(due)}</p>
+      <NewOffer quilt={page.quilt} offer={page.offers.asked} today={today}/>
+    </div>
   }
+  <AskForm quilt={page.quilt} today={today}/>
 }
 
 view Directions() {

@@ -36,7 +36,11 @@ view QuiltCard(quilt: Summary, today: Date) {
       <h2><a href="/quilts/{quilt.id}">{quilt.details.title}</a></h2>
       <p class="muted">{words.size_and_style(quilt.details)}</p>
       <StatusBadge quilt={quilt}/>
-      <p>"Asked for {words.day(quilt.wanted, today)}"</p>
+      if quilt.due is some(due) {
+        <p>"Promised for " <b>{words.day(due, today)}</b></p>
+      } else {
+        <p>"Asked for {words.day(quilt.wanted, today)}"</p>
+      }
     </div>
   </li>
 }

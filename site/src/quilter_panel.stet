@@ -6,6 +6,7 @@ import ../../src/quilts { QuiltPage }
 import ../../src/summary { Summary }
 import ../../src/work
 import ./layout { Field }
+import ./words
 
 pub view QuilterPanel(page: QuiltPage, today: Date) {
   quilt = page.quilt
@@ -18,9 +19,21 @@ pub view QuilterPanel(page: QuiltPage, today: Date) {
     </div>
     :choosing_date => <div class="card stack">
       <h2>"Waiting for {quilt.customer} to accept a date"</h2>
+      <p>
+        match page.offers.asked {
+          some(offer) => "They're being offered {words.day(offer.date, today)}."
+          none => "No date fits, so there's no offer. Add working hours to make room."
+        }
+      </p>
       <EstimateForm quilt={quilt} label="Hours it will take"/>
     </div>
-    else => {}
+    else => if quilt.due is some(due) {
+      <div class="card stack offer">
+        <h2>"Promised for"</h2>
+        <p class="big-date">{words.long_day(due)}</p>
+        <EstimateForm quilt={quilt} label="Hours still to go"/>
+      </div>
+    }
   }
 }
 

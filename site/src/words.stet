@@ -10,6 +10,8 @@ pub fn day(date: Date, today: Date) -> Text {
   "{locale.date(date, :short_weekday)}, {rest}"
 }
 
+pub fn long_day(date: Date) -> Text { locale.date(date, :full) }
+
 // As in "Mar 8 – 14", or "Mar 29 – Apr 4".
 pub fn week(monday: Date, today: Date) -> Text {
   sunday = dates.days_after(monday, 6)
