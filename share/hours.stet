@@ -2,6 +2,7 @@
 
 pub type Hours = Decimal(1)
 pub type DayHours = Hours where 0 <= it <= 24, "Enter hours from 0 to 24, such as 6 or 2.5."
+pub type SessionHours = Hours where 0 < it <= 24, "Enter hours from 0.1 to 24, such as 6 or 2.5."
 pub type JobHours = Hours where 0 < it <= 999, "Enter hours from 0.1 to 999, such as 6 or 2.5."
 
 // The hours for each day, from Monday to Sunday.

@@ -9,3 +9,6 @@ pub table Status    | label: Str          | tone: Literal {
   collected         | "Picked up"         | "plain"
   withdrawn         | "Withdrawn"         | "plain"
 }
+
+// Whether there's still quilting to be done.
+pub fn Status.is_open(self) -> Bool { self is not (:ready | :collected | :withdrawn) }

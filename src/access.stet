@@ -4,7 +4,7 @@ import calls
 import server/backend { Staff, User }
 import server/private_rows { Private }
 import ../share/quilt { Details }
-import ./job { Job }
+import ./job { Job, Session }
 import ./roles
 import ./state { State }
 
@@ -50,6 +50,12 @@ pub fn all_quilts(db: State, staff: Staff) -> List<Quilt> {
 
 fn newest_first(db: State, user: User, ids: [Text]) -> List<Quilt> {
   ids.map(id => quilt(db, user, id)).sorted_by(it => it.job.requested_at).reversed()
+}
+
+// A customer gets none, since their ids would count the work on other people's quilts.
+pub fn sessions(db: State, user: User, quilt: Quilt) -> List<(Text, Session)> {
+  if not roles.is_quilter(user.role) { return [] }
+  db.sessions.all().under(quilt.id).reversed().map(row => (row.key().1, row.value()))
 }
 
 pub fn check_is_customer(user: User) {

@@ -1,15 +1,24 @@
 // A job is a quilt as the schedule sees it. What the quilt is, and what's said about it, are kept
 // apart in private tables.
 import time { Date }
-import ../share/hours { JobHours }
+import ../share/hours { JobHours, SessionHours }
 import ./schedule { Promise, Request }
 
 pub type Stage =
   | requested
   | estimated(hours_left: JobHours)
   | promised(due: Date, hours_left: JobHours)
+  | finished
+  | collected
+  | withdrawn
 
 pub data Job { customer_id: Text, requested_at: Moment, wanted: Date, stage: Stage = :requested }
+
+// A stretch of the quilter's work on one job.
+pub data Session { day: Date, hours: SessionHours }
+
+// Whether there's still quilting to be done.
+pub fn Job.is_open(self) -> Bool { @stage is not (:finished | :collected | :withdrawn) }
 
 pub fn Job.hours_left(self) -> JobHours? {
   match @stage {

@@ -47,6 +47,7 @@ fn is_worth_moving(wanted: Date, due: Date, offered: Date, is_at_risk: Bool) -> 
 // This changes what's offered, and never what has been promised.
 export mutation ask_for(user: User, edit db: State, edit tx: Tx, id: Text, wanted: Date) {
   job = access.own_quilt(db, user, id).job
+  if not job.is_open() { fail calls.invalid("This quilt isn't waiting for a date.") }
   quilts.check_wanted(wanted, db.today(tx.now))
   db.jobs.put(id, Job { ..job, wanted })
 }

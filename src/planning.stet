@@ -15,7 +15,7 @@ pub fn calendar(db: State, now: Moment) -> Calendar {
   at = today.weekday() - 1
   Calendar {
     today: today.day_number(),
-    left_today: days[at],
+    left_today: max(0, days[at] - db.hours_logged_on(today)),
     later_days: days[at + 1..at + 1 + dates.days_ahead],
   }
 }

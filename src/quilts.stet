@@ -1,18 +1,28 @@
 // A customer adds their quilts, and looks at them.
-import calls { Edit }
+import calls { Edit, Seen }
 import codec
 import time { Date }
 import server/backend { After, Now, Tx, User }
 import server/private_rows { Private }
 import ../share/dates
+import ../share/hours { Hours }
 import ../share/quilt { Details }
-import ./access
+import ./access { Quilt }
 import ./job { Job }
 import ./offers { Offers }
 import ./state { Description, State }
 import ./summary { Summary }
 
-pub data QuiltPage { quilt: Summary, offers: Offers, is_mine: Bool, may_edit: Bool }
+pub data LoggedSession { key id: Text, day: Date, hours: Hours }
+
+pub data QuiltPage {
+  quilt: Summary,
+  offers: Offers,
+  sessions: List<LoggedSession>,
+  is_mine: Bool,
+  may_edit: Bool,
+  may_withdraw: Bool,
+}
 
 export query mine(user: User, db: State) -> List<Summary> {
   summary.of_all(db, access.own_quilts(db, user))
@@ -24,9 +34,17 @@ export query one(user: User, db: State, now: Now, id: Text) -> QuiltPage {
   QuiltPage {
     quilt: summary.of(db, quilt),
     offers: offers.for_job(db, now, id, quilt.job),
+    sessions: access.sessions(db, user, quilt).map(((session_id, session)) => {
+      LoggedSession { id: session_id, day: session.day, hours: session.hours }
+    }),
     is_mine,
     may_edit: is_mine and quilt.job.stage is :requested,
+    may_withdraw: is_mine and is_unstarted(db, quilt),
   }
+}
+
+fn is_unstarted(db: State, quilt: Quilt) -> Bool {
+  quilt.job.is_open() and db.hours_done(quilt.id) == 0
 }
 
 // The id is random, since one from `tx.new_id()` would let a customer count the others' quilts.
@@ -55,6 +73,17 @@ export mutation describe(user: User, edit db: State, id: Text, change: Edit<Deta
   details = change.over(quilt.details)
   db.details.put(id, Private(user.id, Description { details }))
   details
+}
+
+// Gives up the quilt's place, which frees its hours for others.
+export mutation withdraw(user: User, edit db: State, seen: Seen<Summary>) {
+  quilt = access.own_quilt(db, user, seen.value.id)
+  seen.check_unchanged(summary.of(db, quilt))
+  if not is_unstarted(db, quilt) {
+    fail calls.invalid("It's too late to withdraw this quilt here, so please ask the quilter.")
+  }
+
+  db.jobs.put(quilt.id, Job { ..quilt.job, stage: :withdrawn })
 }
 
 pub fn check_wanted(wanted: Date, today: Date) {

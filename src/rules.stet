@@ -1,5 +1,6 @@
 // What each of the rules in `State.rules` tests. Each compares the saved data before a change with
 // the data after it.
+import ./job { Stage }
 import ./planning
 import ./state { State }
 
@@ -25,7 +26,9 @@ pub fn describes_only_own_quilts(before: State, after: State, user_id: Str) -> B
 }
 
 pub fn leaves_studio_alone(before: State, after: State) -> Bool {
-  after.studio == before.studio and after.weeks.all_changes(before.weeks, (_, _, _) => false)
+  after.studio == before.studio
+    and after.weeks.all_changes(before.weeks, (_, _, _) => false)
+    and after.sessions.all_changes(before.sessions, (_, _, _) => false)
 }
 
 pub fn leaves_estimates_alone(before: State, after: State) -> Bool {
@@ -33,6 +36,24 @@ pub fn leaves_estimates_alone(before: State, after: State) -> Bool {
     hours = new_job?.hours_left() else return true
     old_job?.hours_left() == hours
   })
+}
+
+pub fn stages_go_in_order(before: State, after: State, is_quilter: Bool) -> Bool {
+  after.jobs.all_changes(before.jobs, (_, old_job, new_job) => {
+    stage = new_job?.stage else return true
+    previous = old_job?.stage else return stage is :requested
+    previous == stage or may_follow(previous, stage, is_quilter)
+  })
+}
+
+// A promise can't lapse into an estimate, so it ends only when the quilt is finished or withdrawn.
+table may_follow(previous: Stage, next: Stage, is_quilter: Bool) -> Bool {
+  :requested or :estimated(_)      | :estimated(_)            | true => true
+  :estimated(_) or :promised(_, _) | :promised(_, _)          | _    => true
+  :promised(_, _)                  | :finished                | true => true
+  :finished                        | :collected               | true => true
+  :requested or :estimated(_) or :promised(_, _) | :withdrawn | _    => true
+  _                                | _                        | _    => false
 }
 
 pub fn sets_only_own_dates(before: State, after: State, user_id: Str) -> Bool {

@@ -3,7 +3,7 @@
 import server/private_rows { Private }
 import server/saved_state
 import ../share/hours { week_off }
-import ./job { Job, Stage }
+import ./job { Job, Session, Stage }
 import ./quilts { described, march }
 import ./roles { Role }
 import ./state { Description }
@@ -70,6 +70,8 @@ test "only the quilter runs the studio" {
   expect objection("ann", db => db.studio.time_zone = "Asia/Tokyo") == rule
   expect objection("quilter", db => db.weeks.put(march(1), week_off)) is none
   expect objection("ann", db => db.weeks.put(march(1), week_off)) == rule
+  session = Session { day: march(1), hours: 2 }
+  expect objection("ann", db => db.sessions.put(("rings", "1"), session)) == rule
 }
 
 fn set_stage(edit db: State, id: Str, stage: Stage) {
@@ -96,4 +98,14 @@ test "only the quilter says how much work a quilt needs" {
   expect objection("quilter", db => set_stage(edit db, "rings", shorter)) is none
   expect objection("ann", db => set_stage(edit db, "rings", shorter))
     == "only the quilter says how much work a quilt needs"
+}
+
+test "a quilt goes through its stages in order, and only the quilter finishes it" {
+  rule = "a quilt goes through its stages in order, and only the quilter finishes it"
+  expect objection("quilter", db => set_stage(edit db, "rings", :finished)) is none
+  expect objection("ann", db => set_stage(edit db, "rings", :withdrawn)) is none
+  expect objection("ann", db => set_stage(edit db, "rings", :finished)) == rule
+  expect objection("quilter", db => set_stage(edit db, "rings", :estimated(12))) == rule
+  expect objection("quilter", db => set_stage(edit db, "rings", :collected)) == rule
+  expect objection("bo", db => db.jobs.put("new", at_stage("bo", :estimated(1)))) == rule
 }

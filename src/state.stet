@@ -6,9 +6,9 @@ import server/members
 import server/private_rows { Private }
 import server/saved_state
 import server/store
-import ../share/hours { Week, week_off }
+import ../share/hours { Hours, Week, week_off }
 import ../share/quilt { Details }
-import ./job { Job }
+import ./job { Job, Session }
 import ./roles { Role }
 import ./rules
 
@@ -35,6 +35,12 @@ pub JobIndexes is store.Indexes<Text, Job> {
   }
 }
 
+pub data SessionIndexes { day: store.Index<Date> }
+
+pub SessionIndexes is store.Indexes<(Text, Text), Session> {
+  fn add_keys(edit self, _key: (Text, Text), session: Session) { @day.add(session.day) }
+}
+
 pub type State {
   pub studio: Studio = Studio {},
 
@@ -45,6 +51,9 @@ pub type State {
   // Each quilt has a row in both of these, under its id. The private one is its customer's.
   pub jobs: store.Table<Text, Job, store.InMemory, JobIndexes> = store.Table(),
   pub details: store.Table<Text, Private<Description>> = store.Table(),
+
+  // The key is the quilt's id, and then the session's.
+  pub sessions: store.Table<(Text, Text), Session, store.InMemory, SessionIndexes> = store.Table(),
 }
 
 pub State is store.Tables
@@ -69,7 +78,7 @@ pub State is saved_state.Stored {
   // nothing is saved. Those with a `proved require` are also proved for every mutation.
   fn rules(before: State, after: State, edit tx: saved_state.Tx) {
     // A new table won't compile until it's listed here, as a reminder to give it a rule.
-    State { studio: _, weeks: _, names: _, jobs: _, details: _ } = after
+    State { studio: _, weeks: _, names: _, jobs: _, details: _, sessions: _ } = after
 
     (user_id, is_quilter) = (tx.user_id, roles.is_quilter(tx.role))
 
@@ -94,6 +103,12 @@ pub State is saved_state.Stored {
       is_quilter or rules.changes_only_own_jobs(before, after, user_id),
     )
     proved require kept_own_jobs
+
+    kept_stages = tx.keeps_rule(
+      "a quilt goes through its stages in order, and only the quilter finishes it",
+      rules.stages_go_in_order(before, after, is_quilter),
+    )
+    proved require kept_stages
 
     kept_dates = tx.keeps_rule(
       "only its customer sets or moves a quilt's date",
@@ -127,3 +142,11 @@ pub fn State.today(self, now: Moment) -> Date {
 }
 
 pub fn State.week_of(self, monday: Date) -> Week { @weeks.get(monday) else @studio.usual_week }
+
+pub fn State.hours_logged_on(self, day: Date) -> Hours {
+  @sessions.all_with_key(it => it.day, day).values().sum(session => session.hours)
+}
+
+pub fn State.hours_done(self, quilt_id: Str) -> Hours {
+  @sessions.all().under(quilt_id).values().sum(session => session.hours)
+}

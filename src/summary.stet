@@ -2,7 +2,7 @@
 import calls { Seen }
 import time { Date }
 import server/backend { User }
-import ../share/hours { JobHours }
+import ../share/hours { Hours, JobHours }
 import ../share/quilt { Details }
 import ../share/status { Status }
 import ./access { Quilt }
@@ -17,28 +17,34 @@ pub data Summary {
   status: Status,
   wanted: Date,
   due: Date?,
+  hours_done: Hours,
   hours_left: JobHours?,
 }
 
 pub fn of_all(db: State, quilts: [Quilt]) -> List<Summary> { quilts.map(quilt => of(db, quilt)) }
 
 pub fn of(db: State, quilt: Quilt) -> Summary {
+  hours_done = db.hours_done(quilt.id)
   Summary {
     id: quilt.id,
     customer: account.name_of(db, quilt.job.customer_id),
     details: quilt.details,
-    status: status_of(quilt.job),
+    status: status_of(quilt.job, hours_done),
     wanted: quilt.job.wanted,
     due: quilt.job.due(),
+    hours_done,
     hours_left: quilt.job.hours_left(),
   }
 }
 
-fn status_of(job: Job) -> Status {
+fn status_of(job: Job, hours_done: Hours) -> Status {
   match job.stage {
     :requested => :awaiting_estimate
     :estimated(_) => :choosing_date
-    :promised(_, _) => :in_line
+    :promised(_, _) => if hours_done > 0 { :on_the_frame } else { :in_line }
+    :finished => :ready
+    :collected => :collected
+    :withdrawn => :withdrawn
   }
 }
 

@@ -1,8 +1,9 @@
 // What the quilter does with a quilt.
 import calls { Seen }
-import server/backend { Staff, User }
-import ../share/hours { JobHours }
-import ./job { Job, Stage }
+import time { Date }
+import server/backend { Staff, Tx, User }
+import ../share/hours { JobHours, SessionHours }
+import ./job { Job, Session, Stage }
 import ./state { State }
 import ./summary { Summary }
 
@@ -12,7 +13,76 @@ export mutation estimate(staff: Staff, edit db: State, seen: Seen<Summary>, hour
   stage: Stage = match quilt.job.stage {
     :requested | :estimated(_) => :estimated(hours)
     :promised(due, _) => :promised(due, hours)
+    else => fail calls.invalid("There's no more work to do on this quilt.")
   }
 
   db.jobs.put(quilt.id, Job { ..quilt.job, stage })
+}
+
+// Takes the hours that she worked off what's left.
+export mutation log(
+  staff: Staff,
+  edit db: State,
+  edit tx: Tx,
+  seen: Seen<Summary>,
+  day: Date,
+  hours: SessionHours,
+) {
+  quilt = summary.unchanged(db, User.of_staff(staff), seen)
+  :promised(due, hours_left) = quilt.job.stage else fail not_under_way()
+  still_left = JobHours.of(hours_left - hours) else fail calls.invalid(
+    "That uses up the estimate. Finish the quilt, or raise the hours to go."
+  )
+
+  add_session(edit db, edit tx, quilt.id, Session { day, hours })
+  db.jobs.put(quilt.id, Job { ..quilt.job, stage: :promised(due, still_left) })
+}
+
+// `hours` is for a last session that she hasn't logged yet.
+export mutation finish(
+  staff: Staff,
+  edit db: State,
+  edit tx: Tx,
+  seen: Seen<Summary>,
+  day: Date,
+  hours: SessionHours?,
+) {
+  quilt = summary.unchanged(db, User.of_staff(staff), seen)
+  if quilt.job.stage is not :promised(_, _) { fail not_under_way() }
+  if hours is some(worked) {
+    add_session(edit db, edit tx, quilt.id, Session { day, hours: worked })
+  }
+
+  db.jobs.put(quilt.id, Job { ..quilt.job, stage: :finished })
+}
+
+// Takes back a session that was logged by mistake.
+export mutation unlog(staff: Staff, edit db: State, seen: Seen<Summary>, session_id: Text) {
+  quilt = summary.unchanged(db, User.of_staff(staff), seen)
+  :promised(due, hours_left) = quilt.job.stage else fail not_under_way()
+  session = db.sessions.get((quilt.id, session_id))
+    else fail calls.not_found("Those hours have been removed already.")
+  restored = JobHours.of(hours_left + session.hours)
+    else fail calls.invalid("That would leave over 999 hours to go.")
+
+  db.sessions.remove((quilt.id, session_id))
+  db.jobs.put(quilt.id, Job { ..quilt.job, stage: :promised(due, restored) })
+}
+
+export mutation hand_over(staff: Staff, edit db: State, seen: Seen<Summary>) {
+  quilt = summary.unchanged(db, User.of_staff(staff), seen)
+  if quilt.job.stage is not :finished { fail calls.invalid("This quilt isn't ready to pick up.") }
+  db.jobs.put(quilt.id, Job { ..quilt.job, stage: :collected })
+}
+
+fn add_session(edit db: State, edit tx: Tx, quilt_id: Str, session: Session) {
+  if session.day > db.today(tx.now) {
+    fail calls.invalid("That day hasn't come yet.", field: "day")
+  }
+
+  db.sessions.insert((quilt_id, tx.new_id()), session)
+}
+
+fn not_under_way() -> calls.CallError {
+  calls.invalid("Only a quilt that's promised and unfinished can be worked on.")
 }

@@ -2,7 +2,9 @@ import test_tabs { css }
 import server/scenarios { TestClient, becomes_true }
 import ./account { joined, signed_in }
 import ./main { play }
+import ./offers { accepting, offered, promised }
 import ./quilts { described, march, shown }
+import ./weeks { working_quilter }
 
 // Returns the id of a new quilt that the quilter has estimated.
 pub fn estimated(
@@ -19,6 +21,14 @@ pub fn estimated(
 
 pub fn estimate_as(client: TestClient, id: Str, hours: JobHours) {
   client.send(Server.work.estimate(Seen.of(shown(client, id)), hours))
+}
+
+pub fn log_as(client: TestClient, id: Str, day: Int, hours: SessionHours) {
+  client.send(Server.work.log(Seen.of(shown(client, id)), march(day), hours))
+}
+
+pub fn finish_as(client: TestClient, id: Str) {
+  client.send(Server.work.finish(Seen.of(shown(client, id)), march(1), none))
 }
 
 test "a customer can't estimate their own quilt" with scenarios {
@@ -42,6 +52,41 @@ test "an estimate is refused if the description has changed since she read it" w
   })
 }
 
+test "work is logged only by the quilter, on a promised quilt, and for a day that has come"
+    with scenarios {
+  play(() => {
+    (quilter, ann) = (working_quilter(), joined("ann"))
+    id = estimated(quilter, ann, "Rings", 6, 5)
+    expect log_as(quilter, id, 1, 2) fails e and e.message.starts_with("Only a quilt that's")
+    expect finish_as(quilter, id) fails e and e.message.starts_with("Only a quilt that's")
+
+    ann.send(accepting(id, march(5)))
+    expect log_as(ann, id, 1, 2) fails e and e.kind is :forbidden
+    expect finish_as(ann, id) fails e and e.kind is :forbidden
+    expect log_as(quilter, id, 2, 2) fails e and e.message == "That day hasn't come yet."
+    expect log_as(quilter, id, 1, 6) fails e and e.message.starts_with("That uses up the estimate")
+    expect quilter.send(Server.work.hand_over(Seen.of(shown(quilter, id)))) fails e
+      and e.message == "This quilt isn't ready to pick up."
+    expect shown(ann, id).hours_left == 6 and shown(ann, id).hours_done == 0
+  })
+}
+
+test "a finished quilt frees its hours, and takes no more changes" with scenarios {
+  play(() => {
+    (quilter, ann, bo) = (working_quilter(), joined("ann"), joined("bo"))
+    (rings, stars) = (promised(quilter, ann, "Rings", 16, 5), estimated(quilter, bo, "Stars", 4, 2))
+    expect offered(bo, stars) == march(8)
+    finish_as(quilter, rings)
+    expect offered(bo, stars) == march(2)
+
+    expect estimate_as(quilter, rings, 3) fails e and e.kind is :invalid
+    expect ann.send(accepting(rings, march(19))) fails e and e.kind is :invalid
+    expect ann.send(Server.offers.ask_for(rings, march(19))) fails e and e.kind is :invalid
+    expect ann.send(Server.quilts.withdraw(Seen.of(shown(ann, rings)))) fails e
+      and e.kind is :invalid
+  })
+}
+
 // ## Through the page
 
 test "the quilter finds a quilt among them all, and estimates it" with scenarios, test_tabs {
@@ -62,5 +107,52 @@ test "the quilter finds a quilt among them all, and estimates it" with scenarios
     expect tab.is_visible("Waiting for ann to accept a date")
     expect becomes_true(5s, () => customer.is_visible("Needs a date"))
     expect customer.texts(css(".facts > div")) == ["Asked for Sat, Mar 20", "Still to stitch 7.5 h"]
+  })
+}
+
+test "a customer follows their quilt from the line to the frame to home" with scenarios, test_tabs {
+  play(() => {
+    (quilter, ann) = (working_quilter(), joined("ann"))
+    address = "/quilts/{promised(quilter, ann, "Rings", 12, 12)}"
+    (customer, tab) = (ann.open_tab(address), quilter.open_tab(address))
+    expect customer.texts(css(".steps .reached")) == ["Added", "Estimated", "Promised"]
+
+    for worked in ["5", "3"] {
+      tab.type("Hours worked", worked)
+      tab.click("Log hours")
+    }
+
+    expect becomes_true(5s, () => customer.is_visible("66% stitched"))
+    tab.click("Remove 5 h on Mon, Mar 1")
+    expect becomes_true(5s, () => customer.is_visible("25% stitched"))
+    expect customer.texts(css(".steps [aria-current]")) == ["Quilting"]
+    expect customer.texts(css(".facts > div"))[1..] == ["Stitched 3 h", "Still to stitch 9 h"]
+
+    tab.type("Hours worked", "10")
+    tab.click("Finish the quilt")
+    tab.click("It's finished")
+    expect becomes_true(5s, () => customer.is_visible("Your quilt is ready!"))
+    expect customer.texts(css(".facts > div"))[1..] == ["Stitched 13 h"]
+    tab.click("It's been picked up")
+    expect becomes_true(5s, () => customer.texts(css(".steps [aria-current]")) == ["Home"])
+  })
+}
+
+test "a customer can withdraw their quilt until the stitching has begun" with scenarios, test_tabs {
+  play(() => {
+    (quilter, ann) = (working_quilter(), joined("ann"))
+    (rings, stars) = (promised(quilter, ann, "Rings", 8, 5), promised(quilter, ann, "Stars", 8, 5))
+    expect quilter.send(Server.quilts.withdraw(Seen.of(shown(quilter, rings)))) fails e
+      and e.kind is :forbidden
+
+    log_as(quilter, stars, 1, 1)
+    expect not ann.open_tab("/quilts/{stars}").is_visible("Withdraw this quilt")
+    expect ann.send(Server.quilts.withdraw(Seen.of(shown(ann, stars)))) fails e
+      and e.message.starts_with("It's too late to withdraw")
+
+    tab = ann.open_tab("/quilts/{rings}")
+    tab.click("Withdraw this quilt")
+    tab.click("Withdraw it")
+    expect tab.is_visible("Withdrawn") and shown(ann, rings).due is none
   })
 }

@@ -1,29 +1,57 @@
 // What a customer needs to know or do next about their quilt.
+import calls
 import time { Date }
+import widgets/dialog
 import ../../src/quilts { QuiltPage }
 import ../../src/studio
+import ../../src/summary { Summary }
 import ./offer_card { AskForm, FirstOffer, NewOffer }
+import ./progress { StitchedBar }
 import ./words
 
 pub view CustomerPanel(page: QuiltPage, today: Date) {
-  if page.quilt.status is :awaiting_estimate {
-    <div class="card stack">
+  quilt = page.quilt
+
+  match quilt.status {
+    :awaiting_estimate => <div class="card stack">
       <h2>"Bring in your top"</h2>
       <p>
         "Once the quilter has it, she'll estimate the hours, and you'll be offered a date here."
       </p>
       <Directions/>
     </div>
-  } else if page.quilt.status is :choosing_date {
-    <FirstOffer quilt={page.quilt} offers={page.offers} today={today}/>
-  } else if page.quilt.due is some(due) {
-    <div class="card stack offer">
+    :choosing_date => <FirstOffer quilt={quilt} offers={page.offers} today={today}/>
+    :in_line | :on_the_frame => <div class="card stack offer">
       <h2>"Promised for"</h2>
-      <p class="big-date">{words.long_day(due)}</p>
-      <NewOffer quilt={page.quilt} offer={page.offers.asked} today={today}/>
+      if quilt.due is some(due) { <p class="big-date">{words.long_day(due)}</p> }
+      <StitchedBar quilt={quilt}/>
+      <NewOffer quilt={quilt} offer={page.offers.asked} today={today}/>
     </div>
+    :ready => <div class="card stack">
+      <h2>"Your quilt is ready!"</h2>
+      <p>"It's off the frame, and waiting for you to pick it up."</p>
+      <Directions/>
+    </div>
+    :collected | :withdrawn => {}
   }
-  <AskForm quilt={page.quilt} today={today}/>
+  if quilt.status.is_open() { <AskForm quilt={quilt} today={today}/> }
+}
+
+pub view WithdrawButton(quilt: Summary) {
+  live decision = calls.deciding_on(quilt)
+
+  <button
+    class="link danger"
+    on.click={
+      question = "Withdraw {quilt.details.title}?"
+      detail = "It won't be quilted, and any date that you have will be free for someone else."
+      if await dialog.confirm(question, detail, accept: "Withdraw it", is_destructive: true) {
+        await Server.quilts.withdraw(@decision.seen)
+      }
+    }
+  >
+    "Withdraw this quilt"
+  </button>
 }
 
 view Directions() {

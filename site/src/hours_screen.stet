@@ -87,7 +87,7 @@ view WeekRow(week: WeekHours, today: Date) {
     <p class="total">{hours.text(week.days.sum(it => it))}</p>
     <button aria-label="Change {@name}" on.click={@is_editing = true}>"Change"</button>
     if @is_editing {
-      <WeekEditor week={week} days={week.days} today={today} on.close={@is_editing = false}/>
+      <WeekEditor week={copy week} days={week.days} today={today} on.close={@is_editing = false}/>
     }
   </li>
 }

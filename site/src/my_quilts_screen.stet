@@ -5,6 +5,7 @@ import ../../src/account
 import ../../src/quilts
 import ../../src/summary { Summary }
 import ./layout { Shell }
+import ./progress { StitchedBar }
 import ./quilt_picture { QuiltPicture }
 import ./status_badge { StatusBadge }
 import ./words
@@ -38,7 +39,8 @@ view QuiltCard(quilt: Summary, today: Date) {
       <StatusBadge quilt={quilt}/>
       if quilt.due is some(due) {
         <p>"Promised for " <b>{words.day(due, today)}</b></p>
-      } else {
+        <StitchedBar quilt={quilt}/>
+      } else if quilt.status.is_open() {
         <p>"Asked for {words.day(quilt.wanted, today)}"</p>
       }
     </div>

@@ -91,6 +91,7 @@ view Accept(offer: Offer, today: Date, is_main: Bool) {
 pub view AskForm(quilt: Summary, today: Date) {
   <details>
     <summary>"Ask for a different date"</summary>
+    // allow(unchecked-edit): the field starts blank, and today only sets its limits.
     <form
       class="inline-form"
       on.submit={

@@ -4,8 +4,9 @@ import ../../share/hours
 import ../../src/account
 import ../../src/quilts
 import ../../src/summary { Summary }
-import ./customer_panel { CustomerPanel }
+import ./customer_panel { CustomerPanel, WithdrawButton }
 import ./layout { Shell }
+import ./progress { Steps }
 import ./quilt_picture { QuiltPicture }
 import ./quilter_panel { QuilterPanel }
 import ./status_badge { StatusBadge }
@@ -28,6 +29,7 @@ view QuiltScreen(id: Text) at "/quilts/{id}" in Shell {
       <StatusBadge quilt={@quilt}/>
     </div>
   </div>
+  if @quilt.status is not :withdrawn { <Steps status={@quilt.status}/> }
   <div class="quilt-columns">
     <div class="stack">
       if @page.is_mine { <CustomerPanel page={@page} today={@me.today}/> }
@@ -36,6 +38,7 @@ view QuiltScreen(id: Text) at "/quilts/{id}" in Shell {
     <aside class="stack">
       <Facts quilt={@quilt} today={@me.today}/>
       if @page.may_edit { <a href="/quilts/{id}/edit">"Change the description"</a> }
+      if @page.may_withdraw { <WithdrawButton quilt={@quilt}/> }
     </aside>
   </div>
 }
@@ -43,6 +46,9 @@ view QuiltScreen(id: Text) at "/quilts/{id}" in Shell {
 view Facts(quilt: Summary, today: Date) {
   <dl class="facts">
     <div><dt>"Asked for"</dt><dd>{words.day(quilt.wanted, today)}</dd></div>
+    if quilt.hours_done > 0 {
+      <div><dt>"Stitched"</dt><dd>{hours.text(quilt.hours_done)}</dd></div>
+    }
     if quilt.hours_left is some(left) {
       <div><dt>"Still to stitch"</dt><dd>{hours.text(left)}</dd></div>
     }

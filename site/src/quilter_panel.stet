@@ -6,7 +6,9 @@ import ../../src/quilts { QuiltPage }
 import ../../src/summary { Summary }
 import ../../src/work
 import ./layout { Field }
+import ./progress { StitchedBar }
 import ./words
+import ./work_log { WorkLog }
 
 pub view QuilterPanel(page: QuiltPage, today: Date) {
   quilt = page.quilt
@@ -27,14 +29,32 @@ pub view QuilterPanel(page: QuiltPage, today: Date) {
       </p>
       <EstimateForm quilt={quilt} label="Hours it will take"/>
     </div>
-    else => if quilt.due is some(due) {
+    :in_line | :on_the_frame => {
       <div class="card stack offer">
         <h2>"Promised for"</h2>
-        <p class="big-date">{words.long_day(due)}</p>
-        <EstimateForm quilt={quilt} label="Hours still to go"/>
+        if quilt.due is some(due) { <p class="big-date">{words.long_day(due)}</p> }
+        <StitchedBar quilt={quilt}/>
       </div>
+      <WorkLog quilt={quilt} sessions={page.sessions} today={today}/>
+      <details>
+        <summary>"Change the estimate"</summary>
+        <EstimateForm quilt={quilt} label="Hours still to go"/>
+      </details>
     }
+    :ready => <HandOver quilt={quilt}/>
+    :collected | :withdrawn => {}
   }
+}
+
+view HandOver(quilt: Summary) {
+  live decision = calls.deciding_on(quilt)
+
+  <div class="card stack offer">
+    <h2>"Waiting for {quilt.customer} to pick it up"</h2>
+    <button class="primary" on.click={await Server.work.hand_over(@decision.seen)}>
+      "It's been picked up"
+    </button>
+  </div>
 }
 
 view EstimateForm(quilt: Summary, label: Str) {
