@@ -3,6 +3,7 @@ import calls { Seen }
 import time { Date }
 import server/backend { Tx, User }
 import ./access
+import ./booking
 import ./job { Job }
 import ./planning
 import ./quilts
@@ -58,13 +59,6 @@ export mutation accept(user: User, edit db: State, edit tx: Tx, seen: Seen<Offer
   Offer { quilt_id: id, date, .. } = seen.value
   job = access.own_quilt(db, user, id).job
   seen.check_unchanged(Offer { quilt_id: id, date, replaces: job.due() })
-  request = job.request(id) else fail calls.invalid("This quilt isn't waiting for a date.")
-  others = planning.schedule(db, tx.now, without: id)
-  if not others.fits(request, date.day_number()) {
-    fail calls.invalid("Sorry, that date no longer fits, so nothing has changed.")
-  }
-
-  // Whoever takes a sooner date than they asked for now wants that one.
-  wanted = min(job.wanted, date)
-  db.jobs.put(id, Job { ..job, wanted, stage: :promised(date, request.hours_left) })
+  calendar = planning.calendar(db, tx.now)
+  booking.book(edit db.jobs, calendar, id, date)
 }

@@ -1,8 +1,10 @@
 // What each of the rules in `State.rules` tests. Each compares the saved data before a change with
 // the data after it.
+import ./booking
 import ./job { Stage }
 import ./planning
-import ./state { State }
+import ./schedule { Calendar, Schedule }
+import ./state { Jobs, State }
 
 pub fn sets_only_own_name(before: State, after: State, user_id: Str) -> Bool {
   after.names.all_changes(before.names, (id, _, _) => id == user_id)
@@ -66,14 +68,18 @@ pub fn sets_only_own_dates(before: State, after: State, user_id: Str) -> Bool {
 pub fn new_dates_harm_nobody(before: State, after: State, now: Moment) -> Bool {
   after.jobs.all_changes(before.jobs, (id, old_job, new_job) => {
     due = new_job?.due() else return true
-    old_job?.due() == due or harms_nobody(before, after, now, id)
+    old_job?.due() == due
+      or harms_nobody(before.jobs, after.jobs, planning.calendar(before, now), id)
   })
 }
 
 // This compares the whole schedule before and after, and doesn't ask `fits`, so that it would catch
 // a mistake there.
-fn harms_nobody(before: State, after: State, now: Moment, dated_id: Str) -> Bool {
-  (old_schedule, new_schedule) = (planning.schedule(before, now), planning.schedule(after, now))
+fn harms_nobody(before: Jobs, after: Jobs, calendar: Calendar, dated_id: Str) -> Bool {
+  claim result == booking.is_harmless(before, after, calendar, dated_id)
+
+  old_schedule = Schedule { calendar, promises: planning.promises(before) }
+  new_schedule = Schedule { calendar, promises: planning.promises(after) }
   new_schedule.promises.all(promise => {
     allowed = if promise.quilt_id == dated_id { 0 } else { old_schedule.shortfall(promise.due) }
     new_schedule.shortfall(promise.due) <= allowed

@@ -29,9 +29,11 @@ pub fn Calendar.hours_until(self, day: Day) -> Hours {
   if day < @today { 0 } else { @left_today + @hours_after_today(day) }
 }
 
-fn Schedule.work_due_by(self, day: Day) -> Hours {
-  @promises.sum(promise => if promise.due <= day { promise.hours_left } else { 0 })
+pub fn total_due(promises: [Promise], day: Day) -> Hours {
+  promises.sum(promise => if promise.due <= day { promise.hours_left } else { 0 })
 }
+
+fn Schedule.work_due_by(self, day: Day) -> Hours { total_due(@promises, day) }
 
 // How many more hours it would take to keep every promise that's due by `day`.
 pub fn Schedule.shortfall(self, day: Day) -> Hours {

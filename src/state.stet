@@ -26,14 +26,13 @@ pub data Studio {
 // A customer sets all of Details, so anything that they may not set goes beside it.
 pub data Description { details: Details }
 
-pub data JobIndexes { customer: store.Index<Text>, due: store.Index<Date> }
+pub data JobIndexes { customer: store.Index<Text> }
 
 pub JobIndexes is store.Indexes<Text, Job> {
-  fn add_keys(edit self, _id: Text, job: Job) {
-    @customer.add(job.customer_id)
-    if job.due() is some(due) { @due.add(due) }
-  }
+  fn add_keys(edit self, _id: Text, job: Job) { @customer.add(job.customer_id) }
 }
+
+pub type Jobs = store.Table<Text, Job, store.InMemory, JobIndexes>
 
 pub data SessionIndexes { day: store.Index<Date> }
 
@@ -49,7 +48,7 @@ pub type State {
   pub names: store.Table<Text, UserName> = store.Table(),  // by user id
 
   // Each quilt has a row in both of these, under its id. The private one is its customer's.
-  pub jobs: store.Table<Text, Job, store.InMemory, JobIndexes> = store.Table(),
+  pub jobs: Jobs = store.Table(),
   pub details: store.Table<Text, Private<Description>> = store.Table(),
 
   // The key is the quilt's id, and then the session's.
@@ -116,10 +115,11 @@ pub State is saved_state.Stored {
     )
     proved require kept_dates
 
-    tx.guard_rule(
+    kept_promises = tx.keeps_rule(
       "a new date can be kept, and makes no other quilt late",
       rules.new_dates_harm_nobody(before, after, tx.now),
     )
+    proved require kept_promises
 
     kept_estimates = tx.keeps_rule(
       "only the quilter says how much work a quilt needs",
