@@ -12,6 +12,9 @@
 .pair { display: grid; grid-template-columns: 1fr 1fr; gap: 1rem }
 .as-typed { white-space: pre-line; overflow-wrap: anywhere }
 .quilt-link { display: inline-flex; align-items: center; gap: .6rem; vertical-align: middle; font-weight: 600 }
+.badges { display: inline-flex; flex-wrap: wrap; gap: .35rem }
+.risks > div { display: grid; gap: .35rem }
+.risk-list { margin: 0; padding-inline-start: 1.1rem }
 .big-date { font: 600 clamp(1.5rem, 5vw, 2.1rem) / 1.15 var(--font-heading) }
 .offer { align-items: start; justify-items: start }
 

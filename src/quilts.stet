@@ -24,15 +24,15 @@ pub data QuiltPage {
   may_withdraw: Bool,
 }
 
-export query mine(user: User, db: State) -> List<Summary> {
-  summary.of_all(db, access.own_quilts(db, user))
+export query mine(user: User, db: State, now: Now) -> List<Summary> {
+  summary.of_all(db, now, access.own_quilts(db, user))
 }
 
 export query one(user: User, db: State, now: Now, id: Text) -> QuiltPage {
   quilt = access.quilt(db, user, id)
   is_mine = access.is_own(user, quilt)
   QuiltPage {
-    quilt: summary.of(db, quilt),
+    quilt: summary.of(db, now, quilt),
     offers: offers.for_job(db, now, id, quilt.job),
     sessions: access.sessions(db, user, quilt).map(((session_id, session)) => {
       LoggedSession { id: session_id, day: session.day, hours: session.hours }
@@ -76,9 +76,9 @@ export mutation describe(user: User, edit db: State, id: Text, change: Edit<Deta
 }
 
 // Gives up the quilt's place, which frees its hours for others.
-export mutation withdraw(user: User, edit db: State, seen: Seen<Summary>) {
+export mutation withdraw(user: User, edit db: State, edit tx: Tx, seen: Seen<Summary>) {
   quilt = access.own_quilt(db, user, seen.value.id)
-  seen.check_unchanged(summary.of(db, quilt))
+  seen.check_unchanged(summary.of(db, tx.now, quilt))
   if not is_unstarted(db, quilt) {
     fail calls.invalid("It's too late to withdraw this quilt here, so please ask the quilter.")
   }

@@ -53,6 +53,13 @@ pub fn Schedule.is_at_risk(self, promise: Promise) -> Bool {
   @shortfall(promise.due) > 0
 }
 
+// Every promise that's at risk, with the soonest first.
+pub fn Schedule.at_risk(self) -> List<Promise> {
+  claim is_permutation(result, @promises.filter(promise => @is_at_risk(promise)))
+
+  @promises.filter(promise => @is_at_risk(promise)).sorted_by(promise => promise.due)
+}
+
 // ## Finding a date
 // These are asked of a schedule that has only the other quilts' promises.
 

@@ -8,6 +8,8 @@ import ../share/status { Status }
 import ./access { Quilt }
 import ./account
 import ./job { Job }
+import ./planning
+import ./schedule { Schedule }
 import ./state { State }
 
 pub data Summary {
@@ -17,13 +19,22 @@ pub data Summary {
   status: Status,
   wanted: Date,
   due: Date?,
+  is_at_risk: Bool,
   hours_done: Hours,
   hours_left: JobHours?,
 }
 
-pub fn of_all(db: State, quilts: [Quilt]) -> List<Summary> { quilts.map(quilt => of(db, quilt)) }
+pub fn of(db: State, now: Moment, quilt: Quilt) -> Summary {
+  within(db, planning.schedule(db, now), quilt)
+}
 
-pub fn of(db: State, quilt: Quilt) -> Summary {
+pub fn of_all(db: State, now: Moment, quilts: [Quilt]) -> List<Summary> {
+  schedule = planning.schedule(db, now)
+  quilts.map(quilt => within(db, schedule, quilt))
+}
+
+// The flag is worked out each time that it's shown, so it can't be out of date.
+fn within(db: State, schedule: Schedule, quilt: Quilt) -> Summary {
   hours_done = db.hours_done(quilt.id)
   Summary {
     id: quilt.id,
@@ -32,6 +43,7 @@ pub fn of(db: State, quilt: Quilt) -> Summary {
     status: status_of(quilt.job, hours_done),
     wanted: quilt.job.wanted,
     due: quilt.job.due(),
+    is_at_risk: quilt.job.promise(quilt.id) is some(promise) and schedule.is_at_risk(promise),
     hours_done,
     hours_left: quilt.job.hours_left(),
   }
@@ -49,8 +61,8 @@ fn status_of(job: Job, hours_done: Hours) -> Status {
 }
 
 // Returns the quilt that someone is deciding about, unless it has changed since they saw it.
-pub fn unchanged(db: State, user: User, seen: Seen<Summary>) -> Quilt {
+pub fn unchanged(db: State, user: User, now: Moment, seen: Seen<Summary>) -> Quilt {
   quilt = access.quilt(db, user, seen.value.id)
-  seen.check_unchanged(of(db, quilt))
+  seen.check_unchanged(of(db, now, quilt))
   quilt
 }

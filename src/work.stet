@@ -8,8 +8,14 @@ import ./state { State }
 import ./summary { Summary }
 
 // Sets the hours that a quilt still needs. A promised date stays, even if that puts it at risk.
-export mutation estimate(staff: Staff, edit db: State, seen: Seen<Summary>, hours: JobHours) {
-  quilt = summary.unchanged(db, User.of_staff(staff), seen)
+export mutation estimate(
+  staff: Staff,
+  edit db: State,
+  edit tx: Tx,
+  seen: Seen<Summary>,
+  hours: JobHours,
+) {
+  quilt = summary.unchanged(db, User.of_staff(staff), tx.now, seen)
   stage: Stage = match quilt.job.stage {
     :requested | :estimated(_) => :estimated(hours)
     :promised(due, _) => :promised(due, hours)
@@ -28,7 +34,7 @@ export mutation log(
   day: Date,
   hours: SessionHours,
 ) {
-  quilt = summary.unchanged(db, User.of_staff(staff), seen)
+  quilt = summary.unchanged(db, User.of_staff(staff), tx.now, seen)
   :promised(due, hours_left) = quilt.job.stage else fail not_under_way()
   still_left = JobHours.of(hours_left - hours) else fail calls.invalid(
     "That uses up the estimate. Finish the quilt, or raise the hours to go."
@@ -47,7 +53,7 @@ export mutation finish(
   day: Date,
   hours: SessionHours?,
 ) {
-  quilt = summary.unchanged(db, User.of_staff(staff), seen)
+  quilt = summary.unchanged(db, User.of_staff(staff), tx.now, seen)
   if quilt.job.stage is not :promised(_, _) { fail not_under_way() }
   if hours is some(worked) {
     add_session(edit db, edit tx, quilt.id, Session { day, hours: worked })
@@ -57,8 +63,14 @@ export mutation finish(
 }
 
 // Takes back a session that was logged by mistake.
-export mutation unlog(staff: Staff, edit db: State, seen: Seen<Summary>, session_id: Text) {
-  quilt = summary.unchanged(db, User.of_staff(staff), seen)
+export mutation unlog(
+  staff: Staff,
+  edit db: State,
+  edit tx: Tx,
+  seen: Seen<Summary>,
+  session_id: Text,
+) {
+  quilt = summary.unchanged(db, User.of_staff(staff), tx.now, seen)
   :promised(due, hours_left) = quilt.job.stage else fail not_under_way()
   session = db.sessions.get((quilt.id, session_id))
     else fail calls.not_found("Those hours have been removed already.")
@@ -69,8 +81,8 @@ export mutation unlog(staff: Staff, edit db: State, seen: Seen<Summary>, session
   db.jobs.put(quilt.id, Job { ..quilt.job, stage: :promised(due, restored) })
 }
 
-export mutation hand_over(staff: Staff, edit db: State, seen: Seen<Summary>) {
-  quilt = summary.unchanged(db, User.of_staff(staff), seen)
+export mutation hand_over(staff: Staff, edit db: State, edit tx: Tx, seen: Seen<Summary>) {
+  quilt = summary.unchanged(db, User.of_staff(staff), tx.now, seen)
   if quilt.job.stage is not :finished { fail calls.invalid("This quilt isn't ready to pick up.") }
   db.jobs.put(quilt.id, Job { ..quilt.job, stage: :collected })
 }

@@ -7,6 +7,7 @@ import ../../src/studio
 import ../../src/summary { Summary }
 import ./offer_card { AskForm, FirstOffer, NewOffer }
 import ./progress { StitchedBar }
+import ./risk { RiskNotice }
 import ./words
 
 pub view CustomerPanel(page: QuiltPage, today: Date) {
@@ -25,6 +26,9 @@ pub view CustomerPanel(page: QuiltPage, today: Date) {
       <h2>"Promised for"</h2>
       if quilt.due is some(due) { <p class="big-date">{words.long_day(due)}</p> }
       <StitchedBar quilt={quilt}/>
+      <RiskNotice quilt={quilt} today={today}>
+        "As things stand, the quilter doesn't have enough hours to finish by then. Your date and your place in line won't change unless you accept another."
+      </RiskNotice>
       <NewOffer quilt={quilt} offer={page.offers.asked} today={today}/>
     </div>
     :ready => <div class="card stack">

@@ -6,12 +6,15 @@ import ../../share/dates
 import ../../share/hours
 import ../../share/hours { Week }
 import ../../src/weeks { PageNumber, WeekHours }
+import ../../src/workroom
 import ./layout { Shell }
+import ./risk { RiskAlert }
 import ./week_editor { WeekEditor }
 import ./words
 
 view HoursScreen(page: PageNumber = 0) at "/hours" in Shell {
   live calendar = await Server.weeks.list(page)
+  live endangered = await Server.workroom.endangered()
 
   <title>"Working hours"</title>
   <header>
@@ -20,6 +23,7 @@ view HoursScreen(page: PageNumber = 0) at "/hours" in Shell {
       <p>"Your hours at the machine. Every date that a customer is offered comes from these."</p>
     </hgroup>
   </header>
+  <RiskAlert endangered={@endangered} today={@calendar.today}/>
   <UsualWeek days={@calendar.usual} today={@calendar.today}/>
   <ul class="weeks">
     for week in @calendar.weeks { <WeekRow week={week} today={@calendar.today}/> }

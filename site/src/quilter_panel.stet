@@ -7,6 +7,7 @@ import ../../src/summary { Summary }
 import ../../src/work
 import ./layout { Field }
 import ./progress { StitchedBar }
+import ./risk { RiskNotice }
 import ./words
 import ./work_log { WorkLog }
 
@@ -34,6 +35,12 @@ pub view QuilterPanel(page: QuiltPage, today: Date) {
         <h2>"Promised for"</h2>
         if quilt.due is some(due) { <p class="big-date">{words.long_day(due)}</p> }
         <StitchedBar quilt={quilt}/>
+        <RiskNotice quilt={quilt} today={today}>
+          "{quilt.customer} can see this, and only they can move the date. "
+          if page.offers.asked is some(offer) {
+            "They're being offered {words.day(offer.date, today)}."
+          }
+        </RiskNotice>
       </div>
       <WorkLog quilt={quilt} sessions={page.sessions} today={today}/>
       <details>

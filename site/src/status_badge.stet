@@ -1,5 +1,8 @@
 import ../../src/summary { Summary }
 
 pub view StatusBadge(quilt: Summary) {
-  <span class="badge {quilt.status.tone}">{quilt.status.label}</span>
+  <span class="badges">
+    <span class="badge {quilt.status.tone}">{quilt.status.label}</span>
+    if quilt.is_at_risk { <span class="badge danger">"At risk"</span> }
+  </span>
 }

@@ -6,7 +6,9 @@ import widgets/dialog { Dialog }
 import ../../share/hours
 import ../../share/hours { Week }
 import ../../src/weeks { WeekHours }
+import ../../src/workroom
 import ./layout { Field }
+import ./risk { RiskList }
 import ./words
 
 // `week` is none for the usual week.
@@ -41,12 +43,31 @@ pub view WeekEditor(week: WeekHours?, days: Week, today: Date, on.close) {
           <ResetButton week={chosen} on.done={on.close()}/>
         }
       </div>
+      if @draft.value() is some(typed) {
+        <Consequences monday={week?.monday} days={typed} today={today}/>
+      }
       <footer>
         <button type="button" on.click={on.close()}>"Cancel"</button>
         <button class="primary">"Save hours"</button>
       </footer>
     </form>
   </Dialog>
+}
+
+// Shows what these hours would endanger, before they're saved.
+view Consequences(monday: Date?, days: Week, today: Date) {
+  live endangered = Server.workroom.endangered_by(monday, days)
+
+  <div class="consequences" role="status">
+    if @endangered is some(found) {
+      if found.is_empty() {
+        <p class="success">"With these hours, every promise can be kept."</p>
+      } else {
+        <p class="danger">"With these hours, these promises will be flagged as at risk:"</p>
+        <RiskList endangered={found} today={today}/>
+      }
+    }
+  </div>
 }
 
 view ResetButton(week: WeekHours, on.done) {
