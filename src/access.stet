@@ -48,6 +48,12 @@ pub fn all_quilts(db: State, staff: Staff) -> List<Quilt> {
   newest_first(db, User.of_staff(staff), db.jobs.all().keys())
 }
 
+// All but those that have gone home.
+pub fn quilts_at_studio(db: State, staff: Staff) -> List<Quilt> {
+  here = db.jobs.all().to_list().filter(((_, job)) => job.stage is not (:collected | :withdrawn))
+  newest_first(db, User.of_staff(staff), here.map(((id, _)) => id))
+}
+
 fn newest_first(db: State, user: User, ids: [Text]) -> List<Quilt> {
   ids.map(id => quilt(db, user, id)).sorted_by(it => it.job.requested_at).reversed()
 }

@@ -62,6 +62,7 @@ fn set_up_users(name: Str) -> Customer {
     staff: [copy quilter],
     staff_only: [
       "/_calls/people/*",
+      "/_calls/risks/*",
       "/_calls/weeks/*",
       "/_calls/work/*",
       "/_calls/workroom/*",

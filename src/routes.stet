@@ -7,6 +7,7 @@ import ./offers
 import ./people
 import ./quilts
 import ./reset
+import ./risks
 import ./state { database }
 import ./studio
 import ./weeks
@@ -27,6 +28,7 @@ pub fn add(edit router: backend.Router) {
   people.add_routes(edit router)
   quilts.add_routes(edit router)
   reset.add_routes(edit router)
+  risks.add_routes(edit router)
   studio.add_routes(edit router)
   weeks.add_routes(edit router)
   work.add_routes(edit router)

@@ -1,51 +1,63 @@
-// What the quilter sees of all the quilts together.
+// What the quilter sees of all the quilts together, and what she should stitch next.
 import time { Date }
-import server/backend { Now, Staff, User }
-import ../share/hours { Hours, Week }
+import server/backend { Now, Staff }
+import ../share/hours { Hours }
 import ./access
-import ./account
+import ./plan { Stretch }
 import ./planning
+import ./schedule { Calendar, Promise }
 import ./state { State }
 import ./summary { Summary }
 
-// `shortfall` is how many more hours it would take to finish all that's due by then.
-pub data Endangered { key id: Text, title: Text, customer: Text, due: Date, shortfall: Hours }
+// `starts` and `ends` are none if the calendar runs out first.
+pub data Queued { quilt: Summary, due: Date, starts: Date?, ends: Date? }
+
+pub data Task { key quilt_id: Text, hours: Hours }
+pub data PlannedDay { key date: Date, hours: Hours, tasks: List<Task> }
+
+pub data Overview {
+  today: Date,
+  has_hours: Bool,
+  coming_days: List<PlannedDay>,
+  queue: List<Queued>,
+  waiting: List<Summary>,  // those with no promise that are still at the studio, oldest first
+}
 
 export query all_quilts(staff: Staff, db: State, now: Now) -> List<Summary> {
   summary.of_all(db, now, access.all_quilts(db, staff))
 }
 
-export query endangered(staff: Staff, db: State, now: Now) -> List<Endangered> {
-  find_endangered(db, staff, now)
-}
-
-// What would be at risk if a week had these hours. With no `monday`, that's the usual week.
-export query endangered_by(
-  staff: Staff,
-  db: State,
-  now: Now,
-  monday: Date?,
-  days: Week,
-) -> List<Endangered> {
-  var trial = copy db
-  match monday {
-    some(chosen) => trial.weeks.put(chosen, days)
-    none => trial.studio.usual_week = days
-  }
-
-  find_endangered(trial, staff, now)
-}
-
-fn find_endangered(db: State, staff: Staff, now: Moment) -> List<Endangered> {
+export query overview(staff: Staff, db: State, now: Now) -> Overview {
+  quilts = summary.of_all(db, now, access.quilts_at_studio(db, staff))
   schedule = planning.schedule(db, now)
-  schedule.at_risk().map(promise => {
-    quilt = access.quilt(db, User.of_staff(staff), promise.quilt_id)
-    Endangered {
-      id: quilt.id,
-      title: quilt.details.title,
-      customer: account.name_of(db, quilt.job.customer_id),
-      due: Date.from_day_number(promise.due),
-      shortfall: schedule.shortfall(promise.due),
-    }
-  })
+  planned = plan.stretches(schedule)
+  Overview {
+    today: db.today(now),
+    has_hours: schedule.calendar.later_days.any(hours => hours > 0),
+    coming_days: List.filled_by(7, days_on => planned_day(schedule.calendar, planned, days_on)),
+    queue: plan.in_order(schedule).map(promise => queued(promise, quilts, planned)),
+    waiting: quilts.filter(quilt => quilt.due is none).reversed(),
+  }
+}
+
+fn planned_day(calendar: Calendar, planned: [Stretch], days_on: Int) -> PlannedDay {
+  day = calendar.today + days_on
+  PlannedDay {
+    date: Date.from_day_number(day),
+    hours: if days_on == 0 { calendar.left_today } else { calendar.later_days[days_on - 1] },
+    tasks: planned
+      .filter(it => it.day == day)
+      .map(it => Task { quilt_id: it.quilt_id, hours: it.hours }),
+  }
+}
+
+fn queued(promise: Promise, quilts: [Summary], planned: [Stretch]) -> Queued {
+  own = planned.filter(it => it.quilt_id == promise.quilt_id)
+  days = own.map(it => Date.from_day_number(it.day))
+  Queued {
+    quilt: quilts.first_where(it => it.id == promise.quilt_id) else panic("it's at the studio"),
+    due: Date.from_day_number(promise.due),
+    starts: days.first(),
+    ends: if own.sum(it => it.hours) == promise.hours_left { days.last() } else { none },
+  }
 }

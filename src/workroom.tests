@@ -1,120 +1,79 @@
 // The quilter has four hours on each weekday, and today is Monday, March 1.
 import calls
-import tasks
-import test_tabs { css }
-import server/scenarios { TestClient, becomes_true, day, kill, start, wait }
+import test_tabs { BrowserTab, css }
+import server/scenarios { becomes_true }
 import ../share/hours
-import ./account { joined }
+import ./account { joined, signed_in }
 import ./main { play }
-import ./offers { accepting, promised }
-import ./quilts { march, shown }
+import ./offers { promised }
+import ./quilts { described, march }
 import ./weeks { set_week, working_quilter }
-import ./work { estimate_as, estimated, log_as }
+import ./work { estimated, finish_as, log_as }
 
-// Each as in "Rings 4.0", with the hours that it's short of.
-fn flags(quilter: TestClient) -> List<Text> {
-  quilter.send(Server.workroom.endangered()).map(it => "{it.title} {it.shortfall}")
+fn waiting(tab: BrowserTab, title: Str) -> List<Text> {
+  tab.texts(css("section[aria-label='{title}'] li"))
 }
 
-fn dates_of_all(quilter: TestClient) -> List<Date?> {
-  quilter.send(Server.workroom.all_quilts()).map(quilt => quilt.due)
-}
-
-test "cutting hours flags every endangered promise and no other, and moves none" with scenarios {
-  play(() => {
-    (quilter, ann, bo) = (working_quilter(), joined("ann"), joined("bo"))
-    safe = promised(quilter, ann, "Baby", 4, 3)
-    rings = promised(quilter, ann, "Rings", 24, 12)
-    stars = promised(quilter, bo, "Stars", 20, 19)
-    _ = promised(quilter, bo, "Geese", 4, 26)
-    dates = dates_of_all(quilter)
-
-    // Stars is due a week after the cut, and is endangered by the work that spills over.
-    set_week(quilter, march(8), [0, 0, 0, 0, 2, 0, 0])
-    kill()
-    start([])
-    expect flags(quilter) == ["Rings 6.0", "Stars 6.0"] and dates_of_all(quilter) == dates
-    expect shown(ann, rings).is_at_risk and shown(bo, stars).is_at_risk
-    expect not shown(ann, safe).is_at_risk
-
-    set_week(quilter, march(8), [0, 0, 0, 0, 8, 0, 0])
-    expect flags(quilter).is_empty() and dates_of_all(quilter) == dates
-  })
-}
-
-test "a raised estimate flags the promises behind it too" with scenarios {
-  play(() => {
-    (quilter, ann) = (working_quilter(), joined("ann"))
-    baby = promised(quilter, ann, "Baby", 2, 4)
-    _ = promised(quilter, ann, "Rings", 14, 5)
-    estimate_as(quilter, baby, 7)
-    expect flags(quilter) == ["Rings 1.0"] and shown(ann, baby).due == march(4)
-  })
-}
-
-test "hours that pass unworked flag a promise, and so does its day going by" with scenarios {
-  play(() => {
-    (quilter, ann) = (working_quilter(), joined("ann"))
-    id = promised(quilter, ann, "Rings", 8, 3)
-    wait(day)
-    expect flags(quilter).is_empty()
-    wait(day)
-    expect flags(quilter) == ["Rings 4.0"]
-
-    // Yesterday's work, logged late, doesn't use up today's hours.
-    log_as(quilter, id, 2, 4)
-    expect flags(quilter).is_empty()
-    wait(day)
-    expect flags(quilter) == ["Rings 4.0"] and shown(ann, id).due == march(3)
-  })
-}
-
-test "hours that were spent today on one quilt are no longer there for another" with scenarios {
-  play(() => {
-    (quilter, ann) = (working_quilter(), joined("ann"))
-    (_, later) = (promised(quilter, ann, "Baby", 4, 2), promised(quilter, ann, "Rings", 9, 19))
-    wait(day)
-    log_as(quilter, later, 2, 1.5)
-    expect flags(quilter) == ["Baby 1.5"]
-  })
-}
-
-test "a date is either refused or flagged if the hours are cut as it's accepted" with scenarios {
-  play(() => {
-    (quilter, ann) = (working_quilter(), joined("ann"))
-    id = estimated(quilter, ann, "Rings", 12, 5)
-    cut = Server.weeks.set(march(1), calls.Edit.of([4, 4, 4, 4, 4, 0, 0], hours.week_off))
-    simulate(only: [], () => {
-      _ = tasks.map_index(2, i => {
-        if i == 0 { ann.post_call(accepting(id, march(5))) } else { quilter.post_call(cut) }
-      })
-    })
-
-    expect flags(quilter) == if shown(ann, id).due is none { [] } else { ["Rings 12.0"] }
-  })
-}
-
-// ## Through the page
-
-test "the quilter is warned before a cut, and its customer chooses whether to move"
+test "a new quilter lands in an empty workroom, and is told to enter her hours"
     with scenarios, test_tabs {
   play(() => {
-    (quilter, ann) = (working_quilter(), joined("ann"))
-    id = promised(quilter, ann, "Rings", 28, 12)
-    (tab, customer) = (quilter.open_tab("/hours"), ann.open_tab("/"))
-    tab.click("Change Mar 8 – 14")
-    tab.click("Take the week off")
-    risk = "Rings for ann: 8 h short by Fri, Mar 12"
-    expect tab.texts(css("dialog .risk-list li")) == [risk] and flags(quilter).is_empty()
-    tab.click("Save hours")
-    expect tab.texts(css(".risk-list li")) == [risk]
+    tab = signed_in("quilter").open_tab("/")
+    expect tab.address() == "/workroom" and tab.is_visible("enter your working hours")
+    expect tab.texts(css(".stats dd")) == ["0", "0 h", "Nothing", "Today"]
+    expect tab.is_visible("Nothing is promised yet.")
+    expect joined("ann").open_tab("/workroom").is_visible("Back to the start")
+  })
+}
 
-    expect becomes_true(5s, () => customer.is_visible("At risk"))
-    customer.click("Rings")
-    expect customer.is_visible("This date is at risk")
-    expect customer.texts(css(".big-date")) == ["Friday, March 12, 2027"]
-    customer.click("Move my date to Wed, Mar 17")
-    expect not customer.is_visible("This date is at risk") and shown(ann, id).due == march(17)
-    expect becomes_true(5s, () => tab.count(css(".risks")) == 0)
+test "the workroom shows the plan, the queue, and who is waiting" with scenarios, test_tabs {
+  play(() => {
+    (quilter, ann, bo) = (working_quilter(), joined("ann"), joined("bo"))
+    _ = promised(quilter, ann, "Rings", 9, 12)
+    log_as(quilter, promised(quilter, bo, "Stars", 7, 4), 1, 1)
+    finish_as(quilter, promised(quilter, bo, "Geese", 2, 19))
+    _ = estimated(quilter, ann, "Baby", 3, 26)
+    for title in ["Older", "Newer"] { _ = bo.send(Server.quilts.add(described(title), march(9))) }
+
+    tab = quilter.open_tab("/workroom")
+    expect tab.texts(css(".stats dd")) == ["2", "15 h", "Thu, Mar 4", "Thu, Mar 4"]
+    expect tab.texts(css(".coming-days > li")) == [
+      "Today 3 h Stars",
+      "Tue 2 3 h Stars 1 h Rings",
+      "Wed 3 4 h Rings",
+      "Thu 4 4 h Rings",
+      "Fri 5 4 h free",
+      "Sat 6 Off",
+      "Sun 7 Off",
+    ]
+    expect tab.texts(css("tbody tr"))
+      == ["Stars bo 6 h Tue, Mar 2 Thu, Mar 4", "Rings ann 9 h Thu, Mar 4 Fri, Mar 12"]
+
+    // Rings is drawn from the start of Tuesday to the end of Thursday, and is due after 12 days.
+    bar = css("tbody tr:last-child .timeline rect")
+    expect tab.attribute(bar, "x") == "1" and tab.attribute(bar, "width") == "3"
+    expect tab.attribute(css("tbody tr:last-child .timeline path"), "transform")
+      == "translate(12 1.5)"
+
+    expect waiting(tab, "To estimate")
+      == ["Older bo · asks for Tue, Mar 9", "Newer bo · asks for Tue, Mar 9"]
+    expect waiting(tab, "Choosing a date") == ["Baby ann · asks for Fri, Mar 26"]
+    expect waiting(tab, "To be picked up") == ["Geese bo"]
+
+    set_week(quilter, march(1), [4, 0, 0, 0, 4, 0, 0])
+    expect becomes_true(5s, () => tab.is_visible("1 promise is at risk"))
+    expect tab.texts(css("tbody tr"))
+      == ["Stars bo 6 h Fri, Mar 5 Thu, Mar 4 At risk", "Rings ann 9 h Tue, Mar 9 Fri, Mar 12"]
+  })
+}
+
+test "a quilt that the calendar has no room for is given no day" with scenarios, test_tabs {
+  play(() => {
+    quilter = working_quilter()
+    _ = promised(quilter, joined("ann"), "Rings", 30, 19)
+    set_week(quilter, march(1), [4, 4, 0, 0, 0, 0, 0])
+    _ = quilter.send(Server.weeks.set_usual(calls.Edit.of([4, 4, 4, 4, 4, 0, 0], hours.week_off)))
+    tab = quilter.open_tab("/workroom")
+    expect tab.texts(css("tbody tr")) == ["Rings ann 30 h No hours for it Fri, Mar 19 At risk"]
+    expect tab.is_visible("Needs more hours")
   })
 }

@@ -12,6 +12,7 @@ import ./quilt_screen
 import ./reset_screens
 import ./sign_in { SignInForm }
 import ./studio_screen
+import ./workroom_screen
 
 const config = site.Config {}
 

@@ -6,7 +6,7 @@ import ../../share/dates
 import ../../share/hours
 import ../../share/hours { Week }
 import ../../src/weeks { PageNumber, WeekHours }
-import ../../src/workroom
+import ../../src/risks
 import ./layout { Shell }
 import ./risk { RiskAlert }
 import ./week_editor { WeekEditor }
@@ -14,7 +14,7 @@ import ./words
 
 view HoursScreen(page: PageNumber = 0) at "/hours" in Shell {
   live calendar = await Server.weeks.list(page)
-  live endangered = await Server.workroom.endangered()
+  live endangered = await Server.risks.endangered()
 
   <title>"Working hours"</title>
   <header>

@@ -39,6 +39,7 @@ pub view Shell(children: view()) in Layout {
       </a>
       <nav>
         if @me.role is :quilter {
+          <NavLink to="/workroom" section="workroom"><Icon name={icons.spool}/>"Workroom"</NavLink>
           <NavLink to="/quilts" section="quilts"><Icon name={icons.layout_grid}/>"Quilts"</NavLink>
           <NavLink to="/hours" section="hours"><Icon name={icons.calendar_days}/>"Hours"</NavLink>
           <NavLink to="/people" section="people"><Icon name={icons.users}/>"People"</NavLink>

@@ -1,5 +1,6 @@
-// A customer's first screen.
+// A customer's first screen. The quilter is sent on to hers.
 import icons { Icon }
+import router
 import time { Date }
 import ../../src/account
 import ../../src/quilts
@@ -14,6 +15,13 @@ view MyQuilts() at "/" in Shell {
   live me = await Server.account.me()
   live mine = await Server.quilts.mine()
 
+  task go_to_workroom {
+    run while @me.role is :quilter
+
+    router.replace("/workroom")
+  }
+
+  if @me.role is :quilter { return }
   <title>"My quilts"</title>
   <header>
     <h1>"My quilts"</h1>

@@ -3,7 +3,7 @@ import icons { Icon }
 import time { Date }
 import ../../share/hours
 import ../../src/summary { Summary }
-import ../../src/workroom { Endangered }
+import ../../src/risks { Endangered }
 import ./words
 
 // For the quilter. It draws nothing while every promise can be kept.

@@ -6,7 +6,7 @@ import widgets/dialog { Dialog }
 import ../../share/hours
 import ../../share/hours { Week }
 import ../../src/weeks { WeekHours }
-import ../../src/workroom
+import ../../src/risks
 import ./layout { Field }
 import ./risk { RiskList }
 import ./words
@@ -56,7 +56,7 @@ pub view WeekEditor(week: WeekHours?, days: Week, today: Date, on.close) {
 
 // Shows what these hours would endanger, before they're saved.
 view Consequences(monday: Date?, days: Week, today: Date) {
-  live endangered = Server.workroom.endangered_by(monday, days)
+  live endangered = Server.risks.endangered_by(monday, days)
 
   <div class="consequences" role="status">
     if @endangered is some(found) {

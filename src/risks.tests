@@ -1,0 +1,121 @@
+// The quilter has four hours on each weekday, and today is Monday, March 1.
+import calls
+import tasks
+import test_tabs { css }
+import server/scenarios { TestClient, becomes_true, day, kill, start, wait }
+import ../share/hours
+import ./account { joined }
+import ./main { play }
+import ./offers { accepting, promised }
+import ./quilts { march, shown }
+import ./weeks { set_week, working_quilter }
+import ./work { estimate_as, estimated, log_as }
+import ./workroom
+
+// Each as in "Rings 4.0", with the hours that it's short of.
+fn flags(quilter: TestClient) -> List<Text> {
+  quilter.send(Server.risks.endangered()).map(it => "{it.title} {it.shortfall}")
+}
+
+fn dates_of_all(quilter: TestClient) -> List<Date?> {
+  quilter.send(Server.workroom.all_quilts()).map(quilt => quilt.due)
+}
+
+test "cutting hours flags every endangered promise and no other, and moves none" with scenarios {
+  play(() => {
+    (quilter, ann, bo) = (working_quilter(), joined("ann"), joined("bo"))
+    safe = promised(quilter, ann, "Baby", 4, 3)
+    rings = promised(quilter, ann, "Rings", 24, 12)
+    stars = promised(quilter, bo, "Stars", 20, 19)
+    _ = promised(quilter, bo, "Geese", 4, 26)
+    dates = dates_of_all(quilter)
+
+    // Stars is due a week after the cut, and is endangered by the work that spills over.
+    set_week(quilter, march(8), [0, 0, 0, 0, 2, 0, 0])
+    kill()
+    start([])
+    expect flags(quilter) == ["Rings 6.0", "Stars 6.0"] and dates_of_all(quilter) == dates
+    expect shown(ann, rings).is_at_risk and shown(bo, stars).is_at_risk
+    expect not shown(ann, safe).is_at_risk
+
+    set_week(quilter, march(8), [0, 0, 0, 0, 8, 0, 0])
+    expect flags(quilter).is_empty() and dates_of_all(quilter) == dates
+  })
+}
+
+test "a raised estimate flags the promises behind it too" with scenarios {
+  play(() => {
+    (quilter, ann) = (working_quilter(), joined("ann"))
+    baby = promised(quilter, ann, "Baby", 2, 4)
+    _ = promised(quilter, ann, "Rings", 14, 5)
+    estimate_as(quilter, baby, 7)
+    expect flags(quilter) == ["Rings 1.0"] and shown(ann, baby).due == march(4)
+  })
+}
+
+test "hours that pass unworked flag a promise, and so does its day going by" with scenarios {
+  play(() => {
+    (quilter, ann) = (working_quilter(), joined("ann"))
+    id = promised(quilter, ann, "Rings", 8, 3)
+    wait(day)
+    expect flags(quilter).is_empty()
+    wait(day)
+    expect flags(quilter) == ["Rings 4.0"]
+
+    // Yesterday's work, logged late, doesn't use up today's hours.
+    log_as(quilter, id, 2, 4)
+    expect flags(quilter).is_empty()
+    wait(day)
+    expect flags(quilter) == ["Rings 4.0"] and shown(ann, id).due == march(3)
+  })
+}
+
+test "hours that were spent today on one quilt are no longer there for another" with scenarios {
+  play(() => {
+    (quilter, ann) = (working_quilter(), joined("ann"))
+    (_, later) = (promised(quilter, ann, "Baby", 4, 2), promised(quilter, ann, "Rings", 9, 19))
+    wait(day)
+    log_as(quilter, later, 2, 1.5)
+    expect flags(quilter) == ["Baby 1.5"]
+  })
+}
+
+test "a date is either refused or flagged if the hours are cut as it's accepted" with scenarios {
+  play(() => {
+    (quilter, ann) = (working_quilter(), joined("ann"))
+    id = estimated(quilter, ann, "Rings", 12, 5)
+    cut = Server.weeks.set(march(1), calls.Edit.of([4, 4, 4, 4, 4, 0, 0], hours.week_off))
+    simulate(only: [], () => {
+      _ = tasks.map_index(2, i => {
+        if i == 0 { ann.post_call(accepting(id, march(5))) } else { quilter.post_call(cut) }
+      })
+    })
+
+    expect flags(quilter) == if shown(ann, id).due is none { [] } else { ["Rings 12.0"] }
+  })
+}
+
+// ## Through the page
+
+test "the quilter is warned before a cut, and its customer chooses whether to move"
+    with scenarios, test_tabs {
+  play(() => {
+    (quilter, ann) = (working_quilter(), joined("ann"))
+    id = promised(quilter, ann, "Rings", 28, 12)
+    (tab, customer) = (quilter.open_tab("/hours"), ann.open_tab("/"))
+    tab.click("Change Mar 8 – 14")
+    tab.click("Take the week off")
+    risk = "Rings for ann: 8 h short by Fri, Mar 12"
+    expect tab.texts(css("dialog .risk-list li")) == [risk] and flags(quilter).is_empty()
+    tab.click("Save hours")
+    expect tab.texts(css(".risk-list li")) == [risk]
+
+    expect becomes_true(5s, () => customer.is_visible("At risk"))
+    customer.click("Rings")
+    expect customer.is_visible("This date is at risk")
+    expect customer.texts(css(".big-date")) == ["Friday, March 12, 2027"]
+    customer.click("Move my date to Wed, Mar 17")
+    expect not customer.is_visible("This date is at risk") and shown(ann, id).due == march(17)
+    expect becomes_true(5s, () => tab.count(css(".risks")) == 0)
+  })
+}
