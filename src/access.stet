@@ -6,7 +6,7 @@ import server/private_rows { Private }
 import ../share/quilt { Details }
 import ./job { Job, Session }
 import ./roles
-import ./state { State }
+import ./state { Entry, State }
 
 // A quilt's rows, for someone who may see them.
 pub data Quilt { id: Text, job: Job, details: Details }
@@ -48,14 +48,25 @@ pub fn all_quilts(db: State, staff: Staff) -> List<Quilt> {
   newest_first(db, User.of_staff(staff), db.jobs.all().keys())
 }
 
-// All but those that have gone home.
+// Those that haven't gone home, and any with a message for her.
 pub fn quilts_at_studio(db: State, staff: Staff) -> List<Quilt> {
-  here = db.jobs.all().to_list().filter(((_, job)) => job.stage is not (:collected | :withdrawn))
+  here = db.jobs.all().to_list().filter(((_, job)) => {
+    job.has_unread_message or job.stage is not (:collected | :withdrawn)
+  })
+
   newest_first(db, User.of_staff(staff), here.map(((id, _)) => id))
 }
 
 fn newest_first(db: State, user: User, ids: [Text]) -> List<Quilt> {
   ids.map(id => quilt(db, user, id)).sorted_by(it => it.job.requested_at).reversed()
+}
+
+pub fn history(db: State, user: User, id: Str) -> List<Entry> {
+  _ = quilt(db, user, id)
+  db.history.all()
+    .under(id)
+    .values()
+    .filter_map(stored => open(user, stored).map(entry => copy entry))
 }
 
 // A customer gets none, since their ids would count the work on other people's quilts.

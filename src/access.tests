@@ -61,6 +61,7 @@ fn set_up_users(name: Str) -> Customer {
     people: [user],
     staff: [copy quilter],
     staff_only: [
+      "/_calls/history/mark_read",
       "/_calls/people/*",
       "/_calls/risks/*",
       "/_calls/weeks/*",

@@ -12,7 +12,13 @@ pub type Stage =
   | collected
   | withdrawn
 
-pub data Job { customer_id: Text, requested_at: Moment, wanted: Date, stage: Stage = :requested }
+pub data Job {
+  customer_id: Text,
+  requested_at: Moment,
+  wanted: Date,
+  stage: Stage = :requested,
+  has_unread_message: Bool = false,
+}
 
 // A stretch of the quilter's work on one job.
 pub data Session { day: Date, hours: SessionHours }

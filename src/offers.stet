@@ -2,8 +2,10 @@
 import calls { Seen }
 import time { Date }
 import server/backend { Tx, User }
+import ../share/events { Event }
 import ./access
 import ./booking
+import ./history
 import ./job { Job }
 import ./planning
 import ./quilts
@@ -51,6 +53,7 @@ export mutation ask_for(user: User, edit db: State, edit tx: Tx, id: Text, wante
   if not job.is_open() { fail calls.invalid("This quilt isn't waiting for a date.") }
   quilts.check_wanted(wanted, db.today(tx.now))
   db.jobs.put(id, Job { ..job, wanted })
+  history.record(edit db, edit tx, id, :asked_for(wanted))
 }
 
 // An offer holds no time, so its date is tested again here. Changes are saved one at a time, so the
@@ -59,6 +62,10 @@ export mutation accept(user: User, edit db: State, edit tx: Tx, seen: Seen<Offer
   Offer { quilt_id: id, date, .. } = seen.value
   job = access.own_quilt(db, user, id).job
   seen.check_unchanged(Offer { quilt_id: id, date, replaces: job.due() })
+  if job.due() == date { return }
+
   calendar = planning.calendar(db, tx.now)
   booking.book(edit db.jobs, calendar, id, date)
+  event: Event = if job.due() is some(due) { :moved(due, date) } else { :promised(date) }
+  history.record(edit db, edit tx, id, event)
 }

@@ -8,6 +8,7 @@ import ../share/dates
 import ../share/hours { Hours }
 import ../share/quilt { Details }
 import ./access { Quilt }
+import ./history
 import ./job { Job }
 import ./offers { Offers }
 import ./state { Description, State }
@@ -60,6 +61,7 @@ NewQuilt is backend.Change {
     check_wanted(@wanted, db.today(tx.now))
     db.jobs.insert(@id, Job { customer_id: tx.user_id, requested_at: tx.now, wanted: @wanted })
     db.details.insert(@id, Private(tx.user_id, Description { details: @details }))
+    history.record(edit db, edit tx, @id, :added(@wanted))
     @id
   }
 }
@@ -84,6 +86,7 @@ export mutation withdraw(user: User, edit db: State, edit tx: Tx, seen: Seen<Sum
   }
 
   db.jobs.put(quilt.id, Job { ..quilt.job, stage: :withdrawn })
+  history.record(edit db, edit tx, quilt.id, :withdrawn)
 }
 
 pub fn check_wanted(wanted: Date, today: Date) {

@@ -27,6 +27,19 @@ pub fn describes_only_own_quilts(before: State, after: State, user_id: Str) -> B
   })
 }
 
+pub fn history_is_kept(before: State, after: State) -> Bool {
+  is_only_added_to = after.history.all_changes(before.history, (key, old_entry, new_entry) => {
+    old_entry is none and new_entry?.owner == after.jobs.get(key.0)?.customer_id
+  })
+
+  has_each_step = after.jobs.all_changes(before.jobs, (id, old_job, new_job) => {
+    old_job?.stage == new_job?.stage
+      or after.history.count_under(id) > before.history.count_under(id)
+  })
+
+  is_only_added_to and has_each_step
+}
+
 pub fn leaves_studio_alone(before: State, after: State) -> Bool {
   after.studio == before.studio
     and after.weeks.all_changes(before.weeks, (_, _, _) => false)

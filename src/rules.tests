@@ -6,7 +6,7 @@ import ../share/hours { week_off }
 import ./job { Job, Session, Stage }
 import ./quilts { described, march }
 import ./roles { Role }
-import ./state { Description }
+import ./state { Description, Entry }
 
 fn job_of(customer_id: Str) -> Job {
   Job { customer_id, requested_at: Moment.epoch(), wanted: march(20) }
@@ -23,6 +23,7 @@ fn sample_state() -> State {
   sample.jobs.insert("rings", at_stage("ann", :promised(march(5), 12)))
   sample.jobs.insert("stars", at_stage("bo", :estimated(9)))
   sample.details.insert("rings", Private("ann", titled("Rings")))
+  sample.history.insert(("rings", 0), entry_for("ann"))
   sample
 }
 
@@ -44,16 +45,16 @@ test "only the quilter can set someone else's name" {
 
 test "a quilt stays with the customer who added it" {
   rule = "a quilt stays with the customer who added it"
-  expect objection("bo", db => db.jobs.put("new", job_of("bo"))) is none
-  expect objection("bo", db => db.jobs.put("new", job_of("ann"))) == rule
-  expect objection(each("ann", "quilter"), db => db.jobs.put("rings", job_of("bo"))) == rule
+  expect objection("bo", db => put_job(edit db, "new", job_of("bo"))) is none
+  expect objection("bo", db => put_job(edit db, "new", job_of("ann"))) == rule
+  expect objection(each("ann", "quilter"), db => put_job(edit db, "rings", job_of("bo"))) == rule
   expect objection(each("ann", "quilter"), db => db.jobs.remove("rings")) == rule
 }
 
 test "a customer can't change another's job" {
   sooner = Job { ..at_stage("ann", :promised(march(5), 12)), wanted: march(9) }
-  expect objection("ann", db => db.jobs.put("rings", sooner)) is none
-  expect objection("bo", db => db.jobs.put("rings", sooner))
+  expect objection("ann", db => put_job(edit db, "rings", sooner)) is none
+  expect objection("bo", db => put_job(edit db, "rings", sooner))
     == "a customer can't change another's job"
 }
 
@@ -75,7 +76,18 @@ test "only the quilter runs the studio" {
 }
 
 fn set_stage(edit db: State, id: Str, stage: Stage) {
-  _ = db.jobs.update(id, job => { job.stage = stage })
+  job = db.jobs.get(id) else panic("it's in the sample")
+  put_job(edit db, id, Job { ..job, stage })
+}
+
+// Adds to the history too, as each mutation does.
+fn put_job(edit db: State, id: Str, job: Job) {
+  db.jobs.put(id, job)
+  db.history.put((id, db.history.count_under(id)), entry_for(job.customer_id))
+}
+
+fn entry_for(customer_id: Str) -> Private<Entry> {
+  Private(customer_id, Entry { at: Moment.epoch(), event: :finished })
 }
 
 test "only its customer sets or moves a quilt's date" {
@@ -107,5 +119,13 @@ test "a quilt goes through its stages in order, and only the quilter finishes it
   expect objection("ann", db => set_stage(edit db, "rings", :finished)) == rule
   expect objection("quilter", db => set_stage(edit db, "rings", :estimated(12))) == rule
   expect objection("quilter", db => set_stage(edit db, "rings", :collected)) == rule
-  expect objection("bo", db => db.jobs.put("new", at_stage("bo", :estimated(1)))) == rule
+  expect objection("bo", db => put_job(edit db, "new", at_stage("bo", :estimated(1)))) == rule
+}
+
+test "a quilt's history has each of its steps, and is only added to" {
+  rule = "a quilt's history has each of its steps, and is only added to"
+  expect objection("ann", db => db.history.put(("rings", 1), entry_for("ann"))) is none
+  expect objection("ann", db => db.history.put(("rings", 1), entry_for("bo"))) == rule
+  expect objection("quilter", db => db.history.remove(("rings", 0))) == rule
+  expect objection("quilter", db => db.jobs.put("rings", at_stage("ann", :withdrawn))) == rule
 }

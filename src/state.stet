@@ -6,6 +6,7 @@ import server/members
 import server/private_rows { Private }
 import server/saved_state
 import server/store
+import ../share/events { Event }
 import ../share/hours { Hours, Week, week_off }
 import ../share/quilt { Details }
 import ./job { Job, Session }
@@ -25,6 +26,8 @@ pub data Studio {
 
 // A customer sets all of Details, so anything that they may not set goes beside it.
 pub data Description { details: Details }
+
+pub data Entry { at: Moment, event: Event }
 
 pub data JobIndexes { customer: store.Index<Text> }
 
@@ -50,6 +53,9 @@ pub type State {
   // Each quilt has a row in both of these, under its id. The private one is its customer's.
   pub jobs: Jobs = store.Table(),
   pub details: store.Table<Text, Private<Description>> = store.Table(),
+
+  // The key is the quilt's id, and then the entry's position.
+  pub history: store.Table<(Text, Int), Private<Entry>> = store.Table(),
 
   // The key is the quilt's id, and then the session's.
   pub sessions: store.Table<(Text, Text), Session, store.InMemory, SessionIndexes> = store.Table(),
@@ -77,7 +83,7 @@ pub State is saved_state.Stored {
   // nothing is saved. Those with a `proved require` are also proved for every mutation.
   fn rules(before: State, after: State, edit tx: saved_state.Tx) {
     // A new table won't compile until it's listed here, as a reminder to give it a rule.
-    State { studio: _, weeks: _, names: _, jobs: _, details: _, sessions: _ } = after
+    State { studio: _, weeks: _, names: _, jobs: _, details: _, history: _, sessions: _ } = after
 
     (user_id, is_quilter) = (tx.user_id, roles.is_quilter(tx.role))
 
@@ -132,6 +138,11 @@ pub State is saved_state.Stored {
       is_quilter or rules.leaves_studio_alone(before, after),
     )
     proved require kept_studio
+
+    tx.guard_rule(
+      "a quilt's history has each of its steps, and is only added to",
+      rules.history_is_kept(before, after),
+    )
   }
 }
 

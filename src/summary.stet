@@ -22,6 +22,7 @@ pub data Summary {
   is_at_risk: Bool,
   hours_done: Hours,
   hours_left: JobHours?,
+  has_unread_message: Bool,
 }
 
 pub fn of(db: State, now: Moment, quilt: Quilt) -> Summary {
@@ -46,6 +47,7 @@ fn within(db: State, schedule: Schedule, quilt: Quilt) -> Summary {
     is_at_risk: quilt.job.promise(quilt.id) is some(promise) and schedule.is_at_risk(promise),
     hours_done,
     hours_left: quilt.job.hours_left(),
+    has_unread_message: quilt.job.has_unread_message,
   }
 }
 

@@ -2,7 +2,9 @@
 import calls { Seen }
 import time { Date }
 import server/backend { Staff, Tx, User }
+import ../share/events { Message }
 import ../share/hours { JobHours, SessionHours }
+import ./history
 import ./job { Job, Session, Stage }
 import ./state { State }
 import ./summary { Summary }
@@ -19,10 +21,11 @@ export mutation estimate(
   stage: Stage = match quilt.job.stage {
     :requested | :estimated(_) => :estimated(hours)
     :promised(due, _) => :promised(due, hours)
-    else => fail calls.invalid("There's no more work to do on this quilt.")
+    else => fail no_more_work()
   }
 
   db.jobs.put(quilt.id, Job { ..quilt.job, stage })
+  history.record(edit db, edit tx, quilt.id, :estimated(hours))
 }
 
 // Takes the hours that she worked off what's left.
@@ -60,6 +63,7 @@ export mutation finish(
   }
 
   db.jobs.put(quilt.id, Job { ..quilt.job, stage: :finished })
+  history.record(edit db, edit tx, quilt.id, :finished)
 }
 
 // Takes back a session that was logged by mistake.
@@ -79,12 +83,28 @@ export mutation unlog(
 
   db.sessions.remove((quilt.id, session_id))
   db.jobs.put(quilt.id, Job { ..quilt.job, stage: :promised(due, restored) })
+  history.record(edit db, edit tx, quilt.id, :unlogged(session.day, session.hours))
 }
 
 export mutation hand_over(staff: Staff, edit db: State, edit tx: Tx, seen: Seen<Summary>) {
   quilt = summary.unchanged(db, User.of_staff(staff), tx.now, seen)
   if quilt.job.stage is not :finished { fail calls.invalid("This quilt isn't ready to pick up.") }
   db.jobs.put(quilt.id, Job { ..quilt.job, stage: :collected })
+  history.record(edit db, edit tx, quilt.id, :collected)
+}
+
+// For a top that she can't quilt after all. This is the only way for her to drop a promise.
+export mutation send_back(
+  staff: Staff,
+  edit db: State,
+  edit tx: Tx,
+  seen: Seen<Summary>,
+  reason: Message,
+) {
+  quilt = summary.unchanged(db, User.of_staff(staff), tx.now, seen)
+  if not quilt.job.is_open() { fail no_more_work() }
+  db.jobs.put(quilt.id, Job { ..quilt.job, stage: :withdrawn })
+  history.record(edit db, edit tx, quilt.id, :sent_back(reason))
 }
 
 fn add_session(edit db: State, edit tx: Tx, quilt_id: Str, session: Session) {
@@ -93,8 +113,11 @@ fn add_session(edit db: State, edit tx: Tx, quilt_id: Str, session: Session) {
   }
 
   db.sessions.insert((quilt_id, tx.new_id()), session)
+  history.record(edit db, edit tx, quilt_id, :worked(session.day, session.hours))
 }
 
 fn not_under_way() -> calls.CallError {
   calls.invalid("Only a quilt that's promised and unfinished can be worked on.")
 }
+
+fn no_more_work() -> calls.CallError { calls.invalid("There's no more work to do on this quilt.") }

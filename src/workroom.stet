@@ -20,7 +20,8 @@ pub data Overview {
   has_hours: Bool,
   coming_days: List<PlannedDay>,
   queue: List<Queued>,
-  waiting: List<Summary>,  // those with no promise that are still at the studio, oldest first
+  waiting: List<Summary>,  // those with no promise, oldest first
+  unread: List<Summary>,
 }
 
 export query all_quilts(staff: Staff, db: State, now: Now) -> List<Summary> {
@@ -37,6 +38,7 @@ export query overview(staff: Staff, db: State, now: Now) -> Overview {
     coming_days: List.filled_by(7, days_on => planned_day(schedule.calendar, planned, days_on)),
     queue: plan.in_order(schedule).map(promise => queued(promise, quilts, planned)),
     waiting: quilts.filter(quilt => quilt.due is none).reversed(),
+    unread: quilts.filter(quilt => quilt.has_unread_message),
   }
 }
 

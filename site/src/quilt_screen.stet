@@ -2,19 +2,22 @@
 import time { Date }
 import ../../share/hours
 import ../../src/account
+import ../../src/history
 import ../../src/quilts
 import ../../src/summary { Summary }
 import ./customer_panel { CustomerPanel, WithdrawButton }
+import ./history_list { History }
 import ./layout { Shell }
 import ./progress { Steps }
 import ./quilt_picture { QuiltPicture }
-import ./quilter_panel { QuilterPanel }
+import ./quilter_panel { QuilterPanel, SendBackButton }
 import ./status_badge { StatusBadge }
 import ./words
 
 view QuiltScreen(id: Text) at "/quilts/{id}" in Shell {
   live me = await Server.account.me()
   live page = await Server.quilts.one(id)
+  live happenings = await Server.history.of(id)
   live quilt = @page.quilt
 
   <title>{@quilt.details.title}</title>
@@ -39,7 +42,9 @@ view QuiltScreen(id: Text) at "/quilts/{id}" in Shell {
       <Facts quilt={@quilt} today={@me.today}/>
       if @page.may_edit { <a href="/quilts/{id}/edit">"Change the description"</a> }
       if @page.may_withdraw { <WithdrawButton quilt={@quilt}/> }
+      if @me.role is :quilter and @quilt.status.is_open() { <SendBackButton quilt={@quilt}/> }
     </aside>
+    <History quilt={@quilt} happenings={@happenings} is_mine={@page.is_mine} today={@me.today}/>
   </div>
 }
 

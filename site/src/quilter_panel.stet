@@ -1,6 +1,7 @@
 // What the quilter can do with a quilt.
 import calls
 import time { Date }
+import widgets/dialog { Dialog }
 import widgets/toasts
 import ../../src/quilts { QuiltPage }
 import ../../src/summary { Summary }
@@ -78,4 +79,29 @@ view EstimateForm(quilt: Summary, label: Str) {
     <Field label={label} name="hours" inputmode="decimal" required autocomplete="off"/>
     <button class.primary={quilt.hours_left is none}>"Save estimate"</button>
   </form>
+}
+
+pub view SendBackButton(quilt: Summary) {
+  live decision = calls.deciding_on(quilt)
+  var is_asking = false
+
+  <button class="link danger" on.click={@is_asking = true}>"Return it unfinished"</button>
+  if @is_asking {
+    <Dialog aria-label="Return it unfinished" on.close={@is_asking = false}>
+      <form on.submit={await Server.work.send_back(@decision.seen, form)}>
+        <h2>"Return {quilt.details.title} unfinished?"</h2>
+        <p>"This ends the job, and any promise with it. It can't be undone."</p>
+        <div>
+          <label>
+            "Why? {quilt.customer} will see this."
+            <textarea name="reason" required></textarea>
+          </label>
+        </div>
+        <footer>
+          <button type="button" on.click={@is_asking = false}>"Keep it"</button>
+          <button class="danger">"Return the top"</button>
+        </footer>
+      </form>
+    </Dialog>
+  }
 }

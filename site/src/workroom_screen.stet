@@ -23,6 +23,7 @@ view Workroom() at "/workroom" in Shell {
   </header>
   if not @room.has_hours { <FirstSteps/> }
   <RiskAlert endangered={@endangered} today={@room.today}/>
+  if not @room.unread.is_empty() { <Unread quilts={@room.unread}/> }
   <Figures room={@room}/>
   <section>
     <h2>"The next seven days"</h2>
@@ -53,6 +54,17 @@ view FirstSteps() {
       <a href="/studio">"setting your time zone"</a>
       "."
     </p>
+  </div>
+}
+
+view Unread(quilts: List<Summary>) {
+  <div class="alert primary">
+    <Icon name={icons.message_circle}/>
+    <div>
+      for quilt in quilts {
+        <p><a href="/quilts/{quilt.id}">"{quilt.customer} wrote about {quilt.details.title}"</a></p>
+      }
+    </div>
   </div>
 }
 

@@ -1,0 +1,21 @@
+// What can happen to a quilt, as its history tells it.
+import time { Date }
+import ./hours { Hours }
+
+pub type Message = Text
+  where not it.is_blank() and it.char_count() <= 2_000, "Write a message of up to 2,000 characters."
+
+pub type Event =
+  | added(wanted: Date)
+  | estimated(hours_left: Hours)
+  | asked_for(wanted: Date)
+  | promised(due: Date)
+  | moved(from: Date, to: Date)
+  | worked(day: Date, hours: Hours)
+  | unlogged(day: Date, hours: Hours)
+  | finished
+  | collected
+  | withdrawn
+  | sent_back(reason: Message)
+  | customer_wrote(text: Message)
+  | quilter_wrote(text: Message)

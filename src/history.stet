@@ -1,0 +1,43 @@
+// Each quilt's history, which includes the messages between its customer and the quilter.
+import calls { Seen }
+import server/backend { Staff, Tx, User }
+import server/private_rows { Private }
+import ../share/events { Event, Message }
+import ./access
+import ./job { Job }
+import ./state { Entry, State }
+
+pub data Happening { key number: Int, at: Moment, event: Event }
+
+pub fn record(edit db: State, edit tx: Tx, quilt_id: Str, event: Event) {
+  customer_id = db.jobs.get(quilt_id)?.customer_id else panic("the quilt is saved first")
+  number = db.history.count_under(quilt_id)
+  db.history.insert((quilt_id, number), Private(customer_id, Entry { at: tx.now, event }))
+}
+
+// Gives the newest first.
+export query of(user: User, db: State, id: Text) -> List<Happening> {
+  entries = access.history(db, user, id)
+  List
+    .filled_by(entries.size, i => Happening {
+      number: i,
+      at: entries[i].at,
+      event: entries[i].event,
+    })
+    .reversed()
+}
+
+export mutation write(user: User, edit db: State, edit tx: Tx, id: Text, text: Message) {
+  quilt = access.quilt(db, user, id)
+  is_from_customer = access.is_own(user, quilt)
+  db.jobs.put(id, Job { ..quilt.job, has_unread_message: is_from_customer })
+  event: Event = if is_from_customer { :customer_wrote(text) } else { :quilter_wrote(text) }
+  record(edit db, edit tx, id, event)
+}
+
+// For a message that needs no reply. `seen` is the length of the history that she has read.
+export mutation mark_read(staff: Staff, edit db: State, id: Text, seen: Seen<Int>) {
+  quilt = access.quilt(db, User.of_staff(staff), id)
+  seen.check_unchanged(db.history.count_under(id))
+  db.jobs.put(id, Job { ..quilt.job, has_unread_message: false })
+}
