@@ -13,6 +13,8 @@ pub type Event =
   | moved(from: Date, to: Date)
   | worked(day: Date, hours: Hours)
   | unlogged(day: Date, hours: Hours)
+  | at_risk(due: Date)
+  | back_on_track
   | finished
   | collected
   | withdrawn

@@ -5,14 +5,17 @@ import server/private_rows { Private }
 import ../share/events { Event, Message }
 import ./access
 import ./job { Job }
+import ./notices
 import ./state { Entry, State }
 
 pub data Happening { key number: Int, at: Moment, event: Event }
 
+// Call this once the job is saved as it now is. It mails the customer too, if that's called for.
 pub fn record(edit db: State, edit tx: Tx, quilt_id: Str, event: Event) {
-  customer_id = db.jobs.get(quilt_id)?.customer_id else panic("the quilt is saved first")
+  job = db.jobs.get(quilt_id) else panic("the quilt is saved first")
   number = db.history.count_under(quilt_id)
-  db.history.insert((quilt_id, number), Private(customer_id, Entry { at: tx.now, event }))
+  db.history.insert((quilt_id, number), Private(job.customer_id, Entry { at: tx.now, event }))
+  notices.queue(edit tx, quilt_id, job, event)
 }
 
 // Gives the newest first.

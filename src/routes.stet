@@ -1,9 +1,11 @@
 // The server's routes.
 import server/backend
 import server/http
+import server/jobs
 import ./account
 import ./account_mail
 import ./history
+import ./notices
 import ./offers
 import ./people
 import ./quilts
@@ -11,6 +13,7 @@ import ./reset
 import ./risks
 import ./state { database }
 import ./studio
+import ./warnings
 import ./weeks
 import ./work
 import ./workroom
@@ -38,6 +41,8 @@ pub fn add(edit router: backend.Router) {
   backend.add_sign_out(edit router, database)
   router.background(() => account_mail.send_codes(database))
   router.background(() => account_mail.send_links(database))
+  router.background(() => notices.send_all())
+  router.background(() => jobs.every(database, "warnings", 1h, warnings.update))
 }
 
 // Says who sent each request.

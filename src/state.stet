@@ -2,6 +2,7 @@
 // the reply is sent.
 import time { Date }
 import tzdata
+import zone { LocalTime }
 import server/members
 import server/private_rows { Private }
 import server/saved_state
@@ -59,6 +60,9 @@ pub type State {
 
   // The key is the quilt's id, and then the session's.
   pub sessions: store.Table<(Text, Text), Session, store.InMemory, SessionIndexes> = store.Table(),
+
+  // The date that a customer has been told is at risk, by the quilt's id.
+  pub warnings: store.Table<Text, Date> = store.Table(),
 }
 
 pub State is store.Tables
@@ -83,7 +87,16 @@ pub State is saved_state.Stored {
   // nothing is saved. Those with a `proved require` are also proved for every mutation.
   fn rules(before: State, after: State, edit tx: saved_state.Tx) {
     // A new table won't compile until it's listed here, as a reminder to give it a rule.
-    State { studio: _, weeks: _, names: _, jobs: _, details: _, history: _, sessions: _ } = after
+    State {
+      studio: _,
+      weeks: _,
+      names: _,
+      jobs: _,
+      details: _,
+      history: _,
+      sessions: _,
+      warnings: _,
+    } = after
 
     (user_id, is_quilter) = (tx.user_id, roles.is_quilter(tx.role))
 
@@ -146,11 +159,13 @@ pub State is saved_state.Stored {
   }
 }
 
-// The date at the studio.
-pub fn State.today(self, now: Moment) -> Date {
-  zone = tzdata.load(@studio.time_zone) else panic("a zone is looked up before it's saved")
-  zone.to_local(now).date
+// The date and time at the studio.
+pub fn State.local_time(self, now: Moment) -> LocalTime {
+  studio_zone = tzdata.load(@studio.time_zone) else panic("a zone is looked up before it's saved")
+  studio_zone.to_local(now)
 }
+
+pub fn State.today(self, now: Moment) -> Date { @local_time(now).date }
 
 pub fn State.week_of(self, monday: Date) -> Week { @weeks.get(monday) else @studio.usual_week }
 

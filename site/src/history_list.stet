@@ -68,6 +68,8 @@ fn headline(event: Event, customer: Str, today: Date) -> Text {
     :worked(day, amount) => "Stitched for {hours.text(amount)} on {words.day(day, today)}."
     :unlogged(day, amount) =>
       "The {hours.text(amount)} on {words.day(day, today)} was logged by mistake."
+    :at_risk(due) => "{words.day(due, today)} was flagged as at risk."
+    :back_on_track => "The date is safe again."
     :finished => "The quilting is finished."
     :collected => "The quilt went home."
     :withdrawn => "{customer} withdrew the quilt."

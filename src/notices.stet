@@ -1,0 +1,74 @@
+// The mail that tells a customer to look at their quilt. It has only a link, so nothing that's
+// private leaves the server.
+import error
+import json { Json }
+import smtp
+import server/jobs
+import server/mail
+import server/saved_state { Tx }
+import ../share/events { Event }
+import ./job { Job }
+import ./mail_settings
+import ./state { database }
+
+table Kind      | subject: Str {
+  estimated     | "Your quilt has its estimate, so you can choose a date"
+  at_risk       | "Your quilt's date is at risk"
+  back_on_track | "Your quilt is back on track"
+  finished      | "Your quilt is ready to pick up"
+  sent_back     | "The quilter is returning your top"
+  message       | "The quilter has written to you"
+}
+
+data Notice { customer_id: Text, quilt_id: Text, kind: Kind }
+
+Notice is Json { is_saved = true }
+
+data Notices {}
+
+Notices is jobs.Queue {
+  name = "notices"
+  Value = Notice
+}
+
+// A customer isn't mailed about what they've done themselves, or about each day's stitching.
+fn kind_of(event: Event, has_date: Bool) -> Kind? {
+  match event {
+    :estimated(_) if not has_date => :estimated
+    :at_risk(_) => :at_risk
+    :back_on_track => :back_on_track
+    :finished => :finished
+    :sent_back(_) => :sent_back
+    :quilter_wrote(_) => :message
+    else => none
+  }
+}
+
+// The mail is saved in the same change as the event, so a crash can't lose it.
+pub fn queue(edit tx: Tx, quilt_id: Str, job: Job, event: Event) {
+  kind = kind_of(event, has_date: job.due() is not none) else return
+  Notices {}.add(edit tx, job.customer_id, Notice { customer_id: job.customer_id, quilt_id, kind })
+}
+
+// Runs until the server stops.
+pub fn send_all() { Notices {}.run_calls(database, :one_peer, send) }
+
+// If this fails, it's tried again for three days.
+fn send(job: jobs.Job<Notice>) {
+  customer = database.members().get(job.value.customer_id) else return
+  address = smtp.Address.parse_international(customer.name)
+    else fail jobs.give_up(error.other("a customer's address can't be mailed"))
+
+  mailer = mail_settings.mailer()
+  link: Href = "{mail_settings.site_url()}/quilts/{job.value.quilt_id}"
+  message = smtp.Mail {
+    sender: smtp.Mailbox { name: "Quilted by the Wedding", address: mailer.sender },
+    to: [smtp.Mailbox { name: "", address }],
+    subject: job.value.kind.subject,
+    text: "{job.value.kind.subject}.\n\n{link}\n",
+  }
+
+  with mail.Transport = mailer.relay {
+    jobs.require_sent(mail.try_send(job.idempotency_key, message))
+  }
+}

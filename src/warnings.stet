@@ -1,0 +1,32 @@
+// Tells customers when their promise becomes at risk, and when it's safe again.
+//
+// The screens flag a promise at once. This runs on the hour, and not at each change, since time
+// alone can endanger a promise, and since the quilter may cut one week and then add to another.
+import time { Date }
+import server/saved_state { Tx }
+import ./history
+import ./planning
+import ./state { State }
+
+pub fn update(edit db: State, edit tx: Tx) {
+  // Waiting for midmorning gives her time to log yesterday's work.
+  if db.local_time(tx.now).time.hour is not 10..=19 { return }
+
+  schedule = planning.schedule(db, tx.now)
+  for (id, warned_of) in db.warnings.all().to_list() {
+    due = db.jobs.get(id)?.due()
+    if due != warned_of {
+      db.warnings.remove(id)
+    } else if schedule.shortfall(warned_of.day_number()) == 0 {
+      db.warnings.remove(id)
+      history.record(edit db, edit tx, id, :back_on_track)
+    }
+  }
+
+  for promise in schedule.at_risk() {
+    if db.warnings.has(promise.quilt_id) { continue }
+    due = Date.from_day_number(promise.due)
+    db.warnings.insert(promise.quilt_id, due)
+    history.record(edit db, edit tx, promise.quilt_id, :at_risk(due))
+  }
+}

@@ -1,0 +1,76 @@
+import server/scenarios { Checkpoint, checkpoint, kill, set_peer, start, wait }
+import ../share/hours { week_off }
+import ./account { joined }
+import ./main { play }
+import ./offers { accepting, promised }
+import ./quilts { march }
+import ./weeks { set_week, working_quilter }
+import ./work { estimate_as, finish_as, log_as }
+
+// The first line of each mail that they've been sent, once any that's on its way has come.
+fn mail_to(name: Str, since: Checkpoint) -> List<Text> {
+  wait(1m)
+  since.outgoing_calls("MAIL {name}@example.com").map(mail => Text(mail.body.lines()[0]))
+}
+
+const at_risk: Text = "Your quilt's date is at risk."
+
+test "a customer is mailed once when their date is at risk, and once when it's safe"
+    with scenarios {
+  play(() => {
+    (quilter, ann, bo) = (working_quilter(), joined("ann"), joined("bo"))
+    _ = promised(quilter, bo, "Baby", 2, 3)
+    id = promised(quilter, ann, "Rings", 28, 12)
+    wait(1m)
+    since = checkpoint()
+    set_week(quilter, march(8), week_off)
+    wait(1h)
+    kill()
+    start([])
+    wait(2h)
+    expect mail_to("ann", since) == [at_risk] and mail_to("bo", since).is_empty()
+    expect ann.send(Server.history.of(id))[0].event == :at_risk(march(12))
+
+    set_week(quilter, march(8), [4, 4, 4, 4, 4, 0, 0])
+    wait(3h)
+    expect mail_to("ann", since) == [at_risk, "Your quilt is back on track."]
+  })
+}
+
+test "a moved date gets a warning of its own, which waits until midmorning" with scenarios {
+  play(() => {
+    (quilter, ann) = (working_quilter(), joined("ann"))
+    id = promised(quilter, ann, "Rings", 8, 3)
+    estimate_as(quilter, id, 14)
+    wait(1m)
+    since = checkpoint()
+    wait(12h)
+    ann.send(accepting(id, march(5), replaces: march(3)))
+    estimate_as(quilter, id, 30)
+    wait(12h)
+    expect mail_to("ann", since) == [at_risk]
+    wait(1h)
+    expect mail_to("ann", since) == [at_risk, at_risk]
+  })
+}
+
+test "a customer is mailed about what the quilter does, even after an outage" with scenarios {
+  play(() => {
+    (quilter, ann) = (working_quilter(), joined("ann"))
+    since = checkpoint()
+    id = promised(quilter, ann, "Rings", 8, 12)
+    log_as(quilter, id, 1, 2)
+    estimate_as(quilter, id, 7)
+    ann.send(Server.history.write(id, "Lovely!"))
+    expect mail_to("ann", since) == ["Your quilt has its estimate, so you can choose a date."]
+    expect since.outgoing_calls("MAIL")[0].body.contains("https://app.example/quilts/{id}")
+
+    set_peer("smtp", :down)
+    finish_as(quilter, id)
+    wait(10m)
+    later = checkpoint()
+    set_peer("smtp", :ok)
+    wait(20m)
+    expect mail_to("ann", later) == ["Your quilt is ready to pick up."]
+  })
+}
