@@ -1,6 +1,16 @@
 // Scenes run the real main on a simulated network, disk and clock.
-import server/scenarios
-import ./account { joined }  // so that stet eval has it
+import calls { Edit }
+import test_tabs { css }
+import server/scenarios { TestClient }
+import ../share/hours { JobHours }
+import ../share/quilt { Block, Color, Details }
+import ./account { joined }
+import ./history
+import ./offers { accepting }
+import ./quilts { march }
+import ./studio { Settings }
+import ./weeks { set_week, working_quilter }
+import ./work { estimate_as, finish_as, log_as }
 
 // Starts the server and runs a scene. It begins on Monday 2027-03-01, just after 09:00 UTC.
 pub fn play(scene: fn()) {
@@ -13,4 +23,65 @@ pub fn play(scene: fn()) {
   ]
 
   scenarios.run(main, settings: settings, scene)
+}
+
+data Busy { quilter: TestClient, customer: TestClient, quilt_ids: List<Text> }
+
+// A studio with a quilt at each stage. It's also handy for taking screenshots with `stet eval`.
+fn busy_studio() -> Busy {
+  (quilter, ruth, others) = (working_quilter(), joined("Ruth"), [joined("Imani"), joined("Pilar")])
+  blank = quilter.send(Server.studio.settings())
+  directions = "14 Mill Lane, side door. Weekdays from 9 to 5.\nCall 555-0142 first."
+  _ = quilter.send(Server.studio.save(Edit.of(blank, Settings { ..blank, directions })))
+
+  orders: [(Str, JobHours, Int)] = [
+    ("Double wedding ring for Maya and Tom", 22, 17),
+    ("Baby Noor's stars", 5, 4),
+    ("Grandma's nine patch", 9, 10),
+    ("Guild raffle quilt", 14, 31),
+    ("Graduation quilt", 6.5, 40),
+    ("Christmas table runner", 2, 24),
+    ("Lake house log cabin", 12, 12),
+    ("Memory quilt from Dad's shirts", 8, 26),
+    ("Scrappy pinwheels", 8, 60),
+    ("Picnic quilt", 3, 44),
+  ]
+
+  var quilt_ids = List<Text>()
+  for i, (title, hours, wanted) in orders {
+    customer = if i % 3 == 0 { copy ruth } else { copy others[i % 2] }
+    (block, color) = (Block.all[i % 6], Color.all[(i + i / 6) % 6])
+    details = Details { title, width: 60 + i * 4, length: 90, block, color, notes: "Wool batting." }
+    id = customer.send(Server.quilts.add(details, march(wanted)))
+    if i < 7 { estimate_as(quilter, id, hours) }
+    if i < 6 { customer.send(accepting(id, march(wanted))) }
+    quilt_ids.push(id)
+  }
+
+  log_as(quilter, quilt_ids[0], 0, 3)
+  finish_as(quilter, quilt_ids[5])
+  set_week(quilter, march(8), [0, 0, 0, 0, 0, 0, 0])
+  ruth.send(Server.history.write(quilt_ids[0], "The wedding is on the 20th. Can we still make it?"))
+  Busy { quilter, customer: ruth, quilt_ids }
+}
+
+test "no screen is wider than a phone" with scenarios, test_tabs {
+  set_time_limit(3m)
+  play(() => {
+    Busy { quilter, customer, quilt_ids } = busy_studio()
+    quilt: Text = "/quilts/{quilt_ids[0]}"
+    screens: [(TestClient, List<Text>)] = [
+      (quilter, ["/workroom", "/quilts", quilt, "/hours", "/people", "/studio"]),
+      (customer, ["/", "/quilts/new", quilt, "/quilts/{quilt_ids[6]}", "/account"]),
+    ]
+
+    for (person, addresses) in screens {
+      tab = person.open_tab("/")
+      tab.resize(390, 800)
+      for address in addresses {
+        tab.visit(address)
+        expect not tab.overflows_horizontally(css("html"))
+      }
+    }
+  })
 }
