@@ -8,7 +8,7 @@ pub type Notes = Text where it.char_count() <= 2_000, "Keep the notes to 2,000 c
 
 pub table Style | label: Str     | hint: Str {
   edge_to_edge  | "Edge to edge" | "One pattern across the whole quilt"
-  semi_custom   | "Semi-custom"  | "One for the center, another for the borders"
+  semi_custom   | "Semi-custom"  | "The borders get their own pattern"
   custom        | "Custom"       | "Designed block by block"
   basting       | "Basting only" | "Long stitches, ready for hand quilting"
 }

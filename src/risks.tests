@@ -105,7 +105,7 @@ test "the quilter is warned before a cut, and its customer chooses whether to mo
     (tab, customer) = (quilter.open_tab("/hours"), ann.open_tab("/"))
     tab.click("Change Mar 8 – 14")
     tab.click("Take the week off")
-    risk = "Rings for ann: 8 h short by Fri, Mar 12"
+    risk = "Rings (ann) is 8 h short by Fri, Mar 12"
     expect tab.texts(css("dialog .risk-list li")) == [risk] and flags(quilter).is_empty()
     tab.click("Save hours")
     expect tab.texts(css(".risk-list li")) == [risk]

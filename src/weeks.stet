@@ -7,7 +7,14 @@ import ../share/hours { Week }
 import ./state { State }
 
 pub data WeekHours { key monday: Date, days: Week, is_entered: Bool }
-pub data WeeksPage { today: Date, usual: Week, weeks: List<WeekHours>, has_later: Bool }
+
+pub data WeeksPage {
+  today: Date,
+  usual: Week,
+  weeks: List<WeekHours>,
+  due_dates: List<Date>,
+  has_later: Bool,
+}
 
 pub type PageNumber = Int where 0 <= it <= 99
 
@@ -31,6 +38,7 @@ export query list(_: Staff, db: State, now: Now, page: PageNumber) -> WeeksPage 
     today,
     usual: db.studio.usual_week,
     weeks: mondays[start..end].map(monday => week_hours(db, monday)),
+    due_dates: db.jobs.all().values().filter_map(job => job.due()),
     has_later: end < mondays.size,
   }
 }

@@ -2,7 +2,9 @@ import test_tabs { css }
 import server/scenarios { TestClient, day, wait }
 import ./account { joined, signed_in }
 import ./main { play }
+import ./offers { promised }
 import ./quilts { march }
+import ./work { finish_as }
 
 // Signs the quilter in, and gives her four hours on each weekday.
 pub fn working_quilter() -> TestClient {
@@ -84,5 +86,18 @@ test "the quilter sets her usual week, changes one week, and puts it back"
     tab.click("Use my usual hours")
     expect tab.texts(css(".weeks .days"))[1].starts_with("Mon 8 6 h Tue 9 off Wed 10 off")
     expect tab.count(css(".badge")) == 0
+  })
+}
+
+test "the calendar marks each promised date, and adds up each week" with scenarios, test_tabs {
+  play(() => {
+    (quilter, ann) = (working_quilter(), joined("ann"))
+    for due in [7, 8, 14] { _ = promised(quilter, ann, "Rings", 2, due) }
+    finish_as(quilter, promised(quilter, ann, "Done", 2, 9))
+    set_week(quilter, march(15), [1, 0, 0, 0, 0, 0, 2.5])
+    tab = quilter.open_tab("/hours")
+    expect tab.texts(css(".days .due small")) == ["Sun 7", "Mon 8", "Sun 14"]
+    expect tab.texts(css(".weeks .total"))[..3]
+      == ["20 h 1 quilt due", "20 h 2 quilts due", "3.5 h"]
   })
 }

@@ -5,7 +5,7 @@ import server/scenarios { becomes_true }
 import ../share/hours
 import ./account { joined, signed_in }
 import ./main { play }
-import ./offers { promised }
+import ./offers { accepting, promised }
 import ./quilts { described, march }
 import ./weeks { set_week, working_quilter }
 import ./work { estimated, finish_as, log_as }
@@ -75,5 +75,19 @@ test "a quilt that the calendar has no room for is given no day" with scenarios,
     tab = quilter.open_tab("/workroom")
     expect tab.texts(css("tbody tr")) == ["Rings ann 30 h No hours for it Fri, Mar 19 At risk"]
     expect tab.is_visible("Needs more hours")
+  })
+}
+
+test "the table of all quilts has each one's customer, status and dates" with scenarios, test_tabs {
+  play(() => {
+    (quilter, ann) = (working_quilter(), joined("ann"))
+    id = estimated(quilter, ann, "Rings", 9, 2)
+    ann.send(accepting(id, march(4)))
+    _ = joined("bo").send(Server.quilts.add(described("Stars"), march(310)))
+    tab = quilter.open_tab("/quilts")
+    rings = "Rings ann In line Tue, Mar 2 Thu, Mar 4"
+    expect tab.texts(css("tbody tr")) == ["Stars bo Awaiting estimate Tue, Jan 4, 2028", rings]
+    tab.type("Search", "ann")
+    expect becomes_true(2s, () => tab.texts(css("tbody tr")) == [rings])
   })
 }

@@ -12,13 +12,21 @@ import ./status_badge { StatusBadge }
 import ./words
 
 // What the table sorts and searches by. `position` finds the quilt again.
-data Row { position: Int, id: Text, title: Text, customer: Text, status: Status, wanted: Date }
+data Row {
+  position: Int,
+  id: Text,
+  title: Text,
+  customer: Text,
+  status: Status,
+  wanted: Date,
+  due: Date?,
+}
 
 Row is fields.Fields
 
 fn Row.new(position: Int, quilt: Summary) -> Row {
-  Summary { id, customer, status, wanted, .. } = quilt
-  Row { position, id, title: quilt.details.title, customer, status, wanted }
+  Summary { id, customer, status, wanted, due, .. } = quilt
+  Row { position, id, title: quilt.details.title, customer, status, wanted, due }
 }
 
 view AllQuilts() at "/quilts" in Shell {
@@ -31,6 +39,7 @@ view AllQuilts() at "/quilts" in Shell {
     data_table.column("customer", "Customer"),
     data_table.column("status", "Status", options: @statuses),
     data_table.column("wanted", "Asked for"),
+    data_table.column("due", "Promised"),
   ]
   live table = data_table.table(@rows, row => row.id, @columns)
 
@@ -46,6 +55,7 @@ view AllQuilts() at "/quilts" in Shell {
         </a>
         "status" => <StatusBadge quilt={quilt}/>
         "wanted" => "{words.day(row.wanted, @me.today)}"
+        "due" => if row.due is some(due) { "{words.day(due, @me.today)}" }
         else => "{@table.cell_text(row, field)}"
       }
     }

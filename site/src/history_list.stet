@@ -12,7 +12,7 @@ pub view History(quilt: Summary, happenings: List<Happening>, is_mine: Bool, tod
   live decision = calls.deciding_on(happenings.size)
   live recipient = if is_mine { "the quilter" } else { quilt.customer }
 
-  <section class="stack">
+  <section class="stack tight">
     <h2>"History and messages"</h2>
     <form
       on.submit={
@@ -43,7 +43,7 @@ pub view History(quilt: Summary, happenings: List<Happening>, is_mine: Bool, tod
     </form>
     <ol class="history">
       for happening in happenings {
-        <li>
+        <li class="tight">
           <p>
             {headline(happening.event, if is_mine { "You" } else { quilt.customer }, today)}
           </p>

@@ -26,7 +26,9 @@ view HoursScreen(page: PageNumber = 0) at "/hours" in Shell {
   <RiskAlert endangered={@endangered} today={@calendar.today}/>
   <UsualWeek days={@calendar.usual} today={@calendar.today}/>
   <ul class="weeks">
-    for week in @calendar.weeks { <WeekRow week={week} today={@calendar.today}/> }
+    for week in @calendar.weeks {
+      <WeekRow week={week} due_dates={@calendar.due_dates} today={@calendar.today}/>
+    }
   </ul>
   <nav class="row" aria-label="More weeks">
     if page > 0 {
@@ -47,8 +49,8 @@ view HoursScreen(page: PageNumber = 0) at "/hours" in Shell {
 view UsualWeek(days: Week, today: Date) {
   var is_editing = false
 
-  <div class="card week usual">
-    <div>
+  <div class="card week tight">
+    <div class="tight">
       <h2>"Usual week"</h2>
       <small class="muted">"For each week that you haven't changed"</small>
     </div>
@@ -70,25 +72,36 @@ view UsualWeek(days: Week, today: Date) {
   </div>
 }
 
-view WeekRow(week: WeekHours, today: Date) {
+view WeekRow(week: WeekHours, due_dates: List<Date>, today: Date) {
   var is_editing = false
+  live due_count = due_dates.count(due => due.monday() == week.monday)
   live name = words.week(week.monday, today)
 
-  <li class="week">
-    <div>
+  <li class="week tight">
+    <div class="tight">
       <h3>{@name}</h3>
       if week.is_entered { <span class="badge">"Changed"</span> }
     </div>
     <ol class="days">
       for i, day_hours in week.days key i {
         day = dates.days_after(week.monday, i)
-        <li class.off={day_hours == 0} class.past={day < today} class.today={day == today}>
+        <li
+          class.off={day_hours == 0}
+          class.past={day < today}
+          class.today={day == today}
+          class.due={due_dates.has(day)}
+        >
           <small>"{locale.date(day, :short_weekday)} {day.day}"</small>
           <DayHours amount={day_hours}/>
         </li>
       }
     </ol>
-    <p class="total">{hours.text(week.days.sum(it => it))}</p>
+    <p class="total">
+      {hours.text(week.days.sum(it => it))}
+      if @due_count > 0 {
+        <small class="due">"{@due_count.with_noun("quilt", "quilts")} due"</small>
+      }
+    </p>
     <button aria-label="Change {@name}" on.click={@is_editing = true}>"Change"</button>
     if @is_editing {
       <WeekEditor week={copy week} days={week.days} today={today} on.close={@is_editing = false}/>

@@ -41,13 +41,13 @@ view MyQuilts() at "/" in Shell {
 view QuiltCard(quilt: Summary, today: Date) {
   <li class="card quilt-card">
     <QuiltPicture details={quilt.details}/>
-    <div>
+    <div class="tight">
       <h2><a href="/quilts/{quilt.id}">{quilt.details.title}</a></h2>
       <p class="muted">{words.size_and_style(quilt.details)}</p>
       <StatusBadge quilt={quilt}/>
       if quilt.due is some(due) {
         <p>"Promised for " <b>{words.day(due, today)}</b></p>
-        <StitchedBar quilt={quilt}/>
+        if quilt.hours_done > 0 { <StitchedBar quilt={quilt}/> }
       } else if quilt.status.is_open() {
         <p>"Asked for {words.day(quilt.wanted, today)}"</p>
       }

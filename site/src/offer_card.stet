@@ -21,7 +21,7 @@ pub view FirstOffer(quilt: Summary, offers: Offers, today: Date) {
         if quilt.wanted <= today {
           "You asked for {@wanted}, and it's too late for that now. "
         } else if offer.date != quilt.wanted {
-          "You asked for {@wanted}, but there aren't enough free hours before then. "
+          "You asked for {@wanted}, but there aren't enough free hours by then. "
         }
         "A date isn't held for you until you accept it."
       </p>
@@ -32,8 +32,12 @@ pub view FirstOffer(quilt: Summary, offers: Offers, today: Date) {
       </p>
     }
     <div class="row">
-      <AcceptButton offer={offers.asked} today={today} is_main={true}/>
-      <AcceptButton offer={offers.soonest} today={today} is_main={false}/>
+      if offers.asked is some(offer) {
+        <AcceptButton offer={offer} today={today} is_main={true}/>
+      }
+      if offers.soonest is some(offer) {
+        <AcceptButton offer={offer} today={today} is_main={false}/>
+      }
     </div>
   </div>
 }
@@ -50,23 +54,17 @@ pub view NewOffer(quilt: Summary, offer: Offer?, today: Date) {
       <b>{words.day(offered.date, today)}</b>
       "."
     </p>
+    <AcceptButton offer={offered} today={today} is_main={true}/>
   } else if quilt.due is some(due) and quilt.wanted < due {
     <p class="muted">
       "You asked for {words.day(quilt.wanted, today)}. If a nearer date opens up, it will be offered here."
     </p>
   }
-  <AcceptButton offer={offer} today={today} is_main={true}/>
 }
 
 // If the offer changes just before a press, that press is stopped, so nobody accepts a date that
 // they haven't read.
-view AcceptButton(offer: Offer?, today: Date, is_main: Bool) {
-  if offer is some(offered) {
-    <Accept offer={offered} today={today} is_main={is_main}/>
-  }
-}
-
-view Accept(offer: Offer, today: Date, is_main: Bool) {
+view AcceptButton(offer: Offer, today: Date, is_main: Bool) {
   live decision = calls.deciding_on(offer)
   live day = words.day(offer.date, today)
 

@@ -1,5 +1,5 @@
 /* The steps are knots along a thread, which is only tacked until the quilt gets there. */
-.steps { display: grid; grid-template-columns: repeat(6, 1fr); padding: 0; list-style: none; font-size: clamp(.7rem, 2.6vw, .9rem) }
+.steps { display: grid; grid-template-columns: repeat(6, 1fr); margin-block: 2rem; padding: 0; list-style: none; font-size: clamp(.7rem, 2.6vw, .9rem) }
 .steps li { position: relative; margin: 0; padding-top: 1.6rem; text-align: center; color: var(--muted-foreground); --thread: var(--input) }
 .steps li::before { content: ""; position: absolute; top: .5rem; right: 50%; width: 100%; border-top: 2px dashed var(--thread) }
 .steps li:first-child::before { content: none }

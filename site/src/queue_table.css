@@ -6,7 +6,7 @@
 .timeline rect { fill: var(--thread); opacity: .6 }
 .timeline path { fill: var(--foreground); stroke: var(--background); stroke-width: .15 }
 
-.legend { text-align: end; font-size: .875rem }
+.legend { max-width: none; text-align: end; font-size: .875rem }
 .legend span { display: inline-block; height: .6rem; margin-inline: 1rem .45rem }
 .legend .bar { width: 1.5rem; border-radius: 2px; background: var(--primary-text); opacity: .6 }
 .legend .pin { width: .6rem; rotate: 45deg; background: var(--foreground) }

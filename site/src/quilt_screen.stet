@@ -23,7 +23,7 @@ view QuiltScreen(id: Text) at "/quilts/{id}" in Shell {
   <title>{@quilt.details.title}</title>
   <div class="heading">
     <QuiltPicture details={@quilt.details}/>
-    <div>
+    <div class="tight">
       <h1>{@quilt.details.title}</h1>
       <p class="muted">
         if not @page.is_mine { "{@quilt.customer} · " }

@@ -25,11 +25,11 @@ pub view RiskList(endangered: List<Endangered>, today: Date) {
     for it in endangered {
       <li>
         <a href="/quilts/{it.id}">{it.title}</a>
-        " for {it.customer}"
+        " ({it.customer})"
         if it.due < today {
           " was due {words.day(it.due, today)}"
         } else {
-          ": {hours.text(it.shortfall)} short by {words.day(it.due, today)}"
+          " is {hours.text(it.shortfall)} short by {words.day(it.due, today)}"
         }
       </li>
     }

@@ -58,12 +58,12 @@ pub view WeekEditor(week: WeekHours?, days: Week, today: Date, on.close) {
 view Consequences(monday: Date?, days: Week, today: Date) {
   live endangered = Server.risks.endangered_by(monday, days)
 
-  <div class="consequences" role="status">
+  <div class="consequences tight" role="status">
     if @endangered is some(found) {
       if found.is_empty() {
         <p class="success">"With these hours, every promise can be kept."</p>
       } else {
-        <p class="danger">"With these hours, these promises will be flagged as at risk:"</p>
+        <p class="danger">"With these hours, these promises are at risk:"</p>
         <RiskList endangered={found} today={today}/>
       }
     }

@@ -1,3 +1,5 @@
+.stats dd { font-size: clamp(1.35rem, 4vw, 2rem) }
+
 .coming-days { display: grid; grid-template-columns: repeat(7, minmax(0, 1fr)); gap: .5rem; padding: 0; list-style: none }
 .coming-days > li { display: flex; flex-direction: column; gap: .5rem; margin: 0; padding: .65rem; border: 1px solid var(--border); border-radius: var(--radius); background: var(--card) }
 .coming-days > li:first-child { border-color: var(--primary) }
