@@ -15,6 +15,7 @@ pub data Quilt { id: Text, job: Job, details: Details }
 pub fn open<T>(user: User, stored: Private<T>) -> read T? {
   from stored
 
+  // The claims here spell out the quilter's rank, so that they'd notice a slip in `is_quilter`.
   claim (result is not none) == (stored.owner == user.id or user.role >= 5)
 
   reader = if roles.is_quilter(user.role) { stored.owner } else { user.id }
@@ -23,9 +24,12 @@ pub fn open<T>(user: User, stored: Private<T>) -> read T? {
 
 // Another customer's quilt gets the same answer as one that doesn't exist.
 pub fn quilt(db: State, user: User, id: Str) -> Quilt {
-  stored = db.details.get(id) else fail no_such_quilt()
-  details = open(user, stored)?.details else fail no_such_quilt()
-  Quilt { id, job: db.jobs.get(id) else panic("both rows are added together"), details }
+  claim if succeeds { result.job.customer_id == user.id or user.role >= 5 }
+
+  job = db.jobs.get(id) else fail no_such_quilt()
+  if job.customer_id != user.id and not roles.is_quilter(user.role) { fail no_such_quilt() }
+  stored = db.details.get(id) else panic("both rows are added together")
+  Quilt { id, job, details: open(user, stored)?.details else panic("both have one customer") }
 }
 
 pub fn is_own(user: User, quilt: Quilt) -> Bool { quilt.job.customer_id == user.id }

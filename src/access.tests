@@ -1,12 +1,15 @@
+import calls { Seen }
 import server/access_test { Customer }
 import server/scenarios { anonymous }
 import server/two_worlds
 import ./account { joined, signed_in }
+import ./history
 import ./main { play }
-import ./offers { promised }
+import ./offers { accepting, promised }
 import ./people { invited }
-import ./quilts { described, march }
+import ./quilts { described, march, shown }
 import ./weeks { working_quilter }
+import ./work { estimated, log_as }
 
 // This fails if a customer can see or change what's another's, or use what's only for the quilter.
 // It finds each export by itself.
@@ -50,6 +53,28 @@ test "Bo can't tell that Ann has added a quilt" with scenarios {
   }, except: signing_in)
 }
 
+// Bo's date fits in both worlds, since which dates fit is all that he's meant to learn.
+test "Bo can't tell that Ann has accepted a date, or what she has written" with scenarios {
+  set_time_limit(5m)
+  is_about_date = each(true, false)
+  two_worlds.run(play, worlds => {
+    (quilter, ann, bo) = (working_quilter(), joined("ann"), joined("bo"))
+    (rings, stars) =
+      (estimated(quilter, ann, "Rings", 2, 12), estimated(quilter, bo, "Stars", 2, 19))
+    _ = worlds.secretly(owner: ann, outsiders: [bo, anonymous()], () => {
+      if is_about_date {
+        ann.post_call(accepting(rings, march(12)))
+      } else {
+        ann.post_call(Server.history.write(rings, "It's a surprise."))
+      }
+    })
+
+    expect bo.send(accepting(rings, march(12))) fails e and e.kind is :not_found
+    bo.send(accepting(stars, march(19)))
+    log_as(quilter, stars, 1, 1)
+  }, except: signing_in)
+}
+
 // This is called for each of two customers, on one server.
 fn set_up_users(name: Str) -> Customer {
   (user, signed_out, quilter) = (joined(name), joined("old-{name}"), working_quilter())
@@ -57,6 +82,8 @@ fn set_up_users(name: Str) -> Customer {
   (leaver, leaver_id) = invited("left-{name}", :quilter)
   _ = user.send(Server.quilts.add(described("{name}'s new top"), march(20)))
   _ = promised(quilter, user, "{name}'s quilt", 4, 26)
+  done = promised(quilter, user, "{name}'s finished quilt", 4, 26)
+  quilter.send(Server.work.finish(Seen.of(shown(quilter, done)), march(1), 1))
   Customer {
     people: [user],
     staff: [copy quilter],

@@ -22,6 +22,7 @@ pub spec fn is_harmless(before: Jobs, after: Jobs, calendar: Calendar, dated_id:
 }
 
 pub fn book(edit jobs: Jobs, calendar: Calendar, id: Text, date: Date) {
+  claim if succeeds { jobs.differs_only_at(old jobs, id) }
   claim if succeeds {
     is_harmless(old jobs, jobs, calendar, id) and jobs.row(id)?.due() == date
   }

@@ -12,6 +12,9 @@ pub data Happening { key number: Int, at: Moment, event: Event }
 
 // Call this once the job is saved as it now is. It mails the customer too, if that's called for.
 pub fn record(edit db: State, edit tx: Tx, quilt_id: Str, event: Event) {
+  // The proof that a new date harms nobody relies on this.
+  claim identical(db.jobs, old db.jobs) and identical(tx.now, old tx.now)
+
   job = db.jobs.get(quilt_id) else panic("the quilt is saved first")
   number = db.history.count_under(quilt_id)
   db.history.insert((quilt_id, number), Private(job.customer_id, Entry { at: tx.now, event }))

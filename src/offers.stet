@@ -66,6 +66,9 @@ export mutation accept(user: User, edit db: State, edit tx: Tx, seen: Seen<Offer
 
   calendar = planning.calendar(db, tx.now)
   booking.book(edit db.jobs, calendar, id, date)
-  event: Event = if job.due() is some(due) { :moved(due, date) } else { :promised(date) }
-  history.record(edit db, edit tx, id, event)
+  history.record(edit db, edit tx, id, acceptance(job.due(), date))
+}
+
+fn acceptance(replaced: Date?, date: Date) -> Event {
+  if replaced is some(due) { :moved(due, date) } else { :promised(date) }
 }
