@@ -4,7 +4,7 @@ import tasks
 import test_tabs { css }
 import server/scenarios { TestClient, becomes_true, day, wait }
 import ../share/hours { JobHours }
-import ./account { joined }
+import ./account { joined, signed_in }
 import ./main { play }
 import ./quilts { described, march, shown }
 import ./weeks { working_quilter }
@@ -118,6 +118,21 @@ test "an offer on an old screen can't replace a date that was accepted since" wi
   })
 }
 
+test "a promise that's safe is offered a nearer date that opens up, and never a later one"
+    with scenarios {
+  play(() => {
+    (quilter, ann, bo) = (working_quilter(), joined("ann"), joined("bo"))
+    (rings, stars) = (promised(quilter, ann, "Rings", 16, 5), estimated(quilter, bo, "Stars", 8, 5))
+    bo.send(accepting(stars, march(9)))
+
+    // Both now need Tuesday's hours, which are today's, so neither's date would be offered afresh.
+    wait(day)
+    expect offered(ann, rings) is none and offered(bo, stars) is none
+    ann.send(Server.quilts.withdraw(Seen.of(shown(ann, rings))))
+    expect offered(bo, stars) == march(5) and shown(bo, stars).due == march(9)
+  })
+}
+
 // ## Through the page
 
 test "a customer accepts the date that they asked for, or a sooner one" with scenarios, test_tabs {
@@ -181,5 +196,17 @@ test "a customer asks for a sooner date, and keeps theirs until they accept it"
     expect shown(ann, id).due == march(12)
     tab.click("Move my date to Thu, Mar 4")
     expect tab.texts(css(".big-date")) == ["Thursday, March 4, 2027"]
+  })
+}
+
+test "there's no offer until the quilter has entered some hours" with scenarios, test_tabs {
+  play(() => {
+    (quilter, ann) = (signed_in("quilter"), joined("ann"))
+    address = "/quilts/{estimated(quilter, ann, "Rings", 9, 12)}"
+    tab = ann.open_tab(address)
+    expect tab.is_visible("No date fits yet")
+    expect quilter.open_tab(address).has_text(css("main"), "Add working hours to make room.")
+    _ = working_quilter()
+    expect becomes_true(5s, () => tab.is_visible("Accept Fri, Mar 12"))
   })
 }

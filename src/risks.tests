@@ -119,3 +119,21 @@ test "the quilter is warned before a cut, and its customer chooses whether to mo
     expect becomes_true(5s, () => tab.count(css(".risks")) == 0)
   })
 }
+
+test "an overdue quilt keeps its date, and says so to both of them" with scenarios, test_tabs {
+  play(() => {
+    (quilter, ann) = (working_quilter(), joined("ann"))
+    id = estimated(quilter, ann, "Rings", 8, 2)
+    ann.send(accepting(id, march(3)))
+    log_as(quilter, id, 1, 2)
+    wait(day * 3)
+    expect quilter.open_tab("/workroom").texts(css(".risk-list li"))
+      == ["Rings (ann) was due Wed, Mar 3"]
+
+    tab = ann.open_tab("/")
+    expect tab.texts(css(".quilt-card .badge")) == ["On the frame", "At risk"]
+    expect tab.is_visible("Promised for Wed, Mar 3") and tab.is_visible("25% stitched")
+    tab.click("Rings")
+    expect tab.is_visible("This quilt is overdue") and tab.is_visible("Move my date to Mon, Mar 8")
+  })
+}

@@ -24,9 +24,8 @@ pub view Steps(status: Status) {
   </ol>
 }
 
-// Rounds down, so that only a finished quilt is at 100.
-pub fn percent_stitched(quilt: Summary) -> Int {
-  if quilt.status is :ready | :collected { return 100 }
+// Rounds down, so that an unfinished quilt is never at 100.
+fn percent_stitched(quilt: Summary) -> Int {
   left = quilt.hours_left else return 0
   quilt.hours_done.units * 100 / (quilt.hours_done + left).units
 }
