@@ -87,6 +87,23 @@ test "a finished quilt frees its hours, and takes no more changes" with scenario
   })
 }
 
+test "only the quilter is sent the ids of her sessions, and can remove one" with scenarios {
+  play(() => {
+    (quilter, ann) = (working_quilter(), joined("ann"))
+    id = promised(quilter, ann, "Rings", 6, 5)
+    log_as(quilter, id, 1, 2)
+    expect ann.send(Server.quilts.one(id)).sessions.is_empty()
+
+    session_id = copy quilter.send(Server.quilts.one(id)).sessions[0].id
+    expect ann.send(Server.work.unlog(Seen.of(shown(ann, id)), session_id)) fails e
+      and e.kind is :forbidden
+    quilter.send(Server.work.unlog(Seen.of(shown(quilter, id)), session_id))
+    expect quilter.send(Server.work.unlog(Seen.of(shown(quilter, id)), session_id)) fails e
+      and e.message == "Those hours have been removed already."
+    expect shown(ann, id).hours_left == 6
+  })
+}
+
 // ## Through the page
 
 test "the quilter finds a quilt among them all, and estimates it" with scenarios, test_tabs {
@@ -154,5 +171,13 @@ test "a customer can withdraw their quilt until the stitching has begun" with sc
     tab.click("Withdraw this quilt")
     tab.click("Withdraw it")
     expect tab.is_visible("Withdrawn") and shown(ann, rings).due is none
+  })
+}
+
+test "the quilter sees the date that a customer is being offered" with scenarios, test_tabs {
+  play(() => {
+    quilter = working_quilter()
+    tab = quilter.open_tab("/quilts/{estimated(quilter, joined("ann"), "Rings", 9, 2)}")
+    expect tab.is_visible("They're being offered Thu, Mar 4.")
   })
 }
