@@ -16,11 +16,12 @@ These are proved for every mutation, and also checked as each change is saved:
 - Only the quilter changes the working hours, the estimates or the work log, or finishes a quilt.
 
 These are proved of the functions that decide:
-- The search for a date finds the first that fits, and a new quilt is only refused one if that would leave it, or a promise that it goes ahead of, short of hours.
+- The search for a date finds the first that fits, and a date on the calendar only fails to fit a new quilt if that would leave it, or a promise that it goes ahead of, short of hours. Today's hours aren't counted there.
 - A promise is at risk exactly when the work that's due by its date is more than the hours until then, and the list of those at risk misses none.
 - A quilt's description and history can only be read through one function, which opens them just for its customer and the quilter.
 
 The proofs take the calendar as given. Building that from the weeks' hours, the work log and the time zone is only tested. So are these:
+- That accepting a date which fits does save it.
 - That the offers and flags reach the right screens, and all else on the page, the day-by-day plan and the mail.
 - That changes take effect one at a time when customers accept at once, and last through a crash. The proofs rely on Stet's store for that.
 - That no reply tells a customer about another's job. The tests play scenes with and without a secret, and compare every reply. A customer can still tell how busy the studio is, from the dates that fit.

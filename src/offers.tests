@@ -50,6 +50,20 @@ test "a rush is granted only while the promises behind it have hours to spare" w
   })
 }
 
+test "of two customers who accept the last free hours at once, just one gets them" with scenarios {
+  play(() => {
+    (quilter, customers) = (working_quilter(), [joined("ann"), joined("bo")])
+    ids = customers.map(customer => estimated(quilter, customer, "Rush", 9, 5))
+    wait(1m)  // so that the mail is out of the way
+    simulate(only: [], () => {
+      replies = tasks.map_index(2, i => customers[i].post_call(accepting(ids[i], march(5))))
+      expect replies.map(reply => reply.status()).sorted() == [200, 400]
+    })
+
+    expect quilter.send(Server.workroom.all_quilts()).count(quilt => quilt.due is not none) == 1
+  })
+}
+
 test "five customers accept Friday at once, and only the two that fit get it" with scenarios {
   play(() => {
     quilter = working_quilter()
