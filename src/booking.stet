@@ -23,6 +23,7 @@ pub spec fn is_harmless(before: Jobs, after: Jobs, calendar: Calendar, dated_id:
 
 pub fn book(edit jobs: Jobs, calendar: Calendar, id: Text, date: Date) {
   claim if succeeds { jobs.differs_only_at(old jobs, id) }
+  claim if succeeds { jobs.row(id)?.customer_id == (old jobs).row(id)?.customer_id }
   claim if succeeds {
     is_harmless(old jobs, jobs, calendar, id) and jobs.row(id)?.due() == date
   }

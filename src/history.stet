@@ -12,8 +12,14 @@ pub data Happening { key number: Int, at: Moment, event: Event }
 
 // Call this once the job is saved as it now is. It mails the customer too, if that's called for.
 pub fn record(edit db: State, edit tx: Tx, quilt_id: Str, event: Event) {
-  // The proof that a new date harms nobody relies on this.
+  // The proofs of the rules in `State.rules` rely on these.
   claim identical(db.jobs, old db.jobs) and identical(tx.now, old tx.now)
+  claim db.history.count_under(quilt_id) > (old db.history).count_under(quilt_id)
+  claim every key: (Text, Int) {
+    identical(db.history.row(key), (old db.history).row(key))
+      or (old db.history).row(key) is none
+        and db.history.row(key)?.owner == db.jobs.row(key.0)?.customer_id
+  }
 
   job = db.jobs.get(quilt_id) else panic("the quilt is saved first")
   number = db.history.count_under(quilt_id)

@@ -27,17 +27,36 @@ pub fn describes_only_own_quilts(before: State, after: State, user_id: Str) -> B
   })
 }
 
-pub fn history_is_kept(before: State, after: State) -> Bool {
-  is_only_added_to = after.history.all_changes(before.history, (key, old_entry, new_entry) => {
+pub fn describes_only_before_estimate(before: State, after: State) -> Bool {
+  after.details.all_changes(before.details, (id, _, _) => {
+    (before.jobs.get(id)?.stage else :requested) is :requested
+  })
+}
+
+pub fn withdraws_only_unstarted_quilts(before: State, after: State) -> Bool {
+  after.jobs.all_changes(before.jobs, (id, old_job, new_job) => {
+    is_withdrawal = new_job?.stage == some(:withdrawn) and old_job?.stage != some(:withdrawn)
+    not is_withdrawal or before.sessions.count_under(id) == 0
+  })
+}
+
+pub fn logs_only_on_promised_quilts(before: State, after: State) -> Bool {
+  after.sessions.all_changes(before.sessions, (key, _, _) => {
+    before.jobs.get(key.0)?.due() is not none
+  })
+}
+
+pub fn history_is_only_added_to(before: State, after: State) -> Bool {
+  after.history.all_changes(before.history, (key, old_entry, new_entry) => {
     old_entry is none and new_entry?.owner == after.jobs.get(key.0)?.customer_id
   })
+}
 
-  has_each_step = after.jobs.all_changes(before.jobs, (id, old_job, new_job) => {
+pub fn history_has_each_step(before: State, after: State) -> Bool {
+  after.jobs.all_changes(before.jobs, (id, old_job, new_job) => {
     old_job?.stage == new_job?.stage
       or after.history.count_under(id) > before.history.count_under(id)
   })
-
-  is_only_added_to and has_each_step
 }
 
 pub fn leaves_studio_alone(before: State, after: State) -> Bool {

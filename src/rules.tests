@@ -16,12 +16,20 @@ fn titled(title: Str) -> Description { Description { details: described(title) }
 
 fn at_stage(customer_id: Str, stage: Stage) -> Job { Job { ..job_of(customer_id), stage } }
 
-// Ann's quilt takes 12 of the 20 hours until Friday, March 5. Bo's has an estimate and no date.
+// Ann's Rings takes 12 of the 20 hours until Friday, March 5. Bo's Stars has an estimate and no
+// date. Ann's Geese has no estimate yet, her Cabin has been started, and her Baby is finished.
 fn sample_state() -> State {
   var sample = State {}
   sample.studio.usual_week = [4, 4, 4, 4, 4, 0, 0]
   sample.jobs.insert("rings", at_stage("ann", :promised(march(5), 12)))
   sample.jobs.insert("stars", at_stage("bo", :estimated(9)))
+  sample.jobs.insert("geese", job_of("ann"))
+  sample.jobs.insert("cabin", at_stage("ann", :promised(march(26), 2)))
+  sample.jobs.insert("baby", at_stage("ann", :finished))
+  for id in ["cabin", "baby"] {
+    sample.sessions.insert((id, "1"), Session { day: march(0), hours: 1 })
+  }
+
   sample.details.insert("rings", Private("ann", titled("Rings")))
   sample.history.insert(("rings", 0), entry_for("ann"))
   sample
@@ -59,10 +67,31 @@ test "a customer can't change another's job" {
 }
 
 test "only its customer describes a quilt" {
-  expect objection("ann", db => db.details.put("rings", Private("ann", titled("New")))) is none
+  expect objection("ann", db => db.details.put("geese", Private("ann", titled("New")))) is none
   renamed = Private(each("ann", "bo"), titled("New"))
-  expect objection(each("bo", "quilter"), db => db.details.put("rings", renamed))
+  expect objection(each("bo", "quilter"), db => db.details.put(each("geese", "rings"), renamed))
     == "only its customer describes a quilt"
+}
+
+test "a description is fixed once the quilt has its estimate" {
+  (customer_id, id) = each(("bo", "stars"), ("ann", "rings"), ("ann", "baby"))
+  expect objection(customer_id, db => db.details.put(id, Private(customer_id, titled("New"))))
+    == "a description is fixed once the quilt has its estimate"
+}
+
+test "a customer can't withdraw a quilt that has been worked on" {
+  expect objection("quilter", db => set_stage(edit db, "cabin", :withdrawn)) is none
+  expect objection("ann", db => set_stage(edit db, "cabin", :withdrawn))
+    == "a customer can't withdraw a quilt that has been worked on"
+}
+
+test "work is only logged or removed while a quilt is promised" {
+  rule = "work is only logged or removed while a quilt is promised"
+  session = Session { day: march(1), hours: 2 }
+  expect objection("quilter", db => db.sessions.put(("rings", "1"), session)) is none
+  expect objection("quilter", db => db.sessions.remove(("cabin", "1"))) is none
+  expect objection("quilter", db => db.sessions.put((each("stars", "none"), "1"), session)) == rule
+  expect objection("quilter", db => db.sessions.remove(("baby", "1"))) == rule
 }
 
 test "only the quilter runs the studio" {
@@ -122,10 +151,14 @@ test "a quilt goes through its stages in order, and only the quilter finishes it
   expect objection("bo", db => put_job(edit db, "new", at_stage("bo", :estimated(1)))) == rule
 }
 
-test "a quilt's history has each of its steps, and is only added to" {
-  rule = "a quilt's history has each of its steps, and is only added to"
+test "a quilt's history is only added to" {
+  rule = "a quilt's history is only added to"
   expect objection("ann", db => db.history.put(("rings", 1), entry_for("ann"))) is none
   expect objection("ann", db => db.history.put(("rings", 1), entry_for("bo"))) == rule
   expect objection("quilter", db => db.history.remove(("rings", 0))) == rule
-  expect objection("quilter", db => db.jobs.put("rings", at_stage("ann", :withdrawn))) == rule
+}
+
+test "a quilt's history has each of its steps" {
+  expect objection("quilter", db => db.jobs.put("rings", at_stage("ann", :withdrawn)))
+    == "a quilt's history has each of its steps"
 }

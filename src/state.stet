@@ -100,15 +100,23 @@ pub State is saved_state.Stored {
 
     (user_id, is_quilter) = (tx.user_id, roles.is_quilter(tx.role))
 
-    tx.guard_rule(
+    kept_names = tx.keeps_rule(
       "only the quilter can set someone else's name",
       is_quilter or rules.sets_only_own_name(before, after, user_id),
     )
+    proved require kept_names
 
-    tx.guard_rule(
+    kept_descriptions = tx.keeps_rule(
       "only its customer describes a quilt",
       rules.describes_only_own_quilts(before, after, user_id),
     )
+    proved require kept_descriptions
+
+    kept_what_was_estimated = tx.keeps_rule(
+      "a description is fixed once the quilt has its estimate",
+      rules.describes_only_before_estimate(before, after),
+    )
+    proved require kept_what_was_estimated
 
     kept_customers = tx.keeps_rule(
       "a quilt stays with the customer who added it",
@@ -127,6 +135,12 @@ pub State is saved_state.Stored {
       rules.stages_go_in_order(before, after, is_quilter),
     )
     proved require kept_stages
+
+    kept_started_quilts = tx.keeps_rule(
+      "a customer can't withdraw a quilt that has been worked on",
+      is_quilter or rules.withdraws_only_unstarted_quilts(before, after),
+    )
+    proved require kept_started_quilts
 
     kept_dates = tx.keeps_rule(
       "only its customer sets or moves a quilt's date",
@@ -152,10 +166,23 @@ pub State is saved_state.Stored {
     )
     proved require kept_studio
 
-    tx.guard_rule(
-      "a quilt's history has each of its steps, and is only added to",
-      rules.history_is_kept(before, after),
+    kept_work_log = tx.keeps_rule(
+      "work is only logged or removed while a quilt is promised",
+      rules.logs_only_on_promised_quilts(before, after),
     )
+    proved require kept_work_log
+
+    kept_history = tx.keeps_rule(
+      "a quilt's history is only added to",
+      rules.history_is_only_added_to(before, after),
+    )
+    proved require kept_history
+
+    kept_steps = tx.keeps_rule(
+      "a quilt's history has each of its steps",
+      rules.history_has_each_step(before, after),
+    )
+    proved require kept_steps
   }
 }
 
