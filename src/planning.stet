@@ -1,14 +1,36 @@
 // Reads the schedule out of the saved data.
+import time { Date }
 import ../share/dates
 import ../share/hours { DayHours, Hours }
 import ./job { Job }
 import ./schedule { Calendar, Day, Promise, Schedule, total_due }
 import ./state { Jobs, State }
 
+// What the quilter has entered for that date's week, or else her usual hours for that weekday.
+pub spec fn hours_entered(db: State, date: Date) -> Hours {
+  (db.weeks.row(date.monday()) else db.studio.usual_week)[date.weekday() - 1]
+}
+
 pub fn calendar(db: State, now: Moment) -> Calendar {
+  // Each booking and flag rests on this, and so does the rule that checks the bookings.
+  claim result.today == db.today(now).day_number() and result.later_days.size == 730
+  claim result.left_today
+    == max(0, hours_entered(db, db.today(now)) - db.hours_logged_on(db.today(now)))
+  claim every date: Date {
+    ahead = date.day_number() - result.today
+    if 1 <= ahead <= 730 { result.later_days[ahead - 1] == hours_entered(db, date) }
+  }
+
   today = db.today(now)
-  var days = List<DayHours>(), monday = today.monday()
+  var days = List<DayHours>(), monday = dates.days_after(today, 1 - today.weekday())
   while monday <= dates.last_to_ask_for(today) {
+    invariant monday.weekday() == 1
+      and monday.day_number() == today.monday().day_number() + days.size
+    invariant every date: Date {
+      at = date.day_number() - today.monday().day_number()
+      if 0 <= at < days.size { days[at] == hours_entered(db, date) }
+    }
+
     days.extend(db.week_of(monday))
     monday = dates.days_after(monday, 7)
   }

@@ -1,3 +1,4 @@
+import time
 import ./job { Session }
 import ./quilts { march }
 
@@ -20,4 +21,25 @@ test "working longer than planned leaves no hours today, and takes none from tom
   db.sessions.put(("rings", "1"), Session { day: march(1), hours: 9 })
   found = calendar(db, march(1).start_of_day())
   expect found.left_today == 0 and found.later_days[0] == 4
+}
+
+test "the calendar starts on the studio's day, on both sides of a change of the clocks" {
+  // Los Angeles goes from 8 hours behind UTC to 7 on Sunday, March 14.
+  (time_zone, utc, day) = each(
+    ("America/Los_Angeles", "2027-03-08T07:59:59Z", 7),
+    ("America/Los_Angeles", "2027-03-08T08:00:00Z", 8),
+    ("America/Los_Angeles", "2027-03-15T06:59:59Z", 14),
+    ("America/Los_Angeles", "2027-03-15T07:00:00Z", 15),
+    ("Pacific/Auckland", "2027-03-07T10:59:59Z", 7),
+    ("Pacific/Auckland", "2027-03-07T11:00:00Z", 8),
+  )
+
+  var db = State {}
+  db.studio.time_zone = time_zone
+  db.studio.usual_week = [1, 2, 3, 4, 5, 6, 7]
+  db.sessions.put(("rings", "1"), Session { day: march(day), hours: 0.5 })
+  db.sessions.put(("rings", "2"), Session { day: march(day - 1), hours: 0.2 })
+  found = calendar(db, time.parse(utc) else panic("it's a time"))
+  expect found.today == march(day).day_number()
+  expect found.left_today == if day % 7 == 0 { 6.5 } else { 0.5 }
 }

@@ -197,7 +197,17 @@ pub fn State.today(self, now: Moment) -> Date { @local_time(now).date }
 pub fn State.week_of(self, monday: Date) -> Week { @weeks.get(monday) else @studio.usual_week }
 
 pub fn State.hours_logged_on(self, day: Date) -> Hours {
-  @sessions.all_with_key(it => it.day, day).values().sum(session => session.hours)
+  spec that_day = @sessions.entries().filter(row => row.1.day == day)
+  claim result == that_day.sum(row => row.1.hours)
+
+  rows = @sessions.all_with_key(it => it.day, day).to_list()
+  prove every row in rows { row.1.day == day }
+  prove every row in rows { that_day.has(row) }
+  prove every row in that_day { rows.has(row) }
+  prove rows.all_distinct(row => row.0)
+  prove that_day.all_distinct(row => row.0)
+  prove is_permutation(rows, that_day)
+  rows.sum(row => row.1.hours)
 }
 
 pub fn State.hours_done(self, quilt_id: Str) -> Hours {

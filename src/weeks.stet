@@ -4,6 +4,7 @@ import time { Date }
 import server/backend { Now, Staff }
 import ../share/dates
 import ../share/hours { Week }
+import ./planning { hours_entered }
 import ./state { State }
 
 pub data WeekHours { key monday: Date, days: Week, is_entered: Bool }
@@ -26,7 +27,7 @@ fn week_hours(db: State, monday: Date) -> WeekHours {
 
 // The Monday of each week that can have a promise in it, starting with this one.
 fn open_weeks(today: Date) -> List<Date> {
-  today.monday().through(dates.last_to_ask_for(today)).filter(day => day == day.monday())
+  today.monday().through(dates.last_to_ask_for(today)).filter(day => day.weekday() == 1)
 }
 
 export query list(_: Staff, db: State, now: Now, page: PageNumber) -> WeeksPage {
@@ -49,6 +50,14 @@ export mutation set_usual(_: Staff, edit db: State, change: Edit<Week>) -> Week 
 }
 
 export mutation set(_: Staff, edit db: State, now: Now, monday: Date, change: Edit<Week>) -> Week {
+  // What she enters reaches the calendar on the seven days from `monday`, and on no others.
+  claim if succeeds {
+    every date: Date {
+      at = date.day_number() - monday.day_number()
+      hours_entered(db, date) == if 0 <= at < 7 { result[at] } else { hours_entered(old db, date) }
+    }
+  }
+
   check_is_open(monday, db.today(now))
   days = change.over(db.week_of(monday))
   db.weeks.put(monday, days)
@@ -64,6 +73,8 @@ export mutation reset(_: Staff, edit db: State, now: Now, seen: Seen<WeekHours>)
 }
 
 fn check_is_open(monday: Date, today: Date) {
+  claim if succeeds { monday.weekday() == 1 }
+
   if monday < today.monday() { fail calls.invalid("That week is over.") }
   if not open_weeks(today).has(monday) {
     fail calls.invalid("Choose a week that starts on a Monday in the next two years.")
