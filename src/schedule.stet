@@ -138,3 +138,30 @@ pub proof fn a_harmless_date_fits(others: Schedule, request: Request, day: Day) 
 
   claim others.fits(request, day)
 }
+
+// As `shortfall_with`, if she does no more work today.
+spec fn Schedule.shortfall_from_tomorrow(self, request: Request, due: Day?, by: Day) -> Hours {
+  own = if due is some(day) and day <= by { request.hours_left } else { 0 }
+  max(0, @work_due_by(by) + own - @calendar.hours_after_today(by))
+}
+
+// For any quilt, whether or not it holds a date, and whatever is left of today.
+pub proof fn a_date_is_only_refused_for_harm(others: Schedule, request: Request, day: Day) {
+  require others.calendar.today < day <= others.calendar.last_day()
+
+  spec is_on_time = others.shortfall_from_tomorrow(request, day, day) == 0
+  spec makes_none_shorter = every promise in others.promises {
+    others.shortfall_from_tomorrow(request, day, promise.due)
+      <= others.shortfall_from_tomorrow(request, request.held, promise.due)
+  }
+
+  // If there isn't time for all that's due on the day that it holds, going first would make it the
+  // others who are late, though the sums wouldn't show that.
+  spec jumps_no_tie = every promise in others.promises {
+    if request.held == promise.due and day < promise.due {
+      others.shortfall_from_tomorrow(request, day, promise.due) == 0
+    }
+  }
+
+  claim others.fits(request, day) == (is_on_time and makes_none_shorter and jumps_no_tie)
+}

@@ -62,17 +62,23 @@ test "a promise can't jump ahead of one that shares its day and its risk" {
 type Few = Int where 0 <= it <= 6
 data Drawn { due: Few, hours: Few }
 
-// Returns the day on which each promise is finished, in the order given, or 99 if it never is.
-fn stitch(days: [Few], promises: [Promise]) -> List<Day> {
-  var slots = List<Day>(), finished = List.filled(promises.size, 99), used = 0
-  for i, hours in days { slots.grow_by(hours, i + 1) }
-  order = List.filled_by(promises.size, i => i).sorted_by(i => promises[i].due)
-  for i in order {
+// Returns how many hours she has worked when each promise is finished, in the order given. Of those
+// that are due together, she starts with the one that's given first.
+fn hours_taken(promises: [Promise]) -> List<Int> {
+  var taken = List.filled(promises.size, 0), used = 0
+  for i in List.filled_by(promises.size, i => i).sorted_by(i => promises[i].due) {
     used += promises[i].hours_left.units / 10
-    finished[i] = slots.get(used - 1) else 99
+    taken[i] = used
   }
 
-  finished
+  taken
+}
+
+// Returns the day on which each promise is finished, or 99 if it never is. `days` starts tomorrow.
+fn stitch(days: [Few], promises: [Promise], left_today: Few = 0) -> List<Day> {
+  var slots = List.filled(left_today, 0)
+  for i, hours in days { slots.grow_by(hours, i + 1) }
+  hours_taken(promises).map(used => slots.get(used - 1) else 99)
 }
 
 test "the schedule agrees with working through the quilts" (
@@ -102,4 +108,49 @@ test "the schedule agrees with working through the quilts" (
   })
 
   expect booked.earliest_fit(request, new.due) == works.first_where(day => day >= new.due)
+}
+
+// Every date here is a day earlier than it's drawn, so some are today's, and some are overdue.
+test "moving a date agrees with working through the quilts, with some of today left" (
+  days: [Few; 6],
+  left_today: Few,
+  drawn: List<Drawn>,
+  moving: Drawn,
+) {
+  promises =
+    drawn[..min(drawn.size, 4)].map(it => promised(it.due - 1, Hours.units(it.hours * 10 + 10)))
+  later_days: List<DayHours> = days.map(hours => Hours.units(hours * 10))
+  calendar = Calendar { today: 0, left_today: Hours.units(left_today * 10), later_days }
+  others = Schedule { calendar, promises }
+
+  finished = stitch(days, promises, left_today: left_today)
+  for promise in promises {
+    is_any_late_that_day = any i in 0..promises.size {
+      promises[i].due == promise.due and finished[i] > promise.due
+    }
+
+    expect others.is_at_risk(promise) == is_any_late_that_day
+  }
+
+  hours: JobHours = Hours.units(moving.hours * 10 + 10)
+  for held in [none, some(moving.due - 1)] {
+    works = [1, 2, 3, 4, 5, 6].filter(day => can_move(days, promises, hours, held, day))
+    for day in -1..=7 {
+      request = asking(hours, held: held)
+      expect others.fits(request, day) == works.has(day)
+      expect others.earliest_fit(request, day) == works.first_where(it => it >= day)
+    }
+  }
+}
+
+// She does no more today, and each tie goes the worst way for whoever is asked about.
+fn can_move(days: [Few], others: List<Promise>, hours: JobHours, held: Day?, day: Day) -> Bool {
+  if stitch(days, others + [promised(day, hours)])[others.size] > day { return false }
+
+  before = hours_taken(if held is some(due) { others + [promised(due, hours)] } else { others })
+  moved = [promised(day, hours)] + others
+  (after, finished) = (hours_taken(moved), stitch(days, moved))
+  every i in 0..others.size {
+    finished[i + 1] <= others[i].due or after[i + 1] <= before[i]
+  }
 }
