@@ -24,7 +24,9 @@ pub fn open<T>(user: User, stored: Private<T>) -> read T? {
 
 // Another customer's quilt gets the same answer as one that doesn't exist.
 pub fn quilt(db: State, user: User, id: Str) -> Quilt {
-  claim if succeeds { result.job.customer_id == user.id or user.role >= 5 }
+  claim succeeds
+    == (db.jobs.row(id) is some(job) and (job.customer_id == user.id or user.role >= 5))
+  claim if succeeds { result.id == id and db.jobs.row(id) == result.job }
 
   job = db.jobs.get(id) else fail no_such_quilt()
   if job.customer_id != user.id and not roles.is_quilter(user.role) { fail no_such_quilt() }
@@ -45,6 +47,20 @@ pub fn own_quilt(db: State, user: User, id: Str) -> Quilt {
 }
 
 pub fn own_quilts(db: State, user: User) -> List<Quilt> {
+  claim if succeeds {
+    every it in result {
+      db.jobs.row(it.id) == it.job and it.job.customer_id == user.id
+    }
+  }
+
+  claim if succeeds {
+    every id: Text {
+      if db.jobs.row(id)?.customer_id == user.id {
+        any it in result { it.id == id }
+      }
+    }
+  }
+
   newest_first(db, user, db.jobs.all_with_key(it => it.customer, user.id).keys())
 }
 
@@ -62,6 +78,16 @@ pub fn quilts_at_studio(db: State, staff: Staff) -> List<Quilt> {
 }
 
 fn newest_first(db: State, user: User, ids: [Text]) -> List<Quilt> {
+  claim if succeeds {
+    every it in result { ids.has(it.id) and db.jobs.row(it.id) == it.job }
+  }
+
+  claim if succeeds {
+    every id in ids {
+      any it in result { it.id == id }
+    }
+  }
+
   ids.map(id => quilt(db, user, id)).sorted_by(it => it.job.requested_at).reversed()
 }
 

@@ -1,15 +1,10 @@
 // Gives a quilt its date, with the proof that doing so never makes another quilt late.
 import calls
 import time { Date }
-import ../share/hours { Hours }
 import ./job { Job }
-import ./planning { work_due }
+import ./planning { shortfall, work_due }
 import ./schedule { Calendar, Day, Schedule }
 import ./state { Jobs }
-
-spec fn shortfall(jobs: Jobs, calendar: Calendar, day: Day) -> Hours {
-  max(0, work_due(jobs.entries(), none, day) - calendar.hours_until(day))
-}
 
 // The quilt `dated_id` has all the hours that it needs, and no other promise has fewer than it had.
 pub spec fn is_harmless(before: Jobs, after: Jobs, calendar: Calendar, dated_id: Str) -> Bool {

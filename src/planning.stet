@@ -45,6 +45,8 @@ pub fn calendar(db: State, now: Moment) -> Calendar {
 
 // Has every promise, or all but the one for the quilt `without`.
 pub fn schedule(db: State, now: Moment, without: Str? = none) -> Schedule {
+  claim result.calendar == calendar(db, now) and result.promises == promises(db.jobs, without)
+
   Schedule { calendar: calendar(db, now), promises: promises(db.jobs, without) }
 }
 
@@ -83,4 +85,15 @@ pub fn promises(jobs: Jobs, without: Str? = none) -> List<Promise> {
 
 pub spec fn work_due(rows: [(Text, Job)], without: Str?, day: Day) -> Hours {
   rows.sum(row => if without == some(row.0) { 0 } else { row.1.work_due_by(day) })
+}
+
+// How many more hours it would take to finish all that's promised by `day`.
+pub spec fn shortfall(jobs: Jobs, calendar: Calendar, day: Day) -> Hours {
+  max(0, work_due(jobs.entries(), none, day) - calendar.hours_until(day))
+}
+
+// The quilt has a date, and the work that's due by then is more than the hours until then.
+pub spec fn is_endangered(db: State, now: Moment, id: Str) -> Bool {
+  db.jobs.row(id)?.due() is some(due)
+    and shortfall(db.jobs, calendar(db, now), due.day_number()) > 0
 }

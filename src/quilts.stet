@@ -26,10 +26,22 @@ pub data QuiltPage {
 }
 
 export query mine(user: User, db: State, now: Now) -> List<Summary> {
+  claim if succeeds {
+    every it in result { it.is_true_to(db, now) }
+  }
+
+  claim if succeeds {
+    every id: Text {
+      result.any(it => it.id == id) == (db.jobs.row(id)?.customer_id == user.id)
+    }
+  }
+
   summary.of_all(db, now, access.own_quilts(db, user))
 }
 
 export query one(user: User, db: State, now: Now, id: Text) -> QuiltPage {
+  claim if succeeds { result.quilt.id == id and result.quilt.is_true_to(db, now) }
+
   quilt = access.quilt(db, user, id)
   is_mine = access.is_own(user, quilt)
   QuiltPage {

@@ -1,16 +1,37 @@
 // The promises that the quilter no longer has the hours to keep.
+import calls { Edit }
 import time { Date }
 import server/backend { Now, Staff, User }
 import ../share/hours { Hours, Week }
 import ./access
 import ./account
 import ./planning
+import ./schedule { Promise }
 import ./state { State }
+import ./weeks
 
 // `shortfall` is how many more hours it would take to finish all that's due by then.
 pub data Endangered { key id: Text, title: Text, customer: Text, due: Date, shortfall: Hours }
 
+// The list has every endangered promise and no other, with its date and the hours that it lacks.
+spec fn lists_the_endangered(list: [Endangered], db: State, now: Moment) -> Bool {
+  is_complete = every id: Text {
+    if planning.is_endangered(db, now, id) {
+      any it in list { it.id == id }
+    }
+  }
+
+  is_complete and every it in list {
+    db.jobs.row(it.id)?.due() == it.due
+      and it.shortfall
+        == planning.shortfall(db.jobs, planning.calendar(db, now), it.due.day_number())
+      and it.shortfall > 0
+  }
+}
+
 export query endangered(staff: Staff, db: State, now: Now) -> List<Endangered> {
+  claim if succeeds { lists_the_endangered(result, db, now) }
+
   find_endangered(db, staff, now)
 }
 
@@ -33,15 +54,75 @@ export query endangered_by(
 }
 
 fn find_endangered(db: State, staff: Staff, now: Moment) -> List<Endangered> {
+  claim if succeeds { lists_the_endangered(result, db, now) }
+
   schedule = planning.schedule(db, now)
-  schedule.at_risk().map(promise => {
-    quilt = access.quilt(db, User.of_staff(staff), promise.quilt_id)
-    Endangered {
-      id: quilt.id,
-      title: quilt.details.title,
-      customer: account.name_of(db, quilt.job.customer_id),
-      due: Date.from_day_number(promise.due),
-      shortfall: schedule.shortfall(promise.due),
+  at_risk = schedule.at_risk()
+  prove every promise in at_risk {
+    schedule.promises.has(promise) and schedule.shortfall(promise.due) > 0
+  }
+
+  prove every promise in at_risk {
+    db.jobs.row(promise.quilt_id)?.promise(promise.quilt_id) == promise
+  }
+
+  prove every promise in at_risk {
+    schedule.shortfall(promise.due)
+      == planning.shortfall(db.jobs, planning.calendar(db, now), promise.due)
+  }
+
+  prove every id: Text {
+    if planning.is_endangered(db, now, id) {
+      db.jobs.row(id)?.promise(id) is some(promise) and at_risk.has(promise)
     }
-  })
+  }
+
+  found =
+    at_risk.map(promise => endangered_quilt(db, staff, promise, schedule.shortfall(promise.due)))
+  prove every i, promise in at_risk {
+    found[i].id == promise.quilt_id
+      and found[i].due.day_number() == promise.due
+      and found[i].shortfall == schedule.shortfall(promise.due)
+  }
+
+  prove every it in found { db.jobs.row(it.id)?.due() == it.due }
+  found
+}
+
+fn endangered_quilt(db: State, staff: Staff, promise: Promise, shortfall: Hours) -> Endangered {
+  claim if succeeds {
+    result.id == promise.quilt_id
+      and result.due.day_number() == promise.due
+      and result.shortfall == shortfall
+  }
+
+  quilt = access.quilt(db, User.of_staff(staff), promise.quilt_id)
+  Endangered {
+    id: quilt.id,
+    title: quilt.details.title,
+    customer: account.name_of(db, quilt.job.customer_id),
+    due: Date.from_day_number(promise.due),
+    shortfall,
+  }
+}
+
+// Nothing calls this. It proves that what she's shown before she saves some hours is just what's
+// endangered once she has.
+pub fn preview_is_true(
+  staff: Staff,
+  edit db: State,
+  now: Now,
+  monday: Date?,
+  change: Edit<Week>,
+) -> ProofOnly<Bool> {
+  claim if succeeds { result }
+
+  before = copy db
+  days = match monday {
+    some(chosen) => weeks.set(staff, edit db, now, chosen, change)
+    none => weeks.set_usual(staff, edit db, change)
+  }
+
+  preview = endangered_by(staff, before, now, monday, days)
+  proof_only(lists_the_endangered(preview, db, now))
 }

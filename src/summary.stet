@@ -30,8 +30,19 @@ pub fn of(db: State, now: Moment, quilt: Quilt) -> Summary {
 }
 
 pub fn of_all(db: State, now: Moment, quilts: [Quilt]) -> List<Summary> {
+  claim result.size == quilts.size
+  claim every i, quilt in quilts {
+    result[i].id == quilt.id
+      and if db.jobs.row(quilt.id) == quilt.job { result[i].is_true_to(db, now) }
+  }
+
   schedule = planning.schedule(db, now)
   quilts.map(quilt => within(db, schedule, quilt))
+}
+
+// It has the date that's saved for its quilt, and is flagged just if that date is endangered.
+pub spec fn Summary.is_true_to(self, db: State, now: Moment) -> Bool {
+  @due == db.jobs.row(@id)?.due() and @is_at_risk == planning.is_endangered(db, now, @id)
 }
 
 // The flag is worked out each time that it's shown, so it can't be out of date.

@@ -25,10 +25,18 @@ pub data Overview {
 }
 
 export query all_quilts(staff: Staff, db: State, now: Now) -> List<Summary> {
+  claim if succeeds {
+    every it in result { it.is_true_to(db, now) }
+  }
+
   summary.of_all(db, now, access.all_quilts(db, staff))
 }
 
 export query overview(staff: Staff, db: State, now: Now) -> Overview {
+  claim if succeeds {
+    every it in result.queue { it.quilt.is_true_to(db, now) }
+  }
+
   quilts = summary.of_all(db, now, access.quilts_at_studio(db, staff))
   schedule = planning.schedule(db, now)
   planned = plan.stretches(schedule)
@@ -54,6 +62,8 @@ fn planned_day(calendar: Calendar, planned: [Stretch], days_on: Int) -> PlannedD
 }
 
 fn queued(promise: Promise, quilts: [Summary], planned: [Stretch]) -> Queued {
+  claim quilts.has(result.quilt)
+
   own = planned.filter(it => it.quilt_id == promise.quilt_id)
   days = own.map(it => Date.from_day_number(it.day))
   Queued {
