@@ -1,9 +1,10 @@
 // Gives a quilt its date, with the proof that doing so never makes another quilt late.
 import calls
 import time { Date }
+import ../share/hours { Hours }
 import ./job { Job }
 import ./planning { shortfall, work_due }
-import ./schedule { Calendar, Day, Schedule }
+import ./schedule { Calendar, Day, Request, Schedule }
 import ./state { Jobs }
 
 // The quilt `dated_id` has all the hours that it needs, and no other promise has fewer than it had.
@@ -16,7 +17,44 @@ pub spec fn is_harmless(before: Jobs, after: Jobs, calendar: Calendar, dated_id:
   }
 }
 
+// What it means for a date to fit a saved quilt. From tomorrow on, there are hours for it and for
+// each promise that it would go ahead of. Those behind the date that it holds wait for it already.
+pub spec fn date_fits(jobs: Jobs, calendar: Calendar, id: Str, day: Day) -> Bool {
+  opaque
+
+  request = jobs.row(id)?.request(id) else return false
+  calendar.today < day <= calendar.today + calendar.later_days.size
+    and has_room(jobs, calendar, id, request.hours_left, day)
+    and every other_id: Text {
+      if other_id != id and jobs.row(other_id)?.promise(other_id) is some(other) {
+        is_passed = day <= other.due and other.due <= (request.held else other.due)
+        if is_passed { has_room(jobs, calendar, id, request.hours_left, other.due) }
+      }
+    }
+}
+
+spec fn has_room(jobs: Jobs, calendar: Calendar, id: Str, hours: Hours, by: Day) -> Bool {
+  work_due(jobs.entries(), id, by) + hours <= calendar.hours_after_today(by)
+}
+
+// The schedule of the other quilts answers just that question.
+pub proof fn schedule_knows_what_fits(jobs: Jobs, others: Schedule, request: Request, day: Day) {
+  require jobs.row(request.quilt_id)?.request(request.quilt_id) == request
+  require others.promises == planning.promises(jobs, without: request.quilt_id)
+  claim others.fits(request, day) == date_fits(jobs, others.calendar, request.quilt_id, day)
+}
+
+pub proof fn a_held_date_that_fits_is_safe(jobs: Jobs, calendar: Calendar, id: Text, due: Date) {
+  require jobs.row(id)?.due() == due
+  claim if date_fits(jobs, calendar, id, due.day_number()) {
+    shortfall(jobs, calendar, due.day_number()) == 0
+  }
+
+  prove adds_up(jobs, jobs, id, due.day_number())
+}
+
 pub fn book(edit jobs: Jobs, calendar: Calendar, id: Text, date: Date) {
+  claim succeeds == date_fits(old jobs, calendar, id, date.day_number())
   claim if succeeds { jobs.differs_only_at(old jobs, id) }
   claim if succeeds { jobs.row(id)?.customer_id == (old jobs).row(id)?.customer_id }
   claim if succeeds {
@@ -26,6 +64,7 @@ pub fn book(edit jobs: Jobs, calendar: Calendar, id: Text, date: Date) {
   job = jobs.get(id) else fail calls.not_found()
   request = job.request(id) else fail calls.invalid("This quilt isn't waiting for a date.")
   others = Schedule { calendar, promises: planning.promises(jobs, without: id) }
+  proof schedule_knows_what_fits(jobs, others, request, date.day_number())
   if not others.fits(request, date.day_number()) {
     fail calls.invalid("Sorry, that date no longer fits, so nothing has changed.")
   }

@@ -9,7 +9,7 @@ import ./history
 import ./job { Job }
 import ./planning
 import ./quilts
-import ./schedule { Request, Schedule }
+import ./schedule { Day, Request, Schedule }
 import ./state { State }
 
 // `replaces` is the date that the quilt has been promised so far.
@@ -19,13 +19,64 @@ pub data Offer { quilt_id: Text, date: Date, replaces: Date? }
 // earliest of all, if that's sooner.
 pub data Offers { asked: Offer? = none, soonest: Offer? = none }
 
+spec fn fits(db: State, now: Moment, id: Str, day: Day) -> Bool {
+  booking.date_fits(db.jobs, planning.calendar(db, now), id, day)
+}
+
+// `offer` is for the first date that fits from `from` on, and is none only if there's no such date.
+spec fn is_earliest(offer: Offer?, db: State, now: Moment, id: Str, from: Day) -> Bool {
+  made = offer else return every day: Day { day < from or not fits(db, now, id, day) }
+  offered = made.date.day_number()
+  made.quilt_id == id
+    and made.replaces == db.jobs.row(id)?.due()
+    and from <= offered
+    and fits(db, now, id, offered)
+    and every day: Day {
+      if from <= day < offered { not fits(db, now, id, day) }
+    }
+}
+
+pub spec fn Offers.are_right_for(self, db: State, now: Moment, id: Str) -> Bool {
+  job = db.jobs.row(id) else return false
+  wanted = job.wanted.day_number()
+  due = job.due() else return is_earliest(@asked, db, now, id, wanted)
+    and is_earliest(
+      if @soonest is none { @asked } else { @soonest },
+      db,
+      now,
+      id,
+      db.today(now).day_number(),
+    )
+
+  // A promised quilt is only offered a later date if they've asked for one, or theirs is at risk.
+  may_be_later = job.wanted > due or planning.is_endangered(db, now, id)
+  @soonest is none and match @asked {
+    some(offer) => is_earliest(offer, db, now, id, wanted)
+      and (offer.date < due or (offer.date > due and may_be_later))
+    none => every day: Day {
+      if wanted <= day and (day < due.day_number() or may_be_later) { not fits(db, now, id, day) }
+    }
+  }
+}
+
 pub fn for_job(db: State, now: Moment, id: Str, job: Job) -> Offers {
+  proved require db.jobs.row(id) == job
+  claim result.are_right_for(db, now, id)
+
   request = job.request(id) else return Offers {}
   others = planning.schedule(db, now, without: id)
   asked = earliest(others, request, job.wanted)
   soonest = earliest(others, request, db.today(now))
+  prove every day: Day { others.fits(request, day) == fits(db, now, id, day) } by {
+    booking.schedule_knows_what_fits(db.jobs, others, request, day)
+  }
+
+  prove is_earliest(asked, db, now, id, job.wanted.day_number())
+  prove is_earliest(soonest, db, now, id, db.today(now).day_number())
   if job.due() is some(due) {
     is_at_risk = planning.schedule(db, now).shortfall(due.day_number()) > 0
+    proof booking.a_held_date_that_fits_is_safe(db.jobs, others.calendar, id, due)
+    prove is_at_risk == planning.is_endangered(db, now, id)
     is_useful = asked is some(offer) and is_worth_moving(job.wanted, due, offer.date, is_at_risk)
     return Offers { asked: if is_useful { asked } else { none } }
   }
@@ -34,6 +85,11 @@ pub fn for_job(db: State, now: Moment, id: Str, job: Job) -> Offers {
 }
 
 fn earliest(others: Schedule, request: Request, from: Date) -> Offer? {
+  claim result?.date.day_number() == others.earliest_fit(request, from.day_number())
+  claim if result is some(offer) {
+    offer.quilt_id == request.quilt_id and offer.replaces?.day_number() == request.held
+  }
+
   day = try others.earliest_fit(request, from.day_number())
   Offer {
     quilt_id: request.quilt_id,
@@ -59,6 +115,8 @@ export mutation ask_for(user: User, edit db: State, edit tx: Tx, id: Text, wante
 // An offer holds no time, so its date is tested again here. Changes are saved one at a time, so the
 // second of two customers who accept at once is tested against the first one's promise.
 export mutation accept(user: User, edit db: State, edit tx: Tx, seen: Seen<Offer>) {
+  claim if succeeds { db.jobs.row(seen.value.quilt_id)?.due() == seen.value.date }
+
   Offer { quilt_id: id, date, .. } = seen.value
   job = access.own_quilt(db, user, id).job
   seen.check_unchanged(Offer { quilt_id: id, date, replaces: job.due() })
@@ -71,4 +129,22 @@ export mutation accept(user: User, edit db: State, edit tx: Tx, seen: Seen<Offer
 
 fn acceptance(replaced: Date?, date: Date) -> Event {
   if replaced is some(due) { :moved(due, date) } else { :promised(date) }
+}
+
+// Nothing calls this. It proves that a customer who accepts an offer that they've just been sent
+// gets that date.
+pub fn an_offer_can_be_accepted(
+  user: User,
+  edit db: State,
+  edit tx: Tx,
+  id: Text,
+  is_soonest: Bool,
+) -> Bool fails nothing {
+  claim result
+
+  if db.jobs.get(id)?.customer_id != user.id { return true }
+  page = quilts.one(user, db, tx.now, id) catch _ { return false }
+  offer = (if is_soonest { page.offers.soonest } else { page.offers.asked }) else return true
+  accept(user, edit db, edit tx, Seen.of(offer)) catch _ { return false }
+  db.jobs.get(id)?.due() == offer.date
 }

@@ -41,6 +41,7 @@ export query mine(user: User, db: State, now: Now) -> List<Summary> {
 
 export query one(user: User, db: State, now: Now, id: Text) -> QuiltPage {
   claim if succeeds { result.quilt.id == id and result.quilt.is_true_to(db, now) }
+  claim if succeeds { result.offers.are_right_for(db, now, id) }
 
   quilt = access.quilt(db, user, id)
   is_mine = access.is_own(user, quilt)

@@ -2,6 +2,7 @@
 //
 // The quilter works in order of due date. So a promise is kept if all the work that's due by its
 // day is no more than the hours that she has until then, and everything here compares those two.
+import time
 import ../share/hours { DayHours, Hours, JobHours }
 
 // A date, as its `day_number`.
@@ -10,7 +11,7 @@ pub type Day = Int
 pub data Promise { quilt_id: Text, due: Day, hours_left: JobHours }
 
 // `later_days` has the quilter's hours for tomorrow, and for each day after it.
-pub data Calendar { today: Day, left_today: DayHours, later_days: List<DayHours> }
+pub data Calendar { today: time.DayNumber, left_today: DayHours, later_days: List<DayHours> }
 
 pub data Schedule { calendar: Calendar, promises: List<Promise> }
 
@@ -20,8 +21,8 @@ pub data Request { quilt_id: Text, hours_left: JobHours, held: Day? = none }
 pub fn Calendar.last_day(self) -> Day { @today + @later_days.size }
 
 // The hours from tomorrow through `day`.
-fn Calendar.hours_after_today(self, day: Day) -> Hours {
-  @later_days[..(day - @today).clamp(0, @later_days.size)].sum(hours => hours)
+pub fn Calendar.hours_after_today(self, day: Day) -> Hours {
+  @later_days[..day.clamp(@today, @last_day()) - @today].sum(hours => hours)
 }
 
 // The hours from now through `day`. There are none for a day that has passed.
@@ -76,6 +77,8 @@ fn Schedule.must_stay_ahead(self, promise: Promise, request: Request) -> Bool {
 }
 
 pub fn Schedule.fits(self, request: Request, day: Day) -> Bool {
+  claim never panics
+
   @calendar.today < day <= @calendar.last_day()
     and @has_room(request.hours_left, day)
     and @promises.all(promise => promise.due < day or not @must_stay_ahead(promise, request))
