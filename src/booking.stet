@@ -4,7 +4,7 @@ import time { Date }
 import ../share/hours { Hours }
 import ./job { Job }
 import ./planning { shortfall, work_due }
-import ./schedule { Calendar, Day, Request, Schedule }
+import ./schedule { Calendar, Day, Promise, Request, Schedule }
 import ./state { Jobs }
 
 // The quilt `dated_id` has all the hours that it needs, and no other promise has fewer than it had.
@@ -17,6 +17,22 @@ pub spec fn is_harmless(before: Jobs, after: Jobs, calendar: Calendar, dated_id:
   }
 }
 
+// From tomorrow on, there are hours for all that's due on `due`, and by each later promise up to
+// the date that the quilt `held`. This covers two cases that `is_harmless` allows: a date that
+// needs today's hours, and going ahead of a promise that shared the quilt's day and its risk.
+pub spec fn passes_only_with_room(after: Jobs, calendar: Calendar, held: Date?, due: Date) -> Bool {
+  every id: Text {
+    if after.row(id)?.promise(id) is some(promise) and is_passed(promise, held, due) {
+      work_due(after.entries(), none, promise.due) <= calendar.hours_after_today(promise.due)
+    }
+  }
+}
+
+pub fn is_passed(promise: Promise, held: Date?, due: Date) -> Bool {
+  day = due.day_number()
+  promise.due == day or day < promise.due <= (held?.day_number() else promise.due)
+}
+
 // What it means for a date to fit a saved quilt. From tomorrow on, there are hours for it and for
 // each promise that it would go ahead of. Those behind the date that it holds wait for it already.
 pub spec fn date_fits(jobs: Jobs, calendar: Calendar, id: Str, day: Day) -> Bool {
@@ -27,8 +43,8 @@ pub spec fn date_fits(jobs: Jobs, calendar: Calendar, id: Str, day: Day) -> Bool
     and has_room(jobs, calendar, id, request.hours_left, day)
     and every other_id: Text {
       if other_id != id and jobs.row(other_id)?.promise(other_id) is some(other) {
-        is_passed = day <= other.due and other.due <= (request.held else other.due)
-        if is_passed { has_room(jobs, calendar, id, request.hours_left, other.due) }
+        is_ahead = day <= other.due <= (request.held else other.due)
+        if is_ahead { has_room(jobs, calendar, id, request.hours_left, other.due) }
       }
     }
 }
@@ -60,6 +76,8 @@ pub fn book(edit jobs: Jobs, calendar: Calendar, id: Text, date: Date) {
   claim if succeeds {
     is_harmless(old jobs, jobs, calendar, id) and jobs.row(id)?.due() == date
   }
+
+  claim if succeeds { passes_only_with_room(jobs, calendar, (old jobs).row(id)?.due(), date) }
 
   job = jobs.get(id) else fail calls.not_found()
   request = job.request(id) else fail calls.invalid("This quilt isn't waiting for a date.")

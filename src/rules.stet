@@ -1,9 +1,10 @@
 // What each of the rules in `State.rules` tests. Each compares the saved data before a change with
 // the data after it.
+import time { Date }
 import ./booking
 import ./job { Stage }
 import ./planning
-import ./schedule { Calendar, Schedule }
+import ./schedule { Calendar, Schedule, total_due }
 import ./state { Jobs, State }
 
 pub fn sets_only_own_name(before: State, after: State, user_id: Str) -> Bool {
@@ -115,5 +116,23 @@ fn harms_nobody(before: Jobs, after: Jobs, calendar: Calendar, dated_id: Str) ->
   new_schedule.promises.all(promise => {
     allowed = if promise.quilt_id == dated_id { 0 } else { old_schedule.shortfall(promise.due) }
     new_schedule.shortfall(promise.due) <= allowed
+  })
+}
+
+pub fn new_dates_have_room(before: State, after: State, now: Moment) -> Bool {
+  after.jobs.all_changes(before.jobs, (_, old_job, new_job) => {
+    due = new_job?.due() else return true
+    old_job?.due() == due
+      or has_room(after.jobs, planning.calendar(before, now), old_job?.due(), due)
+  })
+}
+
+fn has_room(after: Jobs, calendar: Calendar, held: Date?, due: Date) -> Bool {
+  claim result == booking.passes_only_with_room(after, calendar, held, due)
+
+  promises = planning.promises(after)
+  promises.all(promise => {
+    not booking.is_passed(promise, held, due)
+      or total_due(promises, promise.due) <= calendar.hours_after_today(promise.due)
   })
 }

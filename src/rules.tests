@@ -37,8 +37,11 @@ fn sample_state() -> State {
 
 // Returns the name of the rule that stops `user_id` from making this edit on March 1, if any does.
 fn objection(user_id: Str, make_edit: fn(edit State)) -> Text? {
+  objection_from(sample_state(), user_id, make_edit)
+}
+
+fn objection_from(before: State, user_id: Str, make_edit: fn(edit State)) -> Text? {
   role = if user_id == "quilter" { Role.quilter } else { Role.customer }
-  before = sample_state()
   var after = copy before, tx = saved_state.fake_tx(user_id, march(1).start_of_day(), role.rank())
   make_edit(edit after)
   saved_state.run_rules(before, after, edit tx)
@@ -129,9 +132,28 @@ test "only its customer sets or moves a quilt's date" {
 
 test "a new date can be kept, and makes no other quilt late" {
   rule = "a new date can be kept, and makes no other quilt late"
-  expect objection("bo", db => set_stage(edit db, "stars", :promised(march(8), 9))) is none
+  expect objection("bo", db => set_stage(edit db, "stars", :promised(march(9), 9))) is none
   expect objection("bo", db => set_stage(edit db, "stars", :promised(march(3), 9))) == rule
   expect objection("ann", db => set_stage(edit db, "rings", :promised(march(2), 12))) == rule
+}
+
+const room_rule: Text =
+  "a new date needs none of today's hours, and goes ahead of no promise that's short of hours"
+
+test "a new date needs none of today's hours" {
+  expect objection("ann", db => set_stage(edit db, "rings", :promised(march(4), 12))) is none
+  expect objection("ann", db => set_stage(edit db, "rings", :promised(march(3), 12))) == room_rule
+  expect objection("bo", db => set_stage(edit db, "stars", :promised(march(8), 9))) == room_rule
+  expect objection("ann", db => set_stage(edit db, "cabin", :promised(march(1), 2))) == room_rule
+}
+
+test "a quilt can't go ahead of one that shares its day and its risk, but can fall behind it" {
+  var tied = sample_state()
+  set_stage(edit tied, "stars", :promised(march(5), 9))
+  expect objection_from(tied, "bo", db => set_stage(edit db, "stars", :promised(march(4), 9)))
+    == room_rule
+  expect objection_from(tied, "bo", db => set_stage(edit db, "stars", :promised(march(9), 9)))
+    is none
 }
 
 test "only the quilter says how much work a quilt needs" {

@@ -154,6 +154,12 @@ pub State is saved_state.Stored {
     )
     proved require kept_promises
 
+    kept_order = tx.keeps_rule(
+      "a new date needs none of today's hours, and goes ahead of no promise that's short of hours",
+      rules.new_dates_have_room(before, after, tx.now),
+    )
+    proved require kept_order
+
     kept_estimates = tx.keeps_rule(
       "only the quilter says how much work a quilt needs",
       is_quilter or rules.leaves_estimates_alone(before, after),
