@@ -11,6 +11,16 @@ import ./state { Entry, State }
 // A quilt's rows, for someone who may see them.
 pub data Quilt { id: Text, job: Job, details: Details }
 
+pub spec fn Quilt.is_read_from(self, db: State, user: User) -> Bool {
+  db.jobs.row(@id) == @job
+    and db.details.row(@id) is some(stored)
+    and open(user, stored)?.details == @details
+}
+
+pub fn is_newer(a: Quilt, b: Quilt) -> Bool {
+  (a.job.requested_at, a.id[..]) > (b.job.requested_at, b.id[..])
+}
+
 // Returns none unless the user is the row's customer or a quilter.
 pub fn open<T>(user: User, stored: Private<T>) -> read T? {
   from stored
@@ -26,7 +36,7 @@ pub fn open<T>(user: User, stored: Private<T>) -> read T? {
 pub fn quilt(db: State, user: User, id: Str) -> Quilt {
   claim succeeds
     == (db.jobs.row(id) is some(job) and (job.customer_id == user.id or user.role >= 5))
-  claim if succeeds { result.id == id and db.jobs.row(id) == result.job }
+  claim if succeeds { result.id == id and result.is_read_from(db, user) }
 
   job = db.jobs.get(id) else fail no_such_quilt()
   if job.customer_id != user.id and not roles.is_quilter(user.role) { fail no_such_quilt() }
@@ -47,18 +57,10 @@ pub fn own_quilt(db: State, user: User, id: Str) -> Quilt {
 }
 
 pub fn own_quilts(db: State, user: User) -> List<Quilt> {
-  claim if succeeds {
-    every it in result {
-      db.jobs.row(it.id) == it.job and it.job.customer_id == user.id
-    }
-  }
-
-  claim if succeeds {
-    every id: Text {
-      if db.jobs.row(id)?.customer_id == user.id {
-        any it in result { it.id == id }
-      }
-    }
+  claim succeeds and result.strictly_sorted(is_newer)
+  claim succeeds and result.all(it => it.is_read_from(db, user) and it.job.customer_id == user.id)
+  claim succeeds and every id: Text {
+    if db.jobs.row(id)?.customer_id == user.id { result.any(it => it.id == id) }
   }
 
   newest_first(db, user, db.jobs.all_with_key(it => it.customer, user.id).keys())
@@ -78,25 +80,24 @@ pub fn quilts_at_studio(db: State, staff: Staff) -> List<Quilt> {
 }
 
 fn newest_first(db: State, user: User, ids: [Text]) -> List<Quilt> {
+  claim if ids.all(id => db.jobs.row(id)?.customer_id == user.id) { succeeds }
   claim if succeeds {
-    every it in result { ids.has(it.id) and db.jobs.row(it.id) == it.job }
+    result.all(it => ids.has(it.id) and it.is_read_from(db, user))
   }
 
-  claim if succeeds {
-    every id in ids {
-      any it in result { it.id == id }
-    }
-  }
+  claim if succeeds { ids.all(id => result.any(it => it.id == id)) }
+  claim if succeeds and ids.all_distinct(id => id) { result.strictly_sorted(is_newer) }
 
-  ids.map(id => quilt(db, user, id)).sorted_by(it => it.job.requested_at).reversed()
+  var quilts = ids.map(id => quilt(db, user, id))
+  prove if ids.all_distinct(id => id) { quilts.all_distinct(it => it.id) }
+  quilts.sort_with(is_newer)
+  prove if ids.all_distinct(id => id) { quilts.all_distinct(it => it.id) }
+  quilts
 }
 
 pub fn history(db: State, user: User, id: Str) -> List<Entry> {
   _ = quilt(db, user, id)
-  db.history.all()
-    .under(id)
-    .values()
-    .filter_map(stored => open(user, stored).map(entry => copy entry))
+  db.history_rows(id).filter_map(((_, stored)) => open(user, stored).map(entry => copy entry))
 }
 
 // A customer gets none, since their ids would count the work on other people's quilts.

@@ -38,7 +38,7 @@ pub fn is_passed(promise: Promise, held: Date?, due: Date) -> Bool {
 pub spec fn date_fits(jobs: Jobs, calendar: Calendar, id: Str, day: Day) -> Bool {
   opaque
 
-  request = jobs.row(id)?.request(id) else return false
+  request = jobs.contents().get(id)?.request(id) else return false
   calendar.today < day <= calendar.today + calendar.later_days.size
     and has_room(jobs, calendar, id, request.hours_left, day)
     and every other_id: Text {
@@ -77,7 +77,9 @@ pub fn book(edit jobs: Jobs, calendar: Calendar, id: Text, date: Date) {
     is_harmless(old jobs, jobs, calendar, id) and jobs.row(id)?.due() == date
   }
 
-  claim if succeeds { passes_only_with_room(jobs, calendar, (old jobs).row(id)?.due(), date) }
+  claim if succeeds {
+    passes_only_with_room(jobs, calendar, (old jobs).row(id)?.due(), date)
+  }
 
   job = jobs.get(id) else fail calls.not_found()
   request = job.request(id) else fail calls.invalid("This quilt isn't waiting for a date.")

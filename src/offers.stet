@@ -19,7 +19,7 @@ pub data Offer { quilt_id: Text, date: Date, replaces: Date? }
 // earliest of all, if that's sooner.
 pub data Offers { asked: Offer? = none, soonest: Offer? = none }
 
-spec fn fits(db: State, now: Moment, id: Str, day: Day) -> Bool {
+pub spec fn fits(db: State, now: Moment, id: Str, day: Day) -> Bool {
   booking.date_fits(db.jobs, planning.calendar(db, now), id, day)
 }
 
@@ -38,15 +38,13 @@ spec fn is_earliest(offer: Offer?, db: State, now: Moment, id: Str, from: Day) -
 
 pub spec fn Offers.are_right_for(self, db: State, now: Moment, id: Str) -> Bool {
   job = db.jobs.row(id) else return false
-  wanted = job.wanted.day_number()
-  due = job.due() else return is_earliest(@asked, db, now, id, wanted)
-    and is_earliest(
-      if @soonest is none { @asked } else { @soonest },
-      db,
-      now,
-      id,
-      db.today(now).day_number(),
-    )
+  (wanted, today) = (job.wanted.day_number(), db.today(now).day_number())
+  due = job.due() else {
+    first = if @soonest is none { @asked } else { @soonest }
+    return is_earliest(@asked, db, now, id, wanted)
+      and is_earliest(first, db, now, id, today)
+      and (@soonest is none or @soonest != @asked)
+  }
 
   // A promised quilt is only offered a later date if they've asked for one, or theirs is at risk.
   may_be_later = job.wanted > due or planning.is_endangered(db, now, id)

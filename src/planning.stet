@@ -94,6 +94,6 @@ pub spec fn shortfall(jobs: Jobs, calendar: Calendar, day: Day) -> Hours {
 
 // The quilt has a date, and the work that's due by then is more than the hours until then.
 pub spec fn is_endangered(db: State, now: Moment, id: Str) -> Bool {
-  db.jobs.row(id)?.due() is some(due)
+  db.jobs.contents().get(id)?.due() is some(due)
     and shortfall(db.jobs, calendar(db, now), due.day_number()) > 0
 }

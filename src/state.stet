@@ -217,5 +217,43 @@ pub fn State.hours_logged_on(self, day: Date) -> Hours {
 }
 
 pub fn State.hours_done(self, quilt_id: Str) -> Hours {
-  @sessions.all().under(quilt_id).values().sum(session => session.hours)
+  claim result == @sessions_of(quilt_id).sum(row => row.1.hours)
+
+  rows = @sessions.all().under(quilt_id).to_list()
+  spec own = @sessions_of(quilt_id)
+  prove every row in rows { own.has(row) }
+  prove every row in own { rows.has(row) }
+  prove rows.all_distinct(row => row.0)
+  prove own.all_distinct(row => row.0)
+  prove is_permutation(rows, own)
+  rows.sum(row => row.1.hours)
+}
+
+pub spec fn State.sessions_of(self, quilt_id: Str) -> [((Text, Text), Session)] {
+  @sessions.entries().filter(row => row.0.0 == quilt_id)
+}
+
+pub spec fn State.history_of(self, quilt_id: Str) -> [((Text, Int), Private<Entry>)] {
+  @history.entries().filter(row => row.0.0 == quilt_id)
+}
+
+pub fn State.history_rows(self, quilt_id: Str) -> List<((Text, Int), Private<Entry>)> {
+  claim identical(result[..], @history_of(quilt_id))
+
+  rows = @history.all().under(quilt_id).to_list()
+  spec own = @history_of(quilt_id)
+  prove every row in rows {
+    any it in own { identical(it, row) }
+  }
+
+  prove every row in own {
+    any it in rows { identical(it, row) }
+  }
+
+  prove every i in 1..rows.size { rows[i - 1].0 < rows[i].0 }
+  prove every i in 1..own.size { own[i - 1].0 < own[i].0 }
+  prove rows.strictly_sorted((x, y) => x.0 < y.0)
+  prove own.strictly_sorted((x, y) => x.0 < y.0)
+  proof same_members_sorted(rows, own, (x, y) => x.0 < y.0)
+  rows
 }

@@ -31,9 +31,9 @@ pub fn of(db: State, now: Moment, quilt: Quilt) -> Summary {
 
 pub fn of_all(db: State, now: Moment, quilts: [Quilt]) -> List<Summary> {
   claim result.size == quilts.size
+  claim every i, quilt in quilts { result[i].is_made_from(db, quilt) }
   claim every i, quilt in quilts {
-    result[i].id == quilt.id
-      and if db.jobs.row(quilt.id) == quilt.job { result[i].is_true_to(db, now) }
+    if db.jobs.row(quilt.id) == quilt.job { result[i].is_true_to(db, now) }
   }
 
   schedule = planning.schedule(db, now)
@@ -43,6 +43,19 @@ pub fn of_all(db: State, now: Moment, quilts: [Quilt]) -> List<Summary> {
 // It has the date that's saved for its quilt, and is flagged just if that date is endangered.
 pub spec fn Summary.is_true_to(self, db: State, now: Moment) -> Bool {
   @due == db.jobs.row(@id)?.due() and @is_at_risk == planning.is_endangered(db, now, @id)
+}
+
+// Each of its other fields comes from the quilt's own rows, or is its customer's name.
+pub spec fn Summary.is_made_from(self, db: State, quilt: Quilt) -> Bool {
+  job = quilt.job
+  @id == quilt.id
+    and db.names.row(job.customer_id) == @customer
+    and @details == quilt.details
+    and @status == status_of(job, @hours_done)
+    and @wanted == job.wanted
+    and @hours_done == db.sessions_of(quilt.id).sum(row => row.1.hours)
+    and @hours_left == job.hours_left()
+    and @has_unread_message == job.has_unread_message
 }
 
 // The flag is worked out each time that it's shown, so it can't be out of date.

@@ -1,0 +1,221 @@
+// Proves that no reply tells a customer about another's job. Nothing calls this code.
+//
+// Each proof makes one call on two sets of saved data that look alike to the caller, and shows that
+// both give the same reply, or the same refusal. Add one for each new export that a customer can
+// call.
+import calls { Edit, Seen }
+import time { Date }
+import server/backend { Now, Tx, User }
+import ../share/events { Message }
+import ../share/quilt { Details }
+import ./access
+import ./account
+import ./history
+import ./offers { Offer, Offers, fits }
+import ./planning { is_endangered }
+import ./quilts
+import ./schedule { Day }
+import ./state { State, UserName }
+import ./studio
+import ./summary { Summary }
+
+// The user is a customer, whose own rows are the same in both. Everyone else's name, jobs,
+// descriptions, histories and logged work may differ in any way, or be missing from one of them.
+spec fn look_alike(a: State, b: State, user: User, now: Moment) -> Bool {
+  user.role < 5
+    and identical(a.studio, b.studio)
+    and a.names.row(user.id) == b.names.row(user.id)
+    and every id: Text {
+      if a.jobs.row(id)?.customer_id == user.id or b.jobs.row(id)?.customer_id == user.id {
+        identical(a.jobs.row(id), b.jobs.row(id))
+          and identical(a.details.row(id), b.details.row(id))
+          and identical(a.sessions_of(id), b.sessions_of(id))
+          and identical(a.history_of(id), b.history_of(id))
+          and has_same_outlook(a, b, now, id)
+      }
+    }
+}
+
+// Whether their own promise is at risk, and which dates fit, is all that a customer may learn.
+spec fn has_same_outlook(a: State, b: State, now: Moment, id: Str) -> Bool {
+  is_endangered(a, now, id) == is_endangered(b, now, id)
+    and every day: Day { fits(a, now, id, day) == fits(b, now, id, day) }
+}
+
+type Outcome<T, E> = replied(T) | refused(E)
+
+fn outcome<T, E>(call: fn() -> T fails E) -> Outcome<T, E> {
+  :replied(call() catch refusal { return :refused(refusal) })
+}
+
+// ## Queries
+
+pub fn account_me(a: State, b: State, user: User, now: Now) -> ProofOnly<Bool> fails nothing {
+  proved require look_alike(a, b, user, now)
+  claim result
+
+  x = outcome(() => account.me(user, a, now))
+  y = outcome(() => account.me(user, b, now))
+  proof_only(identical(x, y))
+}
+
+pub fn studio_settings(a: State, b: State, user: User, now: Now) -> ProofOnly<Bool> fails nothing {
+  proved require look_alike(a, b, user, now)
+  claim result
+
+  x = outcome(() => studio.settings(user, a))
+  y = outcome(() => studio.settings(user, b))
+  proof_only(identical(x, y))
+}
+
+pub fn quilts_one(a: State, b: State, user: User, now: Now, id: Text) -> ProofOnly<Bool>
+    fails nothing {
+  proved require look_alike(a, b, user, now)
+  claim result
+
+  x = outcome(() => quilts.one(user, a, now, id))
+  y = outcome(() => quilts.one(user, b, now, id))
+  if x is :replied(p) and y is :replied(q) {
+    prove identical(p.quilt, q.quilt)
+    proof same_offers(a, b, now, id, p.offers, q.offers)
+    prove identical(p.offers, q.offers)
+  }
+
+  proof_only(identical(x, y))
+}
+
+// The dates that fit and the flag leave just one way for the offers to be right.
+proof fn same_offers(a: State, b: State, now: Moment, id: Text, x: Offers, y: Offers) {
+  claim if x.are_right_for(a, now, id)
+      and y.are_right_for(b, now, id)
+      and identical(a.jobs.row(id), b.jobs.row(id))
+      and a.today(now) == b.today(now)
+      and has_same_outlook(a, b, now, id) {
+    identical(x, y)
+  }
+}
+
+pub fn history_of(a: State, b: State, user: User, now: Now, id: Text) -> ProofOnly<Bool>
+    fails nothing {
+  proved require look_alike(a, b, user, now)
+  claim result
+
+  x = outcome(() => history.of(user, a, id))
+  y = outcome(() => history.of(user, b, id))
+  proof_only(identical(x, y))
+}
+
+pub fn quilts_mine(a: State, b: State, user: User, now: Now) -> ProofOnly<Bool> fails nothing {
+  proved require look_alike(a, b, user, now)
+  claim result
+
+  x = outcome(() => quilts.mine(user, a, now))
+  y = outcome(() => quilts.mine(user, b, now))
+  if x is :replied(p) and y is :replied(q) {
+    own_a = access.own_quilts(a, user) catch _ { return proof_only(false) }
+    own_b = access.own_quilts(b, user) catch _ { return proof_only(false) }
+    prove every it in own_a { own_b.has(it) }
+    prove every it in own_b { own_a.has(it) }
+    proof same_members_sorted(own_a, own_b, access.is_newer)
+    prove p.size == q.size
+    prove every i in 0..p.size { identical(p[i], q[i]) }
+    prove identical(p, q)
+  }
+
+  proof_only(identical(x, y))
+}
+
+// ## Mutations
+
+pub fn account_rename(
+  edit a: State,
+  edit b: State,
+  user: User,
+  now: Now,
+  change: Edit<UserName>,
+) -> ProofOnly<Bool> fails nothing {
+  proved require look_alike(a, b, user, now)
+  claim result
+
+  x = outcome(() => account.rename(user, edit a, change))
+  y = outcome(() => account.rename(user, edit b, change))
+  proof_only(identical(x, y))
+}
+
+pub fn quilts_describe(
+  edit a: State,
+  edit b: State,
+  user: User,
+  now: Now,
+  id: Text,
+  change: Edit<Details>,
+) -> ProofOnly<Bool> fails nothing {
+  proved require look_alike(a, b, user, now)
+  claim result
+
+  x = outcome(() => quilts.describe(user, edit a, id, change))
+  y = outcome(() => quilts.describe(user, edit b, id, change))
+  proof_only(identical(x, y))
+}
+
+pub fn quilts_withdraw(
+  edit a: State,
+  edit b: State,
+  user: User,
+  edit tx: Tx,
+  seen: Seen<Summary>,
+) -> ProofOnly<Bool> fails nothing {
+  proved require look_alike(a, b, user, tx.now)
+  claim result
+
+  x = outcome(() => quilts.withdraw(user, edit a, edit tx, seen))
+  y = outcome(() => quilts.withdraw(user, edit b, edit tx, seen))
+  proof_only(identical(x, y))
+}
+
+pub fn offers_ask_for(
+  edit a: State,
+  edit b: State,
+  user: User,
+  edit tx: Tx,
+  id: Text,
+  wanted: Date,
+) -> ProofOnly<Bool> fails nothing {
+  proved require look_alike(a, b, user, tx.now)
+  claim result
+
+  x = outcome(() => offers.ask_for(user, edit a, edit tx, id, wanted))
+  y = outcome(() => offers.ask_for(user, edit b, edit tx, id, wanted))
+  proof_only(identical(x, y))
+}
+
+pub fn offers_accept(
+  edit a: State,
+  edit b: State,
+  user: User,
+  edit tx: Tx,
+  seen: Seen<Offer>,
+) -> ProofOnly<Bool> fails nothing {
+  proved require look_alike(a, b, user, tx.now)
+  claim result
+
+  x = outcome(() => offers.accept(user, edit a, edit tx, seen))
+  y = outcome(() => offers.accept(user, edit b, edit tx, seen))
+  proof_only(identical(x, y))
+}
+
+pub fn history_write(
+  edit a: State,
+  edit b: State,
+  user: User,
+  edit tx: Tx,
+  id: Text,
+  text: Message,
+) -> ProofOnly<Bool> fails nothing {
+  proved require look_alike(a, b, user, tx.now)
+  claim result
+
+  x = outcome(() => history.write(user, edit a, edit tx, id, text))
+  y = outcome(() => history.write(user, edit b, edit tx, id, text))
+  proof_only(identical(x, y))
+}
