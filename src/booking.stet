@@ -72,7 +72,13 @@ pub proof fn a_held_date_that_fits_is_safe(jobs: Jobs, calendar: Calendar, id: T
 pub fn book(edit jobs: Jobs, calendar: Calendar, id: Text, date: Date) {
   claim succeeds == date_fits(old jobs, calendar, id, date.day_number())
   claim if succeeds { jobs.differs_only_at(old jobs, id) }
-  claim if succeeds { jobs.row(id)?.customer_id == (old jobs).row(id)?.customer_id }
+  claim if succeeds {
+    (old jobs).row(id) is some(was)
+      and was.hours_left() is some(hours_left)
+      and jobs.row(id)
+        == Job { ..was, wanted: min(was.wanted, date), stage: :promised(date, hours_left) }
+  }
+
   claim if succeeds {
     is_harmless(old jobs, jobs, calendar, id) and jobs.row(id)?.due() == date
   }

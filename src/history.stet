@@ -12,9 +12,17 @@ pub data Happening { key number: Int, at: Moment, event: Event }
 
 // Call this once the job is saved as it now is. It mails the customer too, if that's called for.
 pub fn record(edit db: State, edit tx: Tx, quilt_id: Str, event: Event) {
-  // The proofs of the rules in `State.rules` rely on these.
+  // The proofs of the rules in `State.rules`, and those in privacy.stet, rely on these.
   claim identical(db.jobs, old db.jobs) and identical(tx.now, old tx.now)
-  claim db.history.count_under(quilt_id) > (old db.history).count_under(quilt_id)
+  claim every id: Text {
+    added = if id == quilt_id { 1 } else { 0 }
+    db.history.count_in(:under(id)) == (old db.history).count_in(:under(id)) + added
+  }
+
+  spec next = (quilt_id, (old db.history).count_in(:under(quilt_id)))
+  claim db.history.differs_only_at(old db.history, next) and (old db.history).row(next) is none
+  claim db.jobs.row(quilt_id) is some(job)
+    and identical(db.history.row(next), some(Private(job.customer_id, Entry { at: tx.now, event })))
   claim every key: (Text, Int) {
     identical(db.history.row(key), (old db.history).row(key))
       or (old db.history).row(key) is none

@@ -19,19 +19,24 @@ import ./state { State, UserName }
 import ./studio
 import ./summary { Summary }
 
-// The user is a customer, whose own rows are the same in both. Everyone else's name, jobs,
-// descriptions, histories and logged work may differ in any way, or be missing from one of them.
 spec fn look_alike(a: State, b: State, user: User, now: Moment) -> Bool {
-  user.role < 5
-    and identical(a.studio, b.studio)
+  user.role < 5 and have_same_own_rows(a, b, user) and every id: Text {
+    if a.jobs.row(id)?.customer_id == user.id { has_same_outlook(a, b, now, id) }
+  }
+}
+
+// Everyone else's name, jobs, descriptions, histories and logged work may differ in any way, or be
+// missing from one of them.
+spec fn have_same_own_rows(a: State, b: State, user: User) -> Bool {
+  identical(a.studio, b.studio)
     and a.names.row(user.id) == b.names.row(user.id)
     and every id: Text {
       if a.jobs.row(id)?.customer_id == user.id or b.jobs.row(id)?.customer_id == user.id {
         identical(a.jobs.row(id), b.jobs.row(id))
           and identical(a.details.row(id), b.details.row(id))
           and identical(a.sessions_of(id), b.sessions_of(id))
-          and identical(a.history_of(id), b.history_of(id))
-          and has_same_outlook(a, b, now, id)
+          and a.history.count_in(:under(id)) == b.history.count_in(:under(id))
+          and every n: Int { identical(a.history.row((id, n)), b.history.row((id, n))) }
       }
     }
 }
@@ -100,6 +105,22 @@ pub fn history_of(a: State, b: State, user: User, now: Now, id: Text) -> ProofOn
   proved require look_alike(a, b, user, now)
   claim result
 
+  prove if a.jobs.row(id)?.customer_id == user.id {
+    identical(a.history_of(id), b.history_of(id))
+  } by {
+    prove every row in a.history_of(id) {
+      any it in b.history_of(id) { identical(it, row) }
+    }
+
+    prove every row in b.history_of(id) {
+      any it in a.history_of(id) { identical(it, row) }
+    }
+
+    prove a.history_of(id).strictly_sorted((x, y) => x.0 < y.0)
+    prove b.history_of(id).strictly_sorted((x, y) => x.0 < y.0)
+    same_members_sorted(a.history_of(id), b.history_of(id), (x, y) => x.0 < y.0)
+  }
+
   x = outcome(() => history.of(user, a, id))
   y = outcome(() => history.of(user, b, id))
   proof_only(identical(x, y))
@@ -126,6 +147,7 @@ pub fn quilts_mine(a: State, b: State, user: User, now: Now) -> ProofOnly<Bool> 
 }
 
 // ## Mutations
+// These also show that nothing of another's is copied into the caller's own rows.
 
 pub fn account_rename(
   edit a: State,
@@ -139,7 +161,7 @@ pub fn account_rename(
 
   x = outcome(() => account.rename(user, edit a, change))
   y = outcome(() => account.rename(user, edit b, change))
-  proof_only(identical(x, y))
+  proof_only(identical(x, y) and (x is :refused(_) or have_same_own_rows(a, b, user)))
 }
 
 pub fn quilts_describe(
@@ -155,7 +177,7 @@ pub fn quilts_describe(
 
   x = outcome(() => quilts.describe(user, edit a, id, change))
   y = outcome(() => quilts.describe(user, edit b, id, change))
-  proof_only(identical(x, y))
+  proof_only(identical(x, y) and (x is :refused(_) or have_same_own_rows(a, b, user)))
 }
 
 pub fn quilts_withdraw(
@@ -170,7 +192,21 @@ pub fn quilts_withdraw(
 
   x = outcome(() => quilts.withdraw(user, edit a, edit tx, seen))
   y = outcome(() => quilts.withdraw(user, edit b, edit tx, seen))
-  proof_only(identical(x, y))
+  prove identical(x, y)
+  if x is :replied(_) {
+    prove identical(a.jobs.row(seen.value.id), b.jobs.row(seen.value.id))
+    prove every n: Int {
+      identical(a.history.row((seen.value.id, n)), b.history.row((seen.value.id, n)))
+    }
+
+    prove every other: Text {
+      other == seen.value.id or identical(a.jobs.row(other), (old a).jobs.row(other))
+    }
+
+    prove identical(a.sessions, (old a).sessions) and identical(a.details, (old a).details)
+  }
+
+  proof_only(identical(x, y) and (x is :refused(_) or have_same_own_rows(a, b, user)))
 }
 
 pub fn offers_ask_for(
@@ -186,7 +222,7 @@ pub fn offers_ask_for(
 
   x = outcome(() => offers.ask_for(user, edit a, edit tx, id, wanted))
   y = outcome(() => offers.ask_for(user, edit b, edit tx, id, wanted))
-  proof_only(identical(x, y))
+  proof_only(identical(x, y) and (x is :refused(_) or have_same_own_rows(a, b, user)))
 }
 
 pub fn offers_accept(
@@ -201,7 +237,21 @@ pub fn offers_accept(
 
   x = outcome(() => offers.accept(user, edit a, edit tx, seen))
   y = outcome(() => offers.accept(user, edit b, edit tx, seen))
-  proof_only(identical(x, y))
+  prove identical(x, y)
+  if x is :replied(_) {
+    prove identical(a.jobs.row(seen.value.quilt_id), b.jobs.row(seen.value.quilt_id))
+    prove every n: Int {
+      identical(a.history.row((seen.value.quilt_id, n)), b.history.row((seen.value.quilt_id, n)))
+    }
+
+    prove every other: Text {
+      other == seen.value.quilt_id or identical(a.jobs.row(other), (old a).jobs.row(other))
+    }
+
+    prove identical(a.sessions, (old a).sessions) and identical(a.details, (old a).details)
+  }
+
+  proof_only(identical(x, y) and (x is :refused(_) or have_same_own_rows(a, b, user)))
 }
 
 pub fn history_write(
@@ -217,5 +267,17 @@ pub fn history_write(
 
   x = outcome(() => history.write(user, edit a, edit tx, id, text))
   y = outcome(() => history.write(user, edit b, edit tx, id, text))
-  proof_only(identical(x, y))
+  prove identical(x, y)
+  if x is :replied(_) {
+    prove identical(a.jobs.row(id), b.jobs.row(id))
+    prove a.history.count_in(:under(id)) == b.history.count_in(:under(id))
+    prove every n: Int { identical(a.history.row((id, n)), b.history.row((id, n))) }
+    prove every other: Text {
+      other == id or identical(a.jobs.row(other), (old a).jobs.row(other))
+    }
+
+    prove identical(a.sessions, (old a).sessions) and identical(a.details, (old a).details)
+  }
+
+  proof_only(identical(x, y) and (x is :refused(_) or have_same_own_rows(a, b, user)))
 }
