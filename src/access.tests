@@ -1,15 +1,19 @@
-import calls { Seen }
+import calls { Edit, Seen }
+import json
+import test_tabs
 import server/access_test { Customer }
-import server/scenarios { anonymous }
+import server/scenarios { TestClient, anonymous, becomes_true, checkpoint, wait }
 import server/two_worlds
+import ../share/hours { week_off }
 import ./account { joined, signed_in }
 import ./history
 import ./main { play }
 import ./offers { accepting, promised }
 import ./people { invited }
 import ./quilts { described, march, shown }
-import ./weeks { working_quilter }
-import ./work { estimated, log_as }
+import ./summary { Summary }
+import ./weeks { set_week, working_quilter }
+import ./work { estimated, finish_as, log_as }
 
 // This fails if a customer can see or change what's another's, or use what's only for the quilter.
 // It finds each export by itself.
@@ -28,12 +32,15 @@ test "only the quilter can tell what a customer's email address is" with scenari
   set_time_limit(5m)
   two_worlds.run(play, worlds => {
     (quilter, (bo, _)) = (signed_in("quilter"), invited("bo"))
+    stars = bo.send(Server.quilts.add(described("Stars"), march(19)))
     _ = worlds.secretly_either(
       owner: quilter,
       outsiders: [bo, anonymous()],
       () => quilter.post_call(Server.people.invite("Ann", "ann@example.com", :customer)),
       () => quilter.post_call(Server.people.invite("Ann", "amy@example.com", :customer)),
     )
+
+    pry(bo, shown(bo, stars))
   })
 }
 
@@ -41,15 +48,38 @@ test "only the quilter can tell what a customer's email address is" with scenari
 // new session's token is random.
 const signing_in: [Str] = ["POST /_calls/account/sign_in"]
 
+// Makes the writes that two_worlds can't find arguments for by itself, with a right guess at what
+// the quilt looks like. It finds those for a password reset if the scene has an invitation.
+fn pry(customer: TestClient, quilt: Summary) {
+  seen = Seen.of(quilt)
+  for_quilter = [
+    Server.history.mark_read(quilt.id, Seen.of(1)),
+    Server.work.log(seen, march(1), 1),
+    Server.work.unlog(seen, "a-session"),
+    Server.work.finish(seen, march(1), 1),
+    Server.work.hand_over(seen),
+  ]
+
+  cut = Server.weeks.set(march(8), Edit.of([4, 4, 4, 4, 4, 0, 0], week_off))
+  for (outsider, refusal) in [(customer, 403), (anonymous(), 401)] {
+    for call in for_quilter { expect outsider.post_call(call).status() == refusal }
+    expect outsider.post_call(cut).status() == refusal
+    _ = outsider.post_call(accepting(quilt.id, march(12), replaces: quilt.due))
+  }
+}
+
 test "Bo can't tell that Ann has added a quilt" with scenarios {
   set_time_limit(5m)
   two_worlds.run(play, worlds => {
-    (ann, bo) = (joined("ann"), joined("bo"))
-    _ = worlds.secretly(
+    (ann, bo) = (joined("ann"), invited("bo").0)
+    earlier = shown(ann, ann.send(Server.quilts.add(described("Geese"), march(20))))
+    added = worlds.secretly(
       owner: ann,
       outsiders: [bo, anonymous()],
       () => ann.post_call(Server.quilts.add(described("Rings"), march(20))),
     )
+
+    pry(bo, Summary { ..earlier, id: json.decode<Text>(added.body), details: described("Rings") })
   }, except: signing_in)
 }
 
@@ -58,9 +88,10 @@ test "Bo can't tell that Ann has accepted a date, or what she has written" with 
   set_time_limit(5m)
   is_about_date = each(true, false)
   two_worlds.run(play, worlds => {
-    (quilter, ann, bo) = (working_quilter(), joined("ann"), joined("bo"))
+    (quilter, ann, bo) = (working_quilter(), joined("ann"), invited("bo").0)
     (rings, stars) =
       (estimated(quilter, ann, "Rings", 2, 12), estimated(quilter, bo, "Stars", 2, 19))
+    seen = shown(ann, rings)
     _ = worlds.secretly(owner: ann, outsiders: [bo, anonymous()], () => {
       if is_about_date {
         ann.post_call(accepting(rings, march(12)))
@@ -69,10 +100,90 @@ test "Bo can't tell that Ann has accepted a date, or what she has written" with 
       }
     })
 
+    pry(bo, seen)
     expect bo.send(accepting(rings, march(12))) fails e and e.kind is :not_found
     bo.send(accepting(stars, march(19)))
     log_as(quilter, stars, 1, 1)
   }, except: signing_in)
+}
+
+type Secret = name | description | estimate | logged_work | risk | finishing | return_of_top
+
+// Ann's Rings needs 2 of the 2.5 hours until it's due tomorrow. Whether it needs none or 3, the
+// same dates fit Bo's quilts: Stars, which has a promise, from Wednesday, and Baby from Friday.
+fn keep_from_bo(secret: Secret) {
+  two_worlds.run(play, worlds => {
+    (quilter, ann, bo) = (working_quilter(), joined("ann"), invited("bo").0)
+    set_week(quilter, march(1), [0, 2.5, 5.5, 4, 4, 0, 0])
+    geese = shown(ann, ann.send(Server.quilts.add(described("Geese"), march(19))))
+    rings = shown(ann, promised(quilter, ann, "Rings", 2, 2))
+    _ = promised(quilter, bo, "Stars", 4, 19)
+    _ = estimated(quilter, bo, "Baby", 13, 12)
+    _ = worlds.secretly(owner: ann, outsiders: [bo, anonymous()], () => match secret {
+      :name => ann.post_call(Server.account.rename(Edit.of("ann", "Annabel")))
+      :description => ann.post_call(
+        Server.quilts.describe(geese.id, Edit.of(geese.details, described("Surprise")))
+      )
+      :estimate => quilter.post_call(Server.work.estimate(Seen.of(geese), 30))
+      :logged_work => quilter.post_call(Server.work.log(Seen.of(rings), march(1), 1))
+      :risk => {
+        reply = quilter.post_call(Server.work.estimate(Seen.of(rings), 3))
+        expect shown(ann, rings.id).is_at_risk and not rings.is_at_risk
+        reply
+      }
+      :finishing => quilter.post_call(Server.work.finish(Seen.of(rings), march(1), 2))
+      :return_of_top =>
+        quilter.post_call(Server.work.send_back(Seen.of(rings), "The seams are weak."))
+    })
+
+    if secret is :risk { wait(1h, jumps: 2) }  // so that it's in the history too
+    pry(bo, if secret is (:description | :estimate) { geese } else { rings })
+  }, except: signing_in)
+}
+
+test "Bo can't tell what Ann is called, or how she has described a quilt" with scenarios {
+  set_time_limit(5m)
+  keep_from_bo(each(:name, :description))
+}
+
+test "Bo can't tell that Ann's quilt has been estimated or worked on" with scenarios {
+  set_time_limit(5m)
+  keep_from_bo(each(:estimate, :logged_work))
+}
+
+test "Bo can't tell that Ann's quilt is at risk" with scenarios {
+  set_time_limit(5m)
+  keep_from_bo(:risk)
+}
+
+test "Bo can't tell that Ann's quilt has been finished or returned" with scenarios {
+  set_time_limit(5m)
+  keep_from_bo(each(:finishing, :return_of_top))
+}
+
+// two_worlds doesn't look at what's pushed to an open page, or at the mail.
+test "Bo's open pages and his mail get nothing while Ann's quilt goes through the studio"
+    with scenarios, test_tabs {
+  play(() => {
+    (quilter, ann, bo) = (working_quilter(), joined("ann"), joined("bo"))
+    stars = promised(quilter, bo, "Stars", 2, 19)
+    tabs = [bo.open_tab("/"), bo.open_tab("/quilts/{stars}")]
+    wait(1m)
+    (since, received) = (checkpoint(), tabs.map(tab => tab.received_text()))
+
+    rings = promised(quilter, ann, "Rings", 6, 26)
+    ann.send(Server.history.write(rings, "It's a surprise."))
+    log_as(quilter, rings, 1, 2)
+    finish_as(quilter, rings)
+    wait(5s)
+    expect tabs.map(tab => tab.received_text()) == received
+    expect becomes_true(1m, () => since.outgoing_calls("MAIL ann@example.com").size == 2)
+    expect since.outgoing_calls("MAIL bo@example.com").is_empty()
+
+    // The pages were listening.
+    log_as(quilter, stars, 1, 1)
+    expect becomes_true(5s, () => tabs.all(tab => tab.is_visible("50% stitched")))
+  })
 }
 
 // This is called for each of two customers, on one server.
