@@ -11,12 +11,14 @@ import ./state { Entry, State }
 // A quilt's rows, for someone who may see them.
 pub data Quilt { id: Text, job: Job, details: Details }
 
+// It has the job and the description that are saved under its id.
 pub spec fn Quilt.is_read_from(self, db: State, user: User) -> Bool {
   db.jobs.row(@id) == @job
     and db.details.row(@id) is some(stored)
     and open(user, stored)?.details == @details
 }
 
+// Ties go by id, so that a list has only one order.
 pub fn is_newer(a: Quilt, b: Quilt) -> Bool {
   (a.job.requested_at, a.id[..]) > (b.job.requested_at, b.id[..])
 }
@@ -91,7 +93,6 @@ fn newest_first(db: State, user: User, ids: [Text]) -> List<Quilt> {
   var quilts = ids.map(id => quilt(db, user, id))
   prove if ids.all_distinct(id => id) { quilts.all_distinct(it => it.id) }
   quilts.sort_with(is_newer)
-  prove if ids.all_distinct(id => id) { quilts.all_distinct(it => it.id) }
   quilts
 }
 

@@ -65,8 +65,6 @@ pub proof fn a_held_date_that_fits_is_safe(jobs: Jobs, calendar: Calendar, id: T
   claim if date_fits(jobs, calendar, id, due.day_number()) {
     shortfall(jobs, calendar, due.day_number()) == 0
   }
-
-  prove adds_up(jobs, jobs, id, due.day_number())
 }
 
 pub fn book(edit jobs: Jobs, calendar: Calendar, id: Text, date: Date) {

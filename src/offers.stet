@@ -36,6 +36,7 @@ spec fn is_earliest(offer: Offer?, db: State, now: Moment, id: Str, from: Day) -
     }
 }
 
+// What the quilt's customer should be offered, going by the saved data alone.
 pub spec fn Offers.are_right_for(self, db: State, now: Moment, id: Str) -> Bool {
   job = db.jobs.row(id) else return false
   (wanted, today) = (job.wanted.day_number(), db.today(now).day_number())
@@ -74,7 +75,6 @@ pub fn for_job(db: State, now: Moment, id: Str, job: Job) -> Offers {
   if job.due() is some(due) {
     is_at_risk = planning.schedule(db, now).shortfall(due.day_number()) > 0
     proof booking.a_held_date_that_fits_is_safe(db.jobs, others.calendar, id, due)
-    prove is_at_risk == planning.is_endangered(db, now, id)
     is_useful = asked is some(offer) and is_worth_moving(job.wanted, due, offer.date, is_at_risk)
     return Offers { asked: if is_useful { asked } else { none } }
   }
@@ -103,6 +103,10 @@ fn is_worth_moving(wanted: Date, due: Date, offered: Date, is_at_risk: Bool) -> 
 
 // This changes what's offered, and never what has been promised.
 export mutation ask_for(user: User, edit db: State, edit tx: Tx, id: Text, wanted: Date) {
+  claim if succeeds {
+    (old db.jobs).row(id) is some(was) and db.jobs.row(id) == Job { ..was, wanted }
+  }
+
   job = access.own_quilt(db, user, id).job
   if not job.is_open() { fail calls.invalid("This quilt isn't waiting for a date.") }
   quilts.check_wanted(wanted, db.today(tx.now))

@@ -105,6 +105,7 @@ pub fn history_of(a: State, b: State, user: User, now: Now, id: Text) -> ProofOn
   proved require look_alike(a, b, user, now)
   claim result
 
+  // With the same rows in both, a walk gives them in the same order.
   prove if a.jobs.row(id)?.customer_id == user.id {
     identical(a.history_of(id), b.history_of(id))
   } by {
@@ -133,12 +134,23 @@ pub fn quilts_mine(a: State, b: State, user: User, now: Now) -> ProofOnly<Bool> 
   x = outcome(() => quilts.mine(user, a, now))
   y = outcome(() => quilts.mine(user, b, now))
   if x is :replied(p) and y is :replied(q) {
+    // The lists have the same quilts, and there's only one order for them.
     own_a = access.own_quilts(a, user) catch _ { return proof_only(false) }
     own_b = access.own_quilts(b, user) catch _ { return proof_only(false) }
     prove every it in own_a { own_b.has(it) }
     prove every it in own_b { own_a.has(it) }
     proof same_members_sorted(own_a, own_b, access.is_newer)
     prove p.size == q.size
+
+    // Each summary is made from the same rows, and has the same flag.
+    prove every i, quilt in own_a { p[i].is_made_from(a, quilt) and q[i].is_made_from(b, quilt) }
+    prove every i, quilt in own_a {
+      a.jobs.row(quilt.id)?.customer_id == user.id and p[i].hours_done == q[i].hours_done
+    }
+
+    prove every i, quilt in own_a { p[i].due == quilt.job.due() }
+    prove every i, quilt in own_b { q[i].due == quilt.job.due() }
+    prove every i in 0..p.size { p[i].is_at_risk == q[i].is_at_risk }
     prove every i in 0..p.size { identical(p[i], q[i]) }
     prove identical(p, q)
   }
@@ -247,8 +259,6 @@ pub fn offers_accept(
     prove every other: Text {
       other == seen.value.quilt_id or identical(a.jobs.row(other), (old a).jobs.row(other))
     }
-
-    prove identical(a.sessions, (old a).sessions) and identical(a.details, (old a).details)
   }
 
   proof_only(identical(x, y) and (x is :refused(_) or have_same_own_rows(a, b, user)))

@@ -26,14 +26,9 @@ pub data QuiltPage {
 }
 
 export query mine(user: User, db: State, now: Now) -> List<Summary> {
-  claim if succeeds {
-    every it in result { it.is_true_to(db, now) }
-  }
-
-  claim if succeeds {
-    every id: Text {
-      result.any(it => it.id == id) == (db.jobs.row(id)?.customer_id == user.id)
-    }
+  claim succeeds and result.all(it => it.is_true_to(db, now))
+  claim succeeds and every id: Text {
+    result.any(it => it.id == id) == (db.jobs.row(id)?.customer_id == user.id)
   }
 
   summary.of_all(db, now, access.own_quilts(db, user))

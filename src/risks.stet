@@ -30,6 +30,7 @@ spec fn lists_the_endangered(list: [Endangered], db: State, now: Moment) -> Bool
 }
 
 export query endangered(staff: Staff, db: State, now: Now) -> List<Endangered> {
+  claim if staff.role >= 5 { succeeds }
   claim if succeeds { lists_the_endangered(result, db, now) }
 
   find_endangered(db, staff, now)
@@ -43,6 +44,9 @@ export query endangered_by(
   monday: Date?,
   days: Week,
 ) -> List<Endangered> {
+  // `preview_is_true`, below, says what it returns.
+  claim if staff.role >= 5 { succeeds }
+
   var trial = copy db
   match monday {
     // allow(lost-edit): this is a dry run.
@@ -54,6 +58,7 @@ export query endangered_by(
 }
 
 fn find_endangered(db: State, staff: Staff, now: Moment) -> List<Endangered> {
+  claim if staff.role >= 5 { succeeds }
   claim if succeeds { lists_the_endangered(result, db, now) }
 
   schedule = planning.schedule(db, now)
@@ -66,30 +71,17 @@ fn find_endangered(db: State, staff: Staff, now: Moment) -> List<Endangered> {
     db.jobs.row(promise.quilt_id)?.promise(promise.quilt_id) == promise
   }
 
-  prove every promise in at_risk {
-    schedule.shortfall(promise.due)
-      == planning.shortfall(db.jobs, planning.calendar(db, now), promise.due)
-  }
-
   prove every id: Text {
     if planning.is_endangered(db, now, id) {
       db.jobs.row(id)?.promise(id) is some(promise) and at_risk.has(promise)
     }
   }
 
-  found =
-    at_risk.map(promise => endangered_quilt(db, staff, promise, schedule.shortfall(promise.due)))
-  prove every i, promise in at_risk {
-    found[i].id == promise.quilt_id
-      and found[i].due.day_number() == promise.due
-      and found[i].shortfall == schedule.shortfall(promise.due)
-  }
-
-  prove every it in found { db.jobs.row(it.id)?.due() == it.due }
-  found
+  at_risk.map(promise => endangered_quilt(db, staff, promise, schedule.shortfall(promise.due)))
 }
 
 fn endangered_quilt(db: State, staff: Staff, promise: Promise, shortfall: Hours) -> Endangered {
+  claim if staff.role >= 5 and db.jobs.row(promise.quilt_id) is not none { succeeds }
   claim if succeeds {
     result.id == promise.quilt_id
       and result.due.day_number() == promise.due

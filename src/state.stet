@@ -207,6 +207,8 @@ pub fn State.hours_logged_on(self, day: Date) -> Hours {
   claim result == that_day.sum(row => row.1.hours)
 
   rows = @sessions.all_with_key(it => it.day, day).to_list()
+
+  // The index gives each of that day's rows once, and no other.
   prove every row in rows { row.1.day == day }
   prove every row in rows { that_day.has(row) }
   prove every row in that_day { rows.has(row) }
@@ -250,10 +252,7 @@ pub fn State.history_rows(self, quilt_id: Str) -> List<((Text, Int), Private<Ent
     any it in rows { identical(it, row) }
   }
 
-  prove every i in 1..rows.size { rows[i - 1].0 < rows[i].0 }
   prove every i in 1..own.size { own[i - 1].0 < own[i].0 }
-  prove rows.strictly_sorted((x, y) => x.0 < y.0)
-  prove own.strictly_sorted((x, y) => x.0 < y.0)
   proof same_members_sorted(rows, own, (x, y) => x.0 < y.0)
   rows
 }
