@@ -12,12 +12,13 @@ The brief leaves these open. Each says what the app does today.
 There are two kinds of people. A **customer** sees their own quilts and the studio's details. The **quilter** sees every quilt, and runs the studio. A visitor can only sign in or join.
 
 - Accepting a date never makes another promised quilt late, or an endangered one any later, even when two customers accept at once.
-- A date is only promised if the quilt itself can be finished by then.
+- A date is only promised if the quilt itself, and each promise that it goes ahead of, can be finished in time without any of today's hours.
 - The date that's offered is the earliest that fits, on or after the one that was asked for.
 - Only a quilt's own customer can accept a date for it or move that date. Nothing that the quilter does moves one.
 - A promise is flagged whenever the work that's due by its date is more than the hours that are left until then, whatever the cause.
 - Customers never see each other's jobs. All that one can learn of the rest is which dates fit, and whether their own promise is at risk.
 - Only the quilter sets her hours, estimates a job, logs work, or says that a quilt is finished.
+- A customer can change a description only until the estimate, and withdraw a quilt only while it has no work logged on it.
 - A quilt never changes hands and is never deleted, and its history is only ever added to.
 
 ## Other rules
@@ -30,7 +31,6 @@ There are two kinds of people. A **customer** sees their own quilts and the stud
 - A promised quilt is offered a nearer date if one opens up that its customer had asked for. It's only offered a later one if they ask for that, or theirs is at risk.
 - Nothing can be put ahead of a promise that's at risk, even one that's far off, until she adds hours or that promise moves or ends.
 - An overdue quilt stays first in line, and stays flagged, until it's finished or its customer moves its date.
-- A customer can change a description until the estimate, and withdraw a quilt until work has been logged on it.
 - The quilter can drop a promise only by returning the top, with a reason that its customer is shown. That can't be undone, and nor can finishing a quilt.
 - Logged hours come off the estimate, and can't use it all up unless the quilt is being finished. She can log an earlier day, and remove a session until the quilt is finished.
 - A customer is mailed when an estimate lets them choose a date, when the quilter writes, and when their quilt is finished or returned. The mail has only a subject and a link.

@@ -10,26 +10,33 @@ Open http://127.0.0.1:8081, sign in as the quilter, and fill in Hours and Studio
 
 ## What's proved, and what's tested
 These are proved for every mutation, and also checked as each change is saved:
-- When a quilt gets a date, there are enough hours to finish it by then, no other promise becomes late, and one that's short of hours gets no shorter.
-- Only a quilt's customer sets or moves its date, and a promise ends only when the quilt is finished or withdrawn.
-- A quilt is never deleted or given to someone else, and one customer can't change another's job.
-- Only the quilter changes the working hours, the estimates or the work log, or finishes a quilt.
+- When a quilt gets a date, there are enough hours from tomorrow to finish it by then, and to finish each promise that it goes ahead of. No other promise becomes late, and one that's short of hours gets no shorter.
+- Only a quilt's customer sets or moves its date, and a promise ends only when the quilt is finished or withdrawn. A customer can't withdraw one that has work logged on it.
+- A quilt is never deleted or given to someone else, and one customer can't change another's job or name.
+- Only its customer describes a quilt, and only until it has an estimate.
+- Only the quilter changes the working hours, the estimates or the work log, or finishes a quilt. A quilt's work log only changes while it's promised.
+- A history is only added to, and gets an entry whenever its quilt's stage, date or estimate changes. That the entry says the right thing is only tested.
 
-These are proved of the functions that decide:
-- The search for a date finds the first that fits, and a date on the calendar only fails to fit a new quilt if that would leave it, or a promise that it goes ahead of, short of hours. Today's hours aren't counted there.
-- A promise is at risk exactly when the work that's due by its date is more than the hours until then, and the list of those at risk misses none.
+These are proved of what the server answers:
+- **The calendar.** Each of the next 730 days has the hours that she entered for it, or else her usual ones. Today has what's left after the work that's logged for it. Saving one week's hours changes its seven days and no others. Saving her usual hours, putting a week back to those, and which day it is in her time zone are only tested.
+- **Offers.** A quilt with no date is offered the earliest that fits from the one that was asked for, and the earliest of all if that's sooner. One that has a date is offered the earliest from the one that was asked for, if that's nearer than theirs, or if they've asked for a later one or theirs is at risk. If nothing has changed meanwhile, accepting an offer succeeds, and saves that date.
+- **Refusals.** Whether or not a quilt holds a date, a day on the calendar only fails to fit if that would leave it short of hours, make another promise short or shorter, or put it ahead of one that shares its day and is short. Today's hours aren't counted there.
+- **Flags.** A promise is endangered when the work that's due by its date is more than the hours until then. A quilt is sent with a flag just if it's endangered, on its own page, in its customer's list and in the quilter's tables. The customer's list misses none of their quilts. The quilter's list of risks has every endangered promise and no other, and her preview of a week's hours has just those that would be on that list once she saved them.
+- **Privacy.** Whatever other customers' names, jobs, descriptions, histories and logged work are, a customer gets the same replies and the same refusals, apart from which dates fit their quilts and whether their own promises are at risk. So they can still tell how busy the studio is. Their changes copy nothing of another's into their own rows. That covers the eleven calls in src/privacy.stet, which are all of a customer's but adding a quilt and those for joining, signing in and passwords. It says nothing of how long a reply takes.
 - A quilt's description and history can only be read through one function, which opens them just for its customer and the quilter.
 
-The proofs take the calendar as given. Building that from the weeks' hours, the work log and the time zone is only tested. So are these:
-- That accepting a date which fits does save it.
-- That the offers and flags reach the right screens, and all else on the page, the day-by-day plan and the mail.
-- That changes take effect one at a time when customers accept at once, and last through a crash. The proofs rely on Stet's store for that.
-- That no reply tells a customer about another's job. The tests play scenes with and without a secret, and compare every reply. A customer can still tell how busy the studio is, from the dates that fit.
-- That a history has each step and is only added to, which is checked as each change is saved.
+The proofs are about calls that return, and take Stet's store and sign-in at their word. Jobs, logged work and names aren't private rows, since every customer's offer is worked out from everyone's jobs and today's work, and wrapping them would need a migration. So a new export could read them, and only the tests would notice until it's added to src/privacy.stet.
+
+These are only tested:
+- That no route at all tells a customer about another. The tests find each export by themselves, play scenes with and without a secret, and compare every reply. The secrets are a name, an address, a new quilt, a description, an estimate, a date, a message, logged work, a risk, a finish and a return. One more scene watches an open page and the mail.
+- That changes take effect one at a time when people act at once, and last through a crash. The gate races three customers and a change of hours 1,000 times, against a plain model.
+- That the sums agree with a quilter who works through the quilts an hour at a time, with ties, overdue quilts and dates that move.
+- That the quilter's tables miss no quilt, that logged hours come off an estimate, and that returning a top gives its reason.
+- The page, the day-by-day plan, the hourly warnings and the mail.
 
 ## Finding your way
 - src/schedule.stet decides which dates fit and what's at risk, and src/booking.stet gives a quilt its date. Start there.
-- src/state.stet has the saved data and names its rules, src/rules.stet spells them out, and src/access.stet says who may see what.
+- src/state.stet has the saved data and names its rules, src/rules.stet spells them out, and src/access.stet says who may see what. src/privacy.stet has only proofs.
 - Most other files in src/ export what the screens in site/src/ call. share/ has what both sides use.
 
 The page uses Stet's look, data tables, dialogs, toasts, combobox and icons. It leaves out these parts:
