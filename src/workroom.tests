@@ -3,6 +3,7 @@ import calls
 import test_tabs { BrowserTab, css }
 import server/scenarios { becomes_true }
 import ../share/hours
+import ../share/quilt { Details }
 import ./account { joined, signed_in }
 import ./main { play }
 import ./offers { accepting, promised }
@@ -89,5 +90,15 @@ test "the table of all quilts has each one's customer, status and dates" with sc
     expect tab.texts(css("tbody tr")) == ["Stars bo Awaiting estimate Tue, Jan 4, 2028", rings]
     tab.type("Search", "ann")
     expect becomes_true(2s, () => tab.texts(css("tbody tr")) == [rings])
+  })
+}
+
+// At some 20,000 of these, the workroom is more than a request has memory for.
+test "a stranger can't bury the workroom in quilts" with scenarios {
+  play(() => {
+    (quilter, eve) = (working_quilter(), joined("eve"))
+    junk = Details { ..described("Junk"), notes: "x".repeat(2_000) }
+    for _ in 0..300 { _ = eve.post_call(Server.quilts.add(junk, march(20))) }
+    expect quilter.send(Server.workroom.overview()).waiting.size == 250
   })
 }
