@@ -37,4 +37,5 @@ There are two kinds of people. A **customer** sees their own quilts and the stud
 - A flag shows at once. On the hour, from 10:00 to 19:00 at the studio, it's also put in the quilt's history and mailed, once for each spell of risk. So is the news that the date is safe again.
 - The quilter gets no mail about quilts. A customer's message waits in her workroom until she replies or dismisses it.
 - Anyone can join as a customer. The quilter can invite people, disable them, or make a partner a quilter, and quilters share one calendar. A disabled customer's promises stand.
+- A customer can do 250 things in a row, counting each new quilt, message, request, acceptance and withdrawal. The next is refused until the quilter does something that goes in the history of one of their quilts, such as estimating or replying.
 - A quilter can't add a quilt, for herself or for a customer. She makes room for her own sewing by entering fewer hours.

@@ -19,13 +19,15 @@ These are proved for every mutation, and also checked as each change is saved:
 
 These are proved of what the server answers:
 - **The calendar.** Each of the next 730 days has the hours that she entered for it, or else her usual ones. Today has what's left after the work that's logged for it. Saving one week's hours changes its seven days and no others. Saving her usual hours, putting a week back to those, and which day it is in her time zone are only tested.
-- **Offers.** A quilt with no date is offered the earliest that fits from the one that was asked for, and the earliest of all if that's sooner. One that has a date is offered the earliest from the one that was asked for, if that's nearer than theirs, or if they've asked for a later one or theirs is at risk. If nothing has changed meanwhile, accepting an offer succeeds, and saves that date.
+- **Offers.** A quilt with no date is offered the earliest that fits from the one that was asked for, and the earliest of all if that's sooner. One that has a date is offered the earliest from the one that was asked for, if that's nearer than theirs, or if they've asked for a later one or theirs is at risk. If nothing has changed meanwhile, accepting an offer succeeds, and saves that date, unless the customer has reached the limit below.
 - **Refusals.** Whether or not a quilt holds a date, a day on the calendar only fails to fit if that would leave it short of hours, make another promise short or shorter, or put it ahead of one that shares its day and is short. Today's hours aren't counted there.
 - **Flags.** A promise is endangered when the work that's due by its date is more than the hours until then. A quilt is sent with a flag just if it's endangered, on its own page, in its customer's list and in the quilter's tables. The customer's list misses none of their quilts. The quilter's list of risks has every endangered promise and no other, and her preview of a week's hours has just those that would be on that list once she saved them.
 - **Privacy.** Whatever other customers' names, jobs, descriptions, histories and logged work are, a customer gets the same replies and the same refusals, apart from which dates fit their quilts and whether their own promises are at risk. So they can still tell how busy the studio is. Their changes copy nothing of another's into their own rows. That covers the eleven calls in src/privacy.stet, which are all of a customer's but adding a quilt and those for joining, signing in and passwords. It says nothing of how long a reply takes.
 - A quilt's description and history can only be read through one function, which opens them just for its customer and the quilter.
 
 The proofs are about calls that return, and take Stet's store and sign-in at their word. Jobs, logged work and names aren't private rows, since every customer's offer is worked out from everyone's jobs and today's work, and wrapping them would need a migration. So a new export could read them, and only the tests would notice until it's added to src/privacy.stet.
+
+A customer can do only 250 things before the quilter answers. That's checked as each change is saved, after the call has returned, so the proofs above leave out its refusal. Counting them is only tested.
 
 These are only tested:
 - That no route at all tells a customer about another. The tests find each export by themselves, play scenes with and without a secret, and compare every reply. The secrets are a name, an address, a new quilt, a description, an estimate, a date, a message, logged work, a risk, a finish and a return. One more scene watches an open page and the mail.

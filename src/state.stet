@@ -10,6 +10,7 @@ import server/store
 import ../share/events { Event }
 import ../share/hours { Hours, Week, week_off }
 import ../share/quilt { Details }
+import ./allowance
 import ./job { Job, Session }
 import ./roles { Role }
 import ./rules
@@ -63,6 +64,9 @@ pub type State {
 
   // The date that a customer has been told is at risk, by the quilt's id.
   pub warnings: store.Table<Text, Date> = store.Table(),
+
+  // How many entries a customer has added to their histories since the quilter last did, by user id.
+  pub unanswered: store.Table<Text, Int> = store.Table(),
 }
 
 pub State is store.Tables
@@ -83,6 +87,10 @@ pub State is saved_state.Stored {
   keeps_jobs = true
   staff_role = Role.quilter.rank()
 
+  fn add_to_change(before: State, edit after: State, edit tx: saved_state.Tx) {
+    allowance.count_entries(before, edit after, tx.user_id, roles.is_quilter(tx.role))
+  }
+
   // This runs after every change, whichever mutation, job or sign-up made it. If a rule is broken,
   // nothing is saved. Those with a `proved require` are also proved for every mutation.
   fn rules(before: State, after: State, edit tx: saved_state.Tx) {
@@ -96,6 +104,7 @@ pub State is saved_state.Stored {
       history: _,
       sessions: _,
       warnings: _,
+      unanswered: _,
     } = after
 
     (user_id, is_quilter) = (tx.user_id, roles.is_quilter(tx.role))
@@ -189,6 +198,12 @@ pub State is saved_state.Stored {
       rules.history_has_each_step(before, after),
     )
     proved require kept_steps
+
+    tx.guard_rule(
+      "a customer adds only so much before the quilter answers",
+      allowance.is_kept(before, after),
+      message: "That's a lot of changes in a row. Please wait until the quilter has answered.",
+    )
   }
 }
 
