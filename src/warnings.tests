@@ -1,5 +1,5 @@
 import server/scenarios { Checkpoint, checkpoint, kill, set_peer, start, wait }
-import ../share/hours { week_off }
+import ../share/hours { JobHours, week_off }
 import ./account { joined }
 import ./main { play }
 import ./offers { accepting, promised }
@@ -72,5 +72,24 @@ test "a customer is mailed about what the quilter does, even after an outage" wi
     set_peer("smtp", :ok)
     wait(20m)
     expect mail_to("ann", later) == ["Your quilt is ready to pick up."]
+  })
+}
+
+test "mail that was held up doesn't say that a date is safe while it's at risk" with scenarios {
+  play(() => {
+    (quilter, ann) = (working_quilter(), joined("ann"))
+    id = promised(quilter, ann, "Rings", 8, 3)
+    wait(1m)
+    set_peer("smtp", :down)
+    estimates: [JobHours] = [20, 8, 20]
+    for hours in estimates {
+      estimate_as(quilter, id, hours)
+      wait(1h)
+    }
+
+    since = checkpoint()
+    set_peer("smtp", :ok)
+    wait(20m)
+    expect mail_to("ann", since) == [at_risk, at_risk]
   })
 }
