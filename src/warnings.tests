@@ -1,9 +1,10 @@
-import server/scenarios { Checkpoint, checkpoint, kill, set_peer, start, wait }
+import calls { Seen }
+import server/scenarios { Checkpoint, TestClient, checkpoint, kill, set_peer, start, wait }
 import ../share/hours { JobHours, week_off }
 import ./account { joined }
 import ./main { play }
 import ./offers { accepting, promised }
-import ./quilts { march }
+import ./quilts { march, shown }
 import ./weeks { set_week, working_quilter }
 import ./work { estimate_as, finish_as, log_as }
 
@@ -91,5 +92,51 @@ test "mail that was held up doesn't say that a date is safe while it's at risk" 
     set_peer("smtp", :ok)
     wait(20m)
     expect mail_to("ann", since) == [at_risk, at_risk]
+  })
+}
+
+type Step = estimate_high | estimate_low | accept_offer | finish | hand_over | send_back
+
+fn take_step(quilter: TestClient, customer: TestClient, id: Str, step: Step) {
+  seen = Seen.of(shown(quilter, id))
+  _ = match step {
+    :estimate_high => quilter.post_call(Server.work.estimate(seen, 60))
+    :estimate_low => quilter.post_call(Server.work.estimate(seen, 8))
+    :accept_offer => {
+      offer = customer.send(Server.quilts.one(id)).offers.asked else return
+      customer.post_call(Server.offers.accept(Seen.of(offer)))
+    }
+    :finish => quilter.post_call(Server.work.finish(seen, march(1), none))
+    :hand_over => quilter.post_call(Server.work.hand_over(seen))
+    :send_back => quilter.post_call(Server.work.send_back(seen, "The seams are weak."))
+  }
+}
+
+const estimate_is_in: Text = "Your quilt has its estimate, so you can choose a date."
+
+test "however long mail is held up, it agrees with the quilt's page when it comes" (
+  steps: [Step; 3],
+) with scenarios {
+  set_time_limit(5m)
+  play(() => {
+    (quilter, ann) = (working_quilter(), joined("ann"))
+    set_peer("smtp", :down)
+    id = promised(quilter, ann, "Rings", 8, 3)
+    for step in steps {
+      take_step(quilter, ann, id, step)
+      wait(1h, jumps: 2)
+    }
+
+    since = checkpoint()
+    set_peer("smtp", :ok)
+    wait(20m, jumps: 4)
+    (mail, quilt) = (mail_to("ann", since), shown(ann, id))
+    expect mail.has(estimate_is_in) == quilt.status.is_open()
+    expect mail.has(at_risk) == quilt.is_at_risk
+    expect mail.has("Your quilt is ready to pick up.") == (quilt.status is :ready)
+    expect mail.has("The quilter is returning your top.") == (quilt.status is :withdrawn)
+    if mail.has("Your quilt is back on track.") {
+      expect quilt.due is not none and not quilt.is_at_risk
+    }
   })
 }
