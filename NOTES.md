@@ -33,7 +33,7 @@ There are two kinds of people. A **customer** sees their own quilts and the stud
 - An overdue quilt stays first in line, and stays flagged, until it's finished or its customer moves its date.
 - The quilter can drop a promise only by returning the top, with a reason that its customer is shown. That can't be undone, and nor can finishing a quilt.
 - Logged hours come off the estimate, and can't use it all up unless the quilt is being finished. She can log an earlier day, and remove a session until the quilt is finished.
-- A customer is mailed when an estimate lets them choose a date, when the quilter writes, and when their quilt is finished or returned. The mail has only a subject and a link.
+- A customer is mailed when an estimate lets them choose a date, when the quilter writes, and when their quilt is finished or returned. The mail has only a subject and a link. If it's held up until it's no longer true, it isn't sent.
 - A flag shows at once. On the hour, from 10:00 to 19:00 at the studio, it's also put in the quilt's history and mailed, once for each spell of risk. So is the news that the date is safe again.
 - The quilter gets no mail about quilts. A customer's message waits in her workroom until she replies or dismisses it.
 - Anyone can join as a customer. The quilter can invite people, disable them, or make a partner a quilter, and quilters share one calendar. A disabled customer's promises stand.

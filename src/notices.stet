@@ -9,7 +9,8 @@ import server/saved_state { Tx }
 import ../share/events { Event }
 import ./job { Job }
 import ./mail_settings
-import ./state { database }
+import ./planning
+import ./state { database, State }
 
 table Kind      | subject: Str {
   estimated     | "Your quilt has its estimate, so you can choose a date"
@@ -53,8 +54,24 @@ pub fn queue(edit tx: Tx, quilt_id: Str, job: Job, event: Event) {
 // Runs until the server stops.
 pub fn send_all() { Notices {}.run_calls(database, :one_peer, send) }
 
+// Mail that's held up goes out late and in any order, so it may have been overtaken.
+fn Notice.is_still_true(self, db: State, now: Moment) -> Bool {
+  job = db.jobs.get(@quilt_id) else panic("a quilt is never deleted")
+  match @kind {
+    :estimated => job.is_open()
+
+    // Only one is queued for each warning, so it has to go out for as long as that stands.
+    :at_risk => job.due() is some(due) and db.warnings.get(@quilt_id) == due
+    :back_on_track => job.promise(@quilt_id) is some(promise)
+      and not planning.schedule(db, now).is_at_risk(promise)
+    :finished => job.stage is :finished
+    :sent_back | :message => true
+  }
+}
+
 // If this fails, it's tried again for three days.
 fn send(job: jobs.Job<Notice>) {
+  if not job.value.is_still_true(database.state().value, Clock.now()) { return }
   customer = database.members().get(job.value.customer_id) else return
   address = smtp.Address.parse_international(customer.name)
     else fail jobs.give_up(error.other("a customer's address can't be mailed"))

@@ -91,7 +91,7 @@ test "mail that was held up doesn't say that a date is safe while it's at risk" 
     since = checkpoint()
     set_peer("smtp", :ok)
     wait(20m)
-    expect mail_to("ann", since) == [at_risk, at_risk]
+    expect mail_to("ann", since) == [at_risk]
   })
 }
 
