@@ -120,6 +120,20 @@ test "the quilter is warned before a cut, and its customer chooses whether to mo
   })
 }
 
+test "she's warned before a week of overtime goes back to her usual hours"
+    with scenarios, test_tabs {
+  play(() => {
+    quilter = working_quilter()
+    set_week(quilter, march(1), [8, 8, 8, 8, 8, 0, 0])
+    _ = promised(quilter, joined("ann"), "Rings", 30, 5)
+    tab = quilter.open_tab("/hours")
+    tab.click("Change Mar 1 – 7")
+    tab.click("Use my usual hours")
+    expect flags(quilter).is_empty()
+    expect tab.texts(css("dialog .risk-list li")) == ["Rings (ann) is 10 h short by Fri, Mar 5"]
+  })
+}
+
 test "an overdue quilt keeps its date, and says so to both of them" with scenarios, test_tabs {
   play(() => {
     (quilter, ann) = (working_quilter(), joined("ann"))
