@@ -134,6 +134,40 @@ test "she's warned before a week of overtime goes back to her usual hours"
   })
 }
 
+type Cut = typed | week_off | back_to_usual | usual_week
+
+test "however she cuts her hours, they aren't saved until she has been shown the risk"
+    with scenarios, test_tabs {
+  cut = each(Cut.typed, Cut.week_off, Cut.back_to_usual, Cut.usual_week)
+  play(() => {
+    quilter = working_quilter()
+    set_week(quilter, march(1), [8, 8, 8, 8, 8, 0, 0])
+    id = promised(quilter, joined("ann"), "Rings", 50, 12)
+    estimate_as(quilter, id, 60)  // which takes every hour, even today's
+    tab = quilter.open_tab("/hours")
+    tab.click(if cut is :usual_week { "Change the usual week" } else { "Change Mar 1 – 7" })
+
+    // She presses Enter before the preview has come. Stet holds a form back while its query loads.
+    tab.set_network(:late_reply(5s), only: "/risks/endangered_by")
+    match cut {
+      :typed | :usual_week => tab.type("Tue", "0")
+      :week_off => tab.click("Take the week off")
+      :back_to_usual => tab.click("Use my usual hours")
+    }
+
+    expect flags(quilter).is_empty()
+    tab.press_in("Tue", "enter")
+    tab.set_network(:ok)
+    wait(10s)
+    expect flags(quilter).is_empty()
+
+    previewed = tab.texts(css("dialog .risk-list li"))
+    tab.click("Save hours")
+    expect previewed.size == 1 and tab.texts(css(".risk-list li")) == previewed
+    expect flags(quilter).size == 1
+  })
+}
+
 test "an overdue quilt keeps its date, and says so to both of them" with scenarios, test_tabs {
   play(() => {
     (quilter, ann) = (working_quilter(), joined("ann"))
