@@ -62,8 +62,8 @@ fn Notice.is_still_true(self, db: State, now: Moment) -> Bool {
 
     // Only one is queued for each warning, so it has to go out for as long as that stands.
     :at_risk => job.due() is some(due) and db.warnings.get(@quilt_id) == due
-    :back_on_track => job.promise(@quilt_id) is some(promise)
-      and not planning.schedule(db, now).is_at_risk(promise)
+    :back_on_track =>
+      job.promise(@quilt_id) is some(promise) and not planning.schedule(db, now).is_at_risk(promise)
     :finished => job.stage is :finished
     :sent_back | :message => true
   }
