@@ -18,7 +18,7 @@ These are proved for every mutation, and also checked as each change is saved:
 - A history is only added to, and gets an entry whenever its quilt's stage, date or estimate changes. That the entry says the right thing is only tested.
 
 These are proved of what the server answers:
-- **The calendar.** Each of the next 730 days has the hours that she entered for it, or else her usual ones. Today has what's left after the work that's logged for it. Saving one week's hours changes its seven days and no others. Saving her usual hours, putting a week back to those, and which day it is in her time zone are only tested.
+- **The calendar.** Each of the next 730 days has the hours that she entered for it, or else her usual ones. Today has what's left after the work that's logged for it. Saving one week's hours, or putting it back to her usual ones, changes its seven days and no others. Saving her usual hours and which day it is in her time zone are only tested.
 - **Offers.** A quilt with no date is offered the earliest that fits from the one that was asked for, and the earliest of all if that's sooner. One that has a date is offered the earliest from the one that was asked for, if that's nearer than theirs, or if they've asked for a later one or theirs is at risk. If nothing has changed meanwhile, accepting an offer succeeds, and saves that date, unless the customer has reached the limit below.
 - **Refusals.** Whether or not a quilt holds a date, a day on the calendar only fails to fit if that would leave it short of hours, make another promise short or shorter, or put it ahead of one that shares its day and is short. Today's hours aren't counted there.
 - **Flags.** A promise is endangered when the work that's due by its date is more than the hours until then. A quilt is sent with a flag just if it's endangered, on its own page, in its customer's list and in the quilter's tables. The customer's list misses none of their quilts. The quilter's list of risks has every endangered promise and no other, and her preview of a week's hours has just those that would be on that list once she saved them.

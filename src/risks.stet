@@ -5,7 +5,7 @@ import server/backend { Now, Staff, User }
 import ../share/hours { Hours, Week }
 import ./access
 import ./account
-import ./planning
+import ./planning { hours_entered }
 import ./schedule { Promise }
 import ./state { State }
 import ./weeks
@@ -105,14 +105,34 @@ pub fn preview_is_true(
   edit db: State,
   now: Now,
   monday: Date?,
+  is_reset: Bool,
   change: Edit<Week>,
 ) -> ProofOnly<Bool> {
   claim if succeeds { result }
 
   before = copy db
   days = match monday {
+    some(chosen) if is_reset => weeks.reset(staff, edit db, now, chosen, change)
     some(chosen) => weeks.set(staff, edit db, now, chosen, change)
     none => weeks.set_usual(staff, edit db, change)
+  }
+
+  // The preview enters the usual hours for the week, which gives the same calendar as a reset.
+  if is_reset and monday is some(chosen) {
+    var entered = copy before
+
+    // allow(lost-edit): this is a dry run.
+    entered.weeks.put(chosen, days)
+    (previewed, saved) = (planning.calendar(entered, now), planning.calendar(db, now))
+    prove every date: Date { hours_entered(entered, date) == hours_entered(db, date) }
+    prove previewed.today == saved.today and previewed.left_today == saved.left_today
+    prove every i in 0..730 { previewed.later_days[i] == saved.later_days[i] } by {
+      date = Date.from_day_number(saved.today + 1 + i)
+      prove previewed.later_days[i] == hours_entered(entered, date)
+      prove saved.later_days[i] == hours_entered(db, date)
+    }
+
+    prove previewed == saved
   }
 
   preview = endangered_by(staff, before, now, monday, days)

@@ -1,5 +1,5 @@
 // The quilter's working hours, a week at a time.
-import calls { Edit, Seen }
+import calls { Edit }
 import time { Date }
 import server/backend { Now, Staff }
 import ../share/dates
@@ -49,14 +49,16 @@ export mutation set_usual(_: Staff, edit db: State, change: Edit<Week>) -> Week 
   db.studio.usual_week
 }
 
-export mutation set(_: Staff, edit db: State, now: Now, monday: Date, change: Edit<Week>) -> Week {
-  // What she enters reaches the calendar on the seven days from `monday`, and on no others.
-  claim if succeeds {
-    every date: Date {
-      at = date.day_number() - monday.day_number()
-      hours_entered(db, date) == if 0 <= at < 7 { result[at] } else { hours_entered(old db, date) }
-    }
+// `days` reach the calendar on the seven days from `monday`, and on no others.
+spec fn changes_one_week(before: State, after: State, monday: Date, days: Week) -> Bool {
+  every date: Date {
+    at = date.day_number() - monday.day_number()
+    hours_entered(after, date) == if 0 <= at < 7 { days[at] } else { hours_entered(before, date) }
   }
+}
+
+export mutation set(_: Staff, edit db: State, now: Now, monday: Date, change: Edit<Week>) -> Week {
+  claim if succeeds { changes_one_week(old db, db, monday, result) }
 
   check_is_open(monday, db.today(now))
   days = change.over(db.week_of(monday))
@@ -64,12 +66,24 @@ export mutation set(_: Staff, edit db: State, now: Now, monday: Date, change: Ed
   days
 }
 
-// Puts a week back to the usual hours.
-export mutation reset(_: Staff, edit db: State, now: Now, seen: Seen<WeekHours>) {
-  monday = seen.value.monday
+// Has a week follow the usual hours again. `change` has those, as she previewed them.
+export mutation reset(
+  _: Staff,
+  edit db: State,
+  now: Now,
+  monday: Date,
+  change: Edit<Week>,
+) -> Week {
+  claim if succeeds { changes_one_week(old db, db, monday, result) }
+
   check_is_open(monday, db.today(now))
-  seen.check_unchanged(week_hours(db, monday))
+  days = change.over(db.week_of(monday))
+  if days != db.studio.usual_week {
+    fail calls.invalid("Your usual hours have changed, so please look again.")
+  }
+
   db.weeks.remove(monday)
+  days
 }
 
 fn check_is_open(monday: Date, today: Date) {

@@ -41,7 +41,10 @@ test "a week's hours aren't overwritten from a screen that's out of date" with s
     set_week(quilter, march(8), hours.week_off)
     late_edit = Edit.of(seen.days, [8, 4, 4, 4, 4, 0, 0])
     expect quilter.send(Server.weeks.set(march(8), late_edit)) fails _
-    expect quilter.send(Server.weeks.reset(Seen.of(seen))) fails e and e.code == "changed_elsewhere"
+    late_reset = Server.weeks.reset(march(8), Edit.of([8, 8, 8, 8, 8, 0, 0], seen.days))
+    expect quilter.send(late_reset) fails e and e.code == "changed_elsewhere"
+    old_usual = Server.weeks.reset(march(8), Edit.of(hours.week_off, [5, 5, 5, 5, 5, 0, 0]))
+    expect quilter.send(old_usual) fails e and e.message.starts_with("Your usual hours have")
     expect quilter.send(Server.weeks.list(0)).weeks[1].days == hours.week_off
   })
 }
@@ -84,6 +87,13 @@ test "the quilter sets her usual week, changes one week, and puts it back"
 
     tab.click("Change Mar 8 – 14")
     tab.click("Use my usual hours")
+    tab.type("Tue", "1")
+    tab.click("Save hours")
+    expect tab.texts(css(".weeks .days"))[1].starts_with("Mon 8 6 h Tue 9 1 h Wed 10 off")
+
+    tab.click("Change Mar 8 – 14")
+    tab.click("Use my usual hours")
+    tab.click("Save hours")
     expect tab.texts(css(".weeks .days"))[1].starts_with("Mon 8 6 h Tue 9 off Wed 10 off")
     expect tab.count(css(".badge")) == 0
   })

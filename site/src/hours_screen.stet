@@ -27,7 +27,12 @@ view HoursScreen(page: PageNumber = 0) at "/hours" in Shell {
   <UsualWeek days={@calendar.usual} today={@calendar.today}/>
   <ul class="weeks">
     for week in @calendar.weeks {
-      <WeekRow week={week} due_dates={@calendar.due_dates} today={@calendar.today}/>
+      <WeekRow
+        week={week}
+        usual={@calendar.usual}
+        due_dates={@calendar.due_dates}
+        today={@calendar.today}
+      />
     }
   </ul>
   <nav class="row" aria-label="More weeks">
@@ -67,12 +72,12 @@ view UsualWeek(days: Week, today: Date) {
       "Change"
     </button>
     if @is_editing {
-      <WeekEditor week={none} days={days} today={today} on.close={@is_editing = false}/>
+      <WeekEditor week={none} usual={days} today={today} on.close={@is_editing = false}/>
     }
   </div>
 }
 
-view WeekRow(week: WeekHours, due_dates: List<Date>, today: Date) {
+view WeekRow(week: WeekHours, usual: Week, due_dates: List<Date>, today: Date) {
   var is_editing = false
   live due_count = due_dates.count(due => due.monday() == week.monday)
   live name = words.week(week.monday, today)
@@ -104,7 +109,7 @@ view WeekRow(week: WeekHours, due_dates: List<Date>, today: Date) {
     </p>
     <button aria-label="Change {@name}" on.click={@is_editing = true}>"Change"</button>
     if @is_editing {
-      <WeekEditor week={copy week} days={week.days} today={today} on.close={@is_editing = false}/>
+      <WeekEditor week={copy week} usual={usual} today={today} on.close={@is_editing = false}/>
     }
   </li>
 }

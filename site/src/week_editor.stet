@@ -1,5 +1,4 @@
 // The dialog in which the quilter changes a week's hours.
-import calls
 import editing { Draft }
 import time { Date }
 import widgets/dialog { Dialog }
@@ -12,8 +11,9 @@ import ./risk { RiskList }
 import ./words
 
 // `week` is none for the usual week.
-pub view WeekEditor(week: WeekHours?, days: Week, today: Date, on.close) {
-  var draft = Draft.of(days)
+pub view WeekEditor(week: WeekHours?, usual: Week, today: Date, on.close) {
+  var draft = Draft.of(week?.days else usual)
+  var wants_usual = false
   live title = if week is some(it) { words.week(it.monday, today) } else { "Usual week" }
 
   <Dialog class="week-editor" aria-label={@title} on.close={on.close()}>
@@ -22,6 +22,8 @@ pub view WeekEditor(week: WeekHours?, days: Week, today: Date, on.close) {
       key={1}
       on.submit={
         match week {
+          some(chosen) if @wants_usual and @draft.value() == usual =>
+            await Server.weeks.reset(chosen.monday, form)
           some(chosen) => await Server.weeks.set(chosen.monday, form)
           none => await Server.weeks.set_usual(form)
         }
@@ -39,8 +41,17 @@ pub view WeekEditor(week: WeekHours?, days: Week, today: Date, on.close) {
         <button type="button" class="ghost small end" on.click={for i in 0..7 { @draft[i].set(0) }}>
           "Take the week off"
         </button>
-        if week is some(chosen) and chosen.is_entered {
-          <ResetButton week={chosen} on.done={on.close()}/>
+        if week?.is_entered == true {
+          <button
+            type="button"
+            class="ghost small"
+            on.click={
+              for i in 0..7 { @draft[i].set(usual[i]) }
+              @wants_usual = true
+            }
+          >
+            "Use my usual hours"
+          </button>
         }
       </div>
       if @draft.value() is some(typed) {
@@ -68,19 +79,4 @@ view Consequences(monday: Date?, days: Week, today: Date) {
       }
     }
   </div>
-}
-
-view ResetButton(week: WeekHours, on.done) {
-  live decision = calls.deciding_on(week)
-
-  <button
-    type="button"
-    class="ghost small"
-    on.click={
-      await Server.weeks.reset(@decision.seen)
-      await on.done()
-    }
-  >
-    "Use my usual hours"
-  </button>
 }
