@@ -1,5 +1,5 @@
 import test_tabs { css }
-import server/scenarios { TestClient, becomes_true }
+import server/scenarios { TestClient, becomes_true, wait }
 import ./account { joined }
 import ./main { play }
 import ./offers { accepting, promised }
@@ -61,6 +61,22 @@ test "a message isn't marked as read if it came after the quilter looked" with s
       and e.code == "changed_elsewhere"
     quilter.send(Server.history.mark_read(id, Seen.of(read + 1)))
     expect not shown(quilter, id).has_unread_message
+  })
+}
+
+test "a message that crosses the quilter's reply still waits in the workroom"
+    with scenarios, test_tabs {
+  play(() => {
+    (quilter, ann) = (working_quilter(), joined("ann"))
+    id = promised(quilter, ann, "Rings", 6, 5)
+    tab = quilter.open_tab("/quilts/{id}")
+    tab.type("Message", "I'll use cream thread.")
+    tab.set_network(:late_request(1s))
+    tab.click("Send")
+    ann.send(Server.history.write(id, "The wedding has moved to Wednesday!"))
+    wait(5s)
+    expect ann.send(Server.history.of(id))[0].event == :quilter_wrote("I'll use cream thread.")
+    expect quilter.open_tab("/workroom").is_visible("ann wrote about Rings")
   })
 }
 
