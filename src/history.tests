@@ -80,6 +80,33 @@ test "a message that crosses the quilter's reply still waits in the workroom"
   })
 }
 
+test "nothing that the quilter does to a quilt clears a message that she hasn't been shown"
+    with scenarios, test_tabs {
+  (field, typed, buttons): (Str, Str, List<Text>) = each(
+    ("Message", "Good choice.", ["Send"]),
+    ("Message", "", ["No reply needed"]),
+    ("Hours worked", "2", ["Log hours"]),
+    ("Hours worked", "6", ["Finish the quilt", "It's finished"]),
+    ("Hours still to go", "7", ["Save estimate"]),
+    ("Why? ann will see this.", "The seams are weak.", ["Return the top"]),
+  )
+
+  play(() => {
+    (quilter, ann) = (working_quilter(), joined("ann"))
+    id = promised(quilter, ann, "Rings", 6, 5)
+    ann.send(Server.history.write(id, "Cream thread?"))
+    tab = quilter.open_tab("/quilts/{id}")
+    tab.click("Change the estimate")
+    if field.starts_with("Why?") { tab.click("Return it unfinished") }
+    tab.type(field, typed)
+    tab.set_network(:late_request(1s))
+    for button in buttons { tab.click(button) }
+    ann.send(Server.history.write(id, "Wait, use blue."))
+    wait(5s)
+    expect quilter.send(Server.workroom.overview()).unread.map(quilt => quilt.id) == [id]
+  })
+}
+
 test "another customer can't read or add to a history" with scenarios {
   play(() => {
     (id, bo) = (promised(working_quilter(), joined("ann"), "Rings", 6, 5), joined("bo"))
