@@ -35,7 +35,7 @@ There are two kinds of people. A **customer** sees their own quilts and the stud
 - Logged hours come off the estimate, and can't use it all up unless the quilt is being finished. She can log an earlier day, and remove a session until the quilt is finished.
 - A customer is mailed when an estimate lets them choose a date, when the quilter writes, and when their quilt is finished or returned. The mail has only a subject and a link. If it's held up until it's no longer true, it isn't sent.
 - A flag shows at once. On the hour, from 10:00 to 19:00 at the studio, it's also put in the quilt's history and mailed, once for each spell of risk. So is the news that the date is safe again.
-- The quilter gets no mail about quilts. A customer's message waits in her workroom until she replies or dismisses it.
+- The quilter gets no mail about quilts. A customer's message waits in her workroom until she replies or dismisses it, with that message on her screen.
 - Anyone can join as a customer. The quilter can invite people, disable them, or make a partner a quilter, and quilters share one calendar. A disabled customer's promises stand.
 - A customer can do 250 things in a row, counting each new quilt, message, request, acceptance and withdrawal. The next is refused until the quilter does something that goes in the history of one of their quilts, such as estimating or replying.
 - A quilter can't add a quilt, for herself or for a customer. She makes room for her own sewing by entering fewer hours.

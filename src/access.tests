@@ -54,6 +54,7 @@ fn pry(customer: TestClient, quilt: Summary) {
   seen = Seen.of(quilt)
   for_quilter = [
     Server.history.mark_read(quilt.id, Seen.of(1)),
+    Server.history.reply(quilt.id, 1, "Hello"),
     Server.work.log(seen, march(1), 1),
     Server.work.unlog(seen, "a-session"),
     Server.work.finish(seen, march(1), 1),
@@ -200,6 +201,7 @@ fn set_up_users(name: Str) -> Customer {
     staff: [copy quilter],
     staff_only: [
       "/_calls/history/mark_read",
+      "/_calls/history/reply",
       "/_calls/people/*",
       "/_calls/risks/*",
       "/_calls/weeks/*",

@@ -48,11 +48,27 @@ export query of(user: User, db: State, id: Text) -> List<Happening> {
 }
 
 export mutation write(user: User, edit db: State, edit tx: Tx, id: Text, text: Message) {
-  quilt = access.quilt(db, user, id)
-  is_from_customer = access.is_own(user, quilt)
-  db.jobs.put(id, Job { ..quilt.job, has_unread_message: is_from_customer })
-  event: Event = if is_from_customer { :customer_wrote(text) } else { :quilter_wrote(text) }
-  record(edit db, edit tx, id, event)
+  quilt = access.own_quilt(db, user, id)
+  db.jobs.put(id, Job { ..quilt.job, has_unread_message: true })
+  record(edit db, edit tx, id, :customer_wrote(text))
+}
+
+// `shown` is the length of the history that she has read. If there's more by now, her reply is
+// still saved, but their message goes on waiting.
+export mutation reply(
+  staff: Staff,
+  edit db: State,
+  edit tx: Tx,
+  id: Text,
+  shown: Int,
+  text: Message,
+) {
+  quilt = access.quilt(db, User.of_staff(staff), id)
+  if shown == db.history.count_under(id) {
+    db.jobs.put(id, Job { ..quilt.job, has_unread_message: false })
+  }
+
+  record(edit db, edit tx, id, :quilter_wrote(text))
 }
 
 // For a message that needs no reply. `seen` is the length of the history that she has read.

@@ -112,6 +112,7 @@ test "another customer can't read or add to a history" with scenarios {
     (id, bo) = (promised(working_quilter(), joined("ann"), "Rings", 6, 5), joined("bo"))
     expect bo.send(Server.history.of(id)) fails e and e.kind is :not_found
     expect bo.send(Server.history.write(id, "Hello")) fails e and e.kind is :not_found
+    expect bo.send(Server.history.reply(id, 3, "Hello")) fails e and e.kind is :forbidden
   })
 }
 

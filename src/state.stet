@@ -65,8 +65,7 @@ pub type State {
   // The date that a customer has been told is at risk, by the quilt's id.
   pub warnings: store.Table<Text, Date> = store.Table(),
 
-  // How many entries a customer has added to their histories since the quilter last did, by user
-  // id.
+  // By user id, the entries that a customer has added to their histories since the quilter did.
   pub unanswered: store.Table<Text, Int> = store.Table(),
 }
 

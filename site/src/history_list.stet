@@ -16,7 +16,11 @@ pub view History(quilt: Summary, happenings: List<Happening>, is_mine: Bool, tod
     <h2>"History and messages"</h2>
     <form
       on.submit={
-        await Server.history.write(quilt.id, form)
+        if is_mine {
+          await Server.history.write(quilt.id, form)
+        } else {
+          await Server.history.reply(quilt.id, happenings.size, form)
+        }
         form.reset()
       }
     >
