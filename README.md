@@ -12,10 +12,11 @@ Open http://127.0.0.1:8081, sign in as the quilter, and fill in Hours and Studio
 These are proved for every mutation, and also checked as each change is saved:
 - When a quilt gets a date, there are enough hours from tomorrow to finish it by then, and to finish each promise that it goes ahead of. No other promise becomes late, and one that's short of hours gets no shorter.
 - Only a quilt's customer sets or moves its date, and a promise ends only when the quilt is finished or withdrawn. A customer can't withdraw one that has work logged on it.
-- A quilt is never deleted or given to someone else, and one customer can't change another's job or name.
+- A quilt is never deleted or given to someone else, and one customer can't change another's job or name, or add to their history.
 - Only its customer describes a quilt, and only until it has an estimate.
 - Only the quilter changes the working hours, the estimates or the work log, or finishes a quilt. A quilt's work log only changes while it's promised.
 - A history is only added to, and gets an entry whenever its quilt's stage, date or estimate changes. That the entry says the right thing is only tested.
+- Nobody who is signed in can change the record of which customers have been warned of a risk.
 
 These are proved of what the server answers:
 - **The calendar.** Each of the next 730 days has the hours that she entered for it, or else her usual ones. Today has what's left after the work that's logged for it. Saving one week's hours, or putting it back to her usual ones, changes its seven days and no others. Saving her usual hours and which day it is in her time zone are only tested.

@@ -53,6 +53,15 @@ pub fn history_is_only_added_to(before: State, after: State) -> Bool {
   })
 }
 
+pub fn adds_only_to_own_histories(before: State, after: State, user_id: Str) -> Bool {
+  after.history.all_changes(before.history, (_, _, entry) => entry?.owner == user_id)
+}
+
+// A warning that's saved without its mail would stop the real one from being sent.
+pub fn leaves_warnings_alone(before: State, after: State) -> Bool {
+  after.warnings.all_changes(before.warnings, (_, _, _) => false)
+}
+
 pub fn history_has_each_step(before: State, after: State) -> Bool {
   after.jobs.all_changes(before.jobs, (id, old_job, new_job) => {
     old_job?.stage == new_job?.stage

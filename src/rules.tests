@@ -180,6 +180,25 @@ test "a quilt's history is only added to" {
   expect objection("quilter", db => db.history.remove(("rings", 0))) == rule
 }
 
+test "a customer can't add to another's history" {
+  expect objection(each("ann", "quilter", ""), db => db.history.put(("rings", 1), entry_for("ann")))
+    is none
+  expect objection("bo", db => db.history.put(("rings", 1), entry_for("ann")))
+    == "a customer can't add to another's history"
+}
+
+test "no user can change who has been warned" {
+  expect objection("", db => db.warnings.put("rings", march(5))) is none
+  expect objection(each("ann", "bo", "quilter"), db => db.warnings.put("rings", march(5)))
+    == "no user can change who has been warned"
+}
+
+test "a customer adds only so much before the quilter answers" {
+  expect objection("ann", db => db.unanswered.put("ann", 250)) is none
+  expect objection("ann", db => db.unanswered.put("ann", 251))
+    == "That's a lot of changes in a row. Please wait until the quilter has answered."
+}
+
 test "a quilt's history has each of its steps" {
   expect objection("quilter", db => db.jobs.put("rings", at_stage("ann", :withdrawn)))
     == "a quilt's history has each of its steps"

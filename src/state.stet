@@ -193,6 +193,19 @@ pub State is saved_state.Stored {
     )
     proved require kept_history
 
+    // The hourly warnings are a change that has no user.
+    kept_own_histories = tx.keeps_rule(
+      "a customer can't add to another's history",
+      is_quilter or user_id == "" or rules.adds_only_to_own_histories(before, after, user_id),
+    )
+    proved require kept_own_histories
+
+    kept_warnings = tx.keeps_rule(
+      "no user can change who has been warned",
+      user_id == "" or rules.leaves_warnings_alone(before, after),
+    )
+    proved require kept_warnings
+
     kept_steps = tx.keeps_rule(
       "a quilt's history has each of its steps",
       rules.history_has_each_step(before, after),
