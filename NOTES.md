@@ -5,8 +5,11 @@ The brief leaves these open. Each says what the app does today.
 
 1. **Is "the earliest date that fits" ever before the one that was asked for?** The main offer is the asked date if that fits, and otherwise the first later one that does, which keeps near dates free for real rushes. If a sooner date fits too, the customer can take that instead.
 2. **If two quilts are due on one day, and there's only time for one, which is endangered?** Both are flagged. The app doesn't choose whom to disappoint.
-3. **Do today's hours count?** The app can't tell how much of today is left. So a new date has to fit without any of today's hours, but a promise isn't flagged while the hours that she hasn't yet logged today could save it.
+3. **Do today's hours count?** The app can't tell how much of today is left. So a new date has to fit without any of today's hours, but a promise isn't flagged while the hours that she hasn't yet logged today could save it. So a flag can be as late as midnight, as when she cuts tomorrow after doing nothing today, or finishes a quilt without giving its last hours. If the quilt was due today, its customer first hears once it's overdue. Counting today's hours down by the clock would flag sooner, but would also alarm customers whenever she logs late.
 4. **Can a date be promised before the top arrives?** No. The quilter estimates a top once she has it, and there's no offer without an estimate.
+5. **Should anyone be able to join?** Anyone can. Each account is limited (below), but about 60 accounts full of junk quilts would stop the workroom and the list of all quilts from loading, and nothing can be deleted. Setting `anyone_may_join` to false in share/joining.stet prevents that, and she then invites each customer.
+6. **May a customer tell when the studio is busy?** They can. An offer that's later than they asked for is often the first working day after another quilt is due, though nothing says whose or what it is.
+7. **Should a promise that's at risk hold up every rush before it?** It does, however far off it is, since each rush would make it later still. If its customer doesn't answer or is disabled, she can only add hours or return the top.
 
 ## Rules that always hold
 There are two kinds of people. A **customer** sees their own quilts and the studio's details. The **quilter** sees every quilt, and runs the studio. A visitor can only sign in or join.
@@ -19,7 +22,7 @@ There are two kinds of people. A **customer** sees their own quilts and the stud
 - Customers never see each other's jobs. All that one can learn of the rest is which dates fit, and whether their own promise is at risk.
 - Only the quilter sets her hours, estimates a job, logs work, or says that a quilt is finished.
 - A customer can change a description only until the estimate, and withdraw a quilt only while it has no work logged on it.
-- A quilt never changes hands and is never deleted, and its history is only ever added to.
+- A quilt never changes hands and is never deleted. Its history is only ever added to, and never by another customer.
 
 ## Other rules
 - Days are the studio's, in the time zone that the quilter chooses. Until she does, that's UTC.
@@ -29,7 +32,6 @@ There are two kinds of people. A **customer** sees their own quilts and the stud
 - A customer who has a promise can ask for another date, and keeps the old one until they accept the new.
 - The quilter can always cut her hours or raise an estimate, since the app has to know the truth.
 - A promised quilt is offered a nearer date if one opens up that its customer had asked for. It's only offered a later one if they ask for that, or theirs is at risk.
-- Nothing can be put ahead of a promise that's at risk, even one that's far off, until she adds hours or that promise moves or ends.
 - An overdue quilt stays first in line, and stays flagged, until it's finished or its customer moves its date.
 - The quilter can drop a promise only by returning the top, with a reason that its customer is shown. That can't be undone, and nor can finishing a quilt.
 - Logged hours come off the estimate, and can't use it all up unless the quilt is being finished. She can log an earlier day, and remove a session until the quilt is finished.
