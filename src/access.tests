@@ -4,7 +4,7 @@ import test_tabs
 import server/access_test { Customer }
 import server/scenarios { TestClient, anonymous, becomes_true, checkpoint, wait }
 import server/two_worlds
-import ../share/hours { week_off }
+import ../share/hours { Week, week_off }
 import ./account { joined, signed_in }
 import ./history
 import ./main { play }
@@ -61,10 +61,11 @@ fn pry(customer: TestClient, quilt: Summary) {
     Server.work.hand_over(seen),
   ]
 
-  cut = Server.weeks.set(march(8), Edit.of([4, 4, 4, 4, 4, 0, 0], week_off))
+  cut: Edit<Week> = Edit.of([4, 4, 4, 4, 4, 0, 0], week_off)
+  cuts = [Server.weeks.set(march(8), cut), Server.weeks.reset(march(8), cut)]
   for (outsider, refusal) in [(customer, 403), (anonymous(), 401)] {
     for call in for_quilter { expect outsider.post_call(call).status() == refusal }
-    expect outsider.post_call(cut).status() == refusal
+    for call in cuts { expect outsider.post_call(call).status() == refusal }
     _ = outsider.post_call(accepting(quilt.id, march(12), replaces: quilt.due))
   }
 }
