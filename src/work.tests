@@ -1,5 +1,5 @@
 import test_tabs { css }
-import server/scenarios { TestClient, becomes_true }
+import server/scenarios { TestClient, becomes_true, wait }
 import ./account { joined, signed_in }
 import ./main { play }
 import ./offers { accepting, offered, promised }
@@ -68,6 +68,26 @@ test "work is logged only by the quilter, on a promised quilt, and for a day tha
     expect quilter.send(Server.work.hand_over(Seen.of(shown(quilter, id)))) fails e
       and e.message == "This quilt isn't ready to pick up."
     expect shown(ann, id).hours_left == 6 and shown(ann, id).hours_done == 0
+  })
+}
+
+const too_early: Text = "That day is before the quilt was added."
+
+test "work can't be logged on a day before the quilt was added, even as she finishes it"
+    with scenarios {
+  play(() => {
+    (quilter, ann) = (working_quilter(), joined("ann"))
+    id = promised(quilter, ann, "Rings", 8, 12)
+    wait(48h)
+    seen = Seen.of(shown(quilter, id))
+    for day in [march(0), Date { year: 27, month: 3, day: 1 }] {
+      expect quilter.send(Server.work.log(seen, day, 2)) fails e and e.message == too_early
+      expect quilter.send(Server.work.finish(seen, day, 2)) fails e and e.message == too_early
+    }
+
+    expect shown(ann, id).hours_left == 8
+    log_as(quilter, id, 1, 2)
+    expect shown(ann, id).hours_left == 6
   })
 }
 
@@ -152,6 +172,26 @@ test "a customer follows their quilt from the line to the frame to home" with sc
     expect customer.texts(css(".facts > div"))[1..] == ["Stitched 13 h"]
     tab.click("It's been picked up")
     expect becomes_true(5s, () => customer.texts(css(".steps [aria-current]")) == ["Home"])
+  })
+}
+
+test "a day before the quilt was added is refused beside its field" with scenarios, test_tabs {
+  // The page catches a short year by itself.
+  (typed, why): (Str, Str) =
+    each(("2027-02-28", too_early), ("0027-03-01", "Enter the year in full."))
+  buttons: List<Text> = each(["Log hours"], ["Finish the quilt", "It's finished"])
+  play(() => {
+    quilter = working_quilter()
+    id = promised(quilter, joined("ann"), "Rings", 8, 12)
+    tab = quilter.open_tab("/quilts/{id}")
+    tab.type("Hours worked", "2")
+    tab.type("Day", typed)
+    for button in buttons {
+      if tab.is_visible(button) { tab.click(button) }
+    }
+
+    expect tab.has_text(css("form > div:has([name=day])"), why)
+    expect shown(quilter, id).hours_left == 8
   })
 }
 
