@@ -47,6 +47,15 @@ pub fn logs_only_on_promised_quilts(before: State, after: State) -> Bool {
   })
 }
 
+// Older sessions may be on any day, and can still be removed.
+pub fn logs_only_on_possible_days(before: State, after: State, now: Moment) -> Bool {
+  after.sessions.all_changes(before.sessions, (key, _, new_session) => {
+    session = new_session else return true
+    before.jobs.get(key.0) is some(job)
+      and before.today(job.requested_at) <= session.day <= before.today(now)
+  })
+}
+
 pub fn history_is_only_added_to(before: State, after: State) -> Bool {
   after.history.all_changes(before.history, (key, old_entry, new_entry) => {
     old_entry is none and new_entry?.owner == after.jobs.get(key.0)?.customer_id

@@ -97,6 +97,19 @@ test "work is only logged or removed while a quilt is promised" {
   expect objection("quilter", db => db.sessions.remove(("baby", "1"))) == rule
 }
 
+test "work is only logged for a day from when its quilt was added until today" {
+  rule = "work is only logged for a day from when its quilt was added until today"
+  var before = sample_state()
+  _ = before.jobs.update("cabin", job => { job.requested_at = march(0).start_of_day() })
+  before.sessions.put(("cabin", "old"), Session { day: march(-9), hours: 2 })
+  expect objection_from(before, "quilter", db => db.sessions.remove(("cabin", "old"))) is none
+
+  (day, is_allowed) = each((-1, false), (0, true), (1, true), (2, false))
+  session = Session { day: march(day), hours: 2 }
+  expect objection_from(before, "quilter", db => db.sessions.put(("cabin", "2"), session))
+    == if is_allowed { none } else { some(rule) }
+}
+
 test "only the quilter runs the studio" {
   rule = "only the quilter runs the studio"
   expect objection("quilter", db => db.studio.time_zone = "Asia/Tokyo") is none

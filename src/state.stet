@@ -187,6 +187,12 @@ pub State is saved_state.Stored {
     )
     proved require kept_work_log
 
+    kept_work_days = tx.keeps_rule(
+      "work is only logged for a day from when its quilt was added until today",
+      rules.logs_only_on_possible_days(before, after, tx.now),
+    )
+    proved require kept_work_days
+
     kept_history = tx.keeps_rule(
       "a quilt's history is only added to",
       rules.history_is_only_added_to(before, after),
