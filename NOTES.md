@@ -34,7 +34,8 @@ There are two kinds of people. A **customer** sees their own quilts and the stud
 - A promised quilt is offered a nearer date if one opens up that its customer had asked for. It's only offered a later one if they ask for that, or theirs is at risk.
 - An overdue quilt stays first in line, and stays flagged, until it's finished or its customer moves its date.
 - The quilter can drop a promise only by returning the top, with a reason that its customer is shown. That can't be undone, and nor can finishing a quilt.
-- Logged hours come off the estimate, and can't use it all up unless the quilt is being finished. She can log an earlier day, and remove a session until the quilt is finished.
+- Logged hours come off the estimate, and can't use it all up unless the quilt is being finished. She can log any day from the one on which the quilt was added until today, and remove any session until the quilt is finished.
+- She can finish a quilt with blank hours. That logs no work, so its day isn't looked at.
 - A customer is mailed when an estimate lets them choose a date, when the quilter writes, and when their quilt is finished or returned. The mail has only a subject and a link. If it's held up until it's no longer true, it isn't sent.
 - A flag shows at once. On the hour, from 10:00 to 19:00 at the studio, it's also put in the quilt's history and mailed, once for each spell of risk. So is the news that the date is safe again.
 - The quilter gets no mail about quilts. A customer's message waits in her workroom until she replies or dismisses it, with that message on her screen.

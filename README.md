@@ -14,7 +14,7 @@ These are proved for every mutation, and also checked as each change is saved:
 - Only a quilt's customer sets or moves its date, and a promise ends only when the quilt is finished or withdrawn. A customer can't withdraw one that has work logged on it.
 - A quilt is never deleted or given to someone else, and one customer can't change another's job or name, or add to their history.
 - Only its customer describes a quilt, and only until it has an estimate.
-- Only the quilter changes the working hours, the estimates or the work log, or finishes a quilt. A quilt's work log only changes while it's promised.
+- Only the quilter changes the working hours, the estimates or the work log, or finishes a quilt. A quilt's work log only changes while it's promised, and work is only logged for a day from the one on which the quilt was added until today.
 - A history is only added to, and gets an entry whenever its quilt's stage, date or estimate changes. That the entry says the right thing is only tested.
 - Nobody who is signed in can change the record of which customers have been warned of a risk.
 

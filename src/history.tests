@@ -15,11 +15,12 @@ test "a history tells what happened to a quilt, newest first" with scenarios, te
     _ = promised(quilter, ann, "Another", 2, 26)
     ann.send(Server.offers.ask_for(id, march(12)))
     ann.send(accepting(id, march(12), replaces: march(5)))
-    log_as(quilter, id, 0, 2.5)
+    wait(24h)
+    log_as(quilter, id, 1, 2.5)
     finish_as(quilter, id)
     expect ann.open_tab("/quilts/{id}").texts(css(".history p")) == [
       "The quilting is finished.",
-      "Stitched for 2.5 h on Sun, Feb 28.",
+      "Stitched for 2.5 h on Mon, Mar 1.",
       "You moved the date from Fri, Mar 5 to Fri, Mar 12.",
       "You asked for Fri, Mar 12.",
       "You accepted Fri, Mar 5.",

@@ -58,7 +58,7 @@ fn busy_studio() -> Busy {
     quilt_ids.push(id)
   }
 
-  log_as(quilter, quilt_ids[0], 0, 3)
+  log_as(quilter, quilt_ids[0], 1, 3)
   finish_as(quilter, quilt_ids[5])
   set_week(quilter, march(8), [0, 0, 0, 0, 0, 0, 0])
   ruth.send(Server.history.write(quilt_ids[0], "The wedding is on the 20th. Can we still make it?"))

@@ -4,6 +4,7 @@ import time { Date }
 import server/backend { Staff, Tx, User }
 import ../share/events { Message }
 import ../share/hours { JobHours, SessionHours }
+import ./access { Quilt }
 import ./history
 import ./job { Job, Session, Stage }
 import ./state { State }
@@ -43,7 +44,7 @@ export mutation log(
     "That uses up the estimate. Finish the quilt, or raise the hours to go."
   )
 
-  add_session(edit db, edit tx, quilt.id, Session { day, hours })
+  add_session(edit db, edit tx, quilt, Session { day, hours })
   db.jobs.put(quilt.id, Job { ..quilt.job, stage: :promised(due, still_left) })
 }
 
@@ -59,7 +60,7 @@ export mutation finish(
   quilt = summary.unchanged(db, User.of_staff(staff), tx.now, seen)
   if quilt.job.stage is not :promised(_, _) { fail not_under_way() }
   if hours is some(worked) {
-    add_session(edit db, edit tx, quilt.id, Session { day, hours: worked })
+    add_session(edit db, edit tx, quilt, Session { day, hours: worked })
   }
 
   db.jobs.put(quilt.id, Job { ..quilt.job, stage: :finished })
@@ -107,13 +108,17 @@ export mutation send_back(
   history.record(edit db, edit tx, quilt.id, :sent_back(reason))
 }
 
-fn add_session(edit db: State, edit tx: Tx, quilt_id: Str, session: Session) {
+fn add_session(edit db: State, edit tx: Tx, quilt: Quilt, session: Session) {
   if session.day > db.today(tx.now) {
     fail calls.invalid("That day hasn't come yet.", field: "day")
   }
 
-  db.sessions.insert((quilt_id, tx.new_id()), session)
-  history.record(edit db, edit tx, quilt_id, :worked(session.day, session.hours))
+  if session.day < db.today(quilt.job.requested_at) {
+    fail calls.invalid("That day is before the quilt was added.", field: "day")
+  }
+
+  db.sessions.insert((quilt.id, tx.new_id()), session)
+  history.record(edit db, edit tx, quilt.id, :worked(session.day, session.hours))
 }
 
 fn not_under_way() -> calls.CallError {

@@ -4,6 +4,7 @@ import ./account { joined, signed_in }
 import ./main { play }
 import ./offers { accepting, offered, promised }
 import ./quilts { described, march, shown }
+import ./studio { Settings }
 import ./weeks { working_quilter }
 
 // Returns the id of a new quilt that the quilter has estimated.
@@ -88,6 +89,24 @@ test "work can't be logged on a day before the quilt was added, even as she fini
     expect shown(ann, id).hours_left == 8
     log_as(quilter, id, 1, 2)
     expect shown(ann, id).hours_left == 6
+  })
+}
+
+test "the day that a quilt was added is the studio's, and doesn't matter if no hours are given"
+    with scenarios {
+  // The scene begins at 23:00 on February 28 in Honolulu. Five hours on, it's March 2 in Auckland.
+  (time_zone, later, added): (Text, Duration, Int) =
+    each(("Pacific/Honolulu", 0s, 0), ("Pacific/Auckland", 5h, 2))
+  play(() => {
+    quilter = working_quilter()
+    blank = quilter.send(Server.studio.settings())
+    _ = quilter.send(Server.studio.save(calls.Edit.of(blank, Settings { ..blank, time_zone })))
+    wait(later)
+    id = promised(quilter, joined("ann"), "Rings", 8, 12)
+    expect log_as(quilter, id, added - 1, 2) fails e and e.message == too_early
+    log_as(quilter, id, added, 2)
+    quilter.send(Server.work.finish(Seen.of(shown(quilter, id)), march(added - 1), none))
+    expect shown(quilter, id).hours_done == 2
   })
 }
 
