@@ -17,6 +17,11 @@ fn flags(quilter: TestClient) -> List<Text> {
   quilter.send(Server.risks.endangered()).map(it => "{it.title} {it.shortfall}")
 }
 
+// Waits until that time on that day of March.
+pub fn wait_until(date: Int, hour: Int, minute: Int) {
+  wait(march(date).start_of_day() + 1h * hour + 1m * minute - Clock.now())
+}
+
 fn dates_of_all(quilter: TestClient) -> List<Date?> {
   quilter.send(Server.workroom.all_quilts()).map(quilt => quilt.due)
 }
@@ -77,6 +82,19 @@ test "hours that were spent today on one quilt are no longer there for another" 
     wait(day)
     log_as(quilter, later, 2, 1.5)
     expect flags(quilter) == ["Baby 1.5"]
+  })
+}
+
+test "late in the evening, a preview doesn't count on hours that today no longer has"
+    with scenarios {
+  play(() => {
+    quilter = working_quilter()
+    _ = promised(quilter, joined("ann"), "Rings", 8, 5)
+    preview = Server.risks.endangered_by(march(1), [4, 4, 4, 0, 0, 0, 0])
+    wait_until(2, 15, 0)
+    expect quilter.send(preview).is_empty()
+    wait_until(2, 23, 0)
+    expect quilter.send(preview).map(it => "{it.title} {it.shortfall}") == ["Rings 3.0"]
   })
 }
 
@@ -183,5 +201,24 @@ test "an overdue quilt keeps its date, and says so to both of them" with scenari
     expect tab.is_visible("Promised for Wed, Mar 3") and tab.is_visible("25% stitched")
     tab.click("Rings")
     expect tab.is_visible("This quilt is overdue") and tab.is_visible("Move my date to Mon, Mar 8")
+  })
+}
+
+test "as the evening runs out, both of them see the flag, and the plan shrinks"
+    with scenarios, test_tabs {
+  play(() => {
+    (quilter, ann) = (working_quilter(), joined("ann"))
+    id = promised(quilter, ann, "Rings", 8, 3)
+    wait_until(2, 20, 59)
+    (tab, customer) = (quilter.open_tab("/workroom"), ann.open_tab("/quilts/{id}"))
+    expect tab.count(css(".risks")) == 0 and customer.count(css(".risks")) == 0
+    expect tab.texts(css(".coming-days > li"))[0] == "Today 4 h Rings"
+
+    wait_until(2, 21, 0)
+    expect becomes_true(5s, () => customer.is_visible("This date is at risk"))
+    expect becomes_true(5s, () => tab.is_visible("1 promise is at risk"))
+    expect tab.texts(css(".risk-list li")) == ["Rings (ann) is 1 h short by Wed, Mar 3"]
+    expect tab.texts(css(".coming-days > li"))[0] == "Today 3 h Rings"
+    expect shown(ann, id).due == march(3)
   })
 }

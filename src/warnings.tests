@@ -1,10 +1,11 @@
-import calls { Seen }
+import calls { Edit, Seen }
 import server/scenarios { Checkpoint, TestClient, checkpoint, kill, set_peer, start, wait }
 import ../share/hours { JobHours, week_off }
 import ./account { joined }
 import ./main { play }
 import ./offers { accepting, promised }
 import ./quilts { march, shown }
+import ./risks { wait_until }
 import ./weeks { set_week, working_quilter }
 import ./work { estimate_as, finish_as, log_as }
 
@@ -52,6 +53,41 @@ test "a moved date gets a warning of its own, which waits until midmorning" with
     expect mail_to("ann", since) == [at_risk]
     wait(1h)
     expect mail_to("ann", since) == [at_risk, at_risk]
+  })
+}
+
+test "an evening's flag is mailed the next morning, unless she has logged the work by then"
+    with scenarios {
+  logs_work = each(false, true)
+  play(() => {
+    (quilter, ann) = (working_quilter(), joined("ann"))
+    id = promised(quilter, ann, "Rings", 8, 3)
+    wait(1m)
+    since = checkpoint()
+    wait_until(2, 21, 30)
+    expect shown(ann, id).is_at_risk
+    if logs_work { log_as(quilter, id, 2, 4) }
+    expect shown(ann, id).is_at_risk == not logs_work
+
+    wait_until(3, 9, 58)
+    expect mail_to("ann", since).is_empty()
+    wait_until(3, 12, 0)
+    expect mail_to("ann", since) == if logs_work { [] } else { [at_risk] }
+  })
+}
+
+test "a long day's hours are trusted until 20:00, so logging them late sets off no mail"
+    with scenarios {
+  play(() => {
+    (quilter, ann) = (working_quilter(), joined("ann"))
+    _ = quilter.send(Server.weeks.set_usual(Edit.of([4, 4, 4, 4, 4, 0, 0], [8, 8, 8, 8, 8, 0, 0])))
+    id = promised(quilter, ann, "Rings", 16, 3)
+    wait(1m)
+    since = checkpoint()
+    wait_until(2, 19, 59)
+    expect not shown(ann, id).is_at_risk and since.outgoing_calls("MAIL").is_empty()
+    wait_until(2, 20, 0)
+    expect shown(ann, id).is_at_risk and mail_to("ann", since).is_empty()
   })
 }
 
