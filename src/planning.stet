@@ -14,12 +14,24 @@ pub spec fn hours_entered(db: State, date: Date) -> Hours {
 pub fn calendar(db: State, now: Moment) -> Calendar {
   // Each booking and flag rests on this, and so does the rule that checks the bookings.
   claim result.today == db.today(now).day_number() and result.later_days.size == 730
-  claim result.left_today
-    == max(0, hours_entered(db, db.today(now)) - db.hours_logged_on(db.today(now)))
   claim every date: Date {
     ahead = date.day_number() - result.today
     if 1 <= ahead <= 730 { result.later_days[ahead - 1] == hours_entered(db, date) }
   }
+
+  spec clock = db.local_time(now).time
+  spec unlogged = max(0, hours_entered(db, db.today(now)) - db.hours_logged_on(db.today(now)))
+  claim result.left_today == match clock.hour {
+    20 => min(unlogged, 4)
+    21 => min(unlogged, 3)
+    22 => min(unlogged, 2)
+    23 => min(unlogged, 1)
+    else => unlogged
+  }
+
+  // In the evening, nothing counts on her working as much as an hour past midnight.
+  spec done_at_minute = clock.hour * 60 + clock.minute + result.left_today.units * 6
+  claim clock.hour < 20 or done_at_minute < 25 * 60
 
   today = db.today(now)
   var days = List<DayHours>(), monday = dates.days_after(today, 1 - today.weekday())
