@@ -5,7 +5,6 @@ The brief leaves these open. Each says what the app does today.
 
 1. **Is "the earliest date that fits" ever before the one that was asked for?** The main offer is the asked date if that fits, and otherwise the first later one that does, which keeps near dates free for real rushes. If a sooner date fits too, the customer can take that instead.
 2. **If two quilts are due on one day, and there's only time for one, which is endangered?** Both are flagged. The app doesn't choose whom to disappoint.
-3. **Do today's hours count?** The app can't tell how much of today is left. So a new date has to fit without any of today's hours, but a promise isn't flagged while the hours that she hasn't yet logged today could save it. So a flag can be as late as midnight, as when she cuts tomorrow after doing nothing today, or finishes a quilt without giving its last hours. If the quilt was due today, its customer first hears once it's overdue. Counting today's hours down by the clock would flag sooner, but would also alarm customers whenever she logs late.
 4. **Can a date be promised before the top arrives?** No. The quilter estimates a top once she has it, and there's no offer without an estimate.
 5. **Should anyone be able to join?** Anyone can. Each account is limited (below), but about 60 accounts full of junk quilts would stop the workroom and the list of all quilts from loading, and nothing can be deleted. Setting `anyone_may_join` to false in share/joining.stet prevents that, and she then invites each customer.
 6. **May a customer tell when the studio is busy?** They can. An offer that's later than they asked for is often the first working day after another quilt is due, though nothing says whose or what it is.
@@ -26,6 +25,7 @@ There are two kinds of people. A **customer** sees their own quilts and the stud
 
 ## Other rules
 - Days are the studio's, in the time zone that the quilter chooses. Until she does, that's UTC.
+- Until 20:00, the hours that she hasn't logged today count in full. From then they count for no more than the time until midnight, rounded up: 4 from 20:00, 3 from 21:00, 2 from 22:00 and 1 from 23:00. Flags, previews and the plan all follow that.
 - She enters hours for each day of a week, to a tenth of an hour. A week that she hasn't entered has her usual hours, which start at none.
 - A date can be asked for from tomorrow until two years ahead.
 - An offer holds no time. Whoever accepts first gets it, and the other is told the new earliest date.

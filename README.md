@@ -2,7 +2,7 @@
 
 A machine quilter's customer portal, which grants a rush date only when that breaks no promise to anyone else.
 
-A **customer** describes a quilt top and asks for a date. Once the quilter has estimated it, they're offered the earliest date that fits, accept it, and follow the stitching. The **quilter** enters her hours, works from a day-by-day plan, and logs what she has done. If she cuts her hours, she first sees which promises that would endanger. Those are then flagged for both sides, and only a customer can move their own date. [NOTES.md](NOTES.md) has the rules.
+A **customer** describes a quilt top and asks for a date. Once the quilter has estimated it, they're offered the earliest date that fits, accept it, and follow the stitching. The **quilter** enters her hours, works from a day-by-day plan, and logs what she has done. If she cuts her hours, she first sees which promises that would endanger. Those are then flagged for both sides, and only a customer can move their own date. Until 20:00 at the studio, the app trusts the hours that she hasn't logged today. From then on they count for no more than the time until midnight. [NOTES.md](NOTES.md) has the rules.
 
     ADMIN_EMAIL=marge@example.com ADMIN_PASSWORD=choose-one stet run --watch
 
@@ -19,7 +19,7 @@ These are proved for every mutation, and also checked as each change is saved:
 - Nobody who is signed in can change the record of which customers have been warned of a risk.
 
 These are proved of what the server answers:
-- **The calendar.** Each of the next 730 days has the hours that she entered for it, or else her usual ones. Today has what's left after the work that's logged for it. Saving one week's hours, or putting it back to her usual ones, changes its seven days and no others. Saving her usual hours and which day it is in her time zone are only tested.
+- **The calendar.** Each of the next 730 days has the hours that she entered for it, or else her usual ones. Today has what's left after the work that's logged for it, but no more than 4 hours from 20:00, 3 from 21:00, 2 from 22:00 and 1 from 23:00. Saving one week's hours, or putting it back to her usual ones, changes its seven days and no others. Saving her usual hours and what the day and the time are in her time zone are only tested.
 - **Offers.** A quilt with no date is offered the earliest that fits from the one that was asked for, and the earliest of all if that's sooner. One that has a date is offered the earliest from the one that was asked for, if that's nearer than theirs, or if they've asked for a later one or theirs is at risk. If nothing has changed meanwhile, accepting an offer succeeds, and saves that date, unless the customer has reached the limit below.
 - **Refusals.** Whether or not a quilt holds a date, a day on the calendar only fails to fit if that would leave it short of hours, make another promise short or shorter, or put it ahead of one that shares its day and is short. Today's hours aren't counted there.
 - **Flags.** A promise is endangered when the work that's due by its date is more than the hours until then. A quilt is sent with a flag just if it's endangered, on its own page, in its customer's list and in the quilter's tables. The customer's list misses none of their quilts. The quilter's list of risks has every endangered promise and no other, and her preview of a week's hours has just those that would be on that list once she saved them. That the page shows it before she saves is only tested.

@@ -50,9 +50,16 @@ pub fn calendar(db: State, now: Moment) -> Calendar {
   at = today.weekday() - 1
   Calendar {
     today: today.day_number(),
-    left_today: max(0, days[at] - db.hours_logged_on(today)),
+    left_today: max(0, min(days[at] - db.hours_logged_on(today), most_left_today(db, now))),
     later_days: days[at + 1..at + 1 + dates.days_ahead],
   }
+}
+
+// She may have done today's work and not logged it, so the clock sets no limit until 20:00. That's
+// after the day's last warnings have been mailed.
+fn most_left_today(db: State, now: Moment) -> Hours {
+  hour = db.local_time(now).time.hour
+  if hour < 20 { 24 } else { Hours.units((24 - hour) * 10) }
 }
 
 // Has every promise, or all but the one for the quilt `without`.
