@@ -1,14 +1,7 @@
 # Notes
 
 ## Open questions
-The brief leaves these open. Each says what the app does today.
-
-1. **Is "the earliest date that fits" ever before the one that was asked for?** The main offer is the asked date if that fits, and otherwise the first later one that does, which keeps near dates free for real rushes. If a sooner date fits too, the customer can take that instead.
-2. **If two quilts are due on one day, and there's only time for one, which is endangered?** Both are flagged. The app doesn't choose whom to disappoint.
-4. **Can a date be promised before the top arrives?** No. The quilter estimates a top once she has it, and there's no offer without an estimate.
-5. **Should anyone be able to join?** Anyone can. Each account is limited (below), but about 60 accounts full of junk quilts would stop the workroom and the list of all quilts from loading, and nothing can be deleted. Setting `anyone_may_join` to false in share/joining.stet prevents that, and she then invites each customer.
-6. **May a customer tell when the studio is busy?** They can. An offer that's later than they asked for is often the first working day after another quilt is due, though nothing says whose or what it is.
-7. **Should a promise that's at risk hold up every rush before it?** It does, however far off it is, since each rush would make it later still. If its customer doesn't answer or is disabled, she can only add hours or return the top.
+There are none.
 
 ## Rules that always hold
 There are two kinds of people. A **customer** sees their own quilts and the studio's details. The **quilter** sees every quilt, and runs the studio. A visitor can only sign in or join.
@@ -17,8 +10,8 @@ There are two kinds of people. A **customer** sees their own quilts and the stud
 - A date is only promised if the quilt itself, and each promise that it goes ahead of, can be finished in time without any of today's hours.
 - The date that's offered is the earliest that fits, on or after the one that was asked for.
 - Only a quilt's own customer can accept a date for it or move that date. Nothing that the quilter does moves one.
-- A promise is flagged whenever the work that's due by its date is more than the hours that are left until then, whatever the cause.
-- Customers never see each other's jobs. All that one can learn of the rest is which dates fit, and whether their own promise is at risk.
+- A promise is flagged whenever the work that's due by its date is more than the hours that are left until then, whatever the cause. So if two quilts are due on one day, and there's only time for one, both are flagged.
+- Customers never see each other's jobs. All that one can learn of the rest is which dates fit, and whether their own promise is at risk. That may tell them when the studio is busy.
 - Only the quilter sets her hours, estimates a job, logs work, or says that a quilt is finished.
 - A customer can change a description only until the estimate, and withdraw a quilt only while it has no work logged on it.
 - A quilt never changes hands and is never deleted. Its history is only ever added to, and never by another customer.
@@ -28,6 +21,9 @@ There are two kinds of people. A **customer** sees their own quilts and the stud
 - Until 20:00, the hours that she hasn't logged today count in full. From then they count for no more than the time until midnight, rounded up: 4 from 20:00, 3 from 21:00, 2 from 22:00 and 1 from 23:00. Flags, previews and the plan all follow that.
 - She enters hours for each day of a week, to a tenth of an hour. A week that she hasn't entered has her usual hours, which start at none.
 - A date can be asked for from tomorrow until two years ahead.
+- The quilter estimates a top once she has it, and there's no offer without an estimate.
+- If a date that's sooner than the one they asked for fits too, the customer can take that instead.
+- A promise that's at risk holds up every rush before it, however far off it is. If its customer doesn't answer or is disabled, she can only add hours or return the top.
 - An offer holds no time. Whoever accepts first gets it, and the other is told the new earliest date.
 - A customer who has a promise can ask for another date, and keeps the old one until they accept the new.
 - The quilter can always cut her hours or raise an estimate, since the app has to know the truth.
