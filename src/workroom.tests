@@ -1,15 +1,16 @@
 // The quilter has four hours on each weekday, and today is Monday, March 1.
 import calls
 import test_tabs { BrowserTab, css }
-import server/scenarios { becomes_true }
+import server/scenarios { TestClient, becomes_true }
 import ../share/hours
 import ../share/quilt { Details }
 import ./account { joined, signed_in }
 import ./main { play }
 import ./offers { accepting, promised }
-import ./quilts { described, march }
+import ./quilts { described, march, shown }
 import ./weeks { set_week, working_quilter }
 import ./work { estimated, finish_as, log_as }
+import ./history
 
 fn waiting(tab: BrowserTab, title: Str) -> List<Text> {
   tab.texts(css("section[aria-label='{title}'] li"))
@@ -100,5 +101,51 @@ test "a stranger can't bury the workroom in quilts" with scenarios {
     junk = Details { ..described("Junk"), notes: "x".repeat(2_000) }
     for _ in 0..300 { _ = eve.post_call(Server.quilts.add(junk, march(20))) }
     expect quilter.send(Server.workroom.overview()).waiting.size == 250
+  })
+}
+
+// Each way in which strangers can give the quilter more to look at.
+type Junk = quilts | messages | withdrawn_with_messages | accounts
+
+fn add_junk(junk: Junk, name: Str) {
+  if junk is :accounts {
+    for i in 0..30 { _ = joined("{name}{i}") }
+    return
+  }
+
+  stranger = joined(name)
+  for _ in 0..30 {
+    id = stranger.send(Server.quilts.add(described("Junk"), march(20)))
+    if junk is not :quilts { stranger.send(Server.history.write(id, "Junk")) }
+    if junk is :withdrawn_with_messages {
+      stranger.send(Server.quilts.withdraw(calls.Seen.of(shown(stranger, id))))
+    }
+  }
+}
+
+// The screens are those that her navigation links to, so this covers any that's added later.
+fn bytes_for_each_screen(quilter: TestClient) -> Map<Text, Int> {
+  tab = quilter.open_tab("/account")
+  Map.of(tab.texts(css("header nav a")), screen => {
+    before = tab.received_text().size
+    tab.click(css("header nav a", text: screen))
+    (copy screen, tab.received_text().size - before)
+  })
+}
+
+test "once her lists are long, more junk adds nothing to what the quilter's screens load"
+    with scenarios, test_tabs {
+  set_time_limit(3m)
+  junk = each(Junk.quilts, Junk.messages, Junk.withdrawn_with_messages, Junk.accounts)
+  play(() => {
+    quilter = working_quilter()
+    _ = promised(quilter, joined("ann"), "Rings", 8, 5)
+    add_junk(junk, "eve")
+    before = bytes_for_each_screen(quilter)
+    add_junk(junk, "fay")
+
+    // That leaves room for one more name, but not for 30 more rows.
+    grown = bytes_for_each_screen(quilter).filter((screen, bytes) => bytes > before[screen] + 300)
+    expect grown.keys() == []
   })
 }
