@@ -84,7 +84,7 @@ pub fn promises(jobs: Jobs, without: Str? = none) -> List<Promise> {
   }
 
   var found = List<Promise>()
-  rows = jobs.all().to_list()
+  rows = promised_rows(jobs)
   for done, (id, job) in rows {
     invariant every day: Day {
       total_due(found, day) == work_due(rows[..done], without, day)
@@ -100,6 +100,19 @@ pub fn promises(jobs: Jobs, without: Str? = none) -> List<Promise> {
   }
 
   found
+}
+
+// Strangers can add any number of the other jobs, so this doesn't look at those.
+pub fn promised_rows(jobs: Jobs) -> List<(Text, Job)> {
+  spec promised = jobs.entries().filter(row => row.1.due() is not none)
+  claim is_permutation(result, promised)
+
+  rows = jobs.all_with_key(it => it.is_promised, true).to_list()
+  prove every row in rows { promised.has(row) }
+  prove every row in promised { rows.has(row) }
+  prove rows.all_distinct(row => row.0)
+  prove promised.all_distinct(row => row.0)
+  rows
 }
 
 pub spec fn work_due(rows: [(Text, Job)], without: Str?, day: Day) -> Hours {

@@ -31,10 +31,13 @@ pub data Description { details: Details }
 
 pub data Entry { at: Moment, event: Event }
 
-pub data JobIndexes { customer: store.Index<Text> }
+pub data JobIndexes { customer: store.Index<Text>, is_promised: store.Index<Bool> }
 
 pub JobIndexes is store.Indexes<Text, Job> {
-  fn add_keys(edit self, _id: Text, job: Job) { @customer.add(job.customer_id) }
+  fn add_keys(edit self, _id: Text, job: Job) {
+    @customer.add(job.customer_id)
+    @is_promised.add(job.due() is not none)
+  }
 }
 
 pub type Jobs = store.Table<Text, Job, store.InMemory, JobIndexes>

@@ -39,7 +39,7 @@ export query list(_: Staff, db: State, now: Now, page: PageNumber) -> WeeksPage 
     today,
     usual: db.studio.usual_week,
     weeks: mondays[start..end].map(monday => week_hours(db, monday)),
-    due_dates: db.jobs.all().values().filter_map(job => job.due()),
+    due_dates: planning.promised_rows(db.jobs).filter_map(((_, job)) => job.due()),
     has_later: end < mondays.size,
   }
 }
