@@ -72,13 +72,8 @@ pub fn all_quilts(db: State, staff: Staff) -> List<Quilt> {
   newest_first(db, User.of_staff(staff), db.jobs.all().keys())
 }
 
-// Those that haven't gone home, and any with a message for her.
-pub fn quilts_at_studio(db: State, staff: Staff) -> List<Quilt> {
-  here = db.jobs.all().to_list().filter(((_, job)) => {
-    job.has_unread_message or job.stage is not (:collected | :withdrawn)
-  })
-
-  newest_first(db, User.of_staff(staff), here.map(((id, _)) => id))
+pub fn quilts(db: State, staff: Staff, ids: [Text]) -> List<Quilt> {
+  ids.map(id => quilt(db, User.of_staff(staff), id))
 }
 
 fn newest_first(db: State, user: User, ids: [Text]) -> List<Quilt> {

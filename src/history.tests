@@ -104,7 +104,7 @@ test "nothing that the quilter does to a quilt clears a message that she hasn't 
     for button in buttons { tab.click(button) }
     ann.send(Server.history.write(id, "Wait, use blue."))
     wait(5s)
-    expect quilter.send(Server.workroom.overview()).unread.map(quilt => quilt.id) == [id]
+    expect quilter.send(Server.workroom.waiting(:unread, 1)).rows.map(quilt => quilt.id) == [id]
   })
 }
 

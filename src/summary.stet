@@ -1,7 +1,8 @@
 // A quilt as the page shows it, to its customer or to the quilter.
 import calls { Seen }
 import time { Date }
-import server/backend { User }
+import extra/data_table { ServerPage }
+import server/backend { Staff, User }
 import ../share/hours { Hours, JobHours }
 import ../share/quilt { Details }
 import ../share/status { Status }
@@ -38,6 +39,11 @@ pub fn of_all(db: State, now: Moment, quilts: [Quilt]) -> List<Summary> {
 
   schedule = planning.schedule(db, now)
   quilts.map(quilt => within(db, schedule, quilt))
+}
+
+pub fn of_page(db: State, staff: Staff, now: Moment, ids: ServerPage<Text>) -> ServerPage<Summary> {
+  rows = of_all(db, now, access.quilts(db, staff, ids.rows))
+  ServerPage { rows, total: ids.total, query: ids.query }
 }
 
 // It has the date that's saved for its quilt, and is flagged just if that date is endangered.

@@ -1,8 +1,11 @@
 // What the quilter sees of all the quilts together, and what she should stitch next.
 import time { Date }
+import extra/data_table { Query, ServerPage }
 import server/backend { Now, Staff }
 import ../share/hours { Hours }
 import ./access
+import ./job { Job }
+import ./paging { Pager }
 import ./plan { Stretch }
 import ./planning
 import ./schedule { Calendar, Promise }
@@ -20,9 +23,12 @@ pub data Overview {
   has_hours: Bool,
   coming_days: List<PlannedDay>,
   queue: List<Queued>,
-  waiting: List<Summary>,  // those with no promise, oldest first
-  unread: List<Summary>,
 }
+
+// The workroom's other lists. Strangers can add to these, so they're sent a page at a time.
+pub type Pile = to_estimate | choosing_date | ready | unread
+
+const waiting_per_page = 10
 
 export query all_quilts(staff: Staff, db: State, now: Now) -> List<Summary> {
   claim if succeeds {
@@ -37,16 +43,42 @@ export query overview(staff: Staff, db: State, now: Now) -> Overview {
     every it in result.queue { it.quilt.is_true_to(db, now) }
   }
 
-  quilts = summary.of_all(db, now, access.quilts_at_studio(db, staff))
   schedule = planning.schedule(db, now)
+  ids = schedule.promises.map(promise => copy promise.quilt_id)
+  quilts = summary.of_all(db, now, access.quilts(db, staff, ids))
   planned = plan.stretches(schedule)
   Overview {
     today: db.today(now),
     has_hours: schedule.calendar.later_days.any(hours => hours > 0),
     coming_days: List.filled_by(7, days_on => planned_day(schedule.calendar, planned, days_on)),
     queue: plan.in_order(schedule).map(promise => queued(promise, quilts, planned)),
-    waiting: quilts.filter(quilt => quilt.due is none).reversed(),
-    unread: quilts.filter(quilt => quilt.has_unread_message),
+  }
+}
+
+// Those with a message have the newest first, and the rest have the oldest.
+export query waiting(
+  staff: Staff,
+  db: State,
+  now: Now,
+  pile: Pile,
+  page: Int,
+) -> ServerPage<Summary> {
+  order = if pile is :unread { "-added" } else { "added" }
+  var pager = Pager(Query { page, page_size: waiting_per_page }, order)
+  for row in db.jobs.all() {
+    job = row.value()
+    if pile.has(job) { pager.add(row.key(), _ => :number(job.requested_at.ms())) }
+  }
+
+  summary.of_page(db, staff, now, pager.page())
+}
+
+fn Pile.has(self, job: Job) -> Bool {
+  match self {
+    :to_estimate => job.stage is :requested
+    :choosing_date => job.stage is :estimated(_)
+    :ready => job.stage is :finished
+    :unread => job.has_unread_message
   }
 }
 
@@ -67,7 +99,7 @@ fn queued(promise: Promise, quilts: [Summary], planned: [Stretch]) -> Queued {
   own = planned.filter(it => it.quilt_id == promise.quilt_id)
   days = own.map(it => Date.from_day_number(it.day))
   Queued {
-    quilt: quilts.first_where(it => it.id == promise.quilt_id) else panic("it's at the studio"),
+    quilt: quilts.first_where(it => it.id == promise.quilt_id) else panic("each promise has one"),
     due: Date.from_day_number(promise.due),
     starts: days.first(),
     ends: if own.sum(it => it.hours) == promise.hours_left { days.last() } else { none },

@@ -1,7 +1,7 @@
 // The quilter has four hours on each weekday, and today is Monday, March 1.
 import calls
 import test_tabs { BrowserTab, css }
-import server/scenarios { TestClient, becomes_true }
+import server/scenarios { TestClient, becomes_true, wait }
 import ../share/hours
 import ../share/quilt { Details }
 import ./account { joined, signed_in }
@@ -12,8 +12,8 @@ import ./weeks { set_week, working_quilter }
 import ./work { estimated, finish_as, log_as }
 import ./history
 
-fn waiting(tab: BrowserTab, title: Str) -> List<Text> {
-  tab.texts(css("section[aria-label='{title}'] li"))
+fn listed(tab: BrowserTab, title: Str) -> List<Text> {
+  tab.texts(css("section[aria-label='{title}'] .list li"))
 }
 
 test "a new quilter lands in an empty workroom, and is told to enter her hours"
@@ -56,15 +56,43 @@ test "the workroom shows the plan, the queue, and who is waiting" with scenarios
     expect tab.attribute(css("tbody tr:last-child .timeline path"), "transform")
       == "translate(12 1.5)"
 
-    expect waiting(tab, "To estimate")
+    expect listed(tab, "To estimate")
       == ["Older bo · asks for Tue, Mar 9", "Newer bo · asks for Tue, Mar 9"]
-    expect waiting(tab, "Choosing a date") == ["Baby ann · asks for Fri, Mar 26"]
-    expect waiting(tab, "To be picked up") == ["Geese bo"]
+    expect listed(tab, "Choosing a date") == ["Baby ann · asks for Fri, Mar 26"]
+    expect listed(tab, "To be picked up") == ["Geese bo"]
 
     set_week(quilter, march(1), [4, 0, 0, 0, 4, 0, 0])
     expect becomes_true(5s, () => tab.is_visible("1 promise is at risk"))
     expect tab.texts(css("tbody tr"))
       == ["Stars bo 6 h Fri, Mar 5 Thu, Mar 4 At risk", "Rings ann 9 h Tue, Mar 9 Fri, Mar 12"]
+  })
+}
+
+test "a long list in the workroom says how many it has, and she can reach each one"
+    with scenarios, test_tabs {
+  play(() => {
+    (quilter, ann) = (working_quilter(), joined("ann"))
+    for i in 1..=12 {
+      id = ann.send(Server.quilts.add(described("Top {i}"), march(9)))
+      ann.send(Server.history.write(id, "Hello"))
+      wait(1s)
+    }
+
+    tab = quilter.open_tab("/workroom")
+    tops = List.filled_by(12, i => "Top {i + 1} ann · asks for Tue, Mar 9")
+    expect tab.is_visible("12 quilts are waiting.") and listed(tab, "To estimate") == tops[..10]
+    tab.click(css("section[aria-label='To estimate'] [aria-label='Next page']"))
+    expect listed(tab, "To estimate") == tops[10..]
+
+    messages = List.filled_by(12, i => "ann wrote about Top {12 - i}")
+    expect tab.is_visible("12 quilts have a new message")
+    expect tab.texts(css(".alert a")) == messages[..10]
+    tab.click(css(".alert [aria-label='Next page']"))
+    expect tab.texts(css(".alert a")) == messages[10..]
+
+    tab.click("Top 12")
+    tab.back()
+    expect listed(tab, "To estimate") == tops[10..]
   })
 }
 
@@ -94,13 +122,12 @@ test "the table of all quilts has each one's customer, status and dates" with sc
   })
 }
 
-// At some 20,000 of these, the workroom is more than a request has memory for.
 test "a stranger can't bury the workroom in quilts" with scenarios {
   play(() => {
     (quilter, eve) = (working_quilter(), joined("eve"))
     junk = Details { ..described("Junk"), notes: "x".repeat(2_000) }
     for _ in 0..300 { _ = eve.post_call(Server.quilts.add(junk, march(20))) }
-    expect quilter.send(Server.workroom.overview()).waiting.size == 250
+    expect quilter.send(Server.workroom.waiting(:to_estimate, 1)).total == 250
   })
 }
 

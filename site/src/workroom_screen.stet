@@ -2,8 +2,9 @@
 import icons { Icon }
 import locale
 import time { Date }
+import extra/data_table { ServerPage }
+import extra/data_table/pagination { Pagination }
 import ../../share/hours
-import ../../share/status { Status }
 import ../../src/workroom { Overview, PlannedDay, Queued }
 import ../../src/summary { Summary }
 import ../../src/risks
@@ -13,9 +14,19 @@ import ./quilt_picture { BlockPicture }
 import ./risk { RiskAlert }
 import ./words
 
-view Workroom() at "/workroom" in Shell {
+// The address keeps her place in each list, so that Back returns to it.
+view Workroom(
+  edit unread_page: Int = 1,
+  edit to_estimate_page: Int = 1,
+  edit choosing_page: Int = 1,
+  edit ready_page: Int = 1,
+) at "/workroom" in Shell {
   live room = await Server.workroom.overview()
   live endangered = await Server.risks.endangered()
+  live unread = await Server.workroom.waiting(:unread, @unread_page)
+  live to_estimate = await Server.workroom.waiting(:to_estimate, @to_estimate_page)
+  live choosing = await Server.workroom.waiting(:choosing_date, @choosing_page)
+  live ready = await Server.workroom.waiting(:ready, @ready_page)
 
   <title>"Workroom"</title>
   <header>
@@ -23,7 +34,7 @@ view Workroom() at "/workroom" in Shell {
   </header>
   if not @room.has_hours { <FirstSteps/> }
   <RiskAlert endangered={@endangered} today={@room.today}/>
-  if not @room.unread.is_empty() { <Unread quilts={@room.unread}/> }
+  if @unread.total > 0 { <Unread quilts={@unread} page={edit @unread_page}/> }
   <Figures room={@room}/>
   <section>
     <h2>"The next seven days"</h2>
@@ -34,9 +45,19 @@ view Workroom() at "/workroom" in Shell {
     </ol>
   </section>
   <div class="columns">
-    <Waiting title="To estimate" status={:awaiting_estimate} room={@room}/>
-    <Waiting title="Choosing a date" status={:choosing_date} room={@room}/>
-    <Waiting title="To be picked up" status={:ready} room={@room}/>
+    <Waiting
+      title="To estimate"
+      quilts={@to_estimate}
+      page={edit @to_estimate_page}
+      today={@room.today}
+    />
+    <Waiting
+      title="Choosing a date"
+      quilts={@choosing}
+      page={edit @choosing_page}
+      today={@room.today}
+    />
+    <Waiting title="To be picked up" quilts={@ready} page={edit @ready_page} today={@room.today}/>
   </div>
   <section>
     <h2>"Promised, in order of due date"</h2>
@@ -57,13 +78,17 @@ view FirstSteps() {
   </div>
 }
 
-view Unread(quilts: List<Summary>) {
+view Unread(quilts: ServerPage<Summary>, edit page: Int) {
   <div class="alert primary">
     <Icon name={icons.message_circle}/>
     <div>
-      for quilt in quilts {
+      if quilts.total > quilts.rows.size {
+        <b>"{quilts.total.with_commas()} quilts have a new message"</b>
+      }
+      for quilt in quilts.rows {
         <p><a href="/quilts/{quilt.id}">"{quilt.customer} wrote about {quilt.details.title}"</a></p>
       }
+      <Pages title="Messages" quilts={quilts} page={edit @page}/>
     </div>
   </div>
 }
@@ -117,16 +142,34 @@ view ComingDay(day: PlannedDay, queue: List<Queued>, today: Date) {
   </li>
 }
 
-view Waiting(title: Str, status: Status, room: Overview) {
-  quilts = room.waiting.filter(quilt => quilt.status == status)
-
+view Waiting(title: Str, quilts: ServerPage<Summary>, edit page: Int, today: Date) {
   <section aria-label={title}>
     <h2>{title}</h2>
-    if quilts.is_empty() { <p class="muted">"None just now."</p> }
+    <p class="muted">
+      if quilts.total == 0 {
+        "None just now."
+      } else {
+        "{quilts.total.with_noun("quilt is", "quilts are")} waiting."
+      }
+    </p>
     <ul class="list">
-      for quilt in quilts { <WaitingQuilt quilt={quilt} today={room.today}/> }
+      for quilt in quilts.rows { <WaitingQuilt quilt={quilt} today={today}/> }
     </ul>
+    <Pages title={title} quilts={quilts} page={edit @page}/>
   </section>
+}
+
+view Pages(title: Str, quilts: ServerPage<Summary>, edit page: Int) {
+  page_count = quilts.total.ceil_div(quilts.query.limit())
+
+  if page_count > 1 {
+    <Pagination
+      label="{title}: pages"
+      page={@page.clamp(1, page_count)}
+      page_count={page_count}
+      on.change={@page = value}
+    />
+  }
 }
 
 view WaitingQuilt(quilt: Summary, today: Date) {
