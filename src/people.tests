@@ -19,6 +19,10 @@ fn id_of(staff: TestClient, name: Str) -> Text {
   copy (everyone.first_where(it => it.email == "{name}@example.com") else panic("not listed")).id
 }
 
+pub fn disable(quilter: TestClient, name: Str, is_disabled: Bool = true) {
+  quilter.send(Server.people.set_disabled(id_of(quilter, name), is_disabled))
+}
+
 test "the quilter invites a partner, demotes them, and disables them" with scenarios, test_tabs {
   play(() => {
     (office, since) = (signed_in("quilter").open_tab("/account"), checkpoint())

@@ -9,7 +9,7 @@ import ./paging { Pager }
 import ./plan { Stretch }
 import ./planning
 import ./schedule { Calendar, Promise }
-import ./state { State }
+import ./state { database, State }
 import ./summary { Summary }
 
 // `starts` and `ends` are none if the calendar runs out first.
@@ -55,19 +55,18 @@ export query overview(staff: Staff, db: State, now: Now) -> Overview {
   }
 }
 
-// Those with a message have the newest first, and the rest have the oldest.
-export query waiting(
-  staff: Staff,
-  db: State,
-  now: Now,
-  pile: Pile,
-  page: Int,
-) -> ServerPage<Summary> {
+// Those with a message have the newest first, and the rest have the oldest. A disabled customer's
+// quilt is left out unless it holds a promise.
+export query waiting(staff: Staff, now: Now, pile: Pile, page: Int) -> ServerPage<Summary> {
+  // A query that takes `db` can't read the accounts.
+  (db, accounts) = (database.state(), database.members())
   order = if pile is :unread { "-added" } else { "added" }
   var pager = Pager(Query { page, page_size: waiting_per_page }, order)
   for row in db.jobs.all() {
     job = row.value()
-    if pile.has(job) { pager.add(row.key(), _ => :number(job.requested_at.ms())) }
+    if not pile.has(job) { continue }
+    if job.due() is none and accounts.get(job.customer_id)?.disabled == true { continue }
+    pager.add(row.key(), _ => :number(job.requested_at.ms()))
   }
 
   summary.of_page(db, staff, now, pager.page())

@@ -7,6 +7,7 @@ import ../share/quilt { Details }
 import ./account { joined, signed_in }
 import ./main { play }
 import ./offers { accepting, promised }
+import ./people { disable }
 import ./quilts { described, march, shown }
 import ./weeks { set_week, working_quilter }
 import ./work { estimated, finish_as, log_as }
@@ -93,6 +94,37 @@ test "a long list in the workroom says how many it has, and she can reach each o
     tab.click("Top 12")
     tab.back()
     expect listed(tab, "To estimate") == tops[10..]
+  })
+}
+
+test "a disabled customer's quilts leave the workroom, except those that hold a promise"
+    with scenarios, test_tabs {
+  play(() => {
+    (quilter, ann) = (working_quilter(), joined("ann"))
+    rings = promised(quilter, ann, "Rings", 8, 5)
+    stars = ann.send(Server.quilts.add(described("Stars"), march(9)))
+    for id in [rings, stars] { ann.send(Server.history.write(id, "Hello")) }
+    _ = estimated(quilter, ann, "Baby", 3, 26)
+    finish_as(quilter, promised(quilter, ann, "Geese", 2, 19))
+    _ = joined("bo").send(Server.quilts.add(described("Wedding star"), march(9)))
+    tab = quilter.open_tab("/workroom")
+    at_first = tab.texts(css("main"))
+    expect tab.count(css(".list li")) == 4 and tab.count(css(".alert a")) == 2
+
+    disable(quilter, "ann")
+    expect becomes_true(5s, () => tab.texts(css(".list a")) == ["Wedding star"])
+    expect tab.texts(css(".columns p"))
+      == ["1 quilt is waiting.", "None just now.", "None just now."]
+    expect tab.texts(css(".alert a")) == ["ann wrote about Rings"]
+    expect quilter.open_tab("/quilts").count(css("tbody tr")) == 5
+
+    disable(quilter, "ann", is_disabled: false)
+    expect becomes_true(5s, () => tab.texts(css("main")) == at_first)
+
+    disable(quilter, "ann")
+    set_week(quilter, march(1), hours.week_off)
+    expect becomes_true(5s, () => tab.is_visible("1 promise is at risk"))
+    expect tab.texts(css("tbody tr")) == ["Rings ann 8 h Tue, Mar 9 Fri, Mar 5 At risk"]
   })
 }
 
