@@ -68,12 +68,15 @@ pub fn own_quilts(db: State, user: User) -> List<Quilt> {
   newest_first(db, user, db.jobs.all_with_key(it => it.customer, user.id).keys())
 }
 
-pub fn all_quilts(db: State, staff: Staff) -> List<Quilt> {
-  newest_first(db, User.of_staff(staff), db.jobs.all().keys())
-}
-
 pub fn quilts(db: State, staff: Staff, ids: [Text]) -> List<Quilt> {
   ids.map(id => quilt(db, User.of_staff(staff), id))
+}
+
+// For searching or sorting every quilt, without copying each one's notes.
+pub fn title(db: State, staff: Staff, id: Str) -> Text {
+  db.details.read(id, stored => {
+    copy (open(User.of_staff(staff), stored) else panic("she may see every quilt")).details.title
+  }) else panic("both rows are added together")
 }
 
 fn newest_first(db: State, user: User, ids: [Text]) -> List<Quilt> {

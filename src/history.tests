@@ -6,7 +6,7 @@ import ./offers { accepting, promised }
 import ./quilts { described, march, shown }
 import ./weeks { working_quilter }
 import ./work { finish_as, log_as }
-import ./workroom
+import ./workroom { every_quilt }
 
 test "a history tells what happened to a quilt, newest first" with scenarios, test_tabs {
   play(() => {
@@ -160,7 +160,7 @@ fn try_adding(customer: TestClient, id: Str, addition: Addition, turn: Int) {
 
 // Every quilt has at least one entry, so this counts those too.
 fn entries_at_studio(quilter: TestClient) -> Int {
-  quilts = quilter.send(Server.workroom.all_quilts())
+  quilts = every_quilt(quilter)
   quilts.sum(quilt => quilter.send(Server.history.of(quilt.id)).size)
 }
 

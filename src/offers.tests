@@ -9,7 +9,7 @@ import ./main { play }
 import ./quilts { described, march, shown }
 import ./weeks { working_quilter }
 import ./work { estimate_as, estimated }
-import ./workroom
+import ./workroom { every_quilt }
 
 pub fn offered(customer: TestClient, id: Str) -> Date? {
   customer.send(Server.quilts.one(id)).offers.asked?.date
@@ -60,7 +60,7 @@ test "of two customers who accept the last free hours at once, just one gets the
       expect replies.map(reply => reply.status()).sorted() == [200, 400]
     })
 
-    expect quilter.send(Server.workroom.all_quilts()).count(quilt => quilt.due is not none) == 1
+    expect every_quilt(quilter).count(quilt => quilt.due is not none) == 1
   })
 }
 
@@ -74,7 +74,7 @@ test "five customers accept Friday at once, and only the two that fit get it" wi
       expect replies.map(reply => reply.status()).sorted() == [200, 200, 400, 400, 400]
     })
 
-    expect quilter.send(Server.workroom.all_quilts()).count(quilt => quilt.due is not none) == 2
+    expect every_quilt(quilter).count(quilt => quilt.due is not none) == 2
   })
 }
 

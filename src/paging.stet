@@ -1,9 +1,20 @@
 // Picks one page out of a sorted list that strangers can make as long as they like. Each row is
 // looked at once, and only the ids and sort values of those up to the page's end are held.
+import text_search
 import extra/data_table { Query, ServerPage, Sort }
+import extra/text_order
 
 // What a row is sorted by in one column. Blanks go last in both directions.
 pub type Value = number(Int) | text(Text) | blank
+
+// Sorts without regard to case or accents, and with "Top 2" before "Top 10".
+pub fn alphabetical(text: Str) -> Value { :text(text_order.sort_key(text)) }
+
+// `words` are a query's `search_words`.
+pub fn has_words(text: Str, words: [Text]) -> Bool {
+  folded = text_search.fold(text)
+  words.all(word => folded.contains(word))
+}
 
 data Row { id: Text, values: List<Value> }
 

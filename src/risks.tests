@@ -10,7 +10,7 @@ import ./offers { accepting, promised }
 import ./quilts { march, shown }
 import ./weeks { set_week, working_quilter }
 import ./work { estimate_as, estimated, log_as }
-import ./workroom
+import ./workroom { every_quilt }
 
 // Each as in "Rings 4.0", with the hours that it's short of.
 fn flags(quilter: TestClient) -> List<Text> {
@@ -22,9 +22,7 @@ pub fn wait_until(date: Int, hour: Int, minute: Int) {
   wait(march(date).start_of_day() + 1h * hour + 1m * minute - Clock.now())
 }
 
-fn dates_of_all(quilter: TestClient) -> List<Date?> {
-  quilter.send(Server.workroom.all_quilts()).map(quilt => quilt.due)
-}
+fn dates_of_all(quilter: TestClient) -> List<Date?> { every_quilt(quilter).map(quilt => quilt.due) }
 
 test "cutting hours flags every endangered promise and no other, and moves none" with scenarios {
   play(() => {

@@ -81,7 +81,7 @@ fn within(db: State, schedule: Schedule, quilt: Quilt) -> Summary {
   }
 }
 
-fn status_of(job: Job, hours_done: Hours) -> Status {
+pub fn status_of(job: Job, hours_done: Hours) -> Status {
   match job.stage {
     :requested => :awaiting_estimate
     :estimated(_) => :choosing_date

@@ -3,9 +3,11 @@ import time { Date }
 import extra/data_table { Query, ServerPage }
 import server/backend { Now, Staff }
 import ../share/hours { Hours }
+import ../share/status { Status }
 import ./access
+import ./account
 import ./job { Job }
-import ./paging { Pager }
+import ./paging { Pager, Value }
 import ./plan { Stretch }
 import ./planning
 import ./schedule { Calendar, Promise }
@@ -29,14 +31,6 @@ pub data Overview {
 pub type Pile = to_estimate | choosing_date | ready | unread
 
 const waiting_per_page = 10
-
-export query all_quilts(staff: Staff, db: State, now: Now) -> List<Summary> {
-  claim if succeeds {
-    every it in result { it.is_true_to(db, now) }
-  }
-
-  summary.of_all(db, now, access.all_quilts(db, staff))
-}
 
 export query overview(staff: Staff, db: State, now: Now) -> Overview {
   claim if succeeds {
@@ -103,4 +97,49 @@ fn queued(promise: Promise, quilts: [Summary], planned: [Stretch]) -> Queued {
     starts: days.first(),
     ends: if own.sum(it => it.hours) == promise.hours_left { days.last() } else { none },
   }
+}
+
+// ## All quilts
+
+// Searches, filters and sorts every quilt, and sends one page of them.
+export query all_quilts(staff: Staff, db: State, now: Now, query: Query) -> ServerPage<Summary> {
+  claim if succeeds {
+    every it in result.rows { it.is_true_to(db, now) }
+  }
+
+  (words, statuses) = (query.search_words(), query.filter_values("status"))
+  var pager = Pager(query, "-added")
+  for row in db.jobs.all() {
+    (id, job) = (row.key(), row.value())
+    if not statuses.is_empty() and not statuses.has(status(db, id, job).name) { continue }
+    if not words.is_empty() and not paging.has_words(row_text(db, staff, id, job), words) {
+      continue
+    }
+
+    pager.add(id, field => match field {
+      "title" => paging.alphabetical(access.title(db, staff, id))
+      "customer" => paging.alphabetical(account.name_of(db, job.customer_id))
+      "status" => :number(Int(status(db, id, job)))
+      "wanted" => :number(job.wanted.day_number())
+      "due" => job.due().map(due => Value.number(due.day_number())) else :blank
+      "added" => :number(job.requested_at.ms())
+      else => :blank
+    })
+  }
+
+  summary.of_page(db, staff, now, pager.page())
+}
+
+fn status(db: State, id: Str, job: Job) -> Status { summary.status_of(job, db.hours_done(id)) }
+
+// What a search looks in.
+fn row_text(db: State, staff: Staff, id: Str, job: Job) -> Text {
+  (title, customer) = (access.title(db, staff, id), account.name_of(db, job.customer_id))
+  dates = "{day_text(job.wanted)} {job.due().map(due => day_text(due)) else ""}"
+  "{title} {customer} {status(db, id, job).label} {dates}"
+}
+
+// As in "Mar 5, 2027 2027-03-05".
+fn day_text(date: Date) -> Text {
+  "{time.month_names[date.month - 1][..3]} {date.day}, {date.year} {date}"
 }

@@ -1,6 +1,6 @@
 // The quilter has four hours on each weekday, and today is Monday, March 1.
 import calls
-import test_tabs { BrowserTab, css }
+import test_tabs { BrowserTab, css, role }
 import server/scenarios { TestClient, becomes_true, wait }
 import ../share/hours
 import ../share/quilt { Details }
@@ -12,6 +12,12 @@ import ./quilts { described, march, shown }
 import ./weeks { set_week, working_quilter }
 import ./work { estimated, finish_as, log_as }
 import ./history
+
+pub fn every_quilt(quilter: TestClient) -> List<Summary> {
+  found = quilter.send(Server.workroom.all_quilts(Query { page_size: 1_000 }))
+  expect found.rows.size == found.total
+  found.rows
+}
 
 fn listed(tab: BrowserTab, title: Str) -> List<Text> {
   tab.texts(css("section[aria-label='{title}'] .list li"))
@@ -151,6 +157,75 @@ test "the table of all quilts has each one's customer, status and dates" with sc
     expect tab.texts(css("tbody tr")) == ["Stars bo Awaiting estimate Tue, Jan 4, 2028", rings]
     tab.type("Search", "ann")
     expect becomes_true(2s, () => tab.texts(css("tbody tr")) == [rings])
+  })
+}
+
+// The oldest four are on the second page until she searches, filters or sorts.
+fn table_of_29(quilter: TestClient) -> BrowserTab {
+  (ann, zoe, eve) = (joined("ann"), joined("zoe"), joined("eve"))
+  log_as(quilter, promised(quilter, zoe, "Étoile", 4, 12), 1, 1)
+  _ = promised(quilter, ann, "wedding star", 4, 5)
+  _ = estimated(quilter, ann, "Baby", 3, 40)
+  finish_as(quilter, promised(quilter, zoe, "Geese", 2, 3))
+  for i in 1..=25 {
+    _ = eve.send(Server.quilts.add(described("Junk {i}"), march(20)))
+  }
+
+  quilter.open_tab("/quilts")
+}
+
+fn titles(tab: BrowserTab) -> List<Text> { tab.texts(css("tbody .quilt-link")) }
+
+test "the table of all quilts pages, searches and filters through every quilt"
+    with scenarios, test_tabs {
+  play(() => {
+    tab = table_of_29(working_quilter())
+    expect tab.is_visible("1–25 of 29") and titles(tab) == List.filled_by(25, i => "Junk {25 - i}")
+    tab.click("Next page")
+    expect titles(tab) == ["Geese", "Baby", "wedding star", "Étoile"]
+
+    searches: [(Str, List<Text>)] = [
+      ("Star WEDDING", ["wedding star"]),
+      ("etoile", ["Étoile"]),
+      ("zoe", ["Geese", "Étoile"]),
+      ("on the frame", ["Étoile"]),
+      ("apr 9,", ["Baby"]),
+      ("2027-03-05", ["wedding star"]),
+      ("wedding zoe", []),
+    ]
+
+    for (typed, found) in searches {
+      tab.type("Search", typed)
+      expect becomes_true(2s, () => titles(tab) == found)
+    }
+
+    tab.click("Reset")
+    tab.click("Filter by Status")
+    for status in ["In line", "Needs a date"] { tab.click(role(:checkbox, status)) }
+    expect titles(tab) == ["Baby", "wedding star"] and tab.is_visible("1–2 of 2")
+  })
+}
+
+test "the table of all quilts sorts every quilt, by any of its columns" with scenarios, test_tabs {
+  play(() => {
+    tab = table_of_29(working_quilter())
+    tab.click(css("th button", text: "Quilt"))
+    expect titles(tab)[..5] == ["Baby", "Étoile", "Geese", "Junk 1", "Junk 2"]
+
+    orders: [(Str, List<Text>)] = [
+      ("-title", ["wedding star", "Junk 25", "Junk 24"]),
+      ("customer", ["Baby", "wedding star", "Junk 25"]),
+      ("-customer,title", ["Étoile", "Geese", "Junk 1"]),
+      ("-status", ["Geese", "Étoile", "wedding star", "Baby"]),
+      ("wanted", ["Geese", "wedding star", "Étoile"]),
+      ("due", ["wedding star", "Étoile", "Junk 25"]),
+      ("-due", ["Étoile", "wedding star", "Junk 25"]),
+    ]
+
+    for (sort, first) in orders {
+      tab.visit("/quilts?sort={sort}")
+      expect titles(tab)[..first.size] == first
+    }
   })
 }
 

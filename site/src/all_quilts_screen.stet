@@ -1,7 +1,7 @@
 // Every quilt that the studio has had, for the quilter to search.
 import fields
 import time { Date }
-import extra/data_table { DataTable, FilterOption }
+import extra/data_table { DataTable, FilterOption, Query }
 import ../../share/status { Status }
 import ../../src/account
 import ../../src/summary { Summary }
@@ -11,7 +11,7 @@ import ./quilt_picture { BlockPicture }
 import ./status_badge { StatusBadge }
 import ./words
 
-// What the table sorts and searches by. `position` finds the quilt again.
+// The table's columns. `position` finds the quilt again.
 data Row {
   position: Int,
   id: Text,
@@ -29,9 +29,31 @@ fn Row.new(position: Int, quilt: Summary) -> Row {
   Row { position, id, title: quilt.details.title, customer, status, wanted, due }
 }
 
-view AllQuilts() at "/quilts" in Shell {
+view AllQuilts(
+  edit search: Text = "",
+  edit filter: Text = "",
+  edit sort: Text = "",
+  edit page: Int = 1,
+  edit page_size: Int = 25,
+) at "/quilts" in Shell {
   live me = await Server.account.me()
-  live quilts = await Server.workroom.all_quilts()
+  live query = Query {
+    search: @search,
+    filter: @filter,
+    sort: @sort,
+    page: @page,
+    page_size: @page_size,
+  }
+
+  live found = await Server.workroom.all_quilts(Query {
+    search: @search,
+    filter: @filter,
+    sort: @sort,
+    page: @page,
+    page_size: @page_size,
+  })
+
+  live quilts = @found.rows
   live rows = List.filled_by(@quilts.size, i => Row(i, @quilts[i]))
   live statuses = Status.all.map(status => FilterOption { value: status.name, label: status.label })
   live columns = [
@@ -41,7 +63,16 @@ view AllQuilts() at "/quilts" in Shell {
     data_table.column("wanted", "Asked for"),
     data_table.column("due", "Promised"),
   ]
-  live table = data_table.table(@rows, row => row.id, @columns)
+  live table = data_table.table(
+    @rows,
+    row => row.id,
+    @columns,
+    @query,
+    server_total: @found.total,
+    is_loading: @found.query != @query,
+    server_sorts: @columns.size,
+    on.query: (@search, @filter, @sort, @page, @page_size) = value.parts(),
+  )
 
   <title>"All quilts"</title>
   <h1>"All quilts"</h1>
