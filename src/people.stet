@@ -4,11 +4,13 @@
 // Nothing here sets a password or an address, since whoever can do that can sign in as anyone, and
 // read what's private to them. People choose their own passwords, by a link that's mailed to them.
 import fields
+import extra/data_table { Query, ServerPage }
 import server/backend { After, Staff, Tx }
 import server/members
 import server/password_reset
 import ./account { UserName }
 import ./account_mail
+import ./paging { Pager }
 import ./roles
 import ./roles { Role }
 import ./state { database, State }
@@ -37,16 +39,36 @@ pub data Person {
 
 pub Person is fields.Fields
 
-export query list(staff: Staff) -> List<Person> {
-  database.members().list().items.map(member => Person {
+// Searches and sorts everyone, and sends one page of them.
+export query list(staff: Staff, query: Query) -> ServerPage<Person> {
+  (db, accounts, words) = (database.state(), database.members(), query.search_words())
+  var pager = Pager(query, "name")
+  for member in accounts.list().items {
+    it = person(db, staff, member)
+    if not paging.has_words("{it.name} {it.email} {it.role.name}", words) { continue }
+    pager.add(it.id, field => match field {
+      "name" => paging.alphabetical(it.name)
+      "email" => paging.alphabetical(it.email)
+      "role" => :number(it.role.rank())
+      else => :blank
+    })
+  }
+
+  ids = pager.page()
+  rows = ids.rows.map(id => person(db, staff, accounts.get(id) else panic("it was just listed")))
+  ServerPage { rows, total: ids.total, query }
+}
+
+fn person(db: State, staff: Staff, member: members.Member) -> Person {
+  Person {
     id: member.id,
-    name: database.state().names.get(member.id) else "",  // It may have just been withdrawn.
+    name: db.names.get(member.id) else "",  // It may have just been withdrawn.
     email: member.name,
     role: roles.with_rank(member.role),
     is_invited: member.invited,
     is_disabled: member.disabled,
     may_change: member.id != staff.id,
-  })
+  }
 }
 
 // Adds someone, and mails them a link. Until they've used it, inviting them again sends a new one.

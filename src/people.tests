@@ -1,6 +1,6 @@
-import test_tabs { open_tab }
-import server/scenarios { TestClient, anonymous, checkpoint }
-import ./account { mailed_code, signed_in }
+import test_tabs { css }
+import server/scenarios { TestClient, anonymous, becomes_true, checkpoint }
+import ./account { joined, mailed_code, signed_in }
 import ./main { play }
 import ./people
 import ./reset
@@ -15,8 +15,8 @@ pub fn invited(name: Str, role: Role = :customer) -> (TestClient, Text) {
 }
 
 fn id_of(staff: TestClient, name: Str) -> Text {
-  everyone = staff.send(Server.people.list())
-  copy (everyone.first_where(it => it.email == "{name}@example.com") else panic("not listed")).id
+  found = staff.send(Server.people.list(Query { search: "{name}@" })).rows
+  copy (found.first_where(it => it.email == "{name}@example.com") else panic("not listed")).id
 }
 
 pub fn disable(quilter: TestClient, name: Str, is_disabled: Bool = true) {
@@ -34,12 +34,12 @@ test "the quilter invites a partner, demotes them, and disables them" with scena
     anonymous().send(Server.reset.set_password(mailed_code("ann", since), "a-password"))
 
     ann = signed_in("ann")
-    expect ann.send(Server.people.list()).size == 2
+    expect ann.send(Server.people.list(Query {})).total == 2
     office.click("Make ann@example.com a customer")
     office.click("Change their role")
-    expect ann.send(Server.people.list()) fails e and e.kind is :forbidden
+    expect ann.send(Server.people.list(Query {})) fails e and e.kind is :forbidden
     office.click("Disable ann@example.com")
-    expect ann.send(Server.people.list()) fails e and e.kind is :signed_out
+    expect ann.send(Server.people.list(Query {})) fails e and e.kind is :signed_out
   })
 }
 
@@ -57,7 +57,29 @@ test "a quilter can disable another, even the first, but not themselves" with sc
   play(() => {
     ((ann, ann_id), first) = (invited("ann", :quilter), signed_in("quilter"))
     ann.send(Server.people.set_disabled(id_of(ann, "quilter"), true))
-    expect first.send(Server.people.list()) fails e and e.kind is :signed_out
+    expect first.send(Server.people.list(Query {})) fails e and e.kind is :signed_out
     expect ann.send(Server.people.set_disabled(ann_id, true)) fails e and e.kind is :forbidden
+  })
+}
+
+test "the quilter pages, sorts and searches through everyone" with scenarios, test_tabs {
+  play(() => {
+    for i in 1..=26 { _ = joined("junk{i}") }
+    tab = signed_in("quilter").open_tab("/people")
+    names = css("tbody td:first-child")
+    expect tab.is_visible("1–25 of 27")
+    expect tab.texts(names) == List.filled_by(25, i => "junk{i + 1}")
+    tab.click("Next page")
+    expect tab.texts(names) == ["junk26", "The quilter"]
+    tab.click("Disable junk26@example.com")
+    expect tab.is_visible("Enable junk26@example.com") and tab.is_visible("26–27 of 27")
+
+    for (sort, second) in [("-name", "junk26"), ("-email", "junk26"), ("-role", "junk1")] {
+      tab.visit("/people?sort={sort}")
+      expect tab.texts(names)[..2] == ["The quilter", second]
+    }
+
+    tab.type("Search", "customer 26@")
+    expect becomes_true(2s, () => tab.texts(names) == ["junk26"])
   })
 }

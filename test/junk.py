@@ -62,6 +62,10 @@ def add_junk(number):
         stranger.add(**JUNK)
 
 
+def titles(page):
+    return [quilt["details"]["title"] for quilt in page["rows"]]
+
+
 def play():
     quilter, ann = Person(), joined("ann")
     quilter.call("account/sign_in", email="quilter@example.com", password="a-password")
@@ -77,8 +81,27 @@ def play():
     assert [it["quilt"]["id"] for it in quilter.load("workroom/overview")["queue"]] == [rings]
     assert quilter.load("risks/endangered") == []
     assert quilter.load("weeks/list", page=0)["due_dates"] == [DUE]
-    quilter.load("workroom/all_quilts")
-    quilter.load("people/list")
+
+    junk_count = ACCOUNTS * 250
+    for pile in ["choosing_date", "ready", "unread"]:
+        assert quilter.load("workroom/waiting", pile=pile, page=1)["total"] == 0
+    last = quilter.load("workroom/waiting", pile="to_estimate", page=junk_count // 10 + 1)
+    assert last["total"] == junk_count + 1 and titles(last) == ["Wedding star"]
+    assert titles(quilter.load("workroom/all_quilts", query={}))[0] == "Wedding star"
+    found = quilter.load("workroom/all_quilts", query={"search": "Wedding star"})
+    assert titles(found) == ["Wedding star"]
+    for sort in ["title", "-customer,title", "status", "wanted", "due"]:
+        query = {"sort": sort, "page": junk_count // 25}
+        assert quilter.load("workroom/all_quilts", query=query)["total"] == junk_count + 2
+    assert quilter.load("people/list", query={})["total"] == ACCOUNTS + 3
+
+    strangers = quilter.call("people/list", query={"search": "junk", "page_size": 1000})["rows"]
+    for stranger in strangers:
+        quilter.call("people/set_disabled", id=stranger["id"], is_disabled=True)
+    assert titles(quilter.load("workroom/waiting", pile="to_estimate", page=1)) == ["Wedding star"]
+    assert quilter.load("workroom/all_quilts", query={})["total"] == junk_count + 2
+    quilter.call("people/set_disabled", id=strangers[0]["id"], is_disabled=False)
+    assert quilter.load("workroom/waiting", pile="to_estimate", page=1)["total"] == 251
 
 
 settings = {

@@ -1,5 +1,5 @@
 // The quilter's list of accounts. For a customer the query is refused, and they get the error page.
-import extra/data_table { DataTable }
+import extra/data_table { DataTable, Query }
 import widgets/dialog
 import widgets/toasts
 import ../../src/people { Person }
@@ -8,15 +8,37 @@ import ./layout { Field, Shell }
 
 const quilters_power = "A quilter sees every quilt, and can demote or disable you."
 
-view PeopleScreen() at "/people" in Shell {
-  live everyone = await Server.people.list()
+view PeopleScreen(
+  edit search: Text = "",
+  edit sort: Text = "",
+  edit page: Int = 1,
+  edit page_size: Int = 25,
+) at "/people" in Shell {
+  live query = Query { search: @search, sort: @sort, page: @page, page_size: @page_size }
+  live found = await Server.people.list(Query {
+    search: @search,
+    sort: @sort,
+    page: @page,
+    page_size: @page_size,
+  })
+
   live columns = [
     data_table.column("name", "Name"),
     data_table.column("email", "Email"),
     data_table.column("role", "Role"),
     data_table.actions_column("Actions", width: 320),
   ]
-  live table = data_table.table(@everyone, person => person.id, @columns, default_sort: "name")
+  live table = data_table.table(
+    @found.rows,
+    person => person.id,
+    @columns,
+    @query,
+    default_sort: "name",
+    server_total: @found.total,
+    is_loading: @found.query != @query,
+    server_sorts: @columns.size,
+    on.query: (@search, _, @sort, @page, @page_size) = value.parts(),
+  )
 
   <title>"People"</title>
   <h1>"People"</h1>
