@@ -69,6 +69,12 @@ pub fn own_quilts(db: State, user: User) -> List<Quilt> {
 }
 
 pub fn quilts(db: State, staff: Staff, ids: [Text]) -> List<Quilt> {
+  claim if staff.role >= 5 and ids.all(id => db.jobs.row(id) is not none) { succeeds }
+  claim if succeeds { result.size == ids.size }
+  claim if succeeds {
+    every i, it in result { it.id == ids[i] and db.jobs.row(it.id) == it.job }
+  }
+
   ids.map(id => quilt(db, User.of_staff(staff), id))
 }
 

@@ -37,6 +37,14 @@ export query overview(staff: Staff, db: State, now: Now) -> Overview {
     every it in result.queue { it.quilt.is_true_to(db, now) }
   }
 
+  // Whatever else customers have added, she's sent every promise.
+  claim if staff.role >= 5 { succeeds }
+  claim if succeeds {
+    every id: Text {
+      if db.jobs.row(id)?.due() is not none { result.queue.any(it => it.quilt.id == id) }
+    }
+  }
+
   schedule = planning.schedule(db, now)
   ids = schedule.promises.map(promise => copy promise.quilt_id)
   quilts = summary.of_all(db, now, access.quilts(db, staff, ids))
@@ -87,7 +95,7 @@ fn planned_day(calendar: Calendar, planned: [Stretch], days_on: Int) -> PlannedD
 }
 
 fn queued(promise: Promise, quilts: [Summary], planned: [Stretch]) -> Queued {
-  claim quilts.has(result.quilt)
+  claim quilts.has(result.quilt) and result.quilt.id == promise.quilt_id
 
   own = planned.filter(it => it.quilt_id == promise.quilt_id)
   days = own.map(it => Date.from_day_number(it.day))
