@@ -7,7 +7,7 @@ import ../share/quilt { Block, Color, Details }
 import ./account { joined }
 import ./history
 import ./offers { accepting }
-import ./quilts { march }
+import ./quilts { described, march }
 import ./studio { Settings }
 import ./weeks { set_week, working_quilter }
 import ./work { estimate_as, finish_as, log_as }
@@ -69,6 +69,10 @@ test "no screen is wider than a phone" with scenarios, test_tabs {
   set_time_limit(3m)
   play(() => {
     Busy { quilter, customer, quilt_ids } = busy_studio()
+    eve = joined("eve")
+    junk = eve.send(Server.quilts.add(described("W".repeat(80)), march(20)))
+    eve.send(Server.history.write(junk, "Junk"))
+
     quilt: Text = "/quilts/{quilt_ids[0]}"
     screens: [(TestClient, List<Text>)] = [
       (quilter, ["/workroom", "/quilts", quilt, "/hours", "/people", "/studio"]),

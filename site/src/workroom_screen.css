@@ -1,3 +1,4 @@
+.unread a { overflow-wrap: anywhere }
 .stats dd { font-size: clamp(1.35rem, 4vw, 2rem) }
 
 .coming-days { display: grid; grid-template-columns: repeat(7, minmax(0, 1fr)); gap: .5rem; padding: 0; list-style: none }

@@ -79,11 +79,11 @@ view FirstSteps() {
 }
 
 view Unread(quilts: ServerPage<Summary>, edit page: Int) {
-  <div class="alert primary">
+  <div class="alert primary unread">
     <Icon name={icons.message_circle}/>
     <div>
       if quilts.total > quilts.rows.size {
-        <b>"{quilts.total.with_commas()} quilts have a new message"</b>
+        <p><b>"{quilts.total.with_commas()} quilts have a new message"</b></p>
       }
       for quilt in quilts.rows {
         <p><a href="/quilts/{quilt.id}">"{quilt.customer} wrote about {quilt.details.title}"</a></p>
