@@ -57,7 +57,7 @@ view AllQuilts(
   live rows = List.filled_by(@quilts.size, i => Row(i, @quilts[i]))
   live statuses = Status.all.map(status => FilterOption { value: status.name, label: status.label })
   live columns = [
-    data_table.column("title", "Quilt"),
+    data_table.column("title", "Quilt", cell_class: "wrap"),
     data_table.column("customer", "Customer"),
     data_table.column("status", "Status", options: @statuses),
     data_table.column("wanted", "Asked for"),
