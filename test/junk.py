@@ -1,7 +1,7 @@
 #!/usr/bin/env python3
 # Has 70 strangers add 250 of the largest quilts each to the built server, and then opens each of
 # the quilter's screens. Only the built server shows the time and memory that this takes.
-import concurrent.futures, datetime, http.client, json, os, re, subprocess, time
+import concurrent.futures, datetime, http.client, json, os, re, subprocess, tempfile, time
 
 ACCOUNTS, PORT = 70, int(os.environ["PORT"])
 DUE = str(datetime.date.today() + datetime.timedelta(days=14))
@@ -111,11 +111,14 @@ settings = {
     "SMTP": "log",
 }
 
-with open("server.log", "w") as log:
-    server = subprocess.Popen(os.environ["PROGRAM"], env=os.environ | settings, stdout=log, stderr=log)
-try:
-    logged("listening on")
-    play()
-finally:
-    server.terminate()
-    server.wait()
+program = os.path.abspath(os.environ["PROGRAM"])
+with tempfile.TemporaryDirectory() as folder:
+    os.chdir(folder)
+    with open("server.log", "w") as log:
+        server = subprocess.Popen(program, env=os.environ | settings, stdout=log, stderr=log)
+    try:
+        logged("listening on")
+        play()
+    finally:
+        server.terminate()
+        server.wait()
