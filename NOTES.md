@@ -1,7 +1,7 @@
 # Notes
 
 ## Open questions
-There are none.
+- **What should happen when junk fills the server's memory?** Nothing is deleted, and the largest quilt takes about 9 KB. Once the store has three quarters of the memory, Stet refuses any change that adds data, even the quilter's. Today the only way out is more memory.
 
 ## Rules that always hold
 There are two kinds of people. A **customer** sees their own quilts and the studio's details. The **quilter** sees every quilt, and runs the studio. A visitor can only sign in or join.
@@ -11,6 +11,7 @@ There are two kinds of people. A **customer** sees their own quilts and the stud
 - The date that's offered is the earliest that fits, on or after the one that was asked for.
 - Only a quilt's own customer can accept a date for it or move that date. Nothing that the quilter does moves one.
 - A promise is flagged whenever the work that's due by its date is more than the hours that are left until then, whatever the cause. So if two quilts are due on one day, and there's only time for one, both are flagged.
+- Whatever customers add, the quilter can open her workroom and see every promise and every flag. The plan, the promises and the risks are always whole.
 - Customers never see each other's jobs. All that one can learn of the rest is which dates fit, and whether their own promise is at risk. That may tell them when the studio is busy.
 - Only the quilter sets her hours, estimates a job, logs work, or says that a quilt is finished.
 - A customer can change a description only until the estimate, and withdraw a quilt only while it has no work logged on it.
@@ -36,5 +37,8 @@ There are two kinds of people. A **customer** sees their own quilts and the stud
 - A flag shows at once. On the hour, from 10:00 to 19:00 at the studio, it's also put in the quilt's history and mailed, once for each spell of risk. So is the news that the date is safe again.
 - The quilter gets no mail about quilts. A customer's message waits in her workroom until she replies or dismisses it, with that message on her screen.
 - Anyone can join as a customer. The quilter can invite people, disable them, or make a partner a quilter, and quilters share one calendar. A disabled customer's promises stand.
+- A disabled customer's quilts and messages leave the workroom, except for quilts that hold a promise. So a finished quilt leaves too. They stay in All quilts, and come back if she enables the account.
+- The workroom shows its messages, and each list of waiting quilts, ten at a time, and says how many there are in all. The waiting quilts have the oldest first.
+- All quilts and People show a page at a time, and searching, sorting and filtering cover every row. A search finds a date as "Mar 5, 2027" or 2027-03-05, whatever the browser's language.
 - A customer can do 250 things in a row, counting each new quilt, message, request, acceptance and withdrawal. The next is refused until the quilter does something that goes in the history of one of their quilts, such as estimating or replying.
 - A quilter can't add a quilt, for herself or for a customer. She makes room for her own sewing by entering fewer hours.

@@ -22,7 +22,7 @@ These are proved of what the server answers:
 - **The calendar.** Each of the next 730 days has the hours that she entered for it, or else her usual ones. Today has what's left after the work that's logged for it, but no more than 4 hours from 20:00, 3 from 21:00, 2 from 22:00 and 1 from 23:00. Saving one week's hours, or putting it back to her usual ones, changes its seven days and no others. Saving her usual hours and what the day and the time are in her time zone are only tested.
 - **Offers.** A quilt with no date is offered the earliest that fits from the one that was asked for, and the earliest of all if that's sooner. One that has a date is offered the earliest from the one that was asked for, if that's nearer than theirs, or if they've asked for a later one or theirs is at risk. If nothing has changed meanwhile, accepting an offer succeeds, and saves that date, unless the customer has reached the limit below.
 - **Refusals.** Whether or not a quilt holds a date, a day on the calendar only fails to fit if that would leave it short of hours, make another promise short or shorter, or put it ahead of one that shares its day and is short. Today's hours aren't counted there.
-- **Flags.** A promise is endangered when the work that's due by its date is more than the hours until then. A quilt is sent with a flag just if it's endangered, on its own page, in its customer's list and in the quilter's tables. The customer's list misses none of their quilts. The quilter's list of risks has every endangered promise and no other, and her preview of a week's hours has just those that would be on that list once she saved them. That the page shows it before she saves is only tested.
+- **Flags.** A promise is endangered when the work that's due by its date is more than the hours until then. A quilt is sent with a flag just if it's endangered, on its own page, in its customer's list and in the quilter's tables. The customer's list misses none of their quilts, and the workroom's table of promises misses no promise. The quilter's list of risks has every endangered promise and no other, and her preview of a week's hours has just those that would be on that list once she saved them. That the page shows it before she saves is only tested.
 - **Privacy.** Whatever other customers' names, jobs, descriptions, histories and logged work are, a customer gets the same replies and the same refusals, apart from which dates fit their quilts and whether their own promises are at risk. So they can still tell how busy the studio is. Their changes copy nothing of another's into their own rows. That covers the eleven calls in src/privacy.stet, which are all of a customer's but adding a quilt and those for joining, signing in and passwords. It says nothing of how long a reply takes.
 - A quilt's description and history can only be read through one function, which opens them just for its customer and the quilter.
 
@@ -34,13 +34,15 @@ These are only tested:
 - That no route at all tells a customer about another. The tests find each export by themselves, play scenes with and without a secret, and compare every reply. The secrets are a name, an address, a new quilt, a description, an estimate, a date, a message, logged work, a risk, a finish and a return. One more scene watches an open page and the mail.
 - That changes take effect one at a time when people act at once, and last through a crash. The gate races three customers and a change of hours 1,000 times, against a plain model.
 - That the sums agree with a quilter who works through the quilts an hour at a time, with ties, overdue quilts and dates that move.
-- That the quilter's tables miss no quilt, that logged hours come off an estimate, and that returning a top gives its reason.
+- That the quilter's screens still open when strangers have added junk. test/junk.py, which needs Python, gives the built server 17,500 of the largest quilts.
+- That her other lists miss no quilt and no person, with their pages, searches and orders, and that a disabled customer's quilts leave the workroom.
+- That logged hours come off an estimate, and that returning a top gives its reason.
 - That a customer's message waits until the quilter has seen it, and that mail which was held up is still true when it's sent.
 - The page, the day-by-day plan, the hourly warnings and the mail.
 
 ## Finding your way
 - src/schedule.stet decides which dates fit and what's at risk, and src/booking.stet gives a quilt its date. Start there.
-- src/state.stet has the saved data and names its rules, src/rules.stet spells them out, src/access.stet says who may see what, and src/allowance.stet limits what one customer can add. src/privacy.stet has only proofs.
+- src/state.stet has the saved data and names its rules, src/rules.stet spells them out, src/access.stet says who may see what, src/allowance.stet limits what one customer can add, and src/paging.stet picks a page out of a long list. src/privacy.stet has only proofs.
 - Most other files in src/ export what the screens in site/src/ call. share/ has what both sides use.
 
 The page uses Stet's look, data tables, dialogs, toasts, combobox and icons. It leaves out these parts:
@@ -57,3 +59,5 @@ For a hosting service, run `stet release --verify --target x86_64-linux-gnu` and
 - DATA is the folder that it saves in, which has to be on a disk that lasts. After the first start, set DATA_THERE=1, so that it won't start empty if that disk is missing. Back it up with `out/backup --from FOLDER --to NEW_FOLDER`, and never with cp.
 - ADMIN_EMAIL and ADMIN_PASSWORD add the quilter. Use an address that's hers, since its mail can reset the password. If no quilter can sign in, a new address adds another.
 - SMTP is the mail relay's HOST:PORT, and SMTP_LOGIN is user:password@HOST if it needs a login. MAIL_FROM is the sender's address, and SITE_URL is where a mail's links lead. Without mail, nobody can join.
+
+The plan, the promises and the risks take no longer when there's junk, but her other lists look at every quilt. With 500,000 junk quilts, the workroom and All quilts each loaded in under half a second, and a search took two. At that size, the last pages in order of title got 507, so she would have to reverse the order to see those.

@@ -1,5 +1,5 @@
 // Limits what one customer can add to the store. Anyone can join and nothing is deleted, so without
-// this a stranger could make the quilter's screens too large to load.
+// this a stranger could make a quilt's history too large to load.
 //
 // Whatever a customer adds, even a quilt, puts an entry in a history. Those are counted here for
 // every change, so a mutation needs no test of its own.
