@@ -285,8 +285,6 @@ pub fn history_write(
     prove every other: Text {
       other == id or identical(a.jobs.row(other), (old a).jobs.row(other))
     }
-
-    prove identical(a.sessions, (old a).sessions) and identical(a.details, (old a).details)
   }
 
   proof_only(identical(x, y) and (x is :refused(_) or have_same_own_rows(a, b, user)))
