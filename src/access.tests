@@ -1,6 +1,7 @@
 import calls { Edit, Seen }
 import json
 import test_tabs
+import extra/data_table { Query }
 import server/access_test { Customer }
 import server/scenarios { TestClient, anonymous, becomes_true, checkpoint, wait }
 import server/two_worlds
@@ -41,6 +42,9 @@ test "only the quilter can tell what a customer's email address is" with scenari
     )
 
     pry(bo, shown(bo, stars))
+    invitee = copy quilter.send(Server.people.list(Query { search: "Ann" })).rows[0]
+    withdrawal = Server.people.withdraw(copy invitee.id)
+    expect [bo, anonymous()].map(it => it.post_call(withdrawal).status()) == [403, 401]
   })
 }
 
