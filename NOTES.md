@@ -1,16 +1,19 @@
 # Notes
 
 ## Open questions
-- **What should happen when junk fills the server's memory?** Nothing is deleted, and the largest quilt takes about 9 KB. Once the store has three quarters of the memory, Stet refuses any change that adds data, even the quilter's. Today the only way out is more memory.
+- **May a quilt move ahead of a promise that shares its date, when there isn't time for both?** The hours that the other is short by wouldn't grow, so the ticket's test alone would allow it. But it would then surely be the other that's late, and with no drop-off days the move has always been refused. So it's refused with them too, unless it takes no hour that the other needs.
 
 ## Rules that always hold
 There are two kinds of people. A **customer** sees their own quilts and the studio's details. The **quilter** sees every quilt, and runs the studio. A visitor can only sign in or join.
 
-- Accepting a date never makes another promised quilt late, or an endangered one any later, even when two customers accept at once.
-- A date is only promised if the quilt itself, and each promise that it goes ahead of, can be finished in time without any of today's hours.
+- Accepting a date or a new drop-off day never makes another promised quilt late, or an endangered one any later, unless that one is on hold. That's so even when two customers accept at once.
+- A date is only promised if the quilt itself would be on time, and no other promise would become short, or shorter, both with today's hours and without them.
+- Until a top that has a drop-off day is checked in, no offer, flag, preview or plan gives it an hour on or before that day, and it can't be worked on or finished.
+- A late top costs only its own customer. Neither its absence nor its check-in makes another promise short, or shorter.
 - The date that's offered is the earliest that fits, on or after the one that was asked for.
 - Only a quilt's own customer can accept a date for it or move that date. Nothing that the quilter does moves one.
-- A promise is flagged whenever the work that's due by its date is more than the hours that are left until then, whatever the cause. So if two quilts are due on one day, and there's only time for one, both are flagged.
+- Only its customer changes a drop-off day, and only until the check-in. Only the quilter checks a top in, and that can't be undone.
+- Each day, she's taken to work on whatever is due soonest among the tops that she has. A promise that isn't on hold is flagged whenever it wouldn't be done in time, going last among those that share its date, whatever the cause. It's then short by the work that's due by that date and still undone. So if she has two quilts that are due on one day, and there's only time for one, both are flagged.
 - Whatever customers add, the quilter can open her workroom and see every promise and every flag. The plan, the promises and the risks are always whole.
 - Customers never see each other's jobs. All that one can learn of the rest is which dates fit, and whether their own promise is at risk. That may tell them when the studio is busy.
 - Only the quilter sets her hours, estimates a job, logs work, or says that a quilt is finished.
@@ -22,19 +25,28 @@ There are two kinds of people. A **customer** sees their own quilts and the stud
 - Until 20:00, the hours that she hasn't logged today count in full. From then they count for no more than the time until midnight, rounded up: 4 from 20:00, 3 from 21:00, 2 from 22:00 and 1 from 23:00. Flags, previews and the plan all follow that.
 - She enters hours for each day of a week, to a tenth of an hour. A week that she hasn't entered has her usual hours, which start at none.
 - A date can be asked for from tomorrow until two years ahead.
-- The quilter estimates a top once she has it, and there's no offer without an estimate.
+- A drop-off day is optional, and can only be named as a quilt is added. It's from today on, and before the date that's asked for, so asking for a date on or before it is refused too.
+- The quilter estimates a top once she has it, or from its description if it has a drop-off day. There's no offer without an estimate.
 - If a date that's sooner than the one they asked for fits too, the customer can take that instead.
-- A promise that's at risk holds up every rush before it, however far off it is. If its customer doesn't answer or is disabled, she can only add hours or return the top.
+- A promise that's at risk holds up only the rushes that would make it shorter. With no drop-off days, that's every rush before it, however far off it is. If its customer doesn't answer or is disabled, she can only add hours or return the top.
 - An offer holds no time. Whoever accepts first gets it, and the other is told the new earliest date.
 - A customer who has a promise can ask for another date, and keeps the old one until they accept the new.
+- A customer asks for another drop-off day together with a date. With no promise, the new day counts at once. A promised quilt is offered the earliest date that fits with that day, from the one asked for, even if that's the date that it holds, and keeps both old days until they accept.
+- That request ends if its day passes, if the top is checked in, or if they ask for the drop-off day that they hold. The date that they asked for with it stays the one that's asked for.
+- A top is late from the midnight after its drop-off day until it's checked in or has a new day. Both sides see "Top is late" in place of any risk, and it gets no offer unless its customer has asked for a new day.
+- A late top's promise is on hold. It shows its date, and stays in the workroom's table and totals, but the plan and all offers and flags leave it out.
+- When she checks a late top in, its date stands if it fits as a new one would have to. Otherwise the promise ends, and its customer is mailed and offered dates afresh. She's told which before she confirms, and is stopped if that has changed meanwhile.
+- Checking in a top that isn't late never ends its promise. An early top takes its turn by due date from then on, so if it's short of hours, that can flag a promise behind it.
+- The workroom lists every promised top that's still to come, by drop-off day, so late ones are first.
 - The quilter can always cut her hours or raise an estimate, since the app has to know the truth.
 - A promised quilt is offered a nearer date if one opens up that its customer had asked for. It's only offered a later one if they ask for that, or theirs is at risk.
 - An overdue quilt stays first in line, and stays flagged, until it's finished or its customer moves its date.
-- The quilter can drop a promise only by returning the top, with a reason that its customer is shown. That can't be undone, and nor can finishing a quilt.
+- Apart from a late check-in, the quilter can drop a promise only by returning the top, even one that hasn't come, with a reason that its customer is shown. That can't be undone, and nor can finishing a quilt.
 - Logged hours come off the estimate, and can't use it all up unless the quilt is being finished. She can log any day from the one on which the quilt was added until today, and remove any session until the quilt is finished.
 - She can finish a quilt with blank hours. That logs no work, so its day isn't looked at.
-- A customer is mailed when an estimate lets them choose a date, when the quilter writes, and when their quilt is finished or returned. The mail has only a subject and a link. If it's held up until it's no longer true, it isn't sent.
-- A flag shows at once. On the hour, from 10:00 to 19:00 at the studio, it's also put in the quilt's history and mailed, once for each spell of risk. So is the news that the date is safe again.
+- A customer is mailed when a quilt with no date gets an estimate, even if its top is late, when the quilter writes, and when their quilt is finished or returned. The mail has only a subject and a link. If it's held up until it's no longer true, it isn't sent.
+- A flag shows at once. On the hour, from 10:00 to 19:00 at the studio, it's also put in the quilt's history and mailed, once for each spell of risk. So is the news that the date is safe again. Neither is sent while a promise is on hold.
+- At those same hours, a promised top that's late is put in its history and mailed, once for each drop-off day that's missed. A late top with no promise gets neither, and nor does a request that lapses.
 - The quilter gets no mail about quilts. A customer's message waits in her workroom until she replies or dismisses it, with that message on her screen.
 - Anyone can join as a customer. The quilter can invite people, disable them, or make a partner a quilter, and quilters share one calendar. A disabled customer's promises stand.
 - A disabled customer's quilts and messages leave the workroom, except for quilts that hold a promise. So a finished quilt leaves too. They stay in All quilts, and come back if she enables the account.

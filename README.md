@@ -61,3 +61,5 @@ For a hosting service, run `stet release --verify --target x86_64-linux-gnu` and
 - SMTP is the mail relay's HOST:PORT, and SMTP_LOGIN is user:password@HOST if it needs a login. MAIL_FROM is the sender's address, and SITE_URL is where a mail's links lead. Without mail, nobody can join.
 
 The plan, the promises and the risks take no longer when there's junk, but her other lists look at every quilt. With 500,000 junk quilts, the workroom and All quilts each loaded in under half a second, and a search took two. At that size, the last pages in order of title got 507, so she would have to reverse the order to see those.
+
+Nothing is deleted, and the largest quilt takes about 9 KB. Once the store has three quarters of the server's memory, Stet refuses any change that adds data, even the quilter's. If junk fills it that far, the remedy is to give the server more memory.
