@@ -4,7 +4,7 @@ import calls { Edit }
 import concurrency_check { Call, Timing }
 import tasks
 import server/scenarios
-import ../share/hours { DayHours }
+import ../share/hours { DayHours, Hours }
 import ./account { joined }
 import ./main { play }
 import ./offers { accepting }

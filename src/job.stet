@@ -1,8 +1,8 @@
 // A job is a quilt as the schedule sees it. What the quilt is, and what's said about it, are kept
 // apart in private tables.
 import time { Date }
-import ../share/hours { Hours, JobHours, SessionHours }
-import ./schedule { Day, Promise, Request }
+import ../share/hours { JobHours, SessionHours }
+import ./schedule { Promise, Request }
 
 pub type Stage =
   | requested
@@ -45,9 +45,5 @@ pub fn Job.promise(self, id: Str) -> Promise? {
 
 // Returns none unless the job can be given a date.
 pub fn Job.request(self, id: Str) -> Request? {
-  Request { quilt_id: id, hours_left: try @hours_left(), held: @promise(id)?.due }
-}
-
-pub spec fn Job.work_due_by(self, day: Day) -> Hours {
-  if @stage is :promised(due, hours_left) and due.day_number() <= day { hours_left } else { 0 }
+  Request { quilt_id: id, hours_left: try @hours_left(), held: @promise(id) }
 }

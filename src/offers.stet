@@ -73,7 +73,7 @@ pub fn for_job(db: State, now: Moment, id: Str, job: Job) -> Offers {
   prove is_earliest(asked, db, now, id, job.wanted.day_number())
   prove is_earliest(soonest, db, now, id, db.today(now).day_number())
   if job.due() is some(due) {
-    is_at_risk = planning.schedule(db, now).shortfall(due.day_number()) > 0
+    is_at_risk = request.held is some(held) and planning.schedule(db, now).is_at_risk(held)
     proof booking.a_held_date_that_fits_is_safe(db.jobs, others.calendar, id, due)
     is_useful = asked is some(offer) and is_worth_moving(job.wanted, due, offer.date, is_at_risk)
     return Offers { asked: if is_useful { asked } else { none } }
@@ -85,14 +85,14 @@ pub fn for_job(db: State, now: Moment, id: Str, job: Job) -> Offers {
 fn earliest(others: Schedule, request: Request, from: Date) -> Offer? {
   claim result?.date.day_number() == others.earliest_fit(request, from.day_number())
   claim if result is some(offer) {
-    offer.quilt_id == request.quilt_id and offer.replaces?.day_number() == request.held
+    offer.quilt_id == request.quilt_id and offer.replaces?.day_number() == request.held?.due
   }
 
   day = try others.earliest_fit(request, from.day_number())
   Offer {
     quilt_id: request.quilt_id,
     date: Date.from_day_number(day),
-    replaces: request.held.map(held => Date.from_day_number(held)),
+    replaces: request.held.map(held => Date.from_day_number(held.due)),
   }
 }
 

@@ -2,8 +2,9 @@
 import time { Date }
 import ../share/dates
 import ../share/hours { DayHours, Hours }
+import ./backlog { arriving, lacking, work_from }
 import ./job { Job }
-import ./schedule { Calendar, Day, Promise, Schedule, total_due }
+import ./schedule { Calendar, Day, Promise, Schedule }
 import ./state { Jobs, State }
 
 // What the quilter has entered for that date's week, or else her usual hours for that weekday.
@@ -79,15 +80,15 @@ pub fn promises(jobs: Jobs, without: Str? = none) -> List<Promise> {
     if without != some(id) and jobs.row(id)?.promise(id) is some(promise) { result.has(promise) }
   }
 
-  claim every day: Day {
-    total_due(result, day) == work_due(jobs.entries(), without, day)
+  claim every today: Day, due: Day, day: Day {
+    arriving(result, today, due, day) == work_arriving(jobs.entries(), without, today, due, day)
   }
 
   var found = List<Promise>()
   rows = promised_rows(jobs)
   for done, (id, job) in rows {
-    invariant every day: Day {
-      total_due(found, day) == work_due(rows[..done], without, day)
+    invariant every today: Day, due: Day, day: Day {
+      arriving(found, today, due, day) == work_arriving(rows[..done], without, today, due, day)
     }
 
     invariant every (earlier_id, earlier) in rows[..done] {
@@ -115,17 +116,26 @@ pub fn promised_rows(jobs: Jobs) -> List<(Text, Job)> {
   rows
 }
 
-pub spec fn work_due(rows: [(Text, Job)], without: Str?, day: Day) -> Hours {
-  rows.sum(row => if without == some(row.0) { 0 } else { row.1.work_due_by(day) })
+// The work that's due by `due`, and that she can first start on `day`.
+pub spec fn work_arriving(
+  rows: [(Text, Job)],
+  without: Str?,
+  today: Day,
+  due: Day,
+  day: Day,
+) -> Hours {
+  rows.sum(row => {
+    if without == some(row.0) { 0 } else { work_from(row.1.promise(row.0), today, due, day) }
+  })
 }
 
-// How many more hours it would take to finish all that's promised by `day`.
-pub spec fn shortfall(jobs: Jobs, calendar: Calendar, day: Day) -> Hours {
-  max(0, work_due(jobs.entries(), none, day) - calendar.hours_until(day))
+// The hours that the quilt is short of, or 0 if it has no promise.
+pub spec fn shortfall(jobs: Jobs, calendar: Calendar, with_today: Bool, id: Str) -> Hours {
+  promise = jobs.contents().get(id)?.promise(id) else return 0
+  lacking(promises(jobs), calendar, with_today, promise)
 }
 
-// The quilt has a date, and the work that's due by then is more than the hours until then.
+// The quilt has a promise, and wouldn't be done in time.
 pub spec fn is_endangered(db: State, now: Moment, id: Str) -> Bool {
-  db.jobs.contents().get(id)?.due() is some(due)
-    and shortfall(db.jobs, calendar(db, now), due.day_number()) > 0
+  shortfall(db.jobs, calendar(db, now), true, id) > 0
 }

@@ -10,7 +10,7 @@ import ./schedule { Promise }
 import ./state { State }
 import ./weeks
 
-// `shortfall` is how many more hours it would take to finish all that's due by then.
+// `shortfall` is the work that's due by then and would still be undone.
 pub data Endangered { key id: Text, title: Text, customer: Text, due: Date, shortfall: Hours }
 
 // The list has every endangered promise and no other, with its date and the hours that it lacks.
@@ -23,8 +23,7 @@ spec fn lists_the_endangered(list: [Endangered], db: State, now: Moment) -> Bool
 
   is_complete and every it in list {
     db.jobs.row(it.id)?.due() == it.due
-      and it.shortfall
-        == planning.shortfall(db.jobs, planning.calendar(db, now), it.due.day_number())
+      and it.shortfall == planning.shortfall(db.jobs, planning.calendar(db, now), true, it.id)
       and it.shortfall > 0
   }
 }
@@ -64,7 +63,7 @@ fn find_endangered(db: State, staff: Staff, now: Moment) -> List<Endangered> {
   schedule = planning.schedule(db, now)
   at_risk = schedule.at_risk()
   prove every promise in at_risk {
-    schedule.promises.has(promise) and schedule.shortfall(promise.due) > 0
+    schedule.promises.has(promise) and schedule.shortfall(promise) > 0
   }
 
   prove every promise in at_risk {
@@ -77,7 +76,7 @@ fn find_endangered(db: State, staff: Staff, now: Moment) -> List<Endangered> {
     }
   }
 
-  at_risk.map(promise => endangered_quilt(db, staff, promise, schedule.shortfall(promise.due)))
+  at_risk.map(promise => endangered_quilt(db, staff, promise, schedule.shortfall(promise)))
 }
 
 fn endangered_quilt(db: State, staff: Staff, promise: Promise, shortfall: Hours) -> Endangered {

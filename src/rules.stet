@@ -1,10 +1,9 @@
 // What each of the rules in `State.rules` tests. Each compares the saved data before a change with
 // the data after it.
-import time { Date }
 import ./booking
 import ./job { Stage }
 import ./planning
-import ./schedule { Calendar, Schedule, total_due }
+import ./schedule { Calendar, Day, Schedule }
 import ./state { Jobs, State }
 
 pub fn sets_only_own_name(before: State, after: State, user_id: Str) -> Bool {
@@ -120,37 +119,49 @@ pub fn new_dates_harm_nobody(before: State, after: State, now: Moment) -> Bool {
   after.jobs.all_changes(before.jobs, (id, old_job, new_job) => {
     due = new_job?.due() else return true
     old_job?.due() == due
-      or harms_nobody(before.jobs, after.jobs, planning.calendar(before, now), id)
+      or harms_nobody(before.jobs, after.jobs, planning.calendar(before, now), true, id)
   })
 }
 
 // This compares the whole schedule before and after, and doesn't ask `fits`, so that it would catch
 // a mistake there.
-fn harms_nobody(before: Jobs, after: Jobs, calendar: Calendar, dated_id: Str) -> Bool {
-  claim result == booking.is_harmless(before, after, calendar, dated_id)
+fn harms_nobody(
+  before: Jobs,
+  after: Jobs,
+  calendar: Calendar,
+  with_today: Bool,
+  dated_id: Str,
+) -> Bool {
+  claim result == booking.is_harmless(before, after, calendar, with_today, dated_id)
 
   old_schedule = Schedule { calendar, promises: planning.promises(before) }
   new_schedule = Schedule { calendar, promises: planning.promises(after) }
   new_schedule.promises.all(promise => {
-    allowed = if promise.quilt_id == dated_id { 0 } else { old_schedule.shortfall(promise.due) }
-    new_schedule.shortfall(promise.due) <= allowed
+    short = new_schedule.shortfall(promise, with_today: with_today)
+    short == 0
+      or promise.quilt_id != dated_id
+        and short <= old_schedule.shortfall(promise, with_today: with_today)
   })
 }
 
 pub fn new_dates_have_room(before: State, after: State, now: Moment) -> Bool {
-  after.jobs.all_changes(before.jobs, (_, old_job, new_job) => {
+  after.jobs.all_changes(before.jobs, (id, old_job, new_job) => {
     due = new_job?.due() else return true
-    old_job?.due() == due
-      or has_room(after.jobs, planning.calendar(before, now), old_job?.due(), due)
+    if old_job?.due() == due { return true }
+    calendar = planning.calendar(before, now)
+    harms_nobody(before.jobs, after.jobs, calendar, false, id)
+      and has_room(after.jobs, calendar, id, old_job?.promise(id)?.due, due.day_number())
   })
 }
 
-fn has_room(after: Jobs, calendar: Calendar, held: Date?, due: Date) -> Bool {
-  claim result == booking.passes_only_with_room(after, calendar, held, due)
+fn has_room(after: Jobs, calendar: Calendar, dated_id: Str, held: Day?, due: Day) -> Bool {
+  claim result == booking.passes_only_with_room(after, calendar, dated_id, held, due)
 
-  promises = planning.promises(after)
-  promises.all(promise => {
-    not booking.is_passed(promise, held, due)
-      or total_due(promises, promise.due) <= calendar.hours_after_today(promise.due)
+  all = Schedule { calendar, promises: planning.promises(after) }
+  others = Schedule { calendar, promises: planning.promises(after, without: dated_id) }
+  others.promises.all(promise => {
+    if not booking.is_passed(promise, held, due) { return true }
+    short = all.shortfall(promise, with_today: false)
+    short == 0 or short <= others.shortfall(promise, with_today: false)
   })
 }

@@ -151,7 +151,7 @@ test "a new date can be kept, and makes no other quilt late" {
 }
 
 const room_rule: Text =
-  "a new date needs none of today's hours, and goes ahead of no promise that's short of hours"
+  "a new date needs none of today's hours, nor any that a promise behind it needs"
 
 test "a new date needs none of today's hours" {
   expect objection("ann", db => set_stage(edit db, "rings", :promised(march(4), 12))) is none

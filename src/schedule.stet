@@ -1,57 +1,82 @@
 // Decides which dates fit, and which promises are at risk.
 //
-// The quilter works in order of due date. So a promise is kept if all the work that's due by its
-// day is no more than the hours that she has until then, and everything here compares those two.
+// The quilter works on whatever is due soonest among the tops that she has. backlog.stet says how
+// short of hours that leaves a promise, and everything here asks it.
 import time
 import ../share/hours { DayHours, Hours, JobHours }
+import ./backlog { joined, lacking }
 
 // A date, as its `day_number`.
 pub type Day = Int
 
-pub data Promise { quilt_id: Text, due: Day, hours_left: JobHours }
+// `drop_off` is the day by which its top will come, or none if she has it.
+pub data Promise {
+  quilt_id: Text,
+  due: Day,
+  hours_left: JobHours,
+  drop_off: time.DayNumber? = none,
+}
 
 // `later_days` has the quilter's hours for tomorrow, and for each day after it.
 pub data Calendar { today: time.DayNumber, left_today: DayHours, later_days: List<DayHours> }
 
 pub data Schedule { calendar: Calendar, promises: List<Promise> }
 
-// A quilt that's looking for a date. `held` is the one that it has been promised already, if any.
-pub data Request { quilt_id: Text, hours_left: JobHours, held: Day? = none }
+// A quilt that's looking for a date. `held` is the promise that it would give up, if any.
+pub data Request {
+  quilt_id: Text,
+  hours_left: JobHours,
+  drop_off: time.DayNumber? = none,
+  held: Promise? = none,
+}
+
+// The first day on which she can work on it.
+pub fn Promise.first_day(self, today: Day) -> Day {
+  if @drop_off is some(day) { max(today, day + 1) } else { today }
+}
+
+pub fn Request.promised_for(self, due: Day) -> Promise {
+  Promise { quilt_id: @quilt_id, due, hours_left: @hours_left, drop_off: @drop_off }
+}
 
 pub fn Calendar.last_day(self) -> Day { @today + @later_days.size }
 
+pub fn Calendar.hours_on(self, day: Day, with_today: Bool = true) -> DayHours {
+  if day == @today and with_today { return @left_today }
+  if @today < day <= @last_day() { @later_days[day - @today - 1] } else { 0 }
+}
+
 // The hours from tomorrow through `day`.
-pub fn Calendar.hours_after_today(self, day: Day) -> Hours {
-  @later_days[..day.clamp(@today, @last_day()) - @today].sum(hours => hours)
+pub spec fn Calendar.hours_after_today(self, day: Day) -> Hours {
+  @later_days[..max(0, min(day - @today, @later_days.size))].sum(hours => hours)
 }
 
-// The hours from now through `day`. There are none for a day that has passed.
-pub fn Calendar.hours_until(self, day: Day) -> Hours {
-  if day < @today { 0 } else { @left_today + @hours_after_today(day) }
-}
-
-pub fn total_due(promises: [Promise], day: Day) -> Hours {
+pub spec fn total_due(promises: [Promise], day: Day) -> Hours {
   promises.sum(promise => if promise.due <= day { promise.hours_left } else { 0 })
 }
 
-fn Schedule.work_due_by(self, day: Day) -> Hours { total_due(@promises, day) }
+// How many hours one of its promises is short of, or 0 if it will be done in time.
+pub fn Schedule.shortfall(self, promise: Promise, with_today: Bool = true) -> Hours {
+  claim result == lacking(@promises, @calendar, with_today, promise)
 
-// How many more hours it would take to keep every promise that's due by `day`.
-pub fn Schedule.shortfall(self, day: Day) -> Hours {
-  max(0, @work_due_by(day) - @calendar.hours_until(day))
+  backlog.shortfall(@promises, none, @calendar, with_today, promise)
 }
 
 pub fn Schedule.is_at_risk(self, promise: Promise) -> Bool {
-  // The other claims here share their sums with the code, so this one spells them out afresh.
+  claim result == (lacking(@promises, @calendar, true, promise) > 0)
+
+  // When she has every top, that's a matter of two sums.
   spec work = @promises.filter(it => it.due <= promise.due).sum(it => it.hours_left)
   spec days = min(promise.due - @calendar.today, @calendar.later_days.size)
-  claim if days < 0 {
-    result == (work > 0)
-  } else {
-    result == (work > @calendar.left_today + @calendar.later_days[..days].sum(hours => hours))
+  claim if promise.drop_off is none and @promises.all(it => it.drop_off is none) {
+    if days < 0 {
+      result == (work > 0)
+    } else {
+      result == (work > @calendar.left_today + @calendar.later_days[..days].sum(hours => hours))
+    }
   }
 
-  @shortfall(promise.due) > 0
+  @shortfall(promise) > 0
 }
 
 // Every promise that's at risk, with the soonest first.
@@ -65,22 +90,28 @@ pub fn Schedule.at_risk(self) -> List<Promise> {
 // These are asked of a schedule that has only the other quilts' promises.
 
 // Today's hours are left out, since there's no telling how much of today is left.
-fn Schedule.has_room(self, hours: JobHours, by: Day) -> Bool {
-  @work_due_by(by) + hours <= @calendar.hours_after_today(by)
+fn Schedule.has_room(self, request: Request, by: Day) -> Bool {
+  own = request.promised_for(by)
+  backlog.shortfall(@promises, own, @calendar, false, own) == 0
 }
 
-// Whether `promise` can't afford to have the quilt put ahead of it. One that's behind the date that
-// the quilt holds is waiting for it already, and loses nothing.
+// Whether `promise` would become short, or shorter, if the quilt were put ahead of it. Any date up
+// to its own comes to the same. One that's behind the date that the quilt holds is waiting for it
+// already, but one that shares that date isn't.
 fn Schedule.must_stay_ahead(self, promise: Promise, request: Request) -> Bool {
-  is_behind_already = request.held is some(held) and held < promise.due
-  not is_behind_already and not @has_room(request.hours_left, promise.due)
+  ahead = request.promised_for(promise.due)
+  waited_for = if request.held is some(held) and held.due < promise.due { some(held) } else { none }
+  [false, true].any(with_today => {
+    short = backlog.shortfall(@promises, ahead, @calendar, with_today, promise)
+    short > 0 and short > backlog.shortfall(@promises, waited_for, @calendar, with_today, promise)
+  })
 }
 
 pub fn Schedule.fits(self, request: Request, day: Day) -> Bool {
   claim never panics
 
   @calendar.today < day <= @calendar.last_day()
-    and @has_room(request.hours_left, day)
+    and @has_room(request, day)
     and @promises.all(promise => promise.due < day or not @must_stay_ahead(promise, request))
 }
 
@@ -102,7 +133,7 @@ pub fn Schedule.earliest_fit(self, request: Request, wanted: Day) -> Day? {
   }
 
   for day in first..=@calendar.last_day() {
-    if @has_room(request.hours_left, day) { return day }
+    if @has_room(request, day) { return day }
   }
 
   none
@@ -110,61 +141,63 @@ pub fn Schedule.earliest_fit(self, request: Request, wanted: Day) -> Day? {
 
 // ## What's proved about a date that fits
 
-// The hours that are lacking by day `by`, if the quilt joins the others with that `due` date.
-spec fn Schedule.shortfall_with(self, request: Request, due: Day?, by: Day) -> Hours {
-  own = if due is some(day) and day <= by { request.hours_left } else { 0 }
-  max(0, @work_due_by(by) + own - @calendar.hours_until(by))
+// The hours that `promise` is short of, if the quilt joins the others with the promise `own`.
+pub spec fn Schedule.shortfall_with(
+  self,
+  own: Promise?,
+  with_today: Bool,
+  promise: Promise,
+) -> Hours {
+  lacking(joined(@promises, own), @calendar, with_today, promise)
+}
+
+// What it means for a date to fit, both with today's hours and without them.
+pub spec fn Schedule.is_harmless(self, request: Request, day: Day) -> Bool {
+  own = request.promised_for(day)
+  every with_today: Bool {
+    is_on_time = @shortfall_with(own, with_today, own) == 0
+    makes_none_shorter = every other in @promises {
+      @shortfall_with(own, with_today, other) <= @shortfall_with(request.held, with_today, other)
+    }
+
+    // If there isn't time for all that's due on the day that it holds, going first would make it
+    // the others who are late, though their shortfall wouldn't show that.
+    jumps_no_tie = every other in @promises {
+      if request.held?.due == other.due and day <= other.due {
+        @shortfall_with(own, with_today, other) <= @shortfall_with(none, with_today, other)
+      }
+    }
+
+    is_on_time and makes_none_shorter and jumps_no_tie
+  }
 }
 
 pub proof fn a_date_that_fits_harms_nobody(others: Schedule, request: Request, day: Day) {
   require others.fits(request, day)
-
-  // The quilt itself will be on time.
-  claim others.shortfall_with(request, day, day) == 0
-
-  // No other promise becomes late, and one that's short of hours already gets no shorter.
-  claim every promise in others.promises {
-    others.shortfall_with(request, day, promise.due)
-      <= others.shortfall_with(request, request.held, promise.due)
-  }
-}
-
-// A new quilt is only refused a date if it, or a promise that it would go ahead of, would then be
-// short of hours. That's with none of today's.
-pub proof fn a_harmless_date_fits(others: Schedule, request: Request, day: Day) {
-  require request.held is none and others.calendar.left_today == 0
-  require others.calendar.today < day <= others.calendar.last_day()
-  require others.shortfall_with(request, day, day) == 0
-  require every promise in others.promises {
-    promise.due < day or others.shortfall_with(request, day, promise.due) == 0
-  }
-
-  claim others.fits(request, day)
-}
-
-// As `shortfall_with`, if she does no more work today.
-spec fn Schedule.shortfall_from_tomorrow(self, request: Request, due: Day?, by: Day) -> Hours {
-  own = if due is some(day) and day <= by { request.hours_left } else { 0 }
-  max(0, @work_due_by(by) + own - @calendar.hours_after_today(by))
+  claim others.is_harmless(request, day)
 }
 
 // For any quilt, whether or not it holds a date, and whatever is left of today.
 pub proof fn a_date_is_only_refused_for_harm(others: Schedule, request: Request, day: Day) {
   require others.calendar.today < day <= others.calendar.last_day()
+  claim others.fits(request, day) == others.is_harmless(request, day)
+}
 
-  spec is_on_time = others.shortfall_from_tomorrow(request, day, day) == 0
-  spec makes_none_shorter = every promise in others.promises {
-    others.shortfall_from_tomorrow(request, day, promise.due)
-      <= others.shortfall_from_tomorrow(request, request.held, promise.due)
-  }
+// When she has every top, a date fits if there are hours from tomorrow for all that's due by then,
+// and by each promise that it goes ahead of.
+pub proof fn with_no_drop_offs_sums_decide(others: Schedule, request: Request, day: Day) {
+  require others.calendar.today < day <= others.calendar.last_day()
+  require request.drop_off is none and others.promises.all(it => it.drop_off is none)
+  require if request.held is some(held) { held == request.promised_for(held.due) }
 
-  // If there isn't time for all that's due on the day that it holds, going first would make it the
-  // others who are late, though the sums wouldn't show that.
-  spec jumps_no_tie = every promise in others.promises {
-    if request.held == promise.due and day < promise.due {
-      others.shortfall_from_tomorrow(request, day, promise.due) == 0
-    }
-  }
+  claim others.fits(request, day)
+    == (others.sums_allow(request, day) and every other in others.promises {
+      if day <= other.due <= (request.held?.due else other.due) {
+        others.sums_allow(request, other.due)
+      }
+    })
+}
 
-  claim others.fits(request, day) == (is_on_time and makes_none_shorter and jumps_no_tie)
+spec fn Schedule.sums_allow(self, request: Request, by: Day) -> Bool {
+  total_due(@promises, by) + request.hours_left <= @calendar.hours_after_today(by)
 }

@@ -1,3 +1,5 @@
+import random
+
 // Today is day 0, and there are four hours on each of the next ten days.
 fn steady(promises: List<Promise>, left_today: DayHours = 0) -> Schedule {
   Schedule { calendar: Calendar { today: 0, left_today, later_days: List.filled(10, 4) }, promises }
@@ -8,7 +10,11 @@ fn promised(due: Day, hours_left: JobHours) -> Promise {
 }
 
 fn asking(hours_left: JobHours, held: Day? = none) -> Request {
-  Request { quilt_id: "new", hours_left, held }
+  Request {
+    quilt_id: "new",
+    hours_left,
+    held: held.map(due => Promise { quilt_id: "new", due, hours_left }),
+  }
 }
 
 test "the wanted day is offered if it fits, and otherwise the first that does" {
@@ -39,7 +45,7 @@ test "today's hours can save a promise, but aren't offered" {
 
 test "an overdue quilt is at risk, and still takes its hours" {
   booked = steady([promised(-1, 6)], left_today: 8)
-  expect booked.shortfall(-1) == 6
+  expect booked.shortfall(booked.promises[0]) == 6
   expect booked.earliest_fit(asking(4), 1) == 3
 }
 
@@ -152,5 +158,104 @@ fn can_move(days: [Few], others: List<Promise>, hours: JobHours, held: Day?, day
   (after, finished) = (hours_taken(moved), stitch(days, moved))
   every i in 0..others.size {
     finished[i + 1] <= others[i].due or after[i + 1] <= before[i]
+  }
+}
+
+// ## Tops that are still to come
+
+fn coming(drop_off: time.DayNumber, due: Day, hours_left: JobHours) -> Promise {
+  Promise { ..promised(due, hours_left), drop_off }
+}
+
+test "a top gets hours only from the day after its drop-off day" {
+  expect steady([], left_today: 8).earliest_fit(Request { ..asking(8), drop_off: 4 }, 1) == 6
+  expect steady([]).earliest_fit(Request { ..asking(0.1), drop_off: 10 }, 1) is none
+  booked = steady([coming(0, 1, 5)], left_today: 8)
+  expect booked.shortfall(booked.promises[0]) == 1
+}
+
+test "a promise that waits for its top holds up only the rushes that would make it shorter" {
+  booked = steady([coming(4, 6, 12), promised(6, 4)])
+  expect booked.promises.map(it => booked.shortfall(it)) == [4, 0]
+  expect booked.earliest_fit(asking(12), 1) == 3
+  expect booked.earliest_fit(asking(12.1), 1) == 8
+}
+
+test "a promise can't jump a tie for the hours that a top is waiting for" {
+  others = steady([coming(1, 3, 8)])
+  expect others.earliest_fit(asking(4, held: 3), 1) == 1
+  expect others.earliest_fit(asking(8, held: 3), 1) == 4
+}
+
+// Plays out each hour, with `promises[asked]` last among those that share its date. Returns the
+// hours that it's short of. `days` starts today.
+fn played_shortfall(days: [Few], promises: [Promise], asked: Int) -> Int {
+  due = promises[asked].due
+  var left = promises.map(it => it.hours_left.units / 10)
+  for day, hours in days {
+    if day > due { break }
+    for _ in 0..hours {
+      at_hand = List
+        .filled_by(promises.size, i => i)
+        .filter(i => { left[i] > 0 and day > (promises[i].drop_off else -1) })
+
+      if at_hand.min_by(i => (promises[i].due, i == asked)) is some(next) { left[next] -= 1 }
+    }
+  }
+
+  if left[asked] == 0 { return 0 }
+  List.filled_by(left.size, i => if promises[i].due <= due { left[i] } else { 0 }).sum()
+}
+
+fn played_fit(days: [Few], others: List<Promise>, request: Request, day: Day) -> Bool {
+  after = others + [Promise { ..promised(day, request.hours_left), drop_off: request.drop_off }]
+  before = if request.held is some(held) { others + [held] } else { copy others }
+  for today in [days[0], 0] {
+    var hours: List<Few> = [today]
+    hours.extend(days[1..])
+    if played_shortfall(hours, after, others.size) > 0 { return false }
+    for i, other in others {
+      short = played_shortfall(hours, after, i)
+      if short > played_shortfall(hours, before, i) { return false }
+      is_jumped = request.held?.due == other.due and day < other.due
+      if is_jumped and short > played_shortfall(hours, others, i) { return false }
+    }
+  }
+
+  true
+}
+
+// Draws overdue quilts too. A top is still to come only if its day is from today, and before `due`.
+fn drawn_promise(drawn: Drawn, drop_off: Few) -> Promise {
+  promise = promised(drawn.due - 1, Hours.units(drawn.hours * 10 + 10))
+  if 1 <= drop_off <= promise.due { Promise { ..promise, drop_off: drop_off - 1 } } else { promise }
+}
+
+test "with drop-off days, flags and offers agree with playing out each hour" (seed: u32) {
+  // The generator's own values are too often at the ends of their ranges to make a close call.
+  var rng = random.new(seed)
+  for _ in 0..10 {
+    days: List<Few> = List.filled_by(7, _ => rng.below(7))
+    drawn = List.filled_by(1 + rng.below(5), _ => {
+      drawn_promise(Drawn { due: rng.below(7), hours: rng.below(7) }, rng.below(6))
+    })
+
+    (moving, promises) = (drawn[0], drawn[1..].map(it => copy it))
+    later_days: List<DayHours> = days[1..].map(hours => Hours.units(hours * 10))
+    calendar = Calendar { today: 0, left_today: Hours.units(days[0] * 10), later_days }
+    others = Schedule { calendar, promises }
+    for i, promise in promises {
+      expect others.shortfall(promise).units == played_shortfall(days, promises, i) * 10
+    }
+
+    drop_off: time.DayNumber? = if rng.below(3) == 0 { none } else { rng.below(5) }
+    for held in [none, some(moving)] {
+      request = Request { ..asking(moving.hours_left), drop_off, held }
+      works = [1, 2, 3, 4, 5, 6].filter(day => played_fit(days, promises, request, day))
+      for day in -1..=7 {
+        expect others.fits(request, day) == works.has(day)
+        expect others.earliest_fit(request, day) == works.first_where(it => it >= day)
+      }
+    }
   }
 }

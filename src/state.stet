@@ -167,7 +167,7 @@ pub State is saved_state.Stored {
     proved require kept_promises
 
     kept_order = tx.keeps_rule(
-      "a new date needs none of today's hours, and goes ahead of no promise that's short of hours",
+      "a new date needs none of today's hours, nor any that a promise behind it needs",
       rules.new_dates_have_room(before, after, tx.now),
     )
     proved require kept_order

@@ -14,10 +14,10 @@ pub fn update(edit db: State, edit tx: Tx) {
 
   schedule = planning.schedule(db, tx.now)
   for (id, warned_of) in db.warnings.all().to_list() {
-    due = db.jobs.get(id)?.due()
-    if due != warned_of {
+    job = db.jobs.get(id)
+    if job?.due() != warned_of {
       db.warnings.remove(id)
-    } else if schedule.shortfall(warned_of.day_number()) == 0 {
+    } else if job?.promise(id) is some(promise) and not schedule.is_at_risk(promise) {
       db.warnings.remove(id)
       history.record(edit db, edit tx, id, :back_on_track)
     }
