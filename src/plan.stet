@@ -11,23 +11,33 @@ pub fn in_order(schedule: Schedule) -> List<Promise> {
   schedule.promises.sorted_by(promise => (promise.due, promise.hours_left.units))
 }
 
-// Work that the calendar has no room for is left out.
+// Each quilt takes the first hours that those ahead of it have left, once its top is in. Work that
+// the calendar has no room for is left out.
 pub fn stretches(schedule: Schedule) -> List<Stretch> {
-  calendar = schedule.calendar
-  var planned = List<Stretch>(), days_on = 0, free: Hours = calendar.left_today
-  for promise in in_order(schedule) {
-    var needed: Hours = promise.hours_left
-    while needed > 0 {
-      if free == 0 {
-        free = calendar.later_days.get(days_on) else return planned
-        days_on += 1
-        continue
-      }
+  // No quilt gets an hour on or before its drop-off day.
+  claim every stretch in result {
+    any promise in schedule.promises {
+      promise.quilt_id == stretch.quilt_id
+        and if promise.drop_off is some(day) { stretch.day > day }
+    }
+  }
 
-      hours = min(free, needed)
-      planned.push(Stretch { quilt_id: promise.quilt_id, day: calendar.today + days_on, hours })
-      free -= hours
+  today = schedule.calendar.today
+  var free = List.filled_by(schedule.calendar.later_days.size + 1, days_on => {
+    schedule.calendar.hours_on(today + days_on)
+  })
+
+  var planned = List<Stretch>(), full_days = 0
+  for promise in in_order(schedule) {
+    while full_days < free.size and free[full_days] == 0 { full_days += 1 }
+    var needed: Hours = promise.hours_left
+    for days_on in max(full_days, promise.first_day(today) - today)..free.size {
+      hours = min(free[days_on], needed)
+      if hours == 0 { continue }
+      planned.push(Stretch { quilt_id: promise.quilt_id, day: today + days_on, hours })
+      free[days_on] -= hours
       needed -= hours
+      if needed == 0 { break }
     }
   }
 

@@ -1,3 +1,4 @@
+import time
 import ../share/hours { DayHours }
 import ./schedule { Calendar }
 
@@ -12,6 +13,26 @@ test "quilts take the hours in order of due date, and skip days off" {
 
   expect stretches(schedule).map(it => "{it.quilt_id} {it.day} {it.hours}")
     == ["sooner 10 1.5", "sooner 12 1.5", "later 12 2.5", "later 13 4.0"]
+}
+
+test "she works on a later quilt until the top that's due sooner comes" {
+  schedule = Schedule {
+    calendar: Calendar { today: 10, left_today: 2, later_days: [4, 4, 4, 4] },
+    promises: [
+      Promise { quilt_id: "later", due: 14, hours_left: 9 },
+      Promise { quilt_id: "sooner", due: 13, hours_left: 6, drop_off: 11 },
+      Promise { quilt_id: "beyond", due: 16, hours_left: 1, drop_off: 15 },
+    ],
+  }
+
+  expect stretches(schedule).map(it => "{it.quilt_id} {it.day} {it.hours}") == [
+    "sooner 12 4.0",
+    "sooner 13 2.0",
+    "later 10 2.0",
+    "later 11 4.0",
+    "later 13 2.0",
+    "later 14 1.0",
+  ]
 }
 
 type Few = Int where 0 <= it <= 5
@@ -37,5 +58,41 @@ test "a promise is flagged just when the plan has work that's due by its day lef
     })
 
     expect schedule.is_at_risk(promise) == is_undone
+  }
+}
+
+test "with drop-off days, the plan is late only for flagged quilts, and by the hours in the flag" (
+  days: [Few; 6],
+  drawn: [(Few, Few, Few); 4],
+) {
+  hours: List<DayHours> = days.map(it => Hours.units(it * 10))
+  schedule = Schedule {
+    calendar: Calendar { today: 1, left_today: hours[0], later_days: hours[1..] },
+    promises: List.filled_by(4, i => {
+      (last, size, day) = drawn[i]
+      drop_off: time.DayNumber? = if 1 <= day <= last { day } else { none }
+      Promise { quilt_id: "{i}", due: last + 1, hours_left: Hours.units(size * 10 + 5), drop_off }
+    }),
+  }
+
+  planned = stretches(schedule)
+  for i, day_hours in hours {
+    expect planned.filter(it => it.day == i + 1).sum(it => it.hours) <= day_hours
+  }
+
+  for promise in schedule.promises {
+    own = planned.filter(it => it.quilt_id == promise.quilt_id)
+    expect own.all(it => it.day > (promise.drop_off else 0))
+    if not schedule.is_at_risk(promise) {
+      expect own.filter(it => it.day <= promise.due).sum(it => it.hours) == promise.hours_left
+      continue
+    }
+
+    undone = schedule.promises.filter(other => other.due <= promise.due).sum(other => {
+      done = planned.filter(it => it.quilt_id == other.quilt_id and it.day <= promise.due)
+      other.hours_left - done.sum(it => it.hours)
+    })
+
+    expect schedule.shortfall(promise) == undone
   }
 }
