@@ -21,3 +21,5 @@ pub type Event =
   | sent_back(reason: Message)
   | customer_wrote(text: Message)
   | quilter_wrote(text: Message)
+  | added_ahead(wanted: Date, drop_off: Date)
+  | checked_in

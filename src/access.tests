@@ -13,6 +13,7 @@ import ./offers { accepting, promised }
 import ./people { invited }
 import ./quilts { described, march, shown }
 import ./summary { Summary }
+import ./tops { CheckIn, booked_ahead }
 import ./weeks { set_week, working_quilter }
 import ./work { estimated, finish_as, log_as }
 
@@ -63,6 +64,7 @@ fn pry(customer: TestClient, quilt: Summary) {
     Server.work.unlog(seen, "a-session"),
     Server.work.finish(seen, march(1), 1),
     Server.work.hand_over(seen),
+    Server.tops.check_in(Seen.of(CheckIn { quilt_id: quilt.id })),
   ]
 
   cut: Edit<Week> = Edit.of([4, 4, 4, 4, 4, 0, 0], week_off)
@@ -199,6 +201,7 @@ fn set_up_users(name: Str) -> Customer {
   (leaver, leaver_id) = invited("left-{name}", :quilter)
   _ = user.send(Server.quilts.add(described("{name}'s new top"), march(20)))
   _ = promised(quilter, user, "{name}'s quilt", 4, 26)
+  _ = booked_ahead(quilter, user, "{name}'s coming top", 1, drop_off: 22, due: 26)
   done = promised(quilter, user, "{name}'s finished quilt", 4, 26)
   quilter.send(Server.work.finish(Seen.of(shown(quilter, done)), march(1), 1))
   Customer {
@@ -209,6 +212,7 @@ fn set_up_users(name: Str) -> Customer {
       "/_calls/history/reply",
       "/_calls/people/*",
       "/_calls/risks/*",
+      "/_calls/tops/*",
       "/_calls/weeks/*",
       "/_calls/work/*",
       "/_calls/workroom/*",

@@ -18,6 +18,9 @@ pub data Job {
   wanted: Date,
   stage: Stage = :requested,
   has_unread_message: Bool = false,
+
+  // The day by which its top will come, if its customer named one, until the top is checked in.
+  drop_off: Date? = none,
 }
 
 // A stretch of the quilter's work on one job.
@@ -25,6 +28,11 @@ pub data Session { day: Date, hours: SessionHours }
 
 // Whether there's still quilting to be done.
 pub fn Job.is_open(self) -> Bool { @stage is not (:finished | :collected | :withdrawn) }
+
+// The drop-off day, for as long as the quilter is waiting for the top.
+pub fn Job.awaited_on(self) -> Date? {
+  if @is_open() { @drop_off } else { none }
+}
 
 pub fn Job.hours_left(self) -> JobHours? {
   match @stage {
@@ -40,10 +48,15 @@ pub fn Job.due(self) -> Date? {
 
 pub fn Job.promise(self, id: Str) -> Promise? {
   :promised(due, hours_left) = @stage else return none
-  Promise { quilt_id: id, due: due.day_number(), hours_left }
+  Promise { quilt_id: id, due: due.day_number(), hours_left, drop_off: @drop_off?.day_number() }
 }
 
 // Returns none unless the job can be given a date.
 pub fn Job.request(self, id: Str) -> Request? {
-  Request { quilt_id: id, hours_left: try @hours_left(), held: @promise(id) }
+  Request {
+    quilt_id: id,
+    hours_left: try @hours_left(),
+    drop_off: @drop_off?.day_number(),
+    held: @promise(id),
+  }
 }

@@ -110,6 +110,10 @@ export mutation ask_for(user: User, edit db: State, edit tx: Tx, id: Text, wante
   job = access.own_quilt(db, user, id).job
   if not job.is_open() { fail calls.invalid("This quilt isn't waiting for a date.") }
   quilts.check_wanted(wanted, db.today(tx.now))
+  if job.drop_off is some(day) and wanted <= day {
+    fail calls.invalid("Choose a date after your drop-off day.", field: "wanted")
+  }
+
   db.jobs.put(id, Job { ..job, wanted })
   history.record(edit db, edit tx, id, :asked_for(wanted))
 }

@@ -5,6 +5,7 @@ import time { Date }
 import server/backend { After, Now, Tx, User }
 import server/private_rows { Private }
 import ../share/dates
+import ../share/events { Event }
 import ../share/hours { Hours }
 import ../share/quilt { Details }
 import ./access { Quilt }
@@ -57,19 +58,32 @@ fn is_unstarted(db: State, quilt: Quilt) -> Bool {
 }
 
 // The id is random, since one from `tx.new_id()` would let a customer count the others' quilts.
-export mutation add(user: User, details: Details, wanted: Date) -> After<NewQuilt, Text> {
+export mutation add(
+  user: User,
+  details: Details,
+  wanted: Date,
+  drop_off: Date? = none,
+) -> After<NewQuilt, Text> {
   access.check_is_customer(user)
-  After(NewQuilt { id: codec.hex(Random.bytes(16)), details, wanted })
+  After(NewQuilt { id: codec.hex(Random.bytes(16)), details, wanted, drop_off })
 }
 
-data NewQuilt { id: Text, details: Details, wanted: Date }
+data NewQuilt { id: Text, details: Details, wanted: Date, drop_off: Date? }
 
 NewQuilt is backend.Change {
   fn save(self, _user: User, edit db: State, edit tx: Tx) -> Text {
     check_wanted(@wanted, db.today(tx.now))
-    db.jobs.insert(@id, Job { customer_id: tx.user_id, requested_at: tx.now, wanted: @wanted })
+    if @drop_off is some(day) { check_drop_off(day, @wanted, db.today(tx.now)) }
+    db.jobs.insert(@id, Job {
+      customer_id: tx.user_id,
+      requested_at: tx.now,
+      wanted: @wanted,
+      drop_off: @drop_off,
+    })
+
     db.details.insert(@id, Private(tx.user_id, Description { details: @details }))
-    history.record(edit db, edit tx, @id, :added(@wanted))
+    event: Event = if @drop_off is some(day) { :added_ahead(@wanted, day) } else { :added(@wanted) }
+    history.record(edit db, edit tx, @id, event)
     @id
   }
 }
@@ -104,5 +118,15 @@ pub fn check_wanted(wanted: Date, today: Date) {
 
   if wanted > dates.last_to_ask_for(today) {
     fail calls.invalid("Choose a date within the next two years.", field: "wanted")
+  }
+}
+
+pub fn check_drop_off(drop_off: Date, wanted: Date, today: Date) {
+  if drop_off < today {
+    fail calls.invalid("Choose a day from today on.", field: "drop_off")
+  }
+
+  if drop_off >= wanted {
+    fail calls.invalid("Choose a day before the date that you need it.", field: "drop_off")
   }
 }

@@ -13,7 +13,7 @@ import ./work { estimate_as, estimated, log_as }
 import ./workroom { every_quilt }
 
 // Each as in "Rings 4.0", with the hours that it's short of.
-fn flags(quilter: TestClient) -> List<Text> {
+pub fn flags(quilter: TestClient) -> List<Text> {
   quilter.send(Server.risks.endangered()).map(it => "{it.title} {it.shortfall}")
 }
 

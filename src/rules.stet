@@ -72,7 +72,7 @@ pub fn leaves_warnings_alone(before: State, after: State) -> Bool {
 
 pub fn history_has_each_step(before: State, after: State) -> Bool {
   after.jobs.all_changes(before.jobs, (id, old_job, new_job) => {
-    old_job?.stage == new_job?.stage
+    (old_job?.stage == new_job?.stage and old_job?.drop_off == new_job?.drop_off)
       or after.history.count_under(id) > before.history.count_under(id)
   })
 }
@@ -113,6 +113,27 @@ pub fn sets_only_own_dates(before: State, after: State, user_id: Str) -> Bool {
     due = new_job?.due() else return true
     old_job?.due() == due or old_job?.customer_id == user_id
   })
+}
+
+pub fn tops_come_in_order(before: State, after: State, user_id: Str, is_quilter: Bool) -> Bool {
+  after.jobs.all_changes(before.jobs, (_, old_job, new_job) => {
+    (some(was), some(job)) = (old_job, new_job) else return true
+    match (was.drop_off, job.drop_off) {
+      (none, day) => day is none
+      (some(_), none) => is_quilter
+      (some(from), some(to)) => from == to or was.customer_id == user_id
+    }
+  })
+}
+
+pub fn works_only_on_tops_at_hand(before: State, after: State) -> Bool {
+  after.sessions.all_changes(before.sessions, (key, _, session) => {
+    session is none or before.jobs.get(key.0)?.drop_off is none
+  })
+    and after.jobs.all_changes(before.jobs, (_, old_job, new_job) => {
+      is_finish = new_job?.stage == some(:finished) and old_job?.stage != some(:finished)
+      not is_finish or old_job?.drop_off is none
+    })
 }
 
 pub fn new_dates_harm_nobody(before: State, after: State, now: Moment) -> Bool {

@@ -1,5 +1,6 @@
 // These tests break each rule on purpose. The mutations never do, so nothing else would notice if
 // one were weakened or removed.
+import time { Date }
 import server/private_rows { Private }
 import server/saved_state
 import ../share/hours { week_off }
@@ -214,5 +215,42 @@ test "a customer adds only so much before the quilter answers" {
 
 test "a quilt's history has each of its steps" {
   expect objection("quilter", db => db.jobs.put("rings", at_stage("ann", :withdrawn)))
+    == "a quilt's history has each of its steps"
+}
+
+// ## Tops that are still to come
+
+fn set_drop_off(edit db: State, id: Str, drop_off: Date?) {
+  job = db.jobs.get(id) else panic("it's in the sample")
+  put_job(edit db, id, Job { ..job, drop_off })
+}
+
+// The top for Rings comes on that day of March.
+fn awaiting_rings(day: Int) -> State {
+  var sample = sample_state()
+  set_drop_off(edit sample, "rings", march(day))
+  sample
+}
+
+test "only its customer moves a drop-off day, and only the quilter checks a top in, for good" {
+  rule = "only its customer moves a drop-off day, and only the quilter checks a top in, for good"
+  before = awaiting_rings(2)
+  expect objection_from(before, "quilter", db => set_drop_off(edit db, "rings", none)) is none
+  expect objection_from(before, "ann", db => set_drop_off(edit db, "rings", none)) == rule
+  expect objection_from(before, "ann", db => set_drop_off(edit db, "rings", march(1))) is none
+  expect objection_from(before, "quilter", db => set_drop_off(edit db, "rings", march(1))) == rule
+  expect objection(each("ann", "quilter"), db => set_drop_off(edit db, "rings", march(1))) == rule
+}
+
+test "a quilt isn't worked on or finished until its top is checked in" {
+  rule = "a quilt isn't worked on or finished until its top is checked in"
+  (before, session) = (awaiting_rings(2), Session { day: march(1), hours: 2 })
+  expect objection_from(before, "quilter", db => db.sessions.put(("rings", "1"), session)) == rule
+  expect objection_from(before, "quilter", db => set_stage(edit db, "rings", :finished)) == rule
+}
+
+test "a quilt's history has its check-in" {
+  checked_in = at_stage("ann", :promised(march(5), 12))
+  expect objection_from(awaiting_rings(2), "quilter", db => db.jobs.put("rings", checked_in))
     == "a quilt's history has each of its steps"
 }

@@ -160,6 +160,12 @@ pub State is saved_state.Stored {
     )
     proved require kept_dates
 
+    kept_tops = tx.keeps_rule(
+      "only its customer moves a drop-off day, and only the quilter checks a top in, for good",
+      rules.tops_come_in_order(before, after, user_id, is_quilter),
+    )
+    proved require kept_tops
+
     kept_promises = tx.keeps_rule(
       "a new date can be kept, and makes no other quilt late",
       rules.new_dates_harm_nobody(before, after, tx.now),
@@ -195,6 +201,12 @@ pub State is saved_state.Stored {
       rules.logs_only_on_possible_days(before, after, tx.now),
     )
     proved require kept_work_days
+
+    kept_awaited_tops = tx.keeps_rule(
+      "a quilt isn't worked on or finished until its top is checked in",
+      rules.works_only_on_tops_at_hand(before, after),
+    )
+    proved require kept_awaited_tops
 
     kept_history = tx.keeps_rule(
       "a quilt's history is only added to",

@@ -20,6 +20,7 @@ pub data Summary {
   status: Status,
   wanted: Date,
   due: Date?,
+  drop_off: Date?,
   is_at_risk: Bool,
   hours_done: Hours,
   hours_left: JobHours?,
@@ -59,6 +60,7 @@ pub spec fn Summary.is_made_from(self, db: State, quilt: Quilt) -> Bool {
     and @details == quilt.details
     and @status == status_of(job, @hours_done)
     and @wanted == job.wanted
+    and @drop_off == job.awaited_on()
     and @hours_done == db.sessions_of(quilt.id).sum(row => row.1.hours)
     and @hours_left == job.hours_left()
     and @has_unread_message == job.has_unread_message
@@ -74,6 +76,7 @@ fn within(db: State, schedule: Schedule, quilt: Quilt) -> Summary {
     status: status_of(quilt.job, hours_done),
     wanted: quilt.job.wanted,
     due: quilt.job.due(),
+    drop_off: quilt.job.awaited_on(),
     is_at_risk: quilt.job.promise(quilt.id) is some(promise) and schedule.is_at_risk(promise),
     hours_done,
     hours_left: quilt.job.hours_left(),

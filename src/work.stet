@@ -40,6 +40,7 @@ export mutation log(
 ) {
   quilt = summary.unchanged(db, User.of_staff(staff), tx.now, seen)
   :promised(due, hours_left) = quilt.job.stage else fail not_under_way()
+  check_has_top(quilt)
   still_left = JobHours.of(hours_left - hours) else fail calls.invalid(
     "That uses up the estimate. Finish the quilt, or raise the hours to go."
   )
@@ -59,6 +60,7 @@ export mutation finish(
 ) {
   quilt = summary.unchanged(db, User.of_staff(staff), tx.now, seen)
   if quilt.job.stage is not :promised(_, _) { fail not_under_way() }
+  check_has_top(quilt)
   if hours is some(worked) {
     add_session(edit db, edit tx, quilt, Session { day, hours: worked })
   }
@@ -119,6 +121,10 @@ fn add_session(edit db: State, edit tx: Tx, quilt: Quilt, session: Session) {
 
   db.sessions.insert((quilt.id, tx.new_id()), session)
   history.record(edit db, edit tx, quilt.id, :worked(session.day, session.hours))
+}
+
+fn check_has_top(quilt: Quilt) {
+  if quilt.job.drop_off is not none { fail calls.invalid("Check the top in first.") }
 }
 
 fn not_under_way() -> calls.CallError {
