@@ -23,3 +23,4 @@ pub type Event =
   | quilter_wrote(text: Message)
   | added_ahead(wanted: Date, drop_off: Date)
   | checked_in
+  | checked_in_too_late(lost: Date)

@@ -15,9 +15,9 @@ pub spec fn is_harmless(
   with_today: Bool,
   dated_id: Str,
 ) -> Bool {
-  every id: Text {
-    if after.row(id)?.promise(id) is some(promise) {
-      was = lacking(planning.promises(before), calendar, with_today, promise)
+  after.row(dated_id)?.promise(dated_id, calendar.today) is not none and every id: Text {
+    if after.row(id)?.promise(id, calendar.today) is some(promise) {
+      was = lacking(planning.promises(before, calendar.today), calendar, with_today, promise)
       shortfall(after, calendar, with_today, id) <= if id == dated_id { 0 } else { was }
     }
   }
@@ -33,10 +33,10 @@ pub spec fn passes_only_with_room(
   held: Day?,
   due: Day,
 ) -> Bool {
-  others = planning.promises(after, without: dated_id)
+  others = planning.promises(after, calendar.today, without: dated_id)
   every promise in others {
     if is_passed(promise, held, due) {
-      lacking(planning.promises(after), calendar, false, promise)
+      lacking(planning.promises(after, calendar.today), calendar, false, promise)
         <= lacking(others, calendar, false, promise)
     }
   }
@@ -50,16 +50,17 @@ pub fn is_passed(promise: Promise, held: Day?, due: Day) -> Bool {
 pub spec fn date_fits(jobs: Jobs, calendar: Calendar, id: Str, day: Day) -> Bool {
   opaque
 
-  request = jobs.contents().get(id)?.request(id) else return false
-  others = Schedule { calendar, promises: planning.promises(jobs, without: id) }
+  request = jobs.contents().get(id)?.request(id, calendar.today) else return false
+  others = Schedule { calendar, promises: planning.promises(jobs, calendar.today, without: id) }
   calendar.today < day <= calendar.today + calendar.later_days.size
     and others.is_harmless(request, day)
 }
 
 // The schedule of the other quilts answers just that question.
 pub proof fn schedule_knows_what_fits(jobs: Jobs, others: Schedule, request: Request, day: Day) {
-  require jobs.row(request.quilt_id)?.request(request.quilt_id) == request
-  require others.promises == planning.promises(jobs, without: request.quilt_id)
+  require jobs.row(request.quilt_id)?.request(request.quilt_id, others.calendar.today) == request
+  require others.promises
+    == planning.promises(jobs, others.calendar.today, without: request.quilt_id)
   claim others.fits(request, day) == date_fits(jobs, others.calendar, request.quilt_id, day)
 }
 
@@ -85,14 +86,15 @@ pub fn book(edit jobs: Jobs, calendar: Calendar, id: Text, date: Date) {
     every with_today: Bool { is_harmless(old jobs, jobs, calendar, with_today, id) }
   }
 
-  spec held = (old jobs).row(id)?.promise(id)?.due
+  spec held = (old jobs).row(id)?.promise(id, calendar.today)?.due
   claim if succeeds {
     passes_only_with_room(jobs, calendar, id, held, date.day_number())
   }
 
   job = jobs.get(id) else fail calls.not_found()
-  request = job.request(id) else fail calls.invalid("This quilt isn't waiting for a date.")
-  others = Schedule { calendar, promises: planning.promises(jobs, without: id) }
+  request =
+    job.request(id, calendar.today) else fail calls.invalid("This quilt isn't waiting for a date.")
+  others = Schedule { calendar, promises: planning.promises(jobs, calendar.today, without: id) }
   proof schedule_knows_what_fits(jobs, others, request, date.day_number())
   if not others.fits(request, date.day_number()) {
     fail calls.invalid("Sorry, that date no longer fits, so nothing has changed.")

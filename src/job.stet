@@ -2,7 +2,7 @@
 // apart in private tables.
 import time { Date }
 import ../share/hours { JobHours, SessionHours }
-import ./schedule { Promise, Request }
+import ./schedule { Day, Promise, Request }
 
 pub type Stage =
   | requested
@@ -46,17 +46,25 @@ pub fn Job.due(self) -> Date? {
   if @stage is :promised(due, _) { due } else { none }
 }
 
-pub fn Job.promise(self, id: Str) -> Promise? {
+// Its drop-off day has passed without a check-in.
+pub fn Job.is_late(self, today: Day) -> Bool {
+  @awaited_on() is some(day) and day.day_number() < today
+}
+
+// Returns none while the top is late, which puts the promise on hold.
+pub fn Job.promise(self, id: Str, today: Day) -> Promise? {
   :promised(due, hours_left) = @stage else return none
+  if @is_late(today) { return none }
   Promise { quilt_id: id, due: due.day_number(), hours_left, drop_off: @drop_off?.day_number() }
 }
 
 // Returns none unless the job can be given a date.
-pub fn Job.request(self, id: Str) -> Request? {
+pub fn Job.request(self, id: Str, today: Day) -> Request? {
+  if @is_late(today) { return none }
   Request {
     quilt_id: id,
     hours_left: try @hours_left(),
     drop_off: @drop_off?.day_number(),
-    held: @promise(id),
+    held: @promise(id, today),
   }
 }

@@ -16,6 +16,7 @@ table Kind      | subject: Str {
   estimated     | "Your quilt has its estimate, so you can choose a date"
   at_risk       | "Your quilt's date is at risk"
   back_on_track | "Your quilt is back on track"
+  date_lost     | "Your top came too late for its date, so please choose another"
   finished      | "Your quilt is ready to pick up"
   sent_back     | "The quilter is returning your top"
   message       | "The quilter has written to you"
@@ -38,6 +39,7 @@ fn kind_of(event: Event, has_date: Bool) -> Kind? {
     :estimated(_) if not has_date => :estimated
     :at_risk(_) => :at_risk
     :back_on_track => :back_on_track
+    :checked_in_too_late(_) => :date_lost
     :finished => :finished
     :sent_back(_) => :sent_back
     :quilter_wrote(_) => :message
@@ -57,13 +59,16 @@ pub fn send_all() { Notices {}.run_calls(database, :one_peer, send) }
 // Mail that's held up goes out late and in any order, so it may have been overtaken.
 fn Notice.is_still_true(self, db: State, now: Moment) -> Bool {
   job = db.jobs.get(@quilt_id) else panic("a quilt is never deleted")
+  today = db.today(now).day_number()
   match @kind {
     :estimated => job.is_open()
+    :date_lost => job.stage is :estimated(_)
 
     // Only one is queued for each warning, so it has to go out for as long as that stands.
-    :at_risk => job.due() is some(due) and db.warnings.get(@quilt_id) == due
-    :back_on_track =>
-      job.promise(@quilt_id) is some(promise) and not planning.schedule(db, now).is_at_risk(promise)
+    :at_risk =>
+      job.due() is some(due) and db.warnings.get(@quilt_id) == due and not job.is_late(today)
+    :back_on_track => job.promise(@quilt_id, today) is some(promise)
+      and not planning.schedule(db, now).is_at_risk(promise)
     :finished => job.stage is :finished
     :sent_back | :message => true
   }

@@ -62,7 +62,7 @@ pub fn for_job(db: State, now: Moment, id: Str, job: Job) -> Offers {
   proved require db.jobs.row(id) == job
   claim result.are_right_for(db, now, id)
 
-  request = job.request(id) else return Offers {}
+  request = job.request(id, db.today(now).day_number()) else return Offers {}
   others = planning.schedule(db, now, without: id)
   asked = earliest(others, request, job.wanted)
   soonest = earliest(others, request, db.today(now))

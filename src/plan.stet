@@ -6,7 +6,7 @@ import ./schedule { Day, Promise, Schedule }
 // The hours that one quilt gets on one day.
 pub data Stretch { quilt_id: Text, day: Day, hours: Hours }
 
-pub fn in_order(schedule: Schedule) -> List<Promise> {
+fn in_order(schedule: Schedule) -> List<Promise> {
   // Of two that are due together, the one that's nearer done goes first.
   schedule.promises.sorted_by(promise => (promise.due, promise.hours_left.units))
 }

@@ -63,41 +63,45 @@ fn most_left_today(db: State, now: Moment) -> Hours {
   if hour < 20 { 24 } else { Hours.units((24 - hour) * 10) }
 }
 
-// Has every promise, or all but the one for the quilt `without`.
+// Has every promise that isn't on hold, or all but the one for the quilt `without`.
 pub fn schedule(db: State, now: Moment, without: Str? = none) -> Schedule {
-  claim result.calendar == calendar(db, now) and result.promises == promises(db.jobs, without)
+  claim result.calendar == calendar(db, now)
+  claim result.promises == promises(db.jobs, result.calendar.today, without)
 
-  Schedule { calendar: calendar(db, now), promises: promises(db.jobs, without) }
+  days = calendar(db, now)
+  Schedule { promises: promises(db.jobs, days.today, without), calendar: days }
 }
 
-pub fn promises(jobs: Jobs, without: Str? = none) -> List<Promise> {
+pub fn promises(jobs: Jobs, today: Day, without: Str? = none) -> List<Promise> {
   claim every promise in result {
     without != some(promise.quilt_id)
-      and jobs.row(promise.quilt_id)?.promise(promise.quilt_id) == promise
+      and jobs.row(promise.quilt_id)?.promise(promise.quilt_id, today) == promise
   }
 
   claim every id: Text {
-    if without != some(id) and jobs.row(id)?.promise(id) is some(promise) { result.has(promise) }
+    if without != some(id) and jobs.row(id)?.promise(id, today) is some(promise) {
+      result.has(promise)
+    }
   }
 
-  claim every today: Day, due: Day, day: Day {
+  claim every due: Day, day: Day {
     arriving(result, today, due, day) == work_arriving(jobs.entries(), without, today, due, day)
   }
 
   var found = List<Promise>()
   rows = promised_rows(jobs)
   for done, (id, job) in rows {
-    invariant every today: Day, due: Day, day: Day {
+    invariant every due: Day, day: Day {
       arriving(found, today, due, day) == work_arriving(rows[..done], without, today, due, day)
     }
 
     invariant every (earlier_id, earlier) in rows[..done] {
-      if without != some(earlier_id) and earlier.promise(earlier_id) is some(promise) {
+      if without != some(earlier_id) and earlier.promise(earlier_id, today) is some(promise) {
         found.has(promise)
       }
     }
 
-    if without != some(id) and job.promise(id) is some(promise) { found.push(promise) }
+    if without != some(id) and job.promise(id, today) is some(promise) { found.push(promise) }
   }
 
   found
@@ -125,14 +129,14 @@ pub spec fn work_arriving(
   day: Day,
 ) -> Hours {
   rows.sum(row => {
-    if without == some(row.0) { 0 } else { work_from(row.1.promise(row.0), today, due, day) }
+    if without == some(row.0) { 0 } else { work_from(row.1.promise(row.0, today), today, due, day) }
   })
 }
 
-// The hours that the quilt is short of, or 0 if it has no promise.
+// The hours that the quilt is short of, or 0 if it has no promise or that's on hold.
 pub spec fn shortfall(jobs: Jobs, calendar: Calendar, with_today: Bool, id: Str) -> Hours {
-  promise = jobs.contents().get(id)?.promise(id) else return 0
-  lacking(promises(jobs), calendar, with_today, promise)
+  promise = jobs.contents().get(id)?.promise(id, calendar.today) else return 0
+  lacking(promises(jobs, calendar.today), calendar, with_today, promise)
 }
 
 // The quilt has a promise, and wouldn't be done in time.

@@ -67,12 +67,13 @@ fn find_endangered(db: State, staff: Staff, now: Moment) -> List<Endangered> {
   }
 
   prove every promise in at_risk {
-    db.jobs.row(promise.quilt_id)?.promise(promise.quilt_id) == promise
+    db.jobs.row(promise.quilt_id)?.promise(promise.quilt_id, schedule.calendar.today) == promise
   }
 
   prove every id: Text {
     if planning.is_endangered(db, now, id) {
-      db.jobs.row(id)?.promise(id) is some(promise) and at_risk.has(promise)
+      db.jobs.row(id)?.promise(id, schedule.calendar.today) is some(promise)
+        and at_risk.has(promise)
     }
   }
 

@@ -1,7 +1,7 @@
 // What each of the rules in `State.rules` tests. Each compares the saved data before a change with
 // the data after it.
 import ./booking
-import ./job { Stage }
+import ./job { Job, Stage }
 import ./planning
 import ./schedule { Calendar, Day, Schedule }
 import ./state { Jobs, State }
@@ -90,15 +90,20 @@ pub fn leaves_estimates_alone(before: State, after: State) -> Bool {
   })
 }
 
-pub fn stages_go_in_order(before: State, after: State, is_quilter: Bool) -> Bool {
+pub fn stages_go_in_order(before: State, after: State, is_quilter: Bool, now: Moment) -> Bool {
   after.jobs.all_changes(before.jobs, (_, old_job, new_job) => {
     stage = new_job?.stage else return true
     previous = old_job?.stage else return stage is :requested
-    previous == stage or may_follow(previous, stage, is_quilter)
+    if previous == stage or may_follow(previous, stage, is_quilter) { return true }
+
+    // A promise can lapse into an estimate only as its late top is checked in.
+    is_quilter
+      and stage is :estimated(_)
+      and old_job?.is_late(before.today(now).day_number()) == true
+      and new_job?.drop_off is none
   })
 }
 
-// A promise can't lapse into an estimate, so it ends only when the quilt is finished or withdrawn.
 table may_follow(previous: Stage, next: Stage, is_quilter: Bool) -> Bool {
   :requested or :estimated(_)      | :estimated(_)            | true => true
   :estimated(_) or :promised(_, _) | :promised(_, _)          | _    => true
@@ -136,10 +141,18 @@ pub fn works_only_on_tops_at_hand(before: State, after: State) -> Bool {
     })
 }
 
+// It has a new date or a new drop-off day, or has come off hold.
+fn is_new_promise(old_job: Job?, new_job: Job?, today: Day) -> Bool {
+  job = new_job else return false
+  if job.due() is none { return false }
+  was = old_job else return true
+  was.due() != job.due()
+    or (was.drop_off != job.drop_off and (job.drop_off is not none or was.is_late(today)))
+}
+
 pub fn new_dates_harm_nobody(before: State, after: State, now: Moment) -> Bool {
   after.jobs.all_changes(before.jobs, (id, old_job, new_job) => {
-    due = new_job?.due() else return true
-    old_job?.due() == due
+    not is_new_promise(old_job, new_job, before.today(now).day_number())
       or harms_nobody(before.jobs, after.jobs, planning.calendar(before, now), true, id)
   })
 }
@@ -155,31 +168,42 @@ fn harms_nobody(
 ) -> Bool {
   claim result == booking.is_harmless(before, after, calendar, with_today, dated_id)
 
-  old_schedule = Schedule { calendar, promises: planning.promises(before) }
-  new_schedule = Schedule { calendar, promises: planning.promises(after) }
-  new_schedule.promises.all(promise => {
-    short = new_schedule.shortfall(promise, with_today: with_today)
-    short == 0
-      or promise.quilt_id != dated_id
-        and short <= old_schedule.shortfall(promise, with_today: with_today)
-  })
+  old_schedule = Schedule { calendar, promises: planning.promises(before, calendar.today) }
+  new_schedule = Schedule { calendar, promises: planning.promises(after, calendar.today) }
+  after.get(dated_id)?.promise(dated_id, calendar.today) is not none
+    and new_schedule.promises.all(promise => {
+      short = new_schedule.shortfall(promise, with_today: with_today)
+      short == 0
+        or promise.quilt_id != dated_id
+          and short <= old_schedule.shortfall(promise, with_today: with_today)
+    })
 }
 
 pub fn new_dates_have_room(before: State, after: State, now: Moment) -> Bool {
   after.jobs.all_changes(before.jobs, (id, old_job, new_job) => {
     due = new_job?.due() else return true
-    if old_job?.due() == due { return true }
+    if not is_new_promise(old_job, new_job, before.today(now).day_number()) { return true }
     calendar = planning.calendar(before, now)
     harms_nobody(before.jobs, after.jobs, calendar, false, id)
-      and has_room(after.jobs, calendar, id, old_job?.promise(id)?.due, due.day_number())
+      and has_room(
+        after.jobs,
+        calendar,
+        id,
+        old_job?.promise(id, calendar.today)?.due,
+        due.day_number(),
+      )
   })
 }
 
 fn has_room(after: Jobs, calendar: Calendar, dated_id: Str, held: Day?, due: Day) -> Bool {
   claim result == booking.passes_only_with_room(after, calendar, dated_id, held, due)
 
-  all = Schedule { calendar, promises: planning.promises(after) }
-  others = Schedule { calendar, promises: planning.promises(after, without: dated_id) }
+  all = Schedule { calendar, promises: planning.promises(after, calendar.today) }
+  others = Schedule {
+    calendar,
+    promises: planning.promises(after, calendar.today, without: dated_id),
+  }
+
   others.promises.all(promise => {
     if not booking.is_passed(promise, held, due) { return true }
     short = all.shortfall(promise, with_today: false)

@@ -3,7 +3,7 @@
 import time { Date }
 import server/private_rows { Private }
 import server/saved_state
-import ../share/hours { week_off }
+import ../share/hours { JobHours, week_off }
 import ./job { Job, Session, Stage }
 import ./quilts { described, march }
 import ./roles { Role }
@@ -253,4 +253,31 @@ test "a quilt's history has its check-in" {
   checked_in = at_stage("ann", :promised(march(5), 12))
   expect objection_from(awaiting_rings(2), "quilter", db => db.jobs.put("rings", checked_in))
     == "a quilt's history has each of its steps"
+}
+
+test "a new drop-off day has to fit, as a new date does" {
+  before = awaiting_rings(1)
+  expect objection_from(before, "ann", db => set_drop_off(edit db, "rings", march(2))) is none
+  expect objection_from(before, "ann", db => set_drop_off(edit db, "rings", march(each(0, 3))))
+    == "a new date can be kept, and makes no other quilt late"
+}
+
+test "a late top's check-in takes no hours that another promise needs" {
+  var before = awaiting_rings(0)
+  (hours, rule): (JobHours, Text?) =
+    each((4, none), (8, room_rule), (9, "a new date can be kept, and makes no other quilt late"))
+
+  set_stage(edit before, "stars", :promised(march(5), hours))
+  expect objection_from(before, "quilter", db => set_drop_off(edit db, "rings", none)) == rule
+}
+
+test "a promise lapses only as its late top is checked in" {
+  (day, is_checked_in) = each((0, true), (0, false), (1, true))
+  found = objection_from(awaiting_rings(day), "quilter", db => {
+    if is_checked_in { set_drop_off(edit db, "rings", none) }
+    set_stage(edit db, "rings", :estimated(12))
+  })
+
+  rule = "a quilt goes through its stages in order, and only the quilter finishes it"
+  expect found == if day == 0 and is_checked_in { none } else { some(rule) }
 }

@@ -144,7 +144,7 @@ pub State is saved_state.Stored {
 
     kept_stages = tx.keeps_rule(
       "a quilt goes through its stages in order, and only the quilter finishes it",
-      rules.stages_go_in_order(before, after, is_quilter),
+      rules.stages_go_in_order(before, after, is_quilter, tx.now),
     )
     proved require kept_stages
 

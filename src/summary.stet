@@ -22,6 +22,7 @@ pub data Summary {
   due: Date?,
   drop_off: Date?,
   is_at_risk: Bool,
+  is_top_late: Bool,
   hours_done: Hours,
   hours_left: JobHours?,
   has_unread_message: Bool,
@@ -47,9 +48,12 @@ pub fn of_page(db: State, staff: Staff, now: Moment, ids: ServerPage<Text>) -> S
   ServerPage { rows, total: ids.total, query: ids.query }
 }
 
-// It has the date that's saved for its quilt, and is flagged just if that date is endangered.
+// It has the date that's saved for its quilt, and is flagged just if that date is endangered. Its
+// top is called late just if it is.
 pub spec fn Summary.is_true_to(self, db: State, now: Moment) -> Bool {
-  @due == db.jobs.row(@id)?.due() and @is_at_risk == planning.is_endangered(db, now, @id)
+  @due == db.jobs.row(@id)?.due()
+    and @is_at_risk == planning.is_endangered(db, now, @id)
+    and @is_top_late == (db.jobs.row(@id)?.awaited_on() is some(day) and day < db.today(now))
 }
 
 // Each of its other fields comes from the quilt's own rows, or is its customer's name.
@@ -68,7 +72,7 @@ pub spec fn Summary.is_made_from(self, db: State, quilt: Quilt) -> Bool {
 
 // The flag is worked out each time that it's shown, so it can't be out of date.
 fn within(db: State, schedule: Schedule, quilt: Quilt) -> Summary {
-  hours_done = db.hours_done(quilt.id)
+  (hours_done, today) = (db.hours_done(quilt.id), schedule.calendar.today)
   Summary {
     id: quilt.id,
     customer: account.name_of(db, quilt.job.customer_id),
@@ -77,7 +81,9 @@ fn within(db: State, schedule: Schedule, quilt: Quilt) -> Summary {
     wanted: quilt.job.wanted,
     due: quilt.job.due(),
     drop_off: quilt.job.awaited_on(),
-    is_at_risk: quilt.job.promise(quilt.id) is some(promise) and schedule.is_at_risk(promise),
+    is_at_risk: quilt.job.promise(quilt.id, today) is some(promise)
+      and schedule.is_at_risk(promise),
+    is_top_late: quilt.job.is_late(today),
     hours_done,
     hours_left: quilt.job.hours_left(),
     has_unread_message: quilt.job.has_unread_message,

@@ -1,20 +1,54 @@
 // Tops that are booked ahead, from their drop-off day to their check-in.
 import calls { Seen }
-import server/backend { Staff, Tx, User }
+import time { Date }
+import server/backend { Now, Staff, Tx, User }
 import ./access
 import ./history
 import ./job { Job }
+import ./planning
+import ./schedule { Request }
 import ./state { State }
 
-pub data CheckIn { quilt_id: Text }
+// `loses` is the date that the quilt would lose if its top were checked in now.
+pub data CheckIn { quilt_id: Text, loses: Date? = none }
+
+// What she's told before she confirms.
+export query preview_check_in(staff: Staff, db: State, now: Now, id: Text) -> CheckIn {
+  job = access.quilt(db, User.of_staff(staff), id).job
+  CheckIn { quilt_id: id, loses: lost_date(db, now, id, job) }
+}
+
+// Others may have taken a late top's hours, so its date has to fit as a new one would.
+fn lost_date(db: State, now: Moment, id: Str, job: Job) -> Date? {
+  :promised(due, hours_left) = job.stage else return none
+  if not job.is_late(db.today(now).day_number()) { return none }
+  others = planning.schedule(db, now, without: id)
+  if others.fits(Request { quilt_id: id, hours_left }, due.day_number()) { none } else { due }
+}
 
 export mutation check_in(staff: Staff, edit db: State, edit tx: Tx, seen: Seen<CheckIn>) {
+  // The date stands or goes just as she was told.
+  spec was_due = (old db.jobs).row(seen.value.quilt_id)?.due()
+  claim if succeeds {
+    db.jobs.row(seen.value.quilt_id) is some(job)
+      and job.drop_off is none
+      and job.due() == if seen.value.loses is none { was_due } else { none }
+  }
+
   id = seen.value.quilt_id
   job = access.quilt(db, User.of_staff(staff), id).job
   if job.awaited_on() is none { fail not_awaited() }
-  seen.check_unchanged(CheckIn { quilt_id: id })
-  db.jobs.put(id, Job { ..job, drop_off: none })
-  history.record(edit db, edit tx, id, :checked_in)
+  loses = lost_date(db, tx.now, id, job)
+  seen.check_unchanged(CheckIn { quilt_id: id, loses })
+
+  at_hand = Job { ..job, drop_off: none }
+  if loses is some(due) and job.hours_left() is some(hours_left) {
+    db.jobs.put(id, Job { ..at_hand, stage: :estimated(hours_left) })
+    history.record(edit db, edit tx, id, :checked_in_too_late(due))
+  } else {
+    db.jobs.put(id, at_hand)
+    history.record(edit db, edit tx, id, :checked_in)
+  }
 }
 
 fn not_awaited() -> calls.CallError { calls.invalid("The quilter isn't waiting for this top.") }

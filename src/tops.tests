@@ -1,14 +1,14 @@
 // The quilter has four hours on each weekday, and today is Monday, March 1.
-import calls { Edit }
 import tasks
-import server/scenarios { TestClient, wait }
+import server/scenarios { TestClient, checkpoint, wait }
 import ../share/events { Event }
 import ../share/hours { JobHours }
 import ./account { joined }
 import ./main { play }
 import ./offers { accepting, offered, promised }
 import ./quilts { described, march, shown }
-import ./risks { flags }
+import ./risks { flags, wait_until }
+import ./warnings { mail_to }
 import ./weeks { set_week, working_quilter }
 import ./work { estimate_as, estimated, finish_as, log_as }
 import ./workroom
@@ -41,9 +41,11 @@ pub fn booked_ahead(
   id
 }
 
-pub fn check_in_as(client: TestClient, id: Str) {
-  client.send(Server.tops.check_in(Seen.of(CheckIn { quilt_id: id })))
+fn checking_in(id: Str, loses: Date? = none) -> calls.ExportCall<()> {
+  Server.tops.check_in(Seen.of(CheckIn { quilt_id: id, loses }))
 }
+
+pub fn check_in_as(client: TestClient, id: Str) { client.send(checking_in(id)) }
 
 // The next seven days of the plan, each as in "11: 4.0", with its day of the month and its hours.
 fn planned(quilter: TestClient, id: Str) -> List<Text> {
@@ -178,5 +180,115 @@ test "of two who accept the hours after the same drop-off day at once, one gets 
     second = if shown(customers[0], ids[0]).due is none { 0 } else { 1 }
     expect shown(customers[1 - second], ids[1 - second]).due == march(23)
     expect offered(customers[second], ids[second]) == march(25)
+  })
+}
+
+// ## Late tops
+
+// Its top should come on Tuesday the 2nd, and it's promised for Friday the 5th.
+pub fn rings_for_friday(quilter: TestClient, ann: TestClient) -> Text {
+  booked_ahead(quilter, ann, "Rings", 8, drop_off: 2, due: 5)
+}
+
+test "a late top's promise is on hold, and stands at the check-in if it still fits" with scenarios {
+  play(() => {
+    (quilter, ann) = (working_quilter(), joined("ann"))
+    id = rings_for_friday(quilter, ann)
+    wait_until(2, 23, 59)
+    expect not shown(ann, id).is_top_late and not shown(ann, id).is_at_risk
+    expect planned(quilter, id) == ["3: 4.0", "4: 4.0"]
+
+    wait_until(3, 0, 0)
+    expect shown(ann, id).is_top_late and shown(quilter, id).is_top_late
+    expect shown(ann, id).due == march(5) and planned(quilter, id).is_empty()
+    expect quilter.send(Server.workroom.overview()).queue.map(it => it.due) == [march(5)]
+
+    wait_until(3, 11, 0)
+    expect quilter.send(Server.tops.preview_check_in(id)).loses is none
+    check_in_as(quilter, id)
+    expect shown(ann, id).due == march(5) and not shown(ann, id).is_top_late
+    expect planned(quilter, id) == ["3: 4.0", "4: 4.0"]
+  })
+}
+
+test "a late top loses its date if another quilt has taken the hours" with scenarios {
+  play(() => {
+    (quilter, ann, bo) = (working_quilter(), joined("ann"), joined("bo"))
+    rings = rings_for_friday(quilter, ann)
+    wait_until(3, 10, 30)
+    stars = estimated(quilter, bo, "Stars", 4, 5)
+    expect offered(bo, stars) == march(5)
+    bo.send(accepting(stars, march(5)))
+
+    wait_until(3, 11, 0)
+    since = checkpoint()
+    expect quilter.send(Server.tops.preview_check_in(rings)).loses == march(5)
+    expect check_in_as(quilter, rings) fails e and e.code == "changed_elsewhere"
+    quilter.send(checking_in(rings, loses: march(5)))
+    expect shown(ann, rings).due is none and offered(ann, rings) == march(8)
+    expect events(ann, rings).last() == some(:checked_in_too_late(march(5)))
+    expect mail_to("ann", since)
+      == ["Your top came too late for its date, so please choose another."]
+    expect shown(bo, stars).due == march(5) and flags(quilter).is_empty()
+  })
+}
+
+test "a late top's date is lost if it needs today's hours, or has passed" with scenarios {
+  day = each(4, 5, 8)
+  play(() => {
+    (quilter, ann) = (working_quilter(), joined("ann"))
+    id = rings_for_friday(quilter, ann)
+    wait_until(day, 9, 0)
+    expect not shown(ann, id).is_at_risk and flags(quilter).is_empty()
+    quilter.send(checking_in(id, loses: march(5)))
+    expect shown(ann, id).status is :choosing_date and shown(ann, id).hours_left == 8
+  })
+}
+
+test "a top that isn't late keeps its date at the check-in, even one that's at risk"
+    with scenarios {
+  play(() => {
+    (quilter, ann) = (working_quilter(), joined("ann"))
+    id = rings_for_friday(quilter, ann)
+    estimate_as(quilter, id, 30)
+    wait_until(2, 23, 59)
+    check_in_as(quilter, id)
+    expect shown(ann, id).due == march(5) and flags(quilter) == ["Rings 17.0"]
+  })
+}
+
+test "a late top gets no offer until it's checked in" with scenarios {
+  play(() => {
+    (quilter, ann) = (working_quilter(), joined("ann"))
+    id = estimated_ahead(quilter, ann, "Rings", 8, drop_off: 1, wanted: 12)
+    wait_until(2, 0, 0)
+    offers = ann.send(Server.quilts.one(id)).offers
+    expect offers.asked is none and offers.soonest is none and shown(ann, id).is_top_late
+    expect ann.send(accepting(id, march(12))) fails e and e.kind is :invalid
+    check_in_as(quilter, id)
+    expect offered(ann, id) == march(12)
+  })
+}
+
+test "if a late top is checked in as its hours are accepted, only one of them has the hours"
+    with scenarios {
+  play(() => {
+    (quilter, ann, bo) = (working_quilter(), joined("ann"), joined("bo"))
+    (rings, stars) = (rings_for_friday(quilter, ann), estimated(quilter, bo, "Stars", 4, 5))
+    wait_until(3, 10, 30)
+    simulate(only: [], () => {
+      replies = tasks.map_index(2, i => {
+        if i == 0 {
+          quilter.post_call(checking_in(rings))
+        } else {
+          bo.post_call(accepting(stars, march(5)))
+        }
+      })
+
+      expect replies.count(reply => reply.status() == 200) == 1
+    })
+
+    expect shown(ann, rings).is_top_late == (shown(bo, stars).due == march(5))
+    expect shown(ann, rings).due == march(5) and flags(quilter).is_empty()
   })
 }

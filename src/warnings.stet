@@ -17,7 +17,8 @@ pub fn update(edit db: State, edit tx: Tx) {
     job = db.jobs.get(id)
     if job?.due() != warned_of {
       db.warnings.remove(id)
-    } else if job?.promise(id) is some(promise) and not schedule.is_at_risk(promise) {
+    } else if job?.promise(id, schedule.calendar.today) is some(promise)
+        and not schedule.is_at_risk(promise) {
       db.warnings.remove(id)
       history.record(edit db, edit tx, id, :back_on_track)
     }

@@ -10,7 +10,7 @@ import ./weeks { set_week, working_quilter }
 import ./work { estimate_as, finish_as, log_as }
 
 // The first line of each mail that they've been sent, once any that's on its way has come.
-fn mail_to(name: Str, since: Checkpoint) -> List<Text> {
+pub fn mail_to(name: Str, since: Checkpoint) -> List<Text> {
   wait(1m)
   since.outgoing_calls("MAIL {name}@example.com").map(mail => Text(mail.body.lines()[0]))
 }

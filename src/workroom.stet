@@ -10,11 +10,11 @@ import ./job { Job }
 import ./paging { Pager, Value }
 import ./plan { Stretch }
 import ./planning
-import ./schedule { Calendar, Promise }
+import ./schedule { Calendar }
 import ./state { database, State }
 import ./summary { Summary }
 
-// `starts` and `ends` are none if the calendar runs out first.
+// `starts` and `ends` are none if the calendar runs out first, or the promise is on hold.
 pub data Queued { quilt: Summary, due: Date, starts: Date?, ends: Date? }
 
 pub data Task { key quilt_id: Text, hours: Hours }
@@ -46,14 +46,16 @@ export query overview(staff: Staff, db: State, now: Now) -> Overview {
   }
 
   schedule = planning.schedule(db, now)
-  ids = schedule.promises.map(promise => copy promise.quilt_id)
+  ids = planning.promised_rows(db.jobs).map(((id, _)) => copy id)
   quilts = summary.of_all(db, now, access.quilts(db, staff, ids))
   planned = plan.stretches(schedule)
   Overview {
     today: db.today(now),
     has_hours: schedule.calendar.later_days.any(hours => hours > 0),
     coming_days: List.filled_by(7, days_on => planned_day(schedule.calendar, planned, days_on)),
-    queue: plan.in_order(schedule).map(promise => queued(promise, quilts, planned)),
+    queue: quilts
+      .map(quilt => queued(quilt, planned))
+      .sorted_by(it => (it.due, it.quilt.hours_left?.units else 0)),
   }
 }
 
@@ -94,16 +96,14 @@ fn planned_day(calendar: Calendar, planned: [Stretch], days_on: Int) -> PlannedD
   }
 }
 
-fn queued(promise: Promise, quilts: [Summary], planned: [Stretch]) -> Queued {
-  claim quilts.has(result.quilt) and result.quilt.id == promise.quilt_id
-
-  own = planned.filter(it => it.quilt_id == promise.quilt_id)
+fn queued(quilt: Summary, planned: [Stretch]) -> Queued {
+  own = planned.filter(it => it.quilt_id == quilt.id)
   days = own.map(it => Date.from_day_number(it.day))
   Queued {
-    quilt: quilts.first_where(it => it.id == promise.quilt_id) else panic("each promise has one"),
-    due: Date.from_day_number(promise.due),
+    quilt,
+    due: quilt.due else panic("it's promised"),
     starts: days.first(),
-    ends: if own.sum(it => it.hours) == promise.hours_left { days.last() } else { none },
+    ends: if quilt.hours_left == own.sum(it => it.hours) { days.last() } else { none },
   }
 }
 

@@ -66,6 +66,8 @@ fn headline(event: Event, customer: Str, today: Date) -> Text {
     :added(wanted) => "{customer} added the quilt, and asked for {words.day(wanted, today)}."
     :added_ahead(wanted, drop_off) => "{customer} added the quilt, with a drop-off day of {words.day(drop_off, today)}, and asked for {words.day(wanted, today)}."
     :checked_in => "The quilter checked the top in."
+    :checked_in_too_late(lost) =>
+      "The quilter checked the top in, too late to keep {words.day(lost, today)}."
     :estimated(left) => "The quilter estimated {hours.text(left)} to go."
     :asked_for(wanted) => "{customer} asked for {words.day(wanted, today)}."
     :promised(due) => "{customer} accepted {words.day(due, today)}."
