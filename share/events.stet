@@ -22,5 +22,6 @@ pub type Event =
   | customer_wrote(text: Message)
   | quilter_wrote(text: Message)
   | added_ahead(wanted: Date, drop_off: Date)
+  | top_late(drop_off: Date)
   | checked_in
   | checked_in_too_late(lost: Date)

@@ -16,6 +16,7 @@ table Kind      | subject: Str {
   estimated     | "Your quilt has its estimate, so you can choose a date"
   at_risk       | "Your quilt's date is at risk"
   back_on_track | "Your quilt is back on track"
+  top_late      | "Your top is late, so your quilt's date is on hold"
   date_lost     | "Your top came too late for its date, so please choose another"
   finished      | "Your quilt is ready to pick up"
   sent_back     | "The quilter is returning your top"
@@ -39,6 +40,7 @@ fn kind_of(event: Event, has_date: Bool) -> Kind? {
     :estimated(_) if not has_date => :estimated
     :at_risk(_) => :at_risk
     :back_on_track => :back_on_track
+    :top_late(_) => :top_late
     :checked_in_too_late(_) => :date_lost
     :finished => :finished
     :sent_back(_) => :sent_back
@@ -62,6 +64,7 @@ fn Notice.is_still_true(self, db: State, now: Moment) -> Bool {
   today = db.today(now).day_number()
   match @kind {
     :estimated => job.is_open()
+    :top_late => job.due() is not none and job.is_late(today)
     :date_lost => job.stage is :estimated(_)
 
     // Only one is queued for each warning, so it has to go out for as long as that stands.

@@ -68,6 +68,7 @@ pub fn adds_only_to_own_histories(before: State, after: State, user_id: Str) -> 
 // A warning that's saved without its mail would stop the real one from being sent.
 pub fn leaves_warnings_alone(before: State, after: State) -> Bool {
   after.warnings.all_changes(before.warnings, (_, _, _) => false)
+    and after.missed_days.all_changes(before.missed_days, (_, _, _) => false)
 }
 
 pub fn history_has_each_step(before: State, after: State) -> Bool {

@@ -205,6 +205,9 @@ test "no user can change who has been warned" {
   expect objection("", db => db.warnings.put("rings", march(5))) is none
   expect objection(each("ann", "bo", "quilter"), db => db.warnings.put("rings", march(5)))
     == "no user can change who has been warned"
+  expect objection("", db => db.missed_days.put("rings", march(2))) is none
+  expect objection(each("ann", "quilter"), db => db.missed_days.put("rings", march(2)))
+    == "no user can change who has been warned"
 }
 
 test "a customer adds only so much before the quilter answers" {

@@ -68,6 +68,9 @@ pub type State {
   // The date that a customer has been told is at risk, by the quilt's id.
   pub warnings: store.Table<Text, Date> = store.Table(),
 
+  // The last drop-off day that a customer has been told they missed, by the quilt's id.
+  pub missed_days: store.Table<Text, Date> = store.Table(),
+
   // By user id, the entries that a customer has added to their histories since the quilter did.
   pub unanswered: store.Table<Text, Int> = store.Table(),
 }
@@ -107,6 +110,7 @@ pub State is saved_state.Stored {
       history: _,
       sessions: _,
       warnings: _,
+      missed_days: _,
       unanswered: _,
     } = after
 

@@ -6,6 +6,7 @@ import ./main { play }
 import ./offers { accepting, promised }
 import ./quilts { march, shown }
 import ./risks { wait_until }
+import ./tops { check_in_as, estimated_ahead, events, rings_for_friday }
 import ./weeks { set_week, working_quilter }
 import ./work { estimate_as, finish_as, log_as }
 
@@ -174,5 +175,66 @@ test "however long mail is held up, it agrees with the quilt's page when it come
     if mail.has("Your quilt is back on track.") {
       expect quilt.due is not none and not quilt.is_at_risk
     }
+  })
+}
+
+// ## Late tops
+
+pub const top_is_late: Text = "Your top is late, so your quilt's date is on hold."
+
+test "a late top's customer is mailed once, at 10:00, and only if they have a promise"
+    with scenarios {
+  play(() => {
+    (quilter, ann, bo) = (working_quilter(), joined("ann"), joined("bo"))
+    id = rings_for_friday(quilter, ann)
+    _ = estimated_ahead(quilter, bo, "Stars", 4, drop_off: 2, wanted: 5)
+    wait(1m)
+    since = checkpoint()
+    wait_until(3, 9, 58)
+    expect mail_to("ann", since).is_empty()
+    wait_until(3, 10, 0)
+    expect mail_to("ann", since) == [top_is_late]
+
+    kill()
+    start([])
+    wait_until(6, 12, 0)
+    expect mail_to("ann", since) == [top_is_late] and mail_to("bo", since).is_empty()
+    expect events(ann, id)[3..] == [:top_late(march(2))]
+  })
+}
+
+test "a date that was at risk isn't called safe while it's on hold" with scenarios {
+  play(() => {
+    (quilter, ann) = (working_quilter(), joined("ann"))
+    id = rings_for_friday(quilter, ann)
+    wait(1m)
+    since = checkpoint()
+    estimate_as(quilter, id, 13)
+    wait_until(3, 11, 30)
+    expect mail_to("ann", since) == [at_risk, top_is_late] and not shown(ann, id).is_at_risk
+
+    estimate_as(quilter, id, 8)
+    check_in_as(quilter, id)
+    wait(1h)
+    expect mail_to("ann", since) == [at_risk, top_is_late, "Your quilt is back on track."]
+  })
+}
+
+test "mail that was held up says that a top is late only if it still is, and then not at risk"
+    with scenarios {
+  has_come = each(false, true)
+  play(() => {
+    (quilter, ann) = (working_quilter(), joined("ann"))
+    id = rings_for_friday(quilter, ann)
+    wait_until(2, 18, 30)
+    set_peer("smtp", :down)
+    if not has_come { estimate_as(quilter, id, 13) }
+    wait_until(3, 10, 30)
+    if has_come { check_in_as(quilter, id) }
+
+    since = checkpoint()
+    set_peer("smtp", :ok)
+    wait(2h)
+    expect mail_to("ann", since) == if has_come { [] } else { [top_is_late] }
   })
 }

@@ -65,6 +65,8 @@ fn headline(event: Event, customer: Str, today: Date) -> Text {
   match event {
     :added(wanted) => "{customer} added the quilt, and asked for {words.day(wanted, today)}."
     :added_ahead(wanted, drop_off) => "{customer} added the quilt, with a drop-off day of {words.day(drop_off, today)}, and asked for {words.day(wanted, today)}."
+    :top_late(drop_off) =>
+      "The top didn't come by {words.day(drop_off, today)}, so the promise was put on hold."
     :checked_in => "The quilter checked the top in."
     :checked_in_too_late(lost) =>
       "The quilter checked the top in, too late to keep {words.day(lost, today)}."
