@@ -22,6 +22,8 @@ pub type Event =
   | customer_wrote(text: Message)
   | quilter_wrote(text: Message)
   | added_ahead(wanted: Date, drop_off: Date)
+  | asked_to_bring(drop_off: Date, wanted: Date)
+  | moved_drop_off(drop_off: Date, due: Date)
   | top_late(drop_off: Date)
   | checked_in
   | checked_in_too_late(lost: Date)

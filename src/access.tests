@@ -34,7 +34,7 @@ test "only the quilter can tell what a customer's email address is" with scenari
   set_time_limit(5m)
   two_worlds.run(play, worlds => {
     (quilter, (bo, _)) = (signed_in("quilter"), invited("bo"))
-    stars = bo.send(Server.quilts.add(described("Stars"), march(19)))
+    stars = bo.send(Server.quilts.add(described("Stars"), march(19), march(10)))
     _ = worlds.secretly_either(
       owner: quilter,
       outsiders: [bo, anonymous()],
@@ -73,6 +73,7 @@ fn pry(customer: TestClient, quilt: Summary) {
     for call in for_quilter { expect outsider.post_call(call).status() == refusal }
     for call in cuts { expect outsider.post_call(call).status() == refusal }
     _ = outsider.post_call(accepting(quilt.id, march(12), replaces: quilt.due))
+    _ = outsider.post_call(Server.tops.ask_for(quilt.id, march(11), march(12)))
   }
 }
 
@@ -212,7 +213,7 @@ fn set_up_users(name: Str) -> Customer {
       "/_calls/history/reply",
       "/_calls/people/*",
       "/_calls/risks/*",
-      "/_calls/tops/*",
+      "/_calls/tops/* except /_calls/tops/ask_for",
       "/_calls/weeks/*",
       "/_calls/work/*",
       "/_calls/workroom/*",

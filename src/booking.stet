@@ -77,8 +77,13 @@ pub fn book(edit jobs: Jobs, calendar: Calendar, id: Text, date: Date) {
   claim if succeeds {
     (old jobs).row(id) is some(was)
       and was.hours_left() is some(hours_left)
-      and jobs.row(id)
-        == Job { ..was, wanted: min(was.wanted, date), stage: :promised(date, hours_left) }
+      and jobs.row(id) == Job {
+        ..was,
+        wanted: min(was.wanted, date),
+        stage: :promised(date, hours_left),
+        drop_off: was.offered_drop_off(calendar.today),
+        asked_drop_off: none,
+      }
   }
 
   claim if succeeds { jobs.row(id)?.due() == date }
@@ -101,6 +106,11 @@ pub fn book(edit jobs: Jobs, calendar: Calendar, id: Text, date: Date) {
   }
 
   // Whoever takes a sooner date than they asked for now wants that one.
-  wanted = min(job.wanted, date)
-  jobs.put(id, Job { ..job, wanted, stage: :promised(date, request.hours_left) })
+  jobs.put(id, Job {
+    ..job,
+    wanted: min(job.wanted, date),
+    stage: :promised(date, request.hours_left),
+    drop_off: job.offered_drop_off(calendar.today),
+    asked_drop_off: none,
+  })
 }

@@ -21,6 +21,9 @@ pub data Job {
 
   // The day by which its top will come, if its customer named one, until the top is checked in.
   drop_off: Date? = none,
+
+  // Another that they've asked for. It may have lapsed, so read it with `new_drop_off`.
+  asked_drop_off: Date? = none,
 }
 
 // A stretch of the quilter's work on one job.
@@ -51,6 +54,21 @@ pub fn Job.is_late(self, today: Day) -> Bool {
   @awaited_on() is some(day) and day.day_number() < today
 }
 
+// The drop-off day that a promised quilt would change to, if its customer accepted their offer.
+pub fn Job.new_drop_off(self, today: Day) -> Date? {
+  day = try @asked_drop_off
+  if @due() is not none and @drop_off is not none and day.day_number() >= today {
+    day
+  } else {
+    none
+  }
+}
+
+// The drop-off day that its offers count on.
+pub fn Job.offered_drop_off(self, today: Day) -> Date? {
+  if @new_drop_off(today) is some(day) { day } else { @drop_off }
+}
+
 // Returns none while the top is late, which puts the promise on hold.
 pub fn Job.promise(self, id: Str, today: Day) -> Promise? {
   :promised(due, hours_left) = @stage else return none
@@ -60,11 +78,11 @@ pub fn Job.promise(self, id: Str, today: Day) -> Promise? {
 
 // Returns none unless the job can be given a date.
 pub fn Job.request(self, id: Str, today: Day) -> Request? {
-  if @is_late(today) { return none }
+  if @is_late(today) and @new_drop_off(today) is none { return none }
   Request {
     quilt_id: id,
     hours_left: try @hours_left(),
-    drop_off: @drop_off?.day_number(),
+    drop_off: @offered_drop_off(today)?.day_number(),
     held: @promise(id, today),
   }
 }

@@ -12,8 +12,13 @@ import ./quilts
 import ./schedule { Day, Request, Schedule }
 import ./state { State }
 
-// `replaces` is the date that the quilt has been promised so far.
-pub data Offer { quilt_id: Text, date: Date, replaces: Date? }
+// `replaces` is the date that the quilt has been promised so far. Accepting also gives it
+// `new_drop_off`, if its customer has asked for one.
+pub data Offer { quilt_id: Text, date: Date, replaces: Date?, new_drop_off: Date? = none }
+
+fn Offer.new(id: Str, job: Job, today: Day, date: Date) -> Offer {
+  Offer { quilt_id: id, date, replaces: job.due(), new_drop_off: job.new_drop_off(today) }
+}
 
 // `asked` has the earliest date that fits, from the one that was asked for on. `soonest` has the
 // earliest of all, if that's sooner.
@@ -29,6 +34,7 @@ spec fn is_earliest(offer: Offer?, db: State, now: Moment, id: Str, from: Day) -
   offered = made.date.day_number()
   made.quilt_id == id
     and made.replaces == db.jobs.row(id)?.due()
+    and made.new_drop_off == db.jobs.row(id)?.new_drop_off(db.today(now).day_number())
     and from <= offered
     and fits(db, now, id, offered)
     and every day: Day {
@@ -47,6 +53,11 @@ pub spec fn Offers.are_right_for(self, db: State, now: Moment, id: Str) -> Bool 
       and (@soonest is none or @soonest != @asked)
   }
 
+  // With a new drop-off day, even the date that it holds has to be accepted again.
+  if job.new_drop_off(today) is not none {
+    return @soonest is none and is_earliest(@asked, db, now, id, wanted)
+  }
+
   // A promised quilt is only offered a later date if they've asked for one, or theirs is at risk.
   may_be_later = job.wanted > due or planning.is_endangered(db, now, id)
   @soonest is none and match @asked {
@@ -62,16 +73,18 @@ pub fn for_job(db: State, now: Moment, id: Str, job: Job) -> Offers {
   proved require db.jobs.row(id) == job
   claim result.are_right_for(db, now, id)
 
-  request = job.request(id, db.today(now).day_number()) else return Offers {}
+  today = db.today(now).day_number()
+  request = job.request(id, today) else return Offers {}
   others = planning.schedule(db, now, without: id)
-  asked = earliest(others, request, job.wanted)
-  soonest = earliest(others, request, db.today(now))
+  asked = earliest(others, job, request, job.wanted)
+  soonest = earliest(others, job, request, db.today(now))
   prove every day: Day { others.fits(request, day) == fits(db, now, id, day) } by {
     booking.schedule_knows_what_fits(db.jobs, others, request, day)
   }
 
   prove is_earliest(asked, db, now, id, job.wanted.day_number())
-  prove is_earliest(soonest, db, now, id, db.today(now).day_number())
+  prove is_earliest(soonest, db, now, id, today)
+  if job.new_drop_off(today) is not none { return Offers { asked } }
   if job.due() is some(due) {
     is_at_risk = request.held is some(held) and planning.schedule(db, now).is_at_risk(held)
     proof booking.a_held_date_that_fits_is_safe(db.jobs, others.calendar, id, due)
@@ -82,18 +95,14 @@ pub fn for_job(db: State, now: Moment, id: Str, job: Job) -> Offers {
   Offers { asked, soonest: if soonest != asked { soonest } else { none } }
 }
 
-fn earliest(others: Schedule, request: Request, from: Date) -> Offer? {
+fn earliest(others: Schedule, job: Job, request: Request, from: Date) -> Offer? {
   claim result?.date.day_number() == others.earliest_fit(request, from.day_number())
   claim if result is some(offer) {
-    offer.quilt_id == request.quilt_id and offer.replaces?.day_number() == request.held?.due
+    offer == Offer(request.quilt_id, job, others.calendar.today, offer.date)
   }
 
   day = try others.earliest_fit(request, from.day_number())
-  Offer {
-    quilt_id: request.quilt_id,
-    date: Date.from_day_number(day),
-    replaces: request.held.map(held => Date.from_day_number(held.due)),
-  }
+  Offer(request.quilt_id, job, others.calendar.today, Date.from_day_number(day))
 }
 
 // Nobody is offered a later date than they have, unless they've asked for one or theirs is at risk.
@@ -110,7 +119,7 @@ export mutation ask_for(user: User, edit db: State, edit tx: Tx, id: Text, wante
   job = access.own_quilt(db, user, id).job
   if not job.is_open() { fail calls.invalid("This quilt isn't waiting for a date.") }
   quilts.check_wanted(wanted, db.today(tx.now))
-  if job.drop_off is some(day) and wanted <= day {
+  if job.offered_drop_off(db.today(tx.now).day_number()) is some(day) and wanted <= day {
     fail calls.invalid("Choose a date after your drop-off day.", field: "wanted")
   }
 
@@ -123,18 +132,27 @@ export mutation ask_for(user: User, edit db: State, edit tx: Tx, id: Text, wante
 export mutation accept(user: User, edit db: State, edit tx: Tx, seen: Seen<Offer>) {
   claim if succeeds { db.jobs.row(seen.value.quilt_id)?.due() == seen.value.date }
 
+  // The drop-off day changes only to one that was in the offer.
+  spec kept = (old db.jobs).row(seen.value.quilt_id)?.drop_off
+  claim if succeeds {
+    db.jobs.row(seen.value.quilt_id)?.drop_off
+      == if seen.value.new_drop_off is none { kept } else { seen.value.new_drop_off }
+  }
+
   Offer { quilt_id: id, date, .. } = seen.value
   job = access.own_quilt(db, user, id).job
-  seen.check_unchanged(Offer { quilt_id: id, date, replaces: job.due() })
-  if job.due() == date { return }
+  offer = Offer(id, job, db.today(tx.now).day_number(), date)
+  seen.check_unchanged(offer)
+  if job.due() == date and offer.new_drop_off is none { return }
 
   calendar = planning.calendar(db, tx.now)
   booking.book(edit db.jobs, calendar, id, date)
-  history.record(edit db, edit tx, id, acceptance(job.due(), date))
+  history.record(edit db, edit tx, id, acceptance(offer))
 }
 
-fn acceptance(replaced: Date?, date: Date) -> Event {
-  if replaced is some(due) { :moved(due, date) } else { :promised(date) }
+fn acceptance(offer: Offer) -> Event {
+  if offer.new_drop_off is some(day) { return :moved_drop_off(day, offer.date) }
+  if offer.replaces is some(due) { :moved(due, offer.date) } else { :promised(offer.date) }
 }
 
 // Nothing calls this. It proves that a customer who accepts an offer that they've just been sent

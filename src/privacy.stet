@@ -18,6 +18,7 @@ import ./schedule { Day }
 import ./state { State, UserName }
 import ./studio
 import ./summary { Summary }
+import ./tops
 
 spec fn look_alike(a: State, b: State, user: User, now: Moment) -> Bool {
   user.role < 5 and have_same_own_rows(a, b, user) and every id: Text {
@@ -234,6 +235,23 @@ pub fn offers_ask_for(
 
   x = outcome(() => offers.ask_for(user, edit a, edit tx, id, wanted))
   y = outcome(() => offers.ask_for(user, edit b, edit tx, id, wanted))
+  proof_only(identical(x, y) and (x is :refused(_) or have_same_own_rows(a, b, user)))
+}
+
+pub fn tops_ask_for(
+  edit a: State,
+  edit b: State,
+  user: User,
+  edit tx: Tx,
+  id: Text,
+  drop_off: Date,
+  wanted: Date,
+) -> ProofOnly<Bool> fails nothing {
+  proved require look_alike(a, b, user, tx.now)
+  claim result
+
+  x = outcome(() => tops.ask_for(user, edit a, edit tx, id, drop_off, wanted))
+  y = outcome(() => tops.ask_for(user, edit b, edit tx, id, drop_off, wanted))
   proof_only(identical(x, y) and (x is :refused(_) or have_same_own_rows(a, b, user)))
 }
 

@@ -124,6 +124,8 @@ pub fn sets_only_own_dates(before: State, after: State, user_id: Str) -> Bool {
 pub fn tops_come_in_order(before: State, after: State, user_id: Str, is_quilter: Bool) -> Bool {
   after.jobs.all_changes(before.jobs, (_, old_job, new_job) => {
     (some(was), some(job)) = (old_job, new_job) else return true
+    is_asking = job.asked_drop_off is not none and job.asked_drop_off != was.asked_drop_off
+    if is_asking and was.customer_id != user_id { return false }
     match (was.drop_off, job.drop_off) {
       (none, day) => day is none
       (some(_), none) => is_quilter

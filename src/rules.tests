@@ -243,6 +243,15 @@ test "only its customer moves a drop-off day, and only the quilter checks a top 
   expect objection_from(before, "ann", db => set_drop_off(edit db, "rings", march(1))) is none
   expect objection_from(before, "quilter", db => set_drop_off(edit db, "rings", march(1))) == rule
   expect objection(each("ann", "quilter"), db => set_drop_off(edit db, "rings", march(1))) == rule
+
+  asking = Job {
+    ..at_stage("ann", :promised(march(5), 12)),
+    drop_off: march(2),
+    asked_drop_off: march(3),
+  }
+
+  expect objection_from(before, "ann", db => put_job(edit db, "rings", asking)) is none
+  expect objection_from(before, "quilter", db => put_job(edit db, "rings", asking)) == rule
 }
 
 test "a quilt isn't worked on or finished until its top is checked in" {

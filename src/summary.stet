@@ -21,6 +21,7 @@ pub data Summary {
   wanted: Date,
   due: Date?,
   drop_off: Date?,
+  new_drop_off: Date?,
   is_at_risk: Bool,
   is_top_late: Bool,
   hours_done: Hours,
@@ -49,11 +50,12 @@ pub fn of_page(db: State, staff: Staff, now: Moment, ids: ServerPage<Text>) -> S
 }
 
 // It has the date that's saved for its quilt, and is flagged just if that date is endangered. Its
-// top is called late just if it is.
+// top is called late just if it is, and a request for another drop-off day shows until it lapses.
 pub spec fn Summary.is_true_to(self, db: State, now: Moment) -> Bool {
   @due == db.jobs.row(@id)?.due()
     and @is_at_risk == planning.is_endangered(db, now, @id)
     and @is_top_late == (db.jobs.row(@id)?.awaited_on() is some(day) and day < db.today(now))
+    and @new_drop_off == db.jobs.row(@id)?.new_drop_off(db.today(now).day_number())
 }
 
 // Each of its other fields comes from the quilt's own rows, or is its customer's name.
@@ -81,6 +83,7 @@ fn within(db: State, schedule: Schedule, quilt: Quilt) -> Summary {
     wanted: quilt.job.wanted,
     due: quilt.job.due(),
     drop_off: quilt.job.awaited_on(),
+    new_drop_off: quilt.job.new_drop_off(today),
     is_at_risk: quilt.job.promise(quilt.id, today) is some(promise)
       and schedule.is_at_risk(promise),
     is_top_late: quilt.job.is_late(today),

@@ -6,8 +6,41 @@ import ./access
 import ./history
 import ./job { Job }
 import ./planning
+import ./quilts
 import ./schedule { Request }
 import ./state { State }
+
+// Asks for another drop-off day, and for a date after it.
+export mutation ask_for(
+  user: User,
+  edit db: State,
+  edit tx: Tx,
+  id: Text,
+  drop_off: Date,
+  wanted: Date,
+) {
+  // A promised quilt keeps both of its days until its customer accepts new ones.
+  claim if succeeds {
+    (old db.jobs).row(id) is some(was)
+      and db.jobs.row(id) is some(job)
+      and job.stage == was.stage
+      and job.drop_off == if was.due() is none { some(drop_off) } else { was.drop_off }
+  }
+
+  job = access.own_quilt(db, user, id).job
+  if job.awaited_on() is none { fail not_awaited() }
+  quilts.check_wanted(wanted, db.today(tx.now))
+  quilts.check_drop_off(drop_off, wanted, db.today(tx.now))
+
+  // Asking for the day that they hold takes back an earlier request.
+  if job.due() is none or job.drop_off == drop_off {
+    db.jobs.put(id, Job { ..job, wanted, drop_off, asked_drop_off: none })
+  } else {
+    db.jobs.put(id, Job { ..job, wanted, asked_drop_off: drop_off })
+  }
+
+  history.record(edit db, edit tx, id, :asked_to_bring(drop_off, wanted))
+}
 
 // `loses` is the date that the quilt would lose if its top were checked in now.
 pub data CheckIn { quilt_id: Text, loses: Date? = none }
@@ -41,7 +74,7 @@ export mutation check_in(staff: Staff, edit db: State, edit tx: Tx, seen: Seen<C
   loses = lost_date(db, tx.now, id, job)
   seen.check_unchanged(CheckIn { quilt_id: id, loses })
 
-  at_hand = Job { ..job, drop_off: none }
+  at_hand = Job { ..job, drop_off: none, asked_drop_off: none }
   if loses is some(due) and job.hours_left() is some(hours_left) {
     db.jobs.put(id, Job { ..at_hand, stage: :estimated(hours_left) })
     history.record(edit db, edit tx, id, :checked_in_too_late(due))

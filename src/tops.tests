@@ -5,10 +5,10 @@ import ../share/events { Event }
 import ../share/hours { JobHours }
 import ./account { joined }
 import ./main { play }
-import ./offers { accepting, offered, promised }
+import ./offers { Offer, accepting, offered, promised }
 import ./quilts { described, march, shown }
 import ./risks { flags, wait_until }
-import ./warnings { mail_to }
+import ./warnings { mail_to, top_is_late }
 import ./weeks { set_week, working_quilter }
 import ./work { estimate_as, estimated, finish_as, log_as }
 import ./workroom
@@ -290,5 +290,153 @@ test "if a late top is checked in as its hours are accepted, only one of them ha
 
     expect shown(ann, rings).is_top_late == (shown(bo, stars).due == march(5))
     expect shown(ann, rings).due == march(5) and flags(quilter).is_empty()
+  })
+}
+
+// ## Changing the day
+
+fn asking(id: Str, drop_off: Int, wanted: Int) -> calls.ExportCall<()> {
+  Server.tops.ask_for(id, march(drop_off), march(wanted))
+}
+
+fn offer_to(customer: TestClient, id: Str) -> Offer {
+  customer.send(Server.quilts.one(id)).offers.asked else panic("there's an offer")
+}
+
+// The days of March of its drop-off and its promise.
+fn days_of(customer: TestClient, id: Str) -> (Int, Int) {
+  quilt = shown(customer, id)
+  (quilt.drop_off?.day else 0, quilt.due?.day else 0)
+}
+
+test "a promised quilt keeps both of its days until its customer accepts new ones" with scenarios {
+  play(() => {
+    (quilter, ann, bo) = (working_quilter(), joined("ann"), joined("bo"))
+    rings = booked_ahead(quilter, ann, "Rings", 8, drop_off: 8, due: 12)
+    stars = booked_ahead(quilter, bo, "Stars", 8, drop_off: 10, due: 12)
+    ann.send(asking(rings, 5, 12))
+    first = offer_to(ann, rings)
+    expect first.date == march(12) and first.new_drop_off == march(5)
+
+    ann.send(asking(rings, 9, 12))
+    second = offer_to(ann, rings)
+    expect second.date == march(15) and second.new_drop_off == march(9)
+    expect ann.send(Server.offers.accept(Seen.of(first))) fails e and e.code == "changed_elsewhere"
+    expect ann.send(Server.offers.accept(Seen.of(Offer { ..second, date: march(12) }))) fails e
+      and e.message.contains("no longer fits")
+    expect days_of(ann, rings) == (8, 12) and flags(quilter).is_empty()
+
+    ann.send(Server.offers.accept(Seen.of(second)))
+    expect days_of(ann, rings) == (9, 15) and offered(ann, rings) is none
+    expect days_of(bo, stars) == (10, 12) and flags(quilter).is_empty()
+    expect events(ann, rings)[3..] == [
+      :asked_to_bring(march(5), march(12)),
+      :asked_to_bring(march(9), march(12)),
+      :moved_drop_off(march(9), march(15)),
+    ]
+  })
+}
+
+test "a new drop-off day can be accepted with the date that the quilt holds" with scenarios {
+  play(() => {
+    (quilter, ann) = (working_quilter(), joined("ann"))
+    id = booked_ahead(quilter, ann, "Rings", 8, drop_off: 8, due: 12)
+    ann.send(asking(id, 2, 12))
+    ann.send(Server.offers.accept(Seen.of(offer_to(ann, id))))
+    expect days_of(ann, id) == (2, 12) and planned(quilter, id) == ["3: 4.0", "4: 4.0"]
+  })
+}
+
+test "only its customer asks for another day, and only until the check-in" with scenarios {
+  play(() => {
+    (quilter, ann, bo) = (working_quilter(), joined("ann"), joined("bo"))
+    id = booked_rings(quilter, ann)
+    expect quilter.send(asking(id, 5, 12)) fails e and e.kind is :forbidden
+    expect bo.send(asking(id, 5, 12)) fails e and e.kind is :not_found
+    for (drop_off, wanted) in [(0, 12), (12, 12), (5, 732)] {
+      expect ann.send(asking(id, drop_off, wanted)) fails e and e.message.starts_with("Choose a")
+    }
+
+    ann.send(asking(id, 12, 19))
+    expect ann.send(Server.offers.ask_for(id, march(12))) fails e
+      and e.message == "Choose a date after your drop-off day."
+    offer = offer_to(ann, id)
+    check_in_as(quilter, id)
+    expect ann.send(Server.offers.accept(Seen.of(offer))) fails e and e.code == "changed_elsewhere"
+    for at_hand in [id, estimated(quilter, ann, "Stars", 4, 12)] {
+      expect ann.send(asking(at_hand, 5, 12)) fails e
+        and e.message == "The quilter isn't waiting for this top."
+    }
+  })
+}
+
+test "a request ends when its day passes, or when they ask for the day that they hold"
+    with scenarios {
+  is_taken_back = each(false, true)
+  play(() => {
+    (quilter, ann) = (working_quilter(), joined("ann"))
+    id = booked_ahead(quilter, ann, "Rings", 8, drop_off: 8, due: 12)
+    ann.send(asking(id, 2, 12))
+    wait_until(2, 23, 59)
+    offer = offer_to(ann, id)
+    if is_taken_back { ann.send(asking(id, 8, 12)) } else { wait_until(3, 0, 0) }
+    expect offered(ann, id) is none and shown(ann, id).new_drop_off is none
+    expect ann.send(Server.offers.accept(Seen.of(offer))) fails e and e.code == "changed_elsewhere"
+    expect days_of(ann, id) == (8, 12) and not shown(ann, id).is_top_late
+  })
+}
+
+test "with no promise, a new day counts at once, even for a late top" with scenarios {
+  play(() => {
+    (quilter, ann) = (working_quilter(), joined("ann"))
+    id = estimated_ahead(quilter, ann, "Rings", 8, drop_off: 1, wanted: 5)
+    wait_until(2, 9, 0)
+    ann.send(asking(id, 4, 5))
+    expect days_of(ann, id) == (4, 0) and not shown(ann, id).is_top_late
+    expect offered(ann, id) == march(8)
+  })
+}
+
+test "a top that never comes costs only its customer, who is mailed for each day they miss"
+    with scenarios {
+  play(() => {
+    (quilter, ann, bo) = (working_quilter(), joined("ann"), joined("bo"))
+    rings = rings_for_friday(quilter, ann)
+    stars = booked_ahead(quilter, bo, "Stars", 8, drop_off: 5, due: 9)
+    wait(1m)
+    since = checkpoint()
+    wait_until(5, 12, 0)
+    check_in_as(quilter, stars)
+    wait_until(8, 9, 0)
+    expect not shown(bo, stars).is_at_risk and offered(ann, rings) is none
+    expect mail_to("ann", since) == [top_is_late]
+
+    // Without Monday's hours, Stars would take Wednesday.
+    ann.send(asking(rings, 9, 10))
+    expect offered(ann, rings) == march(12)
+    expect days_of(ann, rings) == (2, 5) and shown(ann, rings).is_top_late
+    ann.send(Server.offers.accept(Seen.of(offer_to(ann, rings))))
+    expect days_of(ann, rings) == (9, 12) and not shown(ann, rings).is_top_late
+
+    wait_until(10, 12, 0)
+    expect mail_to("ann", since) == [top_is_late, top_is_late]
+  })
+}
+
+test "of two who accept later drop-off days at once, only the one that fits gets it"
+    with scenarios {
+  play(() => {
+    (quilter, customers) = (working_quilter(), [joined("ann"), joined("bo")])
+    ids = customers.map(it => booked_ahead(quilter, it, "Rings", 8, drop_off: 3, due: 12))
+    for i in 0..2 { customers[i].send(asking(ids[i], 10, 12)) }
+    accepts = [0, 1].map(i => Server.offers.accept(Seen.of(offer_to(customers[i], ids[i]))))
+    wait(1m)  // so that the mail is out of the way
+    simulate(only: [], () => {
+      replies = tasks.map_index(2, i => customers[i].post_call(accepts[i]))
+      expect replies.map(reply => reply.status()).sorted() == [200, 400]
+    })
+
+    expect [0, 1].map(i => days_of(customers[i], ids[i])).sorted() == [(3, 12), (10, 12)]
+    expect flags(quilter).is_empty()
   })
 }

@@ -65,6 +65,8 @@ fn headline(event: Event, customer: Str, today: Date) -> Text {
   match event {
     :added(wanted) => "{customer} added the quilt, and asked for {words.day(wanted, today)}."
     :added_ahead(wanted, drop_off) => "{customer} added the quilt, with a drop-off day of {words.day(drop_off, today)}, and asked for {words.day(wanted, today)}."
+    :asked_to_bring(drop_off, wanted) => "{customer} asked for a drop-off day of {words.day(drop_off, today)}, and for {words.day(wanted, today)}."
+    :moved_drop_off(drop_off, due) => "{customer} accepted {words.day(due, today)}, with a drop-off day of {words.day(drop_off, today)}."
     :top_late(drop_off) =>
       "The top didn't come by {words.day(drop_off, today)}, so the promise was put on hold."
     :checked_in => "The quilter checked the top in."
