@@ -1,6 +1,7 @@
 // The quilter has four hours on each weekday, and today is Monday, March 1.
 import tasks
-import server/scenarios { TestClient, checkpoint, wait }
+import test_tabs { css }
+import server/scenarios { TestClient, becomes_true, checkpoint, wait }
 import ../share/events { Event }
 import ../share/hours { JobHours }
 import ./account { joined }
@@ -438,5 +439,105 @@ test "of two who accept later drop-off days at once, only the one that fits gets
 
     expect [0, 1].map(i => days_of(customers[i], ids[i])).sorted() == [(3, 12), (10, 12)]
     expect flags(quilter).is_empty()
+  })
+}
+
+// ## Through the page
+
+test "a customer books ahead, and the quilter checks the top in" with scenarios, test_tabs {
+  play(() => {
+    (quilter, ann) = (working_quilter(), joined("ann"))
+    tab = ann.open_tab("/quilts/new")
+    tab.type("Name of the quilt", "Rings")
+    tab.type("Width in inches", "90")
+    tab.type("Length in inches", "100")
+    tab.type("When do you need it?", "2027-03-11")
+    tab.type("Drop-off day, if you're booking ahead", "2027-03-11")
+    tab.click("Add this quilt")
+    expect tab.is_visible("Choose a day before the date that you need it.")
+    tab.type("Drop-off day, if you're booking ahead", "2027-03-10")
+    tab.click("Add this quilt")
+    expect tab.is_visible("Waiting for an estimate")
+
+    hers = quilter.open_tab(tab.address())
+    hers.type("Hours it will take", "12")
+    hers.click("Save estimate")
+    expect becomes_true(5s, () => tab.is_visible("Accept Mon, Mar 15"))
+    tab.click("Accept Mon, Mar 15")
+    expect becomes_true(5s, () => hers.is_visible("Promised for"))
+    for side in [tab, hers] {
+      expect side.is_visible("The top is due at the studio by Wed, Mar 10")
+      expect side.texts(css(".facts > div"))[1] == "Drop-off day Wed, Mar 10"
+    }
+
+    expect not hers.is_visible("Log your work") and not tab.is_visible("Check the top in")
+    expect ann.open_tab("/").is_visible("Drop-off day: Wed, Mar 10")
+    hers.click("Check the top in")
+    expect hers.is_visible("It keeps its date of Mon, Mar 15. This can't be undone.")
+    hers.click("Check it in")
+    expect hers.is_visible("Log your work")
+    expect becomes_true(5s, () => tab.count(css(".drop-off")) == 0)
+    expect tab.texts(css(".history p")) == [
+      "The quilter checked the top in.",
+      "You accepted Mon, Mar 15.",
+      "The quilter estimated 12 h to go.",
+      "You added the quilt, with a drop-off day of Wed, Mar 10, and asked for Thu, Mar 11.",
+    ]
+  })
+}
+
+test "both see that a top is late, and she's told that it will lose its date"
+    with scenarios, test_tabs {
+  play(() => {
+    (quilter, ann, bo) = (working_quilter(), joined("ann"), joined("bo"))
+    id = rings_for_friday(quilter, ann)
+    wait_until(2, 23, 59)
+    (tab, hers) = (ann.open_tab("/quilts/{id}"), quilter.open_tab("/quilts/{id}"))
+    expect not tab.is_visible("Top is late")
+    wait_until(3, 0, 0)
+    for side in [tab, hers] {
+      expect becomes_true(5s, () => side.texts(css(".badge")) == ["In line", "Top is late"])
+      expect side.texts(css(".big-date")) == ["Friday, March 5, 2027"]
+    }
+
+    // Bo takes the hours while she's being asked.
+    hers.click("Check the top in")
+    expect hers.has_text(css("dialog"), "It keeps its date of Fri, Mar 5.")
+    _ = promised(quilter, bo, "Stars", 4, 5)
+    wait(each(0s, 5s))
+    hers.click("Check it in")
+    expect hers.has_text(css("body"), "has changed since") and shown(ann, id).is_top_late
+
+    hers.click("Check the top in")
+    expect hers.has_text(css("dialog"), "Fri, Mar 5 no longer fits, so that promise will end.")
+    hers.click("Check it in")
+    expect becomes_true(5s, () => tab.is_visible("Accept Mon, Mar 8"))
+    expect tab.is_visible("The quilter checked the top in, too late to keep Fri, Mar 5.")
+  })
+}
+
+test "a customer asks for another drop-off day, and accepts a date with it"
+    with scenarios, test_tabs {
+  play(() => {
+    (quilter, ann) = (working_quilter(), joined("ann"))
+    id = booked_ahead(quilter, ann, "Rings", 8, drop_off: 8, due: 12)
+    tab = ann.open_tab("/quilts/{id}")
+    tab.click("Ask for another drop-off day")
+    expect tab.value("Quilt needed by") == "2027-03-12"
+    tab.type("New drop-off day", "2027-03-11")
+    tab.click("Ask for this day")
+    expect tab.is_visible(
+      "With a drop-off day of Thu, Mar 11, your quilt can be done by Mon, Mar 15."
+    )
+    expect tab.is_visible("The top is due at the studio by Mon, Mar 8")
+    expect quilter.open_tab("/quilts/{id}").has_text(css(".drop-off"), "bring it by Thu, Mar 11")
+
+    tab.click("Accept the new drop-off day and Mon, Mar 15")
+    expect tab.is_visible("The top is due at the studio by Thu, Mar 11")
+    expect tab.texts(css(".big-date")) == ["Monday, March 15, 2027"]
+    expect tab.texts(css(".history p"))[..2] == [
+      "You accepted Mon, Mar 15, with a drop-off day of Thu, Mar 11.",
+      "You asked for a drop-off day of Thu, Mar 11, and for Fri, Mar 12.",
+    ]
   })
 }

@@ -5,6 +5,7 @@ import widgets/dialog
 import ../../src/quilts { QuiltPage }
 import ../../src/studio
 import ../../src/summary { Summary }
+import ./drop_off { DropOffCard, DropOffForm }
 import ./offer_card { AskForm, FirstOffer, NewOffer }
 import ./progress { StitchedBar }
 import ./risk { RiskNotice }
@@ -13,7 +14,14 @@ import ./words
 pub view CustomerPanel(page: QuiltPage, today: Date) {
   quilt = page.quilt
 
+  if quilt.is_top_late { <BringTop quilt={quilt} today={today}/> }
   match quilt.status {
+    :awaiting_estimate if quilt.drop_off is not none => <div class="card stack">
+      <h2>"Waiting for an estimate"</h2>
+      <p>
+        "The quilter will estimate the hours from your description, and you'll be offered a date here."
+      </p>
+    </div>
     :awaiting_estimate => <div class="card stack">
       <h2>"Bring in your top"</h2>
       <p>
@@ -21,6 +29,7 @@ pub view CustomerPanel(page: QuiltPage, today: Date) {
       </p>
       <Directions/>
     </div>
+    :choosing_date if quilt.is_top_late => {}
     :choosing_date => <FirstOffer quilt={quilt} offers={page.offers} today={today}/>
     :in_line | :on_the_frame => <div class="card stack offer">
       <h2>"Promised for"</h2>
@@ -39,6 +48,19 @@ pub view CustomerPanel(page: QuiltPage, today: Date) {
     :collected | :withdrawn => {}
   }
   if quilt.status.is_open() { <AskForm quilt={quilt} today={today}/> }
+  if not quilt.is_top_late { <BringTop quilt={quilt} today={today}/> }
+}
+
+view BringTop(quilt: Summary, today: Date) {
+  <DropOffCard quilt={quilt} today={today}>
+    if quilt.is_top_late and quilt.new_drop_off is none {
+      <p>
+        "No date can be offered until the quilter has your top, or you ask for another drop-off day."
+      </p>
+    }
+    <Directions/>
+    <DropOffForm quilt={quilt} today={today}/>
+  </DropOffCard>
 }
 
 pub view WithdrawButton(quilt: Summary) {

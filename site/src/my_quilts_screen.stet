@@ -51,6 +51,7 @@ view QuiltCard(quilt: Summary, today: Date) {
       } else if quilt.status.is_open() {
         <p>"Asked for {words.day(quilt.wanted, today)}"</p>
       }
+      if quilt.drop_off is some(day) { <p>"Drop-off day: {words.day(day, today)}"</p> }
     </div>
   </li>
 }

@@ -44,7 +44,21 @@ pub view FirstOffer(quilt: Summary, offers: Offers, today: Date) {
 
 // For a quilt that has a promise, which stands unless its customer accepts this.
 pub view NewOffer(quilt: Summary, offer: Offer?, today: Date) {
-  if offer is some(offered) {
+  if quilt.new_drop_off is some(day) {
+    <p>
+      "With a drop-off day of {words.day(day, today)}, "
+      if offer is some(offered) {
+        "your quilt can be done by "
+        <b>{words.day(offered.date, today)}</b>
+        "."
+      } else {
+        "no date fits yet."
+      }
+    </p>
+    if offer is some(offered) {
+      <AcceptButton offer={offered} today={today} is_main={true}/>
+    }
+  } else if offer is some(offered) {
     <p>
       if offered.date == quilt.wanted {
         "There's room for "
@@ -55,7 +69,7 @@ pub view NewOffer(quilt: Summary, offer: Offer?, today: Date) {
       "."
     </p>
     <AcceptButton offer={offered} today={today} is_main={true}/>
-  } else if quilt.due is some(due) and quilt.wanted < due {
+  } else if quilt.due is some(due) and quilt.wanted < due and not quilt.is_top_late {
     <p class="muted">
       "You asked for {words.day(quilt.wanted, today)}. If a nearer date opens up, it will be offered here."
     </p>
@@ -76,7 +90,9 @@ view AcceptButton(offer: Offer, today: Date, is_main: Bool) {
       toasts.show(promised, kind: :success)
     }
   >
-    if offer.replaces is not none {
+    if offer.new_drop_off is not none {
+      "Accept the new drop-off day and {@day}"
+    } else if offer.replaces is not none {
       "Move my date to {@day}"
     } else if is_main {
       "Accept {@day}"

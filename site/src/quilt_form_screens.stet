@@ -26,6 +26,12 @@ view NewQuilt() at "/quilts/new" in Shell {
   >
     <DetailFields draft={edit @draft}/>
     <WantedField label="When do you need it?" today={@me.today}/>
+    <div class="tight">
+      <DropOffField label="Drop-off day, if you're booking ahead" today={@me.today}/>
+      <small class="muted">
+        "Still piecing? Name the day by which you'll bring the top, and the quilter will estimate it from your description."
+      </small>
+    </div>
     <footer>
       <button type="button" on.click={router.push("/")}>"Cancel"</button>
       <button class="primary">"Add this quilt"</button>
@@ -56,7 +62,7 @@ view EditQuilt(id: Text) at "/quilts/{id}/edit" in Shell {
   </form>
 }
 
-pub view WantedField(label: Str, today: Date) {
+pub view WantedField(label: Str, today: Date, ...input) {
   <Field
     label={label}
     name="wanted"
@@ -64,7 +70,12 @@ pub view WantedField(label: Str, today: Date) {
     min="{dates.first_to_ask_for(today)}"
     max="{dates.last_to_ask_for(today)}"
     required
+    ...
   />
+}
+
+pub view DropOffField(label: Str, today: Date, ...input) {
+  <Field label={label} name="drop_off" type="date" min="{today}" .../>
 }
 
 view DetailFields(edit draft: Draft<Details>) {

@@ -51,6 +51,9 @@ view QuiltScreen(id: Text) at "/quilts/{id}" in Shell {
 view Facts(quilt: Summary, today: Date) {
   <dl class="facts">
     <div><dt>"Asked for"</dt><dd>{words.day(quilt.wanted, today)}</dd></div>
+    if quilt.drop_off is some(day) {
+      <div><dt>"Drop-off day"</dt><dd>{words.day(day, today)}</dd></div>
+    }
     if quilt.hours_done > 0 {
       <div><dt>"Stitched"</dt><dd>{hours.text(quilt.hours_done)}</dd></div>
     }

@@ -6,6 +6,7 @@ import widgets/toasts
 import ../../src/quilts { QuiltPage }
 import ../../src/summary { Summary }
 import ../../src/work
+import ./drop_off { CheckInButton, DropOffCard }
 import ./layout { Field }
 import ./progress { StitchedBar }
 import ./risk { RiskNotice }
@@ -15,10 +16,25 @@ import ./work_log { WorkLog }
 pub view QuilterPanel(page: QuiltPage, today: Date) {
   quilt = page.quilt
 
+  <DropOffCard quilt={quilt} today={today}>
+    if quilt.new_drop_off is some(day) {
+      <p>
+        "{quilt.customer} has asked to bring it by {words.day(day, today)}, and has yet to accept a date with that."
+      </p>
+    }
+    <CheckInButton quilt={quilt} today={today}/>
+  </DropOffCard>
   match quilt.status {
     :awaiting_estimate => <div class="card stack">
       <h2>"Estimate this quilt"</h2>
-      <p>"Do this once you have the top. {quilt.customer} will then be offered a date."</p>
+      <p>
+        if quilt.drop_off is none {
+          "Do this once you have the top."
+        } else {
+          "Go by the description."
+        }
+        if not quilt.is_top_late { " {quilt.customer} will then be offered a date." }
+      </p>
       <EstimateForm quilt={quilt} label="Hours it will take"/>
     </div>
     :choosing_date => <div class="card stack">
@@ -26,6 +42,7 @@ pub view QuilterPanel(page: QuiltPage, today: Date) {
       <p>
         match page.offers.asked {
           some(offer) => "They're being offered {words.day(offer.date, today)}."
+          none if quilt.is_top_late => "There's no offer while the top is late."
           none => "No date fits, so there's no offer. Add working hours to make room."
         }
       </p>
@@ -43,7 +60,9 @@ pub view QuilterPanel(page: QuiltPage, today: Date) {
           }
         </RiskNotice>
       </div>
-      <WorkLog quilt={quilt} sessions={page.sessions} today={today}/>
+      if quilt.drop_off is none {
+        <WorkLog quilt={quilt} sessions={page.sessions} today={today}/>
+      }
       <details>
         <summary>"Change the estimate"</summary>
         <EstimateForm quilt={quilt} label="Hours still to go"/>
