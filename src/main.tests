@@ -8,7 +8,9 @@ import ./account { joined }
 import ./history
 import ./offers { accepting }
 import ./quilts { described, march }
+import ./risks { wait_until }
 import ./studio { Settings }
+import ./tops { booked_ahead }
 import ./weeks { set_week, working_quilter }
 import ./work { estimate_as, finish_as, log_as }
 
@@ -58,6 +60,8 @@ fn busy_studio() -> Busy {
     quilt_ids.push(id)
   }
 
+  quilt_ids.push(booked_ahead(quilter, ruth, "Anniversary sampler", 6, drop_off: 1, due: 47))
+  quilt_ids.push(booked_ahead(quilter, ruth, "June wedding quilt", 18, drop_off: 80, due: 95))
   log_as(quilter, quilt_ids[0], 1, 3)
   finish_as(quilter, quilt_ids[5])
   set_week(quilter, march(8), [0, 0, 0, 0, 0, 0, 0])
@@ -73,10 +77,14 @@ test "no screen is wider than a phone" with scenarios, test_tabs {
     junk = eve.send(Server.quilts.add(described("W".repeat(80)), march(20)))
     eve.send(Server.history.write(junk, "Junk"))
 
-    quilt: Text = "/quilts/{quilt_ids[0]}"
+    // The sampler's top is now late, and Ruth has asked for another day.
+    wait_until(2, 9, 0)
+    customer.send(Server.tops.ask_for(quilt_ids[10], march(24), march(47)))
+
+    (quilt, late): (Text, Text) = ("/quilts/{quilt_ids[0]}", "/quilts/{quilt_ids[10]}")
     screens: [(TestClient, List<Text>)] = [
-      (quilter, ["/workroom", "/quilts", quilt, "/hours", "/people", "/studio"]),
-      (customer, ["/", "/quilts/new", quilt, "/quilts/{quilt_ids[6]}", "/account"]),
+      (quilter, ["/workroom", "/quilts", quilt, late, "/hours", "/people", "/studio"]),
+      (customer, ["/", "/quilts/new", quilt, late, "/quilts/{quilt_ids[6]}", "/account"]),
     ]
 
     for (person, addresses) in screens {

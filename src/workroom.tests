@@ -9,6 +9,8 @@ import ./main { play }
 import ./offers { accepting, promised }
 import ./people { disable }
 import ./quilts { described, march, shown }
+import ./risks { wait_until }
+import ./tops { booked_ahead, check_in_as, estimated_ahead }
 import ./weeks { set_week, working_quilter }
 import ./work { estimated, finish_as, log_as }
 import ./history
@@ -72,6 +74,43 @@ test "the workroom shows the plan, the queue, and who is waiting" with scenarios
     expect becomes_true(5s, () => tab.is_visible("1 promise is at risk"))
     expect tab.texts(css("tbody tr"))
       == ["Stars bo 6 h Fri, Mar 5 Thu, Mar 4 At risk", "Rings ann 9 h Tue, Mar 9 Fri, Mar 12"]
+  })
+}
+
+test "the workroom lists the promised tops to come, and keeps a promise that's on hold"
+    with scenarios, test_tabs {
+  play(() => {
+    (quilter, ann, bo) = (working_quilter(), joined("ann"), joined("bo"))
+    rings = booked_ahead(quilter, ann, "Rings", 12, drop_off: 10, due: 15)
+    stars = booked_ahead(quilter, bo, "Stars", 4, drop_off: 2, due: 19)
+    _ = estimated_ahead(quilter, bo, "Baby", 3, drop_off: 1, wanted: 26)
+    tab = quilter.open_tab("/workroom")
+    expect listed(tab, "Tops to come") == [
+      "Stars bo · promised for Fri, Mar 19 Tue, Mar 2",
+      "Rings ann · promised for Mon, Mar 15 Wed, Mar 10",
+    ]
+    expect tab.texts(css(".stats dd")) == ["2", "16 h", "Mon, Mar 15", "Mon, Mar 15"]
+    expect tab.texts(css(".coming-days > li"))[1..3] == ["Tue 2 4 h free", "Wed 3 4 h Stars"]
+
+    tab.close()
+    wait_until(3, 0, 0)
+    later = quilter.open_tab("/workroom")
+    expect listed(later, "Tops to come")[0]
+      == "Stars bo · promised for Fri, Mar 19 Tue, Mar 2 Top is late"
+    expect listed(later, "Choosing a date") == ["Baby bo · asks for Fri, Mar 26 Top is late"]
+    expect later.count(css(".task")) == 0
+      and later.texts(css("tbody tr")) == [
+        "Rings ann 12 h Mon, Mar 15 Mon, Mar 15",
+        "Stars bo 4 h On hold Fri, Mar 19 Top is late",
+      ]
+
+    check_in_as(quilter, rings)
+    expect becomes_true(5s, () => listed(later, "Tops to come").size == 1)
+    expect later.texts(css(".stats dd"))[3] == "Fri, Mar 5"
+    finish_as(quilter, rings)
+    expect becomes_true(5s, () => later.texts(css(".stats dd"))[3] == "On hold")
+    check_in_as(quilter, stars)
+    expect becomes_true(5s, () => not later.is_visible("Tops to come"))
   })
 }
 

@@ -12,6 +12,7 @@ import ./layout { Shell }
 import ./queue_table { QueueTable }
 import ./quilt_picture { BlockPicture }
 import ./risk { RiskAlert }
+import ./status_badge { LateBadge }
 import ./words
 
 // The address keeps her place in each list, so that Back returns to it.
@@ -44,6 +45,7 @@ view Workroom(
       }
     </ol>
   </section>
+  <TopsToCome queue={@room.queue} today={@room.today}/>
   <div class="columns">
     <Waiting
       title="To estimate"
@@ -109,8 +111,38 @@ view Figures(room: Overview) {
 }
 
 fn all_done_by(room: Overview) -> Text {
-  last = room.queue.last() else return "Today"
-  last.ends.map(day => words.day(day, room.today)) else "Needs more hours"
+  planned = room.queue.filter(it => not it.quilt.is_top_late)
+  if planned.is_empty() {
+    return if room.queue.is_empty() { "Today" } else { "On hold" }
+  }
+
+  if planned.any(it => it.ends is none) { return "Needs more hours" }
+
+  // The quilt that's due last may be done before another's top has come.
+  words.day(planned.filter_map(it => it.ends).max() else panic("there's one"), room.today)
+}
+
+view TopsToCome(queue: List<Queued>, today: Date) {
+  live tops = queue
+    .filter_map(it => it.quilt.drop_off.map(day => (day, copy it)))
+    .sorted_by(((day, _)) => day)
+
+  if @tops.is_empty() { return }
+  <section aria-label="Tops to come">
+    <h2>"Tops to come"</h2>
+    <ul class="list">
+      for (day, it) in @tops key it.quilt.id {
+        <li>
+          <BlockPicture block={it.quilt.details.block} color={it.quilt.details.color}/>
+          <div>
+            <a href="/quilts/{it.quilt.id}">{it.quilt.details.title}</a>
+            <small>"{it.quilt.customer} · promised for {words.day(it.due, today)}"</small>
+          </div>
+          <span class="badges">{words.day(day, today)} <LateBadge quilt={it.quilt}/></span>
+        </li>
+      }
+    </ul>
+  </section>
 }
 
 view ComingDay(day: PlannedDay, queue: List<Queued>, today: Date) {
@@ -182,5 +214,6 @@ view WaitingQuilt(quilt: Summary, today: Date) {
         if quilt.status.is_open() { " · asks for {words.day(quilt.wanted, today)}" }
       </small>
     </div>
+    <LateBadge quilt={quilt}/>
   </li>
 }
