@@ -532,7 +532,7 @@ test "a customer asks for another drop-off day, and accepts a date with it"
     expect tab.is_visible("The top is due at the studio by Mon, Mar 8")
     expect quilter.open_tab("/quilts/{id}").has_text(css(".drop-off"), "bring it by Thu, Mar 11")
 
-    tab.click("Accept the new drop-off day and Mon, Mar 15")
+    tab.click("Accept both days")
     expect tab.is_visible("The top is due at the studio by Thu, Mar 11")
     expect tab.texts(css(".big-date")) == ["Monday, March 15, 2027"]
     expect tab.texts(css(".history p"))[..2] == [

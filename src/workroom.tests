@@ -110,7 +110,7 @@ test "the workroom lists the promised tops to come, and keeps a promise that's o
     finish_as(quilter, rings)
     expect becomes_true(5s, () => later.texts(css(".stats dd"))[3] == "On hold")
     check_in_as(quilter, stars)
-    expect becomes_true(5s, () => not later.is_visible("Tops to come"))
+    expect becomes_true(5s, () => not later.has_text(css("main"), "Tops to come"))
   })
 }
 

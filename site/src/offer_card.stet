@@ -91,7 +91,7 @@ view AcceptButton(offer: Offer, today: Date, is_main: Bool) {
     }
   >
     if offer.new_drop_off is not none {
-      "Accept the new drop-off day and {@day}"
+      "Accept both days"
     } else if offer.replaces is not none {
       "Move my date to {@day}"
     } else if is_main {

@@ -129,7 +129,7 @@ view TopsToCome(queue: List<Queued>, today: Date) {
 
   if @tops.is_empty() { return }
   <section aria-label="Tops to come">
-    <h2>"Tops to come"</h2>
+    <h2>"Tops to come, by drop-off day"</h2>
     <ul class="list">
       for (day, it) in @tops key it.quilt.id {
         <li>

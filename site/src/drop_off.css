@@ -1,0 +1,1 @@
+.drop-off > details { width: 100% }
