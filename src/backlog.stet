@@ -4,31 +4,56 @@
 // that are due later make no difference to a promise, and it's enough to follow one backlog from
 // day to day: the work that's due by its date, in her hands and not yet done. Going last, the quilt
 // is finished on the first day that she has its top and clears that backlog.
+import time
 import ../share/hours { Hours }
-import ./schedule { Calendar, Day, Promise }
+import ./schedule { Calendar, Day, Promise, total_due }
 
 // Returns 0 if `promise` is done in time, and otherwise the work that's due by its date and still
 // undone. `extra` is one more promise, for trying out a date.
 pub fn shortfall(
-  promises: [Promise],
+  promises: List<Promise>,
   extra: Promise?,
   calendar: Calendar,
   with_today: Bool,
   promise: Promise,
 ) -> Hours {
-  claim result == lacking(joined(promises, extra), calendar, with_today, promise)
+  claim result == lacking(plus(promises, extra), calendar, with_today, promise)
+  claim never panics
 
   (today, due) = (calendar.today, promise.due)
   first = promise.first_day(today)
   last = max(first, min(due, calendar.last_day()))
 
   // The work that she can first start today, tomorrow, and so on.
+  prove promises.size <= 281_474_976_710_656
   var arrivals = List.filled(last - today + 1, Hours.units(0))
-  for other in promises { add_arrival(edit arrivals, today, due, other) }
+  for done, other in promises {
+    invariant arrivals.size == last - today + 1
+    invariant every i, arrived in arrivals {
+      arrived == arriving(promises[..done], today, due, today + i) and arrived >= 0
+    }
+
+    invariant arrivals.sum(it => it.units) <= done * 9990
+
+    prove every arrived in arrivals { arrived.units <= done * 9990 }
+    add_arrival(edit arrivals, today, due, other)
+  }
+
+  prove every arrived in arrivals { arrived.units <= promises.size * 9990 }
+
   if extra is some(other) { add_arrival(edit arrivals, today, due, other) }
 
+  spec all = plus(promises, extra)
+  prove every i, arrived in arrivals { arrived == arriving(all, today, due, today + i) }
   var undone: Hours = 0
   for days_on, arrived in arrivals {
+    invariant undone == undone_after(all, calendar, with_today, due, today + days_on - 1)
+    invariant 0 <= undone.units <= arrivals[..days_on].sum(it => it.units)
+    invariant every earlier in first..today + days_on {
+      undone_after(all, calendar, with_today, due, earlier) > 0
+    }
+
+    prove arrivals[..days_on + 1].sum(it => it.units) <= arrivals.sum(it => it.units)
     day = today + days_on
     hours = if day <= due { calendar.hours_on(day, with_today) } else { 0 }
     undone = max(0, undone + arrived - hours)
@@ -38,7 +63,7 @@ pub fn shortfall(
   undone
 }
 
-fn add_arrival(edit arrivals: [Hours], today: Day, due: Day, promise: Promise) {
+fn add_arrival(edit arrivals: [Hours], today: time.DayNumber, due: Day, promise: Promise) {
   days_on = promise.first_day(today) - today
   if promise.due <= due and days_on < arrivals.size { arrivals[days_on] += promise.hours_left }
 }
@@ -67,7 +92,7 @@ pub spec fn arriving(promises: [Promise], today: Day, due: Day, day: Day) -> Hou
   promises.sum(promise => work_from(promise, today, due, day))
 }
 
-pub spec fn joined(promises: [Promise], extra: Promise?) -> [Promise] {
+pub spec fn plus(promises: [Promise], extra: Promise?) -> [Promise] {
   if extra is some(promise) { promises + [promise] } else { promises }
 }
 
@@ -80,6 +105,7 @@ spec fn undone_after(
   day: Day,
 ) -> Hours {
   claim result >= 0
+  decreases max(0, day - calendar.today + 1)
 
   if day < calendar.today { return 0 }
   before = undone_after(promises, calendar, with_today, due, day - 1)
@@ -106,6 +132,10 @@ pub spec fn lacking(
   with_today: Bool,
   promise: Promise,
 ) -> Hours {
+  opaque
+
+  claim result >= 0
+
   first = max(calendar.today, if promise.drop_off is some(day) { day + 1 } else { calendar.today })
   last = max(first, min(promise.due, calendar.today + calendar.later_days.size))
   is_done = any day in first..=last {
@@ -117,4 +147,167 @@ pub spec fn lacking(
   } else {
     undone_after(promises, calendar, with_today, promise.due, last)
   }
+}
+
+// ## What follows from it
+
+// By `due`, `a` never brings more work than `b` does.
+pub spec fn is_lighter(a: [Promise], b: [Promise], today: Day, due: Day) -> Bool {
+  every day: Day { arriving(a, today, due, day) <= arriving(b, today, due, day) }
+}
+
+// They have the same promises, in any order.
+pub spec fn are_alike(a: [Promise], b: [Promise], today: Day) -> Bool {
+  a.all(it => b.has(it))
+    and b.all(it => a.has(it))
+    and every due: Day, day: Day { arriving(a, today, due, day) == arriving(b, today, due, day) }
+}
+
+// With less work, or with today's hours as well, a promise is never shorter.
+pub proof fn less_work_is_no_worse(
+  a: [Promise],
+  b: [Promise],
+  calendar: Calendar,
+  a_has_today: Bool,
+  b_has_today: Bool,
+  promise: Promise,
+) {
+  require is_lighter(a, b, calendar.today, promise.due) and (a_has_today or not b_has_today)
+  claim lacking(a, calendar, a_has_today, promise) <= lacking(b, calendar, b_has_today, promise)
+
+  prove every day: Day {
+    undone_after(a, calendar, a_has_today, promise.due, day)
+      <= undone_after(b, calendar, b_has_today, promise.due, day)
+  } by {
+    less_is_undone(a, b, calendar, a_has_today, b_has_today, promise.due, day)
+  }
+}
+
+pub proof fn same_work_is_as_short(
+  a: [Promise],
+  b: [Promise],
+  calendar: Calendar,
+  with_today: Bool,
+  promise: Promise,
+) {
+  require is_lighter(a, b, calendar.today, promise.due)
+    and is_lighter(b, a, calendar.today, promise.due)
+  claim lacking(a, calendar, with_today, promise) == lacking(b, calendar, with_today, promise)
+
+  less_work_is_no_worse(a, b, calendar, with_today, with_today, promise)
+  less_work_is_no_worse(b, a, calendar, with_today, with_today, promise)
+}
+
+proof fn less_is_undone(
+  a: [Promise],
+  b: [Promise],
+  calendar: Calendar,
+  a_has_today: Bool,
+  b_has_today: Bool,
+  due: Day,
+  day: Day,
+) {
+  require is_lighter(a, b, calendar.today, due) and (a_has_today or not b_has_today)
+  claim undone_after(a, calendar, a_has_today, due, day)
+    <= undone_after(b, calendar, b_has_today, due, day)
+  decreases max(0, day - calendar.today + 1)
+
+  if day >= calendar.today {
+    less_is_undone(a, b, calendar, a_has_today, b_has_today, due, day - 1)
+  }
+}
+
+// A quilt that's on time has all its hours after its drop-off day, and by its date.
+pub proof fn no_hour_comes_before_the_top(
+  promises: [Promise],
+  calendar: Calendar,
+  with_today: Bool,
+  promise: Promise,
+  drop_off: Day,
+) {
+  require promises.has(promise) and promise.drop_off == drop_off and drop_off >= calendar.today
+  require lacking(promises, calendar, with_today, promise) == 0
+  claim promise.hours_left
+    <= calendar.hours_after_today(promise.due) - calendar.hours_after_today(drop_off)
+
+  prove every day: Day {
+    if day > drop_off {
+      undone_after(promises, calendar, with_today, promise.due, day)
+        >= promise.hours_left - (
+          calendar.hours_after_today(max(drop_off, min(day, promise.due)))
+            - calendar.hours_after_today(drop_off)
+        )
+    }
+  } by {
+    waits_for_top(promises, calendar, with_today, promise, drop_off, day)
+  }
+}
+
+proof fn waits_for_top(
+  promises: [Promise],
+  calendar: Calendar,
+  with_today: Bool,
+  promise: Promise,
+  drop_off: Day,
+  day: Day,
+) {
+  require promises.has(promise)
+    and promise.drop_off == drop_off
+    and calendar.today <= drop_off < day
+  claim undone_after(promises, calendar, with_today, promise.due, day)
+    >= promise.hours_left - (
+      calendar.hours_after_today(max(drop_off, min(day, promise.due)))
+        - calendar.hours_after_today(drop_off)
+    )
+  decreases day - drop_off
+
+  if day - 1 > drop_off {
+    waits_for_top(promises, calendar, with_today, promise, drop_off, day - 1)
+  }
+}
+
+// When she has every top, a promise lacks the work that's due by then, less the hours until then.
+pub proof fn with_every_top_it_is_two_sums(
+  promises: [Promise],
+  calendar: Calendar,
+  with_today: Bool,
+  promise: Promise,
+) {
+  require promise.drop_off is none and promises.all(it => it.drop_off is none)
+  claim lacking(promises, calendar, with_today, promise)
+    == max(0, total_due(promises, promise.due) - hours_until(calendar, with_today, promise.due))
+
+  prove every day: Day {
+    if day >= calendar.today {
+      undone_after(promises, calendar, with_today, promise.due, day) == max(
+        0,
+        total_due(promises, promise.due) - hours_until(calendar, with_today, min(day, promise.due)),
+      )
+    }
+  } by {
+    only_shrinks(promises, calendar, with_today, promise.due, day)
+  }
+}
+
+proof fn only_shrinks(
+  promises: [Promise],
+  calendar: Calendar,
+  with_today: Bool,
+  due: Day,
+  day: Day,
+) {
+  require promises.all(it => it.drop_off is none) and day >= calendar.today
+  claim undone_after(promises, calendar, with_today, due, day)
+    == max(0, total_due(promises, due) - hours_until(calendar, with_today, min(day, due)))
+  decreases day - calendar.today
+
+  prove arriving(promises, calendar.today, due, day)
+    == if day == calendar.today { total_due(promises, due) } else { 0 }
+
+  if day > calendar.today { only_shrinks(promises, calendar, with_today, due, day - 1) }
+}
+
+pub spec fn hours_until(calendar: Calendar, with_today: Bool, day: Day) -> Hours {
+  if day < calendar.today { return 0 }
+  hours_of(calendar, with_today, calendar.today) + calendar.hours_after_today(day)
 }

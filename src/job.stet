@@ -71,6 +71,13 @@ pub fn Job.offered_drop_off(self, today: Day) -> Date? {
 
 // Returns none while the top is late, which puts the promise on hold.
 pub fn Job.promise(self, id: Str, today: Day) -> Promise? {
+  // Every flag, offer and rule rests on this.
+  spec is_on_hold = @drop_off is some(day) and day.day_number() < today
+  claim result?.due == if is_on_hold { none } else { @due()?.day_number() }
+  claim if result is some(it) {
+    it.hours_left == @hours_left() and it.drop_off == @drop_off?.day_number()
+  }
+
   :promised(due, hours_left) = @stage else return none
   if @is_late(today) { return none }
   Promise { quilt_id: id, due: due.day_number(), hours_left, drop_off: @drop_off?.day_number() }

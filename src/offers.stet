@@ -73,12 +73,15 @@ pub fn for_job(db: State, now: Moment, id: Str, job: Job) -> Offers {
   proved require db.jobs.row(id) == job
   claim result.are_right_for(db, now, id)
 
-  today = db.today(now).day_number()
-  request = job.request(id, today) else return Offers {}
+  if job.hours_left() is none { return Offers {} }
   others = planning.schedule(db, now, without: id)
+  today = others.calendar.today
+  request = job.request(id, today) else return Offers {}
   asked = earliest(others, job, request, job.wanted)
   soonest = earliest(others, job, request, db.today(now))
-  prove every day: Day { others.fits(request, day) == fits(db, now, id, day) } by {
+  prove every day: Day {
+    schedule.is_harmless(others.promises, others.calendar, request, day) == fits(db, now, id, day)
+  } by {
     booking.schedule_knows_what_fits(db.jobs, others, request, day)
   }
 

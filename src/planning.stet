@@ -65,14 +65,38 @@ fn most_left_today(db: State, now: Moment) -> Hours {
 
 // Has every promise that isn't on hold, or all but the one for the quilt `without`.
 pub fn schedule(db: State, now: Moment, without: Str? = none) -> Schedule {
-  claim result.calendar == calendar(db, now)
-  claim result.promises == promises(db.jobs, result.calendar.today, without)
+  claim result.calendar == calendar(db, now) and is_read_from(result, db.jobs, without)
 
-  days = calendar(db, now)
-  Schedule { promises: promises(db.jobs, days.today, without), calendar: days }
+  schedule_of(db.jobs, calendar(db, now), without)
 }
 
-pub fn promises(jobs: Jobs, today: Day, without: Str? = none) -> List<Promise> {
+pub fn schedule_of(jobs: Jobs, take calendar: Calendar, without: Str? = none) -> Schedule {
+  claim result.calendar == old calendar and is_read_from(result, jobs, without)
+
+  found = promises(jobs, calendar.today, without)
+  spec saved = standing(jobs, calendar.today, without)
+  prove every promise: Promise {
+    lacking(found, calendar, true, promise) == lacking(saved, calendar, true, promise)
+      and lacking(found, calendar, false, promise) == lacking(saved, calendar, false, promise)
+  } by {
+    backlog.same_work_is_as_short(found, saved, calendar, true, promise)
+    backlog.same_work_is_as_short(found, saved, calendar, false, promise)
+  }
+
+  Schedule { calendar, promises: found }
+}
+
+// It has the saved promises, so it leaves any promise as short as they do.
+pub spec fn is_read_from(schedule: Schedule, jobs: Jobs, without: Str?) -> Bool {
+  (found, days) = (schedule.promises, schedule.calendar)
+  saved = standing(jobs, days.today, without)
+  backlog.are_alike(found, saved, days.today) and every promise: Promise {
+    lacking(found, days, true, promise) == lacking(saved, days, true, promise)
+      and lacking(found, days, false, promise) == lacking(saved, days, false, promise)
+  }
+}
+
+fn promises(jobs: Jobs, today: Day, without: Str? = none) -> List<Promise> {
   claim every promise in result {
     without != some(promise.quilt_id)
       and jobs.row(promise.quilt_id)?.promise(promise.quilt_id, today) == promise
@@ -84,9 +108,7 @@ pub fn promises(jobs: Jobs, today: Day, without: Str? = none) -> List<Promise> {
     }
   }
 
-  claim every due: Day, day: Day {
-    arriving(result, today, due, day) == work_arriving(jobs.entries(), without, today, due, day)
-  }
+  claim backlog.are_alike(result, standing(jobs, today, without), today)
 
   var found = List<Promise>()
   rows = promised_rows(jobs)
@@ -120,6 +142,44 @@ pub fn promised_rows(jobs: Jobs) -> List<(Text, Job)> {
   rows
 }
 
+// The promises that aren't on hold, straight from the table.
+pub spec fn standing(jobs: Jobs, today: Day, without: Str?) -> [Promise] {
+  claim every promise in result {
+    without != some(promise.quilt_id)
+      and jobs.row(promise.quilt_id)?.promise(promise.quilt_id, today) == promise
+  }
+
+  claim every id: Text {
+    if without != some(id) and jobs.row(id)?.promise(id, today) is some(promise) {
+      result.has(promise)
+    }
+  }
+
+  claim every due: Day, day: Day {
+    arriving(result, today, due, day) == work_arriving(jobs.entries(), without, today, due, day)
+  }
+
+  promises_in(jobs.entries(), today, without)
+}
+
+spec fn promises_in(rows: [(Text, Job)], today: Day, without: Str?) -> [Promise] {
+  claim every promise in result {
+    any (id, job) in rows { without != some(id) and job.promise(id, today) == promise }
+  }
+
+  claim every (id, job) in rows {
+    if without != some(id) and job.promise(id, today) is some(promise) { result.has(promise) }
+  }
+
+  claim every due: Day, day: Day {
+    arriving(result, today, due, day) == work_arriving(rows, without, today, due, day)
+  }
+
+  (id, job) = rows.last() else return []
+  own = if without == some(id) { none } else { job.promise(id, today) }
+  backlog.plus(promises_in(rows[..rows.size - 1], today, without), own)
+}
+
 // The work that's due by `due`, and that she can first start on `day`.
 pub spec fn work_arriving(
   rows: [(Text, Job)],
@@ -136,7 +196,7 @@ pub spec fn work_arriving(
 // The hours that the quilt is short of, or 0 if it has no promise or that's on hold.
 pub spec fn shortfall(jobs: Jobs, calendar: Calendar, with_today: Bool, id: Str) -> Hours {
   promise = jobs.contents().get(id)?.promise(id, calendar.today) else return 0
-  lacking(promises(jobs, calendar.today), calendar, with_today, promise)
+  lacking(standing(jobs, calendar.today, none), calendar, with_today, promise)
 }
 
 // The quilt has a promise, and wouldn't be done in time.

@@ -3,7 +3,7 @@
 import ./booking
 import ./job { Job, Stage }
 import ./planning
-import ./schedule { Calendar, Day, Schedule }
+import ./schedule { Calendar, Day }
 import ./state { Jobs, State }
 
 pub fn sets_only_own_name(before: State, after: State, user_id: Str) -> Bool {
@@ -171,8 +171,8 @@ fn harms_nobody(
 ) -> Bool {
   claim result == booking.is_harmless(before, after, calendar, with_today, dated_id)
 
-  old_schedule = Schedule { calendar, promises: planning.promises(before, calendar.today) }
-  new_schedule = Schedule { calendar, promises: planning.promises(after, calendar.today) }
+  old_schedule = planning.schedule_of(before, calendar)
+  new_schedule = planning.schedule_of(after, calendar)
   after.get(dated_id)?.promise(dated_id, calendar.today) is not none
     and new_schedule.promises.all(promise => {
       short = new_schedule.shortfall(promise, with_today: with_today)
@@ -201,11 +201,8 @@ pub fn new_dates_have_room(before: State, after: State, now: Moment) -> Bool {
 fn has_room(after: Jobs, calendar: Calendar, dated_id: Str, held: Day?, due: Day) -> Bool {
   claim result == booking.passes_only_with_room(after, calendar, dated_id, held, due)
 
-  all = Schedule { calendar, promises: planning.promises(after, calendar.today) }
-  others = Schedule {
-    calendar,
-    promises: planning.promises(after, calendar.today, without: dated_id),
-  }
+  all = planning.schedule_of(after, calendar)
+  others = planning.schedule_of(after, calendar, without: dated_id)
 
   others.promises.all(promise => {
     if not booking.is_passed(promise, held, due) { return true }

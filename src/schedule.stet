@@ -4,7 +4,7 @@
 // short of hours that leaves a promise, and everything here asks it.
 import time
 import ../share/hours { DayHours, Hours, JobHours }
-import ./backlog { joined, lacking }
+import ./backlog { plus, lacking }
 
 // A date, as its `day_number`.
 pub type Day = Int
@@ -76,6 +76,13 @@ pub fn Schedule.is_at_risk(self, promise: Promise) -> Bool {
     }
   }
 
+  prove if promise.drop_off is none and @promises.all(it => it.drop_off is none) {
+    lacking(@promises, @calendar, true, promise)
+      == max(0, work - backlog.hours_until(@calendar, true, promise.due))
+  } by {
+    backlog.with_every_top_it_is_two_sums(@promises, @calendar, true, promise)
+  }
+
   @shortfall(promise) > 0
 }
 
@@ -91,25 +98,36 @@ pub fn Schedule.at_risk(self) -> List<Promise> {
 
 // Today's hours are left out, since there's no telling how much of today is left.
 fn Schedule.has_room(self, request: Request, by: Day) -> Bool {
+  claim result == @is_on_time(request, by)
+
   own = request.promised_for(by)
   backlog.shortfall(@promises, own, @calendar, false, own) == 0
 }
 
 // Whether `promise` would become short, or shorter, if the quilt were put ahead of it. Any date up
-// to its own comes to the same. One that's behind the date that the quilt holds is waiting for it
-// already, but one that shares that date isn't.
+// to its own comes to the same.
 fn Schedule.must_stay_ahead(self, promise: Promise, request: Request) -> Bool {
-  ahead = request.promised_for(promise.due)
-  waited_for = if request.held is some(held) and held.due < promise.due { some(held) } else { none }
-  [false, true].any(with_today => {
-    short = backlog.shortfall(@promises, ahead, @calendar, with_today, promise)
-    short > 0 and short > backlog.shortfall(@promises, waited_for, @calendar, with_today, promise)
-  })
+  claim result == @is_made_shorter(promise, request)
+
+  (ahead, already) = (request.promised_for(promise.due), request.ahead_of(promise))
+  proof todays_hours_only_help(self, ahead, promise)
+  from_tomorrow = backlog.shortfall(@promises, ahead, @calendar, false, promise)
+  if from_tomorrow == 0 { return false }
+  from_tomorrow > backlog.shortfall(@promises, already, @calendar, false, promise)
+    or backlog.shortfall(@promises, ahead, @calendar, true, promise)
+      > backlog.shortfall(@promises, already, @calendar, true, promise)
+}
+
+// What the quilt holds, if `promise` is waiting for it already. One that shares its date isn't.
+fn Request.ahead_of(self, promise: Promise) -> Promise? {
+  if @held is some(held) and held.due < promise.due { held } else { none }
 }
 
 pub fn Schedule.fits(self, request: Request, day: Day) -> Bool {
+  claim result == is_harmless(@promises, @calendar, request, day)
   claim never panics
 
+  proof two_tests_are_enough(self, request, day)
   @calendar.today < day <= @calendar.last_day()
     and @has_room(request, day)
     and @promises.all(promise => promise.due < day or not @must_stay_ahead(promise, request))
@@ -117,22 +135,35 @@ pub fn Schedule.fits(self, request: Request, day: Day) -> Bool {
 
 // Returns the first day that fits, from `wanted` on, or none if the calendar has none.
 pub fn Schedule.earliest_fit(self, request: Request, wanted: Day) -> Day? {
-  claim if result is some(found) { wanted <= found and @fits(request, found) }
+  claim if result is some(found) {
+    wanted <= found and is_harmless(@promises, @calendar, request, found)
+  }
+
   claim every day: Day {
-    if wanted <= day and @fits(request, day) { result is some(found) and found <= day }
+    if wanted <= day and is_harmless(@promises, @calendar, request, day) {
+      result is some(found) and found <= day
+    }
+  }
+
+  prove every day: Day {
+    is_harmless(@promises, @calendar, request, day) == @passes_both_tests(request, day)
+  } by {
+    two_tests_are_enough(self, request, day)
   }
 
   // Trying `fits` on each day would ask about every promise hundreds of times.
   var first = max(wanted, @calendar.today + 1)
   for done, promise in @promises {
     invariant every earlier in @promises[..done] {
-      earlier.due < first or not @must_stay_ahead(earlier, request)
+      earlier.due < first or not @is_made_shorter(earlier, request)
     }
 
     if promise.due >= first and @must_stay_ahead(promise, request) { first = promise.due + 1 }
   }
 
   for day in first..=@calendar.last_day() {
+    invariant every earlier in first..day { not @is_on_time(request, earlier) }
+
     if @has_room(request, day) { return day }
   }
 
@@ -141,46 +172,115 @@ pub fn Schedule.earliest_fit(self, request: Request, wanted: Day) -> Day? {
 
 // ## What's proved about a date that fits
 
-// The hours that `promise` is short of, if the quilt joins the others with the promise `own`.
-pub spec fn Schedule.shortfall_with(
-  self,
-  own: Promise?,
-  with_today: Bool,
-  promise: Promise,
-) -> Hours {
-  lacking(joined(@promises, own), @calendar, with_today, promise)
-}
-
 // What it means for a date to fit, both with today's hours and without them.
-pub spec fn Schedule.is_harmless(self, request: Request, day: Day) -> Bool {
-  own = request.promised_for(day)
-  every with_today: Bool {
-    is_on_time = @shortfall_with(own, with_today, own) == 0
-    makes_none_shorter = every other in @promises {
-      @shortfall_with(own, with_today, other) <= @shortfall_with(request.held, with_today, other)
-    }
-
-    // If there isn't time for all that's due on the day that it holds, going first would make it
-    // the others who are late, though their shortfall wouldn't show that.
-    jumps_no_tie = every other in @promises {
-      if request.held?.due == other.due and day <= other.due {
-        @shortfall_with(own, with_today, other) <= @shortfall_with(none, with_today, other)
-      }
-    }
-
-    is_on_time and makes_none_shorter and jumps_no_tie
-  }
+pub spec fn is_harmless(others: [Promise], calendar: Calendar, request: Request, day: Day) -> Bool {
+  calendar.today < day <= calendar.today + calendar.later_days.size
+    and has_hours(others, calendar, true, request, day)
+    and has_hours(others, calendar, false, request, day)
 }
 
-pub proof fn a_date_that_fits_harms_nobody(others: Schedule, request: Request, day: Day) {
-  require others.fits(request, day)
-  claim others.is_harmless(request, day)
+pub spec fn has_hours(
+  others: [Promise],
+  calendar: Calendar,
+  with_today: Bool,
+  request: Request,
+  day: Day,
+) -> Bool {
+  own = request.promised_for(day)
+  (before, after) = (plus(others, request.held), plus(others, own))
+  is_on_time = lacking(after, calendar, with_today, own) == 0
+  makes_none_shorter = every other in others {
+    lacking(after, calendar, with_today, other) <= lacking(before, calendar, with_today, other)
+  }
+
+  // If there isn't time for all that's due on the day that it holds, going first would make it the
+  // others who are late, though their shortfall wouldn't show that.
+  jumps_no_tie = every other in others {
+    if request.held?.due == other.due and day <= other.due {
+      lacking(after, calendar, with_today, other) <= lacking(others, calendar, with_today, other)
+    }
+  }
+
+  is_on_time and makes_none_shorter and jumps_no_tie
+}
+
+// The hours that `promise` is short of, if the quilt joins the others with the promise `own`.
+spec fn Schedule.shortfall_with(self, own: Promise?, with_today: Bool, promise: Promise) -> Hours {
+  lacking(plus(@promises, own), @calendar, with_today, promise)
+}
+
+spec fn Schedule.is_on_time(self, request: Request, by: Day) -> Bool {
+  @shortfall_with(request.promised_for(by), false, request.promised_for(by)) == 0
+}
+
+spec fn Schedule.is_made_shorter(self, promise: Promise, request: Request) -> Bool {
+  (ahead, already) = (request.promised_for(promise.due), request.ahead_of(promise))
+  @shortfall_with(ahead, false, promise) > @shortfall_with(already, false, promise)
+    or @shortfall_with(ahead, true, promise) > @shortfall_with(already, true, promise)
+}
+
+spec fn Schedule.passes_both_tests(self, request: Request, day: Day) -> Bool {
+  @calendar.today < day <= @calendar.today + @calendar.later_days.size
+    and @is_on_time(request, day)
+    and every other in @promises { other.due < day or not @is_made_shorter(other, request) }
 }
 
 // For any quilt, whether or not it holds a date, and whatever is left of today.
-pub proof fn a_date_is_only_refused_for_harm(others: Schedule, request: Request, day: Day) {
-  require others.calendar.today < day <= others.calendar.last_day()
-  claim others.fits(request, day) == others.is_harmless(request, day)
+proof fn two_tests_are_enough(others: Schedule, request: Request, day: Day) {
+  claim others.passes_both_tests(request, day)
+    == is_harmless(others.promises, others.calendar, request, day)
+
+  own = request.promised_for(day)
+  todays_hours_only_help(others, own, own)
+  prove every with_today: Bool, other: Promise {
+    goes_by_order(others.promises, others.calendar, own, with_today, other)
+      and if request.held is some(held) {
+        goes_by_order(others.promises, others.calendar, held, with_today, other)
+      }
+  } by {
+    only_order_matters(others.promises, others.calendar, own, with_today, other)
+    if request.held is some(held) {
+      only_order_matters(others.promises, others.calendar, held, with_today, other)
+    }
+  }
+}
+
+proof fn todays_hours_only_help(others: Schedule, own: Promise, promise: Promise) {
+  claim others.shortfall_with(own, true, promise) <= others.shortfall_with(own, false, promise)
+
+  all = plus(others.promises, own)
+  backlog.less_work_is_no_worse(all, all, others.calendar, true, false, promise)
+}
+
+// A quilt that's due after `other` makes no difference to it. One that isn't can only make it
+// shorter, and does so by the same hours whenever it's due.
+pub spec fn goes_by_order(
+  others: [Promise],
+  calendar: Calendar,
+  own: Promise,
+  with_today: Bool,
+  other: Promise,
+) -> Bool {
+  short = lacking(plus(others, own), calendar, with_today, other)
+  alone = lacking(others, calendar, with_today, other)
+  if own.due > other.due { return short == alone }
+  tied = Promise { ..own, due: other.due }
+  short >= alone and short == lacking(plus(others, tied), calendar, with_today, other)
+}
+
+pub proof fn only_order_matters(
+  others: [Promise],
+  calendar: Calendar,
+  own: Promise,
+  with_today: Bool,
+  other: Promise,
+) {
+  claim goes_by_order(others, calendar, own, with_today, other)
+
+  all = plus(others, own)
+  alike = if own.due > other.due { others } else { plus(others, Promise { ..own, due: other.due }) }
+  backlog.less_work_is_no_worse(others, all, calendar, with_today, with_today, other)
+  backlog.same_work_is_as_short(all, alike, calendar, with_today, other)
 }
 
 // When she has every top, a date fits if there are hours from tomorrow for all that's due by then,
@@ -190,12 +290,46 @@ pub proof fn with_no_drop_offs_sums_decide(others: Schedule, request: Request, d
   require request.drop_off is none and others.promises.all(it => it.drop_off is none)
   require if request.held is some(held) { held == request.promised_for(held.due) }
 
-  claim others.fits(request, day)
+  claim is_harmless(others.promises, others.calendar, request, day)
     == (others.sums_allow(request, day) and every other in others.promises {
       if day <= other.due <= (request.held?.due else other.due) {
         others.sums_allow(request, other.due)
       }
     })
+
+  own = request.promised_for(day)
+  two_tests_are_enough(others, request, day)
+  two_sums(others, own, false, own)
+  prove every other in others.promises {
+    others.is_made_shorter(other, request)
+      == (request.ahead_of(other) is none and not others.sums_allow(request, other.due))
+  } by {
+    two_sums(others, request.promised_for(other.due), false, other)
+    two_sums(others, request.promised_for(other.due), true, other)
+    two_sums(others, request.ahead_of(other), false, other)
+    two_sums(others, request.ahead_of(other), true, other)
+  }
+}
+
+proof fn two_sums(others: Schedule, own: Promise?, with_today: Bool, promise: Promise) {
+  require promise.drop_off is none
+    and own?.drop_off is none
+    and others.promises.all(it => it.drop_off is none)
+
+  spec more = if own is some(it) and it.due <= promise.due { it.hours_left } else { 0 }
+  claim others.shortfall_with(own, with_today, promise) == max(
+    0,
+    total_due(others.promises, promise.due)
+      + more
+      - backlog.hours_until(others.calendar, with_today, promise.due),
+  )
+
+  backlog.with_every_top_it_is_two_sums(
+    plus(others.promises, own),
+    others.calendar,
+    with_today,
+    promise,
+  )
 }
 
 spec fn Schedule.sums_allow(self, request: Request, by: Day) -> Bool {

@@ -52,10 +52,11 @@ pub fn of_page(db: State, staff: Staff, now: Moment, ids: ServerPage<Text>) -> S
 // It has the date that's saved for its quilt, and is flagged just if that date is endangered. Its
 // top is called late just if it is, and a request for another drop-off day shows until it lapses.
 pub spec fn Summary.is_true_to(self, db: State, now: Moment) -> Bool {
+  today = planning.calendar(db, now).today
   @due == db.jobs.row(@id)?.due()
     and @is_at_risk == planning.is_endangered(db, now, @id)
-    and @is_top_late == (db.jobs.row(@id)?.awaited_on() is some(day) and day < db.today(now))
-    and @new_drop_off == db.jobs.row(@id)?.new_drop_off(db.today(now).day_number())
+    and @is_top_late == (db.jobs.row(@id)?.awaited_on() is some(day) and day.day_number() < today)
+    and @new_drop_off == db.jobs.row(@id)?.new_drop_off(today)
 }
 
 // Each of its other fields comes from the quilt's own rows, or is its customer's name.

@@ -3,6 +3,7 @@ import calls { Seen }
 import time { Date }
 import server/backend { Now, Staff, Tx, User }
 import ./access
+import ./booking
 import ./history
 import ./job { Job }
 import ./planning
@@ -53,10 +54,26 @@ export query preview_check_in(staff: Staff, db: State, now: Now, id: Text) -> Ch
 
 // Others may have taken a late top's hours, so its date has to fit as a new one would.
 fn lost_date(db: State, now: Moment, id: Str, job: Job) -> Date? {
+  claim result
+    == if job.is_late(db.today(now).day_number()) and not still_fits(db, now, id, job) {
+      job.due()
+    } else {
+      none
+    }
+
   :promised(due, hours_left) = job.stage else return none
   if not job.is_late(db.today(now).day_number()) { return none }
   others = planning.schedule(db, now, without: id)
-  if others.fits(Request { quilt_id: id, hours_left }, due.day_number()) { none } else { due }
+  request = Request { quilt_id: id, hours_left }
+  proof booking.schedule_knows_what_fits(db.jobs, others, request, due.day_number())
+  if others.fits(request, due.day_number()) { none } else { due }
+}
+
+// With its top at hand, and holding no date, the quilt could be promised the one that it has.
+spec fn still_fits(db: State, now: Moment, id: Str, job: Job) -> Bool {
+  :promised(due, hours_left) = job.stage else return false
+  request = Request { quilt_id: id, hours_left }
+  booking.request_fits(db.jobs, planning.calendar(db, now), request, due.day_number())
 }
 
 export mutation check_in(staff: Staff, edit db: State, edit tx: Tx, seen: Seen<CheckIn>) {
@@ -74,12 +91,23 @@ export mutation check_in(staff: Staff, edit db: State, edit tx: Tx, seen: Seen<C
   loses = lost_date(db, tx.now, id, job)
   seen.check_unchanged(CheckIn { quilt_id: id, loses })
 
+  spec calendar = planning.calendar(db, tx.now)
   at_hand = Job { ..job, drop_off: none, asked_drop_off: none }
   if loses is some(due) and job.hours_left() is some(hours_left) {
     db.jobs.put(id, Job { ..at_hand, stage: :estimated(hours_left) })
     history.record(edit db, edit tx, id, :checked_in_too_late(due))
   } else {
     db.jobs.put(id, at_hand)
+    proof if job.is_late(calendar.today) and job.stage is :promised(due, hours_left) {
+      booking.a_promise_that_fits_is_harmless(
+        old db.jobs,
+        db.jobs,
+        calendar,
+        Request { quilt_id: id, hours_left },
+        due.day_number(),
+      )
+    }
+
     history.record(edit db, edit tx, id, :checked_in)
   }
 }

@@ -49,13 +49,17 @@ export query overview(staff: Staff, db: State, now: Now) -> Overview {
   ids = planning.promised_rows(db.jobs).map(((id, _)) => copy id)
   quilts = summary.of_all(db, now, access.quilts(db, staff, ids))
   planned = plan.stretches(schedule)
+  queue = quilts.map(quilt => queued(quilt, planned))
+  prove every id: Text {
+    if db.jobs.row(id)?.due() is not none { ids.has(id) }
+  }
+
+  prove every i, id in ids { queue[i].quilt.id == id }
   Overview {
     today: db.today(now),
     has_hours: schedule.calendar.later_days.any(hours => hours > 0),
     coming_days: List.filled_by(7, days_on => planned_day(schedule.calendar, planned, days_on)),
-    queue: quilts
-      .map(quilt => queued(quilt, planned))
-      .sorted_by(it => (it.due, it.quilt.hours_left?.units else 0)),
+    queue: queue.sorted_by(it => (it.due, it.quilt.hours_left?.units else 0)),
   }
 }
 
@@ -97,6 +101,8 @@ fn planned_day(calendar: Calendar, planned: [Stretch], days_on: Int) -> PlannedD
 }
 
 fn queued(quilt: Summary, planned: [Stretch]) -> Queued {
+  claim result.quilt == quilt
+
   own = planned.filter(it => it.quilt_id == quilt.id)
   days = own.map(it => Date.from_day_number(it.day))
   Queued {
