@@ -78,7 +78,6 @@ pub fn for_job(db: State, now: Moment, id: Str, job: Job) -> Offers {
   today = others.calendar.today
   request = job.request(id, today) else return Offers {}
   asked = earliest(others, job, request, job.wanted)
-  soonest = earliest(others, job, request, db.today(now))
   prove every day: Day {
     schedule.is_harmless(others.promises, others.calendar, request, day) == fits(db, now, id, day)
   } by {
@@ -86,7 +85,6 @@ pub fn for_job(db: State, now: Moment, id: Str, job: Job) -> Offers {
   }
 
   prove is_earliest(asked, db, now, id, job.wanted.day_number())
-  prove is_earliest(soonest, db, now, id, today)
   if job.new_drop_off(today) is not none { return Offers { asked } }
   if job.due() is some(due) {
     is_at_risk = request.held is some(held) and planning.schedule(db, now).is_at_risk(held)
@@ -95,6 +93,8 @@ pub fn for_job(db: State, now: Moment, id: Str, job: Job) -> Offers {
     return Offers { asked: if is_useful { asked } else { none } }
   }
 
+  soonest = earliest(others, job, request, db.today(now))
+  prove is_earliest(soonest, db, now, id, today)
   Offers { asked, soonest: if soonest != asked { soonest } else { none } }
 }
 

@@ -110,6 +110,13 @@ fn Schedule.must_stay_ahead(self, promise: Promise, request: Request) -> Bool {
   claim result == @is_made_shorter(promise, request)
 
   (ahead, already) = (request.promised_for(promise.due), request.ahead_of(promise))
+  if already is some(held)
+      and held.drop_off == ahead.drop_off
+      and held.hours_left == ahead.hours_left {
+    proof moving_ahead_changes_nothing(self, held, ahead, promise)
+    return false
+  }
+
   proof todays_hours_only_help(self, ahead, promise)
   from_tomorrow = backlog.shortfall(@promises, ahead, @calendar, false, promise)
   if from_tomorrow == 0 { return false }
@@ -243,6 +250,22 @@ proof fn two_tests_are_enough(others: Schedule, request: Request, day: Day) {
       only_order_matters(others.promises, others.calendar, held, with_today, other)
     }
   }
+}
+
+proof fn moving_ahead_changes_nothing(
+  others: Schedule,
+  held: Promise,
+  moved: Promise,
+  promise: Promise,
+) {
+  require held.due <= promise.due and moved.due <= promise.due
+  require held.drop_off == moved.drop_off and held.hours_left == moved.hours_left
+  claim others.shortfall_with(moved, true, promise) == others.shortfall_with(held, true, promise)
+  claim others.shortfall_with(moved, false, promise) == others.shortfall_with(held, false, promise)
+
+  (before, after) = (plus(others.promises, held), plus(others.promises, moved))
+  backlog.same_work_is_as_short(before, after, others.calendar, true, promise)
+  backlog.same_work_is_as_short(before, after, others.calendar, false, promise)
 }
 
 proof fn todays_hours_only_help(others: Schedule, own: Promise, promise: Promise) {
