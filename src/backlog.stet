@@ -24,18 +24,18 @@ pub fn shortfall(
   first = promise.first_day(today)
   last = max(first, min(due, calendar.last_day()))
 
-  // The work that she can first start today, tomorrow, and so on.
+  // A list has at most 2^48 items, and a job 9,990 tenths of an hour, so no sum here overflows.
   prove promises.size <= 281_474_976_710_656
+
+  // The work that she can first start today, tomorrow, and so on.
   var arrivals = List.filled(last - today + 1, Hours.units(0))
   for done, other in promises {
-    invariant arrivals.size == last - today + 1
     invariant every i, arrived in arrivals {
       arrived == arriving(promises[..done], today, due, today + i) and arrived >= 0
     }
 
     invariant arrivals.sum(it => it.units) <= done * 9990
 
-    prove every arrived in arrivals { arrived.units <= done * 9990 }
     add_arrival(edit arrivals, today, due, other)
   }
 
@@ -174,13 +174,6 @@ pub proof fn less_work_is_no_worse(
 ) {
   require is_lighter(a, b, calendar.today, promise.due) and (a_has_today or not b_has_today)
   claim lacking(a, calendar, a_has_today, promise) <= lacking(b, calendar, b_has_today, promise)
-
-  prove every day: Day {
-    undone_after(a, calendar, a_has_today, promise.due, day)
-      <= undone_after(b, calendar, b_has_today, promise.due, day)
-  } by {
-    less_is_undone(a, b, calendar, a_has_today, b_has_today, promise.due, day)
-  }
 }
 
 pub proof fn same_work_is_as_short(
@@ -194,27 +187,9 @@ pub proof fn same_work_is_as_short(
     and is_lighter(b, a, calendar.today, promise.due)
   claim lacking(a, calendar, with_today, promise) == lacking(b, calendar, with_today, promise)
 
+  // Neither is worse than the other.
   less_work_is_no_worse(a, b, calendar, with_today, with_today, promise)
   less_work_is_no_worse(b, a, calendar, with_today, with_today, promise)
-}
-
-proof fn less_is_undone(
-  a: [Promise],
-  b: [Promise],
-  calendar: Calendar,
-  a_has_today: Bool,
-  b_has_today: Bool,
-  due: Day,
-  day: Day,
-) {
-  require is_lighter(a, b, calendar.today, due) and (a_has_today or not b_has_today)
-  claim undone_after(a, calendar, a_has_today, due, day)
-    <= undone_after(b, calendar, b_has_today, due, day)
-  decreases max(0, day - calendar.today + 1)
-
-  if day >= calendar.today {
-    less_is_undone(a, b, calendar, a_has_today, b_has_today, due, day - 1)
-  }
 }
 
 // A quilt that's on time has all its hours after its drop-off day, and by its date.
@@ -300,9 +275,6 @@ proof fn only_shrinks(
   claim undone_after(promises, calendar, with_today, due, day)
     == max(0, total_due(promises, due) - hours_until(calendar, with_today, min(day, due)))
   decreases day - calendar.today
-
-  prove arriving(promises, calendar.today, due, day)
-    == if day == calendar.today { total_due(promises, due) } else { 0 }
 
   if day > calendar.today { only_shrinks(promises, calendar, with_today, due, day - 1) }
 }

@@ -174,7 +174,6 @@ pub proof fn a_promise_that_fits_is_harmless(
         <= lacking(standing(after, today, id), calendar, false, promise)
     }
   } by {
-    prove before.row(promise.quilt_id)?.promise(promise.quilt_id, today) == promise
     prove others.has(promise)
     is_one_among_others(before, after, calendar, false, id, promise)
     if request.held is some(held) {

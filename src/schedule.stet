@@ -237,6 +237,7 @@ proof fn two_tests_are_enough(others: Schedule, request: Request, day: Day) {
   claim others.passes_both_tests(request, day)
     == is_harmless(others.promises, others.calendar, request, day)
 
+  // Neither the new promise nor the held one matters to another, except by being ahead of it.
   own = request.promised_for(day)
   todays_hours_only_help(others, own, own)
   prove every with_today: Bool, other: Promise {
@@ -263,6 +264,7 @@ proof fn moving_ahead_changes_nothing(
   claim others.shortfall_with(moved, true, promise) == others.shortfall_with(held, true, promise)
   claim others.shortfall_with(moved, false, promise) == others.shortfall_with(held, false, promise)
 
+  // The same work is due by its date either way.
   (before, after) = (plus(others.promises, held), plus(others.promises, moved))
   backlog.same_work_is_as_short(before, after, others.calendar, true, promise)
   backlog.same_work_is_as_short(before, after, others.calendar, false, promise)
@@ -271,6 +273,7 @@ proof fn moving_ahead_changes_nothing(
 proof fn todays_hours_only_help(others: Schedule, own: Promise, promise: Promise) {
   claim others.shortfall_with(own, true, promise) <= others.shortfall_with(own, false, promise)
 
+  // The work is the same, and only the hours differ.
   all = plus(others.promises, own)
   backlog.less_work_is_no_worse(all, all, others.calendar, true, false, promise)
 }
@@ -320,6 +323,7 @@ pub proof fn with_no_drop_offs_sums_decide(others: Schedule, request: Request, d
       }
     })
 
+  // Each shortfall that the two tests compare is then a difference of two sums.
   own = request.promised_for(day)
   two_tests_are_enough(others, request, day)
   two_sums(others, own, false, own)
