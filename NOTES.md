@@ -39,8 +39,8 @@ There are two kinds of people. A **customer** sees their own quilts and the stud
 - Checking in a top that isn't late never ends its promise. An early top takes its turn by due date from then on, so if it's short of hours, that can flag a promise behind it.
 - The workroom lists every promised top that's still to come, by drop-off day, so late ones are first.
 - The quilter can always cut her hours or raise an estimate, since the app has to know the truth.
-- A promised quilt is offered a nearer date if one opens up that its customer had asked for. It's only offered a later one if they ask for that, or theirs is at risk.
-- An overdue quilt stays first in line, and stays flagged, until it's finished or its customer moves its date.
+- A promised quilt is offered a nearer date if one opens up that its customer had asked for. It's only offered a later one if they ask for that or for another drop-off day, or theirs is at risk.
+- An overdue quilt whose top she has stays first in line, and stays flagged, until it's finished or its customer moves its date.
 - Apart from a late check-in, the quilter can drop a promise only by returning the top, even one that hasn't come, with a reason that its customer is shown. That can't be undone, and nor can finishing a quilt.
 - Logged hours come off the estimate, and can't use it all up unless the quilt is being finished. She can log any day from the one on which the quilt was added until today, and remove any session until the quilt is finished.
 - She can finish a quilt with blank hours. That logs no work, so its day isn't looked at.
