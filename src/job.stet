@@ -85,6 +85,17 @@ pub fn Job.promise(self, id: Str, today: Day) -> Promise? {
 
 // Returns none unless the job can be given a date.
 pub fn Job.request(self, id: Str, today: Day) -> Request? {
+  // Every offer rests on this. A request for another day counts until that day has passed.
+  spec is_asking = @due() is not none
+    and @drop_off is not none
+    and @asked_drop_off is some(asked)
+    and asked.day_number() >= today
+  spec day = if is_asking { @asked_drop_off?.day_number() } else { @drop_off?.day_number() }
+  claim (result is none) == (@hours_left() is none or (day is some(named) and named < today))
+  claim if result is some(it) {
+    it.hours_left == @hours_left() and it.drop_off == day and it.held == @promise(id, today)
+  }
+
   if @is_late(today) and @new_drop_off(today) is none { return none }
   Request {
     quilt_id: id,

@@ -54,12 +54,7 @@ export query preview_check_in(staff: Staff, db: State, now: Now, id: Text) -> Ch
 
 // Others may have taken a late top's hours, so its date has to fit as a new one would.
 fn lost_date(db: State, now: Moment, id: Str, job: Job) -> Date? {
-  claim result
-    == if job.is_late(db.today(now).day_number()) and not still_fits(db, now, id, job) {
-      job.due()
-    } else {
-      none
-    }
+  claim result == if is_too_late(db, now, id, job) { job.due() } else { none }
 
   :promised(due, hours_left) = job.stage else return none
   if not job.is_late(db.today(now).day_number()) { return none }
@@ -69,11 +64,12 @@ fn lost_date(db: State, now: Moment, id: Str, job: Job) -> Date? {
   if others.fits(request, due.day_number()) { none } else { due }
 }
 
-// With its top at hand, and holding no date, the quilt could be promised the one that it has.
-spec fn still_fits(db: State, now: Moment, id: Str, job: Job) -> Bool {
+// The top is late, and even with it at hand, the quilt couldn't be promised its date afresh.
+spec fn is_too_late(db: State, now: Moment, id: Str, job: Job) -> Bool {
   :promised(due, hours_left) = job.stage else return false
   request = Request { quilt_id: id, hours_left }
-  booking.request_fits(db.jobs, planning.calendar(db, now), request, due.day_number())
+  job.is_late(db.today(now).day_number())
+    and not booking.request_fits(db.jobs, planning.calendar(db, now), request, due.day_number())
 }
 
 export mutation check_in(staff: Staff, edit db: State, edit tx: Tx, seen: Seen<CheckIn>) {
@@ -83,6 +79,13 @@ export mutation check_in(staff: Staff, edit db: State, edit tx: Tx, seen: Seen<C
     db.jobs.row(seen.value.quilt_id) is some(job)
       and job.drop_off is none
       and job.due() == if seen.value.loses is none { was_due } else { none }
+  }
+
+  // It goes only if the top is late, and the date no longer fits.
+  claim if succeeds {
+    (old db.jobs).row(seen.value.quilt_id) is some(was)
+      and seen.value.loses
+        == if is_too_late(old db, tx.now, seen.value.quilt_id, was) { was.due() } else { none }
   }
 
   id = seen.value.quilt_id
