@@ -1,13 +1,14 @@
 # Notes
 
 ## Open questions
-- **May a quilt move ahead of a promise that shares its date, when there isn't time for both?** The hours that the other is short by wouldn't grow, so the ticket's test alone would allow it. But it would then surely be the other that's late, and with no drop-off days the move has always been refused. So it's refused with them too, unless it takes no hour that the other needs.
+- **May a customer swap two dates if that leaves only their own quilt short of hours?** The ticket says that both dates are theirs already, and gives no test of the hours. But quilts differ in size and drop-off day, and a date is only ever promised if the quilt would be on time. So that swap is refused, as is one that would make anyone else's promise short or shorter.
 
 ## Rules that always hold
 There are two kinds of people. A **customer** sees their own quilts and the studio's details. The **quilter** sees every quilt, and runs the studio. A visitor can only sign in or join.
 
-- Accepting a date or a new drop-off day never makes another promised quilt late, or an endangered one any later, unless that one is on hold. That's so even when two customers accept at once.
-- A date is only promised if the quilt itself would be on time, and no other promise would become short, or shorter, both with today's hours and without them.
+- Accepting a date or a new drop-off day, or swapping two dates, never makes another promised quilt late, or an endangered one any later, unless that one is on hold. That's so even when two customers act at once.
+- A date is only promised if the quilt itself would be on time, and no other promise would become short, or shorter, both with today's hours and without them. That goes for both dates of a swap.
+- A swap changes both dates or neither, even in a crash, and changes no other quilt's date. Only the customer who owns both quilts can swap them.
 - Until a top that has a drop-off day is checked in, no offer, flag, preview or plan gives it an hour on or before that day, and it can't be worked on or finished.
 - A late top costs only its own customer. Neither its absence nor its check-in makes another promise short, or shorter.
 - The date that's offered is the earliest that fits, on or after the one that was asked for.
@@ -28,9 +29,13 @@ There are two kinds of people. A **customer** sees their own quilts and the stud
 - A drop-off day is optional, and can only be named as a quilt is added. It's from today on, and before the date that's asked for, so asking for a date on or before it is refused too.
 - The quilter estimates a top once she has it, or from its description if it has a drop-off day. There's no offer without an estimate.
 - If a date that's sooner than the one they asked for fits too, the customer can take that instead.
-- A promise that's at risk holds up only the rushes that would make it shorter. With no drop-off days, that's every rush before it, however far off it is. If its customer doesn't answer or is disabled, she can only add hours or return the top.
+- A promise that's at risk holds up only the rushes that would make it shorter. With no drop-off days, that's every rush before it, however far off it is, apart from a swap that puts no more work ahead of it. If its customer doesn't answer or is disabled, she can only add hours or return the top.
+- A quilt can't move ahead of a promise that shares its date, even by a swap, if it would take any hour that the other needs.
 - An offer holds no time. Whoever accepts first gets it, and the other is told the new earliest date.
 - A customer who has a promise can ask for another date, and keeps the old one until they accept the new.
+- A customer can swap the dates of two of their promised quilts, if those differ and are both after today, and neither quilt has a late top or a request for another drop-off day. Each new date is also the one that's asked for. Estimates, logged work and drop-off days stay with their quilts. Each history gets one entry, and nobody is mailed.
+- A quilt's page lists the quilts that it can be swapped with, soonest first, and shows no swap if there are none. The hours are only tested when the customer confirms, so a swap that's listed can be refused. The refusal doesn't say whose quilt would be short.
+- If either date has changed since the customer looked, their swap is stopped.
 - A customer asks for another drop-off day together with a date. With no promise, the new day counts at once. A promised quilt is offered the earliest date that fits with that day, from the one asked for, even if that's the date that it holds, and keeps both old days until they accept.
 - That request ends if its day passes, if the top is checked in, or if they ask for the drop-off day that they hold. The date that they asked for with it stays the one that's asked for.
 - A top is late from the midnight after its drop-off day until it's checked in or has a new day. Both sides see "Top is late" in place of any risk, and it gets no offer unless its customer has asked for a new day.
@@ -52,5 +57,5 @@ There are two kinds of people. A **customer** sees their own quilts and the stud
 - A disabled customer's quilts and messages leave the workroom, except for quilts that hold a promise. So a finished quilt leaves too. They stay in All quilts, and come back if she enables the account.
 - The workroom shows its messages, and each list of waiting quilts, ten at a time, and says how many there are in all. The waiting quilts have the oldest first.
 - All quilts and People show a page at a time, and searching, sorting and filtering cover every row. A search finds a date as "Mar 5, 2027" or 2027-03-05, whatever the browser's language.
-- A customer can do 250 things in a row, counting each new quilt, message, request, acceptance and withdrawal. The next is refused until the quilter does something that goes in the history of one of their quilts, such as estimating or replying.
+- A customer can do 250 things in a row, counting each new quilt, message, request, acceptance and withdrawal, and each swap as two. The next is refused until the quilter does something that goes in the history of one of their quilts, such as estimating or replying.
 - A quilter can't add a quilt, for herself or for a customer. She makes room for her own sewing by entering fewer hours.
