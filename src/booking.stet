@@ -23,9 +23,9 @@ pub spec fn is_harmless(
   }
 }
 
-// From tomorrow on, the quilt takes no hour that's needed by a promise from `due` up to the date
-// that it `held`. That covers a case which `is_harmless` allows: going ahead of a promise that
-// shared the quilt's day and its risk.
+// From tomorrow on, the quilt takes no hour that's needed by a promise that shared the date it
+// `held`, unless it's now behind that. `is_harmless` covers every other promise that it passes, but
+// would let it go ahead of one that shared its day and its risk.
 pub spec fn passes_only_with_room(
   after: Jobs,
   calendar: Calendar,
@@ -43,7 +43,7 @@ pub spec fn passes_only_with_room(
 }
 
 pub fn is_passed(promise: Promise, held: Day?, due: Day) -> Bool {
-  due <= promise.due <= (held else promise.due)
+  held == promise.due and due <= promise.due
 }
 
 // What it means for a date to fit a saved quilt.

@@ -170,6 +170,22 @@ test "a quilt can't go ahead of one that shares its day and its risk, but can fa
     is none
 }
 
+test "two dates that change together can pass a promise at risk, unless that makes it shorter" {
+  (hours, rule): (JobHours, Text?) =
+    each((2, none), (2.1, "a new date can be kept, and makes no other quilt late"))
+
+  var before = sample_state()
+  set_stage(edit before, "stars", :promised(march(5), 9))
+  set_stage(edit before, "geese", :promised(march(2), 2))
+  set_stage(edit before, "cabin", :promised(march(26), hours))
+  found = objection_from(before, "ann", db => {
+    set_stage(edit db, "geese", :promised(march(26), 2))
+    set_stage(edit db, "cabin", :promised(march(2), hours))
+  })
+
+  expect found == rule
+}
+
 test "only the quilter says how much work a quilt needs" {
   shorter = Stage.promised(march(5), 1)
   expect objection("quilter", db => set_stage(edit db, "rings", shorter)) is none
