@@ -273,3 +273,44 @@ proof fn one_job_changes(before: Jobs, after: Jobs, id: Text, today: Day, due: D
   claim work_arriving(after.entries(), none, today, due, day)
     == others + work_from(after.row(id)?.promise(id, today), today, due, day)
 }
+
+// ## Swapping two dates
+
+// The quilts may differ in their hours and drop-off days, so both dates have to fit as new ones do.
+// They're tested together, since neither may fit while the other quilt still holds it.
+pub fn swap(edit jobs: Jobs, calendar: Calendar, sooner_id: Text, later_id: Text) {
+  before = planning.schedule_of(jobs, calendar)
+  held = jobs.get(later_id)?.due()?.day_number()
+  exchange_dates(edit jobs, sooner_id, later_id)
+  after = planning.schedule_of(jobs, calendar)
+  rest = planning.schedule_of(jobs, calendar, without: later_id)
+
+  fits = after.promises.all(promise => {
+    short = after.shortfall(promise, with_today: false)
+    if short == 0 { return true }
+    promise.quilt_id != sooner_id
+      and promise.quilt_id != later_id
+      and short <= before.shortfall(promise, with_today: false)
+      and after.shortfall(promise) <= before.shortfall(promise)
+      and (promise.due != held or short <= rest.shortfall(promise, with_today: false))
+  })
+
+  // The store undoes the exchange. Saying whose quilt would be short would tell them about it.
+  if not fits {
+    fail calls.invalid(
+      "Sorry, there aren't enough free hours for that swap, so nothing has changed."
+    )
+  }
+}
+
+fn exchange_dates(edit jobs: Jobs, id: Text, other_id: Text) {
+  (some(job), some(other)) = (jobs.get(id), jobs.get(other_id)) else panic("both are saved")
+  jobs.put(id, with_date_of(job, other))
+  jobs.put(other_id, with_date_of(other, job))
+}
+
+fn with_date_of(job: Job, other: Job) -> Job {
+  (:promised(_, hours_left), :promised(due, _)) =
+    (job.stage, other.stage) else panic("both are promised")
+  Job { ..job, wanted: due, stage: :promised(due, hours_left) }
+}

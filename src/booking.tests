@@ -2,13 +2,16 @@
 // the real routes. Each run has its own order of the server's tasks.
 import calls { Edit }
 import concurrency_check { Call, Timing }
+import random
 import tasks
 import server/scenarios
-import ../share/hours { DayHours, Hours }
+import server/store
+import ../share/hours { DayHours, Hours, JobHours }
 import ./account { joined }
 import ./main { play }
 import ./offers { accepting }
 import ./quilts { march, shown }
+import ./schedule { played_shortfall, Few }
 import ./weeks { working_quilter }
 import ./work { estimated }
 
@@ -82,4 +85,83 @@ test "calls that are made at once are answered as if they had taken turns" (orde
       expect quilt.is_at_risk == (granted.has(i) and end.is_late(order.due))
     }
   })
+}
+
+// ## Swaps, against a quilter who works through the quilts an hour at a time
+
+// Whether the first two promises can trade dates. `days` starts today.
+fn played_swap(days: [Few], before: [Promise]) -> Bool {
+  var after = before.map(it => copy it)
+  after[0].due = before[1].due
+  after[1].due = before[0].due
+  for today in [days[0], 0] {
+    var hours: List<Few> = [today]
+    hours.extend(days[1..])
+    for i, promise in after {
+      short = played_shortfall(hours, after, i)
+      if short > if i < 2 { 0 } else { played_shortfall(hours, before, i) } { return false }
+
+      // The second quilt has gone ahead of those that shared its date.
+      if i >= 2 and promise.due == before[1].due {
+        if short > played_shortfall(hours, after[..1] + after[2..], i - 1) { return false }
+      }
+    }
+  }
+
+  true
+}
+
+fn job_for(promise: Promise) -> Job {
+  due = Date.from_day_number(promise.due)
+  Job {
+    customer_id: "ann",
+    requested_at: Moment.epoch(),
+    wanted: due,
+    stage: :promised(due, promise.hours_left),
+    drop_off: promise.drop_off.map(day => Date.from_day_number(day)),
+  }
+}
+
+fn is_swapped(days: [Few], promises: [Promise]) -> Bool {
+  var jobs: Jobs = store.Table()
+  for promise in promises { jobs.insert(promise.quilt_id, job_for(promise)) }
+  later_days: List<DayHours> = days[1..].map(hours => Hours.units(hours * 10))
+  calendar = Calendar { today: 0, left_today: Hours.units(days[0] * 10), later_days }
+  swap(edit jobs, calendar, "0", "1") catch _ { return false }
+  true
+}
+
+test "a swap fits just if it does when each hour is played out" (seed: u32) {
+  var rng = random.new(seed)
+  for _ in 0..50 {
+    days: List<Few> = List.filled_by(7, _ => rng.below(7))
+    sooner = 1 + rng.below(5)
+    dues = [sooner, sooner + 1 + rng.below(6 - sooner)]
+    promises = List.filled_by(2 + rng.below(4), i => {
+      due = dues.get(i) else (rng.below(8) - 1)
+      Promise {
+        quilt_id: "{i}",
+        due,
+        hours_left: Hours.units(rng.below(5) * 10 + 10),
+        drop_off: if due > 0 and rng.below(2) == 0 { rng.below(due) } else { none },
+      }
+    })
+
+    expect is_swapped(days, promises) == played_swap(days, promises)
+  }
+}
+
+// Drawn cases seldom fail in just one of these ways.
+test "a swap is refused if it harms a promise only with today's hours, or only without them" {
+  (first_hours, drop_off, third_hours): (JobHours, time.DayNumber?, JobHours) =
+    each((4, 0, 8), (1, none, 5))
+  days: List<Few> = List.filled(7, 4)
+  promises = [
+    Promise { quilt_id: "0", due: 1, hours_left: first_hours },
+    Promise { quilt_id: "1", due: 6, hours_left: 4, drop_off },
+    Promise { quilt_id: "2", due: 2, hours_left: third_hours, drop_off },
+  ]
+
+  expect not is_swapped(days, promises) and not played_swap(days, promises)
+  expect is_swapped(days, promises[..2])
 }

@@ -65,7 +65,7 @@ test "a promise can't jump ahead of one that shares its day and its risk" {
 
 // ## Against a quilter who works through the quilts an hour at a time
 
-type Few = Int where 0 <= it <= 6
+pub type Few = Int where 0 <= it <= 6
 data Drawn { due: Few, hours: Few }
 
 // Returns how many hours she has worked when each promise is finished, in the order given. Of those
@@ -189,7 +189,7 @@ test "a promise can't jump a tie for the hours that a top is waiting for" {
 
 // Plays out each hour, with `promises[asked]` last among those that share its date. Returns the
 // hours that it's short of. `days` starts today.
-fn played_shortfall(days: [Few], promises: [Promise], asked: Int) -> Int {
+pub fn played_shortfall(days: [Few], promises: [Promise], asked: Int) -> Int {
   due = promises[asked].due
   var left = promises.map(it => it.hours_left.units / 10)
   for day, hours in days {
