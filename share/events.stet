@@ -27,3 +27,4 @@ pub type Event =
   | top_late(drop_off: Date)
   | checked_in
   | checked_in_too_late(lost: Date)
+  | swapped(from: Date, to: Date)

@@ -13,6 +13,7 @@ import ./offers { accepting, promised }
 import ./people { invited }
 import ./quilts { described, march, shown }
 import ./summary { Summary }
+import ./swaps { swapping }
 import ./tops { CheckIn, booked_ahead }
 import ./weeks { set_week, working_quilter }
 import ./work { estimated, finish_as, log_as }
@@ -74,6 +75,7 @@ fn pry(customer: TestClient, quilt: Summary) {
     for call in cuts { expect outsider.post_call(call).status() == refusal }
     _ = outsider.post_call(accepting(quilt.id, march(12), replaces: quilt.due))
     _ = outsider.post_call(Server.tops.ask_for(quilt.id, march(11), march(12)))
+    _ = outsider.post_call(swapping(quilt.id, quilt.due?.day else 12, quilt.id, 19))
   }
 }
 
@@ -112,6 +114,7 @@ test "Bo can't tell that Ann has accepted a date, or what she has written" with 
     pry(bo, seen)
     expect bo.send(accepting(rings, march(12))) fails e and e.kind is :not_found
     bo.send(accepting(stars, march(19)))
+    expect bo.send(swapping(stars, 19, rings, 12)) fails e and e.kind is :not_found
     log_as(quilter, stars, 1, 1)
   }, except: signing_in)
 }
@@ -201,7 +204,9 @@ fn set_up_users(name: Str) -> Customer {
   expect signed_out.post("/_calls/sign_out", "").status() == 204
   (leaver, leaver_id) = invited("left-{name}", :quilter)
   _ = user.send(Server.quilts.add(described("{name}'s new top"), march(20)))
-  _ = promised(quilter, user, "{name}'s quilt", 4, 26)
+  first = promised(quilter, user, "{name}'s quilt", 4, 26)
+  second = promised(quilter, user, "{name}'s other quilt", 4, 31)
+  for (from, to) in [(26, 31), (31, 26)] { user.send(swapping(first, from, second, to)) }
   _ = booked_ahead(quilter, user, "{name}'s coming top", 1, drop_off: 22, due: 26)
   done = promised(quilter, user, "{name}'s finished quilt", 4, 26)
   quilter.send(Server.work.finish(Seen.of(shown(quilter, done)), march(1), 1))

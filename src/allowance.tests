@@ -6,6 +6,7 @@ import ./history
 import ./main { play }
 import ./offers { accepting, promised }
 import ./quilts { described, march, shown }
+import ./swaps { swapping }
 import ./weeks { working_quilter }
 import ./work { estimate_as }
 import ./workroom
@@ -37,6 +38,19 @@ test "a customer at the limit is told why, and only the quilter's answer to them
 
     estimate_as(quilter, rings, 6)
     expect can_write(eve, rings)
+  })
+}
+
+test "a swap counts as two things, and needs room for both" with scenarios {
+  play(() => {
+    (quilter, eve) = (working_quilter(), joined("eve"))
+    (rings, stars) = (promised(quilter, eve, "Rings", 2, 5), promised(quilter, eve, "Stars", 2, 12))
+    estimate_as(quilter, rings, 3)
+    for _ in 0..247 { expect can_write(eve, rings) }
+    eve.send(swapping(rings, 5, stars, 12))
+    expect eve.send(swapping(rings, 12, stars, 5)) fails e and e.message.contains("Please wait")
+    expect shown(eve, rings).due == march(12) and shown(eve, stars).due == march(5)
+    expect can_write(eve, rings) and not can_write(eve, rings)
   })
 }
 

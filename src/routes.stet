@@ -13,6 +13,7 @@ import ./reset
 import ./risks
 import ./state { database }
 import ./studio
+import ./swaps
 import ./tops
 import ./warnings
 import ./weeks
@@ -35,6 +36,7 @@ pub fn add(edit router: backend.Router) {
   reset.add_routes(edit router)
   risks.add_routes(edit router)
   studio.add_routes(edit router)
+  swaps.add_routes(edit router)
   tops.add_routes(edit router)
   weeks.add_routes(edit router)
   work.add_routes(edit router)

@@ -49,7 +49,7 @@ fn checking_in(id: Str, loses: Date? = none) -> calls.ExportCall<()> {
 pub fn check_in_as(client: TestClient, id: Str) { client.send(checking_in(id)) }
 
 // The next seven days of the plan, each as in "11: 4.0", with its day of the month and its hours.
-fn planned(quilter: TestClient, id: Str) -> List<Text> {
+pub fn planned(quilter: TestClient, id: Str) -> List<Text> {
   quilter.send(Server.workroom.overview()).coming_days.flat_map(day => {
     day.tasks.filter(it => it.quilt_id == id).map(it => "{day.date.day}: {it.hours}")
   })

@@ -77,6 +77,7 @@ fn headline(event: Event, customer: Str, today: Date) -> Text {
     :promised(due) => "{customer} accepted {words.day(due, today)}."
     :moved(from, to) =>
       "{customer} moved the date from {words.day(from, today)} to {words.day(to, today)}."
+    :swapped(from, to) => "{customer} swapped dates with another quilt, from {words.day(from, today)} to {words.day(to, today)}."
     :worked(day, amount) => "Stitched for {hours.text(amount)} on {words.day(day, today)}."
     :unlogged(day, amount) =>
       "The {hours.text(amount)} on {words.day(day, today)} was logged by mistake."

@@ -1,0 +1,304 @@
+// The quilter has four hours on each weekday, and today is Monday, March 1.
+import tasks
+import server/scenarios { TestClient, checkpoint, wait }
+import ./account { joined }
+import ./main { play }
+import ./offers { accepting, offered, promised }
+import ./quilts { march, shown }
+import ./risks { flags, wait_until }
+import ./tops { booked_ahead, check_in_as, events, planned }
+import ./warnings { mail_to }
+import ./weeks { set_week, working_quilter }
+import ./work { estimate_as, estimated, finish_as, log_as }
+
+// Each quilt is given with the day of March that its customer saw.
+pub fn swapping(id: Str, due: Int, other_id: Str, other_due: Int) -> calls.ExportCall<()> {
+  swap = Swap { quilt_id: id, due: march(due), other_id, other_due: march(other_due) }
+  Server.swaps.confirm(Seen.of(swap))
+}
+
+// The days of March that they're promised for.
+fn days_of(client: TestClient, ids: [Text]) -> List<Int> {
+  ids.map(id => shown(client, id).due?.day else 0)
+}
+
+// Tries the swap from each quilt's side, and sees that nothing changes.
+fn expect_refusal(customer: TestClient, id: Text, other_id: Text, why: Str) {
+  before = [id, other_id].map(it => (shown(customer, it), events(customer, it)))
+  days = days_of(customer, [id, other_id])
+  for call in [swapping(id, days[0], other_id, days[1]), swapping(other_id, days[1], id, days[0])] {
+    expect customer.send(call) fails e and e.kind is :invalid and e.message.contains(why)
+  }
+
+  expect [id, other_id].map(it => (shown(customer, it), events(customer, it))) == before
+}
+
+// Stars is for Wednesday and Rings for Friday, and together they take all the hours from tomorrow.
+fn full_week(quilter: TestClient, ann: TestClient) -> (Text, Text) {
+  (promised(quilter, ann, "Stars", 8, 3), promised(quilter, ann, "Rings", 8, 5))
+}
+
+test "two quilts trade dates in a full week, and can trade back" with scenarios {
+  play(() => {
+    (quilter, ann) = (working_quilter(), joined("ann"))
+    (stars, rings) = full_week(quilter, ann)
+    wait(1m)
+    since = checkpoint()
+    ann.send(swapping(stars, 3, rings, 5))
+    for (id, from, to) in [(stars, 3, 5), (rings, 5, 3)] {
+      quilt = shown(ann, id)
+      expect quilt.due == march(to) and quilt.wanted == march(to)
+      expect not quilt.is_at_risk and offered(ann, id) is none
+      expect events(ann, id)[3..] == [:swapped(march(from), march(to))]
+    }
+
+    expect planned(quilter, rings) == ["1: 4.0", "2: 4.0"]
+    expect planned(quilter, stars) == ["3: 4.0", "4: 4.0"]
+    wait(2h)
+    expect mail_to("ann", since).is_empty() and mail_to("quilter", since).is_empty()
+
+    ann.send(swapping(stars, 5, rings, 3))
+    expect days_of(ann, [stars, rings]) == [3, 5]
+  })
+}
+
+// Ann's Stars has been started and her Rings is booked ahead. The last is Bo's.
+fn three_quilts(quilter: TestClient, ann: TestClient, bo: TestClient) -> (Text, Text, Text) {
+  stars = promised(quilter, ann, "Stars", 4, 12)
+  log_as(quilter, stars, 1, 1.5)
+  rings = booked_ahead(quilter, ann, "Rings", 10, drop_off: 4, due: 26)
+  (stars, rings, promised(quilter, bo, "Geese", 6, 31))
+}
+
+test "estimates, logged work and drop-off days stay with their quilts" with scenarios {
+  play(() => {
+    (quilter, ann, bo) = (working_quilter(), joined("ann"), joined("bo"))
+    (stars, rings, geese) = three_quilts(quilter, ann, bo)
+    his = (bo.send(Server.quilts.one(geese)), events(bo, geese))
+    ann.send(swapping(rings, 26, stars, 12))
+    expect days_of(ann, [stars, rings]) == [26, 12]
+    expect shown(ann, rings).hours_left == 10 and shown(ann, rings).drop_off == march(4)
+    expect shown(ann, stars).hours_done == 1.5 and shown(ann, stars).hours_left == 2.5
+    expect shown(ann, rings).hours_done == 0 and shown(ann, stars).drop_off is none
+    expect (bo.send(Server.quilts.one(geese)), events(bo, geese)) == his
+  })
+}
+
+test "only the customer who owns both quilts can swap them" with scenarios {
+  play(() => {
+    (quilter, ann, bo) = (working_quilter(), joined("ann"), joined("bo"))
+    (stars, rings, geese) = three_quilts(quilter, ann, bo)
+    expect bo.send(swapping(stars, 12, rings, 26)) fails e and e.kind is :not_found
+    expect quilter.send(swapping(stars, 12, rings, 26)) fails e and e.kind is :forbidden
+
+    // A right guess at Bo's date gets the same as a wrong one.
+    missing = ann.post_call(swapping(stars, 12, "nothing", 31))
+    for call in [
+      swapping(stars, 12, geese, 31),
+      swapping(stars, 12, geese, 30),
+      swapping(geese, 31, stars, 12),
+    ] {
+      reply = ann.post_call(call)
+      expect reply.status() == 404 and reply.body == missing.body
+    }
+
+    expect days_of(quilter, [stars, rings, geese]) == [12, 26, 31]
+  })
+}
+
+test "a swap needs two promised dates that differ" with scenarios {
+  play(() => {
+    (quilter, ann) = (working_quilter(), joined("ann"))
+    (stars, rings) =
+      (promised(quilter, ann, "Stars", 4, 12), promised(quilter, ann, "Rings", 4, 12))
+    geese = estimated(quilter, ann, "Geese", 4, 19)
+    for id in [stars, rings] {
+      expect_refusal(ann, stars, id, "the same date")
+      expect_refusal(ann, geese, id, "need a promised date")
+    }
+
+    ann.send(accepting(geese, march(19)))
+    finish_as(quilter, geese)
+    expect_refusal(ann, geese, stars, "need a promised date")
+  })
+}
+
+test "both dates have to be after today" with scenarios {
+  play(() => {
+    (quilter, ann) = (working_quilter(), joined("ann"))
+    (stars, rings) = (promised(quilter, ann, "Stars", 1, 3), promised(quilter, ann, "Rings", 1, 12))
+    wait_until(2, 23, 59)
+    ann.send(swapping(stars, 3, rings, 12))
+    for day in [3, 4] {
+      wait_until(day, 0, 0)
+      expect_refusal(ann, stars, rings, "after today")
+    }
+  })
+}
+
+test "a swap is stopped if either date has changed since it was seen" with scenarios {
+  play(() => {
+    (quilter, ann) = (working_quilter(), joined("ann"))
+    (stars, rings) = full_week(quilter, ann)
+    ann.send(Server.offers.ask_for(rings, march(12)))
+    ann.send(accepting(rings, march(12), replaces: march(5)))
+    for call in [swapping(stars, 3, rings, 5), swapping(rings, 5, stars, 3)] {
+      expect ann.send(call) fails e and e.code == "changed_elsewhere"
+    }
+
+    expect days_of(ann, [stars, rings]) == [3, 12]
+  })
+}
+
+test "a quilt can't be swapped while its top is late" with scenarios {
+  play(() => {
+    (quilter, ann) = (working_quilter(), joined("ann"))
+    stars = promised(quilter, ann, "Stars", 4, 12)
+    rings = booked_ahead(quilter, ann, "Rings", 4, drop_off: 1, due: 26)
+    wait_until(2, 9, 0)
+    expect_refusal(ann, stars, rings, "while its top is late")
+    check_in_as(quilter, rings)
+    ann.send(swapping(stars, 12, rings, 26))
+    expect days_of(ann, [stars, rings]) == [26, 12]
+  })
+}
+
+test "a quilt can't be swapped until a request for another drop-off day has ended" with scenarios {
+  is_taken_back = each(true, false)
+  play(() => {
+    (quilter, ann) = (working_quilter(), joined("ann"))
+    stars = promised(quilter, ann, "Stars", 4, 12)
+    rings = booked_ahead(quilter, ann, "Rings", 4, drop_off: 4, due: 26)
+    ann.send(Server.tops.ask_for(rings, march(if is_taken_back { 5 } else { 2 }), march(26)))
+    expect_refusal(ann, stars, rings, "asking for another drop-off day")
+    if is_taken_back {
+      ann.send(Server.tops.ask_for(rings, march(4), march(26)))
+    } else {
+      wait_until(3, 0, 0)
+    }
+
+    ann.send(swapping(stars, 12, rings, 26))
+    expect days_of(ann, [stars, rings]) == [26, 12] and shown(ann, rings).drop_off == march(4)
+  })
+}
+
+// ## Both dates have to fit
+
+const no_hours: Text = "there aren't enough free hours for that swap"
+
+test "a swap can't take the hours that another customer's promise needs" with scenarios {
+  play(() => {
+    (quilter, ann, bo) = (working_quilter(), joined("ann"), joined("bo"))
+    (stars, rings) =
+      (promised(quilter, ann, "Stars", 2, 3), promised(quilter, ann, "Rings", 4.1, 12))
+    _ = promised(quilter, bo, "Geese", 12, 5)
+    expect_refusal(ann, stars, rings, no_hours)
+    estimate_as(quilter, rings, 4)
+    ann.send(swapping(stars, 3, rings, 12))
+    expect flags(quilter).is_empty()
+  })
+}
+
+test "a swap is refused unless both of its own quilts would be on time" with scenarios {
+  play(() => {
+    (quilter, ann) = (working_quilter(), joined("ann"))
+    (stars, rings) =
+      (promised(quilter, ann, "Stars", 2, 3), promised(quilter, ann, "Rings", 8.1, 12))
+    expect_refusal(ann, stars, rings, no_hours)
+
+    // It's now the later date that can't be kept.
+    estimate_as(quilter, rings, 8)
+    estimate_as(quilter, stars, 28.1)
+    expect_refusal(ann, stars, rings, no_hours)
+
+    // This swap takes a quilt out of risk.
+    estimate_as(quilter, stars, 28)
+    expect flags(quilter) == ["Stars 16.0"]
+    ann.send(swapping(stars, 3, rings, 12))
+    expect flags(quilter).is_empty()
+  })
+}
+
+test "a swap leaves a quilt its hours after its drop-off day" with scenarios {
+  (drop_off, why): (Int, Text) = each((11, no_hours), (12, "drop-off day"), (15, "drop-off day"))
+  play(() => {
+    (quilter, ann) = (working_quilter(), joined("ann"))
+    stars = promised(quilter, ann, "Stars", 8, 12)
+    rings = booked_ahead(quilter, ann, "Rings", 8, drop_off: drop_off, due: 26)
+    expect_refusal(ann, stars, rings, why)
+  })
+}
+
+test "a promise that's at risk holds up only the swaps that would make it shorter" with scenarios {
+  play(() => {
+    (quilter, ann, bo) = (working_quilter(), joined("ann"), joined("bo"))
+    (stars, rings) =
+      (promised(quilter, ann, "Stars", 4, 3), promised(quilter, ann, "Rings", 4.1, 19))
+    estimate_as(quilter, promised(quilter, bo, "Geese", 12, 5), 18)
+    expect flags(quilter) == ["Geese 2.0"]
+    expect_refusal(ann, stars, rings, no_hours)
+    estimate_as(quilter, rings, 4)
+    ann.send(swapping(stars, 3, rings, 19))
+    expect flags(quilter) == ["Geese 2.0"]
+  })
+}
+
+test "a swap can't jump a promise that shares the later date, for the hours that it needs"
+    with scenarios {
+  play(() => {
+    (quilter, ann, bo) = (working_quilter(), joined("ann"), joined("bo"))
+    stars = promised(quilter, ann, "Stars", 4, 12)
+    rings = booked_ahead(quilter, ann, "Rings", 8, drop_off: 10, due: 16)
+    _ = booked_ahead(quilter, bo, "Geese", 8, drop_off: 10, due: 16)
+    set_week(quilter, march(15), [4, 0, 4, 4, 4, 0, 0])
+    expect flags(quilter).sorted() == ["Geese 4.0", "Rings 4.0"]
+    expect_refusal(ann, stars, rings, no_hours)
+  })
+}
+
+// ## Crashes and races
+
+test "a swap changes both dates or neither, once, even if the server crashes or its disk fails"
+    with scenarios {
+  play(() => {
+    (quilter, ann) = (working_quilter(), joined("ann"))
+    (stars, rings) = full_week(quilter, ann)
+    same_call = ann.with_header("idempotency-key", "swapping")
+    _ = simulate(() => same_call.post_call(swapping(stars, 3, rings, 5)))
+    found = (days_of(ann, [stars, rings]), [stars, rings].map(id => events(ann, id).size))
+    expect found == ([3, 5], [3, 3]) or found == ([5, 3], [4, 4])
+
+    same_call.send(swapping(stars, 3, rings, 5))
+    expect days_of(ann, [stars, rings]) == [5, 3]
+    expect [stars, rings].all(id => events(ann, id).size == 4)
+  })
+}
+
+test "of two swaps of one quilt that are made at once, just one is saved" with scenarios {
+  play(() => {
+    (quilter, ann) = (working_quilter(), joined("ann"))
+    ids = [5, 12, 19].map(due => promised(quilter, ann, "Stars", 4, due))
+    swaps = [swapping(ids[0], 5, ids[1], 12), swapping(ids[2], 19, ids[0], 5)]
+    wait(1m)  // so that the mail is out of the way
+    statuses = simulate(only: [], () => tasks.map_index(2, i => ann.post_call(swaps[i]).status()))
+    expect statuses.sorted() == [200, 400]
+    expect days_of(ann, ids) == if statuses[0] == 200 { [12, 5, 19] } else { [19, 12, 5] }
+  })
+}
+
+test "if a swap and an acceptance want the same hours at once, just one gets them" with scenarios {
+  play(() => {
+    (quilter, ann, bo) = (working_quilter(), joined("ann"), joined("bo"))
+    (stars, rings) = (promised(quilter, ann, "Stars", 2, 3), promised(quilter, ann, "Rings", 8, 12))
+    geese = estimated(quilter, bo, "Geese", 12, 5)
+    wait(1m)  // so that the mail is out of the way
+    turns = [(ann, swapping(stars, 3, rings, 12)), (bo, accepting(geese, march(5)))]
+    statuses = simulate(only: [], () => {
+      tasks.map_index(2, i => turns[i].0.post_call(turns[i].1).status())
+    })
+
+    expect statuses.sorted() == [200, 400] and flags(quilter).is_empty()
+    expect days_of(quilter, [stars, rings, geese])
+      == if statuses[0] == 200 { [12, 3, 0] } else { [3, 12, 5] }
+  })
+}
