@@ -1,7 +1,7 @@
 // A customer swaps the dates of two of their quilts.
 import calls { Seen }
 import time { Date }
-import server/backend { Tx, User }
+import server/backend { Now, Tx, User }
 import ./access
 import ./booking
 import ./history
@@ -13,6 +13,9 @@ import ./state { State }
 // Each quilt is given with the date that it has before the swap.
 pub data Swap { quilt_id: Text, due: Date, other_id: Text, other_due: Date }
 
+// `title` is the other quilt's.
+pub data Choice { title: Text, swap: Swap }
+
 // Why the quilt can't be swapped with any other, or none if it can.
 fn obstacle(job: Job, today: Day) -> Text? {
   due = job.due() else return "Both quilts need a promised date."
@@ -23,6 +26,25 @@ fn obstacle(job: Job, today: Day) -> Text? {
   }
 
   none
+}
+
+// The customer's quilts that this one can be swapped with, soonest first. They may have hundreds,
+// so the hours are only tested for the one that they confirm.
+export query choices(user: User, db: State, now: Now, id: Text) -> List<Choice> {
+  today = db.today(now).day_number()
+  due = swappable_date(access.own_quilt(db, user, id).job, today) else return []
+  found = access.own_quilts(db, user).filter_map(other => {
+    other_due = try swappable_date(other.job, today)
+    if other_due == due { return none }
+    swap = Swap { quilt_id: id, due, other_id: other.id, other_due }
+    Choice { title: other.details.title, swap }
+  })
+
+  found.sorted_by(choice => choice.swap.other_due)
+}
+
+fn swappable_date(job: Job, today: Day) -> Date? {
+  if obstacle(job, today) is none { job.due() } else { none }
 }
 
 export mutation confirm(user: User, edit db: State, edit tx: Tx, seen: Seen<Swap>) {

@@ -1,6 +1,7 @@
 // The quilter has four hours on each weekday, and today is Monday, March 1.
 import tasks
-import server/scenarios { TestClient, checkpoint, wait }
+import test_tabs { css }
+import server/scenarios { TestClient, becomes_true, checkpoint, wait }
 import ./account { joined }
 import ./main { play }
 import ./offers { accepting, offered, promised }
@@ -300,5 +301,134 @@ test "if a swap and an acceptance want the same hours at once, just one gets the
     expect statuses.sorted() == [200, 400] and flags(quilter).is_empty()
     expect days_of(quilter, [stars, rings, geese])
       == if statuses[0] == 200 { [12, 3, 0] } else { [3, 12, 5] }
+  })
+}
+
+// ## Through the page
+
+const swap_heading: Text = "Swap dates with another of your quilts"
+
+test "a customer picks a quilt, sees both new dates, and confirms" with scenarios, test_tabs {
+  play(() => {
+    (quilter, ann) = (working_quilter(), joined("ann"))
+    (stars, rings) = full_week(quilter, ann)
+    (tab, workroom) = (ann.open_tab("/quilts/{stars}"), quilter.open_tab("/workroom"))
+    expect workroom.texts(css("tbody a")) == ["Stars ann", "Rings ann"]
+    tab.click(swap_heading)
+    tab.click("Swap with Rings, promised for Fri, Mar 5")
+    expect tab.is_visible("Stars will be promised for Fri, Mar 5, and Rings for Wed, Mar 3.")
+    tab.click("Cancel")
+    expect days_of(ann, [stars, rings]) == [3, 5]
+
+    tab.click("Swap with Rings, promised for Fri, Mar 5")
+    tab.set_network(each(:ok, :lost_reply(1)))
+    tab.click("Swap the dates")
+    expect becomes_true(20s, () => tab.is_visible("The dates are swapped."))
+    expect tab.texts(css(".big-date")) == ["Friday, March 5, 2027"]
+    expect tab.texts(css(".facts > div"))[0] == "Asked for Fri, Mar 5"
+    expect tab.texts(css(".history p"))[..2] == [
+      "You swapped dates with another quilt, from Wed, Mar 3 to Fri, Mar 5.",
+      "You accepted Wed, Mar 3.",
+    ]
+    expect becomes_true(5s, () => workroom.texts(css("tbody a")) == ["Rings ann", "Stars ann"])
+
+    tab.click("Swap with Rings, promised for Wed, Mar 3")
+    tab.click("Swap the dates")
+    expect days_of(ann, [stars, rings]) == [3, 5]
+  })
+}
+
+test "a page lists just its customer's quilts that can be swapped, soonest first"
+    with scenarios, test_tabs {
+  play(() => {
+    (quilter, ann) = (working_quilter(), joined("ann"))
+    stars = promised(quilter, ann, "Stars", 1, 12)
+    for (title, due) in [("Geese", 19), ("Cabin", 26), ("Rings", 3), ("Tied", 12)] {
+      _ = promised(quilter, ann, title, 1, due)
+    }
+
+    _ = promised(quilter, joined("bo"), "Bo's", 1, 24)
+    asking = booked_ahead(quilter, ann, "Asking", 1, drop_off: 4, due: 23)
+    ann.send(Server.tops.ask_for(asking, march(5), march(23)))
+    unlisted = [
+      asking,
+      booked_ahead(quilter, ann, "Late", 1, drop_off: 1, due: 22),
+      promised(quilter, ann, "Due today", 1, 2),
+      estimated(quilter, ann, "No date", 1, 25),
+    ]
+
+    wait_until(2, 9, 0)
+    tab = ann.open_tab("/quilts/{stars}")
+    tab.click(swap_heading)
+    expect tab.texts(css(".swaps li > div")) == [
+      "Rings Promised for Wed, Mar 3",
+      "Geese Promised for Fri, Mar 19",
+      "Cabin Promised for Fri, Mar 26",
+    ]
+
+    for id in unlisted {
+      expect not ann.open_tab("/quilts/{id}").is_visible(swap_heading)
+    }
+
+    expect not quilter.open_tab("/quilts/{stars}").is_visible(swap_heading)
+  })
+}
+
+test "with nothing to list, a page shows no swap" with scenarios, test_tabs {
+  play(() => {
+    (quilter, ann) = (working_quilter(), joined("ann"))
+    ids = [
+      promised(quilter, ann, "Stars", 4, 12),
+      promised(quilter, ann, "Rings", 4, 12),
+      estimated(quilter, ann, "Geese", 4, 19),
+    ]
+
+    tabs = ids.map(id => ann.open_tab("/quilts/{id}"))
+    expect tabs.all(tab => not tab.is_visible(swap_heading))
+    ann.send(accepting(ids[2], march(19)))
+    expect becomes_true(5s, () => tabs.all(tab => tab.is_visible(swap_heading)))
+  })
+}
+
+test "a date that changes in another tab stops the swap that's being confirmed"
+    with scenarios, test_tabs {
+  play(() => {
+    (quilter, ann) = (working_quilter(), joined("ann"))
+    (stars, rings) = full_week(quilter, ann)
+    (tab, other_tab) = (ann.open_tab("/quilts/{stars}"), ann.open_tab("/quilts/{rings}"))
+    tab.click(swap_heading)
+    tab.click("Swap with Rings, promised for Fri, Mar 5")
+    other_tab.click("Ask for a different date")
+    other_tab.type("Date you'd like", "2027-03-12")
+    other_tab.click("Ask for this date")
+    other_tab.click("Move my date to Fri, Mar 12")
+    wait(each(0s, 5s))
+    tab.click("Swap the dates")
+    expect tab.has_text(css("body"), "has changed since")
+    expect days_of(ann, [stars, rings]) == [3, 12]
+
+    tab.click("Swap with Rings, promised for Fri, Mar 12")
+    expect tab.is_visible("Stars will be promised for Fri, Mar 12, and Rings for Wed, Mar 3.")
+    tab.click("Swap the dates")
+    expect days_of(ann, [stars, rings]) == [12, 3]
+  })
+}
+
+test "a refused swap says why, and one that leaves the list is no longer asked about"
+    with scenarios, test_tabs {
+  play(() => {
+    (quilter, ann) = (working_quilter(), joined("ann"))
+    stars = promised(quilter, ann, "Stars", 4, 5)
+    rings = booked_ahead(quilter, ann, "Rings", 8, drop_off: 4, due: 26)
+    tab = ann.open_tab("/quilts/{stars}")
+    tab.click(swap_heading)
+    tab.click("Swap with Rings, promised for Fri, Mar 26")
+    tab.click("Swap the dates")
+    expect tab.has_text(css("body"), no_hours)
+
+    tab.click("Swap with Rings, promised for Fri, Mar 26")
+    ann.send(Server.tops.ask_for(rings, march(5), march(26)))
+    expect becomes_true(5s, () => tab.has_text(css("body"), "changed before you could answer"))
+    expect not tab.is_visible("Swap the dates") and days_of(ann, [stars, rings]) == [5, 26]
   })
 }

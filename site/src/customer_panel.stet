@@ -9,6 +9,7 @@ import ./drop_off { DropOffCard, DropOffForm }
 import ./offer_card { AskForm, FirstOffer, NewOffer }
 import ./progress { StitchedBar }
 import ./risk { RiskNotice }
+import ./swap_list { SwapList }
 import ./words
 
 pub view CustomerPanel(page: QuiltPage, today: Date) {
@@ -48,6 +49,7 @@ pub view CustomerPanel(page: QuiltPage, today: Date) {
     :collected | :withdrawn => {}
   }
   if quilt.status.is_open() { <AskForm quilt={quilt} today={today}/> }
+  if quilt.due is not none { <SwapList quilt={quilt} today={today}/> }
   if not quilt.is_top_late { <BringTop quilt={quilt} today={today}/> }
 }
 
