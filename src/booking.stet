@@ -276,31 +276,209 @@ proof fn one_job_changes(before: Jobs, after: Jobs, id: Text, today: Day, due: D
 
 // ## Swapping two dates
 
+// Both quilts have all their hours and no other promise has fewer than it had, with today's hours
+// and without them. The one that has gone ahead passes only with room.
+pub spec fn is_harmless_swap(
+  before: Jobs,
+  after: Jobs,
+  calendar: Calendar,
+  sooner_id: Str,
+  later_id: Str,
+) -> Bool {
+  held = before.row(later_id)?.due()?.day_number()
+  due = after.row(later_id)?.due()?.day_number() else return false
+  is_harmless(before, after, calendar, true, sooner_id)
+    and is_harmless(before, after, calendar, false, sooner_id)
+    and is_harmless(before, after, calendar, true, later_id)
+    and is_harmless(before, after, calendar, false, later_id)
+    and passes_only_with_room(after, calendar, later_id, held, due)
+}
+
+// What it means for two saved quilts to fit each other's dates.
+pub spec fn swap_fits(jobs: Jobs, calendar: Calendar, sooner_id: Text, later_id: Text) -> Bool {
+  opaque
+
+  any after: Jobs {
+    are_exchanged(jobs, after, sooner_id, later_id)
+      and is_harmless_swap(jobs, after, calendar, sooner_id, later_id)
+  }
+}
+
+// There's only one way to exchange two dates, so trying it settles the question.
+proof fn one_exchange_decides(
+  before: Jobs,
+  after: Jobs,
+  calendar: Calendar,
+  sooner_id: Text,
+  later_id: Text,
+) {
+  require are_exchanged(before, after, sooner_id, later_id)
+  claim swap_fits(before, calendar, sooner_id, later_id)
+    == is_harmless_swap(before, after, calendar, sooner_id, later_id)
+
+  prove every other: Jobs {
+    if are_exchanged(before, other, sooner_id, later_id) {
+      is_harmless_swap(before, other, calendar, sooner_id, later_id)
+        == is_harmless_swap(before, after, calendar, sooner_id, later_id)
+    }
+  } by {
+    prove every id: Text { identical(other.row(id), after.row(id)) }
+    prove every row in other.entries() {
+      any it in after.entries() { identical(it, row) }
+    }
+
+    prove every row in after.entries() {
+      any it in other.entries() { identical(it, row) }
+    }
+
+    same_members_sorted(other.entries(), after.entries(), (x, y) => x.0 < y.0)
+  }
+}
+
+// Each has the other's date, which is also the one asked for, and nothing else has changed.
+pub spec fn are_exchanged(before: Jobs, after: Jobs, id: Str, other_id: Str) -> Bool {
+  has_date_of(before, after, id, other_id)
+    and has_date_of(before, after, other_id, id)
+    and every third: Text {
+      third == id or third == other_id or identical(after.row(third), before.row(third))
+    }
+}
+
+spec fn has_date_of(before: Jobs, after: Jobs, id: Str, other_id: Str) -> Bool {
+  before.row(id) is some(was)
+    and was.stage is :promised(_, hours_left)
+    and before.row(other_id)?.due() is some(due)
+    and identical(
+      after.row(id),
+      some(Job { ..was, wanted: due, stage: :promised(due, hours_left) }),
+    )
+}
+
 // The quilts may differ in their hours and drop-off days, so both dates have to fit as new ones do.
 // They're tested together, since neither may fit while the other quilt still holds it.
 pub fn swap(edit jobs: Jobs, calendar: Calendar, sooner_id: Text, later_id: Text) {
-  before = planning.schedule_of(jobs, calendar)
-  held = jobs.get(later_id)?.due()?.day_number()
-  exchange_dates(edit jobs, sooner_id, later_id)
-  after = planning.schedule_of(jobs, calendar)
-  rest = planning.schedule_of(jobs, calendar, without: later_id)
+  proved require jobs.row(sooner_id)?.promise(sooner_id, calendar.today) is some(sooner)
+    and jobs.row(later_id)?.promise(later_id, calendar.today) is some(later)
+    and sooner.due < later.due
+  claim succeeds == swap_fits(old jobs, calendar, sooner_id, later_id)
+  claim if fails refusal { identical(refusal, too_few_hours()) }
+  claim if succeeds { are_exchanged(old jobs, jobs, sooner_id, later_id) }
+  claim if succeeds {
+    is_harmless_swap(old jobs, jobs, calendar, sooner_id, later_id)
+  }
 
-  fits = after.promises.all(promise => {
-    short = after.shortfall(promise, with_today: false)
+  // Nobody's quilt is any later for it.
+  claim if succeeds {
+    every id: Text {
+      shortfall(jobs, calendar, true, id) <= shortfall(old jobs, calendar, true, id)
+    }
+  }
+
+  before = copy jobs
+  exchange_dates(edit jobs, sooner_id, later_id)
+  proof one_exchange_decides(before, jobs, calendar, sooner_id, later_id)
+
+  // On a failure, the store undoes the exchange.
+  if not leaves_enough_hours(before, jobs, calendar, sooner_id, later_id) { fail too_few_hours() }
+}
+
+// Saying whose quilt would be short would tell the customer about it.
+pub fn too_few_hours() -> calls.CallError {
+  calls.invalid("Sorry, there aren't enough free hours for that swap, so nothing has changed.")
+}
+
+fn leaves_enough_hours(
+  before: Jobs,
+  after: Jobs,
+  calendar: Calendar,
+  sooner_id: Str,
+  later_id: Str,
+) -> Bool {
+  proved require after.row(sooner_id)?.promise(sooner_id, calendar.today) is not none
+    and after.row(later_id)?.promise(later_id, calendar.today) is some(ahead)
+    and before.row(later_id)?.due() is some(left)
+    and ahead.due < left.day_number()
+  claim result == is_harmless_swap(before, after, calendar, sooner_id, later_id)
+
+  (was, all) = (planning.schedule_of(before, calendar), planning.schedule_of(after, calendar))
+  others = planning.schedule_of(after, calendar, without: later_id)
+  held = before.get(later_id)?.due()?.day_number()
+
+  // A promise that has its hours without today's needs no other test.
+  prove every promise: Promise {
+    lacking(all.promises, calendar, true, promise)
+      <= lacking(all.promises, calendar, false, promise)
+  } by {
+    backlog.less_work_is_no_worse(all.promises, all.promises, calendar, true, false, promise)
+  }
+
+  prove every id: Text {
+    if after.row(id)?.promise(id, calendar.today) is some(promise) {
+      all.promises.has(promise) and promise.quilt_id == id
+    }
+  }
+
+  is_enough = all.promises.all(promise => {
+    short = all.shortfall(promise, with_today: false)
     if short == 0 { return true }
     promise.quilt_id != sooner_id
       and promise.quilt_id != later_id
-      and short <= before.shortfall(promise, with_today: false)
-      and after.shortfall(promise) <= before.shortfall(promise)
-      and (promise.due != held or short <= rest.shortfall(promise, with_today: false))
+      and short <= was.shortfall(promise, with_today: false)
+      and all.shortfall(promise) <= was.shortfall(promise)
+      and (promise.due != held or short <= others.shortfall(promise, with_today: false))
   })
 
-  // The store undoes the exchange. Saying whose quilt would be short would tell them about it.
-  if not fits {
-    fail calls.invalid(
-      "Sorry, there aren't enough free hours for that swap, so nothing has changed."
+  prove every id: Text, with_today: Bool {
+    if is_enough and after.row(id)?.promise(id, calendar.today) is some(promise) {
+      shortfall(after, calendar, with_today, id)
+        <= if id == sooner_id or id == later_id {
+          0
+        } else {
+          lacking(standing(before, calendar.today, none), calendar, with_today, promise)
+        }
+    }
+  } by {
+    if after.row(id)?.promise(id, calendar.today) is some(promise) {
+      prove all.promises.has(promise) and promise.quilt_id == id
+      prove shortfall(after, calendar, with_today, id)
+        == lacking(all.promises, calendar, with_today, promise)
+    }
+  }
+
+  prove every promise in standing(after, calendar.today, later_id) { all.promises.has(promise) }
+  prove if is_enough {
+    passes_only_with_room(
+      after,
+      calendar,
+      later_id,
+      held,
+      after.row(later_id)?.due()?.day_number() else 0,
     )
   }
+
+  prove if is_enough { is_harmless(before, after, calendar, true, sooner_id) }
+  prove if is_enough { is_harmless(before, after, calendar, false, sooner_id) }
+  prove if is_enough { is_harmless(before, after, calendar, true, later_id) }
+  prove if is_enough { is_harmless(before, after, calendar, false, later_id) }
+  prove if is_enough {
+    is_harmless_swap(before, after, calendar, sooner_id, later_id)
+  }
+
+  prove if is_harmless_swap(before, after, calendar, sooner_id, later_id) { is_enough } by {
+    prove every promise in all.promises {
+      after.row(promise.quilt_id)?.promise(promise.quilt_id, calendar.today) == promise
+        and shortfall(after, calendar, true, promise.quilt_id)
+          == lacking(all.promises, calendar, true, promise)
+        and shortfall(after, calendar, false, promise.quilt_id)
+          == lacking(all.promises, calendar, false, promise)
+    }
+
+    prove every promise in all.promises {
+      promise.quilt_id == later_id or standing(after, calendar.today, later_id).has(promise)
+    }
+  }
+
+  is_enough
 }
 
 fn exchange_dates(edit jobs: Jobs, id: Text, other_id: Text) {

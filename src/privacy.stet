@@ -18,6 +18,7 @@ import ./schedule { Day }
 import ./state { State, UserName }
 import ./studio
 import ./summary { Summary }
+import ./swaps { Swap }
 import ./tops
 
 spec fn look_alike(a: State, b: State, user: User, now: Moment) -> Bool {
@@ -159,6 +160,22 @@ pub fn quilts_mine(a: State, b: State, user: User, now: Now) -> ProofOnly<Bool> 
   proof_only(identical(x, y))
 }
 
+pub fn swaps_choices(a: State, b: State, user: User, now: Now, id: Text) -> ProofOnly<Bool>
+    fails nothing {
+  proved require look_alike(a, b, user, now)
+  claim result
+
+  own_a = access.own_quilts(a, user) catch _ { return proof_only(false) }
+  own_b = access.own_quilts(b, user) catch _ { return proof_only(false) }
+  prove every it in own_a { own_b.has(it) }
+  prove every it in own_b { own_a.has(it) }
+  proof same_members_sorted(own_a, own_b, access.is_newer)
+
+  x = outcome(() => swaps.choices(user, a, now, id))
+  y = outcome(() => swaps.choices(user, b, now, id))
+  proof_only(identical(x, y))
+}
+
 // ## Mutations
 // These also show that nothing of another's is copied into the caller's own rows.
 
@@ -276,6 +293,47 @@ pub fn offers_accept(
 
     prove every other: Text {
       other == seen.value.quilt_id or identical(a.jobs.row(other), (old a).jobs.row(other))
+    }
+  }
+
+  proof_only(identical(x, y) and (x is :refused(_) or have_same_own_rows(a, b, user)))
+}
+
+// A customer may also learn whether two of their own quilts fit each other's dates.
+pub fn swaps_confirm(
+  edit a: State,
+  edit b: State,
+  user: User,
+  edit tx: Tx,
+  seen: Seen<Swap>,
+) -> ProofOnly<Bool> fails nothing {
+  proved require look_alike(a, b, user, tx.now)
+  proved require if seen.value.is_open_to(a, user, tx.now) {
+    seen.value.fits(a, tx.now) == seen.value.fits(b, tx.now)
+  }
+
+  claim result
+
+  prove seen.value.is_open_to(a, user, tx.now) == seen.value.is_open_to(b, user, tx.now)
+  checked_a = outcome(() => swaps.check_allowed(a, user, tx.now, seen))
+  checked_b = outcome(() => swaps.check_allowed(b, user, tx.now, seen))
+  prove identical(checked_a, checked_b)
+  x = outcome(() => swaps.confirm(user, edit a, edit tx, seen))
+  prove identical(tx.now, old tx.now)
+  y = outcome(() => swaps.confirm(user, edit b, edit tx, seen))
+  prove (x is :replied(_)) == (y is :replied(_))
+  prove identical(x, y)
+  if x is :replied(_) {
+    prove every id: Text {
+      if a.jobs.row(id)?.customer_id == user.id or b.jobs.row(id)?.customer_id == user.id {
+        identical(a.jobs.row(id), b.jobs.row(id)) and (old a).jobs.row(id)?.customer_id == user.id
+      }
+    }
+
+    prove every id: Text, n: Int {
+      if (old a).jobs.row(id)?.customer_id == user.id {
+        identical(a.history.row((id, n)), b.history.row((id, n)))
+      }
     }
   }
 

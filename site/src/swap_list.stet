@@ -19,6 +19,7 @@ pub view SwapList(quilt: Summary, today: Date) {
     outcome =
       "{quilt.details.title} will be promised for {other_due}, and {choice.title} for {due}."
     if await dialog.confirm("Swap these two dates?", outcome, accept: "Swap the dates") {
+      // allow(unchecked-edit): no refresh changes this copy, whose dates they've just read.
       await Server.swaps.confirm(Seen.of(choice.swap))
       toasts.show("The dates are swapped.", kind: :success)
     }
@@ -32,7 +33,10 @@ pub view SwapList(quilt: Summary, today: Date) {
           day = words.day(choice.swap.other_due, today)
           <li>
             <div class="as-typed">{choice.title}<small>"Promised for {day}"</small></div>
-            <button aria-label="Swap with {choice.title}, promised for {day}" on.click={confirm(choice)}>
+            <button
+              aria-label="Swap with {choice.title}, promised for {day}"
+              on.click={confirm(choice)}
+            >
               "Swap"
             </button>
           </li>
