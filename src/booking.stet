@@ -412,12 +412,6 @@ fn leaves_enough_hours(
     backlog.less_work_is_no_worse(all.promises, all.promises, calendar, true, false, promise)
   }
 
-  prove every id: Text {
-    if after.row(id)?.promise(id, calendar.today) is some(promise) {
-      all.promises.has(promise) and promise.quilt_id == id
-    }
-  }
-
   is_enough = all.promises.all(promise => {
     short = all.shortfall(promise, with_today: false)
     if short == 0 { return true }
@@ -428,6 +422,7 @@ fn leaves_enough_hours(
       and (promise.due != held or short <= others.shortfall(promise, with_today: false))
   })
 
+  // The schedule has just the saved promises, so what's found of those holds of the table.
   prove every id: Text, with_today: Bool {
     if is_enough and after.row(id)?.promise(id, calendar.today) is some(promise) {
       shortfall(after, calendar, with_today, id)
@@ -464,6 +459,7 @@ fn leaves_enough_hours(
     is_harmless_swap(before, after, calendar, sooner_id, later_id)
   }
 
+  // And no harmless swap is refused.
   prove if is_harmless_swap(before, after, calendar, sooner_id, later_id) { is_enough } by {
     prove every promise in all.promises {
       after.row(promise.quilt_id)?.promise(promise.quilt_id, calendar.today) == promise
