@@ -16,7 +16,7 @@ There are two kinds of people. A **customer** sees their own quilts and the stud
 - Only its customer changes a drop-off day, and only until the check-in. Only the quilter checks a top in, and that can't be undone.
 - Each day, she's taken to work on whatever is due soonest among the tops that she has. A promise that isn't on hold is flagged whenever it wouldn't be done in time, going last among those that share its date, whatever the cause. It's then short by the work that's due by that date and still undone. So if she has two quilts that are due on one day, and there's only time for one, both are flagged.
 - Whatever customers add, the quilter can open her workroom and see every promise and every flag. The plan, the promises and the risks are always whole.
-- Customers never see each other's jobs. All that one can learn of the rest is which dates fit, and whether their own promise is at risk. That may tell them when the studio is busy.
+- Customers never see each other's jobs. All that one can learn of the rest is which dates fit, singly or in a swap, and whether their own promise is at risk. That may tell them when the studio is busy.
 - Only the quilter sets her hours, estimates a job, logs work, or says that a quilt is finished.
 - A customer can change a description only until the estimate, and withdraw a quilt only while it has no work logged on it.
 - A quilt never changes hands and is never deleted. Its history is only ever added to, and never by another customer.

@@ -4,7 +4,9 @@ A machine quilter's customer portal, which grants a rush date only when that bre
 
 A **customer** describes a quilt top and asks for a date. Once the quilter has estimated it, they're offered the earliest date that fits, accept it, and follow the stitching. The **quilter** enters her hours, works from a day-by-day plan, and logs what she has done. If she cuts her hours, she first sees which promises that would endanger. Those are then flagged for both sides, and only a customer can move their own date. Until 20:00 at the studio, the app trusts the hours that she hasn't logged today. From then on they count for no more than the time until midnight.
 
-A customer who is still piecing can **book ahead**, by naming a drop-off day. Their quilt gets hours only from the day after it, until the quilter checks the top in. If the top is late, its promise is on hold and others may take its hours. [NOTES.md](NOTES.md) has the rules.
+A customer who is still piecing can **book ahead**, by naming a drop-off day. Their quilt gets hours only from the day after it, until the quilter checks the top in. If the top is late, its promise is on hold and others may take its hours.
+
+A customer who has two promised quilts can **swap their dates** in one step, if both would then be on time and no other promise would suffer. [NOTES.md](NOTES.md) has the rules.
 
     ADMIN_EMAIL=marge@example.com ADMIN_PASSWORD=choose-one stet run --watch
 
@@ -12,7 +14,7 @@ Open http://127.0.0.1:8081, sign in as the quilter, and fill in Hours and Studio
 
 ## What's proved, and what's tested
 These are proved for every mutation, and also checked as each change is saved:
-- When a quilt gets a date, a promised one gets a new drop-off day, or a late top keeps its date at the check-in, that quilt will be on time. No other promise becomes short of hours, or shorter, unless it's on hold. That's so both with today's hours and without them.
+- When a quilt gets a date, even by a swap, a promised one gets a new drop-off day, or a late top keeps its date at the check-in, that quilt will be on time. No other promise becomes short of hours, or shorter, unless it's on hold. That's so both with today's hours and without them.
 - Only a quilt's customer changes its drop-off day. Only the quilter checks a top in, which can't be undone, and until then the quilt isn't worked on or finished.
 - Only a quilt's customer sets or moves its date, and a promise ends only when the quilt is finished or withdrawn, or as its late top is checked in. A customer can't withdraw one that has work logged on it.
 - A quilt is never deleted or given to someone else, and one customer can't change another's job or name, or add to their history.
@@ -26,8 +28,9 @@ These are proved of what the server answers:
 - **Offers.** A quilt with no date is offered the earliest that fits from the one that was asked for, and the earliest of all if that's sooner. One that has a date is offered the earliest from the one that was asked for, if that's nearer than theirs, or if they've asked for a later one or theirs is at risk. While they're asking for another drop-off day, it's offered the earliest that fits with that day, and keeps both old days until they accept. A late top gets no offer without such a request. If nothing has changed meanwhile, accepting an offer succeeds, and saves that date, unless the customer has reached the limit below.
 - **Refusals.** Whether or not a quilt holds a date, a day on the calendar only fails to fit if, with today's hours or without them, that would leave it short of hours, make another promise short or shorter, or take hours that are needed by one that shares the date it holds. With no drop-off days, the same dates fit as when the app only compared the work that's due with the hours.
 - **Drop-off days.** A quilt whose date fits, or whose promise isn't endangered, has all its hours after its drop-off day. The plan gives it none on or before that day, though that the workroom shows the plan is only tested. While a top is late, every other promise is just as short as it would be without that quilt. At the check-in, a promise ends just if its top is late and its date no longer fits, and only if her request names the date that's lost. That the page tells her first is only tested.
+- **Swaps.** A swap gives each of two quilts the other's date, as the one that's promised and the one that's asked for, and changes nothing else in any job. Each of the two histories gets one entry with both dates. It's granted just if the caller owns both quilts, they hold the dates that were seen, those differ and are after today, neither has a late top or a request for another drop-off day, and the dates fit. They fit just if each is after its quilt's drop-off day and, with today's hours and without them, both quilts are on time and no other promise is shorter. Nor may the quilt that goes ahead take hours, from tomorrow on, that are needed by one that shared its date. A quilt's list of swaps has just those that pass all the tests but the fit. The list's titles and order, that nobody is mailed, and that a refusal or a crash never leaves half a swap, are only tested.
 - **Flags.** A promise that isn't on hold is endangered when, on every day from its top's coming to its date, some of the work that she has and that's due by then is left undone. When she has every top, that's when the work that's due by its date is more than the hours until then. A quilt is sent with a flag just if it's endangered, on its own page, in its customer's list and in the quilter's tables, and likewise as late just if its drop-off day has passed. The customer's list misses none of their quilts, and the workroom's table of promises misses no promise, even one that's on hold. The quilter's list of risks has every endangered promise and no other, and her preview of a week's hours has just those that would be on that list once she saved them. That the page shows it before she saves is only tested.
-- **Privacy.** Whatever other customers' names, jobs, descriptions, histories and logged work are, a customer gets the same replies and the same refusals, apart from which dates fit their quilts and whether their own promises are at risk. So they can still tell how busy the studio is. Their changes copy nothing of another's into their own rows. That covers the twelve calls in src/privacy.stet, which are all of a customer's but adding a quilt and those for joining, signing in and passwords. It says nothing of how long a reply takes.
+- **Privacy.** Whatever other customers' names, jobs, descriptions, histories and logged work are, a customer gets the same replies and the same refusals, apart from which dates fit their quilts, singly or in a swap, and whether their own promises are at risk. So they can still tell how busy the studio is. Their changes copy nothing of another's into their own rows. That covers the fourteen calls in src/privacy.stet, which are all of a customer's but adding a quilt and those for joining, signing in and passwords. It says nothing of how long a reply takes.
 - A quilt's description and history can only be read through one function, which opens them just for its customer and the quilter.
 
 The proofs are about calls that return, and take Stet's store and sign-in at their word. Jobs, logged work and names aren't private rows, since every customer's offer is worked out from everyone's jobs and today's work, and wrapping them would need a migration. So a new export could read them, and only the tests would notice until it's added to src/privacy.stet.
@@ -37,7 +40,7 @@ A customer can do only 250 things before the quilter answers. That's checked as 
 These are only tested:
 - That no route at all tells a customer about another. The tests find each export by themselves, play scenes with and without a secret, and compare every reply. The secrets are a name, an address, a new quilt, a description, an estimate, a date, a message, logged work, a risk, a finish and a return. One more scene watches an open page and the mail.
 - That changes take effect one at a time when people act at once, and last through a crash. The gate races three customers and a change of hours 1,000 times, against a plain model.
-- That the flags and offers agree with a quilter who works through the quilts an hour at a time, with ties, overdue quilts, tops that are still to come, and dates and drop-off days that move.
+- That the flags and offers agree with a quilter who works through the quilts an hour at a time, with ties, overdue quilts, tops that are still to come, and dates and drop-off days that move. Swaps are tested in the same way.
 - That a drop-off day is from today on and before the date that's asked for, that a request for another is kept until it lapses, and that the workroom lists the tops to come.
 - That the quilter's screens still open when strangers have added junk. test/junk.py, which needs Python, gives the built server 17,500 of the largest quilts.
 - That her other lists miss no quilt and no person, with their pages, searches and orders, and that a disabled customer's quilts leave the workroom.
@@ -46,7 +49,7 @@ These are only tested:
 - The page, the rest of the day-by-day plan, the hourly warnings and the mail.
 
 ## Finding your way
-- src/backlog.stet works out how short of hours a promise is, src/schedule.stet decides which dates fit, and src/booking.stet gives a quilt its date. Start there. src/tops.stet has the check-in and requests for another drop-off day.
+- src/backlog.stet works out how short of hours a promise is, src/schedule.stet decides which dates fit, and src/booking.stet gives a quilt its date, or two quilts each other's. Start there. src/tops.stet has the check-in and requests for another drop-off day, and src/swaps.stet says which quilts may be swapped.
 - src/state.stet has the saved data and names its rules, src/rules.stet spells them out, src/access.stet says who may see what, src/allowance.stet limits what one customer can add, and src/paging.stet picks a page out of a long list. src/privacy.stet has only proofs.
 - Most other files in src/ export what the screens in site/src/ call. share/ has what both sides use.
 
@@ -54,6 +57,7 @@ The page uses Stet's look, data tables, dialogs, toasts, combobox and icons. It 
 - data_table's grid, for the working hours. A week is edited whole in a dialog, so that she sees what a cut endangers before it's saved.
 - uploads, for photos of a top. This toolchain can't strip a photo's location, so each quilt gets a drawn block instead.
 - data_table, for the tops to come. That's a short list like the workroom's others, and the table of promises has the same quilts.
+- combobox, for picking a quilt to swap with. Most customers have one or two to choose from, so each gets a row and a button.
 - relative_time, for a history. That's the record of a promise, so it gives exact times.
 
 ## Putting it online
@@ -66,8 +70,8 @@ For a hosting service, run `stet release --verify --target x86_64-linux-gnu` and
 - ADMIN_EMAIL and ADMIN_PASSWORD add the quilter. Use an address that's hers, since its mail can reset the password. If no quilter can sign in, a new address adds another.
 - SMTP is the mail relay's HOST:PORT, and SMTP_LOGIN is user:password@HOST if it needs a login. MAIL_FROM is the sender's address, and SITE_URL is where a mail's links lead. Without mail, nobody can join.
 
-Back up before the first start of a release that has drop-off days. It opens older data, but an older release refuses what it saves.
+Back up before the first start of a release that adds drop-off days or swaps. It opens older data, but an older release refuses what it saves.
 
-With 3,500 promises, 500 of them booked ahead, each screen's calls and each acceptance took under 0.1 s. The plan, the promises and the risks take no longer when there's junk, but her other lists look at every quilt. With 500,000 junk quilts, the workroom and All quilts each loaded in under half a second, and a search took two. At that size, the last pages in order of title got 507, so she would have to reverse the order to see those.
+With 3,500 promises, 500 of them booked ahead, each screen's calls and each acceptance took under 0.1 s. With those promises spread over two years, and all one customer's, an acceptance took 0.12 s, their list of quilts 0.2 s, listing a quilt's swaps 0.03 s, and a swap under 0.3 s. The plan, the promises and the risks take no longer when there's junk, but her other lists look at every quilt. With 500,000 junk quilts, the workroom and All quilts each loaded in under half a second, and a search took two. At that size, the last pages in order of title got 507, so she would have to reverse the order to see those.
 
 Nothing is deleted, and the largest quilt takes about 9 KB. Once the store has three quarters of the server's memory, Stet refuses any change that adds data, even the quilter's. If junk fills it that far, the remedy is to give the server more memory.
