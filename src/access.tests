@@ -203,10 +203,13 @@ fn set_up_users(name: Str) -> Customer {
   (user, signed_out, quilter) = (joined(name), joined("old-{name}"), working_quilter())
   expect signed_out.post("/_calls/sign_out", "").status() == 204
   (leaver, leaver_id) = invited("left-{name}", :quilter)
-  _ = user.send(Server.quilts.add(described("{name}'s new top"), march(20)))
+
+  // These come first, so that the test tries a quilt that has a swap to list.
   first = promised(quilter, user, "{name}'s quilt", 4, 26)
   second = promised(quilter, user, "{name}'s other quilt", 4, 31)
   for (from, to) in [(26, 31), (31, 26)] { user.send(swapping(first, from, second, to)) }
+
+  _ = user.send(Server.quilts.add(described("{name}'s new top"), march(20)))
   _ = booked_ahead(quilter, user, "{name}'s coming top", 1, drop_off: 22, due: 26)
   done = promised(quilter, user, "{name}'s finished quilt", 4, 26)
   quilter.send(Server.work.finish(Seen.of(shown(quilter, done)), march(1), 1))
