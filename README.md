@@ -13,29 +13,43 @@ A customer who has two promised quilts can **swap their dates** in one step, if 
 Open http://127.0.0.1:8081, sign in as the quilter, and fill in Hours and Studio. Customers create their own accounts, and `stet run` prints the mail that it would send them. This needs Node 22.15 or later. To check a change, run `stet prove --thorough` and `stet test --thorough --scripts`.
 
 ## What's proved, and what's tested
-These are proved for every mutation, and also checked as each change is saved:
-- When a quilt gets a date, even by a swap, a promised one gets a new drop-off day, or a late top keeps its date at the check-in, that quilt will be on time. No other promise becomes short of hours, or shorter, unless it's on hold. That's so both with today's hours and without them.
+A promise is **short** by the work that's due by its date and would still be undone, if it went last among the quilts that share that date. One that's short is **endangered**, and is flagged. One that's on hold is neither.
+
+The proofs protect those hours, and not the day on which a quilt is done. So if two endangered quilts share a date, another customer's new drop-off day or swap can still push one of them past it. [REVIEWS.md](REVIEWS.md) has the case.
+
+These are proved for every change that a user can make, and also checked as each is saved:
+- A quilt that gets a date will be on time, and no other promise becomes short, or shorter. That's so both with today's hours and without them. It covers an acceptance, a swap, a promised quilt's new drop-off day, and a late top that keeps its date at the check-in. It doesn't cover checking a top in early, which can endanger another promise.
 - Only a quilt's customer changes its drop-off day. Only the quilter checks a top in, which can't be undone, and until then the quilt isn't worked on or finished.
-- Only a quilt's customer sets or moves its date, and a promise ends only when the quilt is finished or withdrawn, or as its late top is checked in. A customer can't withdraw one that has work logged on it.
+- Only a quilt's customer sets or moves its date. A promise ends only when the quilter finishes the quilt, returns it unfinished or checks in its late top, or when its customer withdraws it. They can't withdraw one that has work logged on it.
 - A quilt is never deleted or given to someone else, and one customer can't change another's job or name, or add to their history.
 - Only its customer describes a quilt, and only until it has an estimate.
 - Only the quilter changes the working hours, the estimates or the work log, or finishes a quilt. A quilt's work log only changes while it's promised, and work is only logged for a day from the one on which the quilt was added until today.
 - A history is only added to, and gets an entry whenever its quilt's stage, date, drop-off day or estimate changes. That the entry says the right thing is only tested.
-- Nobody who is signed in can change the record of which customers have been warned of a risk or a late top.
+- Nobody who is signed in can change the record of which customers have been warned of a risk or a late top. That they are warned is only tested.
 
 These are proved of what the server answers:
-- **The calendar.** Each of the next 730 days has the hours that she entered for it, or else her usual ones. Today has what's left after the work that's logged for it, but no more than 4 hours from 20:00, 3 from 21:00, 2 from 22:00 and 1 from 23:00. Saving one week's hours, or putting it back to her usual ones, changes its seven days and no others. Saving her usual hours and what the day and the time are in her time zone are only tested.
-- **Offers.** A quilt with no date is offered the earliest that fits from the one that was asked for, and the earliest of all if that's sooner. One that has a date is offered the earliest from the one that was asked for, if that's nearer than theirs, or if they've asked for a later one or theirs is at risk. While they're asking for another drop-off day, it's offered the earliest that fits with that day, and keeps both old days until they accept. A late top gets no offer without such a request. If nothing has changed meanwhile, accepting an offer succeeds, and saves that date, unless the customer has reached the limit below.
-- **Refusals.** Whether or not a quilt holds a date, a day on the calendar only fails to fit if, with today's hours or without them, that would leave it short of hours, make another promise short or shorter, or take hours that are needed by one that shares the date it holds. With no drop-off days, the same dates fit as when the app only compared the work that's due with the hours.
-- **Drop-off days.** A quilt whose date fits, or whose promise isn't endangered, has all its hours after its drop-off day. The plan gives it none on or before that day, though that the workroom shows the plan is only tested. While a top is late, every other promise is just as short as it would be without that quilt. At the check-in, a promise ends just if its top is late and its date no longer fits, and only if her request names the date that's lost. That the page tells her first is only tested.
-- **Swaps.** A swap gives each of two quilts the other's date, as the one that's promised and the one that's asked for, and changes nothing else in any job. Each of the two histories gets one entry with both dates. It's granted just if the caller owns both quilts, they hold the dates that were seen, those differ and are after today, neither has a late top or a request for another drop-off day, and the dates fit. They fit just if each is after its quilt's drop-off day and, with today's hours and without them, both quilts are on time and no other promise is shorter. Nor may the quilt that goes ahead take hours, from tomorrow on, that are needed by one that shared its date. A quilt's list of swaps has just those that pass all the tests but the fit. The list's titles and order, that nobody is mailed, and that a refusal or a crash never leaves half a swap, are only tested.
-- **Flags.** A promise that isn't on hold is endangered when, on every day from its top's coming to its date, some of the work that she has and that's due by then is left undone. When she has every top, that's when the work that's due by its date is more than the hours until then. A quilt is sent with a flag just if it's endangered, on its own page, in its customer's list and in the quilter's tables, and likewise as late just if its drop-off day has passed. The customer's list misses none of their quilts, and the workroom's table of promises misses no promise, even one that's on hold. The quilter's list of risks has every endangered promise and no other, and her preview of a week's hours has just those that would be on that list once she saved them. That the page shows it before she saves is only tested.
-- **Privacy.** Whatever other customers' names, jobs, descriptions, histories and logged work are, a customer gets the same replies and the same refusals, apart from which dates fit their quilts, singly or in a swap, and whether their own promises are at risk. So they can still tell how busy the studio is. Their changes copy nothing of another's into their own rows. That covers the fourteen calls in src/privacy.stet, which are all of a customer's but adding a quilt and those for joining, signing in and passwords. It says nothing of how long a reply takes.
+- **The calendar.** Each of the next 730 days has the hours that she entered for it, or else her usual ones. Today has what's left after the work that's logged for it, but no more than 4 hours from 20:00, 3 from 21:00, 2 from 22:00 and 1 from 23:00. Saving or resetting one week's hours changes no other week.
+- **Offers.** If nothing has changed meanwhile, accepting an offer succeeds, and saves that date.
+  - A quilt with no date is offered the earliest that fits from the one that was asked for, and also the earliest of all if that's sooner.
+  - A promised quilt is offered the earliest from the one that was asked for. That's only later than the date it holds if its customer asked for a later one, or it's endangered.
+  - With a request for another drop-off day, it's offered the earliest that fits with that day, and keeps both old days until its customer accepts. A late top gets no offer without such a request.
+- **Refusals.** A day in the next two years is only ruled out if it would leave the quilt short, make another promise short or shorter, or take hours that are needed by one that shares the quilt's old date. Each is tested both with today's hours and without them.
+- **Drop-off days.** A quilt whose date fits, or whose promise is neither endangered nor on hold, has all the hours that it needs after its drop-off day. The plan gives it none on or before that day. While a top is late, every other promise is just as short as it would be without that quilt. A check-in ends a promise exactly when the top is late and the date no longer fits, and only if the quilter has confirmed losing that date.
+- **Swaps.** Each quilt gets the other's date, as the one that's promised and the one that's asked for, and nothing else changes in any job. Each of the two histories gets one entry with both dates. A swap is granted exactly when all of these hold:
+  - The customer owns both quilts, and they still have the dates that were shown.
+  - The dates differ and are after today, and neither quilt has a late top or a request for another drop-off day.
+  - The new dates fit. Each is after its quilt's drop-off day, both quilts are on time, and no other promise is shorter, with today's hours and without them. The quilt that goes ahead takes no hours, from tomorrow on, that are needed by one that shared its date.
+
+  A quilt's list of swaps has just those that meet the first two. The list's titles and order, that nobody is mailed, and that a refusal or a crash never leaves half a swap, are only tested.
+- **Flags.** A quilt is flagged exactly when it's endangered, and its top is called late exactly when it's still awaited after its drop-off day. That goes for its own page, its customer's list and the quilter's tables. The customer's list misses none of their quilts, and the workroom's table misses no promise, even one that's on hold. Her list of risks has every endangered promise and no other, and her preview of a week's hours has what that list would have once she saved them. So neither mentions a promise that's on hold.
+- **Privacy.** Other customers' names, jobs, descriptions, histories and logged work make no difference to the replies and refusals that a customer gets, and are never copied into that customer's own data. The exceptions are which dates fit their quilts, singly or in a swap, and whether their own promises are endangered, so they can still tell how busy the studio is. The proof leaves out adding a quilt, joining, signing in and passwords, how long a reply takes, and when an open page is told to refresh.
 - A quilt's description and history can only be read through one function, which opens them just for its customer and the quilter.
 
-The proofs are about calls that return, and take Stet's store and sign-in at their word. Jobs, logged work and names aren't private rows, since every customer's offer is worked out from everyone's jobs and today's work, and wrapping them would need a migration. So a new export could read them, and only the tests would notice until it's added to src/privacy.stet.
+The proofs stop at the server's answers, so what the page shows, and that it warns her before she saves or confirms, are only tested. They also start from what's saved. That her hours, her estimates and a new quilt's dates are saved as they were typed is only tested, as are the day and the time in her time zone.
 
-A customer can do only 250 things before the quilter answers. That's checked as each change is saved, after the call has returned, so the proofs above leave out its refusal. Counting them is only tested.
+The proofs are about calls that return, and take Stet's store and sign-in at their word. Nothing stops a new call from reading other customers' jobs, logged work and names, since every offer is worked out from everyone's jobs. Only the tests would notice a leak there, until that call has its own proof in src/privacy.stet.
+
+A customer can do only 250 things before the quilter answers, and is then refused even an offer or a swap that the rules above would grant. That's checked as each change is saved, and counting them is only tested.
 
 These are only tested:
 - That no route at all tells a customer about another. The tests find each export by themselves, play scenes with and without a secret, and compare every reply. The secrets are a name, an address, a new quilt, a description, an estimate, a date, a message, logged work, a risk, a finish and a return. One more scene watches an open page and the mail.
@@ -45,7 +59,7 @@ These are only tested:
 - That the quilter's screens still open when strangers have added junk. test/junk.py, which needs Python, gives the built server 17,500 of the largest quilts.
 - That her other lists miss no quilt and no person, with their pages, searches and orders, and that a disabled customer's quilts leave the workroom.
 - That logged hours come off an estimate, and that returning a top gives its reason.
-- That a customer's message waits until the quilter has seen it, and that mail which was held up is still true when it's sent.
+- That a customer's message waits until the quilter has seen it, and that mail which was held up is still true when it's sent. A held-up warning of risk can still go out until the next hourly check.
 - The page, the rest of the day-by-day plan, the hourly warnings and the mail.
 
 ## Finding your way
