@@ -7,7 +7,7 @@ import ./main { play }
 import ./offers { accepting, offered, promised }
 import ./quilts { march, shown }
 import ./risks { flags, wait_until }
-import ./tops { booked_ahead, check_in_as, events, planned }
+import ./tops { booked_ahead, check_in_as, crowd_friday, done_by, events, planned }
 import ./warnings { mail_to }
 import ./weeks { set_week, working_quilter }
 import ./work { estimate_as, estimated, finish_as, log_as }
@@ -254,6 +254,17 @@ test "a swap can't jump a promise that shares the later date, for the hours that
     set_week(quilter, march(15), [4, 0, 4, 4, 4, 0, 0])
     expect flags(quilter).sorted() == ["Geese 4.0", "Rings 4.0"]
     expect_refusal(ann, stars, rings, no_hours)
+  })
+}
+
+test "a swap can't push a flagged quilt past its date" with scenarios {
+  play(() => {
+    (quilter, ann) = (working_quilter(), joined("ann"))
+    cabin = promised(quilter, ann, "Cabin", 8, 11)
+    rings = booked_ahead(quilter, ann, "Rings", 8, drop_off: 9, due: 26)
+    crowd_friday(quilter, [("Stars", 8)])
+    expect_refusal(ann, cabin, rings, "Sorry, {no_hours}, so nothing has changed.")
+    expect done_by(quilter) == ["Cabin 2", "Stars 11", "Geese 15", "Rings 17"]
   })
 }
 

@@ -442,6 +442,58 @@ test "of two who accept later drop-off days at once, only the one that fits gets
   })
 }
 
+// ## Flagged quilts that share a date
+
+// Each as in "Stars 11", with the day of March that the workroom has it done by.
+pub fn done_by(quilter: TestClient) -> List<Text> {
+  quilter.send(Server.workroom.overview()).queue
+    .map(it => { "{it.quilt.details.title} {it.ends?.day else 0}" })
+}
+
+// Bo's Geese is for Friday the 12th, and so are Cy's quilts, whose tops come on the 9th. Geese then
+// turns out to need 8 hours more.
+pub fn crowd_friday(quilter: TestClient, cys_quilts: [(Str, JobHours)]) {
+  (geese, cy) = (promised(quilter, joined("bo"), "Geese", 20, 12), joined("cy"))
+  for (title, hours) in cys_quilts {
+    _ = booked_ahead(quilter, cy, title, hours, drop_off: 9, due: 12)
+  }
+
+  estimate_as(quilter, geese, 28)
+}
+
+test "a new drop-off day can't push a flagged quilt past its date" with scenarios {
+  play(() => {
+    (quilter, ann) = (working_quilter(), joined("ann"))
+    rings = booked_ahead(quilter, ann, "Rings", 8, drop_off: 2, due: 11)
+    crowd_friday(quilter, [("Stars", 8)])
+    expect flags(quilter).sorted() == ["Geese 4.0", "Stars 4.0"]
+    expect done_by(quilter) == ["Rings 4", "Stars 11", "Geese 15"]
+
+    ann.send(asking(rings, 9, 11))
+    offer = offer_to(ann, rings)
+    expect offer.date == march(16)
+    expect ann.send(Server.offers.accept(Seen.of(Offer { ..offer, date: march(11) }))) fails e
+      and e.message.contains("no longer fits")
+
+    ann.send(asking(rings, 3, 11))
+    expect offered(ann, rings) == march(11)
+    ann.send(Server.offers.accept(Seen.of(offer_to(ann, rings))))
+    expect done_by(quilter) == ["Rings 5", "Stars 11", "Geese 15"]
+  })
+}
+
+test "a new drop-off day can't push the second of three flagged quilts past its date"
+    with scenarios {
+  play(() => {
+    (quilter, ann) = (working_quilter(), joined("ann"))
+    rings = booked_ahead(quilter, ann, "Rings", 8, drop_off: 2, due: 11)
+    crowd_friday(quilter, [("Stars", 3), ("Moon", 4)])
+    expect done_by(quilter) == ["Rings 4", "Stars 10", "Moon 11", "Geese 15"]
+    ann.send(asking(rings, 9, 11))
+    expect offered(ann, rings) == march(16)
+  })
+}
+
 // ## Through the page
 
 test "a customer books ahead, and the quilter checks the top in" with scenarios, test_tabs {
