@@ -1,7 +1,7 @@
 // Gives a quilt its date, with the proof that doing so never makes another quilt late.
 import calls
 import time { Date }
-import ./backlog { arriving, plus, lacking, work_from }
+import ./backlog { Basis, Place, arriving, plus, lacking, work_from }
 import ./job { Job }
 import ./planning { shortfall, standing, work_arriving }
 import ./schedule { Calendar, Day, Promise, Request, Schedule }
@@ -12,13 +12,13 @@ pub spec fn is_harmless(
   before: Jobs,
   after: Jobs,
   calendar: Calendar,
-  with_today: Bool,
+  basis: Basis,
   dated_id: Str,
 ) -> Bool {
   after.row(dated_id)?.promise(dated_id, calendar.today) is not none and every id: Text {
     if after.row(id)?.promise(id, calendar.today) is some(promise) {
-      was = lacking(standing(before, calendar.today, none), calendar, with_today, promise)
-      shortfall(after, calendar, with_today, id) <= if id == dated_id { 0 } else { was }
+      was = lacking(standing(before, calendar.today, none), calendar, basis, promise)
+      shortfall(after, calendar, basis, id) <= if id == dated_id { 0 } else { was }
     }
   }
 }
@@ -36,8 +36,8 @@ pub spec fn passes_only_with_room(
   others = standing(after, calendar.today, dated_id)
   every promise in others {
     if is_passed(promise, held, due) {
-      lacking(standing(after, calendar.today, none), calendar, false, promise)
-        <= lacking(others, calendar, false, promise)
+      lacking(standing(after, calendar.today, none), calendar, :from_tomorrow, promise)
+        <= lacking(others, calendar, :from_tomorrow, promise)
     }
   }
 }
@@ -69,20 +69,20 @@ pub proof fn schedule_knows_what_fits(jobs: Jobs, others: Schedule, request: Req
     == request_fits(jobs, calendar, request, day)
 
   own = request.promised_for(day)
-  prove every with_today: Bool, promise: Promise {
-    lacking(found, calendar, with_today, promise) == lacking(saved, calendar, with_today, promise)
-      and lacking(plus(found, own), calendar, with_today, promise)
-        == lacking(plus(saved, own), calendar, with_today, promise)
-      and lacking(plus(found, request.held), calendar, with_today, promise)
-        == lacking(plus(saved, request.held), calendar, with_today, promise)
+  prove every basis: Basis, promise: Promise {
+    lacking(found, calendar, basis, promise) == lacking(saved, calendar, basis, promise)
+      and lacking(plus(found, own), calendar, basis, promise)
+        == lacking(plus(saved, own), calendar, basis, promise)
+      and lacking(plus(found, request.held), calendar, basis, promise)
+        == lacking(plus(saved, request.held), calendar, basis, promise)
   } by {
-    backlog.same_work_is_as_short(found, saved, calendar, with_today, promise)
-    backlog.same_work_is_as_short(plus(found, own), plus(saved, own), calendar, with_today, promise)
+    backlog.same_work_is_as_short(found, saved, calendar, basis, promise)
+    backlog.same_work_is_as_short(plus(found, own), plus(saved, own), calendar, basis, promise)
     backlog.same_work_is_as_short(
       plus(found, request.held),
       plus(saved, request.held),
       calendar,
-      with_today,
+      basis,
       promise,
     )
   }
@@ -93,11 +93,11 @@ pub proof fn a_held_date_that_fits_is_safe(jobs: Jobs, calendar: Calendar, id: T
     and job.due() == due
     and job.new_drop_off(calendar.today) is none
   claim if date_fits(jobs, calendar, id, due.day_number()) {
-    shortfall(jobs, calendar, true, id) == 0
+    shortfall(jobs, calendar, :flags, id) == 0
   }
 
   if jobs.row(id)?.promise(id, calendar.today) is some(promise) {
-    is_one_among_others(jobs, jobs, calendar, true, id, promise)
+    is_one_among_others(jobs, jobs, calendar, :flags, id, promise)
   }
 }
 
@@ -117,8 +117,8 @@ pub fn book(edit jobs: Jobs, calendar: Calendar, id: Text, date: Date) {
   }
 
   claim if succeeds { jobs.row(id)?.due() == date }
-  claim if succeeds { is_harmless(old jobs, jobs, calendar, true, id) }
-  claim if succeeds { is_harmless(old jobs, jobs, calendar, false, id) }
+  claim if succeeds { is_harmless(old jobs, jobs, calendar, :flags, id) }
+  claim if succeeds { is_harmless(old jobs, jobs, calendar, :from_tomorrow, id) }
 
   spec held = (old jobs).row(id)?.promise(id, calendar.today)?.due
   claim if succeeds {
@@ -160,24 +160,24 @@ pub proof fn a_promise_that_fits_is_harmless(
   require before.row(id) is some(was) and was.promise(id, today) == request.held
   require after.row(id)?.promise(id, today) == own
 
-  claim is_harmless(before, after, calendar, true, id)
-  claim is_harmless(before, after, calendar, false, id)
+  claim is_harmless(before, after, calendar, :flags, id)
+  claim is_harmless(before, after, calendar, :from_tomorrow, id)
   claim passes_only_with_room(after, calendar, id, request.held?.due, day)
 
-  harms_no_saved_promise(before, after, calendar, true, request, day)
-  harms_no_saved_promise(before, after, calendar, false, request, day)
+  harms_no_saved_promise(before, after, calendar, :flags, request, day)
+  harms_no_saved_promise(before, after, calendar, :from_tomorrow, request, day)
 
   others = standing(before, today, id)
   prove every promise in standing(after, today, id) {
     if is_passed(promise, request.held?.due, day) {
-      lacking(standing(after, today, none), calendar, false, promise)
-        <= lacking(standing(after, today, id), calendar, false, promise)
+      lacking(standing(after, today, none), calendar, :from_tomorrow, promise)
+        <= lacking(standing(after, today, id), calendar, :from_tomorrow, promise)
     }
   } by {
     prove others.has(promise)
-    is_one_among_others(before, after, calendar, false, id, promise)
+    is_one_among_others(before, after, calendar, :from_tomorrow, id, promise)
     if request.held is some(held) {
-      schedule.only_order_matters(others, calendar, held, false, promise)
+      schedule.only_order_matters(others, calendar, held, :from_tomorrow, promise)
     }
   }
 }
@@ -186,7 +186,7 @@ proof fn harms_no_saved_promise(
   before: Jobs,
   after: Jobs,
   calendar: Calendar,
-  with_today: Bool,
+  basis: Basis,
   request: Request,
   day: Day,
 ) {
@@ -196,11 +196,11 @@ proof fn harms_no_saved_promise(
   require after.differs_only_at(before, id)
   require before.row(id) is some(was) and was.promise(id, today) == request.held
   require after.row(id)?.promise(id, today) == own
-  require schedule.has_hours(others, calendar, with_today, request, day)
+  require schedule.has_hours(others, calendar, basis, request, day)
 
-  claim is_harmless(before, after, calendar, with_today, id)
+  claim is_harmless(before, after, calendar, basis, id)
 
-  is_one_among_others(before, after, calendar, with_today, id, own)
+  is_one_among_others(before, after, calendar, basis, id, own)
   prove every other_id: Text {
     if other_id != id and after.row(other_id)?.promise(other_id, today) is some(promise) {
       others.has(promise)
@@ -208,11 +208,11 @@ proof fn harms_no_saved_promise(
   }
 
   prove every promise in others {
-    lacking(standing(after, today, none), calendar, with_today, promise)
-      <= lacking(standing(before, today, none), calendar, with_today, promise)
+    lacking(standing(after, today, none), calendar, basis, promise)
+      <= lacking(standing(before, today, none), calendar, basis, promise)
   } by {
-    is_one_among_others(before, before, calendar, with_today, id, promise)
-    is_one_among_others(before, after, calendar, with_today, id, promise)
+    is_one_among_others(before, before, calendar, basis, id, promise)
+    is_one_among_others(before, after, calendar, basis, id, promise)
   }
 }
 
@@ -220,15 +220,15 @@ proof fn harms_no_saved_promise(
 pub proof fn a_late_top_costs_nobody_else(
   jobs: Jobs,
   calendar: Calendar,
-  with_today: Bool,
+  basis: Basis,
   late_id: Text,
   promise: Promise,
 ) {
   require jobs.row(late_id)?.drop_off is some(day) and day.day_number() < calendar.today
-  claim lacking(standing(jobs, calendar.today, none), calendar, with_today, promise)
-    == lacking(standing(jobs, calendar.today, late_id), calendar, with_today, promise)
+  claim lacking(standing(jobs, calendar.today, none), calendar, basis, promise)
+    == lacking(standing(jobs, calendar.today, late_id), calendar, basis, promise)
 
-  is_one_among_others(jobs, jobs, calendar, with_today, late_id, promise)
+  is_one_among_others(jobs, jobs, calendar, basis, late_id, promise)
 }
 
 // If only the quilt `id` has changed, the promises come to the others' from before, and its own.
@@ -236,7 +236,7 @@ proof fn is_one_among_others(
   before: Jobs,
   after: Jobs,
   calendar: Calendar,
-  with_today: Bool,
+  basis: Basis,
   id: Text,
   promise: Promise,
 ) {
@@ -247,31 +247,31 @@ proof fn is_one_among_others(
   spec own = after.row(id)?.promise(id, today)
   spec others = standing(before, today, id)
   spec (all, rest) = (standing(after, today, none), standing(after, today, id))
-  claim lacking(all, calendar, with_today, promise)
-    == lacking(plus(others, own), calendar, with_today, promise)
-  claim lacking(rest, calendar, with_today, promise)
-    == lacking(others, calendar, with_today, promise)
+  claim lacking(all, calendar, basis, promise)
+    == lacking(plus(others, own), calendar, basis, promise)
+  claim lacking(rest, calendar, basis, promise) == lacking(others, calendar, basis, promise)
 
   prove every day: Day {
-    arriving(rest, today, promise.due, day) == arriving(others, today, promise.due, day)
-      and arriving(all, today, promise.due, day)
-        == arriving(plus(others, own), today, promise.due, day)
+    arriving(rest, today, basis.place_of(promise), day)
+        == arriving(others, today, basis.place_of(promise), day)
+      and arriving(all, today, basis.place_of(promise), day)
+        == arriving(plus(others, own), today, basis.place_of(promise), day)
   } by {
-    one_job_changes(before, after, id, today, promise.due, day)
+    one_job_changes(before, after, id, today, basis.place_of(promise), day)
   }
 
-  backlog.same_work_is_as_short(all, plus(others, own), calendar, with_today, promise)
-  backlog.same_work_is_as_short(rest, others, calendar, with_today, promise)
+  backlog.same_work_is_as_short(all, plus(others, own), calendar, basis, promise)
+  backlog.same_work_is_as_short(rest, others, calendar, basis, promise)
 }
 
-proof fn one_job_changes(before: Jobs, after: Jobs, id: Text, today: Day, due: Day, day: Day) {
+proof fn one_job_changes(before: Jobs, after: Jobs, id: Text, today: Day, place: Place, day: Day) {
   require after.differs_only_at(before, id)
   require before.row(id) is not none and after.row(id) is not none
 
-  spec others = work_arriving(before.entries(), id, today, due, day)
-  claim work_arriving(after.entries(), id, today, due, day) == others
-  claim work_arriving(after.entries(), none, today, due, day)
-    == others + work_from(after.row(id)?.promise(id, today), today, due, day)
+  spec others = work_arriving(before.entries(), id, today, place, day)
+  claim work_arriving(after.entries(), id, today, place, day) == others
+  claim work_arriving(after.entries(), none, today, place, day)
+    == others + work_from(after.row(id)?.promise(id, today), today, place, day)
 }
 
 // ## Swapping two dates
@@ -287,10 +287,10 @@ pub spec fn is_harmless_swap(
 ) -> Bool {
   held = before.row(later_id)?.due()?.day_number()
   due = after.row(later_id)?.due()?.day_number() else return false
-  is_harmless(before, after, calendar, true, sooner_id)
-    and is_harmless(before, after, calendar, false, sooner_id)
-    and is_harmless(before, after, calendar, true, later_id)
-    and is_harmless(before, after, calendar, false, later_id)
+  is_harmless(before, after, calendar, :flags, sooner_id)
+    and is_harmless(before, after, calendar, :from_tomorrow, sooner_id)
+    and is_harmless(before, after, calendar, :flags, later_id)
+    and is_harmless(before, after, calendar, :from_tomorrow, later_id)
     and passes_only_with_room(after, calendar, later_id, held, due)
 }
 
@@ -370,7 +370,7 @@ pub fn swap(edit jobs: Jobs, calendar: Calendar, sooner_id: Text, later_id: Text
   // Nobody's quilt is any later for it.
   claim if succeeds {
     every id: Text {
-      shortfall(jobs, calendar, true, id) <= shortfall(old jobs, calendar, true, id)
+      shortfall(jobs, calendar, :flags, id) <= shortfall(old jobs, calendar, :flags, id)
     }
   }
 
@@ -406,37 +406,36 @@ fn leaves_enough_hours(
 
   // A promise that has its hours without today's needs no other test.
   prove every promise: Promise {
-    lacking(all.promises, calendar, true, promise)
-      <= lacking(all.promises, calendar, false, promise)
+    lacking(all.promises, calendar, :flags, promise)
+      <= lacking(all.promises, calendar, :from_tomorrow, promise)
   } by {
-    backlog.less_work_is_no_worse(all.promises, all.promises, calendar, true, false, promise)
+    backlog.from_tomorrow_is_the_worst(all.promises, calendar, :flags, promise)
   }
 
   is_enough = all.promises.all(promise => {
-    short = all.shortfall(promise, with_today: false)
+    short = all.shortfall(promise, basis: :from_tomorrow)
     if short == 0 { return true }
     promise.quilt_id != sooner_id
       and promise.quilt_id != later_id
-      and short <= was.shortfall(promise, with_today: false)
+      and short <= was.shortfall(promise, basis: :from_tomorrow)
       and all.shortfall(promise) <= was.shortfall(promise)
-      and (promise.due != held or short <= others.shortfall(promise, with_today: false))
+      and (promise.due != held or short <= others.shortfall(promise, basis: :from_tomorrow))
   })
 
   // The schedule has just the saved promises, so what's found of those holds of the table.
-  prove every id: Text, with_today: Bool {
+  prove every id: Text, basis: Basis {
     if is_enough and after.row(id)?.promise(id, calendar.today) is some(promise) {
-      shortfall(after, calendar, with_today, id)
+      shortfall(after, calendar, basis, id)
         <= if id == sooner_id or id == later_id {
           0
         } else {
-          lacking(standing(before, calendar.today, none), calendar, with_today, promise)
+          lacking(standing(before, calendar.today, none), calendar, basis, promise)
         }
     }
   } by {
     if after.row(id)?.promise(id, calendar.today) is some(promise) {
       prove all.promises.has(promise) and promise.quilt_id == id
-      prove shortfall(after, calendar, with_today, id)
-        == lacking(all.promises, calendar, with_today, promise)
+      prove shortfall(after, calendar, basis, id) == lacking(all.promises, calendar, basis, promise)
     }
   }
 
@@ -451,10 +450,16 @@ fn leaves_enough_hours(
     )
   }
 
-  prove if is_enough { is_harmless(before, after, calendar, true, sooner_id) }
-  prove if is_enough { is_harmless(before, after, calendar, false, sooner_id) }
-  prove if is_enough { is_harmless(before, after, calendar, true, later_id) }
-  prove if is_enough { is_harmless(before, after, calendar, false, later_id) }
+  prove if is_enough { is_harmless(before, after, calendar, :flags, sooner_id) }
+  prove if is_enough {
+    is_harmless(before, after, calendar, :from_tomorrow, sooner_id)
+  }
+
+  prove if is_enough { is_harmless(before, after, calendar, :flags, later_id) }
+  prove if is_enough {
+    is_harmless(before, after, calendar, :from_tomorrow, later_id)
+  }
+
   prove if is_enough {
     is_harmless_swap(before, after, calendar, sooner_id, later_id)
   }
@@ -463,10 +468,10 @@ fn leaves_enough_hours(
   prove if is_harmless_swap(before, after, calendar, sooner_id, later_id) { is_enough } by {
     prove every promise in all.promises {
       after.row(promise.quilt_id)?.promise(promise.quilt_id, calendar.today) == promise
-        and shortfall(after, calendar, true, promise.quilt_id)
-          == lacking(all.promises, calendar, true, promise)
-        and shortfall(after, calendar, false, promise.quilt_id)
-          == lacking(all.promises, calendar, false, promise)
+        and shortfall(after, calendar, :flags, promise.quilt_id)
+          == lacking(all.promises, calendar, :flags, promise)
+        and shortfall(after, calendar, :from_tomorrow, promise.quilt_id)
+          == lacking(all.promises, calendar, :from_tomorrow, promise)
     }
 
     prove every promise in all.promises {

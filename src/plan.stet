@@ -1,15 +1,10 @@
 // Lays the promised work out on the calendar, in order of due date and as early as it can go. This
 // is only a guide for the quilter. Offers and flags don't depend on it.
 import ../share/hours { Hours }
-import ./schedule { Day, Promise, Schedule }
+import ./schedule { Day, Schedule }
 
 // The hours that one quilt gets on one day.
 pub data Stretch { quilt_id: Text, day: Day, hours: Hours }
-
-fn in_order(schedule: Schedule) -> List<Promise> {
-  // Of two that are due together, the one that's nearer done goes first.
-  schedule.promises.sorted_by(promise => (promise.due, promise.hours_left.units))
-}
 
 // Each quilt takes the first hours that those ahead of it have left, once its top is in. Work that
 // the calendar has no room for is left out.
@@ -28,7 +23,7 @@ pub fn stretches(schedule: Schedule) -> List<Stretch> {
   })
 
   var planned = List<Stretch>(), full_days = 0
-  for promise in in_order(schedule) {
+  for promise in schedule.promises.sorted_by(promise => promise.turn()) {
     while full_days < free.size and free[full_days] == 0 { full_days += 1 }
     var needed: Hours = promise.hours_left
     for days_on in max(full_days, promise.first_day(today) - today)..free.size {

@@ -1,6 +1,6 @@
 import time
 import ../share/hours { DayHours }
-import ./schedule { Calendar }
+import ./schedule { Calendar, Promise }
 
 test "quilts take the hours in order of due date, and skip days off" {
   schedule = Schedule {
@@ -61,12 +61,9 @@ test "a promise is flagged just when the plan has work that's due by its day lef
   }
 }
 
-test "with drop-off days, the plan is late only for flagged quilts, and by the hours in the flag" (
-  days: [Few; 6],
-  drawn: [(Few, Few, Few); 4],
-) {
+fn drawn_schedule(days: [Few], drawn: [(Few, Few, Few)]) -> Schedule {
   hours: List<DayHours> = days.map(it => Hours.units(it * 10))
-  schedule = Schedule {
+  Schedule {
     calendar: Calendar { today: 1, left_today: hours[0], later_days: hours[1..] },
     promises: List.filled_by(4, i => {
       (last, size, day) = drawn[i]
@@ -74,10 +71,16 @@ test "with drop-off days, the plan is late only for flagged quilts, and by the h
       Promise { quilt_id: "{i}", due: last + 1, hours_left: Hours.units(size * 10 + 5), drop_off }
     }),
   }
+}
 
+test "with drop-off days, the plan is late only for flagged quilts, and by the hours in the flag" (
+  days: [Few; 6],
+  drawn: [(Few, Few, Few); 4],
+) {
+  schedule = drawn_schedule(days, drawn)
   planned = stretches(schedule)
-  for i, day_hours in hours {
-    expect planned.filter(it => it.day == i + 1).sum(it => it.hours) <= day_hours
+  for i, hours in days {
+    expect planned.filter(it => it.day == i + 1).sum(it => it.hours) <= Hours.units(hours * 10)
   }
 
   for promise in schedule.promises {
@@ -94,5 +97,22 @@ test "with drop-off days, the plan is late only for flagged quilts, and by the h
     })
 
     expect schedule.shortfall(promise) == undone
+  }
+}
+
+test "a quilt is short in its turn by just what the plan leaves undone of it and those ahead" (
+  days: [Few; 6],
+  drawn: [(Few, Few, Few); 4],
+) {
+  schedule = drawn_schedule(days, drawn)
+  planned = stretches(schedule)
+  for promise in schedule.promises {
+    undone = schedule.promises.filter(other => other.turn() <= promise.turn()).map(other => {
+      done = planned.filter(it => it.quilt_id == other.quilt_id and it.day <= promise.due)
+      (other == promise, other.hours_left - done.sum(it => it.hours))
+    })
+
+    expect schedule.shortfall(promise, basis: :plan)
+      == if undone.has((true, 0)) { 0 } else { undone.sum(it => it.1) }
   }
 }

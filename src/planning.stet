@@ -2,7 +2,7 @@
 import time { Date }
 import ../share/dates
 import ../share/hours { DayHours, Hours }
-import ./backlog { arriving, lacking, work_from }
+import ./backlog { Basis, Place, arriving, lacking, work_from }
 import ./job { Job }
 import ./schedule { Calendar, Day, Promise, Schedule }
 import ./state { Jobs, State }
@@ -75,12 +75,10 @@ pub fn schedule_of(jobs: Jobs, take calendar: Calendar, without: Str? = none) ->
 
   found = promises(jobs, calendar.today, without)
   spec saved = standing(jobs, calendar.today, without)
-  prove every promise: Promise {
-    lacking(found, calendar, true, promise) == lacking(saved, calendar, true, promise)
-      and lacking(found, calendar, false, promise) == lacking(saved, calendar, false, promise)
+  prove every basis: Basis, promise: Promise {
+    lacking(found, calendar, basis, promise) == lacking(saved, calendar, basis, promise)
   } by {
-    backlog.same_work_is_as_short(found, saved, calendar, true, promise)
-    backlog.same_work_is_as_short(found, saved, calendar, false, promise)
+    backlog.same_work_is_as_short(found, saved, calendar, basis, promise)
   }
 
   Schedule { calendar, promises: found }
@@ -90,9 +88,8 @@ pub fn schedule_of(jobs: Jobs, take calendar: Calendar, without: Str? = none) ->
 pub spec fn is_read_from(schedule: Schedule, jobs: Jobs, without: Str?) -> Bool {
   (found, days) = (schedule.promises, schedule.calendar)
   saved = standing(jobs, days.today, without)
-  backlog.are_alike(found, saved, days.today) and every promise: Promise {
-    lacking(found, days, true, promise) == lacking(saved, days, true, promise)
-      and lacking(found, days, false, promise) == lacking(saved, days, false, promise)
+  backlog.are_alike(found, saved, days.today) and every basis: Basis, promise: Promise {
+    lacking(found, days, basis, promise) == lacking(saved, days, basis, promise)
   }
 }
 
@@ -113,8 +110,8 @@ fn promises(jobs: Jobs, today: Day, without: Str? = none) -> List<Promise> {
   var found = List<Promise>()
   rows = promised_rows(jobs)
   for done, (id, job) in rows {
-    invariant every due: Day, day: Day {
-      arriving(found, today, due, day) == work_arriving(rows[..done], without, today, due, day)
+    invariant every place: Place, day: Day {
+      arriving(found, today, place, day) == work_arriving(rows[..done], without, today, place, day)
     }
 
     invariant every (earlier_id, earlier) in rows[..done] {
@@ -155,8 +152,8 @@ pub spec fn standing(jobs: Jobs, today: Day, without: Str?) -> [Promise] {
     }
   }
 
-  claim every due: Day, day: Day {
-    arriving(result, today, due, day) == work_arriving(jobs.entries(), without, today, due, day)
+  claim every place: Place, day: Day {
+    arriving(result, today, place, day) == work_arriving(jobs.entries(), without, today, place, day)
   }
 
   promises_in(jobs.entries(), today, without)
@@ -171,8 +168,8 @@ spec fn promises_in(rows: [(Text, Job)], today: Day, without: Str?) -> [Promise]
     if without != some(id) and job.promise(id, today) is some(promise) { result.has(promise) }
   }
 
-  claim every due: Day, day: Day {
-    arriving(result, today, due, day) == work_arriving(rows, without, today, due, day)
+  claim every place: Place, day: Day {
+    arriving(result, today, place, day) == work_arriving(rows, without, today, place, day)
   }
 
   (id, job) = rows.last() else return []
@@ -180,26 +177,30 @@ spec fn promises_in(rows: [(Text, Job)], today: Day, without: Str?) -> [Promise]
   backlog.plus(promises_in(rows[..rows.size - 1], today, without), own)
 }
 
-// The work that's due by `due`, and that she can first start on `day`.
+// The work that's at `place` or ahead of it, and that she can first start on `day`.
 pub spec fn work_arriving(
   rows: [(Text, Job)],
   without: Str?,
   today: Day,
-  due: Day,
+  place: Place,
   day: Day,
 ) -> Hours {
   rows.sum(row => {
-    if without == some(row.0) { 0 } else { work_from(row.1.promise(row.0, today), today, due, day) }
+    if without == some(row.0) {
+      0
+    } else {
+      work_from(row.1.promise(row.0, today), today, place, day)
+    }
   })
 }
 
 // The hours that the quilt is short of, or 0 if it has no promise or that's on hold.
-pub spec fn shortfall(jobs: Jobs, calendar: Calendar, with_today: Bool, id: Str) -> Hours {
+pub spec fn shortfall(jobs: Jobs, calendar: Calendar, basis: Basis, id: Str) -> Hours {
   promise = jobs.contents().get(id)?.promise(id, calendar.today) else return 0
-  lacking(standing(jobs, calendar.today, none), calendar, with_today, promise)
+  lacking(standing(jobs, calendar.today, none), calendar, basis, promise)
 }
 
 // The quilt has a promise, and wouldn't be done in time.
 pub spec fn is_endangered(db: State, now: Moment, id: Str) -> Bool {
-  shortfall(db.jobs, calendar(db, now), true, id) > 0
+  shortfall(db.jobs, calendar(db, now), :flags, id) > 0
 }

@@ -23,7 +23,7 @@ spec fn lists_the_endangered(list: [Endangered], db: State, now: Moment) -> Bool
 
   is_complete and every it in list {
     db.jobs.row(it.id)?.due() == it.due
-      and it.shortfall == planning.shortfall(db.jobs, planning.calendar(db, now), true, it.id)
+      and it.shortfall == planning.shortfall(db.jobs, planning.calendar(db, now), :flags, it.id)
       and it.shortfall > 0
   }
 }

@@ -1,5 +1,6 @@
 // What each of the rules in `State.rules` tests. Each compares the saved data before a change with
 // the data after it.
+import ./backlog { Basis }
 import ./booking
 import ./job { Job, Stage }
 import ./planning
@@ -156,7 +157,7 @@ fn is_new_promise(old_job: Job?, new_job: Job?, today: Day) -> Bool {
 pub fn new_dates_harm_nobody(before: State, after: State, now: Moment) -> Bool {
   after.jobs.all_changes(before.jobs, (id, old_job, new_job) => {
     not is_new_promise(old_job, new_job, before.today(now).day_number())
-      or harms_nobody(before.jobs, after.jobs, planning.calendar(before, now), true, id)
+      or harms_nobody(before.jobs, after.jobs, planning.calendar(before, now), :flags, id)
   })
 }
 
@@ -166,19 +167,18 @@ fn harms_nobody(
   before: Jobs,
   after: Jobs,
   calendar: Calendar,
-  with_today: Bool,
+  basis: Basis,
   dated_id: Str,
 ) -> Bool {
-  claim result == booking.is_harmless(before, after, calendar, with_today, dated_id)
+  claim result == booking.is_harmless(before, after, calendar, basis, dated_id)
 
   old_schedule = planning.schedule_of(before, calendar)
   new_schedule = planning.schedule_of(after, calendar)
   after.get(dated_id)?.promise(dated_id, calendar.today) is not none
     and new_schedule.promises.all(promise => {
-      short = new_schedule.shortfall(promise, with_today: with_today)
+      short = new_schedule.shortfall(promise, basis: basis)
       short == 0
-        or promise.quilt_id != dated_id
-          and short <= old_schedule.shortfall(promise, with_today: with_today)
+        or promise.quilt_id != dated_id and short <= old_schedule.shortfall(promise, basis: basis)
     })
 }
 
@@ -187,7 +187,7 @@ pub fn new_dates_have_room(before: State, after: State, now: Moment) -> Bool {
     due = new_job?.due() else return true
     if not is_new_promise(old_job, new_job, before.today(now).day_number()) { return true }
     calendar = planning.calendar(before, now)
-    harms_nobody(before.jobs, after.jobs, calendar, false, id)
+    harms_nobody(before.jobs, after.jobs, calendar, :from_tomorrow, id)
       and has_room(
         after.jobs,
         calendar,
@@ -206,7 +206,7 @@ fn has_room(after: Jobs, calendar: Calendar, dated_id: Str, held: Day?, due: Day
 
   others.promises.all(promise => {
     if not booking.is_passed(promise, held, due) { return true }
-    short = all.shortfall(promise, with_today: false)
-    short == 0 or short <= others.shortfall(promise, with_today: false)
+    short = all.shortfall(promise, basis: :from_tomorrow)
+    short == 0 or short <= others.shortfall(promise, basis: :from_tomorrow)
   })
 }

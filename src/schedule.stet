@@ -4,7 +4,7 @@
 // short of hours that leaves a promise, and everything here asks it.
 import time
 import ../share/hours { DayHours, Hours, JobHours }
-import ./backlog { plus, lacking }
+import ./backlog { Basis, plus, lacking }
 
 // A date, as its `day_number`.
 pub type Day = Int
@@ -35,6 +35,9 @@ pub fn Promise.first_day(self, today: Day) -> Day {
   if @drop_off is some(day) { max(today, day + 1) } else { today }
 }
 
+// The plan goes in this order. Of two that are due together, the one that's nearer done goes first.
+pub fn Promise.turn(self) -> (Day, Int, Str) { (@due, @hours_left.units, @quilt_id[..]) }
+
 pub fn Request.promised_for(self, due: Day) -> Promise {
   Promise { quilt_id: @quilt_id, due, hours_left: @hours_left, drop_off: @drop_off }
 }
@@ -56,14 +59,14 @@ pub spec fn total_due(promises: [Promise], day: Day) -> Hours {
 }
 
 // How many hours one of its promises is short of, or 0 if it will be done in time.
-pub fn Schedule.shortfall(self, promise: Promise, with_today: Bool = true) -> Hours {
-  claim result == lacking(@promises, @calendar, with_today, promise)
+pub fn Schedule.shortfall(self, promise: Promise, basis: Basis = :flags) -> Hours {
+  claim result == lacking(@promises, @calendar, basis, promise)
 
-  backlog.shortfall(@promises, none, @calendar, with_today, promise)
+  backlog.shortfall(@promises, none, @calendar, basis, promise)
 }
 
 pub fn Schedule.is_at_risk(self, promise: Promise) -> Bool {
-  claim result == (lacking(@promises, @calendar, true, promise) > 0)
+  claim result == (lacking(@promises, @calendar, :flags, promise) > 0)
 
   // When she has every top, that's a matter of two sums.
   spec work = @promises.filter(it => it.due <= promise.due).sum(it => it.hours_left)
@@ -77,10 +80,10 @@ pub fn Schedule.is_at_risk(self, promise: Promise) -> Bool {
   }
 
   prove if promise.drop_off is none and @promises.all(it => it.drop_off is none) {
-    lacking(@promises, @calendar, true, promise)
-      == max(0, work - backlog.hours_until(@calendar, true, promise.due))
+    lacking(@promises, @calendar, :flags, promise)
+      == max(0, work - backlog.hours_until(@calendar, :flags, promise.due))
   } by {
-    backlog.with_every_top_it_is_two_sums(@promises, @calendar, true, promise)
+    backlog.with_every_top_it_is_two_sums(@promises, @calendar, :flags, promise)
   }
 
   @shortfall(promise) > 0
@@ -101,7 +104,7 @@ fn Schedule.has_room(self, request: Request, by: Day) -> Bool {
   claim result == @is_on_time(request, by)
 
   own = request.promised_for(by)
-  backlog.shortfall(@promises, own, @calendar, false, own) == 0
+  backlog.shortfall(@promises, own, @calendar, :from_tomorrow, own) == 0
 }
 
 // Whether `promise` would become short, or shorter, if the quilt were put ahead of it. Any date up
@@ -118,11 +121,11 @@ fn Schedule.must_stay_ahead(self, promise: Promise, request: Request) -> Bool {
   }
 
   proof todays_hours_only_help(self, ahead, promise)
-  from_tomorrow = backlog.shortfall(@promises, ahead, @calendar, false, promise)
+  from_tomorrow = backlog.shortfall(@promises, ahead, @calendar, :from_tomorrow, promise)
   if from_tomorrow == 0 { return false }
-  from_tomorrow > backlog.shortfall(@promises, already, @calendar, false, promise)
-    or backlog.shortfall(@promises, ahead, @calendar, true, promise)
-      > backlog.shortfall(@promises, already, @calendar, true, promise)
+  from_tomorrow > backlog.shortfall(@promises, already, @calendar, :from_tomorrow, promise)
+    or backlog.shortfall(@promises, ahead, @calendar, :flags, promise)
+      > backlog.shortfall(@promises, already, @calendar, :flags, promise)
 }
 
 // What the quilt holds, if `promise` is waiting for it already. One that shares its date isn't.
@@ -182,29 +185,29 @@ pub fn Schedule.earliest_fit(self, request: Request, wanted: Day) -> Day? {
 // What it means for a date to fit, both with today's hours and without them.
 pub spec fn is_harmless(others: [Promise], calendar: Calendar, request: Request, day: Day) -> Bool {
   calendar.today < day <= calendar.today + calendar.later_days.size
-    and has_hours(others, calendar, true, request, day)
-    and has_hours(others, calendar, false, request, day)
+    and has_hours(others, calendar, :flags, request, day)
+    and has_hours(others, calendar, :from_tomorrow, request, day)
 }
 
 pub spec fn has_hours(
   others: [Promise],
   calendar: Calendar,
-  with_today: Bool,
+  basis: Basis,
   request: Request,
   day: Day,
 ) -> Bool {
   own = request.promised_for(day)
   (before, after) = (plus(others, request.held), plus(others, own))
-  is_on_time = lacking(after, calendar, with_today, own) == 0
+  is_on_time = lacking(after, calendar, basis, own) == 0
   makes_none_shorter = every other in others {
-    lacking(after, calendar, with_today, other) <= lacking(before, calendar, with_today, other)
+    lacking(after, calendar, basis, other) <= lacking(before, calendar, basis, other)
   }
 
   // If there isn't time for all that's due on the day that it holds, going first would make it the
   // others who are late, though their shortfall wouldn't show that.
   jumps_no_tie = every other in others {
     if request.held?.due == other.due and day <= other.due {
-      lacking(after, calendar, with_today, other) <= lacking(others, calendar, with_today, other)
+      lacking(after, calendar, basis, other) <= lacking(others, calendar, basis, other)
     }
   }
 
@@ -212,18 +215,19 @@ pub spec fn has_hours(
 }
 
 // The hours that `promise` is short of, if the quilt joins the others with the promise `own`.
-spec fn Schedule.shortfall_with(self, own: Promise?, with_today: Bool, promise: Promise) -> Hours {
-  lacking(plus(@promises, own), @calendar, with_today, promise)
+spec fn Schedule.shortfall_with(self, own: Promise?, basis: Basis, promise: Promise) -> Hours {
+  lacking(plus(@promises, own), @calendar, basis, promise)
 }
 
 spec fn Schedule.is_on_time(self, request: Request, by: Day) -> Bool {
-  @shortfall_with(request.promised_for(by), false, request.promised_for(by)) == 0
+  @shortfall_with(request.promised_for(by), :from_tomorrow, request.promised_for(by)) == 0
 }
 
 spec fn Schedule.is_made_shorter(self, promise: Promise, request: Request) -> Bool {
   (ahead, already) = (request.promised_for(promise.due), request.ahead_of(promise))
-  @shortfall_with(ahead, false, promise) > @shortfall_with(already, false, promise)
-    or @shortfall_with(ahead, true, promise) > @shortfall_with(already, true, promise)
+  @shortfall_with(ahead, :from_tomorrow, promise)
+      > @shortfall_with(already, :from_tomorrow, promise)
+    or @shortfall_with(ahead, :flags, promise) > @shortfall_with(already, :flags, promise)
 }
 
 spec fn Schedule.passes_both_tests(self, request: Request, day: Day) -> Bool {
@@ -240,15 +244,15 @@ proof fn two_tests_are_enough(others: Schedule, request: Request, day: Day) {
   // Neither the new promise nor the held one matters to another, except by being ahead of it.
   own = request.promised_for(day)
   todays_hours_only_help(others, own, own)
-  prove every with_today: Bool, other: Promise {
-    goes_by_order(others.promises, others.calendar, own, with_today, other)
+  prove every basis: Basis, other: Promise {
+    goes_by_order(others.promises, others.calendar, own, basis, other)
       and if request.held is some(held) {
-        goes_by_order(others.promises, others.calendar, held, with_today, other)
+        goes_by_order(others.promises, others.calendar, held, basis, other)
       }
   } by {
-    only_order_matters(others.promises, others.calendar, own, with_today, other)
+    only_order_matters(others.promises, others.calendar, own, basis, other)
     if request.held is some(held) {
-      only_order_matters(others.promises, others.calendar, held, with_today, other)
+      only_order_matters(others.promises, others.calendar, held, basis, other)
     }
   }
 }
@@ -261,21 +265,23 @@ proof fn moving_ahead_changes_nothing(
 ) {
   require held.due <= promise.due and moved.due <= promise.due
   require held.drop_off == moved.drop_off and held.hours_left == moved.hours_left
-  claim others.shortfall_with(moved, true, promise) == others.shortfall_with(held, true, promise)
-  claim others.shortfall_with(moved, false, promise) == others.shortfall_with(held, false, promise)
+  claim others.shortfall_with(moved, :flags, promise)
+    == others.shortfall_with(held, :flags, promise)
+  claim others.shortfall_with(moved, :from_tomorrow, promise)
+    == others.shortfall_with(held, :from_tomorrow, promise)
 
   // The same work is due by its date either way.
   (before, after) = (plus(others.promises, held), plus(others.promises, moved))
-  backlog.same_work_is_as_short(before, after, others.calendar, true, promise)
-  backlog.same_work_is_as_short(before, after, others.calendar, false, promise)
+  backlog.same_work_is_as_short(before, after, others.calendar, :flags, promise)
+  backlog.same_work_is_as_short(before, after, others.calendar, :from_tomorrow, promise)
 }
 
 proof fn todays_hours_only_help(others: Schedule, own: Promise, promise: Promise) {
-  claim others.shortfall_with(own, true, promise) <= others.shortfall_with(own, false, promise)
+  claim others.shortfall_with(own, :flags, promise)
+    <= others.shortfall_with(own, :from_tomorrow, promise)
 
   // The work is the same, and only the hours differ.
-  all = plus(others.promises, own)
-  backlog.less_work_is_no_worse(all, all, others.calendar, true, false, promise)
+  backlog.from_tomorrow_is_the_worst(plus(others.promises, own), others.calendar, :flags, promise)
 }
 
 // A quilt that's due after `other` makes no difference to it. One that isn't can only make it
@@ -284,29 +290,32 @@ pub spec fn goes_by_order(
   others: [Promise],
   calendar: Calendar,
   own: Promise,
-  with_today: Bool,
+  basis: Basis,
   other: Promise,
 ) -> Bool {
-  short = lacking(plus(others, own), calendar, with_today, other)
-  alone = lacking(others, calendar, with_today, other)
+  short = lacking(plus(others, own), calendar, basis, other)
+  alone = lacking(others, calendar, basis, other)
   if own.due > other.due { return short == alone }
   tied = Promise { ..own, due: other.due }
-  short >= alone and short == lacking(plus(others, tied), calendar, with_today, other)
+  short >= alone
+    and (basis is :plan or short == lacking(plus(others, tied), calendar, basis, other))
 }
 
 pub proof fn only_order_matters(
   others: [Promise],
   calendar: Calendar,
   own: Promise,
-  with_today: Bool,
+  basis: Basis,
   other: Promise,
 ) {
-  claim goes_by_order(others, calendar, own, with_today, other)
+  claim goes_by_order(others, calendar, own, basis, other)
 
   all = plus(others, own)
   alike = if own.due > other.due { others } else { plus(others, Promise { ..own, due: other.due }) }
-  backlog.less_work_is_no_worse(others, all, calendar, with_today, with_today, other)
-  backlog.same_work_is_as_short(all, alike, calendar, with_today, other)
+  backlog.less_work_is_no_worse(others, all, calendar, basis, other)
+  if own.due > other.due or basis is not :plan {
+    backlog.same_work_is_as_short(all, alike, calendar, basis, other)
+  }
 }
 
 // When she has every top, a date fits if there are hours from tomorrow for all that's due by then,
@@ -326,37 +335,33 @@ pub proof fn with_no_drop_offs_sums_decide(others: Schedule, request: Request, d
   // Each shortfall that the two tests compare is then a difference of two sums.
   own = request.promised_for(day)
   two_tests_are_enough(others, request, day)
-  two_sums(others, own, false, own)
+  two_sums(others, own, :from_tomorrow, own)
   prove every other in others.promises {
     others.is_made_shorter(other, request)
       == (request.ahead_of(other) is none and not others.sums_allow(request, other.due))
   } by {
-    two_sums(others, request.promised_for(other.due), false, other)
-    two_sums(others, request.promised_for(other.due), true, other)
-    two_sums(others, request.ahead_of(other), false, other)
-    two_sums(others, request.ahead_of(other), true, other)
+    two_sums(others, request.promised_for(other.due), :from_tomorrow, other)
+    two_sums(others, request.promised_for(other.due), :flags, other)
+    two_sums(others, request.ahead_of(other), :from_tomorrow, other)
+    two_sums(others, request.ahead_of(other), :flags, other)
   }
 }
 
-proof fn two_sums(others: Schedule, own: Promise?, with_today: Bool, promise: Promise) {
+proof fn two_sums(others: Schedule, own: Promise?, basis: Basis, promise: Promise) {
   require promise.drop_off is none
     and own?.drop_off is none
     and others.promises.all(it => it.drop_off is none)
+    and basis is not :plan
 
   spec more = if own is some(it) and it.due <= promise.due { it.hours_left } else { 0 }
-  claim others.shortfall_with(own, with_today, promise) == max(
+  claim others.shortfall_with(own, basis, promise) == max(
     0,
     total_due(others.promises, promise.due)
       + more
-      - backlog.hours_until(others.calendar, with_today, promise.due),
+      - backlog.hours_until(others.calendar, basis, promise.due),
   )
 
-  backlog.with_every_top_it_is_two_sums(
-    plus(others.promises, own),
-    others.calendar,
-    with_today,
-    promise,
-  )
+  backlog.with_every_top_it_is_two_sums(plus(others.promises, own), others.calendar, basis, promise)
 }
 
 spec fn Schedule.sums_allow(self, request: Request, by: Day) -> Bool {
