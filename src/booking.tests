@@ -10,8 +10,9 @@ import ../share/hours { DayHours, Hours, JobHours }
 import ./account { joined }
 import ./main { play }
 import ./offers { accepting }
+import ./plan
 import ./quilts { march, shown }
-import ./schedule { played_shortfall, Few }
+import ./schedule { calendar_of, crowded, played_shortfall, Few }
 import ./weeks { working_quilter }
 import ./work { estimated }
 
@@ -122,12 +123,15 @@ fn job_for(promise: Promise) -> Job {
   }
 }
 
-fn is_swapped(days: [Few], promises: [Promise]) -> Bool {
+fn jobs_for(promises: [Promise]) -> Jobs {
   var jobs: Jobs = store.Table()
   for promise in promises { jobs.insert(promise.quilt_id, job_for(promise)) }
-  later_days: List<DayHours> = days[1..].map(hours => Hours.units(hours * 10))
-  calendar = Calendar { today: 0, left_today: Hours.units(days[0] * 10), later_days }
-  swap(edit jobs, calendar, "0", "1") catch _ { return false }
+  jobs
+}
+
+fn is_swapped(days: [Few], promises: [Promise]) -> Bool {
+  var jobs = jobs_for(promises)
+  swap(edit jobs, calendar_of(days), "0", "1") catch _ { return false }
   true
 }
 
@@ -164,4 +168,62 @@ test "a swap is refused if it harms a promise only with today's hours, or only w
 
   expect not is_swapped(days, promises) and not played_swap(days, promises)
   expect is_swapped(days, promises[..2])
+}
+
+// ## Whatever is granted, against the workroom's plan
+
+// The day that each quilt is done by, or 99 if the hours run out first.
+fn days_done(jobs: Jobs, calendar: Calendar, promises: [Promise]) -> List<Day> {
+  planned = plan.stretches(planning.schedule_of(jobs, calendar))
+  promises.map(promise => {
+    own = planned.filter(it => it.quilt_id == promise.quilt_id)
+    if own.sum(it => it.hours) == promise.hours_left { own[own.size - 1].day } else { 99 }
+  })
+}
+
+// Every way in which the first quilt can get a date, each with the jobs that it leaves.
+fn granted_changes(jobs: Jobs, calendar: Calendar, promises: [Promise]) -> List<Jobs> {
+  var granted = List<Jobs>(), asks = List<Job>()
+  held = job_for(promises[0])
+  asks.push(held)
+  for day in 0..6 {
+    asks.push(Job { ..held, asked_drop_off: Date.from_day_number(day) })
+  }
+
+  for asking in asks {
+    for day in 1..=6 {
+      var after = copy jobs
+      after.put("0", asking)
+      book(edit after, calendar, "0", Date.from_day_number(day)) catch _ { continue }
+      granted.push(after)
+    }
+  }
+
+  for other in promises {
+    if other.due == promises[0].due { continue }
+    var after = copy jobs
+    ids = [promises[0], other].sorted_by(it => it.due).map(it => copy it.quilt_id)
+    swap(edit after, calendar, ids[0], ids[1]) catch _ { continue }
+    granted.push(after)
+  }
+
+  granted
+}
+
+test "no acceptance or swap gets another quilt done after its date, or any later if it was" (
+  seed: u32,
+) {
+  var rng = random.new(seed)
+  for _ in 0..5 {
+    (days, promises) = crowded(edit rng)
+    (jobs, calendar) = (jobs_for(promises), calendar_of(days + [2, 2, 2, 2, 2, 2]))
+    before = days_done(jobs, calendar, promises)
+    for changed in granted_changes(jobs, calendar, promises) {
+      for i, day in days_done(changed, calendar, promises) {
+        job = changed.get(promises[i].quilt_id) else panic("it's still there")
+        due = job.due()?.day_number() else panic("it's still promised")
+        expect day <= if job == job_for(promises[i]) { max(due, before[i]) } else { due }
+      }
+    }
+  }
 }

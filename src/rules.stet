@@ -161,6 +161,15 @@ pub fn new_dates_harm_nobody(before: State, after: State, now: Moment) -> Bool {
   })
 }
 
+// Of two flagged quilts that share a date, the plan may still get the first done in time. A change
+// can take that away and leave both flags as they were.
+pub fn new_dates_delay_nobody(before: State, after: State, now: Moment) -> Bool {
+  after.jobs.all_changes(before.jobs, (id, old_job, new_job) => {
+    not is_new_promise(old_job, new_job, before.today(now).day_number())
+      or harms_nobody(before.jobs, after.jobs, planning.calendar(before, now), :plan, id)
+  })
+}
+
 // This compares the whole schedule before and after, and doesn't ask `fits`, so that it would catch
 // a mistake there.
 fn harms_nobody(

@@ -290,6 +290,18 @@ test "a new drop-off day has to fit, as a new date does" {
     == "a new date can be kept, and makes no other quilt late"
 }
 
+test "a new drop-off day takes no hours that the first of two flagged quilts needs" {
+  var before = sample_state()
+  set_stage(edit before, "rings", :promised(march(11), 8))
+  set_drop_off(edit before, "rings", march(2))
+  set_stage(edit before, "geese", :promised(march(12), 32))
+  set_stage(edit before, "stars", :promised(march(12), 8))
+  set_drop_off(edit before, "stars", march(9))
+  expect objection_from(before, "ann", db => set_drop_off(edit db, "rings", march(8))) is none
+  expect objection_from(before, "ann", db => set_drop_off(edit db, "rings", march(9)))
+    == "a new date puts no other quilt behind in the plan, even among those that share a date"
+}
+
 test "a late top's check-in takes no hours that another promise needs" {
   var before = awaiting_rings(0)
   (hours, rule): (JobHours, Text?) =

@@ -259,3 +259,26 @@ test "with drop-off days, flags and offers agree with playing out each hour" (se
     }
   }
 }
+
+// ## Flagged quilts that share a date
+
+// `days` starts today.
+pub fn calendar_of(days: [Few]) -> Calendar {
+  later_days: List<DayHours> = days[1..].map(hours => Hours.units(hours * 10))
+  Calendar { today: 0, left_today: Hours.units(days[0] * 10), later_days }
+}
+
+// Draws a week's hours and its promises. The first is for day 3 or 4, the second is for day 6, and
+// most of the rest share day 5, often with too few hours.
+pub fn crowded(edit rng: random.Rng) -> (List<Few>, List<Promise>) {
+  days: List<Few> = List.filled_by(7, _ => 1 + rng.below(4))
+  var promises = List<Promise>()
+  for i in 0..4 + rng.below(3) {
+    due = if i == 0 { 3 + rng.below(2) } else if i == 1 { 6 } else { 5 - rng.below(8) / 6 }
+    hours = 1 + rng.below(if i == 2 { 14 } else { 4 })
+    drop_off: time.DayNumber? = if i == 2 or rng.below(5) == 0 { none } else { rng.below(due) }
+    promises.push(Promise { quilt_id: "{i}", due, hours_left: Hours.units(hours * 10), drop_off })
+  }
+
+  (days, promises)
+}

@@ -182,6 +182,12 @@ pub State is saved_state.Stored {
     )
     proved require kept_order
 
+    kept_turns = tx.keeps_rule(
+      "a new date puts no other quilt behind in the plan, even among those that share a date",
+      rules.new_dates_delay_nobody(before, after, tx.now),
+    )
+    proved require kept_turns
+
     kept_estimates = tx.keeps_rule(
       "only the quilter says how much work a quilt needs",
       is_quilter or rules.leaves_estimates_alone(before, after),
