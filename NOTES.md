@@ -6,7 +6,7 @@
 ## Rules that always hold
 There are two kinds of people. A **customer** sees their own quilts and the studio's details. The **quilter** sees every quilt, and runs the studio. A visitor can only sign in or join.
 
-- Accepting a date or a new drop-off day, or swapping two dates, never makes another promised quilt late, or an endangered one any later, unless that one is on hold. That's so even when two customers act at once.
+- Accepting a date or a new drop-off day, or swapping two dates, never moves another promise's "Done by" past its date, or later if it's past already, unless that one is on hold. That's so even among flagged quilts that share a date, and when two customers act at once.
 - A date is only promised if the quilt itself would be on time, and no other promise would become short, or shorter, both with today's hours and without them. That goes for both dates of a swap.
 - A swap changes both dates or neither, even in a crash, and changes no other quilt's date. Only the customer who owns both quilts can swap them.
 - Until a top that has a drop-off day is checked in, no offer, flag, preview or plan gives it an hour on or before that day, and it can't be worked on or finished.
@@ -31,6 +31,7 @@ There are two kinds of people. A **customer** sees their own quilts and the stud
 - If a date that's sooner than the one they asked for fits too, the customer can take that instead.
 - A promise that's at risk holds up only the rushes that would make it shorter. With no drop-off days, that's every rush before it, however far off it is, apart from a swap that puts no more work ahead of it. If its customer doesn't answer or is disabled, she can only add hours or return the top.
 - A quilt can't move ahead of a promise that shares its date, even by a swap, if it would take any hour that the other needs.
+- Of quilts that share a date, the plan does the one with fewest hours to go first. If such a quilt is flagged, no date or swap is granted that would leave it undone on its date with more hours to go, counting those ahead of it in the plan. That's so even if its "Done by" would stay on the same day.
 - An offer holds no time. Whoever accepts first gets it, and the other is told the new earliest date.
 - A customer who has a promise can ask for another date, and keeps the old one until they accept the new.
 - A customer can swap the dates of two of their promised quilts, if those differ and are both after today, and neither quilt has a late top or a request for another drop-off day. Each new date is also the one that's asked for. Estimates, logged work and drop-off days stay with their quilts. Each history gets one entry, and nobody is mailed.

@@ -15,10 +15,10 @@ Open http://127.0.0.1:8081, sign in as the quilter, and fill in Hours and Studio
 ## What's proved, and what's tested
 A promise is **short** by the work that's due by its date and would still be undone, if it went last among the quilts that share that date. One that's short is **endangered**, and is flagged. One that's on hold is neither.
 
-The proofs protect those hours, and not the day on which a quilt is done. So if two endangered quilts share a date, another customer's new drop-off day or swap can still push one of them past it. [REVIEWS.md](REVIEWS.md) has the case.
+Of quilts that share a date, the plan does the smallest first, so it may finish an endangered one in time. A promise is **behind** by what it's short of in its own turn, leaving out the quilts that the plan has after it. The proofs protect both figures. That this keeps the workroom's "Done by" from passing a date, or from getting later once it has, is only tested.
 
 These are proved for every change that a user can make, and also checked as each is saved:
-- A quilt that gets a date will be on time, and no other promise becomes short, or shorter. That's so both with today's hours and without them. It covers an acceptance, a swap, a promised quilt's new drop-off day, and a late top that keeps its date at the check-in. It doesn't cover checking a top in early, which can endanger another promise.
+- A quilt that gets a date will be on time, and no other promise becomes short, or shorter. That's so both with today's hours and without them. Nor does any fall behind, or further behind. That covers an acceptance, a swap, a promised quilt's new drop-off day, and a late top that keeps its date at the check-in. It doesn't cover checking a top in early, which can endanger another promise.
 - Only a quilt's customer changes its drop-off day. Only the quilter checks a top in, which can't be undone, and until then the quilt isn't worked on or finished.
 - Only a quilt's customer sets or moves its date. A promise ends only when the quilter finishes the quilt, returns it unfinished or checks in its late top, or when its customer withdraws it. They can't withdraw one that has work logged on it.
 - A quilt is never deleted or given to someone else, and one customer can't change another's job or name, or add to their history.
@@ -33,12 +33,12 @@ These are proved of what the server answers:
   - A quilt with no date is offered the earliest that fits from the one that was asked for, and also the earliest of all if that's sooner.
   - A promised quilt is offered the earliest from the one that was asked for. That's only later than the date it holds if its customer asked for a later one, or it's endangered.
   - With a request for another drop-off day, it's offered the earliest that fits with that day, and keeps both old days until its customer accepts. A late top gets no offer without such a request.
-- **Refusals.** A day in the next two years is only ruled out if it would leave the quilt short, make another promise short or shorter, or take hours that are needed by one that shares the quilt's old date. Each is tested both with today's hours and without them.
+- **Refusals.** A day in the next two years is only ruled out if it would leave the quilt short, make another promise short or shorter, or take hours that are needed by one that shares the quilt's old date. Each is tested both with today's hours and without them, and also with each quilt in its own turn.
 - **Drop-off days.** A quilt whose date fits, or whose promise is neither endangered nor on hold, has all the hours that it needs after its drop-off day. The plan gives it none on or before that day. While a top is late, every other promise is just as short as it would be without that quilt. A check-in ends a promise exactly when the top is late and the date no longer fits, and only if the quilter has confirmed losing that date.
 - **Swaps.** Each quilt gets the other's date, as the one that's promised and the one that's asked for, and nothing else changes in any job. Each of the two histories gets one entry with both dates. A swap is granted exactly when all of these hold:
   - The customer owns both quilts, and they still have the dates that were shown.
   - The dates differ and are after today, and neither quilt has a late top or a request for another drop-off day.
-  - The new dates fit. Each is after its quilt's drop-off day, both quilts are on time, and no other promise is shorter, with today's hours and without them. The quilt that goes ahead takes no hours, from tomorrow on, that are needed by one that shared its date.
+  - The new dates fit. Each is after its quilt's drop-off day, both quilts are on time, and no other promise is shorter, with today's hours and without them, or further behind. The quilt that goes ahead takes no hours, from tomorrow on, that are needed by one that shared its date.
 
   A quilt's list of swaps has just those that meet the first two. The list's titles and order, that nobody is mailed, and that a refusal or a crash never leaves half a swap, are only tested.
 - **Flags.** A quilt is flagged exactly when it's endangered, and its top is called late exactly when it's still awaited after its drop-off day. That goes for its own page, its customer's list and the quilter's tables. The customer's list misses none of their quilts, and the workroom's table misses no promise, even one that's on hold. Her list of risks has every endangered promise and no other, and her preview of a week's hours has what that list would have once she saved them. So neither mentions a promise that's on hold.
@@ -54,7 +54,7 @@ A customer can do only 250 things before the quilter answers, and is then refuse
 These are only tested:
 - That no route at all tells a customer about another. The tests find each export by themselves, play scenes with and without a secret, and compare every reply. The secrets are a name, an address, a new quilt, a description, an estimate, a date, a message, logged work, a risk, a finish and a return. One more scene watches an open page and the mail.
 - That changes take effect one at a time when people act at once, and last through a crash. The gate races three customers and a change of hours 1,000 times, against a plain model.
-- That the flags and offers agree with a quilter who works through the quilts an hour at a time, with ties, overdue quilts, tops that are still to come, and dates and drop-off days that move. Swaps are tested in the same way.
+- That the flags and offers agree with a quilter who works through the quilts an hour at a time, with ties, overdue quilts, tops that are still to come, and dates and drop-off days that move. Swaps are tested in the same way. Another test tries every date, drop-off day and swap in crowded weeks, and reads each quilt's "Done by" from the plan.
 - That a drop-off day is from today on and before the date that's asked for, that a request for another is kept until it lapses, and that the workroom lists the tops to come.
 - That the quilter's screens still open when strangers have added junk. test/junk.py, which needs Python, gives the built server 17,500 of the largest quilts.
 - That her other lists miss no quilt and no person, with their pages, searches and orders, and that a disabled customer's quilts leave the workroom.

@@ -117,8 +117,9 @@ pub fn book(edit jobs: Jobs, calendar: Calendar, id: Text, date: Date) {
   }
 
   claim if succeeds { jobs.row(id)?.due() == date }
-  claim if succeeds { is_harmless(old jobs, jobs, calendar, :flags, id) }
-  claim if succeeds { is_harmless(old jobs, jobs, calendar, :from_tomorrow, id) }
+  claim if succeeds {
+    every basis: Basis { is_harmless(old jobs, jobs, calendar, basis, id) }
+  }
 
   spec held = (old jobs).row(id)?.promise(id, calendar.today)?.due
   claim if succeeds {
@@ -160,12 +161,11 @@ pub proof fn a_promise_that_fits_is_harmless(
   require before.row(id) is some(was) and was.promise(id, today) == request.held
   require after.row(id)?.promise(id, today) == own
 
-  claim is_harmless(before, after, calendar, :flags, id)
-  claim is_harmless(before, after, calendar, :from_tomorrow, id)
-  claim passes_only_with_room(after, calendar, id, request.held?.due, day)
+  claim every basis: Basis { is_harmless(before, after, calendar, basis, id) } by {
+    harms_no_saved_promise(before, after, calendar, basis, request, day)
+  }
 
-  harms_no_saved_promise(before, after, calendar, :flags, request, day)
-  harms_no_saved_promise(before, after, calendar, :from_tomorrow, request, day)
+  claim passes_only_with_room(after, calendar, id, request.held?.due, day)
 
   others = standing(before, today, id)
   prove every promise in standing(after, today, id) {
@@ -175,6 +175,7 @@ pub proof fn a_promise_that_fits_is_harmless(
     }
   } by {
     prove others.has(promise)
+    prove schedule.has_hours(others, calendar, :from_tomorrow, request, day)
     is_one_among_others(before, after, calendar, :from_tomorrow, id, promise)
     if request.held is some(held) {
       schedule.only_order_matters(others, calendar, held, :from_tomorrow, promise)
@@ -276,8 +277,8 @@ proof fn one_job_changes(before: Jobs, after: Jobs, id: Text, today: Day, place:
 
 // ## Swapping two dates
 
-// Both quilts have all their hours and no other promise has fewer than it had, with today's hours
-// and without them. The one that has gone ahead passes only with room.
+// Both quilts have all their hours and no other promise has fewer than it had, however they're
+// counted. The one that has gone ahead passes only with room.
 pub spec fn is_harmless_swap(
   before: Jobs,
   after: Jobs,
@@ -287,11 +288,10 @@ pub spec fn is_harmless_swap(
 ) -> Bool {
   held = before.row(later_id)?.due()?.day_number()
   due = after.row(later_id)?.due()?.day_number() else return false
-  is_harmless(before, after, calendar, :flags, sooner_id)
-    and is_harmless(before, after, calendar, :from_tomorrow, sooner_id)
-    and is_harmless(before, after, calendar, :flags, later_id)
-    and is_harmless(before, after, calendar, :from_tomorrow, later_id)
-    and passes_only_with_room(after, calendar, later_id, held, due)
+  passes_only_with_room(after, calendar, later_id, held, due) and every basis: Basis {
+    is_harmless(before, after, calendar, basis, sooner_id)
+      and is_harmless(before, after, calendar, basis, later_id)
+  }
 }
 
 // What it means for two saved quilts to fit each other's dates.
@@ -369,8 +369,8 @@ pub fn swap(edit jobs: Jobs, calendar: Calendar, sooner_id: Text, later_id: Text
 
   // Nobody's quilt is any later for it.
   claim if succeeds {
-    every id: Text {
-      shortfall(jobs, calendar, :flags, id) <= shortfall(old jobs, calendar, :flags, id)
+    every id: Text, basis: Basis {
+      shortfall(jobs, calendar, basis, id) <= shortfall(old jobs, calendar, basis, id)
     }
   }
 
@@ -405,11 +405,11 @@ fn leaves_enough_hours(
   held = before.get(later_id)?.due()?.day_number()
 
   // A promise that has its hours without today's needs no other test.
-  prove every promise: Promise {
-    lacking(all.promises, calendar, :flags, promise)
+  prove every basis: Basis, promise: Promise {
+    lacking(all.promises, calendar, basis, promise)
       <= lacking(all.promises, calendar, :from_tomorrow, promise)
   } by {
-    backlog.from_tomorrow_is_the_worst(all.promises, calendar, :flags, promise)
+    backlog.from_tomorrow_is_the_worst(all.promises, calendar, basis, promise)
   }
 
   is_enough = all.promises.all(promise => {
@@ -419,6 +419,7 @@ fn leaves_enough_hours(
       and promise.quilt_id != later_id
       and short <= was.shortfall(promise, basis: :from_tomorrow)
       and all.shortfall(promise) <= was.shortfall(promise)
+      and all.shortfall(promise, basis: :plan) <= was.shortfall(promise, basis: :plan)
       and (promise.due != held or short <= others.shortfall(promise, basis: :from_tomorrow))
   })
 
@@ -450,14 +451,12 @@ fn leaves_enough_hours(
     )
   }
 
-  prove if is_enough { is_harmless(before, after, calendar, :flags, sooner_id) }
-  prove if is_enough {
-    is_harmless(before, after, calendar, :from_tomorrow, sooner_id)
+  prove every basis: Basis {
+    if is_enough { is_harmless(before, after, calendar, basis, sooner_id) }
   }
 
-  prove if is_enough { is_harmless(before, after, calendar, :flags, later_id) }
-  prove if is_enough {
-    is_harmless(before, after, calendar, :from_tomorrow, later_id)
+  prove every basis: Basis {
+    if is_enough { is_harmless(before, after, calendar, basis, later_id) }
   }
 
   prove if is_enough {
@@ -468,10 +467,10 @@ fn leaves_enough_hours(
   prove if is_harmless_swap(before, after, calendar, sooner_id, later_id) { is_enough } by {
     prove every promise in all.promises {
       after.row(promise.quilt_id)?.promise(promise.quilt_id, calendar.today) == promise
-        and shortfall(after, calendar, :flags, promise.quilt_id)
-          == lacking(all.promises, calendar, :flags, promise)
-        and shortfall(after, calendar, :from_tomorrow, promise.quilt_id)
-          == lacking(all.promises, calendar, :from_tomorrow, promise)
+        and every basis: Basis {
+          shortfall(after, calendar, basis, promise.quilt_id)
+            == lacking(all.promises, calendar, basis, promise)
+        }
     }
 
     prove every promise in all.promises {

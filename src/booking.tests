@@ -12,7 +12,7 @@ import ./main { play }
 import ./offers { accepting }
 import ./plan
 import ./quilts { march, shown }
-import ./schedule { calendar_of, crowded, played_shortfall, Few }
+import ./schedule { calendar_of, crowded, is_set_back_in_tie, played_shortfall, Few }
 import ./weeks { working_quilter }
 import ./work { estimated }
 
@@ -109,7 +109,7 @@ fn played_swap(days: [Few], before: [Promise]) -> Bool {
     }
   }
 
-  true
+  every i in 2..before.size { not is_set_back_in_tie(days, before, after, i) }
 }
 
 fn job_for(promise: Promise) -> Job {
@@ -151,6 +151,14 @@ test "a swap fits just if it does when each hour is played out" (seed: u32) {
       }
     })
 
+    expect is_swapped(days, promises) == played_swap(days, promises)
+  }
+}
+
+test "in a crowded week too, a swap fits just if it does when each hour is played out" (seed: u32) {
+  var rng = random.new(seed)
+  for _ in 0..20 {
+    (days, promises) = crowded(edit rng)
     expect is_swapped(days, promises) == played_swap(days, promises)
   }
 }

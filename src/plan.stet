@@ -1,5 +1,5 @@
-// Lays the promised work out on the calendar, in order of due date and as early as it can go. This
-// is only a guide for the quilter. Offers and flags don't depend on it.
+// Lays the promised work out on the calendar, in order of due date and as early as it can go. Flags
+// don't depend on it, and offers only on its order, which is `Promise.turn`.
 import ../share/hours { Hours }
 import ./schedule { Day, Schedule }
 

@@ -107,25 +107,26 @@ fn Schedule.has_room(self, request: Request, by: Day) -> Bool {
   backlog.shortfall(@promises, own, @calendar, :from_tomorrow, own) == 0
 }
 
-// Whether `promise` would become short, or shorter, if the quilt were put ahead of it. Any date up
-// to its own comes to the same.
-fn Schedule.must_stay_ahead(self, promise: Promise, request: Request) -> Bool {
-  claim result == @is_made_shorter(promise, request)
+// Whether `promise` would become short, or shorter, if the quilt were promised for `day`.
+fn Schedule.would_harm(self, promise: Promise, request: Request, day: Day) -> Bool {
+  claim result == @is_made_shorter(promise, request, day)
 
-  (ahead, already) = (request.promised_for(promise.due), request.ahead_of(promise))
-  if already is some(held)
-      and held.drop_off == ahead.drop_off
-      and held.hours_left == ahead.hours_left {
-    proof moving_ahead_changes_nothing(self, held, ahead, promise)
+  proof falling_behind_is_harmless(self, promise, request, day)
+  if day > promise.due { return false }
+  (own, already) = (request.promised_for(day), request.ahead_of(promise))
+  if already is some(held) and held.drop_off == own.drop_off and held.hours_left == own.hours_left {
+    proof staying_ahead_is_harmless(self, held, own, promise)
     return false
   }
 
-  proof todays_hours_only_help(self, ahead, promise)
-  from_tomorrow = backlog.shortfall(@promises, ahead, @calendar, :from_tomorrow, promise)
+  proof from_tomorrow_is_enough(self, own, promise)
+  from_tomorrow = backlog.shortfall(@promises, own, @calendar, :from_tomorrow, promise)
   if from_tomorrow == 0 { return false }
   from_tomorrow > backlog.shortfall(@promises, already, @calendar, :from_tomorrow, promise)
-    or backlog.shortfall(@promises, ahead, @calendar, :flags, promise)
+    or backlog.shortfall(@promises, own, @calendar, :flags, promise)
       > backlog.shortfall(@promises, already, @calendar, :flags, promise)
+    or backlog.shortfall(@promises, own, @calendar, :plan, promise)
+      > backlog.shortfall(@promises, already, @calendar, :plan, promise)
 }
 
 // What the quilt holds, if `promise` is waiting for it already. One that shares its date isn't.
@@ -140,7 +141,7 @@ pub fn Schedule.fits(self, request: Request, day: Day) -> Bool {
   proof two_tests_are_enough(self, request, day)
   @calendar.today < day <= @calendar.last_day()
     and @has_room(request, day)
-    and @promises.all(promise => promise.due < day or not @must_stay_ahead(promise, request))
+    and @promises.all(promise => not @would_harm(promise, request, day))
 }
 
 // Returns the first day that fits, from `wanted` on, or none if the calendar has none.
@@ -165,10 +166,16 @@ pub fn Schedule.earliest_fit(self, request: Request, wanted: Day) -> Day? {
   var first = max(wanted, @calendar.today + 1)
   for done, promise in @promises {
     invariant every earlier in @promises[..done] {
-      earlier.due < first or not @is_made_shorter(earlier, request)
+      every day: Day { day < first or not @is_made_shorter(earlier, request, day) }
     }
 
-    if promise.due >= first and @must_stay_ahead(promise, request) { first = promise.due + 1 }
+    invariant every day in wanted..first { not @passes_both_tests(request, day) }
+
+    // Every date before the promise's own comes to the same.
+    proof a_later_date_is_no_worse(self, promise, request)
+    if @would_harm(promise, request, first) {
+      first = if @would_harm(promise, request, promise.due) { promise.due + 1 } else { promise.due }
+    }
   }
 
   for day in first..=@calendar.last_day() {
@@ -182,11 +189,10 @@ pub fn Schedule.earliest_fit(self, request: Request, wanted: Day) -> Day? {
 
 // ## What's proved about a date that fits
 
-// What it means for a date to fit, both with today's hours and without them.
+// What it means for a date to fit, however the hours are counted.
 pub spec fn is_harmless(others: [Promise], calendar: Calendar, request: Request, day: Day) -> Bool {
   calendar.today < day <= calendar.today + calendar.later_days.size
-    and has_hours(others, calendar, :flags, request, day)
-    and has_hours(others, calendar, :from_tomorrow, request, day)
+    and every basis: Basis { has_hours(others, calendar, basis, request, day) }
 }
 
 pub spec fn has_hours(
@@ -223,17 +229,17 @@ spec fn Schedule.is_on_time(self, request: Request, by: Day) -> Bool {
   @shortfall_with(request.promised_for(by), :from_tomorrow, request.promised_for(by)) == 0
 }
 
-spec fn Schedule.is_made_shorter(self, promise: Promise, request: Request) -> Bool {
-  (ahead, already) = (request.promised_for(promise.due), request.ahead_of(promise))
-  @shortfall_with(ahead, :from_tomorrow, promise)
-      > @shortfall_with(already, :from_tomorrow, promise)
-    or @shortfall_with(ahead, :flags, promise) > @shortfall_with(already, :flags, promise)
+spec fn Schedule.is_made_shorter(self, promise: Promise, request: Request, day: Day) -> Bool {
+  (own, already) = (request.promised_for(day), request.ahead_of(promise))
+  any basis: Basis {
+    @shortfall_with(own, basis, promise) > @shortfall_with(already, basis, promise)
+  }
 }
 
 spec fn Schedule.passes_both_tests(self, request: Request, day: Day) -> Bool {
   @calendar.today < day <= @calendar.today + @calendar.later_days.size
     and @is_on_time(request, day)
-    and every other in @promises { other.due < day or not @is_made_shorter(other, request) }
+    and every other in @promises { not @is_made_shorter(other, request, day) }
 }
 
 // For any quilt, whether or not it holds a date, and whatever is left of today.
@@ -243,7 +249,7 @@ proof fn two_tests_are_enough(others: Schedule, request: Request, day: Day) {
 
   // Neither the new promise nor the held one matters to another, except by being ahead of it.
   own = request.promised_for(day)
-  todays_hours_only_help(others, own, own)
+  from_tomorrow_is_enough(others, own, own)
   prove every basis: Basis, other: Promise {
     goes_by_order(others.promises, others.calendar, own, basis, other)
       and if request.held is some(held) {
@@ -257,35 +263,76 @@ proof fn two_tests_are_enough(others: Schedule, request: Request, day: Day) {
   }
 }
 
-proof fn moving_ahead_changes_nothing(
+proof fn falling_behind_is_harmless(
+  others: Schedule,
+  promise: Promise,
+  request: Request,
+  day: Day,
+) {
+  claim day <= promise.due or not others.is_made_shorter(promise, request, day)
+
+  own = request.promised_for(day)
+  prove every basis: Basis {
+    goes_by_order(others.promises, others.calendar, own, basis, promise)
+      and if request.held is some(held) {
+        goes_by_order(others.promises, others.calendar, held, basis, promise)
+      }
+  } by {
+    only_order_matters(others.promises, others.calendar, own, basis, promise)
+    if request.held is some(held) {
+      only_order_matters(others.promises, others.calendar, held, basis, promise)
+    }
+  }
+}
+
+// The quilt brings the same work with either date, and `promise` waits for all of it with `held`.
+proof fn staying_ahead_is_harmless(
   others: Schedule,
   held: Promise,
   moved: Promise,
   promise: Promise,
 ) {
-  require held.due <= promise.due and moved.due <= promise.due
+  require held.due < promise.due
   require held.drop_off == moved.drop_off and held.hours_left == moved.hours_left
-  claim others.shortfall_with(moved, :flags, promise)
-    == others.shortfall_with(held, :flags, promise)
-  claim others.shortfall_with(moved, :from_tomorrow, promise)
-    == others.shortfall_with(held, :from_tomorrow, promise)
-
-  // The same work is due by its date either way.
-  (before, after) = (plus(others.promises, held), plus(others.promises, moved))
-  backlog.same_work_is_as_short(before, after, others.calendar, :flags, promise)
-  backlog.same_work_is_as_short(before, after, others.calendar, :from_tomorrow, promise)
+  claim every basis: Basis {
+    others.shortfall_with(moved, basis, promise) <= others.shortfall_with(held, basis, promise)
+  } by {
+    (before, after) = (plus(others.promises, held), plus(others.promises, moved))
+    backlog.less_work_is_no_worse(after, before, others.calendar, basis, promise)
+  }
 }
 
-proof fn todays_hours_only_help(others: Schedule, own: Promise, promise: Promise) {
-  claim others.shortfall_with(own, :flags, promise)
-    <= others.shortfall_with(own, :from_tomorrow, promise)
+// A date that harms `promise` would also do so if it were any day before the promise's own.
+proof fn a_later_date_is_no_worse(others: Schedule, promise: Promise, request: Request) {
+  claim every day: Day, sooner: Day {
+    if others.is_made_shorter(promise, request, day) {
+      day <= promise.due
+        and (sooner >= promise.due or others.is_made_shorter(promise, request, sooner))
+    }
+  } by {
+    falling_behind_is_harmless(others, promise, request, day)
+    if sooner < promise.due {
+      staying_ahead_is_harmless(
+        others,
+        request.promised_for(sooner),
+        request.promised_for(day),
+        promise,
+      )
+    }
+  }
+}
 
-  // The work is the same, and only the hours differ.
-  backlog.from_tomorrow_is_the_worst(plus(others.promises, own), others.calendar, :flags, promise)
+proof fn from_tomorrow_is_enough(others: Schedule, own: Promise, promise: Promise) {
+  claim every basis: Basis {
+    others.shortfall_with(own, basis, promise)
+      <= others.shortfall_with(own, :from_tomorrow, promise)
+  } by {
+    backlog.from_tomorrow_is_the_worst(plus(others.promises, own), others.calendar, basis, promise)
+  }
 }
 
 // A quilt that's due after `other` makes no difference to it. One that isn't can only make it
-// shorter, and does so by the same hours whenever it's due.
+// shorter.
 pub spec fn goes_by_order(
   others: [Promise],
   calendar: Calendar,
@@ -295,10 +342,7 @@ pub spec fn goes_by_order(
 ) -> Bool {
   short = lacking(plus(others, own), calendar, basis, other)
   alone = lacking(others, calendar, basis, other)
-  if own.due > other.due { return short == alone }
-  tied = Promise { ..own, due: other.due }
-  short >= alone
-    and (basis is :plan or short == lacking(plus(others, tied), calendar, basis, other))
+  if own.due > other.due { short == alone } else { short >= alone }
 }
 
 pub proof fn only_order_matters(
@@ -311,10 +355,9 @@ pub proof fn only_order_matters(
   claim goes_by_order(others, calendar, own, basis, other)
 
   all = plus(others, own)
-  alike = if own.due > other.due { others } else { plus(others, Promise { ..own, due: other.due }) }
   backlog.less_work_is_no_worse(others, all, calendar, basis, other)
-  if own.due > other.due or basis is not :plan {
-    backlog.same_work_is_as_short(all, alike, calendar, basis, other)
+  if own.due > other.due {
+    backlog.less_work_is_no_worse(all, others, calendar, basis, other)
   }
 }
 
@@ -335,33 +378,40 @@ pub proof fn with_no_drop_offs_sums_decide(others: Schedule, request: Request, d
   // Each shortfall that the two tests compare is then a difference of two sums.
   own = request.promised_for(day)
   two_tests_are_enough(others, request, day)
-  two_sums(others, own, :from_tomorrow, own)
+  two_sums(others, own, own)
   prove every other in others.promises {
-    others.is_made_shorter(other, request)
-      == (request.ahead_of(other) is none and not others.sums_allow(request, other.due))
+    others.is_made_shorter(other, request, day)
+      == (day <= other.due
+        and request.ahead_of(other) is none
+        and not others.sums_allow(request, other.due))
   } by {
-    two_sums(others, request.promised_for(other.due), :from_tomorrow, other)
-    two_sums(others, request.promised_for(other.due), :flags, other)
-    two_sums(others, request.ahead_of(other), :from_tomorrow, other)
-    two_sums(others, request.ahead_of(other), :flags, other)
+    falling_behind_is_harmless(others, other, request, day)
+    from_tomorrow_is_enough(others, own, other)
+    if request.ahead_of(other) is some(held) { staying_ahead_is_harmless(others, held, own, other) }
+    two_sums(others, own, other)
+    two_sums(others, none, other)
   }
 }
 
-proof fn two_sums(others: Schedule, own: Promise?, basis: Basis, promise: Promise) {
+proof fn two_sums(others: Schedule, own: Promise?, promise: Promise) {
   require promise.drop_off is none
     and own?.drop_off is none
     and others.promises.all(it => it.drop_off is none)
-    and basis is not :plan
 
   spec more = if own is some(it) and it.due <= promise.due { it.hours_left } else { 0 }
-  claim others.shortfall_with(own, basis, promise) == max(
+  claim others.shortfall_with(own, :from_tomorrow, promise) == max(
     0,
     total_due(others.promises, promise.due)
       + more
-      - backlog.hours_until(others.calendar, basis, promise.due),
+      - backlog.hours_until(others.calendar, :from_tomorrow, promise.due),
   )
 
-  backlog.with_every_top_it_is_two_sums(plus(others.promises, own), others.calendar, basis, promise)
+  backlog.with_every_top_it_is_two_sums(
+    plus(others.promises, own),
+    others.calendar,
+    :from_tomorrow,
+    promise,
+  )
 }
 
 spec fn Schedule.sums_allow(self, request: Request, by: Day) -> Bool {

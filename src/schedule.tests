@@ -207,6 +207,27 @@ pub fn played_shortfall(days: [Few], promises: [Promise], asked: Int) -> Int {
   List.filled_by(left.size, i => if promises[i].due <= due { left[i] } else { 0 }).sum()
 }
 
+// Whether `before[asked]` is flagged, shares its date, and would be shorter among `after` if those
+// that share it went smallest first. The two lists have it in the same position.
+pub fn is_set_back_in_tie(days: [Few], before: [Promise], after: [Promise], asked: Int) -> Bool {
+  own = before[asked]
+  if played_shortfall(days, before, asked) == 0 { return false }
+  if before.count(it => it.due == own.due) == 1 { return false }
+  shortfalls = [before, after].map(promises => {
+    played_shortfall(
+      days,
+      promises.map(it => {
+        is_behind = it.due == own.due
+          and (it.hours_left.units, it.quilt_id[..]) > (own.hours_left.units, own.quilt_id[..])
+        Promise { ..it, due: if is_behind { 99 } else { it.due } }
+      }),
+      asked,
+    )
+  })
+
+  shortfalls[1] > shortfalls[0]
+}
+
 fn played_fit(days: [Few], others: List<Promise>, request: Request, day: Day) -> Bool {
   after = others + [Promise { ..promised(day, request.hours_left), drop_off: request.drop_off }]
   before = if request.held is some(held) { others + [held] } else { copy others }
@@ -222,7 +243,7 @@ fn played_fit(days: [Few], others: List<Promise>, request: Request, day: Day) ->
     }
   }
 
-  true
+  every i in 0..others.size { not is_set_back_in_tie(days, before, after, i) }
 }
 
 // Draws overdue quilts too. A top is still to come only if its day is from today, and before `due`.
@@ -281,4 +302,26 @@ pub fn crowded(edit rng: random.Rng) -> (List<Few>, List<Promise>) {
   }
 
   (days, promises)
+}
+
+test "in a crowded week, offers for each drop-off day agree with playing out each hour" (
+  seed: u32,
+) {
+  var rng = random.new(seed)
+  (days, promises) = crowded(edit rng)
+  others = Schedule { calendar: calendar_of(days), promises: promises[1..] }
+  for drop_off in 0..4 {
+    request = Request {
+      quilt_id: "0",
+      hours_left: promises[0].hours_left,
+      drop_off,
+      held: promises[0],
+    }
+
+    works = [1, 2, 3, 4, 5, 6].filter(day => played_fit(days, others.promises, request, day))
+    for day in 0..=7 {
+      expect others.fits(request, day) == works.has(day)
+      expect others.earliest_fit(request, day) == works.first_where(it => it >= day)
+    }
+  }
 }
