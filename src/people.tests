@@ -62,6 +62,47 @@ test "a quilter can disable another, even the first, but not themselves" with sc
   })
 }
 
+// ## When a quilter leaves
+
+// Returns the code in the link that they're mailed.
+fn invite_as(staff: TestClient, name: Str, role: Role) -> Text {
+  since = checkpoint()
+  staff.send(Server.people.invite(name, "{name}@example.com", role))
+  mailed_code(name, since)
+}
+
+fn sets_password(code: Str) -> Bool {
+  anonymous().post_call(Server.reset.set_password(code, "a-password")).status() == 200
+}
+
+fn names_listed(staff: TestClient) -> List<Text> {
+  staff.send(Server.people.list(Query {})).rows.map(it => copy it.name)
+}
+
+test "a partner who is disabled or demoted can't get back in by an invitation" with scenarios {
+  is_demoted = each(false, true)
+  play(() => {
+    (quilter, (pat, pat_id)) = (signed_in("quilter"), invited("pat", :quilter))
+    (for_sam, for_tia) = (invite_as(pat, "sam", :quilter), invite_as(pat, "tia", :customer))
+    if is_demoted {
+      quilter.send(Server.people.set_role(pat_id, :customer))
+    } else {
+      disable(quilter, "pat")
+    }
+
+    expect not sets_password(for_sam)
+    expect names_listed(quilter) == ["pat", "The quilter", "tia"]
+    expect sets_password(for_tia)
+
+    // Disabling a customer ends no invitation.
+    again = invite_as(quilter, "sam", :quilter)
+    disable(quilter, "tia")
+    expect sets_password(again) and signed_in("sam").send(Server.account.me()).role is :quilter
+  })
+}
+
+// ## The list
+
 test "the quilter pages, sorts and searches through everyone" with scenarios, test_tabs {
   play(() => {
     for i in 1..=26 { _ = joined("junk{i}") }
