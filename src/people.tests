@@ -1,5 +1,6 @@
+import tasks
 import test_tabs { css }
-import server/scenarios { TestClient, anonymous, becomes_true, checkpoint }
+import server/scenarios { TestClient, anonymous, becomes_true, checkpoint, wait }
 import ./account { joined, mailed_code, signed_in }
 import ./main { play }
 import ./people
@@ -98,6 +99,92 @@ test "a partner who is disabled or demoted can't get back in by an invitation" w
     again = invite_as(quilter, "sam", :quilter)
     disable(quilter, "tia")
     expect sets_password(again) and signed_in("sam").send(Server.account.me()).role is :quilter
+  })
+}
+
+type Act = invite(Role) | give(Role) | disable | enable | use_link
+
+// What she should find under People, with the code of a link that still works.
+data Known { role: Role, is_invited: Bool = false, is_disabled: Bool = false, code: Text? = none }
+
+const others: [Str] = ["pat", "ann", "sam", "tia"]
+
+type Other = Int where 0 <= it <= 3
+
+test "only an invitation sent since a quilter last left can make another, and the rest stand" (
+  steps: [(Other, Act); 5],
+) with scenarios {
+  set_time_limit(3m)
+  play(() => {
+    (quilter, (pat, _), _) = (signed_in("quilter"), invited("pat", :quilter), invited("ann"))
+    var people: List<Known?> = [
+      Known { role: :quilter },
+      Known { role: :customer },
+      Known { role: :quilter, is_invited: true, code: invite_as(pat, "sam", :quilter) },
+      Known { role: :customer, is_invited: true, code: invite_as(pat, "tia", :customer) },
+    ]
+
+    var ended = List<Text>()
+    for (who, act) in steps {
+      name = others[who]
+      if act is :invite(role) {
+        if people[who] is some(it) and (it.is_disabled or not it.is_invited) { continue }
+        people[who] = Known { role, is_invited: true, code: invite_as(quilter, name, role) }
+      }
+
+      var known = people[who] else continue
+      is_leaving = known.role is :quilter and act is :disable | :give(:customer)
+      match act {
+        :invite(_) => {}
+        :give(role) => {
+          quilter.send(Server.people.set_role(id_of(quilter, name), role))
+          known.role = role
+        }
+        :disable | :enable => {
+          known.is_disabled = act is :disable
+          disable(quilter, name, is_disabled: known.is_disabled)
+          if known.is_disabled { known.code = none }
+        }
+        :use_link => if known.code.take() is some(code) {
+          expect sets_password(code)
+          known.is_invited = false
+        }
+      }
+
+      people[who] = known
+      for edit it in people {
+        if is_leaving and it?.is_invited == true and it?.role == some(:quilter) {
+          if it.take()?.code is some(code) { ended.push(code) }
+        }
+      }
+
+      rows = quilter.send(Server.people.list(Query {})).rows
+      for i, other in others {
+        row = rows.first_where(it => it.name == other)
+        expect row.map(it => (it.role, it.is_invited, it.is_disabled))
+          == people[i].map(it => (it.role, it.is_invited, it.is_disabled))
+      }
+    }
+
+    expect not ended.any(code => sets_password(code))
+    expect people.filter_map(it => copy it?.code).all(code => sets_password(code))
+  })
+}
+
+test "an invitation that a partner sends as she's removed is refused or ended" with scenarios {
+  is_demoted = each(false, true)
+  play(() => {
+    (quilter, (pat, pat_id)) = (signed_in("quilter"), invited("pat", :quilter))
+    removing = if is_demoted {
+      Server.people.set_role(pat_id, :customer)
+    } else {
+      Server.people.set_disabled(pat_id, true)
+    }
+
+    turns = [(pat, Server.people.invite("sam", "sam@example.com", :quilter)), (quilter, removing)]
+    wait(1m)  // so that the mail is out of the way
+    replies = simulate(only: [], () => tasks.map_index(2, i => turns[i].0.post_call(turns[i].1)))
+    expect replies[1].status() == 200 and names_listed(quilter) == ["pat", "The quilter"]
   })
 }
 
