@@ -17,6 +17,7 @@ There are two kinds of people. A **customer** sees their own quilts and the stud
 - Each day, she's taken to work on whatever is due soonest among the tops that she has. A promise that isn't on hold is flagged whenever it wouldn't be done in time, going last among those that share its date, whatever the cause. It's then short by the work that's due by that date and still undone. So if she has two quilts that are due on one day, and there's only time for one, both are flagged.
 - Whatever customers add, the quilter can open her workroom and see every promise and every flag. The plan, the promises and the risks are always whole.
 - Customers never see each other's jobs. All that one can learn of the rest is which dates fit, singly or in a swap, and whether their own promise is at risk. That may tell them when the studio is busy.
+- Disabling a quilter, or making one a customer, ends every unused invitation to be a quilter, whoever sent it.
 - Only the quilter sets her hours, estimates a job, logs work, or says that a quilt is finished.
 - A customer can change a description only until the estimate, and withdraw a quilt only while it has no work logged on it.
 - A quilt never changes hands and is never deleted. Its history is only ever added to, and never by another customer.
@@ -55,6 +56,7 @@ There are two kinds of people. A **customer** sees their own quilts and the stud
 - At those same hours, a promised top that's late is put in its history and mailed, once for each drop-off day that's missed. A late top with no promise gets neither, and nor does a request that lapses.
 - The quilter gets no mail about quilts. A customer's message waits in her workroom until she replies or dismisses it, with that message on her screen.
 - Anyone can join as a customer. The quilter can invite people, disable them, or make a partner a quilter, and quilters share one calendar. A disabled customer's promises stand.
+- An invitation that ends when a quilter is removed is deleted, so its address can be invited again. Invitations to be a customer stand. Someone who is only invited as a quilter counts as one here, so disabling them deletes their own invitation too.
 - A disabled customer's quilts and messages leave the workroom, except for quilts that hold a promise. So a finished quilt leaves too. They stay in All quilts, and come back if she enables the account.
 - The workroom shows its messages, and each list of waiting quilts, ten at a time, and says how many there are in all. The waiting quilts have the oldest first.
 - All quilts and People show a page at a time, and searching, sorting and filtering cover every row. A search finds a date as "Mar 5, 2027" or 2027-03-05, whatever the browser's language.

@@ -58,6 +58,7 @@ These are only tested:
 - That a drop-off day is from today on and before the date that's asked for, that a request for another is kept until it lapses, and that the workroom lists the tops to come.
 - That the quilter's screens still open when strangers have added junk. test/junk.py, which needs Python, gives the built server 17,500 of the largest quilts.
 - That her other lists miss no quilt and no person, with their pages, searches and orders, and that a disabled customer's quilts leave the workroom.
+- That removing a quilter ends the unused invitations to be one, and no others, even one that she sends at that moment.
 - That logged hours come off an estimate, and that returning a top gives its reason.
 - That a customer's message waits until the quilter has seen it, and that mail which was held up is still true when it's sent. A held-up warning of risk can still go out until the next hourly check.
 - The page, the rest of the day-by-day plan, the hourly warnings and the mail.
@@ -83,6 +84,8 @@ For a hosting service, run `stet release --verify --target x86_64-linux-gnu` and
 - DATA is the folder that it saves in, which has to be on a disk that lasts. After the first start, set DATA_THERE=1, so that it won't start empty if that disk is missing. Back it up with `out/backup --from FOLDER --to NEW_FOLDER`, and never with cp.
 - ADMIN_EMAIL and ADMIN_PASSWORD add the quilter. Use an address that's hers, since its mail can reset the password. If no quilter can sign in, a new address adds another.
 - SMTP is the mail relay's HOST:PORT, and SMTP_LOGIN is user:password@HOST if it needs a login. MAIL_FROM is the sender's address, and SITE_URL is where a mail's links lead. Without mail, nobody can join.
+
+When a partner leaves, disable her or make her a customer. That ends every unused invitation to be a quilter. An invitation that was already used is now an account, and is yours to find: look under People for any quilter whom you don't know.
 
 Back up before the first start of a release that adds drop-off days or swaps. It opens older data, but an older release refuses what it saves.
 

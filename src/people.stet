@@ -95,21 +95,35 @@ export mutation withdraw(staff: Staff, edit db: State, edit tx: Tx, id: Text) {
   db.names.remove(id)
 }
 
-export mutation set_role(staff: Staff, edit _db: State, edit tx: Tx, id: Text, role: Role) {
+export mutation set_role(staff: Staff, edit db: State, edit tx: Tx, id: Text, role: Role) {
+  is_demoted = is_quilter(tx, id) and role is not :quilter
   members.set_role(edit tx, id, role.rank(), members.as_staff(staff), database)
+  if is_demoted { end_quilter_invitations(staff, edit db, edit tx) }
 }
 
 // For someone who has left. They're signed out and can't sign in, and their rows stay.
 export mutation set_disabled(
   staff: Staff,
-  edit _db: State,
+  edit db: State,
   edit tx: Tx,
   id: Text,
   is_disabled: Bool,
 ) {
   if is_disabled {
     members.disable(edit tx, id, members.as_staff(staff), database)
+    if is_quilter(tx, id) { end_quilter_invitations(staff, edit db, edit tx) }
   } else {
     members.enable(edit tx, id, members.as_staff(staff), database)
   }
+}
+
+fn is_quilter(tx: Tx, id: Str) -> Bool {
+  tx.members.get(id) is some(member) and roles.is_quilter(member.role)
+}
+
+// A quilter who is leaving may hold any of their links, since she could have sent it, sent it again
+// or raised its role.
+fn end_quilter_invitations(staff: Staff, edit db: State, edit tx: Tx) {
+  invitees = tx.members.list().items.filter(it => it.invited and roles.is_quilter(it.role))
+  for invitee in invitees { withdraw(staff, edit db, edit tx, invitee.id) }
 }

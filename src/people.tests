@@ -102,6 +102,31 @@ test "a partner who is disabled or demoted can't get back in by an invitation" w
   })
 }
 
+test "the page says that the invitations end, and she sends one again" with scenarios, test_tabs {
+  is_demoted = each(false, true)
+  play(() => {
+    _ = invite_as(invited("pat", :quilter).0, "sam", :quilter)
+    tab = signed_in("quilter").open_tab("/people")
+    expect tab.has_text(css("main"), "ends every unused invitation to be a quilter")
+    if is_demoted {
+      tab.click("Make pat@example.com a customer")
+      expect tab.has_text(css("dialog"), "ends every unused invitation to be a quilter")
+      tab.click("Change their role")
+    } else {
+      tab.click("Disable pat@example.com")
+      expect tab.has_text(css("body"), "Any unused invitations to be a quilter have ended.")
+    }
+
+    expect tab.texts(css("tbody td:first-child")) == ["pat", "The quilter"]
+    since = checkpoint()
+    tab.type("Their name", "sam")
+    tab.type("Their email", "sam@example.com")
+    tab.type("Their role", "quilter")
+    tab.click("Invite")
+    expect sets_password(mailed_code("sam", since))
+  })
+}
+
 type Act = invite(Role) | give(Role) | disable | enable | use_link
 
 // What she should find under People, with the code of a link that still works.

@@ -7,6 +7,8 @@ import ../../src/roles { Role }
 import ./layout { Field, Shell }
 
 const quilters_power = "A quilter sees every quilt, and can demote or disable you."
+const invitations_end =
+  "Disabling a quilter, or making one a customer, ends every unused invitation to be a quilter. You can then invite them again."
 
 view PeopleScreen(
   edit search: Text = "",
@@ -55,19 +57,22 @@ view PeopleScreen(
       }
     }
   </DataTable>
+  <p class="muted">{invitations_end}</p>
   <InviteForm/>
 }
 
 view PersonButtons(person: Person) {
   other_role = if person.role is :customer { Role.quilter } else { Role.customer }
   verb = if person.is_disabled { "Enable" } else { "Disable" }
+  is_quilter = person.role is :quilter
 
   <button
     class="ghost small"
     aria-label="Make {person.email} a {other_role.name}"
     on.click={
       question = "Make {person.name} a {other_role.name}?"
-      if await dialog.confirm(question, detail: quilters_power, accept: "Change their role") {
+      detail = if is_quilter { invitations_end } else { quilters_power }
+      if await dialog.confirm(question, detail, accept: "Change their role") {
         await Server.people.set_role(person.id, other_role)
       }
     }
@@ -77,7 +82,13 @@ view PersonButtons(person: Person) {
   <button
     class="ghost small"
     aria-label="{verb} {person.email}"
-    on.click={await Server.people.set_disabled(person.id, not person.is_disabled)}
+    on.click={
+      ends_invitations = is_quilter and not person.is_disabled
+      await Server.people.set_disabled(person.id, not person.is_disabled)
+      if ends_invitations {
+        toasts.show("Any unused invitations to be a quilter have ended. You can send them again.")
+      }
+    }
   >
     {verb}
   </button>
