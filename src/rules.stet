@@ -154,6 +154,15 @@ fn is_new_promise(old_job: Job?, new_job: Job?, today: Day) -> Bool {
     or (was.drop_off != job.drop_off and (job.drop_off is not none or was.is_late(today)))
 }
 
+// The rules about new promises only look at the jobs that changed, but the date decides which
+// promises are on hold too.
+pub fn holds_outlast_the_zone(before: State, after: State, now: Moment) -> Bool {
+  (old_today, new_today) = (before.today(now).day_number(), after.today(now).day_number())
+  old_today == new_today or planning.promised_rows(after.jobs).all(((id, job)) => {
+    job.promise(id, new_today) is none or job.promise(id, old_today) is not none
+  })
+}
+
 pub fn new_dates_harm_nobody(before: State, after: State, now: Moment) -> Bool {
   after.jobs.all_changes(before.jobs, (id, old_job, new_job) => {
     not is_new_promise(old_job, new_job, before.today(now).day_number())

@@ -311,6 +311,14 @@ test "a late top's check-in takes no hours that another promise needs" {
   expect objection_from(before, "quilter", db => set_drop_off(edit db, "rings", none)) == rule
 }
 
+test "a promise comes off hold only by a check-in or a new drop-off day" {
+  // It's midnight in UTC, so it's still February 28 in Honolulu.
+  (day, time_zone) = (each(-1, 0, 1), each("Pacific/Honolulu", "Asia/Tokyo"))
+  found = objection_from(awaiting_rings(day), "quilter", db => db.studio.time_zone = time_zone)
+  rule = "a promise comes off hold only by a check-in or a new drop-off day"
+  expect found == if day == 0 and time_zone == "Pacific/Honolulu" { some(rule) } else { none }
+}
+
 test "a promise lapses only as its late top is checked in" {
   (day, is_checked_in) = each((0, true), (0, false), (1, true))
   found = objection_from(awaiting_rings(day), "quilter", db => {

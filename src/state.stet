@@ -188,6 +188,12 @@ pub State is saved_state.Stored {
     )
     proved require kept_turns
 
+    kept_holds = tx.keeps_rule(
+      "a promise comes off hold only by a check-in or a new drop-off day",
+      rules.holds_outlast_the_zone(before, after, tx.now),
+    )
+    proved require kept_holds
+
     kept_estimates = tx.keeps_rule(
       "only the quilter says how much work a quilt needs",
       is_quilter or rules.leaves_estimates_alone(before, after),
