@@ -10,7 +10,7 @@ There are two kinds of people. A **customer** sees their own quilts and the stud
 - A date is only promised if the quilt itself would be on time, and no other promise would become short, or shorter, both with today's hours and without them. That goes for both dates of a swap.
 - A swap changes both dates or neither, even in a crash, and changes no other quilt's date. Only the customer who owns both quilts can swap them.
 - Until a top that has a drop-off day is checked in, no offer, flag, preview or plan gives it an hour on or before that day, and it can't be worked on or finished.
-- A late top costs only its own customer. Neither its absence nor its check-in makes another promise short, or shorter.
+- A late top costs only its own customer. Neither its absence nor its check-in makes another promise short, or shorter, and no change of time zone takes its promise off hold.
 - The date that's offered is the earliest that fits, on or after the one that was asked for.
 - Only a quilt's own customer can accept a date for it or move that date. Nothing that the quilter does moves one.
 - Only its customer changes a drop-off day, and only until the check-in. Only the quilter checks a top in, and that can't be undone.

@@ -12,6 +12,8 @@ A customer who has two promised quilts can **swap their dates** in one step, if 
 
 Open http://127.0.0.1:8081, sign in as the quilter, and fill in Hours and Studio. Customers create their own accounts, and `stet run` prints the mail that it would send them. This needs Node 22.15 or later. To check a change, run `stet prove --thorough` and `stet test --thorough --scripts`.
 
+Set the studio's time zone first, since it starts as UTC. A change of zone is refused, and nothing is saved, if it would turn the date back so that a promised top is no longer late. That's so even if it undoes a wrong zone. She can check the top in, or try again tomorrow.
+
 ## What's proved, and what's tested
 A promise is **short** by the work that's due by its date and would still be undone, if it went last among the quilts that share that date. One that's short is **endangered**, and is flagged. One that's on hold is neither.
 
@@ -20,6 +22,7 @@ Of quilts that share a date, the plan does the smallest first, so it may finish 
 These are proved for every change that a user can make, and also checked as each is saved:
 - A quilt that gets a date will be on time, and no other promise becomes short, or shorter. That's so both with today's hours and without them. Nor does any fall behind, or further behind. That covers an acceptance, a swap, a promised quilt's new drop-off day, and a late top that keeps its date at the check-in. It doesn't cover checking a top in early, which can endanger another promise.
 - Only a quilt's customer changes its drop-off day. Only the quilter checks a top in, which can't be undone, and until then the quilt isn't worked on or finished.
+- No change of time zone takes a promise off hold. That other changes of zone are saved is only tested.
 - Only a quilt's customer sets or moves its date. A promise ends only when the quilter finishes the quilt, returns it unfinished or checks in its late top, or when its customer withdraws it. They can't withdraw one that has work logged on it.
 - A quilt is never deleted or given to someone else, and one customer can't change another's job or name, or add to their history.
 - Only its customer describes a quilt, and only until it has an estimate.

@@ -2,7 +2,8 @@
 import calls { Edit }
 import text_search
 import tzdata
-import server/backend { Staff, User }
+import server/backend { Staff, Tx, User }
+import ./planning
 import ./state { Directions, State, Studio }
 
 // The zone is optional only because its field can be cleared.
@@ -14,11 +15,22 @@ fn Settings.new(studio: Studio) -> Settings {
 
 export query settings(_user: User, db: State) -> Settings { Settings(db.studio) }
 
-export mutation save(_: Staff, edit db: State, change: Edit<Settings>) -> Settings {
+export mutation save(_: Staff, edit db: State, edit tx: Tx, change: Edit<Settings>) -> Settings {
   settings = change.over(Settings(db.studio))
   time_zone = settings.time_zone else ""
   if tzdata.load(time_zone) is none { fail calls.invalid("Choose a time zone from the list.") }
+  was = db.today(tx.now).day_number()
   db.studio = Studio { ..db.studio, directions: settings.directions, time_zone }
+  today = db.today(tx.now).day_number()
+
+  // A late top's hours may have been promised to others. On a failure, the store undoes the edit.
+  if planning.promised_rows(db.jobs)
+      .any(((_, job)) => job.is_late(was) and not job.is_late(today)) {
+    fail calls.invalid(
+      "That time zone would turn the date back, and take a late top's promise off hold. Check the top in, or try again tomorrow."
+    )
+  }
+
   settings
 }
 
