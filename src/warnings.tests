@@ -6,7 +6,8 @@ import ./main { play }
 import ./offers { accepting, promised }
 import ./quilts { march, shown }
 import ./risks { wait_until }
-import ./tops { check_in_as, estimated_ahead, events, rings_for_friday }
+import ./swaps { swapping }
+import ./tops { booked_ahead, check_in_as, estimated_ahead, events, rings_for_friday }
 import ./weeks { set_week, working_quilter }
 import ./work { estimate_as, finish_as, log_as }
 
@@ -17,6 +18,7 @@ pub fn mail_to(name: Str, since: Checkpoint) -> List<Text> {
 }
 
 const at_risk: Text = "Your quilt's date is at risk."
+const back_on_track: Text = "Your quilt is back on track."
 
 test "a customer is mailed once when their date is at risk, and once when it's safe"
     with scenarios {
@@ -36,7 +38,7 @@ test "a customer is mailed once when their date is at risk, and once when it's s
 
     set_week(quilter, march(8), [4, 4, 4, 4, 4, 0, 0])
     wait(3h)
-    expect mail_to("ann", since) == [at_risk, "Your quilt is back on track."]
+    expect mail_to("ann", since) == [at_risk, back_on_track]
   })
 }
 
@@ -172,9 +174,71 @@ test "however long mail is held up, it agrees with the quilt's page when it come
     expect mail.has(at_risk) == quilt.is_at_risk
     expect mail.has("Your quilt is ready to pick up.") == (quilt.status is :ready)
     expect mail.has("The quilter is returning your top.") == (quilt.status is :withdrawn)
-    if mail.has("Your quilt is back on track.") {
-      expect quilt.due is not none and not quilt.is_at_risk
+    if mail.has(back_on_track) { expect quilt.due is not none and not quilt.is_at_risk }
+  })
+}
+
+// ## A second spell of risk
+
+fn warnings_in_history(customer: TestClient, id: Str) -> Int {
+  events(customer, id).count(it => it is :at_risk(_))
+}
+
+fn accept_offer(customer: TestClient, id: Str) {
+  offer = customer.send(Server.quilts.one(id)).offers.asked else panic("there's an offer")
+  customer.send(Server.offers.accept(Seen.of(offer)))
+}
+
+test "a customer who gets their date out of risk is warned of the next risk, or told it's safe"
+    with scenarios {
+  is_cut_again = each(true, false)
+  play(() => {
+    (quilter, ann) = (working_quilter(), joined("ann"))
+    id = booked_ahead(quilter, ann, "Rings", 8, drop_off: 10, due: 12)
+    wait(1m)
+    since = checkpoint()
+    set_week(quilter, march(8), [4, 4, 4, 0, 4, 0, 0])
+    wait_until(1, 10, 0)
+    expect mail_to("ann", since) == [at_risk]
+
+    wait_until(1, 19, 30)
+    ann.send(Server.tops.ask_for(id, march(9), march(12)))
+    accept_offer(ann, id)
+    expect not shown(ann, id).is_at_risk
+    kill()
+    start([])
+    wait_until(2, 9, 0)
+    if is_cut_again { set_week(quilter, march(8), [4, 4, 0, 0, 4, 0, 0]) }
+    for (day, hour) in [(2, 10), (4, 12)] {
+      wait_until(day, hour, 0)
+      expect mail_to("ann", since) == [at_risk, if is_cut_again { at_risk } else { back_on_track }]
+      expect warnings_in_history(ann, id) == if is_cut_again { 2 } else { 1 }
     }
+  })
+}
+
+test "a spell of risk also ends when another customer's move or swap makes the date safe"
+    with scenarios {
+  is_swap = each(false, true)
+  play(() => {
+    (quilter, ann, bo) = (working_quilter(), joined("ann"), joined("bo"))
+    (stars, geese) = (promised(quilter, bo, "Stars", 8, 4), promised(quilter, bo, "Geese", 1, 19))
+    rings = promised(quilter, ann, "Rings", 8, 5)
+    wait(1m)
+    since = checkpoint()
+    estimate_as(quilter, rings, 13)
+    wait_until(1, 10, 10)
+    if is_swap {
+      bo.send(swapping(stars, 4, geese, 19))
+    } else {
+      bo.send(Server.offers.ask_for(stars, march(12)))
+      accept_offer(bo, stars)
+    }
+
+    expect not shown(ann, rings).is_at_risk
+    estimate_as(quilter, rings, 21)
+    wait_until(1, 11, 0)
+    expect mail_to("ann", since) == [at_risk, at_risk] and warnings_in_history(ann, rings) == 2
   })
 }
 
@@ -216,7 +280,7 @@ test "a date that was at risk isn't called safe while it's on hold" with scenari
     estimate_as(quilter, id, 8)
     check_in_as(quilter, id)
     wait(1h)
-    expect mail_to("ann", since) == [at_risk, top_is_late, "Your quilt is back on track."]
+    expect mail_to("ann", since) == [at_risk, top_is_late, back_on_track]
   })
 }
 
