@@ -1,4 +1,5 @@
 import calls { Edit, Seen }
+import random
 import server/scenarios { Checkpoint, TestClient, checkpoint, kill, set_peer, start, wait }
 import ../share/hours { JobHours, week_off }
 import ./account { joined }
@@ -239,6 +240,64 @@ test "a spell of risk also ends when another customer's move or swap makes the d
     estimate_as(quilter, rings, 21)
     wait_until(1, 11, 0)
     expect mail_to("ann", since) == [at_risk, at_risk] and warnings_in_history(ann, rings) == 2
+  })
+}
+
+type Move = lower_estimate | own_drop_off | own_swaps | other_moves | hourly_check | endanger
+
+test "each spell of risk that an hourly check finds gets one mail and one entry" (seed: u32)
+    with scenarios {
+  set_time_limit(5m)
+  var rng = random.new(seed), moves: List<Move> = [:endanger, :hourly_check]
+  for _ in 0..3 {
+    for _ in 0..1 + rng.below(2) { moves.push(Move.all[rng.below(5)]) }
+    moves.extend([:endanger, :hourly_check])
+  }
+
+  play(() => {
+    (quilter, ann, bo) = (working_quilter(), joined("ann"), joined("bo"))
+    rings = booked_ahead(quilter, ann, "Rings", 4, drop_off: 9, due: 12)
+    cabin = promised(quilter, ann, "Cabin", 1, 19)
+    var ahead = ["Stars", "Geese"].map(it => booked_ahead(quilter, bo, it, 4, drop_off: 9, due: 11))
+    wait(1m)
+    since = checkpoint()
+
+    var spells = 0, is_in_spell = false
+    for move in moves {
+      was = shown(ann, rings)
+      (some(due), some(drop_off)) = (was.due, was.drop_off) else panic("it's booked ahead")
+      match move {
+        :endanger => while not shown(ann, rings).is_at_risk {
+          estimate_as(quilter, rings, (shown(ann, rings).hours_left else 0) + 4)
+        }
+        :lower_estimate => estimate_as(quilter, rings, 4)
+        :own_drop_off => {
+          ann.send(Server.tops.ask_for(rings, march(drop_off.day - 1), due))
+          accept_offer(ann, rings)
+          is_in_spell = false
+        }
+        :own_swaps => if ann.post_call(swapping(rings, due.day, cabin, 19)).status() == 200 {
+          _ = ann.post_call(swapping(rings, 19, cabin, due.day))
+          is_in_spell = false
+        }
+        :other_moves => if ahead.pop() is some(id) {
+          bo.send(Server.offers.ask_for(id, march(60)))
+          accept_offer(bo, id)
+          if was.is_at_risk and not shown(ann, rings).is_at_risk { is_in_spell = false }
+        }
+        :hourly_check => {
+          wait(1h, jumps: 2)
+          if was.is_at_risk and not is_in_spell { spells += 1 }
+          is_in_spell = was.is_at_risk
+        }
+      }
+
+      expect warnings_in_history(ann, rings) == spells
+    }
+
+    wait(1m)
+    mails = since.outgoing_calls("MAIL ann@example.com").filter(it => it.body.contains(rings))
+    expect mails.count(it => it.body.starts_with(at_risk)) == spells
   })
 }
 
