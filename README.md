@@ -28,7 +28,7 @@ These are proved for every change that a user can make, and also checked as each
 - Only its customer describes a quilt, and only until it has an estimate.
 - Only the quilter changes the working hours, the estimates or the work log, or finishes a quilt. A quilt's work log only changes while it's promised, and work is only logged for a day from the one on which the quilt was added until today.
 - A history is only added to, and gets an entry whenever its quilt's stage, date, drop-off day or estimate changes. That the entry says the right thing is only tested.
-- Nobody who is signed in can change the record of which customers have been warned of a risk or a late top. That they are warned is only tested.
+- Nobody who is signed in can change the record of which customers have been warned of a risk or a late top, except to add that a spell of risk is over. When one is over, and that they are warned of each, are only tested.
 
 These are proved of what the server answers:
 - **The calendar.** Each of the next 730 days has the hours that she entered for it, or else her usual ones. Today has what's left after the work that's logged for it, but no more than 4 hours from 20:00, 3 from 21:00, 2 from 22:00 and 1 from 23:00. Saving or resetting one week's hours changes no other week.

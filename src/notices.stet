@@ -11,6 +11,7 @@ import ./job { Job }
 import ./mail_settings
 import ./planning
 import ./state { database, State }
+import ./warnings
 
 table Kind      | subject: Str {
   estimated     | "Your quilt has its estimate, so you can choose a date"
@@ -69,7 +70,7 @@ fn Notice.is_still_true(self, db: State, now: Moment) -> Bool {
 
     // Only one is queued for each warning, so it has to go out for as long as that stands.
     :at_risk =>
-      job.due() is some(due) and db.warnings.get(@quilt_id) == due and not job.is_late(today)
+      job.due() is some(due) and warnings.stands(db, @quilt_id, due) and not job.is_late(today)
     :back_on_track => job.promise(@quilt_id, today) is some(promise)
       and not planning.schedule(db, now).is_at_risk(promise)
     :finished => job.stage is :finished

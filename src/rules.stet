@@ -66,9 +66,11 @@ pub fn adds_only_to_own_histories(before: State, after: State, user_id: Str) -> 
   after.history.all_changes(before.history, (_, _, entry) => entry?.owner == user_id)
 }
 
-// A warning that's saved without its mail would stop the real one from being sent.
+// A warning that's saved without its mail would stop the real one from being sent, and so would
+// forgetting that a spell of risk has ended.
 pub fn leaves_warnings_alone(before: State, after: State) -> Bool {
   after.warnings.all_changes(before.warnings, (_, _, _) => false)
+    and after.ended_spells.all_changes(before.ended_spells, (_, _, row) => row is not none)
     and after.missed_days.all_changes(before.missed_days, (_, _, _) => false)
 }
 
@@ -146,7 +148,7 @@ pub fn works_only_on_tops_at_hand(before: State, after: State) -> Bool {
 }
 
 // It has a new date or a new drop-off day, or has come off hold.
-fn is_new_promise(old_job: Job?, new_job: Job?, today: Day) -> Bool {
+pub fn is_new_promise(old_job: Job?, new_job: Job?, today: Day) -> Bool {
   job = new_job else return false
   if job.due() is none { return false }
   was = old_job else return true

@@ -226,6 +226,15 @@ test "no user can change who has been warned" {
     == "no user can change who has been warned"
 }
 
+test "a user can end a spell of risk, but can't bring one back" {
+  expect objection("ann", db => db.ended_spells.put("rings", ())) is none
+  var ended = sample_state()
+  ended.ended_spells.put("rings", ())
+  expect objection_from(ended, "", db => db.ended_spells.remove("rings")) is none
+  expect objection_from(ended, each("ann", "quilter"), db => db.ended_spells.remove("rings"))
+    == "no user can change who has been warned"
+}
+
 test "a customer adds only so much before the quilter answers" {
   expect objection("ann", db => db.unanswered.put("ann", 250)) is none
   expect objection("ann", db => db.unanswered.put("ann", 251))

@@ -14,6 +14,7 @@ import ./allowance
 import ./job { Job, Session }
 import ./roles { Role }
 import ./rules
+import ./warnings
 
 pub type UserName = Text
   where not it.is_blank() and it.char_count() <= 100, "Enter a name of up to 100 characters."
@@ -68,6 +69,9 @@ pub type State {
   // The date that a customer has been told is at risk, by the quilt's id.
   pub warnings: store.Table<Text, Date> = store.Table(),
 
+  // The quilts whose warning is about a spell of risk that's over, so that the next gets its own.
+  pub ended_spells: store.Table<Text, ()> = store.Table(),
+
   // The last drop-off day that a customer has been told they missed, by the quilt's id.
   pub missed_days: store.Table<Text, Date> = store.Table(),
 
@@ -95,6 +99,7 @@ pub State is saved_state.Stored {
 
   fn add_to_change(before: State, edit after: State, edit tx: saved_state.Tx) {
     allowance.count_entries(before, edit after, tx.user_id, roles.is_quilter(tx.role))
+    warnings.end_spells(before, edit after, tx.now)
   }
 
   // This runs after every change, whichever mutation, job or sign-up made it. If a rule is broken,
@@ -110,6 +115,7 @@ pub State is saved_state.Stored {
       history: _,
       sessions: _,
       warnings: _,
+      ended_spells: _,
       missed_days: _,
       unanswered: _,
     } = after
