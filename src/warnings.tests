@@ -135,6 +135,29 @@ test "mail that was held up doesn't say that a date is safe while it's at risk" 
   })
 }
 
+test "a warning that was held up isn't sent once the flag has gone, and a later risk still is"
+    with scenarios {
+  comes_back = each(false, true)
+  play(() => {
+    (quilter, ann) = (working_quilter(), joined("ann"))
+    id = promised(quilter, ann, "Rings", 8, 12)
+    wait_until(1, 18, 30)
+    since = checkpoint()
+    set_peer("smtp", :down)
+    estimate_as(quilter, id, 80)
+    wait_until(1, 19, 10)
+    estimate_as(quilter, id, 8)
+    wait_until(1, 21, 0)
+    set_peer("smtp", :ok)
+    wait_until(1, 22, 59)
+    expect mail_to("ann", since).is_empty()
+
+    if comes_back { estimate_as(quilter, id, 80) }
+    wait_until(2, 12, 0)
+    expect mail_to("ann", since) == [if comes_back { at_risk } else { back_on_track }]
+  })
+}
+
 type Step = estimate_high | estimate_low | accept_offer | finish | hand_over | send_back
 
 fn take_step(quilter: TestClient, customer: TestClient, id: Str, step: Step) {
