@@ -202,6 +202,38 @@ test "however long mail is held up, it agrees with the quilt's page when it come
   })
 }
 
+test "whenever the relay is down, a warning only comes with the flag, and a lasting risk gets one" (
+  seed: u32,
+) with scenarios {
+  set_time_limit(5m)
+  var rng = random.new(seed)
+
+  // Each has whether the relay is up, and for how long. They run from the afternoon into the night.
+  periods = List.filled_by(7, i => (i > 0 and rng.below(3) == 0, 1m * (5 + rng.below(70))))
+  play(() => {
+    (quilter, ann) = (working_quilter(), joined("ann"))
+    id = promised(quilter, ann, "Rings", 8, 12)
+    wait_until(1, 17, 55)
+    wait(30s)  // so that no period begins in the middle of a check
+
+    // The warnings that she has had since a check last found the date safe.
+    var mailed = 0
+    for i, (is_up, length) in periods + [(true, 17h)] {
+      is_flagged = i % 2 == 0 or i == periods.size
+      estimate_as(quilter, id, if is_flagged { 80 } else { 8 })
+      (since, entries) = (checkpoint(), events(ann, id).size)
+      set_peer("smtp", if is_up { :ok } else { :down })
+      wait(length, jumps: 6)
+      sent = mail_to("ann", since).count(it => it == at_risk)
+      if events(ann, id)[entries..].has(:back_on_track) { mailed = 0 }
+      mailed += sent
+      expect shown(ann, id).is_at_risk == is_flagged and (is_flagged or sent == 0) and mailed <= 1
+    }
+
+    expect mailed == 1
+  })
+}
+
 // ## A second spell of risk
 
 fn warnings_in_history(customer: TestClient, id: Str) -> Int {
