@@ -18,7 +18,7 @@ There are two kinds of people. A **customer** sees their own quilts and the stud
 - Whatever customers add, the quilter can open her workroom and see every promise and every flag. The plan, the promises and the risks are always whole.
 - Customers never see each other's jobs. All that one can learn of the rest is which dates fit, singly or in a swap, and whether their own promise is at risk. That may tell them when the studio is busy.
 - Disabling a quilter, or making one a customer, ends every unused invitation to be a quilter, whoever sent it.
-- A customer is warned of each spell of risk that an hourly check finds.
+- A customer is warned of each spell of risk that an hourly check finds, and never while their date is safe.
 - Only the quilter sets her hours, estimates a job, logs work, or says that a quilt is finished.
 - A customer can change a description only until the estimate, and withdraw a quilt only while it has no work logged on it.
 - A quilt never changes hands and is never deleted. Its history is only ever added to, and never by another customer.
@@ -55,7 +55,8 @@ There are two kinds of people. A **customer** sees their own quilts and the stud
 - A customer is mailed when a quilt with no date gets an estimate, even if its top is late, when the quilter writes, and when their quilt is finished or returned. The mail has only a subject and a link. If it's held up until it's no longer true, it isn't sent.
 - A flag shows at once. On the hour, from 10:00 to 19:00 at the studio, it's also put in the quilt's history and mailed, once for each spell of risk. So is the news that the date is safe again. Neither is sent while a promise is on hold.
 - A spell of risk ends when an hourly check finds the date safe. It also ends at once when anyone's acceptance or swap makes it safe, or when a late top keeps its date at the check-in. The next spell then gets its own mail and entry at the next check, however soon it begins.
-- At those same hours, a promised top that's late is put in its history and mailed, once for each drop-off day that's missed. A late top with no promise gets neither, and nor does a request that lapses.
+- A warning of risk is only mailed while the page shows the flag. One that's dropped for that reason ends its spell too, so a later check that finds the date at risk adds another entry, and mails it.
+- On the hour from 10:00 to 19:00, a promised top that's late is put in its history and mailed, once for each drop-off day that's missed. A late top with no promise gets neither, and nor does a request that lapses.
 - The quilter gets no mail about quilts. A customer's message waits in her workroom until she replies or dismisses it, with that message on her screen.
 - Anyone can join as a customer. The quilter can invite people, disable them, or make a partner a quilter, and quilters share one calendar. A disabled customer's promises stand.
 - An invitation that ends when a quilter is removed is deleted, so its address can be invited again. Invitations to be a customer stand. Someone who is only invited as a quilter counts as one here, so disabling them deletes their own invitation too.

@@ -63,7 +63,7 @@ These are only tested:
 - That her other lists miss no quilt and no person, with their pages, searches and orders, and that a disabled customer's quilts leave the workroom.
 - That removing a quilter ends the unused invitations to be one, and no others, even one that she sends at that moment.
 - That logged hours come off an estimate, and that returning a top gives its reason.
-- That a customer's message waits until the quilter has seen it, and that mail which was held up is still true when it's sent. A held-up warning of risk can still go out until the next hourly check.
+- That a customer's message waits until the quilter has seen it, and that mail which was held up is still true when it's sent. A warning of risk that's dropped is sent afresh if a later check finds the risk again. Mail that can't be sent for three days is given up, even a warning.
 - The page, the rest of the day-by-day plan, the hourly warnings and the mail.
 
 ## Finding your way

@@ -57,7 +57,7 @@ pub fn queue(edit tx: Tx, quilt_id: Str, job: Job, event: Event) {
 }
 
 // Runs until the server stops.
-pub fn send_all() { Notices {}.run_calls(database, :one_peer, send) }
+pub fn send_all() { Notices {}.run(database, :one_peer, send, save_outcome) }
 
 // Mail that's held up goes out late and in any order, so it may have been overtaken.
 fn Notice.is_still_true(self, db: State, now: Moment) -> Bool {
@@ -67,10 +67,9 @@ fn Notice.is_still_true(self, db: State, now: Moment) -> Bool {
     :estimated => job.is_open()
     :top_late => job.due() is not none and job.is_late(today)
     :date_lost => job.stage is :estimated(_)
-
-    // Only one is queued for each warning, so it has to go out for as long as that stands.
-    :at_risk =>
-      job.due() is some(due) and warnings.stands(db, @quilt_id, due) and not job.is_late(today)
+    :at_risk => warnings.stands(db, @quilt_id)
+      and job.promise(@quilt_id, today) is some(promise)
+      and planning.schedule(db, now).is_at_risk(promise)
     :back_on_track => job.promise(@quilt_id, today) is some(promise)
       and not planning.schedule(db, now).is_at_risk(promise)
     :finished => job.stage is :finished
@@ -78,9 +77,29 @@ fn Notice.is_still_true(self, db: State, now: Moment) -> Bool {
   }
 }
 
+// `flag_gone` is for a warning that's dropped before anything else has ended its spell of risk.
+type Outcome = sent | dropped | flag_gone
+
+fn Notice.outcome(self, db: State, now: Moment) -> Outcome {
+  if @is_still_true(db, now) { return :sent }
+  if @kind is :at_risk and warnings.stands(db, @quilt_id) { :flag_gone } else { :dropped }
+}
+
 // If this fails, it's tried again for three days.
-fn send(job: jobs.Job<Notice>) {
-  if not job.value.is_still_true(database.state().value, Clock.now()) { return }
+fn send(job: jobs.Job<Notice>) -> Outcome {
+  outcome = job.value.outcome(database.state().value, Clock.now())
+  if outcome is :sent { deliver(job) }
+  outcome
+}
+
+// Only one warning is queued for each spell of risk, so a dropped one has to end its spell.
+fn save_outcome(edit db: State, edit _tx: Tx, notice: Notice, outcome: Outcome) {
+  if outcome is :flag_gone and db.warnings.has(notice.quilt_id) {
+    db.ended_spells.put(notice.quilt_id, ())
+  }
+}
+
+fn deliver(job: jobs.Job<Notice>) {
   customer = database.members().get(job.value.customer_id) else return
   address = smtp.Address.parse_international(customer.name)
     else fail jobs.give_up(error.other("a customer's address can't be mailed"))

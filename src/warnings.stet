@@ -28,7 +28,7 @@ pub fn update(edit db: State, edit tx: Tx) {
 
   for promise in schedule.at_risk() {
     (id, due) = (promise.quilt_id, Date.from_day_number(promise.due))
-    if stands(db, id, due) { continue }
+    if stands(db, id) { continue }
     db.warnings.put(id, due)
     db.ended_spells.remove(id)
     history.record(edit db, edit tx, id, :at_risk(due))
@@ -47,9 +47,9 @@ fn forget(edit db: State, id: Str) {
   db.ended_spells.remove(id)
 }
 
-// Its customer has been warned about that date, and that spell of risk hasn't been ended.
-pub fn stands(db: State, id: Str, due: Date) -> Bool {
-  db.warnings.get(id) == due and not db.ended_spells.has(id)
+// There's a warning about the date that the quilt holds, and its spell of risk hasn't been ended.
+pub fn stands(db: State, id: Str) -> Bool {
+  db.jobs.get(id)?.due() is some(due) and db.warnings.get(id) == due and not db.ended_spells.has(id)
 }
 
 // This runs with every change. The warnings stay, so that the next check can give the good news.

@@ -416,3 +416,22 @@ test "mail that was held up says that a top is late only if it still is, and the
     expect mail_to("ann", since) == if has_come { [] } else { [top_is_late] }
   })
 }
+
+test "a warning that's dropped while the top is late is sent if the date is at risk again"
+    with scenarios {
+  play(() => {
+    (quilter, ann) = (working_quilter(), joined("ann"))
+    id = rings_for_friday(quilter, ann)
+    wait_until(2, 18, 30)
+    set_peer("smtp", :down)
+    estimate_as(quilter, id, 13)
+    wait_until(3, 1, 0)
+    since = checkpoint()
+    set_peer("smtp", :ok)
+    estimate_as(quilter, id, 8)
+    check_in_as(quilter, id)
+    estimate_as(quilter, id, 13)
+    wait_until(3, 12, 0)
+    expect mail_to("ann", since) == [at_risk]
+  })
+}
