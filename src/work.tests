@@ -110,6 +110,35 @@ test "the day that a quilt was added is the studio's, and doesn't matter if no h
   })
 }
 
+fn day_is_full(logged: Str) -> Text {
+  "A quilt can't get more than 24 hours in a day, and this one has {logged} for that day already."
+}
+
+test "one quilt gets at most 24 hours for one day, even as she finishes it"
+    with scenarios, test_tabs {
+  play(() => {
+    (quilter, ann) = (working_quilter(), joined("ann"))
+    (rings, stars) =
+      (promised(quilter, ann, "Rings", 60, 31), promised(quilter, ann, "Stars", 4, 31))
+    log_as(quilter, rings, 1, 20)
+    expect log_as(quilter, rings, 1, 20) fails e and e.message == day_is_full("20 h")
+    log_as(quilter, rings, 1, 4)
+    expect shown(ann, rings).hours_left == 36
+
+    tab = quilter.open_tab("/quilts/{rings}")
+    tab.type("Hours worked", "0.1")
+    buttons: List<Text> = each(["Log hours"], ["Finish the quilt", "It's finished"])
+    for button in buttons { tab.click(button) }
+    expect tab.is_visible(day_is_full("24 h"))
+    expect shown(ann, rings).status is :on_the_frame and shown(ann, rings).hours_left == 36
+
+    log_as(quilter, stars, 1, 2)
+    tab.click("Remove 4 h on Mon, Mar 1")
+    log_as(quilter, rings, 1, 3)
+    expect shown(ann, rings).hours_left == 37
+  })
+}
+
 test "a finished quilt frees its hours, and takes no more changes" with scenarios {
   play(() => {
     (quilter, ann, bo) = (working_quilter(), joined("ann"), joined("bo"))
