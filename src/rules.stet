@@ -56,6 +56,14 @@ pub fn logs_only_on_possible_days(before: State, after: State, now: Moment) -> B
   })
 }
 
+// Older sessions may add up to more, and can still be removed.
+pub fn logs_only_what_a_day_holds(before: State, after: State) -> Bool {
+  after.sessions.all_changes(before.sessions, (key, _, new_session) => {
+    session = new_session else return true
+    after.hours_done_on(key.0, session.day) <= 24
+  })
+}
+
 pub fn history_is_only_added_to(before: State, after: State) -> Bool {
   after.history.all_changes(before.history, (key, old_entry, new_entry) => {
     old_entry is none and new_entry?.owner == after.jobs.get(key.0)?.customer_id

@@ -111,6 +111,33 @@ test "work is only logged for a day from when its quilt was added until today" {
     == if is_allowed { none } else { some(rule) }
 }
 
+test "no work is logged that gives a quilt more than 24 hours in a day" {
+  rule = "no work is logged that gives a quilt more than 24 hours in a day"
+  var before = sample_state()
+  before.sessions.put(("cabin", "2"), Session { day: march(1), hours: 20 })
+  (id, session, is_allowed): (Text, Session, Bool) = each(
+    ("cabin", Session { day: march(1), hours: 4 }, true),
+    ("cabin", Session { day: march(1), hours: 4.1 }, false),
+    ("cabin", Session { day: march(0), hours: 23 }, true),
+    ("rings", Session { day: march(1), hours: 24 }, true),
+  )
+
+  expect objection_from(before, "quilter", db => db.sessions.put((id, "3"), session))
+    == if is_allowed { none } else { some(rule) }
+}
+
+test "a day that an older release overfilled stops no other work, and its sessions can be removed" {
+  var before = sample_state()
+  for id in ["2", "3", "4"] {
+    before.sessions.put(("cabin", id), Session { day: march(0), hours: 20 })
+  }
+
+  session = Session { day: march(1), hours: 2 }
+  expect objection_from(before, "quilter", db => db.sessions.put(("cabin", "5"), session)) is none
+  expect objection_from(before, "quilter", db => db.sessions.remove(("cabin", "2"))) is none
+  expect objection_from(before, "quilter", db => set_stage(edit db, "cabin", :finished)) is none
+}
+
 test "only the quilter runs the studio" {
   rule = "only the quilter runs the studio"
   expect objection("quilter", db => db.studio.time_zone = "Asia/Tokyo") is none

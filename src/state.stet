@@ -224,6 +224,12 @@ pub State is saved_state.Stored {
     )
     proved require kept_work_days
 
+    kept_day_lengths = tx.keeps_rule(
+      "no work is logged that gives a quilt more than 24 hours in a day",
+      rules.logs_only_what_a_day_holds(before, after),
+    )
+    proved require kept_day_lengths
+
     kept_awaited_tops = tx.keeps_rule(
       "a quilt isn't worked on or finished until its top is checked in",
       rules.works_only_on_tops_at_hand(before, after),
@@ -292,14 +298,27 @@ pub fn State.hours_logged_on(self, day: Date) -> Hours {
 pub fn State.hours_done(self, quilt_id: Str) -> Hours {
   claim result == @sessions_of(quilt_id).sum(row => row.1.hours)
 
+  @session_rows(quilt_id).sum(row => row.1.hours)
+}
+
+pub fn State.hours_done_on(self, quilt_id: Str, day: Date) -> Hours {
+  claim result == @sessions.entries().sum(row => {
+    if row.0.0 == quilt_id and row.1.day == day { row.1.hours } else { 0 }
+  })
+
+  @session_rows(quilt_id).sum(row => if row.1.day == day { row.1.hours } else { 0 })
+}
+
+fn State.session_rows(self, quilt_id: Str) -> List<((Text, Text), Session)> {
+  claim is_permutation(result, @sessions_of(quilt_id))
+
   rows = @sessions.all().under(quilt_id).to_list()
   spec own = @sessions_of(quilt_id)
   prove every row in rows { own.has(row) }
   prove every row in own { rows.has(row) }
   prove rows.all_distinct(row => row.0)
   prove own.all_distinct(row => row.0)
-  prove is_permutation(rows, own)
-  rows.sum(row => row.1.hours)
+  rows
 }
 
 pub spec fn State.sessions_of(self, quilt_id: Str) -> [((Text, Text), Session)] {
