@@ -51,6 +51,7 @@ There are two kinds of people. A **customer** sees their own quilts and the stud
 - An overdue quilt whose top she has stays first in line, and stays flagged, until it's finished or its customer moves its date.
 - Apart from a late check-in, the quilter can drop a promise only by returning the top, even one that hasn't come, with a reason that its customer is shown. That can't be undone, and nor can finishing a quilt.
 - Logged hours come off the estimate, and can't use it all up unless the quilt is being finished. She can log any day from the one on which the quilt was added until today, and remove any session until the quilt is finished.
+- One quilt's sessions on one day total 24 hours at most, counting any that's logged as it's finished. Older sessions that total more stay, and can be removed.
 - She can finish a quilt with blank hours. That logs no work, so its day isn't looked at.
 - A customer is mailed when a quilt with no date gets an estimate, even if its top is late, when the quilter writes, and when their quilt is finished or returned. The mail has only a subject and a link. If it's held up until it's no longer true, it isn't sent.
 - A flag shows at once. On the hour, from 10:00 to 19:00 at the studio, it's also put in the quilt's history and mailed, once for each spell of risk. So is the news that the date is safe again. Neither is sent while a promise is on hold.

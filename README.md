@@ -26,7 +26,7 @@ These are proved for every change that a user can make, and also checked as each
 - Only a quilt's customer sets or moves its date. A promise ends only when the quilter finishes the quilt, returns it unfinished or checks in its late top, or when its customer withdraws it. They can't withdraw one that has work logged on it.
 - A quilt is never deleted or given to someone else, and one customer can't change another's job or name, or add to their history.
 - Only its customer describes a quilt, and only until it has an estimate.
-- Only the quilter changes the working hours, the estimates or the work log, or finishes a quilt. A quilt's work log only changes while it's promised, and work is only logged for a day from the one on which the quilt was added until today.
+- Only the quilter changes the working hours, the estimates or the work log, or finishes a quilt. A quilt's work log only changes while it's promised, and work is only logged for a day from the one on which the quilt was added until today. Nothing is logged that would give one quilt more than 24 hours in a day.
 - A history is only added to, and gets an entry whenever its quilt's stage, date, drop-off day or estimate changes. That the entry says the right thing is only tested.
 - Nobody who is signed in can change the record of which customers have been warned of a risk or a late top, except to add that a spell of risk is over. When one is over, and that they are warned of each, are only tested.
 

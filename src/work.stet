@@ -3,6 +3,7 @@ import calls { Seen }
 import time { Date }
 import server/backend { Staff, Tx, User }
 import ../share/events { Message }
+import ../share/hours
 import ../share/hours { JobHours, SessionHours }
 import ./access { Quilt }
 import ./history
@@ -119,7 +120,16 @@ fn add_session(edit db: State, edit tx: Tx, quilt: Quilt, session: Session) {
     fail calls.invalid("That day is before the quilt was added.", field: "day")
   }
 
+  // On a failure, the store takes the session out again.
   db.sessions.insert((quilt.id, tx.new_id()), session)
+  total = db.hours_done_on(quilt.id, session.day)
+  if total > 24 {
+    earlier = hours.text(total - session.hours)
+    fail calls.invalid(
+      "A quilt can't get more than 24 hours in a day, and this one has {earlier} for that day already."
+    )
+  }
+
   history.record(edit db, edit tx, quilt.id, :worked(session.day, session.hours))
 }
 
