@@ -1,7 +1,7 @@
 // Tells customers when their promise becomes at risk, when it's safe again, and when it's on hold.
 //
-// The screens flag a promise at once. This runs on the hour, and not at each change, since time
-// alone can endanger a promise, and since the quilter may cut one week and then add to another.
+// The screens flag a promise at once. The check runs on the hour, and not at each change, since
+// time alone can endanger a promise, and the quilter may cut one week and then add to another.
 import time { Date }
 import server/saved_state { Tx }
 import ./history

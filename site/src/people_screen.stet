@@ -7,7 +7,7 @@ import ../../src/roles { Role }
 import ./layout { Field, Shell }
 
 const quilters_power = "A quilter sees every quilt, and can demote or disable you."
-const invitations_end = "Disabling a quilter, or making one a customer, ends every unused invitation to be a quilter. You can then invite them again."
+const invitations_end = "Disabling a quilter, or making one a customer, ends every unused invitation to be a quilter. You can send those invitations again."
 
 view PeopleScreen(
   edit search: Text = "",
