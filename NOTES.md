@@ -1,13 +1,14 @@
 # Notes
 
 ## Open questions
-- **May a customer swap two dates if that leaves only their own quilt short of hours?** The ticket says that both dates are theirs already, and gives no test of the hours. But quilts differ in size and drop-off day, and a date is only ever promised if the quilt would be on time. So that swap is refused, as is one that would make anyone else's promise short or shorter.
+- **Does a spell of risk end when the quilter's own change, or a withdrawal, makes a date safe between two hourly checks?** The ticket only names an acceptance or a swap. So if the flag is back by the next check, that's still one spell, with no second mail. Its customer hasn't been told meanwhile that the date is safe.
+- **Should a warning outlast a mail outage of over three days?** The ticket wants each spell warned of, but leaves that finding in REVIEWS.md as it is. So such a mail is still given up, and only the flag and the history show the risk.
 
 ## Rules that always hold
 There are two kinds of people. A **customer** sees their own quilts and the studio's details. The **quilter** sees every quilt, and runs the studio. A visitor can only sign in or join.
 
 - Accepting a date or a new drop-off day, or swapping two dates, never moves another promise's "Done by" past its date, or later if it's past already, unless that one is on hold. That's so even among flagged quilts that share a date, and when two customers act at once.
-- A date is only promised if the quilt itself would be on time, and no other promise would become short, or shorter, both with today's hours and without them. That goes for both dates of a swap.
+- A date is only promised if the quilt itself would be on time, and no other promise would become short, or shorter, both with today's hours and without them. That goes for both dates of a swap, even if only the customer's own quilt would be short.
 - A swap changes both dates or neither, even in a crash, and changes no other quilt's date. Only the customer who owns both quilts can swap them.
 - Until a top that has a drop-off day is checked in, no offer, flag, preview or plan gives it an hour on or before that day, and it can't be worked on or finished.
 - A late top costs only its own customer. Neither its absence nor its check-in makes another promise short, or shorter, and no change of time zone takes its promise off hold.
@@ -31,9 +32,9 @@ There are two kinds of people. A **customer** sees their own quilts and the stud
 - A drop-off day is optional, and can only be named as a quilt is added. It's from today on, and before the date that's asked for, so asking for a date on or before it is refused too.
 - The quilter estimates a top once she has it, or from its description if it has a drop-off day. There's no offer without an estimate.
 - If a date that's sooner than the one they asked for fits too, the customer can take that instead.
-- A promise that's at risk holds up only the rushes that would make it shorter. With no drop-off days, that's every rush before it, however far off it is, apart from a swap that puts no more work ahead of it. If its customer doesn't answer or is disabled, she can only add hours or return the top.
+- A promise that's at risk holds up only the rushes that would make it shorter, or set it back in the plan. With no drop-off days, that's every rush before it, however far off it is, apart from a swap that puts no more work ahead of it. If its customer doesn't answer or is disabled, she can only add hours or return the top.
 - A quilt can't move ahead of a promise that shares its date, even by a swap, if it would take any hour that the other needs.
-- Of quilts that share a date, the plan does the one with fewest hours to go first. If such a quilt is flagged, no date or swap is granted that would leave it undone on its date with more hours to go, counting those ahead of it in the plan. That's so even if its "Done by" would stay on the same day.
+- Of quilts that share a date, the plan does the one with fewest hours to go first. If the plan wouldn't finish one of them by that date, it's behind by the hours still to go on it and on those ahead of it. No date, drop-off day or swap is granted that would put it behind, or further behind, even if its "Done by" would stay on the same day.
 - An offer holds no time. Whoever accepts first gets it, and the other is told the new earliest date.
 - A customer who has a promise can ask for another date, and keeps the old one until they accept the new.
 - A customer can swap the dates of two of their promised quilts, if those differ and are both after today, and neither quilt has a late top or a request for another drop-off day. Each new date is also the one that's asked for. Estimates, logged work and drop-off days stay with their quilts. Each history gets one entry, and nobody is mailed.

@@ -88,10 +88,10 @@ For a hosting service, run `stet release --verify --target x86_64-linux-gnu` and
 - ADMIN_EMAIL and ADMIN_PASSWORD add the quilter. Use an address that's hers, since its mail can reset the password. If no quilter can sign in, a new address adds another.
 - SMTP is the mail relay's HOST:PORT, and SMTP_LOGIN is user:password@HOST if it needs a login. MAIL_FROM is the sender's address, and SITE_URL is where a mail's links lead. Without mail, nobody can join.
 
-When a partner leaves, disable her or make her a customer. That ends every unused invitation to be a quilter. An invitation that was already used is now an account, and is yours to find: look under People for any quilter whom you don't know.
+When a partner leaves, the quilter disables her or makes her a customer. That ends every unused invitation to be a quilter. An invitation that was already used is now an account, and is the quilter's to find under People, so she should look there for any quilter whom she doesn't know.
 
-Back up before the first start of a release that adds drop-off days or swaps. It opens older data, but an older release refuses what it saves.
+Back up before the first start of a release that adds drop-off days, swaps or a warning for each spell of risk. It opens older data, but an older release refuses what it saves. If a partner was removed under an older release, her invitations still have to be deleted by hand.
 
-With 3,500 promises, 500 of them booked ahead, each screen's calls and each acceptance took under 0.1 s. With those promises spread over two years, and all one customer's, an acceptance took 0.12 s, their list of quilts 0.2 s, listing a quilt's swaps 0.03 s, and a swap under 0.3 s. The plan, the promises and the risks take no longer when there's junk, but her other lists look at every quilt. With 500,000 junk quilts, the workroom and All quilts each loaded in under half a second, and a search took two. At that size, the last pages in order of title got 507, so she would have to reverse the order to see those.
+With 3,500 promises, 500 of them booked ahead, each screen's calls took under 0.1 s. With those promises spread over two years, and all one customer's, an acceptance took about 0.2 s, their list of quilts 0.2 s, listing a quilt's swaps 0.03 s, and a swap about 0.4 s. With nearly all of them flagged, an acceptance or a swap took under a second. The plan, the promises and the risks take no longer when there's junk, but her other lists look at every quilt. With 500,000 junk quilts, the workroom and All quilts each loaded in under half a second, and a search took two. At that size, the last pages in order of title got 507, so she would have to reverse the order to see those.
 
 Nothing is deleted, and the largest quilt takes about 9 KB. Once the store has three quarters of the server's memory, Stet refuses any change that adds data, even the quilter's. If junk fills it that far, the remedy is to give the server more memory.
