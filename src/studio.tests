@@ -42,7 +42,7 @@ test "only the quilter sets the studio's details, and the zone has to exist" wit
 
 const turns_back: Text = "That time zone would turn the date back, and take a late top's promise off hold. Check the top in, or try again tomorrow."
 
-fn set_zone(quilter: TestClient, time_zone: Text) {
+pub fn set_zone(quilter: TestClient, time_zone: Text) {
   saved = quilter.send(Server.studio.settings())
   _ = quilter.send(Server.studio.save(Edit.of(saved, Settings { ..saved, time_zone })))
 }

@@ -166,6 +166,20 @@ test "a cut flags only the quilt that waits for its top, until that's checked in
   })
 }
 
+test "an early check-in can move a flag to the promise behind it, and moves no date"
+    with scenarios {
+  play(() => {
+    (quilter, ann, bo) = (working_quilter(), joined("ann"), joined("bo"))
+    geese = promised(quilter, bo, "Geese", 8, 15)
+    rings = booked_ahead(quilter, ann, "Rings", 8, drop_off: 10, due: 12)
+    estimate_as(quilter, rings, 40)
+    expect flags(quilter) == ["Rings 32.0"]
+    check_in_as(quilter, rings)
+    expect flags(quilter) == ["Geese 4.0"]
+    expect shown(ann, rings).due == march(12) and shown(bo, geese).due == march(15)
+  })
+}
+
 test "of two who accept the hours after the same drop-off day at once, one gets them"
     with scenarios {
   play(() => {
@@ -387,6 +401,19 @@ test "a request ends when its day passes, or when they ask for the day that they
   })
 }
 
+test "a check-in ends a request for another day, but its date is still the one that's asked for"
+    with scenarios {
+  play(() => {
+    (quilter, ann) = (working_quilter(), joined("ann"))
+    id = booked_ahead(quilter, ann, "Rings", 8, drop_off: 8, due: 12)
+    ann.send(asking(id, 15, 19))
+    check_in_as(quilter, id)
+    quilt = shown(ann, id)
+    expect quilt.drop_off is none and quilt.new_drop_off is none
+    expect quilt.due == march(12) and quilt.wanted == march(19) and offered(ann, id) == march(19)
+  })
+}
+
 test "with no promise, a new day counts at once, even for a late top" with scenarios {
   play(() => {
     (quilter, ann) = (working_quilter(), joined("ann"))
@@ -489,6 +516,21 @@ test "a new drop-off day can't push the second of three flagged quilts past its 
     rings = booked_ahead(quilter, ann, "Rings", 8, drop_off: 2, due: 11)
     crowd_friday(quilter, [("Stars", 3), ("Moon", 4)])
     expect done_by(quilter) == ["Rings 4", "Stars 10", "Moon 11", "Geese 15"]
+    ann.send(asking(rings, 9, 11))
+    expect offered(ann, rings) == march(16)
+  })
+}
+
+test "a new drop-off day can't put a flagged quilt further behind, even within its last day"
+    with scenarios {
+  play(() => {
+    (quilter, ann) = (working_quilter(), joined("ann"))
+    rings = booked_ahead(quilter, ann, "Rings", 0.5, drop_off: 2, due: 11)
+    geese = promised(quilter, joined("bo"), "Geese", 20, 12)
+    stars = booked_ahead(quilter, joined("cy"), "Stars", 8, drop_off: 9, due: 12)
+    estimate_as(quilter, geese, 28)
+    estimate_as(quilter, stars, 13)
+    expect done_by(quilter) == ["Rings 3", "Stars 15", "Geese 15"]
     ann.send(asking(rings, 9, 11))
     expect offered(ann, rings) == march(16)
   })

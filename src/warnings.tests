@@ -7,6 +7,7 @@ import ./main { play }
 import ./offers { accepting, promised }
 import ./quilts { march, shown }
 import ./risks { wait_until }
+import ./studio { set_zone }
 import ./swaps { swapping }
 import ./tops { booked_ahead, check_in_as, estimated_ahead, events, rings_for_friday }
 import ./weeks { set_week, working_quilter }
@@ -77,6 +78,23 @@ test "an evening's flag is mailed the next morning, unless she has logged the wo
     expect mail_to("ann", since).is_empty()
     wait_until(3, 12, 0)
     expect mail_to("ann", since) == if logs_work { [] } else { [at_risk] }
+  })
+}
+
+test "the check runs on UTC's hour, which is half past in Adelaide" with scenarios {
+  play(() => {
+    (quilter, ann) = (working_quilter(), joined("ann"))
+    id = promised(quilter, ann, "Rings", 8, 12)
+    set_zone(quilter, "Australia/Adelaide")
+
+    // It's ten and a half hours later there, so these are 06:30, 10:29 and 10:31 on the 2nd.
+    wait_until(1, 20, 0)
+    estimate_as(quilter, id, 80)
+    expect shown(ann, id).is_at_risk
+    wait_until(1, 23, 59)
+    expect warnings_in_history(ann, id) == 0
+    wait_until(2, 0, 1)
+    expect warnings_in_history(ann, id) == 1
   })
 }
 
@@ -155,6 +173,25 @@ test "a warning that was held up isn't sent once the flag has gone, and a later 
     if comes_back { estimate_as(quilter, id, 80) }
     wait_until(2, 12, 0)
     expect mail_to("ann", since) == [if comes_back { at_risk } else { back_on_track }]
+  })
+}
+
+test "a warning is tried for three days, and then only the flag and the history show the risk"
+    with scenarios {
+  set_time_limit(2m)
+  (back_on, mail): (Int, List<Text>) = each((3, [at_risk]), (5, []))
+  play(() => {
+    (quilter, ann) = (working_quilter(), joined("ann"))
+    id = promised(quilter, ann, "Rings", 8, 12)
+    wait(1m)
+    set_peer("smtp", :down)
+    estimate_as(quilter, id, 80)
+    wait_until(back_on, 9, 0)
+    since = checkpoint()
+    set_peer("smtp", :ok)
+    wait_until(back_on + 1, 12, 0)
+    expect mail_to("ann", since) == mail
+    expect shown(ann, id).is_at_risk and warnings_in_history(ann, id) == 1
   })
 }
 
@@ -295,6 +332,47 @@ test "a spell of risk also ends when another customer's move or swap makes the d
     estimate_as(quilter, rings, 21)
     wait_until(1, 11, 0)
     expect mail_to("ann", since) == [at_risk, at_risk] and warnings_in_history(ann, rings) == 2
+  })
+}
+
+test "a flag that a withdrawal clears, and that's back by the next check, is one spell"
+    with scenarios {
+  play(() => {
+    (quilter, ann, bo) = (working_quilter(), joined("ann"), joined("bo"))
+    (stars, rings) = (promised(quilter, bo, "Stars", 8, 4), promised(quilter, ann, "Rings", 8, 5))
+    wait(1m)
+    since = checkpoint()
+    estimate_as(quilter, rings, 13)
+    wait_until(1, 10, 0)
+    expect mail_to("ann", since) == [at_risk]
+
+    wait_until(1, 10, 10)
+    bo.send(Server.quilts.withdraw(Seen.of(shown(bo, stars))))
+    expect not shown(ann, rings).is_at_risk
+    wait_until(1, 10, 20)
+    estimate_as(quilter, rings, 21)
+    expect shown(ann, rings).is_at_risk
+    wait_until(1, 12, 0)
+    expect mail_to("ann", since) == [at_risk] and warnings_in_history(ann, rings) == 1
+  })
+}
+
+test "a spell of risk ends when a late top keeps its date at the check-in" with scenarios {
+  play(() => {
+    (quilter, ann) = (working_quilter(), joined("ann"))
+    id = rings_for_friday(quilter, ann)
+    wait(1m)
+    since = checkpoint()
+    estimate_as(quilter, id, 13)
+    wait_until(3, 10, 10)
+    expect shown(ann, id).is_top_late
+    estimate_as(quilter, id, 8)
+    check_in_as(quilter, id)
+    expect shown(ann, id).due == march(5)
+    estimate_as(quilter, id, 13)
+    wait_until(3, 11, 0)
+    expect mail_to("ann", since) == [at_risk, top_is_late, at_risk]
+    expect warnings_in_history(ann, id) == 2
   })
 }
 

@@ -172,6 +172,23 @@ test "only the quilter is sent the ids of her sessions, and can remove one" with
   })
 }
 
+test "a session can't be removed if that would leave over 999 hours to go" with scenarios {
+  play(() => {
+    quilter = working_quilter()
+    id = promised(quilter, joined("ann"), "Rings", 8, 12)
+    log_as(quilter, id, 1, 2)
+    session_id = copy quilter.send(Server.quilts.one(id)).sessions[0].id
+    estimate_as(quilter, id, 998)
+    expect quilter.send(Server.work.unlog(Seen.of(shown(quilter, id)), session_id)) fails e
+      and e.message == "That would leave over 999 hours to go."
+    expect quilter.send(Server.quilts.one(id)).sessions.map(it => it.id) == [session_id]
+
+    estimate_as(quilter, id, 997)
+    quilter.send(Server.work.unlog(Seen.of(shown(quilter, id)), session_id))
+    expect shown(quilter, id).hours_left == 999 and shown(quilter, id).status.label == "In line"
+  })
+}
+
 // ## Through the page
 
 test "the quilter finds a quilt among them all, and estimates it" with scenarios, test_tabs {

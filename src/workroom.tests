@@ -114,6 +114,21 @@ test "the workroom lists the promised tops to come, and keeps a promise that's o
   })
 }
 
+test "the queue goes by date, then by hours to go, then by id, even for a promise on hold"
+    with scenarios {
+  play(() => {
+    (quilter, ann) = (working_quilter(), joined("ann"))
+    last = promised(quilter, ann, "Later", 1, 26)
+    largest = promised(quilter, ann, "Largest", 3, 19)
+    var equals = List.filled_by(5, _ => promised(quilter, ann, "Equal", 2, 19))
+    equals.push(booked_ahead(quilter, ann, "On hold", 2, drop_off: 1, due: 19))
+    smallest = promised(quilter, ann, "Smallest", 1, 19)
+    wait_until(2, 9, 0)
+    expect quilter.send(Server.workroom.overview()).queue.map(it => it.quilt.id)
+      == [smallest] + equals.sorted() + [largest, last]
+  })
+}
+
 test "a long list in the workroom says how many it has, and she can reach each one"
     with scenarios, test_tabs {
   play(() => {
