@@ -6,17 +6,19 @@ import server/access_test { Customer }
 import server/scenarios { TestClient, anonymous, becomes_true, checkpoint, wait }
 import server/two_worlds
 import ../share/hours { Week, week_off }
-import ./account { joined, signed_in }
+import ./account
 import ./history
 import ./main { play }
-import ./offers { accepting, promised }
-import ./people { invited }
-import ./quilts { described, march, shown }
+import ./people
+import ./quilts
+import ./scenes {
+  accepting, booked_ahead, described, estimated, finish_as, invited, joined, log_as, march,
+  promised, set_week, shown, signed_in, swapping, working_quilter,
+}
 import ./summary { Summary }
-import ./swaps { swapping }
-import ./tops { CheckIn, booked_ahead }
-import ./weeks { set_week, working_quilter }
-import ./work { estimated, finish_as, log_as }
+import ./tops { CheckIn }
+import ./weeks
+import ./work
 
 // This fails if a customer can see or change what's another's, or use what's only for the quilter.
 // It finds each export by itself.

@@ -1,14 +1,13 @@
 import tasks
 import test_tabs { css }
 import server/scenarios { TestClient, kill, start, wait }
-import ./account { joined }
 import ./history
 import ./main { play }
-import ./offers { accepting, promised }
-import ./quilts { described, march, shown }
-import ./swaps { swapping }
-import ./weeks { working_quilter }
-import ./work { estimate_as }
+import ./offers
+import ./quilts
+import ./scenes {
+  accepting, described, estimate_as, joined, march, promised, shown, swapping, working_quilter,
+}
 import ./workroom
 
 fn can_write(customer: TestClient, id: Str) -> Bool {

@@ -7,14 +7,11 @@ import tasks
 import server/scenarios
 import server/store
 import ../share/hours { DayHours, Hours, JobHours }
-import ./account { joined }
 import ./main { play }
-import ./offers { accepting }
 import ./plan
-import ./quilts { march, shown }
+import ./scenes { accepting, estimated, joined, march, shown, working_quilter }
 import ./schedule { calendar_of, crowded, is_set_back_in_tie, played_shortfall, Few }
-import ./weeks { working_quilter }
-import ./work { estimated }
+import ./weeks
 
 type Weekday = Int where 2 <= it <= 5  // the day of March, from Tuesday to Friday
 type QuiltHours = Int where 2 <= it <= 9

@@ -1,12 +1,14 @@
 import test_tabs { css }
 import server/scenarios { TestClient, becomes_true, wait }
-import ./account { joined }
 import ./main { play }
-import ./offers { accepting, promised }
-import ./quilts { described, march, shown }
-import ./weeks { working_quilter }
-import ./work { finish_as, log_as }
-import ./workroom { every_quilt }
+import ./offers
+import ./quilts
+import ./scenes {
+  accepting, described, every_quilt, finish_as, joined, log_as, march, promised, shown,
+  working_quilter,
+}
+import ./work
+import ./workroom
 
 test "a history tells what happened to a quilt, newest first" with scenarios, test_tabs {
   play(() => {

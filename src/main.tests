@@ -4,15 +4,14 @@ import test_tabs { css }
 import server/scenarios { TestClient }
 import ../share/hours { JobHours }
 import ../share/quilt { Block, Color, Details }
-import ./account { joined }
 import ./history
-import ./offers { accepting }
-import ./quilts { described, march }
-import ./risks { wait_until }
+import ./quilts
+import ./scenes {
+  accepting, booked_ahead, described, estimate_as, finish_as, joined, log_as, march, set_week,
+  wait_until, working_quilter,
+}
 import ./studio { Settings }
-import ./tops { booked_ahead }
-import ./weeks { set_week, working_quilter }
-import ./work { estimate_as, finish_as, log_as }
+import ./tops
 
 // Starts the server and runs a scene. It begins on Monday 2027-03-01, just after 09:00 UTC.
 pub fn play(scene: fn()) {

@@ -3,33 +3,10 @@
 import tasks
 import test_tabs { css }
 import server/scenarios { TestClient, becomes_true, day, wait }
-import ../share/hours { JobHours }
-import ./account { joined, signed_in }
 import ./main { play }
-import ./quilts { described, march, shown }
-import ./weeks { working_quilter }
-import ./work { estimate_as, estimated }
-import ./workroom { every_quilt }
-
-pub fn offered(customer: TestClient, id: Str) -> Date? {
-  customer.send(Server.quilts.one(id)).offers.asked?.date
-}
-
-pub fn accepting(id: Str, date: Date, replaces: Date? = none) -> calls.ExportCall<()> {
-  Server.offers.accept(Seen.of(Offer { quilt_id: id, date, replaces }))
-}
-
-// Returns the id of a new quilt that's promised for that day of March.
-pub fn promised(
-  quilter: TestClient,
-  customer: TestClient,
-  title: Str,
-  hours: JobHours,
-  due: Int,
-) -> Text {
-  id = estimated(quilter, customer, title, hours, due)
-  customer.send(accepting(id, march(due)))
-  id
+import ./scenes {
+  accepting, described, estimate_as, estimated, every_quilt, joined, march, offered, promised,
+  shown, signed_in, working_quilter,
 }
 
 test "a rush is granted only while the promises behind it have hours to spare" with scenarios {

@@ -1,28 +1,11 @@
 import tasks
 import test_tabs { css }
 import server/scenarios { TestClient, anonymous, becomes_true, checkpoint, wait }
-import ./account { joined, mailed_code, signed_in }
 import ./main { play }
 import ./people
 import ./reset
 import ./roles { Role }
-
-// Returns someone whom the quilter has invited, and their account's id.
-pub fn invited(name: Str, role: Role = :customer) -> (TestClient, Text) {
-  (quilter, since) = (signed_in("quilter"), checkpoint())
-  quilter.send(Server.people.invite(name, "{name}@example.com", role))
-  anonymous().send(Server.reset.set_password(mailed_code(name, since), "a-password"))
-  (signed_in(name), id_of(quilter, name))
-}
-
-fn id_of(staff: TestClient, name: Str) -> Text {
-  found = staff.send(Server.people.list(Query { search: "{name}@" })).rows
-  copy (found.first_where(it => it.email == "{name}@example.com") else panic("not listed")).id
-}
-
-pub fn disable(quilter: TestClient, name: Str, is_disabled: Bool = true) {
-  quilter.send(Server.people.set_disabled(id_of(quilter, name), is_disabled))
-}
+import ./scenes { disable, id_of, invite_as, invited, joined, mailed_code, signed_in }
 
 test "the quilter invites a partner, demotes them, and disables them" with scenarios, test_tabs {
   play(() => {
@@ -64,13 +47,6 @@ test "a quilter can disable another, even the first, but not themselves" with sc
 }
 
 // ## When a quilter leaves
-
-// Returns the code in the link that they're mailed.
-fn invite_as(staff: TestClient, name: Str, role: Role) -> Text {
-  since = checkpoint()
-  staff.send(Server.people.invite(name, "{name}@example.com", role))
-  mailed_code(name, since)
-}
 
 fn sets_password(code: Str) -> Bool {
   anonymous().post_call(Server.reset.set_password(code, "a-password")).status() == 200

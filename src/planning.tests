@@ -1,6 +1,6 @@
 import time
 import ./job { Session }
-import ./quilts { march }
+import ./scenes { march }
 
 test "each day of the calendar has its own week's hours, whichever weekday it is today" {
   var db = State {}

@@ -1,17 +1,7 @@
 import test_tabs { css }
 import server/scenarios { TestClient, anonymous, becomes_true, kill, start }
-import ./account { joined, signed_in }
 import ./main { play }
-import ./work { estimate_as }
-
-// Scenes begin on Monday, March 1.
-pub fn march(day: Int) -> Date {
-  dates.days_after(Date { year: 2027, month: 3, day: 1 }, day - 1)
-}
-
-pub fn described(title: Str) -> Details { Details { title, width: 60, length: 80 } }
-
-pub fn shown(client: TestClient, id: Str) -> Summary { client.send(Server.quilts.one(id)).quilt }
+import ./scenes { described, estimate_as, joined, march, shown, signed_in }
 
 test "a quilt is added once, even if it's sent again after the server is killed" with scenarios {
   play(() => {

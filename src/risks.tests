@@ -4,22 +4,10 @@ import tasks
 import test_tabs { css }
 import server/scenarios { TestClient, becomes_true, day, kill, start, wait }
 import ../share/hours
-import ./account { joined }
 import ./main { play }
-import ./offers { accepting, promised }
-import ./quilts { march, shown }
-import ./weeks { set_week, working_quilter }
-import ./work { estimate_as, estimated, log_as }
-import ./workroom { every_quilt }
-
-// Each as in "Rings 4.0", with the hours that it's short of.
-pub fn flags(quilter: TestClient) -> List<Text> {
-  quilter.send(Server.risks.endangered()).map(it => "{it.title} {it.shortfall}")
-}
-
-// Waits until that time on that day of March.
-pub fn wait_until(date: Int, hour: Int, minute: Int) {
-  wait(march(date).start_of_day() + 1h * hour + 1m * minute - Clock.now())
+import ./scenes {
+  accepting, estimate_as, estimated, every_quilt, flags, joined, log_as, march, promised, set_week,
+  shown, wait_until, working_quilter,
 }
 
 fn dates_of_all(quilter: TestClient) -> List<Date?> { every_quilt(quilter).map(quilt => quilt.due) }

@@ -5,8 +5,8 @@ import server/private_rows { Private }
 import server/saved_state
 import ../share/hours { JobHours, week_off }
 import ./job { Job, Session, Stage }
-import ./quilts { described, march }
 import ./roles { Role }
+import ./scenes { described, march }
 import ./state { Description, Entry }
 
 fn job_of(customer_id: Str) -> Job {

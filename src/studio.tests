@@ -1,12 +1,11 @@
 import test_tabs { css, role }
 import server/scenarios { TestClient, wait }
-import ./account { joined, signed_in }
+import ./account
 import ./main { play }
-import ./offers { promised }
-import ./quilts { march, shown }
-import ./risks { flags, wait_until }
-import ./tops { booked_ahead, check_in_as, estimated_ahead }
-import ./weeks { working_quilter }
+import ./scenes {
+  booked_ahead, check_in_as, estimated_ahead, flags, joined, march, promised, set_zone, shown,
+  signed_in, wait_until, working_quilter,
+}
 
 test "the day turns at midnight in the studio's time zone" with scenarios, test_tabs {
   play(() => {
@@ -41,11 +40,6 @@ test "only the quilter sets the studio's details, and the zone has to exist" wit
 // ## Late tops
 
 const turns_back: Text = "That time zone would turn the date back, and take a late top's promise off hold. Check the top in, or try again tomorrow."
-
-pub fn set_zone(quilter: TestClient, time_zone: Text) {
-  saved = quilter.send(Server.studio.settings())
-  _ = quilter.send(Server.studio.save(Edit.of(saved, Settings { ..saved, time_zone })))
-}
 
 test "a time zone that would take a promise off hold is refused, until the date is the same there"
     with scenarios, test_tabs {

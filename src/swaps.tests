@@ -2,21 +2,15 @@
 import tasks
 import test_tabs { css }
 import server/scenarios { TestClient, becomes_true, checkpoint, wait }
-import ./account { joined }
 import ./main { play }
-import ./offers { accepting, offered, promised }
-import ./quilts { march, shown }
-import ./risks { flags, wait_until }
-import ./tops { booked_ahead, check_in_as, crowd_friday, done_by, events, planned }
-import ./warnings { mail_to }
-import ./weeks { set_week, working_quilter }
-import ./work { estimate_as, estimated, finish_as, log_as }
-
-// Each quilt is given with the day of March that its customer saw.
-pub fn swapping(id: Str, due: Int, other_id: Str, other_due: Int) -> calls.ExportCall<()> {
-  swap = Swap { quilt_id: id, due: march(due), other_id, other_due: march(other_due) }
-  Server.swaps.confirm(Seen.of(swap))
+import ./offers
+import ./quilts
+import ./scenes {
+  accepting, booked_ahead, check_in_as, crowd_friday, done_by, estimate_as, estimated, events,
+  finish_as, flags, joined, log_as, mail_to, march, offered, planned, promised, set_week, shown,
+  swapping, wait_until, working_quilter,
 }
+import ./tops
 
 // The days of March that they're promised for.
 fn days_of(client: TestClient, ids: [Text]) -> List<Int> {

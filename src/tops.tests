@@ -2,63 +2,15 @@
 import tasks
 import test_tabs { css }
 import server/scenarios { TestClient, becomes_true, checkpoint, wait }
-import ../share/events { Event }
-import ../share/hours { JobHours }
-import ./account { joined }
 import ./main { play }
-import ./offers { Offer, accepting, offered, promised }
-import ./quilts { described, march, shown }
-import ./risks { flags, wait_until }
-import ./warnings { mail_to, top_is_late }
-import ./weeks { set_week, working_quilter }
-import ./work { estimate_as, estimated, finish_as, log_as }
+import ./offers { Offer }
+import ./risks
+import ./scenes {
+  accepting, booked_ahead, check_in_as, checking_in, crowd_friday, described, done_by, estimate_as,
+  estimated, estimated_ahead, events, finish_as, flags, joined, log_as, mail_to, march, offered,
+  planned, promised, rings_for_friday, set_week, shown, top_is_late, wait_until, working_quilter,
+}
 import ./workroom
-
-// Returns the id of a new quilt that has a drop-off day and an estimate.
-pub fn estimated_ahead(
-  quilter: TestClient,
-  customer: TestClient,
-  title: Str,
-  hours: JobHours,
-  drop_off: Int = 1,
-  wanted: Int = 2,
-) -> Text {
-  id = customer.send(Server.quilts.add(described(title), march(wanted), march(drop_off)))
-  estimate_as(quilter, id, hours)
-  id
-}
-
-// The same, and promised for that day of March.
-pub fn booked_ahead(
-  quilter: TestClient,
-  customer: TestClient,
-  title: Str,
-  hours: JobHours,
-  drop_off: Int = 1,
-  due: Int = 2,
-) -> Text {
-  id = estimated_ahead(quilter, customer, title, hours, drop_off: drop_off, wanted: due)
-  customer.send(accepting(id, march(due)))
-  id
-}
-
-fn checking_in(id: Str, loses: Date? = none) -> calls.ExportCall<()> {
-  Server.tops.check_in(Seen.of(CheckIn { quilt_id: id, loses }))
-}
-
-pub fn check_in_as(client: TestClient, id: Str) { client.send(checking_in(id)) }
-
-// The next seven days of the plan, each as in "11: 4.0", with its day of the month and its hours.
-pub fn planned(quilter: TestClient, id: Str) -> List<Text> {
-  quilter.send(Server.workroom.overview()).coming_days.flat_map(day => {
-    day.tasks.filter(it => it.quilt_id == id).map(it => "{day.date.day}: {it.hours}")
-  })
-}
-
-// With the oldest first.
-pub fn events(client: TestClient, id: Str) -> List<Event> {
-  client.send(Server.history.of(id)).reversed().map(it => copy it.event)
-}
 
 // Its top comes on Wednesday the 10th, and it's promised for Monday the 15th.
 fn booked_rings(quilter: TestClient, ann: TestClient) -> Text {
@@ -199,11 +151,6 @@ test "of two who accept the hours after the same drop-off day at once, one gets 
 }
 
 // ## Late tops
-
-// Its top should come on Tuesday the 2nd, and it's promised for Friday the 5th.
-pub fn rings_for_friday(quilter: TestClient, ann: TestClient) -> Text {
-  booked_ahead(quilter, ann, "Rings", 8, drop_off: 2, due: 5)
-}
 
 test "a late top's promise is on hold, and stands at the check-in if it still fits" with scenarios {
   play(() => {
@@ -470,23 +417,6 @@ test "of two who accept later drop-off days at once, only the one that fits gets
 }
 
 // ## Flagged quilts that share a date
-
-// Each as in "Stars 11", with the day of March that the workroom has it done by.
-pub fn done_by(quilter: TestClient) -> List<Text> {
-  quilter.send(Server.workroom.overview()).queue
-    .map(it => { "{it.quilt.details.title} {it.ends?.day else 0}" })
-}
-
-// Bo's Geese is for Friday the 12th, and so are Cy's quilts, whose tops come on the 9th. Geese then
-// turns out to need 8 hours more.
-pub fn crowd_friday(quilter: TestClient, cys_quilts: [(Str, JobHours)]) {
-  (geese, cy) = (promised(quilter, joined("bo"), "Geese", 20, 12), joined("cy"))
-  for (title, hours) in cys_quilts {
-    _ = booked_ahead(quilter, cy, title, hours, drop_off: 9, due: 12)
-  }
-
-  estimate_as(quilter, geese, 28)
-}
 
 test "a new drop-off day can't push a flagged quilt past its date" with scenarios {
   play(() => {

@@ -2,22 +2,17 @@ import calls { Edit, Seen }
 import random
 import server/scenarios { Checkpoint, TestClient, checkpoint, kill, set_peer, start, wait }
 import ../share/hours { JobHours, week_off }
-import ./account { joined }
 import ./main { play }
-import ./offers { accepting, promised }
-import ./quilts { march, shown }
-import ./risks { wait_until }
-import ./studio { set_zone }
-import ./swaps { swapping }
-import ./tops { booked_ahead, check_in_as, estimated_ahead, events, rings_for_friday }
-import ./weeks { set_week, working_quilter }
-import ./work { estimate_as, finish_as, log_as }
-
-// The first line of each mail that they've been sent, once any that's on its way has come.
-pub fn mail_to(name: Str, since: Checkpoint) -> List<Text> {
-  wait(1m)
-  since.outgoing_calls("MAIL {name}@example.com").map(mail => Text(mail.body.lines()[0]))
+import ./offers
+import ./quilts
+import ./scenes {
+  accepting, booked_ahead, check_in_as, estimate_as, estimated_ahead, events, finish_as, joined,
+  log_as, mail_to, march, promised, rings_for_friday, set_week, set_zone, shown, swapping,
+  top_is_late, wait_until, working_quilter,
 }
+import ./tops
+import ./weeks
+import ./work
 
 const at_risk: Text = "Your quilt's date is at risk."
 const back_on_track: Text = "Your quilt is back on track."
@@ -435,8 +430,6 @@ test "each spell of risk that an hourly check finds gets one mail and one entry"
 }
 
 // ## Late tops
-
-pub const top_is_late: Text = "Your top is late, so your quilt's date is on hold."
 
 test "a late top's customer is mailed once, at 10:00, and only if they have a promise"
     with scenarios {

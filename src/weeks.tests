@@ -1,23 +1,7 @@
 import test_tabs { css }
 import server/scenarios { TestClient, day, wait }
-import ./account { joined, signed_in }
 import ./main { play }
-import ./offers { promised }
-import ./quilts { march }
-import ./work { finish_as }
-
-// Signs the quilter in, and gives her four hours on each weekday.
-pub fn working_quilter() -> TestClient {
-  quilter = signed_in("quilter")
-  usual = quilter.send(Server.weeks.list(0)).usual
-  _ = quilter.send(Server.weeks.set_usual(Edit.of(usual, [4, 4, 4, 4, 4, 0, 0])))
-  quilter
-}
-
-pub fn set_week(quilter: TestClient, monday: Date, days: Week) {
-  saved = quilter.send(Server.weeks.list(0)).weeks.first_where(week => week.monday == monday)
-  _ = quilter.send(Server.weeks.set(monday, Edit.of(saved?.days else days, days)))
-}
+import ./scenes { finish_as, joined, march, promised, set_week, signed_in, working_quilter }
 
 test "hours can only be set for a week that's still to come, and by the quilter" with scenarios {
   play(() => {

@@ -1,36 +1,13 @@
 import test_tabs { css }
 import server/scenarios { TestClient, becomes_true, wait }
-import ./account { joined, signed_in }
 import ./main { play }
-import ./offers { accepting, offered, promised }
-import ./quilts { described, march, shown }
+import ./offers
+import ./quilts
+import ./scenes {
+  accepting, described, estimate_as, estimated, finish_as, joined, log_as, march, offered, promised,
+  shown, signed_in, working_quilter,
+}
 import ./studio { Settings }
-import ./weeks { working_quilter }
-
-// Returns the id of a new quilt that the quilter has estimated.
-pub fn estimated(
-  quilter: TestClient,
-  customer: TestClient,
-  title: Str,
-  hours: JobHours,
-  wanted: Int,
-) -> Text {
-  id = customer.send(Server.quilts.add(described(title), march(wanted)))
-  estimate_as(quilter, id, hours)
-  id
-}
-
-pub fn estimate_as(client: TestClient, id: Str, hours: JobHours) {
-  client.send(Server.work.estimate(Seen.of(shown(client, id)), hours))
-}
-
-pub fn log_as(client: TestClient, id: Str, day: Int, hours: SessionHours) {
-  client.send(Server.work.log(Seen.of(shown(client, id)), march(day), hours))
-}
-
-pub fn finish_as(client: TestClient, id: Str) {
-  client.send(Server.work.finish(Seen.of(shown(client, id)), march(1), none))
-}
 
 test "a customer can't estimate their own quilt" with scenarios {
   play(() => {

@@ -4,22 +4,14 @@ import test_tabs { BrowserTab, css, role }
 import server/scenarios { TestClient, becomes_true, wait }
 import ../share/hours
 import ../share/quilt { Details }
-import ./account { joined, signed_in }
-import ./main { play }
-import ./offers { accepting, promised }
-import ./people { disable }
-import ./quilts { described, march, shown }
-import ./risks { wait_until }
-import ./tops { booked_ahead, check_in_as, estimated_ahead }
-import ./weeks { set_week, working_quilter }
-import ./work { estimated, finish_as, log_as }
 import ./history
-
-pub fn every_quilt(quilter: TestClient) -> List<Summary> {
-  found = quilter.send(Server.workroom.all_quilts(Query { page_size: 1_000 }))
-  expect found.rows.size == found.total
-  found.rows
+import ./main { play }
+import ./quilts
+import ./scenes {
+  accepting, booked_ahead, check_in_as, described, disable, estimated, estimated_ahead, finish_as,
+  joined, log_as, march, promised, set_week, shown, signed_in, wait_until, working_quilter,
 }
+import ./weeks
 
 fn listed(tab: BrowserTab, title: Str) -> List<Text> {
   tab.texts(css("section[aria-label='{title}'] .list li"))
