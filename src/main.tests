@@ -7,11 +7,10 @@ import ../share/quilt { Block, Color, Details }
 import ./history
 import ./quilts
 import ./scenes {
-  accepting, booked_ahead, described, estimate_as, finish_as, joined, log_as, march, set_week,
-  wait_until, working_quilter,
+  accepting, asking_to_bring, booked_ahead, described, estimate_as, finish_as, joined, log_as,
+  march, set_week, wait_until, working_quilter,
 }
 import ./studio { Settings }
-import ./tops
 
 // Starts the server and runs a scene. It begins on Monday 2027-03-01, just after 09:00 UTC.
 pub fn play(scene: fn()) {
@@ -78,7 +77,7 @@ test "no screen is wider than a phone" with scenarios, test_tabs {
 
     // The sampler's top is now late, and Ruth has asked for another day.
     wait_until(2, 9, 0)
-    customer.send(Server.tops.ask_for(quilt_ids[10], march(24), march(47)))
+    customer.send(asking_to_bring(quilt_ids[10], 24, 47))
 
     (quilt, late): (Text, Text) = ("/quilts/{quilt_ids[0]}", "/quilts/{quilt_ids[10]}")
     screens: [(TestClient, List<Text>)] = [

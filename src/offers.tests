@@ -1,11 +1,10 @@
 // The quilter has four hours on each weekday, and today is Monday, March 1. So from tomorrow she
 // has 16 hours by Friday the 5th, and 20 more by Friday the 12th.
-import tasks
 import test_tabs { css }
 import server/scenarios { TestClient, becomes_true, day, wait }
 import ./main { play }
 import ./scenes {
-  accepting, described, estimate_as, estimated, every_quilt, joined, march, offered, promised,
+  accepting, described, estimate_as, estimated, every_quilt, joined, march, offered, promised, race,
   shown, signed_in, working_quilter,
 }
 
@@ -31,12 +30,8 @@ test "of two customers who accept the last free hours at once, just one gets the
   play(() => {
     (quilter, customers) = (working_quilter(), [joined("ann"), joined("bo")])
     ids = customers.map(customer => estimated(quilter, customer, "Rush", 9, 5))
-    wait(1m)  // so that the mail is out of the way
-    simulate(only: [], () => {
-      replies = tasks.map_index(2, i => customers[i].post_call(accepting(ids[i], march(5))))
-      expect replies.map(reply => reply.status()).sorted() == [200, 400]
-    })
-
+    accepts = List.filled_by(2, i => customers[i].new_call(accepting(ids[i], march(5))))
+    expect race(accepts).sorted() == [200, 400]
     expect every_quilt(quilter).count(quilt => quilt.due is not none) == 1
   })
 }
@@ -46,11 +41,8 @@ test "five customers accept Friday at once, and only the two that fit get it" wi
     quilter = working_quilter()
     customers = ["ann", "bo", "cy", "di", "ed"].map(name => joined(name))
     ids = customers.map(customer => estimated(quilter, customer, "Rush", 7, 5))
-    simulate(only: [], () => {
-      replies = tasks.map_index(5, i => customers[i].post_call(accepting(ids[i], march(5))))
-      expect replies.map(reply => reply.status()).sorted() == [200, 200, 400, 400, 400]
-    })
-
+    accepts = List.filled_by(5, i => customers[i].new_call(accepting(ids[i], march(5))))
+    expect race(accepts, during_mail: true).sorted() == [200, 200, 400, 400, 400]
     expect every_quilt(quilter).count(quilt => quilt.due is not none) == 2
   })
 }

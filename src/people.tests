@@ -1,11 +1,10 @@
-import tasks
 import test_tabs { css }
 import server/scenarios { TestClient, anonymous, becomes_true, checkpoint, wait }
 import ./main { play }
 import ./people
 import ./reset
 import ./roles { Role }
-import ./scenes { disable, id_of, invite_as, invited, joined, mailed_code, signed_in }
+import ./scenes { disable, id_of, invite_as, invited, joined, mailed_code, race, signed_in }
 
 test "the quilter invites a partner, demotes them, and disables them" with scenarios, test_tabs {
   play(() => {
@@ -182,10 +181,9 @@ test "an invitation that a partner sends as she's removed is refused or ended" w
       Server.people.set_disabled(pat_id, true)
     }
 
-    turns = [(pat, Server.people.invite("sam", "sam@example.com", :quilter)), (quilter, removing)]
-    wait(1m)  // so that the mail is out of the way
-    replies = simulate(only: [], () => tasks.map_index(2, i => turns[i].0.post_call(turns[i].1)))
-    expect replies[1].status() == 200 and names_listed(quilter) == ["pat", "The quilter"]
+    inviting = Server.people.invite("sam", "sam@example.com", :quilter)
+    statuses = race([pat.new_call(inviting), quilter.new_call(removing)])
+    expect statuses[1] == 200 and names_listed(quilter) == ["pat", "The quilter"]
   })
 }
 

@@ -1,13 +1,12 @@
 // The quilter has four hours on each weekday, and today is Monday, March 1.
 import calls
-import tasks
 import test_tabs { css }
 import server/scenarios { TestClient, becomes_true, day, kill, start, wait }
 import ../share/hours
 import ./main { play }
 import ./scenes {
-  accepting, estimate_as, estimated, every_quilt, flags, joined, log_as, march, promised, set_week,
-  shown, wait_until, working_quilter,
+  accepting, estimate_as, estimated, every_quilt, flags, joined, log_as, march, promised, race,
+  set_week, shown, wait_until, working_quilter,
 }
 
 fn dates_of_all(quilter: TestClient) -> List<Date?> { every_quilt(quilter).map(quilt => quilt.due) }
@@ -89,12 +88,7 @@ test "a date is either refused or flagged if the hours are cut as it's accepted"
     (quilter, ann) = (working_quilter(), joined("ann"))
     id = estimated(quilter, ann, "Rings", 12, 5)
     cut = Server.weeks.set(march(1), calls.Edit.of([4, 4, 4, 4, 4, 0, 0], hours.week_off))
-    simulate(only: [], () => {
-      _ = tasks.map_index(2, i => {
-        if i == 0 { ann.post_call(accepting(id, march(5))) } else { quilter.post_call(cut) }
-      })
-    })
-
+    _ = race([ann.new_call(accepting(id, march(5))), quilter.new_call(cut)], during_mail: true)
     expect flags(quilter) == if shown(ann, id).due is none { [] } else { ["Rings 12.0"] }
   })
 }

@@ -4,11 +4,13 @@
 // `Server.FILE.NAME(…)` makes the call that the page would. A client's `send` sends it and returns
 // the result, or fails as it would on the page. `post_call` returns the whole reply.
 import calls { Edit, ExportCall, Seen }
+import tasks
 import test_tabs { BrowserTab }
 import time { Date }
 import extra/data_table { Query }
 import server/scenarios {
-  Checkpoint, Reply, TestClient, anonymous, as_user, becomes_true, checkpoint, last_as_reply, wait,
+  Call, Checkpoint, Reply, TestClient, anonymous, as_user, becomes_true, checkpoint, last_as_reply,
+  wait,
 }
 import ../share/dates
 import ../share/events { Event }
@@ -62,15 +64,14 @@ pub fn signed_in(name: Str) -> TestClient {
   as_user(name).with_login(anonymous().post_call(signing_in))
 }
 
-// Returns someone whom the quilter has invited, and their account's id.
+// Returns someone who has accepted the quilter's invitation, and their account's id.
 pub fn invited(name: Str, role: Role = :customer) -> (TestClient, Text) {
-  (quilter, since) = (signed_in("quilter"), checkpoint())
-  quilter.send(Server.people.invite(name, "{name}@example.com", role))
-  anonymous().send(Server.reset.set_password(mailed_code(name, since), "a-password"))
+  quilter = signed_in("quilter")
+  anonymous().send(Server.reset.set_password(invite_as(quilter, name, role), "a-password"))
   (signed_in(name), id_of(quilter, name))
 }
 
-// Returns the code in the link that they're mailed.
+// Only sends the invitation. Returns the code in the link that they're mailed.
 pub fn invite_as(staff: TestClient, name: Str, role: Role) -> Text {
   since = checkpoint()
   staff.send(Server.people.invite(name, "{name}@example.com", role))
@@ -224,7 +225,18 @@ pub fn crowd_friday(quilter: TestClient, cys_quilts: [(Str, JobHours)]) {
 // ## What a customer does
 
 pub fn accepting(id: Str, date: Date, replaces: Date? = none) -> ExportCall<()> {
-  Server.offers.accept(Seen.of(Offer { quilt_id: id, date, replaces }))
+  accepting_offer(Offer { quilt_id: id, date, replaces })
+}
+
+pub fn accepting_offer(offer: Offer) -> ExportCall<()> { Server.offers.accept(Seen.of(offer)) }
+
+// Accepts whatever they're being offered.
+pub fn accept_offer(customer: TestClient, id: Str) {
+  customer.send(accepting_offer(offer_to(customer, id)))
+}
+
+pub fn asking_to_bring(id: Str, drop_off: Int, wanted: Int) -> ExportCall<()> {
+  Server.tops.ask_for(id, march(drop_off), march(wanted))
 }
 
 // Each quilt is given with the day of March that its customer saw.
@@ -253,10 +265,25 @@ pub fn checking_in(id: Str, loses: Date? = none) -> ExportCall<()> {
 
 pub fn check_in_as(client: TestClient, id: Str) { client.send(checking_in(id)) }
 
+// ## Races
+
+// Sends the calls at once, and returns each one's status. The scene is run again for each order of
+// the server's tasks that's tried. Earlier mail goes out first, unless it's `during_mail`, so that
+// those orders are spent on the calls.
+pub fn race(racers: [Call], during_mail: Bool = false) -> List<Int> {
+  if not during_mail { wait(1m) }
+  simulate(only: [], () => tasks.map_index(racers.size, i => racers[i].send().status()))
+}
+
 // ## What they see
 
 pub fn shown(client: TestClient, id: Str) -> Summary { client.send(Server.quilts.one(id)).quilt }
 
+pub fn offer_to(customer: TestClient, id: Str) -> Offer {
+  customer.send(Server.quilts.one(id)).offers.asked else panic("there's an offer")
+}
+
+// The date of their offer, if they have one.
 pub fn offered(customer: TestClient, id: Str) -> Date? {
   customer.send(Server.quilts.one(id)).offers.asked?.date
 }

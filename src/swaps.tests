@@ -1,26 +1,24 @@
 // The quilter has four hours on each weekday, and today is Monday, March 1.
-import tasks
 import test_tabs { css }
 import server/scenarios { TestClient, becomes_true, checkpoint, wait }
 import ./main { play }
 import ./offers
 import ./quilts
 import ./scenes {
-  accepting, booked_ahead, check_in_as, crowd_friday, done_by, estimate_as, estimated, events,
-  finish_as, flags, joined, log_as, mail_to, march, offered, planned, promised, set_week, shown,
-  swapping, wait_until, working_quilter,
+  accepting, asking_to_bring, booked_ahead, check_in_as, crowd_friday, done_by, estimate_as,
+  estimated, events, finish_as, flags, joined, log_as, mail_to, march, offered, planned, promised,
+  race, set_week, shown, swapping, wait_until, working_quilter,
 }
-import ./tops
 
 // The days of March that they're promised for.
-fn days_of(client: TestClient, ids: [Text]) -> List<Int> {
+fn due_days(client: TestClient, ids: [Text]) -> List<Int> {
   ids.map(id => shown(client, id).due?.day else 0)
 }
 
 // Tries the swap from each quilt's side, and sees that nothing changes.
 fn expect_refusal(customer: TestClient, id: Text, other_id: Text, why: Str) {
   before = [id, other_id].map(it => (shown(customer, it), events(customer, it)))
-  days = days_of(customer, [id, other_id])
+  days = due_days(customer, [id, other_id])
   for call in [swapping(id, days[0], other_id, days[1]), swapping(other_id, days[1], id, days[0])] {
     expect customer.send(call) fails e and e.kind is :invalid and e.message.contains(why)
   }
@@ -53,7 +51,7 @@ test "two quilts trade dates in a full week, and can trade back" with scenarios 
     expect mail_to("ann", since).is_empty() and mail_to("quilter", since).is_empty()
 
     ann.send(swapping(stars, 5, rings, 3))
-    expect days_of(ann, [stars, rings]) == [3, 5]
+    expect due_days(ann, [stars, rings]) == [3, 5]
   })
 }
 
@@ -71,7 +69,7 @@ test "estimates, logged work and drop-off days stay with their quilts" with scen
     (stars, rings, geese) = three_quilts(quilter, ann, bo)
     his = (bo.send(Server.quilts.one(geese)), events(bo, geese))
     ann.send(swapping(rings, 26, stars, 12))
-    expect days_of(ann, [stars, rings]) == [26, 12]
+    expect due_days(ann, [stars, rings]) == [26, 12]
     expect shown(ann, rings).hours_left == 10 and shown(ann, rings).drop_off == march(4)
     expect shown(ann, stars).hours_done == 1.5 and shown(ann, stars).hours_left == 2.5
     expect shown(ann, rings).hours_done == 0 and shown(ann, stars).drop_off is none
@@ -97,7 +95,7 @@ test "only the customer who owns both quilts can swap them" with scenarios {
       expect reply.status() == 404 and reply.body == missing.body
     }
 
-    expect days_of(quilter, [stars, rings, geese]) == [12, 26, 31]
+    expect due_days(quilter, [stars, rings, geese]) == [12, 26, 31]
   })
 }
 
@@ -141,7 +139,7 @@ test "a swap is stopped if either date has changed since it was seen" with scena
       expect ann.send(call) fails e and e.code == "changed_elsewhere"
     }
 
-    expect days_of(ann, [stars, rings]) == [3, 12]
+    expect due_days(ann, [stars, rings]) == [3, 12]
   })
 }
 
@@ -154,7 +152,7 @@ test "a quilt can't be swapped while its top is late" with scenarios {
     expect_refusal(ann, stars, rings, "while its top is late")
     check_in_as(quilter, rings)
     ann.send(swapping(stars, 12, rings, 26))
-    expect days_of(ann, [stars, rings]) == [26, 12]
+    expect due_days(ann, [stars, rings]) == [26, 12]
   })
 }
 
@@ -164,16 +162,12 @@ test "a quilt can't be swapped until a request for another drop-off day has ende
     (quilter, ann) = (working_quilter(), joined("ann"))
     stars = promised(quilter, ann, "Stars", 4, 12)
     rings = booked_ahead(quilter, ann, "Rings", 4, drop_off: 4, due: 26)
-    ann.send(Server.tops.ask_for(rings, march(if is_taken_back { 5 } else { 2 }), march(26)))
+    ann.send(asking_to_bring(rings, if is_taken_back { 5 } else { 2 }, 26))
     expect_refusal(ann, stars, rings, "asking for another drop-off day")
-    if is_taken_back {
-      ann.send(Server.tops.ask_for(rings, march(4), march(26)))
-    } else {
-      wait_until(3, 0, 0)
-    }
+    if is_taken_back { ann.send(asking_to_bring(rings, 4, 26)) } else { wait_until(3, 0, 0) }
 
     ann.send(swapping(stars, 12, rings, 26))
-    expect days_of(ann, [stars, rings]) == [26, 12] and shown(ann, rings).drop_off == march(4)
+    expect due_days(ann, [stars, rings]) == [26, 12] and shown(ann, rings).drop_off == march(4)
   })
 }
 
@@ -271,11 +265,11 @@ test "a swap changes both dates or neither, once, even if the server crashes or 
     (stars, rings) = full_week(quilter, ann)
     same_call = ann.with_header("idempotency-key", "swapping")
     _ = simulate(() => same_call.post_call(swapping(stars, 3, rings, 5)))
-    found = (days_of(ann, [stars, rings]), [stars, rings].map(id => events(ann, id).size))
+    found = (due_days(ann, [stars, rings]), [stars, rings].map(id => events(ann, id).size))
     expect found == ([3, 5], [3, 3]) or found == ([5, 3], [4, 4])
 
     same_call.send(swapping(stars, 3, rings, 5))
-    expect days_of(ann, [stars, rings]) == [5, 3]
+    expect due_days(ann, [stars, rings]) == [5, 3]
     expect [stars, rings].all(id => events(ann, id).size == 4)
   })
 }
@@ -285,10 +279,9 @@ test "of two swaps of one quilt that are made at once, just one is saved" with s
     (quilter, ann) = (working_quilter(), joined("ann"))
     ids = [5, 12, 19].map(due => promised(quilter, ann, "Stars", 4, due))
     swaps = [swapping(ids[0], 5, ids[1], 12), swapping(ids[2], 19, ids[0], 5)]
-    wait(1m)  // so that the mail is out of the way
-    statuses = simulate(only: [], () => tasks.map_index(2, i => ann.post_call(swaps[i]).status()))
+    statuses = race(swaps.map(it => ann.new_call(it)))
     expect statuses.sorted() == [200, 400]
-    expect days_of(ann, ids) == if statuses[0] == 200 { [12, 5, 19] } else { [19, 12, 5] }
+    expect due_days(ann, ids) == if statuses[0] == 200 { [12, 5, 19] } else { [19, 12, 5] }
   })
 }
 
@@ -297,14 +290,11 @@ test "if a swap and an acceptance want the same hours at once, just one gets the
     (quilter, ann, bo) = (working_quilter(), joined("ann"), joined("bo"))
     (stars, rings) = (promised(quilter, ann, "Stars", 2, 3), promised(quilter, ann, "Rings", 8, 12))
     geese = estimated(quilter, bo, "Geese", 12, 5)
-    wait(1m)  // so that the mail is out of the way
-    turns = [(ann, swapping(stars, 3, rings, 12)), (bo, accepting(geese, march(5)))]
-    statuses = simulate(only: [], () => {
-      tasks.map_index(2, i => turns[i].0.post_call(turns[i].1).status())
-    })
+    statuses =
+      race([ann.new_call(swapping(stars, 3, rings, 12)), bo.new_call(accepting(geese, march(5)))])
 
     expect statuses.sorted() == [200, 400] and flags(quilter).is_empty()
-    expect days_of(quilter, [stars, rings, geese])
+    expect due_days(quilter, [stars, rings, geese])
       == if statuses[0] == 200 { [12, 3, 0] } else { [3, 12, 5] }
   })
 }
@@ -323,7 +313,7 @@ test "a customer picks a quilt, sees both new dates, and confirms" with scenario
     tab.click("Swap with Rings, promised for Fri, Mar 5")
     expect tab.is_visible("Stars will be promised for Fri, Mar 5, and Rings for Wed, Mar 3.")
     tab.click("Cancel")
-    expect days_of(ann, [stars, rings]) == [3, 5]
+    expect due_days(ann, [stars, rings]) == [3, 5]
 
     tab.click("Swap with Rings, promised for Fri, Mar 5")
     tab.set_network(each(:ok, :lost_reply(1)))
@@ -339,7 +329,7 @@ test "a customer picks a quilt, sees both new dates, and confirms" with scenario
 
     tab.click("Swap with Rings, promised for Wed, Mar 3")
     tab.click("Swap the dates")
-    expect days_of(ann, [stars, rings]) == [3, 5]
+    expect due_days(ann, [stars, rings]) == [3, 5]
   })
 }
 
@@ -354,7 +344,7 @@ test "a page lists just its customer's quilts that can be swapped, soonest first
 
     _ = promised(quilter, joined("bo"), "Bo's", 1, 24)
     asking = booked_ahead(quilter, ann, "Asking", 1, drop_off: 4, due: 23)
-    ann.send(Server.tops.ask_for(asking, march(5), march(23)))
+    ann.send(asking_to_bring(asking, 5, 23))
     unlisted = [
       asking,
       booked_ahead(quilter, ann, "Late", 1, drop_off: 1, due: 22),
@@ -410,12 +400,12 @@ test "a date that changes in another tab stops the swap that's being confirmed"
     wait(each(0s, 5s))
     tab.click("Swap the dates")
     expect tab.has_text(css("body"), "has changed since")
-    expect days_of(ann, [stars, rings]) == [3, 12]
+    expect due_days(ann, [stars, rings]) == [3, 12]
 
     tab.click("Swap with Rings, promised for Fri, Mar 12")
     expect tab.is_visible("Stars will be promised for Fri, Mar 12, and Rings for Wed, Mar 3.")
     tab.click("Swap the dates")
-    expect days_of(ann, [stars, rings]) == [12, 3]
+    expect due_days(ann, [stars, rings]) == [12, 3]
   })
 }
 
@@ -432,8 +422,8 @@ test "a refused swap says why, and one that leaves the list is no longer asked a
     expect tab.has_text(css("body"), no_hours)
 
     tab.click("Swap with Rings, promised for Fri, Mar 26")
-    ann.send(Server.tops.ask_for(rings, march(5), march(26)))
+    ann.send(asking_to_bring(rings, 5, 26))
     expect becomes_true(5s, () => tab.has_text(css("body"), "changed before you could answer"))
-    expect not tab.is_visible("Swap the dates") and days_of(ann, [stars, rings]) == [5, 26]
+    expect not tab.is_visible("Swap the dates") and due_days(ann, [stars, rings]) == [5, 26]
   })
 }

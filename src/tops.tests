@@ -1,14 +1,14 @@
 // The quilter has four hours on each weekday, and today is Monday, March 1.
-import tasks
 import test_tabs { css }
 import server/scenarios { TestClient, becomes_true, checkpoint, wait }
 import ./main { play }
 import ./offers { Offer }
 import ./risks
 import ./scenes {
-  accepting, booked_ahead, check_in_as, checking_in, crowd_friday, described, done_by, estimate_as,
-  estimated, estimated_ahead, events, finish_as, flags, joined, log_as, mail_to, march, offered,
-  planned, promised, rings_for_friday, set_week, shown, top_is_late, wait_until, working_quilter,
+  accept_offer, accepting, accepting_offer, asking_to_bring, booked_ahead, check_in_as, checking_in,
+  crowd_friday, described, done_by, estimate_as, estimated, estimated_ahead, events, finish_as,
+  flags, joined, log_as, mail_to, march, offer_to, offered, planned, promised, race,
+  rings_for_friday, set_week, shown, top_is_late, wait_until, working_quilter,
 }
 import ./workroom
 
@@ -138,11 +138,8 @@ test "of two who accept the hours after the same drop-off day at once, one gets 
     (quilter, customers) = (working_quilter(), [joined("ann"), joined("bo")])
     ids = customers.map(it => estimated_ahead(quilter, it, "Rings", 8, drop_off: 19, wanted: 23))
     expect [0, 1].all(i => offered(customers[i], ids[i]) == march(23))
-    wait(1m)  // so that the mail is out of the way
-    simulate(only: [], () => {
-      replies = tasks.map_index(2, i => customers[i].post_call(accepting(ids[i], march(23))))
-      expect replies.map(reply => reply.status()).sorted() == [200, 400]
-    })
+    accepts = List.filled_by(2, i => customers[i].new_call(accepting(ids[i], march(23))))
+    expect race(accepts).sorted() == [200, 400]
 
     second = if shown(customers[0], ids[0]).due is none { 0 } else { 1 }
     expect shown(customers[1 - second], ids[1 - second]).due == march(23)
@@ -238,18 +235,8 @@ test "if a late top is checked in as its hours are accepted, only one of them ha
     (quilter, ann, bo) = (working_quilter(), joined("ann"), joined("bo"))
     (rings, stars) = (rings_for_friday(quilter, ann), estimated(quilter, bo, "Stars", 4, 5))
     wait_until(3, 10, 30)
-    simulate(only: [], () => {
-      replies = tasks.map_index(2, i => {
-        if i == 0 {
-          quilter.post_call(checking_in(rings))
-        } else {
-          bo.post_call(accepting(stars, march(5)))
-        }
-      })
-
-      expect replies.count(reply => reply.status() == 200) == 1
-    })
-
+    racers = [quilter.new_call(checking_in(rings)), bo.new_call(accepting(stars, march(5)))]
+    expect race(racers).count(status => status == 200) == 1
     expect shown(ann, rings).is_top_late == (shown(bo, stars).due == march(5))
     expect shown(ann, rings).due == march(5) and flags(quilter).is_empty()
   })
@@ -257,16 +244,8 @@ test "if a late top is checked in as its hours are accepted, only one of them ha
 
 // ## Changing the day
 
-fn asking(id: Str, drop_off: Int, wanted: Int) -> calls.ExportCall<()> {
-  Server.tops.ask_for(id, march(drop_off), march(wanted))
-}
-
-fn offer_to(customer: TestClient, id: Str) -> Offer {
-  customer.send(Server.quilts.one(id)).offers.asked else panic("there's an offer")
-}
-
 // The days of March of its drop-off and its promise.
-fn days_of(customer: TestClient, id: Str) -> (Int, Int) {
+fn drop_off_and_due(customer: TestClient, id: Str) -> (Int, Int) {
   quilt = shown(customer, id)
   (quilt.drop_off?.day else 0, quilt.due?.day else 0)
 }
@@ -276,21 +255,21 @@ test "a promised quilt keeps both of its days until its customer accepts new one
     (quilter, ann, bo) = (working_quilter(), joined("ann"), joined("bo"))
     rings = booked_ahead(quilter, ann, "Rings", 8, drop_off: 8, due: 12)
     stars = booked_ahead(quilter, bo, "Stars", 8, drop_off: 10, due: 12)
-    ann.send(asking(rings, 5, 12))
+    ann.send(asking_to_bring(rings, 5, 12))
     first = offer_to(ann, rings)
     expect first.date == march(12) and first.new_drop_off == march(5)
 
-    ann.send(asking(rings, 9, 12))
+    ann.send(asking_to_bring(rings, 9, 12))
     second = offer_to(ann, rings)
     expect second.date == march(15) and second.new_drop_off == march(9)
-    expect ann.send(Server.offers.accept(Seen.of(first))) fails e and e.code == "changed_elsewhere"
-    expect ann.send(Server.offers.accept(Seen.of(Offer { ..second, date: march(12) }))) fails e
+    expect ann.send(accepting_offer(first)) fails e and e.code == "changed_elsewhere"
+    expect ann.send(accepting_offer(Offer { ..second, date: march(12) })) fails e
       and e.message.contains("no longer fits")
-    expect days_of(ann, rings) == (8, 12) and flags(quilter).is_empty()
+    expect drop_off_and_due(ann, rings) == (8, 12) and flags(quilter).is_empty()
 
-    ann.send(Server.offers.accept(Seen.of(second)))
-    expect days_of(ann, rings) == (9, 15) and offered(ann, rings) is none
-    expect days_of(bo, stars) == (10, 12) and flags(quilter).is_empty()
+    ann.send(accepting_offer(second))
+    expect drop_off_and_due(ann, rings) == (9, 15) and offered(ann, rings) is none
+    expect drop_off_and_due(bo, stars) == (10, 12) and flags(quilter).is_empty()
     expect events(ann, rings)[3..] == [
       :asked_to_bring(march(5), march(12)),
       :asked_to_bring(march(9), march(12)),
@@ -303,9 +282,9 @@ test "a new drop-off day can be accepted with the date that the quilt holds" wit
   play(() => {
     (quilter, ann) = (working_quilter(), joined("ann"))
     id = booked_ahead(quilter, ann, "Rings", 8, drop_off: 8, due: 12)
-    ann.send(asking(id, 2, 12))
-    ann.send(Server.offers.accept(Seen.of(offer_to(ann, id))))
-    expect days_of(ann, id) == (2, 12) and planned(quilter, id) == ["3: 4.0", "4: 4.0"]
+    ann.send(asking_to_bring(id, 2, 12))
+    accept_offer(ann, id)
+    expect drop_off_and_due(ann, id) == (2, 12) and planned(quilter, id) == ["3: 4.0", "4: 4.0"]
   })
 }
 
@@ -313,20 +292,21 @@ test "only its customer asks for another day, and only until the check-in" with 
   play(() => {
     (quilter, ann, bo) = (working_quilter(), joined("ann"), joined("bo"))
     id = booked_rings(quilter, ann)
-    expect quilter.send(asking(id, 5, 12)) fails e and e.kind is :forbidden
-    expect bo.send(asking(id, 5, 12)) fails e and e.kind is :not_found
+    expect quilter.send(asking_to_bring(id, 5, 12)) fails e and e.kind is :forbidden
+    expect bo.send(asking_to_bring(id, 5, 12)) fails e and e.kind is :not_found
     for (drop_off, wanted) in [(0, 12), (12, 12), (5, 732)] {
-      expect ann.send(asking(id, drop_off, wanted)) fails e and e.message.starts_with("Choose a")
+      expect ann.send(asking_to_bring(id, drop_off, wanted)) fails e
+        and e.message.starts_with("Choose a")
     }
 
-    ann.send(asking(id, 12, 19))
+    ann.send(asking_to_bring(id, 12, 19))
     expect ann.send(Server.offers.ask_for(id, march(12))) fails e
       and e.message == "Choose a date after your drop-off day."
     offer = offer_to(ann, id)
     check_in_as(quilter, id)
-    expect ann.send(Server.offers.accept(Seen.of(offer))) fails e and e.code == "changed_elsewhere"
+    expect ann.send(accepting_offer(offer)) fails e and e.code == "changed_elsewhere"
     for at_hand in [id, estimated(quilter, ann, "Stars", 4, 12)] {
-      expect ann.send(asking(at_hand, 5, 12)) fails e
+      expect ann.send(asking_to_bring(at_hand, 5, 12)) fails e
         and e.message == "The quilter isn't waiting for this top."
     }
   })
@@ -338,13 +318,13 @@ test "a request ends when its day passes, or when they ask for the day that they
   play(() => {
     (quilter, ann) = (working_quilter(), joined("ann"))
     id = booked_ahead(quilter, ann, "Rings", 8, drop_off: 8, due: 12)
-    ann.send(asking(id, 2, 12))
+    ann.send(asking_to_bring(id, 2, 12))
     wait_until(2, 23, 59)
     offer = offer_to(ann, id)
-    if is_taken_back { ann.send(asking(id, 8, 12)) } else { wait_until(3, 0, 0) }
+    if is_taken_back { ann.send(asking_to_bring(id, 8, 12)) } else { wait_until(3, 0, 0) }
     expect offered(ann, id) is none and shown(ann, id).new_drop_off is none
-    expect ann.send(Server.offers.accept(Seen.of(offer))) fails e and e.code == "changed_elsewhere"
-    expect days_of(ann, id) == (8, 12) and not shown(ann, id).is_top_late
+    expect ann.send(accepting_offer(offer)) fails e and e.code == "changed_elsewhere"
+    expect drop_off_and_due(ann, id) == (8, 12) and not shown(ann, id).is_top_late
   })
 }
 
@@ -353,7 +333,7 @@ test "a check-in ends a request for another day, but its date is still the one t
   play(() => {
     (quilter, ann) = (working_quilter(), joined("ann"))
     id = booked_ahead(quilter, ann, "Rings", 8, drop_off: 8, due: 12)
-    ann.send(asking(id, 15, 19))
+    ann.send(asking_to_bring(id, 15, 19))
     check_in_as(quilter, id)
     quilt = shown(ann, id)
     expect quilt.drop_off is none and quilt.new_drop_off is none
@@ -366,8 +346,8 @@ test "with no promise, a new day counts at once, even for a late top" with scena
     (quilter, ann) = (working_quilter(), joined("ann"))
     id = estimated_ahead(quilter, ann, "Rings", 8, drop_off: 1, wanted: 5)
     wait_until(2, 9, 0)
-    ann.send(asking(id, 4, 5))
-    expect days_of(ann, id) == (4, 0) and not shown(ann, id).is_top_late
+    ann.send(asking_to_bring(id, 4, 5))
+    expect drop_off_and_due(ann, id) == (4, 0) and not shown(ann, id).is_top_late
     expect offered(ann, id) == march(8)
   })
 }
@@ -387,11 +367,11 @@ test "a top that never comes costs only its customer, who is mailed for each day
     expect mail_to("ann", since) == [top_is_late]
 
     // Without Monday's hours, Stars would take Wednesday.
-    ann.send(asking(rings, 9, 10))
+    ann.send(asking_to_bring(rings, 9, 10))
     expect offered(ann, rings) == march(12)
-    expect days_of(ann, rings) == (2, 5) and shown(ann, rings).is_top_late
-    ann.send(Server.offers.accept(Seen.of(offer_to(ann, rings))))
-    expect days_of(ann, rings) == (9, 12) and not shown(ann, rings).is_top_late
+    expect drop_off_and_due(ann, rings) == (2, 5) and shown(ann, rings).is_top_late
+    accept_offer(ann, rings)
+    expect drop_off_and_due(ann, rings) == (9, 12) and not shown(ann, rings).is_top_late
 
     wait_until(10, 12, 0)
     expect mail_to("ann", since) == [top_is_late, top_is_late]
@@ -403,15 +383,11 @@ test "of two who accept later drop-off days at once, only the one that fits gets
   play(() => {
     (quilter, customers) = (working_quilter(), [joined("ann"), joined("bo")])
     ids = customers.map(it => booked_ahead(quilter, it, "Rings", 8, drop_off: 3, due: 12))
-    for i in 0..2 { customers[i].send(asking(ids[i], 10, 12)) }
-    accepts = [0, 1].map(i => Server.offers.accept(Seen.of(offer_to(customers[i], ids[i]))))
-    wait(1m)  // so that the mail is out of the way
-    simulate(only: [], () => {
-      replies = tasks.map_index(2, i => customers[i].post_call(accepts[i]))
-      expect replies.map(reply => reply.status()).sorted() == [200, 400]
-    })
-
-    expect [0, 1].map(i => days_of(customers[i], ids[i])).sorted() == [(3, 12), (10, 12)]
+    for i in 0..2 { customers[i].send(asking_to_bring(ids[i], 10, 12)) }
+    offers = List.filled_by(2, i => offer_to(customers[i], ids[i]))
+    accepts = List.filled_by(2, i => customers[i].new_call(accepting_offer(offers[i])))
+    expect race(accepts).sorted() == [200, 400]
+    expect [0, 1].map(i => drop_off_and_due(customers[i], ids[i])).sorted() == [(3, 12), (10, 12)]
     expect flags(quilter).is_empty()
   })
 }
@@ -426,15 +402,15 @@ test "a new drop-off day can't push a flagged quilt past its date" with scenario
     expect flags(quilter).sorted() == ["Geese 4.0", "Stars 4.0"]
     expect done_by(quilter) == ["Rings 4", "Stars 11", "Geese 15"]
 
-    ann.send(asking(rings, 9, 11))
+    ann.send(asking_to_bring(rings, 9, 11))
     offer = offer_to(ann, rings)
     expect offer.date == march(16)
-    expect ann.send(Server.offers.accept(Seen.of(Offer { ..offer, date: march(11) }))) fails e
+    expect ann.send(accepting_offer(Offer { ..offer, date: march(11) })) fails e
       and e.message.contains("no longer fits")
 
-    ann.send(asking(rings, 3, 11))
+    ann.send(asking_to_bring(rings, 3, 11))
     expect offered(ann, rings) == march(11)
-    ann.send(Server.offers.accept(Seen.of(offer_to(ann, rings))))
+    accept_offer(ann, rings)
     expect done_by(quilter) == ["Rings 5", "Stars 11", "Geese 15"]
   })
 }
@@ -446,7 +422,7 @@ test "a new drop-off day can't push the second of three flagged quilts past its 
     rings = booked_ahead(quilter, ann, "Rings", 8, drop_off: 2, due: 11)
     crowd_friday(quilter, [("Stars", 3), ("Moon", 4)])
     expect done_by(quilter) == ["Rings 4", "Stars 10", "Moon 11", "Geese 15"]
-    ann.send(asking(rings, 9, 11))
+    ann.send(asking_to_bring(rings, 9, 11))
     expect offered(ann, rings) == march(16)
   })
 }
@@ -461,7 +437,7 @@ test "a new drop-off day can't put a flagged quilt further behind, even within i
     estimate_as(quilter, geese, 28)
     estimate_as(quilter, stars, 13)
     expect done_by(quilter) == ["Rings 3", "Stars 15", "Geese 15"]
-    ann.send(asking(rings, 9, 11))
+    ann.send(asking_to_bring(rings, 9, 11))
     expect offered(ann, rings) == march(16)
   })
 }

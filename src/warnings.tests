@@ -6,9 +6,9 @@ import ./main { play }
 import ./offers
 import ./quilts
 import ./scenes {
-  accepting, booked_ahead, check_in_as, estimate_as, estimated_ahead, events, finish_as, joined,
-  log_as, mail_to, march, promised, rings_for_friday, set_week, set_zone, shown, swapping,
-  top_is_late, wait_until, working_quilter,
+  accept_offer, accepting, accepting_offer, asking_to_bring, booked_ahead, check_in_as, estimate_as,
+  estimated_ahead, events, finish_as, joined, log_as, mail_to, march, promised, rings_for_friday,
+  set_week, set_zone, shown, swapping, top_is_late, wait_until, working_quilter,
 }
 import ./tops
 import ./weeks
@@ -199,7 +199,7 @@ fn take_step(quilter: TestClient, customer: TestClient, id: Str, step: Step) {
     :estimate_low => quilter.post_call(Server.work.estimate(seen, 8))
     :accept_offer => {
       offer = customer.send(Server.quilts.one(id)).offers.asked else return
-      customer.post_call(Server.offers.accept(Seen.of(offer)))
+      customer.post_call(accepting_offer(offer))
     }
     :finish => quilter.post_call(Server.work.finish(seen, march(1), none))
     :hand_over => quilter.post_call(Server.work.hand_over(seen))
@@ -272,11 +272,6 @@ fn warnings_in_history(customer: TestClient, id: Str) -> Int {
   events(customer, id).count(it => it is :at_risk(_))
 }
 
-fn accept_offer(customer: TestClient, id: Str) {
-  offer = customer.send(Server.quilts.one(id)).offers.asked else panic("there's an offer")
-  customer.send(Server.offers.accept(Seen.of(offer)))
-}
-
 test "a customer who gets their date out of risk is warned of the next risk, or told it's safe"
     with scenarios {
   is_cut_again = each(true, false)
@@ -290,7 +285,7 @@ test "a customer who gets their date out of risk is warned of the next risk, or 
     expect mail_to("ann", since) == [at_risk]
 
     wait_until(1, 19, 30)
-    ann.send(Server.tops.ask_for(id, march(9), march(12)))
+    ann.send(asking_to_bring(id, 9, 12))
     accept_offer(ann, id)
     expect not shown(ann, id).is_at_risk
     kill()

@@ -5,9 +5,8 @@ import ./offers
 import ./quilts
 import ./scenes {
   accepting, described, estimate_as, estimated, finish_as, joined, log_as, march, offered, promised,
-  shown, signed_in, working_quilter,
+  set_zone, shown, signed_in, working_quilter,
 }
-import ./studio { Settings }
 
 test "a customer can't estimate their own quilt" with scenarios {
   play(() => {
@@ -76,8 +75,7 @@ test "the day that a quilt was added is the studio's, and doesn't matter if no h
     each(("Pacific/Honolulu", 0s, 0), ("Pacific/Auckland", 5h, 2))
   play(() => {
     quilter = working_quilter()
-    blank = quilter.send(Server.studio.settings())
-    _ = quilter.send(Server.studio.save(calls.Edit.of(blank, Settings { ..blank, time_zone })))
+    set_zone(quilter, time_zone)
     wait(later)
     id = promised(quilter, joined("ann"), "Rings", 8, 12)
     expect log_as(quilter, id, added - 1, 2) fails e and e.message == too_early
