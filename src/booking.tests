@@ -8,9 +8,9 @@ import server/scenarios
 import server/store
 import ../share/hours { DayHours, Hours, JobHours }
 import ./main { play }
+import ./model { Few, calendar_of, crowded, is_set_back_in_tie, played_shortfall }
 import ./plan
 import ./scenes { accepting, estimated, joined, march, shown, working_quilter }
-import ./schedule { calendar_of, crowded, is_set_back_in_tie, played_shortfall, Few }
 import ./weeks
 
 type Weekday = Int where 2 <= it <= 5  // the day of March, from Tuesday to Friday
@@ -195,10 +195,10 @@ fn granted_changes(jobs: Jobs, calendar: Calendar, promises: [Promise]) -> List<
     asks.push(Job { ..held, asked_drop_off: Date.from_day_number(day) })
   }
 
-  for asking in asks {
+  for ask in asks {
     for day in 1..=6 {
       var after = copy jobs
-      after.put("0", asking)
+      after.put("0", ask)
       book(edit after, calendar, "0", Date.from_day_number(day)) catch _ { continue }
       granted.push(after)
     }

@@ -1,5 +1,6 @@
 import time
 import ../share/hours { DayHours }
+import ./model { Few, calendar_of }
 import ./schedule { Calendar, Promise }
 
 test "quilts take the hours in order of due date, and skip days off" {
@@ -35,16 +36,13 @@ test "she works on a later quilt until the top that's due sooner comes" {
   ]
 }
 
-type Few = Int where 0 <= it <= 5
-
 test "a promise is flagged just when the plan has work that's due by its day left undone" (
   left_today: Few,
-  days: [Few; 5],
+  days: [Few; 6],
   drawn: [(Few, Few); 3],
 ) {
-  later_days: List<DayHours> = days.map(hours => Hours.units(hours * 10))
   schedule = Schedule {
-    calendar: Calendar { today: 1, left_today: Hours.units(left_today * 10), later_days },
+    calendar: calendar_of([left_today] + days, today: 1),
     promises: List.filled_by(3, i => {
       Promise { quilt_id: "{i}", due: drawn[i].0, hours_left: Hours.units(drawn[i].1 * 10 + 5) }
     }),
@@ -61,10 +59,10 @@ test "a promise is flagged just when the plan has work that's due by its day lef
   }
 }
 
+// `days` has to reach the last date that can be drawn, which is day 7.
 fn drawn_schedule(days: [Few], drawn: [(Few, Few, Few)]) -> Schedule {
-  hours: List<DayHours> = days.map(it => Hours.units(it * 10))
   Schedule {
-    calendar: Calendar { today: 1, left_today: hours[0], later_days: hours[1..] },
+    calendar: calendar_of(days, today: 1),
     promises: List.filled_by(4, i => {
       (last, size, day) = drawn[i]
       drop_off: time.DayNumber? = if 1 <= day <= last { day } else { none }
@@ -74,7 +72,7 @@ fn drawn_schedule(days: [Few], drawn: [(Few, Few, Few)]) -> Schedule {
 }
 
 test "with drop-off days, the plan is late only for flagged quilts, and by the hours in the flag" (
-  days: [Few; 6],
+  days: [Few; 7],
   drawn: [(Few, Few, Few); 4],
 ) {
   schedule = drawn_schedule(days, drawn)
@@ -101,7 +99,7 @@ test "with drop-off days, the plan is late only for flagged quilts, and by the h
 }
 
 test "a quilt is short in its turn by just what the plan leaves undone of it and those ahead" (
-  days: [Few; 6],
+  days: [Few; 7],
   drawn: [(Few, Few, Few); 4],
 ) {
   schedule = drawn_schedule(days, drawn)
