@@ -1,12 +1,15 @@
+import calls { Seen }
 import tasks
 import test_tabs { css }
 import server/scenarios { TestClient, kill, start, wait }
+import ../share/quilt { Details }
 import ./history
 import ./main { play }
 import ./offers
 import ./quilts
 import ./scenes {
-  accepting, described, estimate_as, joined, march, promised, shown, swapping, working_quilter,
+  accepting, described, estimate_as, every_quilt, joined, log_as, march, promised, shown, swapping,
+  working_quilter,
 }
 import ./workroom
 
@@ -66,5 +69,53 @@ test "a guild can bring a hundred tops at once, and choose a date for each" with
     }
 
     expect quilter.send(Server.workroom.overview()).queue.size == 100
+  })
+}
+
+test "a stranger can't bury the workroom in quilts" with scenarios {
+  play(() => {
+    (quilter, eve) = (working_quilter(), joined("eve"))
+    junk = Details { ..described("Junk"), notes: "x".repeat(2_000) }
+    for _ in 0..300 { _ = eve.post_call(Server.quilts.add(junk, march(20))) }
+    expect quilter.send(Server.workroom.waiting(:to_estimate, 1)).total == 250
+  })
+}
+
+// Each of a customer's calls that adds a row.
+type Addition = quilt | withdrawal | message | request | move
+
+// `id` is a quilt of theirs that has a promise. Each `turn` asks for something new.
+fn try_adding(customer: TestClient, id: Str, addition: Addition, turn: Int) {
+  date = march(10 + turn)
+  _ = match addition {
+    :quilt => customer.post_call(Server.quilts.add(described("Junk"), date))
+    :withdrawal => {
+      junk = customer.send(Server.quilts.add(described("Junk"), date)) catch _ { return }
+      customer.post_call(Server.quilts.withdraw(Seen.of(shown(customer, junk))))
+    }
+    :message => customer.post_call(Server.history.write(id, "Junk"))
+    :request => customer.post_call(Server.offers.ask_for(id, date))
+    :move => customer.post_call(accepting(id, date, replaces: shown(customer, id).due))
+  }
+}
+
+// Every quilt has at least one entry, so this counts those too.
+fn entries_at_studio(quilter: TestClient) -> Int {
+  quilts = every_quilt(quilter)
+  quilts.sum(quilt => quilter.send(Server.history.of(quilt.id)).size)
+}
+
+test "whatever a customer does, they add only so much before the quilter takes a turn"
+    with scenarios {
+  set_time_limit(3m)
+  pattern: List<Addition> =
+    each([:quilt], [:withdrawal], [:message], [:request], [:move], copy Addition.all)
+  play(() => {
+    (quilter, eve) = (working_quilter(), joined("eve"))
+    id = promised(quilter, eve, "Rings", 6, 5)
+    log_as(quilter, id, 1, 1)
+    before = entries_at_studio(quilter)
+    for turn in 0..260 { try_adding(eve, id, pattern[turn % pattern.size], turn) }
+    expect entries_at_studio(quilter) - before == 250
   })
 }

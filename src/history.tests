@@ -2,11 +2,7 @@ import test_tabs { css }
 import server/scenarios { TestClient, becomes_true, wait }
 import ./main { play }
 import ./offers
-import ./quilts
-import ./scenes {
-  accepting, described, every_quilt, finish_as, joined, log_as, march, promised, shown,
-  working_quilter,
-}
+import ./scenes { accepting, finish_as, joined, log_as, march, promised, shown, working_quilter }
 import ./work
 import ./workroom
 
@@ -139,44 +135,5 @@ test "the quilter can only drop a promised quilt by telling its customer why"
     expect customer.is_visible("Withdrawn") and customer.is_visible("The backing is too small.")
     expect quilter.send(Server.work.send_back(Seen.of(shown(quilter, id)), "Again")) fails e
       and e.kind is :invalid
-  })
-}
-
-// Each of a customer's calls that adds a row.
-type Addition = quilt | withdrawal | message | request | move
-
-// `id` is a quilt of theirs that has a promise. Each `turn` asks for something new.
-fn try_adding(customer: TestClient, id: Str, addition: Addition, turn: Int) {
-  date = march(10 + turn)
-  _ = match addition {
-    :quilt => customer.post_call(Server.quilts.add(described("Junk"), date))
-    :withdrawal => {
-      junk = customer.send(Server.quilts.add(described("Junk"), date)) catch _ { return }
-      customer.post_call(Server.quilts.withdraw(Seen.of(shown(customer, junk))))
-    }
-    :message => customer.post_call(Server.history.write(id, "Junk"))
-    :request => customer.post_call(Server.offers.ask_for(id, date))
-    :move => customer.post_call(accepting(id, date, replaces: shown(customer, id).due))
-  }
-}
-
-// Every quilt has at least one entry, so this counts those too.
-fn entries_at_studio(quilter: TestClient) -> Int {
-  quilts = every_quilt(quilter)
-  quilts.sum(quilt => quilter.send(Server.history.of(quilt.id)).size)
-}
-
-test "whatever a customer does, they add only so much before the quilter takes a turn"
-    with scenarios {
-  set_time_limit(3m)
-  pattern: List<Addition> =
-    each([:quilt], [:withdrawal], [:message], [:request], [:move], copy Addition.all)
-  play(() => {
-    (quilter, eve) = (working_quilter(), joined("eve"))
-    id = promised(quilter, eve, "Rings", 6, 5)
-    log_as(quilter, id, 1, 1)
-    before = entries_at_studio(quilter)
-    for turn in 0..260 { try_adding(eve, id, pattern[turn % pattern.size], turn) }
-    expect entries_at_studio(quilter) - before == 250
   })
 }

@@ -1,7 +1,6 @@
 import test_tabs { css }
 import server/scenarios { TestClient, anonymous, becomes_true, checkpoint, wait }
 import ./main { play }
-import ./people
 import ./reset
 import ./roles { Role }
 import ./scenes { disable, id_of, invite_as, invited, joined, mailed_code, race, signed_in }

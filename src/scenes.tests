@@ -211,17 +211,6 @@ pub fn rings_for_friday(quilter: TestClient, ann: TestClient) -> Text {
   booked_ahead(quilter, ann, "Rings", 8, drop_off: 2, due: 5)
 }
 
-// Bo's Geese is for Friday the 12th, and so are Cy's quilts, whose tops come on the 9th. Geese then
-// turns out to need 8 hours more.
-pub fn crowd_friday(quilter: TestClient, cys_quilts: [(Str, JobHours)]) {
-  (geese, cy) = (promised(quilter, joined("bo"), "Geese", 20, 12), joined("cy"))
-  for (title, hours) in cys_quilts {
-    _ = booked_ahead(quilter, cy, title, hours, drop_off: 9, due: 12)
-  }
-
-  estimate_as(quilter, geese, 28)
-}
-
 // ## What a customer does
 
 pub fn accepting(id: Str, date: Date, replaces: Date? = none) -> ExportCall<()> {
@@ -243,6 +232,19 @@ pub fn asking_to_bring(id: Str, drop_off: Int, wanted: Int) -> ExportCall<()> {
 pub fn swapping(id: Str, due: Int, other_id: Str, other_due: Int) -> ExportCall<()> {
   swap = Swap { quilt_id: id, due: march(due), other_id, other_due: march(other_due) }
   Server.swaps.confirm(Seen.of(swap))
+}
+
+pub const no_hours: Text = "there aren't enough free hours for that swap"
+
+// Tries the swap from each quilt's side, and sees that nothing changes.
+pub fn expect_no_swap(customer: TestClient, id: Text, other_id: Text, why: Str) {
+  before = [id, other_id].map(it => (shown(customer, it), events(customer, it)))
+  days = due_days(customer, [id, other_id])
+  for call in [swapping(id, days[0], other_id, days[1]), swapping(other_id, days[1], id, days[0])] {
+    expect customer.send(call) fails e and e.kind is :invalid and e.message.contains(why)
+  }
+
+  expect [id, other_id].map(it => (shown(customer, it), events(customer, it))) == before
 }
 
 // ## What the quilter does
@@ -279,6 +281,11 @@ pub fn race(racers: [Call], during_mail: Bool = false) -> List<Int> {
 
 pub fn shown(client: TestClient, id: Str) -> Summary { client.send(Server.quilts.one(id)).quilt }
 
+// The days of March that they're promised for.
+pub fn due_days(client: TestClient, ids: [Text]) -> List<Int> {
+  ids.map(id => shown(client, id).due?.day else 0)
+}
+
 pub fn offer_to(customer: TestClient, id: Str) -> Offer {
   customer.send(Server.quilts.one(id)).offers.asked else panic("there's an offer")
 }
@@ -303,12 +310,6 @@ pub fn planned(quilter: TestClient, id: Str) -> List<Text> {
   quilter.send(Server.workroom.overview()).coming_days.flat_map(day => {
     day.tasks.filter(it => it.quilt_id == id).map(it => "{day.date.day}: {it.hours}")
   })
-}
-
-// Each as in "Stars 11", with the day of March that the workroom has it done by.
-pub fn done_by(quilter: TestClient) -> List<Text> {
-  quilter.send(Server.workroom.overview()).queue
-    .map(it => { "{it.quilt.details.title} {it.ends?.day else 0}" })
 }
 
 pub fn every_quilt(quilter: TestClient) -> List<Summary> {

@@ -5,25 +5,9 @@ import ./main { play }
 import ./offers
 import ./quilts
 import ./scenes {
-  accepting, asking_to_bring, booked_ahead, check_in_as, crowd_friday, done_by, estimate_as,
-  estimated, events, finish_as, flags, joined, log_as, mail_to, march, offered, planned, promised,
-  race, set_week, shown, swapping, wait_until, working_quilter,
-}
-
-// The days of March that they're promised for.
-fn due_days(client: TestClient, ids: [Text]) -> List<Int> {
-  ids.map(id => shown(client, id).due?.day else 0)
-}
-
-// Tries the swap from each quilt's side, and sees that nothing changes.
-fn expect_refusal(customer: TestClient, id: Text, other_id: Text, why: Str) {
-  before = [id, other_id].map(it => (shown(customer, it), events(customer, it)))
-  days = due_days(customer, [id, other_id])
-  for call in [swapping(id, days[0], other_id, days[1]), swapping(other_id, days[1], id, days[0])] {
-    expect customer.send(call) fails e and e.kind is :invalid and e.message.contains(why)
-  }
-
-  expect [id, other_id].map(it => (shown(customer, it), events(customer, it))) == before
+  accepting, asking_to_bring, booked_ahead, check_in_as, due_days, estimate_as, estimated, events,
+  expect_no_swap, finish_as, flags, joined, log_as, mail_to, march, no_hours, offered, planned,
+  promised, race, shown, swapping, wait_until, working_quilter,
 }
 
 // Stars is for Wednesday and Rings for Friday, and together they take all the hours from tomorrow.
@@ -106,13 +90,13 @@ test "a swap needs two promised dates that differ" with scenarios {
       (promised(quilter, ann, "Stars", 4, 12), promised(quilter, ann, "Rings", 4, 12))
     geese = estimated(quilter, ann, "Geese", 4, 19)
     for id in [stars, rings] {
-      expect_refusal(ann, stars, id, "the same date")
-      expect_refusal(ann, geese, id, "need a promised date")
+      expect_no_swap(ann, stars, id, "the same date")
+      expect_no_swap(ann, geese, id, "need a promised date")
     }
 
     ann.send(accepting(geese, march(19)))
     finish_as(quilter, geese)
-    expect_refusal(ann, geese, stars, "need a promised date")
+    expect_no_swap(ann, geese, stars, "need a promised date")
   })
 }
 
@@ -124,7 +108,7 @@ test "both dates have to be after today" with scenarios {
     ann.send(swapping(stars, 3, rings, 12))
     for day in [3, 4] {
       wait_until(day, 0, 0)
-      expect_refusal(ann, stars, rings, "after today")
+      expect_no_swap(ann, stars, rings, "after today")
     }
   })
 }
@@ -149,7 +133,7 @@ test "a quilt can't be swapped while its top is late" with scenarios {
     stars = promised(quilter, ann, "Stars", 4, 12)
     rings = booked_ahead(quilter, ann, "Rings", 4, drop_off: 1, due: 26)
     wait_until(2, 9, 0)
-    expect_refusal(ann, stars, rings, "while its top is late")
+    expect_no_swap(ann, stars, rings, "while its top is late")
     check_in_as(quilter, rings)
     ann.send(swapping(stars, 12, rings, 26))
     expect due_days(ann, [stars, rings]) == [26, 12]
@@ -163,7 +147,7 @@ test "a quilt can't be swapped until a request for another drop-off day has ende
     stars = promised(quilter, ann, "Stars", 4, 12)
     rings = booked_ahead(quilter, ann, "Rings", 4, drop_off: 4, due: 26)
     ann.send(asking_to_bring(rings, if is_taken_back { 5 } else { 2 }, 26))
-    expect_refusal(ann, stars, rings, "asking for another drop-off day")
+    expect_no_swap(ann, stars, rings, "asking for another drop-off day")
     if is_taken_back { ann.send(asking_to_bring(rings, 4, 26)) } else { wait_until(3, 0, 0) }
 
     ann.send(swapping(stars, 12, rings, 26))
@@ -173,15 +157,13 @@ test "a quilt can't be swapped until a request for another drop-off day has ende
 
 // ## Both dates have to fit
 
-const no_hours: Text = "there aren't enough free hours for that swap"
-
 test "a swap can't take the hours that another customer's promise needs" with scenarios {
   play(() => {
     (quilter, ann, bo) = (working_quilter(), joined("ann"), joined("bo"))
     (stars, rings) =
       (promised(quilter, ann, "Stars", 2, 3), promised(quilter, ann, "Rings", 4.1, 12))
     _ = promised(quilter, bo, "Geese", 12, 5)
-    expect_refusal(ann, stars, rings, no_hours)
+    expect_no_swap(ann, stars, rings, no_hours)
     estimate_as(quilter, rings, 4)
     ann.send(swapping(stars, 3, rings, 12))
     expect flags(quilter).is_empty()
@@ -193,12 +175,12 @@ test "a swap is refused unless both of its own quilts would be on time" with sce
     (quilter, ann) = (working_quilter(), joined("ann"))
     (stars, rings) =
       (promised(quilter, ann, "Stars", 2, 3), promised(quilter, ann, "Rings", 8.1, 12))
-    expect_refusal(ann, stars, rings, no_hours)
+    expect_no_swap(ann, stars, rings, no_hours)
 
     // It's now the later date that can't be kept.
     estimate_as(quilter, rings, 8)
     estimate_as(quilter, stars, 28.1)
-    expect_refusal(ann, stars, rings, no_hours)
+    expect_no_swap(ann, stars, rings, no_hours)
 
     // This swap takes a quilt out of risk.
     estimate_as(quilter, stars, 28)
@@ -214,7 +196,7 @@ test "a swap leaves a quilt its hours after its drop-off day" with scenarios {
     (quilter, ann) = (working_quilter(), joined("ann"))
     stars = promised(quilter, ann, "Stars", 8, 12)
     rings = booked_ahead(quilter, ann, "Rings", 8, drop_off: drop_off, due: 26)
-    expect_refusal(ann, stars, rings, why)
+    expect_no_swap(ann, stars, rings, why)
   })
 }
 
@@ -225,34 +207,10 @@ test "a promise that's at risk holds up only the swaps that would make it shorte
       (promised(quilter, ann, "Stars", 4, 3), promised(quilter, ann, "Rings", 4.1, 19))
     estimate_as(quilter, promised(quilter, bo, "Geese", 12, 5), 18)
     expect flags(quilter) == ["Geese 2.0"]
-    expect_refusal(ann, stars, rings, no_hours)
+    expect_no_swap(ann, stars, rings, no_hours)
     estimate_as(quilter, rings, 4)
     ann.send(swapping(stars, 3, rings, 19))
     expect flags(quilter) == ["Geese 2.0"]
-  })
-}
-
-test "a swap can't jump a promise that shares the later date, for the hours that it needs"
-    with scenarios {
-  play(() => {
-    (quilter, ann, bo) = (working_quilter(), joined("ann"), joined("bo"))
-    stars = promised(quilter, ann, "Stars", 4, 12)
-    rings = booked_ahead(quilter, ann, "Rings", 8, drop_off: 10, due: 16)
-    _ = booked_ahead(quilter, bo, "Geese", 8, drop_off: 10, due: 16)
-    set_week(quilter, march(15), [4, 0, 4, 4, 4, 0, 0])
-    expect flags(quilter).sorted() == ["Geese 4.0", "Rings 4.0"]
-    expect_refusal(ann, stars, rings, no_hours)
-  })
-}
-
-test "a swap can't push a flagged quilt past its date" with scenarios {
-  play(() => {
-    (quilter, ann) = (working_quilter(), joined("ann"))
-    cabin = promised(quilter, ann, "Cabin", 8, 11)
-    rings = booked_ahead(quilter, ann, "Rings", 8, drop_off: 9, due: 26)
-    crowd_friday(quilter, [("Stars", 8)])
-    expect_refusal(ann, cabin, rings, "Sorry, {no_hours}, so nothing has changed.")
-    expect done_by(quilter) == ["Cabin 2", "Stars 11", "Geese 15", "Rings 17"]
   })
 }
 

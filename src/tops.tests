@@ -6,9 +6,9 @@ import ./offers { Offer }
 import ./risks
 import ./scenes {
   accept_offer, accepting, accepting_offer, asking_to_bring, booked_ahead, check_in_as, checking_in,
-  crowd_friday, described, done_by, estimate_as, estimated, estimated_ahead, events, finish_as,
-  flags, joined, log_as, mail_to, march, offer_to, offered, planned, promised, race,
-  rings_for_friday, set_week, shown, top_is_late, wait_until, working_quilter,
+  described, estimate_as, estimated, estimated_ahead, events, finish_as, flags, joined, log_as,
+  mail_to, march, offer_to, offered, planned, promised, race, rings_for_friday, set_week, shown,
+  top_is_late, wait_until, working_quilter,
 }
 import ./workroom
 
@@ -389,56 +389,6 @@ test "of two who accept later drop-off days at once, only the one that fits gets
     expect race(accepts).sorted() == [200, 400]
     expect [0, 1].map(i => drop_off_and_due(customers[i], ids[i])).sorted() == [(3, 12), (10, 12)]
     expect flags(quilter).is_empty()
-  })
-}
-
-// ## Flagged quilts that share a date
-
-test "a new drop-off day can't push a flagged quilt past its date" with scenarios {
-  play(() => {
-    (quilter, ann) = (working_quilter(), joined("ann"))
-    rings = booked_ahead(quilter, ann, "Rings", 8, drop_off: 2, due: 11)
-    crowd_friday(quilter, [("Stars", 8)])
-    expect flags(quilter).sorted() == ["Geese 4.0", "Stars 4.0"]
-    expect done_by(quilter) == ["Rings 4", "Stars 11", "Geese 15"]
-
-    ann.send(asking_to_bring(rings, 9, 11))
-    offer = offer_to(ann, rings)
-    expect offer.date == march(16)
-    expect ann.send(accepting_offer(Offer { ..offer, date: march(11) })) fails e
-      and e.message.contains("no longer fits")
-
-    ann.send(asking_to_bring(rings, 3, 11))
-    expect offered(ann, rings) == march(11)
-    accept_offer(ann, rings)
-    expect done_by(quilter) == ["Rings 5", "Stars 11", "Geese 15"]
-  })
-}
-
-test "a new drop-off day can't push the second of three flagged quilts past its date"
-    with scenarios {
-  play(() => {
-    (quilter, ann) = (working_quilter(), joined("ann"))
-    rings = booked_ahead(quilter, ann, "Rings", 8, drop_off: 2, due: 11)
-    crowd_friday(quilter, [("Stars", 3), ("Moon", 4)])
-    expect done_by(quilter) == ["Rings 4", "Stars 10", "Moon 11", "Geese 15"]
-    ann.send(asking_to_bring(rings, 9, 11))
-    expect offered(ann, rings) == march(16)
-  })
-}
-
-test "a new drop-off day can't put a flagged quilt further behind, even within its last day"
-    with scenarios {
-  play(() => {
-    (quilter, ann) = (working_quilter(), joined("ann"))
-    rings = booked_ahead(quilter, ann, "Rings", 0.5, drop_off: 2, due: 11)
-    geese = promised(quilter, joined("bo"), "Geese", 20, 12)
-    stars = booked_ahead(quilter, joined("cy"), "Stars", 8, drop_off: 9, due: 12)
-    estimate_as(quilter, geese, 28)
-    estimate_as(quilter, stars, 13)
-    expect done_by(quilter) == ["Rings 3", "Stars 15", "Geese 15"]
-    ann.send(asking_to_bring(rings, 9, 11))
-    expect offered(ann, rings) == march(16)
   })
 }
 

@@ -3,7 +3,6 @@ import calls
 import test_tabs { BrowserTab, css, role }
 import server/scenarios { TestClient, becomes_true, wait }
 import ../share/hours
-import ../share/quilt { Details }
 import ./history
 import ./main { play }
 import ./quilts
@@ -272,15 +271,6 @@ test "the table of all quilts sorts every quilt, by any of its columns" with sce
       tab.visit("/quilts?sort={sort}")
       expect titles(tab)[..first.size] == first
     }
-  })
-}
-
-test "a stranger can't bury the workroom in quilts" with scenarios {
-  play(() => {
-    (quilter, eve) = (working_quilter(), joined("eve"))
-    junk = Details { ..described("Junk"), notes: "x".repeat(2_000) }
-    for _ in 0..300 { _ = eve.post_call(Server.quilts.add(junk, march(20))) }
-    expect quilter.send(Server.workroom.waiting(:to_estimate, 1)).total == 250
   })
 }
 
