@@ -79,7 +79,7 @@ pub fn shortfall(
 
     prove arrivals[..days_on + 1].sum(it => it.units) <= arrivals.sum(it => it.units)
     day = today + days_on
-    hours = if day <= due { calendar.hours_on(day, basis is not :from_tomorrow) } else { 0 }
+    hours = if day <= due { calendar.hours_on(day, basis) } else { 0 }
     undone = max(0, undone + arrived - hours)
     if undone == 0 and day >= first { return 0 }
   }

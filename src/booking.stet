@@ -24,9 +24,9 @@ pub spec fn is_harmless(
 }
 
 // From tomorrow on, the quilt takes no hour that's needed by a promise that shared the date it
-// `held`, unless it's now behind that. `is_harmless` covers every other promise that it passes, but
-// would let it go ahead of one that shared its day and its risk.
-pub spec fn passes_only_with_room(
+// `held`, unless it's now due after that. `is_harmless` covers every other promise that it passes,
+// but would let it go ahead of one that shared its day and its risk.
+pub spec fn jumps_no_tie(
   after: Jobs,
   calendar: Calendar,
   dated_id: Str,
@@ -35,14 +35,15 @@ pub spec fn passes_only_with_room(
 ) -> Bool {
   others = standing(after, calendar.today, dated_id)
   every promise in others {
-    if is_passed(promise, held, due) {
+    if may_be_jumped(promise, held, due) {
       lacking(standing(after, calendar.today, none), calendar, :from_tomorrow, promise)
         <= lacking(others, calendar, :from_tomorrow, promise)
     }
   }
 }
 
-pub fn is_passed(promise: Promise, held: Day?, due: Day) -> Bool {
+// It shared the date that the quilt `held`, and the quilt isn't now due after it.
+pub fn may_be_jumped(promise: Promise, held: Day?, due: Day) -> Bool {
   held == promise.due and due <= promise.due
 }
 
@@ -55,7 +56,7 @@ pub spec fn date_fits(jobs: Jobs, calendar: Calendar, id: Str, day: Day) -> Bool
 pub spec fn request_fits(jobs: Jobs, calendar: Calendar, request: Request, day: Day) -> Bool {
   opaque
 
-  schedule.is_harmless(standing(jobs, calendar.today, request.quilt_id), calendar, request, day)
+  schedule.fits_among(standing(jobs, calendar.today, request.quilt_id), calendar, request, day)
 }
 
 // The schedule of the other quilts answers just that question.
@@ -65,7 +66,7 @@ pub proof fn schedule_knows_what_fits(jobs: Jobs, others: Schedule, request: Req
 
   require backlog.are_alike(found, saved, calendar.today)
 
-  claim schedule.is_harmless(found, calendar, request, day)
+  claim schedule.fits_among(found, calendar, request, day)
     == request_fits(jobs, calendar, request, day)
 
   own = request.promised_for(day)
@@ -122,9 +123,7 @@ pub fn book(edit jobs: Jobs, calendar: Calendar, id: Text, date: Date) {
   }
 
   spec held = (old jobs).row(id)?.promise(id, calendar.today)?.due
-  claim if succeeds {
-    passes_only_with_room(jobs, calendar, id, held, date.day_number())
-  }
+  claim if succeeds { jumps_no_tie(jobs, calendar, id, held, date.day_number()) }
 
   job = jobs.get(id) else fail calls.not_found()
   request =
@@ -165,17 +164,17 @@ pub proof fn a_promise_that_fits_is_harmless(
     harms_no_saved_promise(before, after, calendar, basis, request, day)
   }
 
-  claim passes_only_with_room(after, calendar, id, request.held?.due, day)
+  claim jumps_no_tie(after, calendar, id, request.held?.due, day)
 
   others = standing(before, today, id)
   prove every promise in standing(after, today, id) {
-    if is_passed(promise, request.held?.due, day) {
+    if may_be_jumped(promise, request.held?.due, day) {
       lacking(standing(after, today, none), calendar, :from_tomorrow, promise)
         <= lacking(standing(after, today, id), calendar, :from_tomorrow, promise)
     }
   } by {
     prove others.has(promise)
-    prove schedule.has_hours(others, calendar, :from_tomorrow, request, day)
+    prove schedule.fits_on_basis(others, calendar, :from_tomorrow, request, day)
     is_one_among_others(before, after, calendar, :from_tomorrow, id, promise)
     if request.held is some(held) {
       schedule.only_order_matters(others, calendar, held, :from_tomorrow, promise)
@@ -197,7 +196,7 @@ proof fn harms_no_saved_promise(
   require after.differs_only_at(before, id)
   require before.row(id) is some(was) and was.promise(id, today) == request.held
   require after.row(id)?.promise(id, today) == own
-  require schedule.has_hours(others, calendar, basis, request, day)
+  require schedule.fits_on_basis(others, calendar, basis, request, day)
 
   claim is_harmless(before, after, calendar, basis, id)
 
@@ -278,7 +277,7 @@ proof fn one_job_changes(before: Jobs, after: Jobs, id: Text, today: Day, place:
 // ## Swapping two dates
 
 // Both quilts have all their hours and no other promise has fewer than it had, however they're
-// counted. The one that has gone ahead passes only with room.
+// counted. The one that has gone ahead jumps no tie.
 pub spec fn is_harmless_swap(
   before: Jobs,
   after: Jobs,
@@ -288,7 +287,7 @@ pub spec fn is_harmless_swap(
 ) -> Bool {
   held = before.row(later_id)?.due()?.day_number()
   due = after.row(later_id)?.due()?.day_number() else return false
-  passes_only_with_room(after, calendar, later_id, held, due) and every basis: Basis {
+  jumps_no_tie(after, calendar, later_id, held, due) and every basis: Basis {
     is_harmless(before, after, calendar, basis, sooner_id)
       and is_harmless(before, after, calendar, basis, later_id)
   }
@@ -415,12 +414,12 @@ fn leaves_enough_hours(
   is_enough = all.promises.all(promise => {
     short = all.shortfall(promise, basis: :from_tomorrow)
     if short == 0 { return true }
-    promise.quilt_id != sooner_id
-      and promise.quilt_id != later_id
-      and short <= was.shortfall(promise, basis: :from_tomorrow)
-      and all.shortfall(promise) <= was.shortfall(promise)
-      and all.shortfall(promise, basis: :plan) <= was.shortfall(promise, basis: :plan)
-      and (promise.due != held or short <= others.shortfall(promise, basis: :from_tomorrow))
+    if promise.quilt_id == sooner_id or promise.quilt_id == later_id { return false }
+    is_harmed = short > was.shortfall(promise, basis: :from_tomorrow)
+      or all.shortfall(promise) > was.shortfall(promise)
+      or all.shortfall(promise, basis: :plan) > was.shortfall(promise, basis: :plan)
+    is_jumped_tie = promise.due == held and short > others.shortfall(promise, basis: :from_tomorrow)
+    not is_harmed and not is_jumped_tie
   })
 
   // The schedule has just the saved promises, so what's found of those holds of the table.
@@ -442,13 +441,7 @@ fn leaves_enough_hours(
 
   prove every promise in standing(after, calendar.today, later_id) { all.promises.has(promise) }
   prove if is_enough {
-    passes_only_with_room(
-      after,
-      calendar,
-      later_id,
-      held,
-      after.row(later_id)?.due()?.day_number() else 0,
-    )
+    jumps_no_tie(after, calendar, later_id, held, after.row(later_id)?.due()?.day_number() else 0)
   }
 
   prove every basis: Basis {

@@ -79,7 +79,7 @@ pub fn for_job(db: State, now: Moment, id: Str, job: Job) -> Offers {
   request = job.request(id, today) else return Offers {}
   asked = earliest(others, job, request, job.wanted)
   prove every day: Day {
-    schedule.is_harmless(others.promises, others.calendar, request, day) == fits(db, now, id, day)
+    schedule.fits_among(others.promises, others.calendar, request, day) == fits(db, now, id, day)
   } by {
     booking.schedule_knows_what_fits(db.jobs, others, request, day)
   }

@@ -173,19 +173,10 @@ pub fn holds_outlast_the_zone(before: State, after: State, now: Moment) -> Bool 
   })
 }
 
-pub fn new_dates_harm_nobody(before: State, after: State, now: Moment) -> Bool {
+pub fn new_dates_harm_nobody(before: State, after: State, now: Moment, basis: Basis) -> Bool {
   after.jobs.all_changes(before.jobs, (id, old_job, new_job) => {
     not is_new_promise(old_job, new_job, before.today(now).day_number())
-      or harms_nobody(before.jobs, after.jobs, planning.calendar(before, now), :flags, id)
-  })
-}
-
-// Of two flagged quilts that share a date, the plan may still get the first done in time. A change
-// can take that away and leave both flags as they were.
-pub fn new_dates_delay_nobody(before: State, after: State, now: Moment) -> Bool {
-  after.jobs.all_changes(before.jobs, (id, old_job, new_job) => {
-    not is_new_promise(old_job, new_job, before.today(now).day_number())
-      or harms_nobody(before.jobs, after.jobs, planning.calendar(before, now), :plan, id)
+      or harms_nobody(before.jobs, after.jobs, planning.calendar(before, now), basis, id)
   })
 }
 
@@ -210,30 +201,24 @@ fn harms_nobody(
     })
 }
 
-pub fn new_dates_have_room(before: State, after: State, now: Moment) -> Bool {
+pub fn new_dates_jump_no_tie(before: State, after: State, now: Moment) -> Bool {
   after.jobs.all_changes(before.jobs, (id, old_job, new_job) => {
-    due = new_job?.due() else return true
-    if not is_new_promise(old_job, new_job, before.today(now).day_number()) { return true }
-    calendar = planning.calendar(before, now)
-    harms_nobody(before.jobs, after.jobs, calendar, :from_tomorrow, id)
-      and has_room(
-        after.jobs,
-        calendar,
-        id,
-        old_job?.promise(id, calendar.today)?.due,
-        due.day_number(),
-      )
+    due = new_job?.due()?.day_number() else return true
+    today = before.today(now).day_number()
+    held = old_job?.promise(id, today)?.due else return true
+    not is_new_promise(old_job, new_job, today)
+      or jumps_no_tie(after.jobs, planning.calendar(before, now), id, held, due)
   })
 }
 
-fn has_room(after: Jobs, calendar: Calendar, dated_id: Str, held: Day?, due: Day) -> Bool {
-  claim result == booking.passes_only_with_room(after, calendar, dated_id, held, due)
+fn jumps_no_tie(after: Jobs, calendar: Calendar, dated_id: Str, held: Day?, due: Day) -> Bool {
+  claim result == booking.jumps_no_tie(after, calendar, dated_id, held, due)
 
   all = planning.schedule_of(after, calendar)
   others = planning.schedule_of(after, calendar, without: dated_id)
 
   others.promises.all(promise => {
-    if not booking.is_passed(promise, held, due) { return true }
+    if not booking.may_be_jumped(promise, held, due) { return true }
     short = all.shortfall(promise, basis: :from_tomorrow)
     short == 0 or short <= others.shortfall(promise, basis: :from_tomorrow)
   })

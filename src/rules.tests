@@ -178,21 +178,20 @@ test "a new date can be kept, and makes no other quilt late" {
   expect objection("ann", db => set_stage(edit db, "rings", :promised(march(2), 12))) == rule
 }
 
-const room_rule: Text =
-  "a new date needs none of today's hours, nor any that a promise behind it needs"
+const today_rule: Text = "a new date counts on none of today's hours"
 
 test "a new date needs none of today's hours" {
   expect objection("ann", db => set_stage(edit db, "rings", :promised(march(4), 12))) is none
-  expect objection("ann", db => set_stage(edit db, "rings", :promised(march(3), 12))) == room_rule
-  expect objection("bo", db => set_stage(edit db, "stars", :promised(march(8), 9))) == room_rule
-  expect objection("ann", db => set_stage(edit db, "cabin", :promised(march(1), 2))) == room_rule
+  expect objection("ann", db => set_stage(edit db, "rings", :promised(march(3), 12))) == today_rule
+  expect objection("bo", db => set_stage(edit db, "stars", :promised(march(8), 9))) == today_rule
+  expect objection("ann", db => set_stage(edit db, "cabin", :promised(march(1), 2))) == today_rule
 }
 
 test "a quilt can't go ahead of one that shares its day and its risk, but can fall behind it" {
   var tied = sample_state()
   set_stage(edit tied, "stars", :promised(march(5), 9))
   expect objection_from(tied, "bo", db => set_stage(edit db, "stars", :promised(march(4), 9)))
-    == room_rule
+    == "a new date jumps no tie"
   expect objection_from(tied, "bo", db => set_stage(edit db, "stars", :promised(march(9), 9)))
     is none
 }
@@ -341,7 +340,7 @@ test "a new drop-off day takes no hours that the first of two flagged quilts nee
 test "a late top's check-in takes no hours that another promise needs" {
   var before = awaiting_rings(0)
   (hours, rule): (JobHours, Text?) =
-    each((4, none), (8, room_rule), (9, "a new date can be kept, and makes no other quilt late"))
+    each((4, none), (8, today_rule), (9, "a new date can be kept, and makes no other quilt late"))
 
   set_stage(edit before, "stars", :promised(march(5), hours))
   expect objection_from(before, "quilter", db => set_drop_off(edit db, "rings", none)) == rule

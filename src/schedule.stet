@@ -44,8 +44,8 @@ pub fn Request.promised_for(self, due: Day) -> Promise {
 
 pub fn Calendar.last_day(self) -> Day { @today + @later_days.size }
 
-pub fn Calendar.hours_on(self, day: Day, with_today: Bool = true) -> DayHours {
-  if day == @today and with_today { return @left_today }
+pub fn Calendar.hours_on(self, day: Day, basis: Basis = :flags) -> DayHours {
+  if day == @today and basis is not :from_tomorrow { return @left_today }
   if @today < day <= @last_day() { @later_days[day - @today - 1] } else { 0 }
 }
 
@@ -100,18 +100,19 @@ pub fn Schedule.at_risk(self) -> List<Promise> {
 // These are asked of a schedule that has only the other quilts' promises.
 
 // Today's hours are left out, since there's no telling how much of today is left.
-fn Schedule.has_room(self, request: Request, by: Day) -> Bool {
+fn Schedule.would_be_on_time(self, request: Request, by: Day) -> Bool {
   claim result == @is_on_time(request, by)
 
   own = request.promised_for(by)
   backlog.shortfall(@promises, own, @calendar, :from_tomorrow, own) == 0
 }
 
-// Whether `promise` would become short, or shorter, if the quilt were promised for `day`.
+// Whether `promise` would become short or shorter, or fall behind or further behind in the plan, if
+// the quilt were promised for `day`.
 fn Schedule.would_harm(self, promise: Promise, request: Request, day: Day) -> Bool {
-  claim result == @is_made_shorter(promise, request, day)
+  claim result == @is_harmed(promise, request, day)
 
-  proof falling_behind_is_harmless(self, promise, request, day)
+  proof going_after_is_harmless(self, promise, request, day)
   if day > promise.due { return false }
   (own, already) = (request.promised_for(day), request.ahead_of(promise))
   if already is some(held) and held.drop_off == own.drop_off and held.hours_left == own.hours_left {
@@ -129,47 +130,48 @@ fn Schedule.would_harm(self, promise: Promise, request: Request, day: Day) -> Bo
       > backlog.shortfall(@promises, already, @calendar, :plan, promise)
 }
 
-// What the quilt holds, if `promise` is waiting for it already. One that shares its date isn't.
+// What the quilt holds, if `promise` is waiting for it already. One that shares its date isn't, so
+// jumping a tie counts as harm.
 fn Request.ahead_of(self, promise: Promise) -> Promise? {
   if @held is some(held) and held.due < promise.due { held } else { none }
 }
 
 pub fn Schedule.fits(self, request: Request, day: Day) -> Bool {
-  claim result == is_harmless(@promises, @calendar, request, day)
+  claim result == fits_among(@promises, @calendar, request, day)
   claim never panics
 
-  proof two_tests_are_enough(self, request, day)
+  proof time_and_harm_decide(self, request, day)
   @calendar.today < day <= @calendar.last_day()
-    and @has_room(request, day)
+    and @would_be_on_time(request, day)
     and @promises.all(promise => not @would_harm(promise, request, day))
 }
 
 // Returns the first day that fits, from `wanted` on, or none if the calendar has none.
 pub fn Schedule.earliest_fit(self, request: Request, wanted: Day) -> Day? {
   claim if result is some(found) {
-    wanted <= found and is_harmless(@promises, @calendar, request, found)
+    wanted <= found and fits_among(@promises, @calendar, request, found)
   }
 
   claim every day: Day {
-    if wanted <= day and is_harmless(@promises, @calendar, request, day) {
+    if wanted <= day and fits_among(@promises, @calendar, request, day) {
       result is some(found) and found <= day
     }
   }
 
   prove every day: Day {
-    is_harmless(@promises, @calendar, request, day) == @passes_both_tests(request, day)
+    fits_among(@promises, @calendar, request, day) == @is_on_time_and_harms_none(request, day)
   } by {
-    two_tests_are_enough(self, request, day)
+    time_and_harm_decide(self, request, day)
   }
 
   // Trying `fits` on each day would ask about every promise hundreds of times.
   var first = max(wanted, @calendar.today + 1)
   for done, promise in @promises {
     invariant every earlier in @promises[..done] {
-      every day: Day { day < first or not @is_made_shorter(earlier, request, day) }
+      every day: Day { day < first or not @is_harmed(earlier, request, day) }
     }
 
-    invariant every day in wanted..first { not @passes_both_tests(request, day) }
+    invariant every day in wanted..first { not @is_on_time_and_harms_none(request, day) }
 
     // Every date before the promise's own comes to the same.
     proof a_later_date_is_no_worse(self, promise, request)
@@ -181,7 +183,7 @@ pub fn Schedule.earliest_fit(self, request: Request, wanted: Day) -> Day? {
   for day in first..=@calendar.last_day() {
     invariant every earlier in first..day { not @is_on_time(request, earlier) }
 
-    if @has_room(request, day) { return day }
+    if @would_be_on_time(request, day) { return day }
   }
 
   none
@@ -190,12 +192,12 @@ pub fn Schedule.earliest_fit(self, request: Request, wanted: Day) -> Day? {
 // ## What's proved about a date that fits
 
 // What it means for a date to fit, however the hours are counted.
-pub spec fn is_harmless(others: [Promise], calendar: Calendar, request: Request, day: Day) -> Bool {
+pub spec fn fits_among(others: [Promise], calendar: Calendar, request: Request, day: Day) -> Bool {
   calendar.today < day <= calendar.today + calendar.later_days.size
-    and every basis: Basis { has_hours(others, calendar, basis, request, day) }
+    and every basis: Basis { fits_on_basis(others, calendar, basis, request, day) }
 }
 
-pub spec fn has_hours(
+pub spec fn fits_on_basis(
   others: [Promise],
   calendar: Calendar,
   basis: Basis,
@@ -205,7 +207,7 @@ pub spec fn has_hours(
   own = request.promised_for(day)
   (before, after) = (plus(others, request.held), plus(others, own))
   is_on_time = lacking(after, calendar, basis, own) == 0
-  makes_none_shorter = every other in others {
+  harms_none = every other in others {
     lacking(after, calendar, basis, other) <= lacking(before, calendar, basis, other)
   }
 
@@ -217,7 +219,7 @@ pub spec fn has_hours(
     }
   }
 
-  is_on_time and makes_none_shorter and jumps_no_tie
+  is_on_time and harms_none and jumps_no_tie
 }
 
 // The hours that `promise` is short of, if the quilt joins the others with the promise `own`.
@@ -229,23 +231,23 @@ spec fn Schedule.is_on_time(self, request: Request, by: Day) -> Bool {
   @shortfall_with(request.promised_for(by), :from_tomorrow, request.promised_for(by)) == 0
 }
 
-spec fn Schedule.is_made_shorter(self, promise: Promise, request: Request, day: Day) -> Bool {
+spec fn Schedule.is_harmed(self, promise: Promise, request: Request, day: Day) -> Bool {
   (own, already) = (request.promised_for(day), request.ahead_of(promise))
   any basis: Basis {
     @shortfall_with(own, basis, promise) > @shortfall_with(already, basis, promise)
   }
 }
 
-spec fn Schedule.passes_both_tests(self, request: Request, day: Day) -> Bool {
+spec fn Schedule.is_on_time_and_harms_none(self, request: Request, day: Day) -> Bool {
   @calendar.today < day <= @calendar.today + @calendar.later_days.size
     and @is_on_time(request, day)
-    and every other in @promises { not @is_made_shorter(other, request, day) }
+    and every other in @promises { not @is_harmed(other, request, day) }
 }
 
 // For any quilt, whether or not it holds a date, and whatever is left of today.
-proof fn two_tests_are_enough(others: Schedule, request: Request, day: Day) {
-  claim others.passes_both_tests(request, day)
-    == is_harmless(others.promises, others.calendar, request, day)
+proof fn time_and_harm_decide(others: Schedule, request: Request, day: Day) {
+  claim others.is_on_time_and_harms_none(request, day)
+    == fits_among(others.promises, others.calendar, request, day)
 
   // Neither the new promise nor the held one matters to another, except by being ahead of it.
   own = request.promised_for(day)
@@ -263,13 +265,8 @@ proof fn two_tests_are_enough(others: Schedule, request: Request, day: Day) {
   }
 }
 
-proof fn falling_behind_is_harmless(
-  others: Schedule,
-  promise: Promise,
-  request: Request,
-  day: Day,
-) {
-  claim day <= promise.due or not others.is_made_shorter(promise, request, day)
+proof fn going_after_is_harmless(others: Schedule, promise: Promise, request: Request, day: Day) {
+  claim day <= promise.due or not others.is_harmed(promise, request, day)
 
   own = request.promised_for(day)
   prove every basis: Basis {
@@ -305,12 +302,11 @@ proof fn staying_ahead_is_harmless(
 // A date that harms `promise` would also do so if it were any day before the promise's own.
 proof fn a_later_date_is_no_worse(others: Schedule, promise: Promise, request: Request) {
   claim every day: Day, sooner: Day {
-    if others.is_made_shorter(promise, request, day) {
-      day <= promise.due
-        and (sooner >= promise.due or others.is_made_shorter(promise, request, sooner))
+    if others.is_harmed(promise, request, day) {
+      day <= promise.due and (sooner >= promise.due or others.is_harmed(promise, request, sooner))
     }
   } by {
-    falling_behind_is_harmless(others, promise, request, day)
+    going_after_is_harmless(others, promise, request, day)
     if sooner < promise.due {
       staying_ahead_is_harmless(
         others,
@@ -368,24 +364,24 @@ pub proof fn with_no_drop_offs_sums_decide(others: Schedule, request: Request, d
   require request.drop_off is none and others.promises.all(it => it.drop_off is none)
   require if request.held is some(held) { held == request.promised_for(held.due) }
 
-  claim is_harmless(others.promises, others.calendar, request, day)
+  claim fits_among(others.promises, others.calendar, request, day)
     == (others.sums_allow(request, day) and every other in others.promises {
       if day <= other.due <= (request.held?.due else other.due) {
         others.sums_allow(request, other.due)
       }
     })
 
-  // Each shortfall that the two tests compare is then a difference of two sums.
+  // Each shortfall that's compared is then a difference of two sums.
   own = request.promised_for(day)
-  two_tests_are_enough(others, request, day)
+  time_and_harm_decide(others, request, day)
   two_sums(others, own, own)
   prove every other in others.promises {
-    others.is_made_shorter(other, request, day)
+    others.is_harmed(other, request, day)
       == (day <= other.due
         and request.ahead_of(other) is none
         and not others.sums_allow(request, other.due))
   } by {
-    falling_behind_is_harmless(others, other, request, day)
+    going_after_is_harmless(others, other, request, day)
     from_tomorrow_is_enough(others, own, other)
     if request.ahead_of(other) is some(held) { staying_ahead_is_harmless(others, held, own, other) }
     two_sums(others, own, other)

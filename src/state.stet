@@ -178,19 +178,25 @@ pub State is saved_state.Stored {
 
     kept_promises = tx.keeps_rule(
       "a new date can be kept, and makes no other quilt late",
-      rules.new_dates_harm_nobody(before, after, tx.now),
+      rules.new_dates_harm_nobody(before, after, tx.now, :flags),
     )
     proved require kept_promises
 
-    kept_order = tx.keeps_rule(
-      "a new date needs none of today's hours, nor any that a promise behind it needs",
-      rules.new_dates_have_room(before, after, tx.now),
+    kept_todays_hours = tx.keeps_rule(
+      "a new date counts on none of today's hours",
+      rules.new_dates_harm_nobody(before, after, tx.now, :from_tomorrow),
     )
-    proved require kept_order
+    proved require kept_todays_hours
 
+    kept_ties =
+      tx.keeps_rule("a new date jumps no tie", rules.new_dates_jump_no_tie(before, after, tx.now))
+    proved require kept_ties
+
+    // Of two flagged quilts that share a date, the plan may still get the first done in time. A
+    // change can take that away and leave both flags as they were.
     kept_turns = tx.keeps_rule(
       "a new date puts no other quilt behind in the plan, even among those that share a date",
-      rules.new_dates_delay_nobody(before, after, tx.now),
+      rules.new_dates_harm_nobody(before, after, tx.now, :plan),
     )
     proved require kept_turns
 
