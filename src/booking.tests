@@ -5,12 +5,12 @@ import concurrency_check { Call, Timing }
 import random
 import tasks
 import server/scenarios
-import server/store
 import ../share/hours { DayHours, Hours, JobHours }
 import ./main { play }
-import ./model { Few, calendar_of, crowded, is_set_back_in_tie, played_shortfall }
+import ./model { calendar_of, crowded, job_for, jobs_for }
 import ./plan
 import ./scenes { accepting, estimated, joined, march, shown, working_quilter }
+import ./swaps
 import ./weeks
 
 type Weekday = Int where 2 <= it <= 5  // the day of March, from Tuesday to Friday
@@ -85,96 +85,6 @@ test "calls that are made at once are answered as if they had taken turns" (orde
   })
 }
 
-// ## Swaps, against a quilter who works through the quilts an hour at a time
-
-// Whether the first two promises can trade dates. `days` starts today.
-fn played_swap(days: [Few], before: [Promise]) -> Bool {
-  var after = before.map(it => copy it)
-  after[0].due = before[1].due
-  after[1].due = before[0].due
-  for today in [days[0], 0] {
-    var hours: List<Few> = [today]
-    hours.extend(days[1..])
-    for i, promise in after {
-      short = played_shortfall(hours, after, i)
-      if short > if i < 2 { 0 } else { played_shortfall(hours, before, i) } { return false }
-
-      // The second quilt has gone ahead of those that shared its date.
-      if i >= 2 and promise.due == before[1].due {
-        if short > played_shortfall(hours, after[..1] + after[2..], i - 1) { return false }
-      }
-    }
-  }
-
-  every i in 2..before.size { not is_set_back_in_tie(days, before, after, i) }
-}
-
-fn job_for(promise: Promise) -> Job {
-  due = Date.from_day_number(promise.due)
-  Job {
-    customer_id: "ann",
-    requested_at: Moment.epoch(),
-    wanted: due,
-    stage: :promised(due, promise.hours_left),
-    drop_off: promise.drop_off.map(day => Date.from_day_number(day)),
-  }
-}
-
-fn jobs_for(promises: [Promise]) -> Jobs {
-  var jobs: Jobs = store.Table()
-  for promise in promises { jobs.insert(promise.quilt_id, job_for(promise)) }
-  jobs
-}
-
-fn is_swapped(days: [Few], promises: [Promise]) -> Bool {
-  var jobs = jobs_for(promises)
-  swap(edit jobs, calendar_of(days), "0", "1") catch _ { return false }
-  true
-}
-
-test "a swap fits just if it does when each hour is played out" (seed: u32) {
-  var rng = random.new(seed)
-  for _ in 0..50 {
-    days: List<Few> = List.filled_by(7, _ => rng.below(7))
-    sooner = 1 + rng.below(5)
-    dues = [sooner, sooner + 1 + rng.below(6 - sooner)]
-    promises = List.filled_by(2 + rng.below(4), i => {
-      due = dues.get(i) else (rng.below(8) - 1)
-      Promise {
-        quilt_id: "{i}",
-        due,
-        hours_left: Hours.units(rng.below(5) * 10 + 10),
-        drop_off: if due > 0 and rng.below(2) == 0 { rng.below(due) } else { none },
-      }
-    })
-
-    expect is_swapped(days, promises) == played_swap(days, promises)
-  }
-}
-
-test "in a crowded week too, a swap fits just if it does when each hour is played out" (seed: u32) {
-  var rng = random.new(seed)
-  for _ in 0..20 {
-    (days, promises) = crowded(edit rng)
-    expect is_swapped(days, promises) == played_swap(days, promises)
-  }
-}
-
-// Drawn cases seldom fail in just one of these ways.
-test "a swap is refused if it harms a promise only with today's hours, or only without them" {
-  (first_hours, drop_off, third_hours): (JobHours, time.DayNumber?, JobHours) =
-    each((4, 0, 8), (1, none, 5))
-  days: List<Few> = List.filled(7, 4)
-  promises = [
-    Promise { quilt_id: "0", due: 1, hours_left: first_hours },
-    Promise { quilt_id: "1", due: 6, hours_left: 4, drop_off },
-    Promise { quilt_id: "2", due: 2, hours_left: third_hours, drop_off },
-  ]
-
-  expect not is_swapped(days, promises) and not played_swap(days, promises)
-  expect is_swapped(days, promises[..2])
-}
-
 // ## Whatever is granted, against the workroom's plan
 
 // The day that each quilt is done by, or 99 if the hours run out first.
@@ -208,7 +118,7 @@ fn granted_changes(jobs: Jobs, calendar: Calendar, promises: [Promise]) -> List<
     if other.due == promises[0].due { continue }
     var after = copy jobs
     ids = [promises[0], other].sorted_by(it => it.due).map(it => copy it.quilt_id)
-    swap(edit after, calendar, ids[0], ids[1]) catch _ { continue }
+    swaps.trade_dates(edit after, calendar, ids[0], ids[1]) catch _ { continue }
     granted.push(after)
   }
 

@@ -1,9 +1,12 @@
 // Small drawn weeks, and a slow model of a quilter who works through them an hour at a time. The
 // model asks nothing of the code that it checks.
 import random
-import time
+import time { Date }
+import server/store
 import ../share/hours { DayHours, Hours }
+import ./job { Job }
 import ./schedule { Calendar, Promise }
+import ./state { Jobs }
 
 // A few hours or days. With so few values, drawn cases are often close calls.
 pub type Few = Int where 0 <= it <= 6
@@ -68,4 +71,21 @@ pub fn is_set_back_in_tie(days: [Few], before: [Promise], after: [Promise], aske
   })
 
   shortfalls[1] > shortfalls[0]
+}
+
+pub fn job_for(promise: Promise) -> Job {
+  due = Date.from_day_number(promise.due)
+  Job {
+    customer_id: "ann",
+    requested_at: Moment.epoch(),
+    wanted: due,
+    stage: :promised(due, promise.hours_left),
+    drop_off: promise.drop_off.map(day => Date.from_day_number(day)),
+  }
+}
+
+pub fn jobs_for(promises: [Promise]) -> Jobs {
+  var jobs: Jobs = store.Table()
+  for promise in promises { jobs.insert(promise.quilt_id, job_for(promise)) }
+  jobs
 }

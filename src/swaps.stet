@@ -5,12 +5,15 @@ import server/backend { Now, Tx, User }
 import server/private_rows { Private }
 import ../share/events { Event }
 import ./access
+import ./backlog { Basis, lacking }
 import ./booking
 import ./history
 import ./job { Job }
-import ./planning
-import ./schedule { Day }
-import ./state { Entry, State }
+import ./planning { shortfall, standing }
+import ./schedule { Calendar, Day, Promise }
+import ./state { Entry, Jobs, State }
+
+part lemmas/swaps
 
 // Each quilt is given with the date that it has before the swap.
 pub data Swap { quilt_id: Text, due: Date, other_id: Text, other_due: Date }
@@ -49,7 +52,7 @@ pub spec fn Swap.fits(self, db: State, now: Moment) -> Bool {
     (@other_id, @quilt_id)
   }
 
-  booking.swap_fits(db.jobs, planning.calendar(db, now), sooner_id, later_id)
+  swap_fits(db.jobs, planning.calendar(db, now), sooner_id, later_id)
 }
 
 spec fn Swap.event_for(self, id: Str) -> Event? {
@@ -113,7 +116,7 @@ export mutation confirm(user: User, edit db: State, edit tx: Tx, seen: Seen<Swap
   spec is_allowed = swap.is_open_to(was, user, (old tx).now) and swap.follows_drop_offs(was)
   claim succeeds == (is_allowed and swap.fits(was, tx.now))
   claim if succeeds {
-    booking.are_exchanged(was.jobs, db.jobs, swap.quilt_id, swap.other_id)
+    are_exchanged(was.jobs, db.jobs, swap.quilt_id, swap.other_id)
   }
 
   // The proof in privacy.stet relies on this.
@@ -122,7 +125,7 @@ export mutation confirm(user: User, edit db: State, edit tx: Tx, seen: Seen<Swap
       and if check_allowed(was, user, (old tx).now, seen) fails why {
         identical(refusal, why)
       } else {
-        identical(refusal, booking.too_few_hours())
+        identical(refusal, too_few_hours())
       }
   }
 
@@ -149,7 +152,7 @@ export mutation confirm(user: User, edit db: State, edit tx: Tx, seen: Seen<Swap
   Swap { quilt_id: id, due, other_id, other_due } = seen.value
   calendar = planning.calendar(db, tx.now)
   (sooner_id, later_id) = if due < other_due { (id, other_id) } else { (other_id, id) }
-  booking.swap(edit db.jobs, calendar, sooner_id, later_id)
+  trade_dates(edit db.jobs, calendar, sooner_id, later_id)
   history.record(edit db, edit tx, id, :swapped(due, other_due))
   history.record(edit db, edit tx, other_id, :swapped(other_due, due))
 }
@@ -177,4 +180,197 @@ fn check_after_drop_off(job: Job, due: Date) {
   if job.drop_off is some(day) and due <= day {
     fail calls.invalid("A quilt can't be promised for a date on or before its drop-off day.")
   }
+}
+
+// ## Whether the hours allow it
+
+// The quilts may differ in their hours and drop-off days, so both dates have to fit as new ones do.
+// They're tested together, since neither may fit while the other quilt still holds it.
+pub fn trade_dates(edit jobs: Jobs, calendar: Calendar, sooner_id: Text, later_id: Text) {
+  proved require jobs.row(sooner_id)?.promise(sooner_id, calendar.today) is some(sooner)
+    and jobs.row(later_id)?.promise(later_id, calendar.today) is some(later)
+    and sooner.due < later.due
+  claim succeeds == swap_fits(old jobs, calendar, sooner_id, later_id)
+  claim if fails refusal { identical(refusal, too_few_hours()) }
+  claim if succeeds { are_exchanged(old jobs, jobs, sooner_id, later_id) }
+  claim if succeeds {
+    is_harmless_swap(old jobs, jobs, calendar, sooner_id, later_id)
+  }
+
+  // Nobody's quilt is any later for it.
+  claim if succeeds {
+    every id: Text, basis: Basis {
+      shortfall(jobs, calendar, basis, id) <= shortfall(old jobs, calendar, basis, id)
+    }
+  }
+
+  before = copy jobs
+  exchange_dates(edit jobs, sooner_id, later_id)
+  proof one_exchange_decides(before, jobs, calendar, sooner_id, later_id)
+
+  // On a failure, the store undoes the exchange.
+  if not leaves_enough_hours(before, jobs, calendar, sooner_id, later_id) { fail too_few_hours() }
+}
+
+// Saying whose quilt would be short would tell the customer about it.
+fn too_few_hours() -> calls.CallError {
+  calls.invalid("Sorry, there aren't enough free hours for that swap, so nothing has changed.")
+}
+
+fn leaves_enough_hours(
+  before: Jobs,
+  after: Jobs,
+  calendar: Calendar,
+  sooner_id: Str,
+  later_id: Str,
+) -> Bool {
+  proved require after.row(sooner_id)?.promise(sooner_id, calendar.today) is not none
+    and after.row(later_id)?.promise(later_id, calendar.today) is some(ahead)
+    and before.row(later_id)?.due() is some(left)
+    and ahead.due < left.day_number()
+  claim result == is_harmless_swap(before, after, calendar, sooner_id, later_id)
+
+  (was, all) = (planning.schedule_of(before, calendar), planning.schedule_of(after, calendar))
+  others = planning.schedule_of(after, calendar, without: later_id)
+  held = before.get(later_id)?.due()?.day_number()
+
+  // A promise that has its hours without today's needs no other test.
+  prove every basis: Basis, promise: Promise {
+    lacking(all.promises, calendar, basis, promise)
+      <= lacking(all.promises, calendar, :from_tomorrow, promise)
+  } by {
+    backlog.from_tomorrow_is_the_worst(all.promises, calendar, basis, promise)
+  }
+
+  is_enough = all.promises.all(promise => {
+    short = all.shortfall(promise, basis: :from_tomorrow)
+    if short == 0 { return true }
+    if promise.quilt_id == sooner_id or promise.quilt_id == later_id { return false }
+    is_harmed = short > was.shortfall(promise, basis: :from_tomorrow)
+      or all.shortfall(promise) > was.shortfall(promise)
+      or all.shortfall(promise, basis: :plan) > was.shortfall(promise, basis: :plan)
+    is_jumped_tie = promise.due == held and short > others.shortfall(promise, basis: :from_tomorrow)
+    not is_harmed and not is_jumped_tie
+  })
+
+  // The schedule has just the saved promises, so what's found of those holds of the table.
+  prove every id: Text, basis: Basis {
+    if is_enough and after.row(id)?.promise(id, calendar.today) is some(promise) {
+      shortfall(after, calendar, basis, id)
+        <= if id == sooner_id or id == later_id {
+          0
+        } else {
+          lacking(standing(before, calendar.today, none), calendar, basis, promise)
+        }
+    }
+  } by {
+    if after.row(id)?.promise(id, calendar.today) is some(promise) {
+      prove all.promises.has(promise) and promise.quilt_id == id
+      prove shortfall(after, calendar, basis, id) == lacking(all.promises, calendar, basis, promise)
+    }
+  }
+
+  prove every promise in standing(after, calendar.today, later_id) { all.promises.has(promise) }
+  prove if is_enough {
+    booking.jumps_no_tie(
+      after,
+      calendar,
+      later_id,
+      held,
+      after.row(later_id)?.due()?.day_number() else 0,
+    )
+  }
+
+  prove every basis: Basis {
+    if is_enough {
+      booking.is_harmless(before, after, calendar, basis, sooner_id)
+    }
+  }
+
+  prove every basis: Basis {
+    if is_enough {
+      booking.is_harmless(before, after, calendar, basis, later_id)
+    }
+  }
+
+  prove if is_enough {
+    is_harmless_swap(before, after, calendar, sooner_id, later_id)
+  }
+
+  // And no harmless swap is refused.
+  prove if is_harmless_swap(before, after, calendar, sooner_id, later_id) { is_enough } by {
+    prove every promise in all.promises {
+      after.row(promise.quilt_id)?.promise(promise.quilt_id, calendar.today) == promise
+        and every basis: Basis {
+          shortfall(after, calendar, basis, promise.quilt_id)
+            == lacking(all.promises, calendar, basis, promise)
+        }
+    }
+
+    prove every promise in all.promises {
+      promise.quilt_id == later_id or standing(after, calendar.today, later_id).has(promise)
+    }
+  }
+
+  is_enough
+}
+
+fn exchange_dates(edit jobs: Jobs, id: Text, other_id: Text) {
+  (some(job), some(other)) = (jobs.get(id), jobs.get(other_id)) else panic("both are saved")
+  jobs.put(id, with_date_of(job, other))
+  jobs.put(other_id, with_date_of(other, job))
+}
+
+fn with_date_of(job: Job, other: Job) -> Job {
+  (:promised(_, hours_left), :promised(due, _)) =
+    (job.stage, other.stage) else panic("both are promised")
+  Job { ..job, wanted: due, stage: :promised(due, hours_left) }
+}
+
+// ## What that means
+
+// What it means for two saved quilts to fit each other's dates.
+spec fn swap_fits(jobs: Jobs, calendar: Calendar, sooner_id: Text, later_id: Text) -> Bool {
+  opaque
+
+  any after: Jobs {
+    are_exchanged(jobs, after, sooner_id, later_id)
+      and is_harmless_swap(jobs, after, calendar, sooner_id, later_id)
+  }
+}
+
+// Both quilts have all their hours and no other promise has fewer than it had, however they're
+// counted. The one that has gone ahead jumps no tie.
+spec fn is_harmless_swap(
+  before: Jobs,
+  after: Jobs,
+  calendar: Calendar,
+  sooner_id: Str,
+  later_id: Str,
+) -> Bool {
+  held = before.row(later_id)?.due()?.day_number()
+  due = after.row(later_id)?.due()?.day_number() else return false
+  booking.jumps_no_tie(after, calendar, later_id, held, due) and every basis: Basis {
+    booking.is_harmless(before, after, calendar, basis, sooner_id)
+      and booking.is_harmless(before, after, calendar, basis, later_id)
+  }
+}
+
+// Each has the other's date, which is also the one asked for, and nothing else has changed.
+spec fn are_exchanged(before: Jobs, after: Jobs, id: Str, other_id: Str) -> Bool {
+  has_date_of(before, after, id, other_id)
+    and has_date_of(before, after, other_id, id)
+    and every third: Text {
+      third == id or third == other_id or identical(after.row(third), before.row(third))
+    }
+}
+
+spec fn has_date_of(before: Jobs, after: Jobs, id: Str, other_id: Str) -> Bool {
+  before.row(id) is some(was)
+    and was.stage is :promised(_, hours_left)
+    and before.row(other_id)?.due() is some(due)
+    and identical(
+      after.row(id),
+      some(Job { ..was, wanted: due, stage: :promised(due, hours_left) }),
+    )
 }

@@ -1,7 +1,10 @@
 // The quilter has four hours on each weekday, and today is Monday, March 1.
+import random
 import test_tabs { css }
 import server/scenarios { TestClient, becomes_true, checkpoint, wait }
+import ../share/hours { Hours, JobHours }
 import ./main { play }
+import ./model { Few, calendar_of, crowded, is_set_back_in_tie, jobs_for, played_shortfall }
 import ./offers
 import ./quilts
 import ./scenes {
@@ -212,6 +215,79 @@ test "a promise that's at risk holds up only the swaps that would make it shorte
     ann.send(swapping(stars, 3, rings, 19))
     expect flags(quilter) == ["Geese 2.0"]
   })
+}
+
+// ## Against a quilter who works through the quilts an hour at a time
+
+// Whether the first two promises can trade dates. `days` starts today.
+fn played_swap(days: [Few], before: [Promise]) -> Bool {
+  var after = before.map(it => copy it)
+  after[0].due = before[1].due
+  after[1].due = before[0].due
+  for today in [days[0], 0] {
+    var hours: List<Few> = [today]
+    hours.extend(days[1..])
+    for i, promise in after {
+      short = played_shortfall(hours, after, i)
+      if short > if i < 2 { 0 } else { played_shortfall(hours, before, i) } { return false }
+
+      // The second quilt has gone ahead of those that shared its date.
+      if i >= 2 and promise.due == before[1].due {
+        if short > played_shortfall(hours, after[..1] + after[2..], i - 1) { return false }
+      }
+    }
+  }
+
+  every i in 2..before.size { not is_set_back_in_tie(days, before, after, i) }
+}
+
+fn is_swapped(days: [Few], promises: [Promise]) -> Bool {
+  var jobs = jobs_for(promises)
+  trade_dates(edit jobs, calendar_of(days), "0", "1") catch _ { return false }
+  true
+}
+
+test "a swap fits just if it does when each hour is played out" (seed: u32) {
+  var rng = random.new(seed)
+  for _ in 0..50 {
+    days: List<Few> = List.filled_by(7, _ => rng.below(7))
+    sooner = 1 + rng.below(5)
+    dues = [sooner, sooner + 1 + rng.below(6 - sooner)]
+    promises = List.filled_by(2 + rng.below(4), i => {
+      due = dues.get(i) else (rng.below(8) - 1)
+      Promise {
+        quilt_id: "{i}",
+        due,
+        hours_left: Hours.units(rng.below(5) * 10 + 10),
+        drop_off: if due > 0 and rng.below(2) == 0 { rng.below(due) } else { none },
+      }
+    })
+
+    expect is_swapped(days, promises) == played_swap(days, promises)
+  }
+}
+
+test "in a crowded week too, a swap fits just if it does when each hour is played out" (seed: u32) {
+  var rng = random.new(seed)
+  for _ in 0..20 {
+    (days, promises) = crowded(edit rng)
+    expect is_swapped(days, promises) == played_swap(days, promises)
+  }
+}
+
+// Drawn cases seldom fail in just one of these ways.
+test "a swap is refused if it harms a promise only with today's hours, or only without them" {
+  (first_hours, drop_off, third_hours): (JobHours, time.DayNumber?, JobHours) =
+    each((4, 0, 8), (1, none, 5))
+  days: List<Few> = List.filled(7, 4)
+  promises = [
+    Promise { quilt_id: "0", due: 1, hours_left: first_hours },
+    Promise { quilt_id: "1", due: 6, hours_left: 4, drop_off },
+    Promise { quilt_id: "2", due: 2, hours_left: third_hours, drop_off },
+  ]
+
+  expect not is_swapped(days, promises) and not played_swap(days, promises)
+  expect is_swapped(days, promises[..2])
 }
 
 // ## Crashes and races
