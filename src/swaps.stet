@@ -10,7 +10,7 @@ import ./booking
 import ./history
 import ./job { Job }
 import ./planning { shortfall, standing }
-import ./schedule { Calendar, Day, Promise }
+import ./schedule { Calendar, Day, Promise, Schedule }
 import ./state { Entry, Jobs, State }
 
 part lemmas/swaps
@@ -234,15 +234,9 @@ fn leaves_enough_hours(
   others = planning.schedule_of(after, calendar, without: later_id)
   held = before.get(later_id)?.due()?.day_number()
 
-  // A promise that has its hours without today's needs no other test.
-  prove every basis: Basis, promise: Promise {
-    lacking(all.promises, calendar, basis, promise)
-      <= lacking(all.promises, calendar, :from_tomorrow, promise)
-  } by {
-    backlog.from_tomorrow_is_the_worst(all.promises, calendar, basis, promise)
-  }
-
-  is_enough = all.promises.all(promise => {
+  proof each_promise_decides(before, after, was, all, others, sooner_id, later_id)
+  all.promises.all(promise => {
+    // A promise that has its hours without today's needs no other test.
     short = all.shortfall(promise, basis: :from_tomorrow)
     if short == 0 { return true }
     if promise.quilt_id == sooner_id or promise.quilt_id == later_id { return false }
@@ -252,67 +246,6 @@ fn leaves_enough_hours(
     is_jumped_tie = promise.due == held and short > others.shortfall(promise, basis: :from_tomorrow)
     not is_harmed and not is_jumped_tie
   })
-
-  // The schedule has just the saved promises, so what's found of those holds of the table.
-  prove every id: Text, basis: Basis {
-    if is_enough and after.row(id)?.promise(id, calendar.today) is some(promise) {
-      shortfall(after, calendar, basis, id)
-        <= if id == sooner_id or id == later_id {
-          0
-        } else {
-          lacking(standing(before, calendar.today, none), calendar, basis, promise)
-        }
-    }
-  } by {
-    if after.row(id)?.promise(id, calendar.today) is some(promise) {
-      prove all.promises.has(promise) and promise.quilt_id == id
-      prove shortfall(after, calendar, basis, id) == lacking(all.promises, calendar, basis, promise)
-    }
-  }
-
-  prove every promise in standing(after, calendar.today, later_id) { all.promises.has(promise) }
-  prove if is_enough {
-    booking.jumps_no_tie(
-      after,
-      calendar,
-      later_id,
-      held,
-      after.row(later_id)?.due()?.day_number() else 0,
-    )
-  }
-
-  prove every basis: Basis {
-    if is_enough {
-      booking.is_harmless(before, after, calendar, basis, sooner_id)
-    }
-  }
-
-  prove every basis: Basis {
-    if is_enough {
-      booking.is_harmless(before, after, calendar, basis, later_id)
-    }
-  }
-
-  prove if is_enough {
-    is_harmless_swap(before, after, calendar, sooner_id, later_id)
-  }
-
-  // And no harmless swap is refused.
-  prove if is_harmless_swap(before, after, calendar, sooner_id, later_id) { is_enough } by {
-    prove every promise in all.promises {
-      after.row(promise.quilt_id)?.promise(promise.quilt_id, calendar.today) == promise
-        and every basis: Basis {
-          shortfall(after, calendar, basis, promise.quilt_id)
-            == lacking(all.promises, calendar, basis, promise)
-        }
-    }
-
-    prove every promise in all.promises {
-      promise.quilt_id == later_id or standing(after, calendar.today, later_id).has(promise)
-    }
-  }
-
-  is_enough
 }
 
 fn exchange_dates(edit jobs: Jobs, id: Text, other_id: Text) {
