@@ -10,8 +10,8 @@ import ../share/events { Event }
 import ./job { Job }
 import ./mail_settings
 import ./planning
+import ./spells
 import ./state { database, State }
-import ./warnings
 
 table Kind      | subject: Str {
   estimated     | "Your quilt has its estimate, so you can choose a date"
@@ -62,27 +62,31 @@ pub fn send_all() { Notices {}.run(database, :one_peer, send, save_outcome) }
 // Mail that's held up goes out late and in any order, so it may have been overtaken.
 fn Notice.is_still_true(self, db: State, now: Moment) -> Bool {
   job = db.jobs.get(@quilt_id) else panic("a quilt is never deleted")
-  today = db.today(now).day_number()
   match @kind {
     :estimated => job.is_open()
-    :top_late => job.due() is not none and job.is_late(today)
+    :top_late => job.due() is not none and job.is_late(db.today(now).day_number())
     :date_lost => job.stage is :estimated(_)
-    :at_risk => warnings.stands(db, @quilt_id)
-      and job.promise(@quilt_id, today) is some(promise)
-      and planning.schedule(db, now).is_at_risk(promise)
-    :back_on_track => job.promise(@quilt_id, today) is some(promise)
-      and not planning.schedule(db, now).is_at_risk(promise)
+    :at_risk => spells.is_under_way(db, @quilt_id) and outlook(db, now, @quilt_id, job) is :flagged
+    :back_on_track => outlook(db, now, @quilt_id, job) is :safe
     :finished => job.stage is :finished
     :sent_back | :message => true
   }
 }
 
-// `flag_gone` is for a warning that's dropped before anything else has ended its spell of risk.
-type Outcome = sent | dropped | flag_gone
+// A promise that's on hold is neither flagged nor safe, and nor is a quilt that has none.
+type Outlook = flagged | safe | neither
+
+fn outlook(db: State, now: Moment, id: Str, job: Job) -> Outlook {
+  promise = job.promise(id, db.today(now).day_number()) else return :neither
+  if planning.schedule(db, now).is_at_risk(promise) { :flagged } else { :safe }
+}
+
+type Outcome = sent | dropped | dropped_mid_spell
 
 fn Notice.outcome(self, db: State, now: Moment) -> Outcome {
   if @is_still_true(db, now) { return :sent }
-  if @kind is :at_risk and warnings.stands(db, @quilt_id) { :flag_gone } else { :dropped }
+  is_mid_spell = @kind is :at_risk and spells.is_under_way(db, @quilt_id)
+  if is_mid_spell { :dropped_mid_spell } else { :dropped }
 }
 
 // If this fails, it's tried again for three days.
@@ -92,11 +96,8 @@ fn send(job: jobs.Job<Notice>) -> Outcome {
   outcome
 }
 
-// Only one warning is queued for each spell of risk, so a dropped one has to end its spell.
 fn save_outcome(edit db: State, edit _tx: Tx, notice: Notice, outcome: Outcome) {
-  if outcome is :flag_gone and db.warnings.has(notice.quilt_id) {
-    db.ended_spells.put(notice.quilt_id, ())
-  }
+  if outcome is :dropped_mid_spell { spells.end_by_dropped_mail(edit db, notice.quilt_id) }
 }
 
 fn deliver(job: jobs.Job<Notice>) {

@@ -45,7 +45,7 @@ pub fn add(edit router: backend.Router) {
   router.background(() => account_mail.send_codes(database))
   router.background(() => account_mail.send_links(database))
   router.background(() => notices.send_all())
-  router.background(() => jobs.every(database, "warnings", 1h, warnings.update))
+  router.background(() => jobs.every(database, "warnings", 1h, warnings.hourly_check))
 }
 
 // Says who sent each request.

@@ -14,7 +14,7 @@ import ./allowance
 import ./job { Job, Session }
 import ./roles { Role }
 import ./rules
-import ./warnings
+import ./spells
 
 pub type UserName = Text
   where not it.is_blank() and it.char_count() <= 100, "Enter a name of up to 100 characters."
@@ -66,7 +66,7 @@ pub type State {
   // The key is the quilt's id, and then the session's.
   pub sessions: store.Table<(Text, Text), Session, store.InMemory, SessionIndexes> = store.Table(),
 
-  // The date that a customer has been told is at risk, by the quilt's id.
+  // The date that a customer has been told is at risk, by the quilt's id. See spells.stet.
   pub warnings: store.Table<Text, Date> = store.Table(),
 
   // The quilts whose warning is about a spell of risk that's over, so that the next gets its own.
@@ -99,7 +99,7 @@ pub State is saved_state.Stored {
 
   fn add_to_change(before: State, edit after: State, edit tx: saved_state.Tx) {
     allowance.count_entries(before, edit after, tx.user_id, roles.is_quilter(tx.role))
-    warnings.end_spells(before, edit after, tx.now)
+    spells.end_by_new_promise(before, edit after, tx.now)
   }
 
   // This runs after every change, whichever mutation, job or sign-up made it. If a rule is broken,
