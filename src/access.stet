@@ -5,7 +5,7 @@ import server/backend { Staff, User }
 import server/private_rows { Private }
 import ../share/quilt { Details }
 import ./job { Job, Session }
-import ./roles
+import ./roles { has_quilters_rank }
 import ./state { Entry, State }
 
 // A quilt's rows, for someone who may see them.
@@ -27,8 +27,7 @@ pub fn is_newer(a: Quilt, b: Quilt) -> Bool {
 pub fn open<T>(user: User, stored: Private<T>) -> read T? {
   from stored
 
-  // The claims here spell out the quilter's rank, so that they'd notice a slip in `is_quilter`.
-  claim (result is not none) == (stored.owner == user.id or user.role >= 5)
+  claim (result is not none) == (stored.owner == user.id or has_quilters_rank(user.role))
 
   reader = if roles.is_quilter(user.role) { stored.owner } else { user.id }
   stored.read(private_rows.read_as(reader))
@@ -37,7 +36,8 @@ pub fn open<T>(user: User, stored: Private<T>) -> read T? {
 // Another customer's quilt gets the same answer as one that doesn't exist.
 pub fn quilt(db: State, user: User, id: Str) -> Quilt {
   claim succeeds
-    == (db.jobs.row(id) is some(job) and (job.customer_id == user.id or user.role >= 5))
+    == (db.jobs.row(id) is some(job)
+      and (job.customer_id == user.id or has_quilters_rank(user.role)))
   claim if succeeds { result.id == id and result.is_read_from(db, user) }
 
   job = db.jobs.get(id) else fail no_such_quilt()
@@ -69,7 +69,7 @@ pub fn own_quilts(db: State, user: User) -> List<Quilt> {
 }
 
 pub fn quilts(db: State, staff: Staff, ids: [Text]) -> List<Quilt> {
-  claim if staff.role >= 5 and ids.all(id => db.jobs.row(id) is not none) { succeeds }
+  claim if has_quilters_rank(staff.role) and ids.all(id => db.jobs.row(id) is not none) { succeeds }
   claim if succeeds { result.size == ids.size }
   claim if succeeds {
     every i, it in result { it.id == ids[i] and db.jobs.row(it.id) == it.job }

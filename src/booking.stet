@@ -3,7 +3,7 @@ import calls
 import time { Date }
 import ./backlog { Basis, Place, arriving, plus, lacking, work_from }
 import ./job { Job }
-import ./planning { shortfall, standing, work_arriving }
+import ./saved_schedule { shortfall, standing, work_arriving }
 import ./schedule { Calendar, Day, Promise, Request, Schedule }
 import ./state { Jobs }
 
@@ -35,7 +35,7 @@ pub fn book(edit jobs: Jobs, calendar: Calendar, id: Text, date: Date) {
   job = jobs.get(id) else fail calls.not_found()
   request =
     job.request(id, calendar.today) else fail calls.invalid("This quilt isn't waiting for a date.")
-  others = planning.schedule_of(jobs, calendar, without: id)
+  others = saved_schedule.of_jobs(jobs, calendar, without: id)
   proof schedule_knows_what_fits(jobs, others, request, date.day_number())
   if not others.fits(request, date.day_number()) {
     fail calls.invalid("Sorry, that date no longer fits, so nothing has changed.")

@@ -22,7 +22,7 @@ type Step = accept(Order) | set_hours(daily: Int)
 // The quilter has the same hours each day from tomorrow.
 data Model { daily: Int = 4, promised: List<Order> = [] }
 
-fn Model.is_late(self, due: Int) -> Bool {
+fn Model.is_at_risk(self, due: Int) -> Bool {
   @promised.sum(it => if it.due <= due { it.hours } else { 0 }) > @daily * (due - 1)
 }
 
@@ -32,7 +32,7 @@ fn Model.take_step(edit self, step: Step) -> Bool {
     :set_hours(daily) => @daily = daily
     :accept(order) => {
       @promised.push(order)
-      if @promised.any(it => it.due >= order.due and @is_late(it.due)) {
+      if @promised.any(it => it.due >= order.due and @is_at_risk(it.due)) {
         _ = @promised.pop()
         return false
       }
@@ -80,7 +80,7 @@ test "calls that are made at once are answered as if they had taken turns" (orde
     for i, order in orders {
       quilt = shown(customers[i], ids[i])
       expect quilt.due == if granted.has(i) { some(march(order.due)) } else { none }
-      expect quilt.is_at_risk == (granted.has(i) and end.is_late(order.due))
+      expect quilt.is_at_risk == (granted.has(i) and end.is_at_risk(order.due))
     }
   })
 }
@@ -89,7 +89,7 @@ test "calls that are made at once are answered as if they had taken turns" (orde
 
 // The day that each quilt is done by, or 99 if the hours run out first.
 fn days_done(jobs: Jobs, calendar: Calendar, promises: [Promise]) -> List<Day> {
-  planned = plan.stretches(planning.schedule_of(jobs, calendar))
+  planned = plan.stretches(saved_schedule.of_jobs(jobs, calendar))
   promises.map(promise => {
     own = planned.filter(it => it.quilt_id == promise.quilt_id)
     if own.sum(it => it.hours) == promise.hours_left { own[own.size - 1].day } else { 99 }

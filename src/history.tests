@@ -115,7 +115,7 @@ test "another customer can't read or add to a history" with scenarios {
   })
 }
 
-test "the quilter can only drop a promised quilt by telling its customer why"
+test "only the quilter returns a top, and she has to tell its customer why"
     with scenarios, test_tabs {
   play(() => {
     (quilter, ann) = (working_quilter(), joined("ann"))

@@ -50,7 +50,7 @@ pub fn Job.due(self) -> Date? {
 }
 
 // Its drop-off day has passed without a check-in.
-pub fn Job.is_late(self, today: Day) -> Bool {
+pub fn Job.is_top_late(self, today: Day) -> Bool {
   @awaited_on() is some(day) and day.day_number() < today
 }
 
@@ -79,7 +79,7 @@ pub fn Job.promise(self, id: Str, today: Day) -> Promise? {
   }
 
   :promised(due, hours_left) = @stage else return none
-  if @is_late(today) { return none }
+  if @is_top_late(today) { return none }
   Promise { quilt_id: id, due: due.day_number(), hours_left, drop_off: @drop_off?.day_number() }
 }
 
@@ -96,7 +96,7 @@ pub fn Job.request(self, id: Str, today: Day) -> Request? {
     it.hours_left == @hours_left() and it.drop_off == day and it.held == @promise(id, today)
   }
 
-  if @is_late(today) and @new_drop_off(today) is none { return none }
+  if @is_top_late(today) and @new_drop_off(today) is none { return none }
   Request {
     quilt_id: id,
     hours_left: try @hours_left(),

@@ -9,7 +9,7 @@ import server/saved_state { Tx }
 import ../share/events { Event }
 import ./job { Job }
 import ./mail_settings
-import ./planning
+import ./saved_schedule
 import ./spells
 import ./state { database, State }
 
@@ -64,7 +64,7 @@ fn Notice.is_still_true(self, db: State, now: Moment) -> Bool {
   job = db.jobs.get(@quilt_id) else panic("a quilt is never deleted")
   match @kind {
     :estimated => job.is_open()
-    :top_late => job.due() is not none and job.is_late(db.today(now).day_number())
+    :top_late => job.due() is not none and job.is_top_late(db.today(now).day_number())
     :date_lost => job.stage is :estimated(_)
     :at_risk => spells.is_under_way(db, @quilt_id) and outlook(db, now, @quilt_id, job) is :flagged
     :back_on_track => outlook(db, now, @quilt_id, job) is :safe
@@ -78,7 +78,7 @@ type Outlook = flagged | safe | neither
 
 fn outlook(db: State, now: Moment, id: Str, job: Job) -> Outlook {
   promise = job.promise(id, db.today(now).day_number()) else return :neither
-  if planning.schedule(db, now).is_at_risk(promise) { :flagged } else { :safe }
+  if saved_schedule.of(db, now).is_at_risk(promise) { :flagged } else { :safe }
 }
 
 type Outcome = sent | dropped | dropped_mid_spell

@@ -7,8 +7,8 @@ import ./access
 import ./booking
 import ./history
 import ./job { Job }
-import ./planning
 import ./quilts
+import ./saved_schedule
 import ./schedule { Day, Request, Schedule }
 import ./state { State }
 
@@ -25,7 +25,7 @@ fn Offer.new(id: Str, job: Job, today: Day, date: Date) -> Offer {
 pub data Offers { asked: Offer? = none, soonest: Offer? = none }
 
 pub spec fn fits(db: State, now: Moment, id: Str, day: Day) -> Bool {
-  booking.date_fits(db.jobs, planning.calendar(db, now), id, day)
+  booking.date_fits(db.jobs, saved_schedule.calendar(db, now), id, day)
 }
 
 // `offer` is for the first date that fits from `from` on, and is none only if there's no such date.
@@ -59,7 +59,7 @@ pub spec fn Offers.are_right_for(self, db: State, now: Moment, id: Str) -> Bool 
   }
 
   // A promised quilt is only offered a later date if they've asked for one, or theirs is at risk.
-  may_be_later = job.wanted > due or planning.is_endangered(db, now, id)
+  may_be_later = job.wanted > due or saved_schedule.is_endangered(db, now, id)
   @soonest is none and match @asked {
     some(offer) => is_earliest(offer, db, now, id, wanted)
       and (offer.date < due or (offer.date > due and may_be_later))
@@ -74,7 +74,7 @@ pub fn for_job(db: State, now: Moment, id: Str, job: Job) -> Offers {
   claim result.are_right_for(db, now, id)
 
   if job.hours_left() is none { return Offers {} }
-  others = planning.schedule(db, now, without: id)
+  others = saved_schedule.of(db, now, without: id)
   today = others.calendar.today
   request = job.request(id, today) else return Offers {}
   asked = earliest(others, job, request, job.wanted)
@@ -87,7 +87,7 @@ pub fn for_job(db: State, now: Moment, id: Str, job: Job) -> Offers {
   prove is_earliest(asked, db, now, id, job.wanted.day_number())
   if job.new_drop_off(today) is not none { return Offers { asked } }
   if job.due() is some(due) {
-    is_at_risk = request.held is some(held) and planning.schedule(db, now).is_at_risk(held)
+    is_at_risk = request.held is some(held) and saved_schedule.of(db, now).is_at_risk(held)
     proof booking.a_held_date_that_fits_is_safe(db.jobs, others.calendar, id, due)
     is_useful = asked is some(offer) and is_worth_moving(job.wanted, due, offer.date, is_at_risk)
     return Offers { asked: if is_useful { asked } else { none } }
@@ -148,7 +148,7 @@ export mutation accept(user: User, edit db: State, edit tx: Tx, seen: Seen<Offer
   seen.check_unchanged(offer)
   if job.due() == date and offer.new_drop_off is none { return }
 
-  calendar = planning.calendar(db, tx.now)
+  calendar = saved_schedule.calendar(db, tx.now)
   booking.book(edit db.jobs, calendar, id, date)
   history.record(edit db, edit tx, id, acceptance(offer))
 }

@@ -12,8 +12,9 @@ import ./access
 import ./account
 import ./history
 import ./offers { Offer, Offers, fits }
-import ./planning { is_endangered }
 import ./quilts
+import ./roles { has_quilters_rank }
+import ./saved_schedule { is_endangered }
 import ./schedule { Day }
 import ./state { State, UserName }
 import ./studio
@@ -22,7 +23,7 @@ import ./swaps { Swap }
 import ./tops
 
 spec fn look_alike(a: State, b: State, user: User, now: Moment) -> Bool {
-  user.role < 5 and have_same_own_rows(a, b, user) and every id: Text {
+  not has_quilters_rank(user.role) and have_same_own_rows(a, b, user) and every id: Text {
     if a.jobs.row(id)?.customer_id == user.id { has_same_outlook(a, b, now, id) }
   }
 }

@@ -5,7 +5,8 @@ import server/backend { Now, Staff, User }
 import ../share/hours { Hours, Week }
 import ./access
 import ./account
-import ./planning { hours_entered }
+import ./roles { has_quilters_rank }
+import ./saved_schedule { hours_entered }
 import ./schedule { Promise }
 import ./state { State }
 import ./weeks
@@ -16,20 +17,21 @@ pub data Endangered { key id: Text, title: Text, customer: Text, due: Date, shor
 // The list has every endangered promise and no other, with its date and the hours that it lacks.
 spec fn lists_the_endangered(list: [Endangered], db: State, now: Moment) -> Bool {
   is_complete = every id: Text {
-    if planning.is_endangered(db, now, id) {
+    if saved_schedule.is_endangered(db, now, id) {
       any it in list { it.id == id }
     }
   }
 
   is_complete and every it in list {
     db.jobs.row(it.id)?.due() == it.due
-      and it.shortfall == planning.shortfall(db.jobs, planning.calendar(db, now), :flags, it.id)
+      and it.shortfall
+        == saved_schedule.shortfall(db.jobs, saved_schedule.calendar(db, now), :flags, it.id)
       and it.shortfall > 0
   }
 }
 
 export query endangered(staff: Staff, db: State, now: Now) -> List<Endangered> {
-  claim if staff.role >= 5 { succeeds }
+  claim if has_quilters_rank(staff.role) { succeeds }
   claim if succeeds { lists_the_endangered(result, db, now) }
 
   find_endangered(db, staff, now)
@@ -44,7 +46,7 @@ export query endangered_by(
   days: Week,
 ) -> List<Endangered> {
   // `preview_is_true`, below, says what it returns.
-  claim if staff.role >= 5 { succeeds }
+  claim if has_quilters_rank(staff.role) { succeeds }
 
   var trial = copy db
   match monday {
@@ -57,10 +59,10 @@ export query endangered_by(
 }
 
 fn find_endangered(db: State, staff: Staff, now: Moment) -> List<Endangered> {
-  claim if staff.role >= 5 { succeeds }
+  claim if has_quilters_rank(staff.role) { succeeds }
   claim if succeeds { lists_the_endangered(result, db, now) }
 
-  schedule = planning.schedule(db, now)
+  schedule = saved_schedule.of(db, now)
   at_risk = schedule.at_risk()
   prove every promise in at_risk {
     schedule.promises.has(promise) and schedule.shortfall(promise) > 0
@@ -71,7 +73,7 @@ fn find_endangered(db: State, staff: Staff, now: Moment) -> List<Endangered> {
   }
 
   prove every id: Text {
-    if planning.is_endangered(db, now, id) {
+    if saved_schedule.is_endangered(db, now, id) {
       db.jobs.row(id)?.promise(id, schedule.calendar.today) is some(promise)
         and at_risk.has(promise)
     }
@@ -81,7 +83,7 @@ fn find_endangered(db: State, staff: Staff, now: Moment) -> List<Endangered> {
 }
 
 fn endangered_quilt(db: State, staff: Staff, promise: Promise, shortfall: Hours) -> Endangered {
-  claim if staff.role >= 5 and db.jobs.row(promise.quilt_id) is not none { succeeds }
+  claim if has_quilters_rank(staff.role) and db.jobs.row(promise.quilt_id) is not none { succeeds }
   claim if succeeds {
     result.id == promise.quilt_id
       and result.due.day_number() == promise.due
@@ -123,7 +125,7 @@ pub fn preview_is_true(
 
     // allow(lost-edit): this is a dry run.
     entered.weeks.put(chosen, days)
-    (previewed, saved) = (planning.calendar(entered, now), planning.calendar(db, now))
+    (previewed, saved) = (saved_schedule.calendar(entered, now), saved_schedule.calendar(db, now))
     prove every date: Date { hours_entered(entered, date) == hours_entered(db, date) }
     prove previewed.today == saved.today and previewed.left_today == saved.left_today
     prove every i in 0..730 { previewed.later_days[i] == saved.later_days[i] } by {

@@ -11,6 +11,9 @@ pub table Role.rank(self) -> Int {
 
 pub fn is_quilter(rank: Int) -> Bool { rank >= Role.quilter.rank() }
 
+// For claims. It spells out the rank, so that they'd notice a slip in `rank` or `is_quilter`.
+pub spec fn has_quilters_rank(rank: Int) -> Bool { rank >= 5 }
+
 pub fn with_rank(rank: Int) -> Role {
   if is_quilter(rank) { :quilter } else { :customer }
 }

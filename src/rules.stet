@@ -3,7 +3,7 @@
 import ./backlog { Basis }
 import ./booking
 import ./job { Job, Stage }
-import ./planning
+import ./saved_schedule
 import ./schedule { Calendar, Day }
 import ./state { Jobs, State }
 
@@ -111,7 +111,7 @@ pub fn stages_go_in_order(before: State, after: State, is_quilter: Bool, now: Mo
     // A promise can lapse into an estimate only as its late top is checked in.
     is_quilter
       and stage is :estimated(_)
-      and old_job?.is_late(before.today(now).day_number()) == true
+      and old_job?.is_top_late(before.today(now).day_number()) == true
       and new_job?.drop_off is none
   })
 }
@@ -161,14 +161,14 @@ pub fn is_new_promise(old_job: Job?, new_job: Job?, today: Day) -> Bool {
   if job.due() is none { return false }
   was = old_job else return true
   was.due() != job.due()
-    or (was.drop_off != job.drop_off and (job.drop_off is not none or was.is_late(today)))
+    or (was.drop_off != job.drop_off and (job.drop_off is not none or was.is_top_late(today)))
 }
 
 // The rules about new promises only look at the jobs that changed, but the date decides which
 // promises are on hold too.
 pub fn holds_outlast_the_zone(before: State, after: State, now: Moment) -> Bool {
   (old_today, new_today) = (before.today(now).day_number(), after.today(now).day_number())
-  old_today == new_today or planning.promised_rows(after.jobs).all(((id, job)) => {
+  old_today == new_today or saved_schedule.promised_rows(after.jobs).all(((id, job)) => {
     job.promise(id, new_today) is none or job.promise(id, old_today) is not none
   })
 }
@@ -176,7 +176,7 @@ pub fn holds_outlast_the_zone(before: State, after: State, now: Moment) -> Bool 
 pub fn new_dates_harm_nobody(before: State, after: State, now: Moment, basis: Basis) -> Bool {
   after.jobs.all_changes(before.jobs, (id, old_job, new_job) => {
     not is_new_promise(old_job, new_job, before.today(now).day_number())
-      or harms_nobody(before.jobs, after.jobs, planning.calendar(before, now), basis, id)
+      or harms_nobody(before.jobs, after.jobs, saved_schedule.calendar(before, now), basis, id)
   })
 }
 
@@ -191,8 +191,8 @@ fn harms_nobody(
 ) -> Bool {
   claim result == booking.is_harmless(before, after, calendar, basis, dated_id)
 
-  old_schedule = planning.schedule_of(before, calendar)
-  new_schedule = planning.schedule_of(after, calendar)
+  old_schedule = saved_schedule.of_jobs(before, calendar)
+  new_schedule = saved_schedule.of_jobs(after, calendar)
   after.get(dated_id)?.promise(dated_id, calendar.today) is not none
     and new_schedule.promises.all(promise => {
       short = new_schedule.shortfall(promise, basis: basis)
@@ -207,15 +207,15 @@ pub fn new_dates_jump_no_tie(before: State, after: State, now: Moment) -> Bool {
     today = before.today(now).day_number()
     held = old_job?.promise(id, today)?.due else return true
     not is_new_promise(old_job, new_job, today)
-      or jumps_no_tie(after.jobs, planning.calendar(before, now), id, held, due)
+      or jumps_no_tie(after.jobs, saved_schedule.calendar(before, now), id, held, due)
   })
 }
 
 fn jumps_no_tie(after: Jobs, calendar: Calendar, dated_id: Str, held: Day?, due: Day) -> Bool {
   claim result == booking.jumps_no_tie(after, calendar, dated_id, held, due)
 
-  all = planning.schedule_of(after, calendar)
-  others = planning.schedule_of(after, calendar, without: dated_id)
+  all = saved_schedule.of_jobs(after, calendar)
+  others = saved_schedule.of_jobs(after, calendar, without: dated_id)
 
   others.promises.all(promise => {
     if not booking.may_be_jumped(promise, held, due) { return true }

@@ -10,8 +10,8 @@
 // next check can either give the good news or begin another spell. No other file edits either
 // table.
 import time { Date }
-import ./planning
 import ./rules
+import ./saved_schedule
 import ./schedule { Schedule }
 import ./state { State }
 
@@ -61,7 +61,7 @@ pub fn end_by_new_promise(before: State, edit after: State, now: Moment) {
 
 // The warned quilts that a change makes safe, whoever's they are.
 fn made_safe(before: State, after: State, now: Moment) -> List<Text> {
-  (was, schedule) = (planning.schedule(before, now), planning.schedule(after, now))
+  (was, schedule) = (saved_schedule.of(before, now), saved_schedule.of(after, now))
   today = schedule.calendar.today
   after.warnings.all().keys().filter(id => {
     promise = after.jobs.get(id)?.promise(id, today) else return false

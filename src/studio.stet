@@ -3,7 +3,7 @@ import calls { Edit }
 import text_search
 import tzdata
 import server/backend { Staff, Tx, User }
-import ./planning
+import ./saved_schedule
 import ./state { Directions, State, Studio }
 
 // The zone is optional only because its field can be cleared.
@@ -24,8 +24,8 @@ export mutation save(_: Staff, edit db: State, edit tx: Tx, change: Edit<Setting
   today = db.today(tx.now).day_number()
 
   // A late top's hours may have been promised to others. On a failure, the store undoes the edit.
-  if planning.promised_rows(db.jobs)
-      .any(((_, job)) => job.is_late(was) and not job.is_late(today)) {
+  if saved_schedule.promised_rows(db.jobs)
+      .any(((_, job)) => job.is_top_late(was) and not job.is_top_late(today)) {
     fail calls.invalid(
       "That time zone would turn the date back, and take a late top's promise off hold. Check the top in, or try again tomorrow."
     )

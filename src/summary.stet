@@ -9,7 +9,7 @@ import ../share/status { Status }
 import ./access { Quilt }
 import ./account
 import ./job { Job }
-import ./planning
+import ./saved_schedule
 import ./schedule { Schedule }
 import ./state { State }
 
@@ -30,7 +30,7 @@ pub data Summary {
 }
 
 pub fn of(db: State, now: Moment, quilt: Quilt) -> Summary {
-  within(db, planning.schedule(db, now), quilt)
+  within(db, saved_schedule.of(db, now), quilt)
 }
 
 pub fn of_all(db: State, now: Moment, quilts: [Quilt]) -> List<Summary> {
@@ -40,7 +40,7 @@ pub fn of_all(db: State, now: Moment, quilts: [Quilt]) -> List<Summary> {
     if db.jobs.row(quilt.id) == quilt.job { result[i].is_true_to(db, now) }
   }
 
-  schedule = planning.schedule(db, now)
+  schedule = saved_schedule.of(db, now)
   quilts.map(quilt => within(db, schedule, quilt))
 }
 
@@ -52,9 +52,9 @@ pub fn of_page(db: State, staff: Staff, now: Moment, ids: ServerPage<Text>) -> S
 // It has the date that's saved for its quilt, and is flagged just if that date is endangered. Its
 // top is called late just if it is, and a request for another drop-off day shows until it lapses.
 pub spec fn Summary.is_true_to(self, db: State, now: Moment) -> Bool {
-  today = planning.calendar(db, now).today
+  today = saved_schedule.calendar(db, now).today
   @due == db.jobs.row(@id)?.due()
-    and @is_at_risk == planning.is_endangered(db, now, @id)
+    and @is_at_risk == saved_schedule.is_endangered(db, now, @id)
     and @is_top_late == (db.jobs.row(@id)?.awaited_on() is some(day) and day.day_number() < today)
     and @new_drop_off == db.jobs.row(@id)?.new_drop_off(today)
 }
@@ -87,7 +87,7 @@ fn within(db: State, schedule: Schedule, quilt: Quilt) -> Summary {
     new_drop_off: quilt.job.new_drop_off(today),
     is_at_risk: quilt.job.promise(quilt.id, today) is some(promise)
       and schedule.is_at_risk(promise),
-    is_top_late: quilt.job.is_late(today),
+    is_top_late: quilt.job.is_top_late(today),
     hours_done,
     hours_left: quilt.job.hours_left(),
     has_unread_message: quilt.job.has_unread_message,

@@ -9,7 +9,7 @@ import ./backlog { Basis, lacking }
 import ./booking
 import ./history
 import ./job { Job }
-import ./planning { shortfall, standing }
+import ./saved_schedule { shortfall, standing }
 import ./schedule { Calendar, Day, Promise, Schedule }
 import ./state { Entry, Jobs, State }
 
@@ -52,7 +52,7 @@ pub spec fn Swap.fits(self, db: State, now: Moment) -> Bool {
     (@other_id, @quilt_id)
   }
 
-  swap_fits(db.jobs, planning.calendar(db, now), sooner_id, later_id)
+  swap_fits(db.jobs, saved_schedule.calendar(db, now), sooner_id, later_id)
 }
 
 spec fn Swap.event_for(self, id: Str) -> Event? {
@@ -64,7 +64,7 @@ spec fn Swap.event_for(self, id: Str) -> Event? {
 fn obstacle(job: Job, today: Day) -> Text? {
   due = job.due() else return "Both quilts need a promised date."
   if due.day_number() <= today { return "Only dates after today can be swapped." }
-  if job.is_late(today) { return "A quilt can't be swapped while its top is late." }
+  if job.is_top_late(today) { return "A quilt can't be swapped while its top is late." }
   if job.new_drop_off(today) is not none {
     return "A quilt can't be swapped while you're asking for another drop-off day."
   }
@@ -150,7 +150,7 @@ export mutation confirm(user: User, edit db: State, edit tx: Tx, seen: Seen<Swap
 
   check_allowed(db, user, tx.now, seen)
   Swap { quilt_id: id, due, other_id, other_due } = seen.value
-  calendar = planning.calendar(db, tx.now)
+  calendar = saved_schedule.calendar(db, tx.now)
   (sooner_id, later_id) = if due < other_due { (id, other_id) } else { (other_id, id) }
   trade_dates(edit db.jobs, calendar, sooner_id, later_id)
   history.record(edit db, edit tx, id, :swapped(due, other_due))
@@ -230,8 +230,8 @@ fn leaves_enough_hours(
     and ahead.due < left.day_number()
   claim result == is_harmless_swap(before, after, calendar, sooner_id, later_id)
 
-  (was, all) = (planning.schedule_of(before, calendar), planning.schedule_of(after, calendar))
-  others = planning.schedule_of(after, calendar, without: later_id)
+  (was, all) = (saved_schedule.of_jobs(before, calendar), saved_schedule.of_jobs(after, calendar))
+  others = saved_schedule.of_jobs(after, calendar, without: later_id)
   held = before.get(later_id)?.due()?.day_number()
 
   proof each_promise_decides(before, after, was, all, others, sooner_id, later_id)

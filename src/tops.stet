@@ -6,8 +6,8 @@ import ./access
 import ./booking
 import ./history
 import ./job { Job }
-import ./planning
 import ./quilts
+import ./saved_schedule
 import ./schedule { Request }
 import ./state { State }
 
@@ -57,8 +57,8 @@ fn lost_date(db: State, now: Moment, id: Str, job: Job) -> Date? {
   claim result == if is_too_late(db, now, id, job) { job.due() } else { none }
 
   :promised(due, hours_left) = job.stage else return none
-  if not job.is_late(db.today(now).day_number()) { return none }
-  others = planning.schedule(db, now, without: id)
+  if not job.is_top_late(db.today(now).day_number()) { return none }
+  others = saved_schedule.of(db, now, without: id)
   request = Request { quilt_id: id, hours_left }
   proof booking.schedule_knows_what_fits(db.jobs, others, request, due.day_number())
   if others.fits(request, due.day_number()) { none } else { due }
@@ -68,8 +68,13 @@ fn lost_date(db: State, now: Moment, id: Str, job: Job) -> Date? {
 spec fn is_too_late(db: State, now: Moment, id: Str, job: Job) -> Bool {
   :promised(due, hours_left) = job.stage else return false
   request = Request { quilt_id: id, hours_left }
-  job.is_late(db.today(now).day_number())
-    and not booking.request_fits(db.jobs, planning.calendar(db, now), request, due.day_number())
+  job.is_top_late(db.today(now).day_number())
+    and not booking.request_fits(
+      db.jobs,
+      saved_schedule.calendar(db, now),
+      request,
+      due.day_number(),
+    )
 }
 
 export mutation check_in(staff: Staff, edit db: State, edit tx: Tx, seen: Seen<CheckIn>) {
@@ -94,14 +99,14 @@ export mutation check_in(staff: Staff, edit db: State, edit tx: Tx, seen: Seen<C
   loses = lost_date(db, tx.now, id, job)
   seen.check_unchanged(CheckIn { quilt_id: id, loses })
 
-  spec calendar = planning.calendar(db, tx.now)
+  spec calendar = saved_schedule.calendar(db, tx.now)
   at_hand = Job { ..job, drop_off: none, asked_drop_off: none }
   if loses is some(due) and job.hours_left() is some(hours_left) {
     db.jobs.put(id, Job { ..at_hand, stage: :estimated(hours_left) })
     history.record(edit db, edit tx, id, :checked_in_too_late(due))
   } else {
     db.jobs.put(id, at_hand)
-    proof if job.is_late(calendar.today) and job.stage is :promised(due, hours_left) {
+    proof if job.is_top_late(calendar.today) and job.stage is :promised(due, hours_left) {
       booking.a_promise_that_fits_is_harmless(
         old db.jobs,
         db.jobs,

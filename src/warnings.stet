@@ -6,7 +6,7 @@
 import time { Date }
 import server/saved_state { Tx }
 import ./history
-import ./planning
+import ./saved_schedule
 import ./schedule { Day, Schedule }
 import ./spells
 import ./state { State }
@@ -15,7 +15,7 @@ pub fn hourly_check(edit db: State, edit tx: Tx) {
   // Waiting for midmorning gives her time to log yesterday's work.
   if db.local_time(tx.now).time.hour is not 10..=19 { return }
 
-  schedule = planning.schedule(db, tx.now)
+  schedule = saved_schedule.of(db, tx.now)
   tell_of_safe_dates(edit db, edit tx, schedule)
   warn_of_risks(edit db, edit tx, schedule)
   warn_of_late_tops(edit db, edit tx, schedule.calendar.today)
@@ -38,9 +38,9 @@ fn warn_of_risks(edit db: State, edit tx: Tx, schedule: Schedule) {
 
 // Each drop-off day that's missed gets one warning.
 fn warn_of_late_tops(edit db: State, edit tx: Tx, today: Day) {
-  for (id, job) in planning.promised_rows(db.jobs) {
+  for (id, job) in saved_schedule.promised_rows(db.jobs) {
     day = job.drop_off else continue
-    if not job.is_late(today) or db.missed_days.get(id) == day { continue }
+    if not job.is_top_late(today) or db.missed_days.get(id) == day { continue }
     db.missed_days.put(id, day)
     history.record(edit db, edit tx, id, :top_late(day))
   }

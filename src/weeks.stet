@@ -4,7 +4,7 @@ import time { Date }
 import server/backend { Now, Staff }
 import ../share/dates
 import ../share/hours { Week }
-import ./planning { hours_entered }
+import ./saved_schedule { hours_entered }
 import ./state { State }
 
 pub data WeekHours { key monday: Date, days: Week, is_entered: Bool }
@@ -39,7 +39,7 @@ export query list(_: Staff, db: State, now: Now, page: PageNumber) -> WeeksPage 
     today,
     usual: db.studio.usual_week,
     weeks: mondays[start..end].map(monday => week_hours(db, monday)),
-    due_dates: planning.promised_rows(db.jobs).filter_map(((_, job)) => job.due()),
+    due_dates: saved_schedule.promised_rows(db.jobs).filter_map(((_, job)) => job.due()),
     has_later: end < mondays.size,
   }
 }

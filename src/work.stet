@@ -97,7 +97,7 @@ export mutation hand_over(staff: Staff, edit db: State, edit tx: Tx, seen: Seen<
   history.record(edit db, edit tx, quilt.id, :collected)
 }
 
-// For a top that she can't quilt after all. This is the only way for her to drop a promise.
+// For a top that she can't quilt after all. Any promise ends with it.
 export mutation send_back(
   staff: Staff,
   edit db: State,

@@ -9,7 +9,8 @@ import ./account
 import ./job { Job }
 import ./paging { Pager, Value }
 import ./plan { Stretch }
-import ./planning
+import ./roles { has_quilters_rank }
+import ./saved_schedule
 import ./schedule { Calendar }
 import ./state { database, State }
 import ./summary { Summary }
@@ -38,15 +39,15 @@ export query overview(staff: Staff, db: State, now: Now) -> Overview {
   }
 
   // Whatever else customers have added, she's sent every promise.
-  claim if staff.role >= 5 { succeeds }
+  claim if has_quilters_rank(staff.role) { succeeds }
   claim if succeeds {
     every id: Text {
       if db.jobs.row(id)?.due() is not none { result.queue.any(it => it.quilt.id == id) }
     }
   }
 
-  schedule = planning.schedule(db, now)
-  ids = planning.promised_rows(db.jobs).map(((id, _)) => copy id)
+  schedule = saved_schedule.of(db, now)
+  ids = saved_schedule.promised_rows(db.jobs).map(((id, _)) => copy id)
   quilts = summary.of_all(db, now, access.quilts(db, staff, ids))
   planned = plan.stretches(schedule)
   queue = quilts.map(quilt => queued(quilt, planned))

@@ -1,7 +1,7 @@
 .quilt-link small { display: block; font-weight: normal }
 
 .timeline { display: block; width: 22rem; --thread: var(--primary-text) }
-.timeline.late { --thread: var(--destructive) }
+.timeline.at-risk { --thread: var(--destructive) }
 .timeline line { stroke: var(--border); stroke-width: .12 }
 .timeline rect { fill: var(--thread); opacity: .6 }
 .timeline path { fill: var(--foreground); stroke: var(--background); stroke-width: .15 }

@@ -73,7 +73,7 @@ view Timeline(queued: Queued, today: Date) {
 
   <svg
     class="timeline"
-    class.late={queued.quilt.is_at_risk}
+    class.at-risk={queued.quilt.is_at_risk}
     viewBox="-1 0 {days_drawn + 2} 3"
     aria-hidden="true"
   >

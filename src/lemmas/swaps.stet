@@ -46,9 +46,9 @@ proof fn each_promise_decides(
   spec calendar = all.calendar
   spec held = before.row(later_id)?.due()?.day_number()
 
-  require was.calendar == calendar and planning.is_read_from(was, before, none)
-  require planning.is_read_from(all, after, none)
-  require others.calendar == calendar and planning.is_read_from(others, after, later_id)
+  require was.calendar == calendar and saved_schedule.is_read_from(was, before, none)
+  require saved_schedule.is_read_from(all, after, none)
+  require others.calendar == calendar and saved_schedule.is_read_from(others, after, later_id)
   require after.row(sooner_id)?.promise(sooner_id, calendar.today) is not none
     and after.row(later_id)?.promise(later_id, calendar.today) is some(ahead)
     and held is some(left)

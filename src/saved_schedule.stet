@@ -64,13 +64,13 @@ fn most_left_today(db: State, now: Moment) -> Hours {
 }
 
 // Has every promise that isn't on hold, or all but the one for the quilt `without`.
-pub fn schedule(db: State, now: Moment, without: Str? = none) -> Schedule {
+pub fn of(db: State, now: Moment, without: Str? = none) -> Schedule {
   claim result.calendar == calendar(db, now) and is_read_from(result, db.jobs, without)
 
-  schedule_of(db.jobs, calendar(db, now), without)
+  of_jobs(db.jobs, calendar(db, now), without)
 }
 
-pub fn schedule_of(jobs: Jobs, take calendar: Calendar, without: Str? = none) -> Schedule {
+pub fn of_jobs(jobs: Jobs, take calendar: Calendar, without: Str? = none) -> Schedule {
   claim result.calendar == old calendar and is_read_from(result, jobs, without)
 
   found = promises(jobs, calendar.today, without)
