@@ -103,7 +103,7 @@ pub State is saved_state.Stored {
   }
 
   // This runs after every change, whichever mutation, job or sign-up made it. If a rule is broken,
-  // nothing is saved. Those with a `proved require` are also proved for every mutation.
+  // nothing is saved. All but the last are also proved for every mutation.
   fn rules(before: State, after: State, edit tx: saved_state.Tx) {
     // A new table won't compile until it's listed here, as a reminder to give it a rule.
     State {
@@ -120,153 +120,18 @@ pub State is saved_state.Stored {
       unanswered: _,
     } = after
 
-    (user_id, is_quilter) = (tx.user_id, roles.is_quilter(tx.role))
-
+    // The groups' proofs only pass on to each mutation if this function has one of its own.
     kept_names = tx.keeps_rule(
       "only the quilter can set someone else's name",
-      is_quilter or rules.sets_only_own_name(before, after, user_id),
+      roles.is_quilter(tx.role) or rules.sets_only_own_name(before, after, tx.user_id),
     )
     proved require kept_names
 
-    kept_descriptions = tx.keeps_rule(
-      "only its customer describes a quilt",
-      rules.describes_only_own_quilts(before, after, user_id),
-    )
-    proved require kept_descriptions
-
-    kept_what_was_estimated = tx.keeps_rule(
-      "a description is fixed once the quilt has its estimate",
-      rules.describes_only_before_estimate(before, after),
-    )
-    proved require kept_what_was_estimated
-
-    kept_customers = tx.keeps_rule(
-      "a quilt stays with the customer who added it",
-      rules.quilts_keep_their_customers(before, after, user_id),
-    )
-    proved require kept_customers
-
-    kept_own_jobs = tx.keeps_rule(
-      "a customer can't change another's job",
-      is_quilter or rules.changes_only_own_jobs(before, after, user_id),
-    )
-    proved require kept_own_jobs
-
-    kept_stages = tx.keeps_rule(
-      "a quilt goes through its stages in order, and only the quilter finishes it",
-      rules.stages_go_in_order(before, after, is_quilter, tx.now),
-    )
-    proved require kept_stages
-
-    kept_started_quilts = tx.keeps_rule(
-      "a customer can't withdraw a quilt that has been worked on",
-      is_quilter or rules.withdraws_only_unstarted_quilts(before, after),
-    )
-    proved require kept_started_quilts
-
-    kept_dates = tx.keeps_rule(
-      "only its customer sets or moves a quilt's date",
-      rules.sets_only_own_dates(before, after, user_id),
-    )
-    proved require kept_dates
-
-    kept_tops = tx.keeps_rule(
-      "only its customer moves a drop-off day, and only the quilter checks a top in, for good",
-      rules.tops_come_in_order(before, after, user_id, is_quilter),
-    )
-    proved require kept_tops
-
-    kept_promises = tx.keeps_rule(
-      "a new date can be kept, and makes no other quilt late",
-      rules.new_dates_harm_nobody(before, after, tx.now, :flags),
-    )
-    proved require kept_promises
-
-    kept_todays_hours = tx.keeps_rule(
-      "a new date counts on none of today's hours",
-      rules.new_dates_harm_nobody(before, after, tx.now, :from_tomorrow),
-    )
-    proved require kept_todays_hours
-
-    kept_ties =
-      tx.keeps_rule("a new date jumps no tie", rules.new_dates_jump_no_tie(before, after, tx.now))
-    proved require kept_ties
-
-    // Of two flagged quilts that share a date, the plan may still get the first done in time. A
-    // change can take that away and leave both flags as they were.
-    kept_turns = tx.keeps_rule(
-      "a new date puts no other quilt behind in the plan, even among those that share a date",
-      rules.new_dates_harm_nobody(before, after, tx.now, :plan),
-    )
-    proved require kept_turns
-
-    kept_holds = tx.keeps_rule(
-      "a promise comes off hold only by a check-in or a new drop-off day",
-      rules.holds_outlast_the_zone(before, after, tx.now),
-    )
-    proved require kept_holds
-
-    kept_estimates = tx.keeps_rule(
-      "only the quilter says how much work a quilt needs",
-      is_quilter or rules.leaves_estimates_alone(before, after),
-    )
-    proved require kept_estimates
-
-    kept_studio = tx.keeps_rule(
-      "only the quilter runs the studio",
-      is_quilter or rules.leaves_studio_alone(before, after),
-    )
-    proved require kept_studio
-
-    kept_work_log = tx.keeps_rule(
-      "work is only logged or removed while a quilt is promised",
-      rules.logs_only_on_promised_quilts(before, after),
-    )
-    proved require kept_work_log
-
-    kept_work_days = tx.keeps_rule(
-      "work is only logged for a day from when its quilt was added until today",
-      rules.logs_only_on_possible_days(before, after, tx.now),
-    )
-    proved require kept_work_days
-
-    kept_day_lengths = tx.keeps_rule(
-      "no work is logged that gives a quilt more than 24 hours in a day",
-      rules.logs_only_what_a_day_holds(before, after),
-    )
-    proved require kept_day_lengths
-
-    kept_awaited_tops = tx.keeps_rule(
-      "a quilt isn't worked on or finished until its top is checked in",
-      rules.works_only_on_tops_at_hand(before, after),
-    )
-    proved require kept_awaited_tops
-
-    kept_history = tx.keeps_rule(
-      "a quilt's history is only added to",
-      rules.history_is_only_added_to(before, after),
-    )
-    proved require kept_history
-
-    // The hourly warnings are a change that has no user.
-    kept_own_histories = tx.keeps_rule(
-      "a customer can't add to another's history",
-      is_quilter or user_id == "" or rules.adds_only_to_own_histories(before, after, user_id),
-    )
-    proved require kept_own_histories
-
-    kept_warnings = tx.keeps_rule(
-      "no user can change who has been warned",
-      user_id == "" or rules.leaves_warnings_alone(before, after),
-    )
-    proved require kept_warnings
-
-    kept_steps = tx.keeps_rule(
-      "a quilt's history has each of its steps",
-      rules.history_has_each_step(before, after),
-    )
-    proved require kept_steps
-
+    rules.check_ownership(before, after, edit tx)
+    rules.check_steps(before, after, edit tx)
+    rules.check_promises(before, after, edit tx)
+    rules.check_work(before, after, edit tx)
+    rules.check_records(before, after, edit tx)
     tx.guard_rule(
       "a customer adds only so much before the quilter answers",
       allowance.is_kept(before, after),
