@@ -270,6 +270,15 @@ pub fn tops_ask_for(
 
   x = outcome(() => tops.ask_for(user, edit a, edit tx, id, drop_off, wanted))
   y = outcome(() => tops.ask_for(user, edit b, edit tx, id, drop_off, wanted))
+  prove identical(x, y)
+  if x is :replied(_) {
+    prove identical(a.jobs.row(id), b.jobs.row(id))
+    prove every n: Int { identical(a.history.row((id, n)), b.history.row((id, n))) }
+    prove every other: Text {
+      other == id or identical(a.jobs.row(other), (old a).jobs.row(other))
+    }
+  }
+
   proof_only(identical(x, y) and (x is :refused(_) or have_same_own_rows(a, b, user)))
 }
 

@@ -153,8 +153,15 @@ export mutation confirm(user: User, edit db: State, edit tx: Tx, seen: Seen<Swap
   calendar = saved_schedule.calendar(db, tx.now)
   (sooner_id, later_id) = if due < other_due { (id, other_id) } else { (other_id, id) }
   trade_dates(edit db.jobs, calendar, sooner_id, later_id)
+  prove id != other_id
+    and db.jobs.row(id)?.customer_id == user.id
+    and db.jobs.row(other_id)?.customer_id == user.id
   history.record(edit db, edit tx, id, :swapped(due, other_due))
   history.record(edit db, edit tx, other_id, :swapped(other_due, due))
+  prove every key: (Text, Int) {
+    is_added = (key.0 == id or key.0 == other_id) and key.1 == was.history.count_in(:under(key.0))
+    is_added or identical(db.history.row(key), was.history.row(key))
+  }
 }
 
 // Tests all but the hours. Both quilts are found first, so a refusal tells nothing of another's.
