@@ -45,6 +45,7 @@ view AllQuilts(
     page_size: @page_size,
   }
 
+  // An awaited call can only use the view's parameters, so it can't be given `@query`.
   live found = await Server.workroom.all_quilts(Query {
     search: @search,
     filter: @filter,

@@ -16,6 +16,8 @@ view PeopleScreen(
   edit page_size: Int = 25,
 ) at "/people" in Shell {
   live query = Query { search: @search, sort: @sort, page: @page, page_size: @page_size }
+
+  // An awaited call can only use the view's parameters, so it can't be given `@query`.
   live found = await Server.people.list(Query {
     search: @search,
     sort: @sort,

@@ -5,7 +5,7 @@ import extra/data_table
 import ../../share/hours
 import ../../src/workroom { Queued }
 import ./quilt_picture { BlockPicture }
-import ./status_badge { LateBadge }
+import ./status_badge { WarningBadges }
 import ./words
 
 // The order is the schedule's, so the table doesn't sort, and its cells are drawn from `queue`.
@@ -60,8 +60,7 @@ view Cell(queued: Queued, field: Str, today: Date) {
     "ends" => "{queued.ends.map(day => words.day(day, today)) else "No hours for it"}"
     "due" => <span class="badges">
       {words.day(queued.due, today)}
-      if quilt.is_at_risk { <span class="badge danger">"At risk"</span> }
-      <LateBadge quilt={quilt}/>
+      <WarningBadges quilt={quilt}/>
     </span>
     else => <Timeline queued={queued} today={today}/>
   }

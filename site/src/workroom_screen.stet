@@ -12,7 +12,7 @@ import ./layout { Shell }
 import ./queue_table { QueueTable }
 import ./quilt_picture { BlockPicture }
 import ./risk { RiskAlert }
-import ./status_badge { LateBadge }
+import ./status_badge { LateTopBadge }
 import ./words
 
 // The address keeps her place in each list, so that Back returns to it.
@@ -138,7 +138,7 @@ view TopsToCome(queue: List<Queued>, today: Date) {
             <a href="/quilts/{it.quilt.id}">{it.quilt.details.title}</a>
             <small>"{it.quilt.customer} · promised for {words.day(it.due, today)}"</small>
           </div>
-          <span class="badges">{words.day(day, today)} <LateBadge quilt={it.quilt}/></span>
+          <span class="badges">{words.day(day, today)} <LateTopBadge quilt={it.quilt}/></span>
         </li>
       }
     </ul>
@@ -214,6 +214,6 @@ view WaitingQuilt(quilt: Summary, today: Date) {
         if quilt.status.is_open() { " · asks for {words.day(quilt.wanted, today)}" }
       </small>
     </div>
-    <LateBadge quilt={quilt}/>
+    <LateTopBadge quilt={quilt}/>
   </li>
 }
