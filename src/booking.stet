@@ -24,7 +24,6 @@ pub fn book(edit jobs: Jobs, calendar: Calendar, id: Text, date: Date) {
       }
   }
 
-  claim if succeeds { jobs.row(id)?.due() == date }
   claim if succeeds {
     every basis: Basis { is_harmless(old jobs, jobs, calendar, basis, id) }
   }

@@ -78,8 +78,12 @@ pub fn Job.promise(self, id: Str, today: Day) -> Promise? {
     it.hours_left == @hours_left() and it.drop_off == @drop_off?.day_number()
   }
 
+  if @is_top_late(today) { none } else { @promise_even_on_hold(id) }
+}
+
+// For showing a promise. Anything about hours needs `promise`.
+pub fn Job.promise_even_on_hold(self, id: Str) -> Promise? {
   :promised(due, hours_left) = @stage else return none
-  if @is_top_late(today) { return none }
   Promise { quilt_id: id, due: due.day_number(), hours_left, drop_off: @drop_off?.day_number() }
 }
 

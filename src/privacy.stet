@@ -153,6 +153,8 @@ pub fn quilts_mine(a: State, b: State, user: User, now: Now) -> ProofOnly<Bool> 
 
     prove every i, quilt in own_a { p[i].due == quilt.job.due() }
     prove every i, quilt in own_b { q[i].due == quilt.job.due() }
+    prove every i, quilt in own_a { p[i].is_at_risk == is_endangered(a, now, quilt.id) }
+    prove every i, quilt in own_a { q[i].is_at_risk == is_endangered(b, now, quilt.id) }
     prove every i in 0..p.size { p[i].is_at_risk == q[i].is_at_risk }
     prove every i in 0..p.size { identical(p[i], q[i]) }
     prove identical(p, q)
@@ -297,6 +299,16 @@ pub fn offers_accept(
   prove identical(x, y)
   if x is :replied(_) {
     prove identical(a.jobs.row(seen.value.quilt_id), b.jobs.row(seen.value.quilt_id))
+    prove (old a).jobs.row(seen.value.quilt_id)?.customer_id == user.id
+    prove every n: Int {
+      identical(
+        (old a).history.row((seen.value.quilt_id, n)),
+        (old b).history.row((seen.value.quilt_id, n)),
+      )
+    }
+
+    prove a.history.count_in(:under(seen.value.quilt_id))
+      == b.history.count_in(:under(seen.value.quilt_id))
     prove every n: Int {
       identical(a.history.row((seen.value.quilt_id, n)), b.history.row((seen.value.quilt_id, n)))
     }

@@ -47,21 +47,31 @@ export query overview(staff: Staff, db: State, now: Now) -> Overview {
   }
 
   schedule = saved_schedule.of(db, now)
-  ids = saved_schedule.promised_rows(db.jobs).map(((id, _)) => copy id)
+  ids = promised_in_turn(db)
   quilts = summary.of_all(db, now, access.quilts(db, staff, ids))
   planned = plan.stretches(schedule)
   queue = quilts.map(quilt => queued(quilt, planned))
-  prove every id: Text {
-    if db.jobs.row(id)?.due() is not none { ids.has(id) }
-  }
-
   prove every i, id in ids { queue[i].quilt.id == id }
   Overview {
     today: db.today(now),
     has_hours: schedule.calendar.later_days.any(hours => hours > 0),
     coming_days: List.filled_by(7, days_on => planned_day(schedule.calendar, planned, days_on)),
-    queue: queue.sorted_by(it => (it.due, it.quilt.hours_left?.units else 0)),
+    queue,
   }
+}
+
+// The ids of the promised quilts, in the plan's order. One that's on hold keeps its place.
+fn promised_in_turn(db: State) -> List<Text> {
+  claim every id: Text { result.has(id) == (db.jobs.row(id)?.due() is not none) }
+
+  rows = saved_schedule.promised_rows(db.jobs)
+  promises = rows.filter_map(((id, job)) => job.promise_even_on_hold(id))
+  prove every (id, _) in rows { promises.any(it => it.quilt_id == id) }
+  prove every id: Text {
+    if db.jobs.row(id)?.due() is not none { promises.any(it => it.quilt_id == id) }
+  }
+
+  promises.sorted_by(promise => promise.turn()).map(promise => copy promise.quilt_id)
 }
 
 // Those with a message have the newest first, and the rest have the oldest. A disabled customer's
@@ -94,7 +104,7 @@ fn planned_day(calendar: Calendar, planned: [Stretch], days_on: Int) -> PlannedD
   day = calendar.today + days_on
   PlannedDay {
     date: Date.from_day_number(day),
-    hours: if days_on == 0 { calendar.left_today } else { calendar.later_days[days_on - 1] },
+    hours: calendar.hours_on(day),
     tasks: planned
       .filter(it => it.day == day)
       .map(it => Task { quilt_id: it.quilt_id, hours: it.hours }),
