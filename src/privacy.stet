@@ -153,8 +153,12 @@ pub fn quilts_mine(a: State, b: State, user: User, now: Now) -> ProofOnly<Bool> 
 
     prove every i, quilt in own_a { p[i].due == quilt.job.due() }
     prove every i, quilt in own_b { q[i].due == quilt.job.due() }
-    prove every i, quilt in own_a { p[i].is_at_risk == is_endangered(a, now, quilt.id) }
-    prove every i, quilt in own_a { q[i].is_at_risk == is_endangered(b, now, quilt.id) }
+    prove every it in p { it.is_at_risk == is_endangered(a, now, it.id) }
+    prove every it in q { it.is_at_risk == is_endangered(b, now, it.id) }
+    prove every i in 0..p.size {
+      p[i].id == q[i].id and a.jobs.row(p[i].id)?.customer_id == user.id
+    }
+
     prove every i in 0..p.size { p[i].is_at_risk == q[i].is_at_risk }
     prove every i in 0..p.size { identical(p[i], q[i]) }
     prove identical(p, q)
