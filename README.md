@@ -1,82 +1,60 @@
 # Quilted by the Wedding
 
-A machine quilter's customer portal, which grants a rush date only when that breaks no promise to anyone else.
+This is a web app for a machine quilter and her customers. It grants a rush date only when that breaks no promise to anyone else.
 
-A **customer** describes a quilt top and asks for a date. Once the quilter has estimated it, they're offered the earliest date that fits, accept it, and follow the stitching. The **quilter** enters her hours, works from a day-by-day plan, and logs what she has done. If she cuts her hours, she first sees which promises that would endanger. Those are then flagged for both sides, and only a customer can move their own date. Until 20:00 at the studio, the app trusts the hours that she hasn't logged today. From then on they count for no more than the time until midnight.
+A customer describes a quilt top and asks for a date. Once the quilter has estimated it, they're offered the earliest date that fits her hours. They accept it, and follow the stitching. The quilter works from a day-by-day plan, and logs what she has done. If she cuts her hours, each promise that she can no longer keep is flagged for both of them, and only its customer can move it.
 
-A customer who is still piecing can **book ahead**, by naming a drop-off day. Their quilt gets hours only from the day after it, until the quilter checks the top in. If the top is late, its promise is on hold and others may take its hours.
+A customer who is still piecing can book ahead, by naming the day on which they'll drop the top off. One who has two promised quilts can swap their dates. [NOTES.md](NOTES.md) has the exact rules.
 
-A customer who has two promised quilts can **swap their dates** in one step, if both would then be on time and no other promise would suffer. [NOTES.md](NOTES.md) has the rules.
+## Try it
+You need Stet, and Node 22.15 or later. Start the server from this folder:
 
     ADMIN_EMAIL=marge@example.com ADMIN_PASSWORD=choose-one stet run --watch
 
-Open http://127.0.0.1:8081, sign in as the quilter, and fill in Hours and Studio. Customers create their own accounts, and `stet run` prints the mail that it would send them. This needs Node 22.15 or later. To check a change, run `stet prove --thorough` and `stet test --thorough --scripts`.
+It saves in the folder data/, which has to be new for this example, and it prints any mail in place of sending it.
 
-Set the studio's time zone first, since it starts as UTC. A change of zone is refused, and nothing is saved, if it would turn the date back so that a promised top is no longer late. That's so even if it undoes a wrong zone. She can check the top in, or try again tomorrow.
+1. Open http://127.0.0.1:8081, and sign in as the quilter with that address and password. The Workroom shows today's date, which the steps below count from.
+2. Go to **Hours**, and press **Change** beside "Usual week". Enter 4 for all seven days, and press **Save hours**.
+3. Open the same address in a private window, and press **Create an account**. Enter ann@example.com, the name Ann and the password a-password, and press **Join**. The server prints a code under "Your code to join". Enter that, and press **Join** again.
+4. As Ann, press **Add a quilt**. Call it Rings, make it 60 by 80 inches, ask for the date five days from today, and press **Add this quilt**.
+5. As the quilter, open Rings in the **Workroom**, enter 20 hours, and press **Save estimate**.
+6. Ann's page now says "Your date fits". Press **Accept**, and her quilt is promised for that date. It needs all the hours from tomorrow until then.
+7. Sign Ann out, and create an account for Bo, at bo@example.com. Add his quilt Stars in the same way, but ask for the date two days from today.
+8. As the quilter, estimate Stars at 8 hours.
 
-## What's proved, and what's tested
-A promise is **short** by the work that's due by its date and would still be undone, if it went last among the quilts that share that date. One that's short is **endangered**, and is flagged. One that's on hold is neither.
+Two days would be enough for Stars, but Rings would then be late. So Bo is told that there aren't enough free hours, and is offered the date seven days from today. On 1 March, for instance, Ann is promised 6 March, and Bo asks for 3 March and is offered 8 March.
 
-Of quilts that share a date, the plan does the smallest first, so it may finish an endangered one in time. A promise is **behind** by what it's short of in its own turn, leaving out the quilts that the plan has after it. The proofs protect both figures. That this keeps the workroom's "Done by" from passing a date, or from getting later once it has, is only tested.
+## What a quilter has to know
+- **Set your time zone first,** under Studio, since it starts as UTC and says which day it is. A zone is refused if it would turn the date back so that a promised top is no longer late, even to undo a mistake. Check that top in, or try again tomorrow.
+- **Log your work each day.** Until 20:00, the hours that you haven't logged today count in full. After that they count for no more than the time until midnight, rounded up to an hour, so a flag can appear in the evening.
+- **Check a top in on the day that it comes.** Once its drop-off day has passed, others may take its hours, and it can lose its date. An early check-in lets it take its turn at once, which can flag a promise behind it.
+- **A flagged promise holds up every rush that would make it worse,** however far off it is. If its customer won't move it, you can only add hours or return the top.
+- **Dates run from tomorrow until two years ahead.**
+- **A customer can do 250 things in a row.** Each new quilt, message, request, acceptance and withdrawal counts, and a swap counts twice. They're then refused until you add to the history of one of their quilts, as by estimating or replying.
+- **Don't rely on mail alone.** Warnings only go out in the daytime, and mail that can't be sent for three days is given up.
+- **When a partner leaves,** disable her or make her a customer. Then look under People for any quilter whom you don't know, since an invitation of hers that was already used is now an account.
 
-These are proved for every change that a user can make, and also checked as each is saved:
-- A quilt that gets a date will be on time, and no other promise becomes short, or shorter. That's so both with today's hours and without them. Nor does any fall behind, or further behind. That covers an acceptance, a swap, a promised quilt's new drop-off day, and a late top that keeps its date at the check-in. It doesn't cover checking a top in early, which can endanger another promise.
-- Only a quilt's customer changes its drop-off day. Only the quilter checks a top in, which can't be undone, and until then the quilt isn't worked on or finished.
-- No change of time zone takes a promise off hold. That other changes of zone are saved is only tested.
-- Only a quilt's customer sets or moves its date. A promise ends only when the quilter finishes the quilt, returns it unfinished or checks in its late top, or when its customer withdraws it. They can't withdraw one that has work logged on it.
-- A quilt is never deleted or given to someone else, and one customer can't change another's job or name, or add to their history.
-- Only its customer describes a quilt, and only until it has an estimate.
-- Only the quilter changes the working hours, the estimates or the work log, or finishes a quilt. A quilt's work log only changes while it's promised, and work is only logged for a day from the one on which the quilt was added until today. Nothing is logged that would give one quilt more than 24 hours in a day.
-- A history is only added to, and gets an entry whenever its quilt's stage, date, drop-off day or estimate changes. That the entry says the right thing is only tested.
-- Nobody who is signed in can change the record of which customers have been warned of a risk or a late top, except to add that a spell of risk is over. When one is over, and that they are warned of each, are only tested.
+## What's proved, and what's only tested
+To check a change, run `stet prove --thorough` and then `stet test --thorough --scripts`, which needs Python and Chromium. A proof covers every input, and a test covers the ones that it tries.
 
-These are proved of what the server answers:
-- **The calendar.** Each of the next 730 days has the hours that she entered for it, or else her usual ones. Today has what's left after the work that's logged for it, but no more than 4 hours from 20:00, 3 from 21:00, 2 from 22:00 and 1 from 23:00. Saving or resetting one week's hours changes no other week.
-- **Offers.** If nothing has changed meanwhile, accepting an offer succeeds, and saves that date.
-  - A quilt with no date is offered the earliest that fits from the one that was asked for, and also the earliest of all if that's sooner.
-  - A promised quilt is offered the earliest from the one that was asked for. That's only later than the date it holds if its customer asked for a later one, or it's endangered.
-  - With a request for another drop-off day, it's offered the earliest that fits with that day, and keeps both old days until its customer accepts. A late top gets no offer without such a request.
-- **Refusals.** A day in the next two years is only ruled out if it would leave the quilt short, make another promise short or shorter, or take hours that are needed by one that shares the quilt's old date. Each is tested both with today's hours and without them, and also with each quilt in its own turn.
-- **Drop-off days.** A quilt whose date fits, or whose promise is neither endangered nor on hold, has all the hours that it needs after its drop-off day. The plan gives it none on or before that day. While a top is late, every other promise is just as short as it would be without that quilt. A check-in ends a promise exactly when the top is late and the date no longer fits, and only if the quilter has confirmed losing that date.
-- **Swaps.** Each quilt gets the other's date, as the one that's promised and the one that's asked for, and nothing else changes in any job. Each of the two histories gets one entry with both dates. A swap is granted exactly when all of these hold:
-  - The customer owns both quilts, and they still have the dates that were shown.
-  - The dates differ and are after today, and neither quilt has a late top or a request for another drop-off day.
-  - The new dates fit. Each is after its quilt's drop-off day, both quilts are on time, and no other promise is shorter, with today's hours and without them, or further behind. The quilt that goes ahead takes no hours, from tomorrow on, that are needed by one that shared its date.
+These things are proved:
+- **A new date hurts nobody.** The quilt will be on time, and no other promise loses an hour that it needs. That covers an acceptance, a swap, a new drop-off day and a late top that keeps its date, but not an early check-in. That the workroom's "Done by" days bear this out is only tested.
+- **An offer is the earliest date that fits,** from the one that was asked for. Accepting it succeeds if nothing has changed meanwhile, and a swap is granted exactly when its rules allow it. The limit of 250 can still refuse either.
+- **Only a quilt's customer moves its date or its drop-off day.** A promise ends only when the quilt is finished, returned or withdrawn, or when its top is checked in too late for the date to fit.
+- **A quilt is flagged exactly when there's too little time for it,** going by the hours that the quilter has entered and logged. Her list of risks and her preview of a cut miss none. A promise whose top is late is on hold, and is in neither.
+- **A top gets no hours until after its drop-off day,** unless it's checked in sooner. While it's late, it costs nobody else an hour.
+- **Only the quilter changes hours, estimates and logged work.** No quilt is deleted or changes hands. Its history is only added to, and gets an entry at each step.
+- **A customer learns nothing of another's jobs,** apart from which dates fit and whether their own promise is at risk. That can still show how busy the studio is. The proof leaves out adding a quilt, joining, signing in and passwords, how long a reply takes, and when a page is told to refresh. Nor does it cover a call that's added later, until that has its own proof.
 
-  A quilt's list of swaps has just those that meet the first two. The list's titles and order, that nobody is mailed, and that a refusal or a crash never leaves half a swap, are only tested.
-- **Flags.** A quilt is flagged exactly when it's endangered, and its top is called late exactly when it's still awaited after its drop-off day. That goes for its own page, its customer's list and the quilter's tables. The customer's list misses none of their quilts, and the workroom's table misses no promise, even one that's on hold. Her list of risks has every endangered promise and no other, and her preview of a week's hours has what that list would have once she saved them. So neither mentions a promise that's on hold.
-- **Privacy.** Other customers' names, jobs, descriptions, histories and logged work make no difference to the replies and refusals that a customer gets, and are never copied into that customer's own data. The exceptions are which dates fit their quilts, singly or in a swap, and whether their own promises are endangered, so they can still tell how busy the studio is. The proof leaves out adding a quilt, joining, signing in and passwords, how long a reply takes, and when an open page is told to refresh.
-- A quilt's description and history can only be read through one function, which opens them just for its customer and the quilter.
-
-The proofs stop at the server's answers, so what the page shows, and that it warns her before she saves or confirms, are only tested. They also start from what's saved. That her hours, her estimates and a new quilt's dates are saved as they were typed is only tested, as are the day and the time in her time zone.
-
-The proofs are about calls that return, and take Stet's store and sign-in at their word. Nothing stops a new call from reading other customers' jobs, logged work and names, since every offer is worked out from everyone's jobs. Only the tests would notice a leak there, until that call has its own proof in src/privacy.stet.
-
-A customer can do only 250 things before the quilter answers, and is then refused even an offer or a swap that the rules above would grant. That's checked as each change is saved, and counting them is only tested.
-
-These are only tested:
-- That no route at all tells a customer about another. The tests find each export by themselves, play scenes with and without a secret, and compare every reply. The secrets are a name, an address, a new quilt, a description, an estimate, a date, a message, logged work, a risk, a finish and a return. One more scene watches an open page and the mail.
-- That changes take effect one at a time when people act at once, and last through a crash. The gate races three customers and a change of hours 1,000 times, against a plain model.
-- That the flags and offers agree with a quilter who works through the quilts an hour at a time, with ties, overdue quilts, tops that are still to come, and dates and drop-off days that move. Swaps are tested in the same way. Another test tries every date, drop-off day and swap in crowded weeks, and reads each quilt's "Done by" from the plan.
-- That a drop-off day is from today on and before the date that's asked for, that a request for another is kept until it lapses, and that the workroom lists the tops to come.
-- That the quilter's screens still open when strangers have added junk. test/junk.py, which needs Python, gives the built server 17,500 of the largest quilts.
-- That her other lists miss no quilt and no person, with their pages, searches and orders, and that a disabled customer's quilts leave the workroom.
-- That removing a quilter ends the unused invitations to be one, and no others, even one that she sends at that moment.
-- That logged hours come off an estimate, and that returning a top gives its reason.
-- That a customer's message waits until the quilter has seen it, and that mail which was held up is still true when it's sent. A warning of risk that's dropped is sent afresh if a later check finds the risk again. Mail that can't be sent for three days is given up, even a warning.
-- The page, the rest of the day-by-day plan, the hourly warnings and the mail.
-
-## Finding your way
-- src/backlog.stet works out how short of hours a promise is, src/schedule.stet decides which dates fit, and src/booking.stet gives a quilt its date, or two quilts each other's. Start there. src/tops.stet has the check-in and requests for another drop-off day, and src/swaps.stet says which quilts may be swapped.
-- src/state.stet has the saved data and names its rules, src/rules.stet spells them out, src/access.stet says who may see what, src/allowance.stet limits what one customer can add, and src/paging.stet picks a page out of a long list. src/privacy.stet has only proofs.
-- Most other files in src/ export what the screens in site/src/ call. share/ has what both sides use.
-
-The page uses Stet's look, data tables, dialogs, toasts, combobox and icons. It leaves out these parts:
-- data_table's grid, for the working hours. A week is edited whole in a dialog, so that she sees what a cut endangers before it's saved.
-- uploads, for photos of a top. This toolchain can't strip a photo's location, so each quilt gets a drawn block instead.
-- data_table, for the tops to come. That's a short list like the workroom's others, and the table of promises has the same quilts.
-- combobox, for picking a quilt to swap with. Most customers have one or two to choose from, so each gets a row and a button.
-- relative_time, for a history. That's the record of a promise, so it gives exact times.
+The proofs start from what's saved, stop at the server's answers, and take Stet's store and sign-in at their word. They say nothing of a call that crashes. So these things are only tested:
+- The page shows those answers, and warns the quilter before she saves a cut or checks a top in.
+- What people type is saved as they typed it, each entry in a history says the right thing, and the studio's day and time are right.
+- Changes take effect one at a time when people act at once, and last through a crash.
+- Warnings and other mail go out when they should, and are still true when they're sent.
+- The day-by-day plan agrees with the flags, and logged hours come off the estimate.
+- No call at all tells one customer about another, including those that the proof leaves out.
+- The quilter's other lists miss nothing, and still open after strangers have added 17,500 quilts.
+- A customer's 250 things are counted correctly, and removing a partner ends the unused invitations to be a quilter.
 
 ## Putting it online
 Stet's pages are experimental.
@@ -88,10 +66,25 @@ For a hosting service, run `stet release --verify --target x86_64-linux-gnu` and
 - ADMIN_EMAIL and ADMIN_PASSWORD add the quilter. Use an address that's hers, since its mail can reset the password. If no quilter can sign in, a new address adds another.
 - SMTP is the mail relay's HOST:PORT, and SMTP_LOGIN is user:password@HOST if it needs a login. MAIL_FROM is the sender's address, and SITE_URL is where a mail's links lead. Without mail, nobody can join.
 
-When a partner leaves, the quilter disables her or makes her a customer. That ends every unused invitation to be a quilter. An invitation that was already used is now an account, and is the quilter's to find under People, so she should look there for any quilter whom she doesn't know.
+Back up before you start a newer release. It opens older data, but an older release may refuse what it saves. If a partner was removed under an older release, delete any invitations of hers that are left under People.
 
-Back up before the first start of a release that adds drop-off days, swaps or a warning for each spell of risk. It opens older data, but an older release refuses what it saves. If a partner was removed under an older release, her invitations still have to be deleted by hand.
+With 3,500 promises, a screen's calls each took about 0.1 s or less, an acceptance 0.2 s and a swap 0.4 s. With 500,000 junk quilts, a search took two seconds, and the last pages in order of title could only be reached by reversing the order.
 
-With 3,500 promises, 500 of them booked ahead, each screen's calls took under 0.1 s. With those promises spread over two years, and all one customer's, an acceptance took about 0.2 s, their list of quilts 0.2 s, listing a quilt's swaps 0.03 s, and a swap about 0.4 s. With nearly all of them flagged, an acceptance or a swap took under a second. The plan, the promises and the risks take no longer when there's junk, but her other lists look at every quilt. With 500,000 junk quilts, the workroom and All quilts each loaded in under half a second, and a search took two. At that size, the last pages in order of title got 507, so she would have to reverse the order to see those.
+Nothing is deleted, and the largest quilt takes about 9 KB. Once the store has three quarters of the server's memory, Stet refuses any change that adds data, even the quilter's. The remedy is to give the server more memory.
 
-Nothing is deleted, and the largest quilt takes about 9 KB. Once the store has three quarters of the server's memory, Stet refuses any change that adds data, even the quilter's. If junk fills it that far, the remedy is to give the server more memory.
+## Finding your way in the code
+The server is in src/, the page is in site/, and share/ has what both use. Read these files of src/ first, in this order:
+1. schedule.stet has the calendar and the promises, and backlog.stet works out how short of hours a promise is.
+2. fitting.stet decides which dates fit, and saved_schedule.stet reads a schedule out of the saved data.
+3. booking.stet gives a quilt its date, and swaps.stet gives two quilts each other's.
+4. state.stet has the saved data, rules.stet says how it may change, and access.stet says who may see it.
+5. warnings.stet has the hourly check, spells.stet remembers who has been warned of a risk, and notices.stet sends the mail.
+
+Most of the other files export what a screen calls. You can skip src/lemmas/ and privacy.stet, which have only proofs. [AGENTS.md](AGENTS.md) says what to keep in mind when you make a change.
+
+The page uses Stet's look, data tables, dialogs, toasts, combobox and icons. It leaves out these parts:
+- data_table's grid, for the working hours. A week is edited whole in a dialog, so that she sees what a cut endangers before it's saved.
+- uploads, for photos of a top. This toolchain can't strip a photo's location, so each quilt gets a drawn block instead.
+- data_table, for the tops to come. That's a short list like the workroom's others, and the table of promises has the same quilts.
+- combobox, for picking a quilt to swap with. Most customers have one or two to choose from, so each gets a row and a button.
+- relative_time, for a history. That's the record of a promise, so it gives exact times.

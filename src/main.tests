@@ -1,14 +1,15 @@
 // Scenes run the real main on a simulated network, disk and clock.
 import calls { Edit }
-import test_tabs { css }
-import server/scenarios { TestClient }
+import test_tabs { BrowserTab, css, open_tab }
+import time { Date }
+import server/scenarios { TestClient, becomes_true }
 import ../share/hours { JobHours }
 import ../share/quilt { Block, Color, Details }
 import ./history
 import ./quilts
 import ./scenes {
-  accepting, asking_to_bring, booked_ahead, described, estimate_as, finish_as, joined, log_as,
-  march, set_week, wait_until, working_quilter,
+  accepting, asking_to_bring, booked_ahead, described, estimate_as, finish_as, join_by_form, joined,
+  log_as, march, set_week, sign_in_by_form, wait_until, working_quilter,
 }
 import ./studio { Settings }
 
@@ -24,6 +25,58 @@ pub fn play(scene: fn()) {
 
   scenarios.run(main, settings: settings, scene)
 }
+
+// ## The example in README.md
+
+fn add_by_form(tab: BrowserTab, name: Str, title: Str, wanted: Date) {
+  join_by_form(tab, name)
+  tab.click("Add a quilt")
+  tab.type("Name of the quilt", title)
+  tab.type("Width in inches", "60")
+  tab.type("Length in inches", "80")
+  tab.type("When do you need it?", "{wanted}")
+  tab.click("Add this quilt")
+}
+
+fn estimate_by_form(tab: BrowserTab, title: Str, hours: Str) {
+  tab.click("Workroom")
+  expect becomes_true(5s, () => tab.is_visible(title))
+  tab.click(title)
+  tab.type("Hours it will take", hours)
+  tab.click("Save estimate")
+}
+
+test "the README's example runs as it's written" with scenarios, test_tabs {
+  play(() => {
+    quilter = open_tab("/")
+    sign_in_by_form(quilter, "quilter", "a-password")
+    quilter.click("Hours")
+    quilter.click("Change the usual week")
+    for day in ["Mon", "Tue", "Wed", "Thu", "Fri", "Sat", "Sun"] { quilter.type(day, "4") }
+    quilter.click("Save hours")
+
+    customer = open_tab("/", browser: "private")
+    add_by_form(customer, "Ann", "Rings", march(6))
+    estimate_by_form(quilter, "Rings", "20")
+    expect becomes_true(5s, () => customer.is_visible("Your date fits"))
+    customer.click("Accept Sat, Mar 6")
+    expect customer.is_visible("Promised for")
+
+    customer.click("Sign out")
+    add_by_form(customer, "Bo", "Stars", march(3))
+    estimate_by_form(quilter, "Stars", "8")
+    expect becomes_true(5s, () => customer.is_visible("The earliest date that fits"))
+    expect customer.has_text(css(".offer"), "You asked for Wed, Mar 3, but there aren't enough")
+    customer.click("Accept Mon, Mar 8")
+    quilter.click("Workroom")
+    expect becomes_true(5s, () => {
+      quilter.texts(css("tbody tr"))
+        == ["Rings Ann 20 h Fri, Mar 5 Sat, Mar 6", "Stars Bo 8 h Sun, Mar 7 Mon, Mar 8"]
+    })
+  })
+}
+
+// ## A busy studio
 
 data Busy { quilter: TestClient, customer: TestClient, quilt_ids: List<Text> }
 
