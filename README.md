@@ -38,10 +38,10 @@ Two days would be enough for Stars, but Rings would then be late. So Bo is told 
 To check a change, run `stet prove --thorough` and then `stet test --thorough --scripts`, which needs Python and Chromium. A proof covers every input, and a test covers the ones that it tries.
 
 These things are proved:
-- **A new date hurts nobody.** The quilt will be on time, and no other promise loses an hour that it needs. That covers an acceptance, a swap, a new drop-off day and a late top that keeps its date, but not an early check-in. That the workroom's "Done by" days bear this out is only tested.
+- **A new date hurts nobody.** The quilt will be on time, and no other promise is left short of hours, or shorter than it was. That covers an acceptance, a swap, a new drop-off day and a late top that keeps its date, but not an early check-in. That the workroom's "Done by" days bear this out is only tested.
 - **An offer is the earliest date that fits,** from the one that was asked for. Accepting it succeeds if nothing has changed meanwhile, and a swap is granted exactly when its rules allow it. The limit of 250 can still refuse either.
 - **Only a quilt's customer moves its date or its drop-off day.** A promise ends only when the quilt is finished, returned or withdrawn, or when its top is checked in too late for the date to fit.
-- **A quilt is flagged exactly when there's too little time for it,** going by the hours that the quilter has entered and logged. Her list of risks and her preview of a cut miss none. A promise whose top is late is on hold, and is in neither.
+- **A quilt is flagged exactly when there's too little time for it,** going by the hours that the quilter has entered and logged, and doing it last among the quilts that share its date. Her list of risks and her preview of a cut miss none. A promise whose top is late is on hold, and is in neither.
 - **A top gets no hours until after its drop-off day,** unless it's checked in sooner. While it's late, it costs nobody else an hour.
 - **Only the quilter changes hours, estimates and logged work.** No quilt is deleted or changes hands. Its history is only added to, and gets an entry at each step.
 - **A customer learns nothing of another's jobs,** apart from which dates fit and whether their own promise is at risk. That can still show how busy the studio is. The proof leaves out adding a quilt, joining, signing in and passwords, how long a reply takes, and when a page is told to refresh. Nor does it cover a call that's added later, until that has its own proof.
